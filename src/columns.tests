@@ -1,7 +1,7 @@
-fn column_of(cells: [Str], missing: [Text] = []) -> Column {
+fn column_of(cells: [Str], hints: Hints = Hints {}) -> Column {
   var builder = Builder()
   for cell in cells { builder.add(cell) }
-  builder.finish("x", missing)
+  builder.finish("x", hints)
 }
 
 fn Column.ranks(self) -> List<Size?> { List.filled_by(@cells.size, row => @rank(row)) }
@@ -14,7 +14,37 @@ test "equal text has one rank, whatever spaces are around it" {
 }
 
 test "a missing value has no rank" {
-  column = column_of(["", "  ", "NULL", "n/a", "#N/A", "tbd", "NA", ""], missing: ["tbd"])
+  column = column_of(["", "  ", "NULL", "n/a", "#N/A", "tbd", "NA", ""], Hints { missing: ["tbd"] })
   expect column.ranks() == [none, none, none, none, none, none, 0, none]
   expect column.missing_count == 7
+}
+
+test "numbers are ranked by value" {
+  column = column_of(["10", "9", "$10.00", "NA", "-1", "-"])
+  expect column.kind == :numbers
+  expect column.ranks() == [2, 1, 2, none, 0, none]
+  expect column.text(2) == "$10.00"
+  expect column_of(["10", "10.0"], Hints { is_text: true }).ranks() == [0, 1]
+}
+
+test "a comma is a decimal mark if nothing else fits, or if that's preferred" {
+  expect column_of(["1,5", "2"]).ranks() == [0, 1]
+  expect column_of(["1,500", "2"]).ranks() == [1, 0]
+  expect column_of(["1,500", "2"], Hints { prefers_decimal_comma: true }).ranks() == [0, 1]
+}
+
+test "one cell that doesn't fit makes a column text, and is named" {
+  for cells in [["1", "1", "2", "3O"], ["$1", "2", "$3", "€4"], ["5%", "0", "7%", "0.1"]] {
+    column = column_of(cells)
+    expect (column.kind, column.doubt) == (:text, :misfit(3))
+  }
+
+  expect column_of(["1", "red", "blue"]).doubt is none
+}
+
+test "the order of day and month is never guessed" {
+  expect column_of(["1/2/2026", "2/1/2026", "1/13/2026"]).ranks() == [0, 2, 1]
+  expect column_of(["1/2/2026", "2/1/2026", "13/1/2026"]).ranks() == [2, 0, 1]
+  column = column_of(["1/2/2026", "2/1/2026"])
+  expect (column.kind, column.doubt) == (:text, :day_or_month_first)
 }

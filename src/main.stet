@@ -13,6 +13,7 @@ import ./sheets
 data Options {
   file: cli.FileOrDash?,
   ignore: List<Text>,            // leave this column out
+  text: List<Text>,              // compare this column only for equality, as for zip codes
   missing: List<Text>,           // take this word as a missing value
   separator: sheets.Separator?,  // what's between cells, if the guess is wrong
 }
@@ -20,6 +21,7 @@ data Options {
 Options is cli.Cli {
   file as "FILE"
   ignore as "--ignore COLUMN"
+  text as "--text COLUMN"
   missing as "--missing WORD"
   separator as "--separator"
 }
@@ -29,6 +31,7 @@ fn load(options: Options) -> sheets.Sheet {
     separator: options.separator,
     missing: options.missing,
     ignored: options.ignore,
+    as_text: options.text,
   }
 
   input = io.reader_or_stdin(options.file?.path())

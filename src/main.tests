@@ -17,6 +17,20 @@ test "a table is read from a file or from standard input" with scenarios {
   })
 }
 
+test "the report says how each column is compared" with scenarios {
+  with_tool(() => {
+    input = "zip,fee,due,size\n10115,1,2026-01-31,1\n20095,2,2026-02-01,2\n50667,3,,tbd\n"
+    expect run_command("--text zip", input: input).stdout.starts_with("""
+      Compared 3 rows in 3 pairs.
+        As numbers: fee
+        As dates: due
+        As text: zip, size
+        Note: size is compared as text, because row 4 has "tbd".
+      """)
+    expect run_command("--missing tbd", input: input).stdout.contains("numbers: zip, fee, size\n")
+  })
+}
+
 test "each mistake has its message and exit code" with scenarios {
   with_tool(() => {
     expect run_command("x") == refusal(2, "\"x\": no such file or folder")

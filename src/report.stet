@@ -13,5 +13,20 @@ pub fn describe_sheet(sheet: Sheet) -> Text {
     out.add("  As {kind.name}: {replace_control_chars(names.join(", "))}\n")
   }
 
+  for column in sheet.columns {
+    if describe_doubt(sheet, column) is some(note) {
+      out.add("  Note: {replace_control_chars(note)}\n")
+    }
+  }
+
   out
+}
+
+fn describe_doubt(sheet: Sheet, column: columns.Column) -> Text? {
+  reason = match try column.doubt {
+    :misfit(row) => "row {sheet.row_numbers[row]} has \"{column.text(row)}\""
+    :day_or_month_first => "its dates could begin with the day or the month"
+  }
+
+  "{column.name} is compared as text, because {reason}."
 }

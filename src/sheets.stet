@@ -21,6 +21,7 @@ pub data Layout {
   separator: Separator? = none,  // It's guessed if this is none.
   missing: List<Text> = [],      // These words mean a missing value, as an empty cell does.
   ignored: List<Text> = [],      // These columns are left out.
+  as_text: List<Text> = [],      // These columns are text, even if they look like numbers.
 }
 
 pub type Problem = not_utf8 | no_header | no_such_column(Text)
@@ -32,7 +33,7 @@ pub fn read(bytes: [u8], layout: Layout = Layout {}) -> Sheet {
   if reader.names.is_empty() { fail Problem.no_header }
 
   names = List.filled_by(reader.names.size, i => column_name(reader.names[i], i))
-  for name in layout.ignored {
+  for name in layout.ignored + layout.as_text {
     if not names.has(name) { fail Problem.no_such_column(name) }
   }
 
@@ -44,7 +45,14 @@ pub fn read(bytes: [u8], layout: Layout = Layout {}) -> Sheet {
 
   var kept = List<Column>()
   for i, name in names {
-    if not layout.ignored.has(name) { kept.push(builders[i].finish(name, layout.missing)) }
+    if layout.ignored.has(name) { continue }
+    hints = columns.Hints {
+      missing: copy layout.missing,
+      is_text: layout.as_text.has(name),
+      prefers_decimal_comma: separator == ';',
+    }
+
+    kept.push(builders[i].finish(name, hints))
   }
 
   Sheet { columns: kept, row_numbers }

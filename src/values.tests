@@ -1,0 +1,61 @@
+fn key(text: Str, notation: Notation = :decimal_point) -> Key {
+  value = read(text, notation) else panic("it should be readable")
+  value.key
+}
+
+fn expect_rising(texts: [Str], notation: Notation) {
+  for i in 1..texts.size { expect key(texts[i - 1], notation) < key(texts[i], notation) }
+}
+
+test "numbers sort by value, however long they are" {
+  expect_rising(
+    ["-1e30", "(1,200)", "-10", "-9.5", "-0.12", "-0.1", "0", "1e-400", ".05", "0.5", "9", "10"],
+    :decimal_point,
+  )
+  expect_rising(["9007199254740992", "9007199254740993", "9007199254740993.01"], :decimal_point)
+  expect_rising(["-0,5", "2,25", "3", "1.500", "1.500,01 €"], :decimal_comma)
+}
+
+test "one number has one key, however it's spelled" {
+  for text in ["1200.00", "1,200", "+1200", "$1,200.0", "1.2E3", "1200 €", "12000e-1"] {
+    expect key(text) == key("1200")
+  }
+
+  for text in ["-$5", "$-5", "($5.00)"] { expect key(text) == key("-5") }
+  expect key("-0.0") == key("0")
+}
+
+test "other text isn't a number" {
+  for text in ["", "-", ".", "$", "007", "1,23", "1234,567", "1.2.3", "--5", "(-5)", "1e", "$5%"] {
+    expect read(text, :decimal_point) is none
+  }
+}
+
+fn scaled(units: i16, places: Int) -> Text {
+  digits = Int(units).abs().zero_pad(places + 1)
+  point = digits.size - places
+  "{if units < 0 { "-" } else { "" }}{digits[..point]}.{digits[point..]}"
+}
+
+type Places = Int where 0 <= it <= 4
+
+test "keys compare as the numbers do" (a: i16, a_places: Places, b: i16, b_places: Places) {
+  (left, right) = (key(scaled(a, a_places)), key(scaled(b, b_places)))
+  difference = Int(a) * 10.pow(b_places) - Int(b) * 10.pow(a_places)
+  expect (left < right) == (difference < 0)
+  expect (left == right) == (difference == 0)
+}
+
+test "dates sort by time" {
+  expect_rising(
+    ["1969-12-31", "2026-01-31T01:00:00+02:00", "2026-01-31", "2026-01-31 00:01", "9999-12-31"],
+    :year_first,
+  )
+  expect_rising(["12/31/2025", "1/2/2026", "02/01/2026"], :month_first)
+  expect_rising(["31.12.2025", "02.01.2026", "1.2.2026"], :day_first)
+  expect key("2026-01-31 00:00:00", :year_first) == key("1/31/2026", :month_first)
+  expect read("2026-02-30", :year_first) is none
+  expect read("31/1/2026", :month_first) is none
+}
+
+test "no text makes a reader panic" (text: Text, notation: Notation) { _ = read(text, notation) }
