@@ -1,0 +1,34 @@
+// Tables for other modules' tests, with the numbers that they were made from.
+import random
+import ./sheets { Sheet }
+
+// Each row's values, where none is a missing one.
+pub type Grid = List<List<Int?>>
+
+// The columns are called c0, c1 and so on. Those in `as_text` are only compared for equality.
+pub fn sheet_of(grid: Grid, width: Size, as_text: List<Text> = []) -> Sheet {
+  var text = List.filled_by(width, i => "c{i}").join(",")
+  for row in grid {
+    text.add("\n")
+    text.add(row.map(cell => if cell is some(value) { "{value}" } else { "null" }).join(","))
+  }
+
+  sheets.read(text, sheets.Layout { separator: :comma, as_text }) catch _ {
+    panic("it's valid CSV")
+  }
+}
+
+// Each column's values are below its spread. In every other column, some are missing.
+pub fn random_grid(seed: u64, row_count: Size, spreads: [Int]) -> Grid {
+  var rng = random.new(seed), grid = List<List<Int?>>()
+  for _ in 0..row_count {
+    var row = List<Int?>()
+    for i, spread in spreads {
+      row.push(if i % 2 == 1 and rng.below(5) == 0 { none } else { rng.below(spread) })
+    }
+
+    grid.push(row)
+  }
+
+  grid
+}
