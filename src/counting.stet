@@ -1,0 +1,88 @@
+// Counts the pairs of rows that match patterns, by combining the masks of each tile.
+import parallel
+import ./patterns { Pattern }
+import ./tiles { Mask, Packed, Slots, Tile, mask_words }
+
+// The strips are dealt out in turn to this many jobs, since later strips have more earlier rows.
+const job_count = 32
+
+// Patterns that differ only in their last term. The masks of their stem are combined just once.
+type Family { stem: List<Slots>, endings: List<Slots>, positions: List<Size> }
+
+fn families_of(wanted: [Pattern]) -> List<Family> {
+  var families = List<Family>(), by_stem = Map<Pattern, Size>()
+  for position, pattern in wanted {
+    last = pattern.last() else panic("a pattern has a term")
+    stem = pattern[..pattern.size - 1]
+    index = by_stem.get_or_insert(stem, families.size)
+    if index == families.size {
+      families.push(Family { stem: stem.map(Slots.of), endings: [], positions: [] })
+    }
+
+    families[index].endings.push(Slots.of(last))
+    families[index].positions.push(position)
+  }
+
+  families
+}
+
+// Returns how many pairs of rows match each pattern.
+pub fn count_pairs(packed: Packed, wanted: [Pattern]) -> List<Int> {
+  if wanted.is_empty() { return [] }
+  families = families_of(wanted)
+  columns = patterns.columns_of(wanted)
+  subtotals = parallel.filled_by(min(job_count, packed.strip_count()), job => {
+    var tile = Tile(packed), counts = List.filled(wanted.size, 0)
+    for strip in job..packed.strip_count() by job_count {
+      tile.each_block(packed, columns, strip, :earlier_rows, filled => {
+        count_tile(filled.masks, families, edit counts)
+      })
+    }
+
+    counts
+  })
+
+  var totals = List.filled(wanted.size, 0)
+  for i, position in families.flat_map(family => family.positions) {
+    totals[position] = subtotals.sum(counts => counts[i])
+  }
+
+  totals
+}
+
+// Returns the pairs in which all of the terms hold, with the rows in one order and in the other.
+inline fn combine(masks: [Mask], terms: [Slots]) -> (Mask, Mask) {
+  var forward = [u64.max_value(); mask_words], backward = [u64.max_value(); mask_words]
+  for term in terms {
+    (ahead, behind) = (masks[term.forward], masks[term.backward])
+    for k in 0..mask_words {
+      forward[k] &= ahead[k]
+      backward[k] &= behind[k]
+    }
+  }
+
+  (forward, backward)
+}
+
+// Adds to a count for each ending of each family, in order.
+simd fn count_tile(masks: [Mask], families: [Family], edit counts: [Int]) {
+  var start: Size = 0
+  for family in families {
+    edit own_counts = counts[start..start + family.endings.size]
+    start += family.endings.size
+    (forward, backward) = combine(masks, family.stem)
+    var any_pair: u64 = 0
+    for k in 0..mask_words { any_pair |= forward[k] | backward[k] }
+    if any_pair == 0 { continue }
+
+    for i, ending in family.endings {
+      (ahead, behind) = (masks[ending.forward], masks[ending.backward])
+      var count = 0
+      for k in 0..mask_words {
+        count += ((forward[k] & ahead[k]) | (backward[k] & behind[k])).count_ones()
+      }
+
+      own_counts[i] += count
+    }
+  }
+}

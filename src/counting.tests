@@ -1,0 +1,53 @@
+import ./patterns { Relation, Term }
+import ./samples { Grid, random_grid, sheet_of }
+
+fn plain_holds(pattern: Pattern, first: [Int?], second: [Int?]) -> Bool {
+  pattern.all(term => {
+    (some(a), some(b)) = (first[term.column], second[term.column]) else return false
+    match term.relation {
+      :equal => a == b
+      :greater => a > b
+      :smaller => a < b
+      :unequal => a != b
+      :known => true
+    }
+  })
+}
+
+// The plain double loop, over the numbers themselves and not their ranks.
+fn plain_count(grid: Grid, pattern: Pattern) -> Int {
+  var count = 0
+  for i in 0..grid.size {
+    for j in 0..i {
+      count += Int(plain_holds(pattern, grid[i], grid[j]) or plain_holds(pattern, grid[j], grid[i]))
+    }
+  }
+
+  count
+}
+
+type Small = Int where -1 <= it <= 2
+type Place = Int where 0 <= it < 3
+type Terms = List<(Place, Relation)> where 1 <= it.size <= 4
+
+fn pattern_of(terms: [(Place, Relation)]) -> Pattern {
+  terms.map(((column, relation)) => Term { column, relation })
+}
+
+test "counts equal a plain double loop's" (rows: List<[Small?; 3]>, drawn: List<Terms>) {
+  grid: Grid = rows.map(row => [row[0], row[1], row[2]])
+  wanted = drawn.map(terms => pattern_of(terms))
+  expect count_pairs(Packed(sheet_of(grid, 3)), wanted) == wanted.map(p => plain_count(grid, p))
+}
+
+test "counts equal a plain double loop's, over several blocks" {
+  grid = random_grid(2, each(511, 512, 513, 1030), [4, 2000, 300])
+  wanted = [
+    pattern_of([(1, :known)]),
+    pattern_of([(0, :equal), (1, :greater), (2, :smaller)]),
+    pattern_of([(2, :equal), (1, :unequal)]),
+    pattern_of([(0, :equal), (1, :greater), (2, :greater)]),
+  ]
+
+  expect count_pairs(Packed(sheet_of(grid, 3)), wanted) == wanted[..].map(p => plain_count(grid, p))
+}
