@@ -1,0 +1,73 @@
+// The rules that are looked for. Each one forbids a short pattern, of one of three shapes:
+// - Only equal values, as in "rows with the same customer never have the same start date".
+// - Equal values and one that's unequal: "rows with the same customer have the same region".
+// - Equal values and at least two orders: "in the same region, a higher quantity never has a
+//   higher price".
+import ./patterns { Pattern, Relation, Term, canonical }
+
+// In a pair that meets the conditions, the breach doesn't hold.
+pub data Rule { conditions: Pattern, breach: Term }
+
+// The pairs that break the rule.
+pub fn Rule.forbidden(self) -> Pattern { canonical(@conditions + [@breach]) }
+
+// The pairs that either support the rule or break it.
+pub fn Rule.applicable(self) -> Pattern {
+  canonical(@conditions + [Term { column: @breach.column, relation: :known }])
+}
+
+// Returns the rules that have one condition fewer.
+pub fn Rule.parents(self) -> List<Rule> {
+  @conditions.map(dropped => {
+    Rule { conditions: @conditions.filter(term => term != dropped), breach: @breach }
+  })
+}
+
+// Returns the rules that forbid this pattern. They're broken by the same pairs, but each draws its
+// conclusion about another column, and so has its own support.
+pub fn wordings(forbidden: Pattern) -> List<Rule> {
+  is_all_equal = forbidden.all(term => term.relation == :equal)
+  forbidden.filter(term => is_all_equal or term.relation != :equal).map(breach => {
+    conditions = forbidden.filter(term => term != breach)
+    is_backward = patterns.is_backward(conditions)
+    Rule {
+      conditions: canonical(conditions),
+      breach: if is_backward { breach.mirrored() } else { breach },
+    }
+  })
+}
+
+// Visits each pattern of this many terms that a rule may forbid, once, in its canonical form.
+pub fn each_candidate(is_ordered: [Bool], size: Int, visit: fn(Pattern)) {
+  var stems: List<Pattern> = [[]]
+  for _ in 1..size { stems = stems.flat_map(stem => extensions(stem, is_ordered)) }
+  for stem in stems {
+    for pattern in extensions(stem, is_ordered) {
+      // One order alone says no more than `unequal` does, since either row may come first.
+      if pattern.count(term => term.relation.is_order()) != 1 { visit(pattern) }
+    }
+  }
+}
+
+// Returns the stem with each term that may come next, on a later column.
+fn extensions(stem: Pattern, is_ordered: [Bool]) -> List<Pattern> {
+  relations: List<Relation> = if stem.any(term => term.relation == :unequal) {
+    [:equal]
+  } else if stem.any(term => term.relation.is_order()) {
+    [:equal, :greater, :smaller]
+  } else {
+    [:equal, :unequal, :greater]
+  }
+
+  start = if stem.last() is some(last) { last.column + 1 } else { 0 }
+  var extended = List<Pattern>()
+  for column in start..is_ordered.size {
+    for relation in relations {
+      if is_ordered[column] or not relation.is_order() {
+        extended.push(stem + [Term { column, relation }])
+      }
+    }
+  }
+
+  extended
+}

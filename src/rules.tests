@@ -1,0 +1,56 @@
+fn candidates(is_ordered: [Bool], size: Int) -> List<Pattern> {
+  var found = List<Pattern>()
+  each_candidate(is_ordered, size, pattern => found.push(pattern))
+  found
+}
+
+fn written(terms: [Term]) -> Text {
+  terms.map(term => "{term.column}{["=", ">", "<", "!", "?"][Int(term.relation)]}").join(" ")
+}
+
+test "only ordered columns are compared by order" {
+  expect candidates([true, false], 1).map(p => written(p)) == ["0=", "0!", "1=", "1!"]
+  expect candidates([true, false], 2).map(p => written(p)) == ["0= 1=", "0= 1!", "0! 1="]
+  expect candidates([true, true], 2).map(p => written(p))
+    == ["0= 1=", "0= 1!", "0! 1=", "0> 1>", "0> 1<"]
+  expect candidates([true, true], 3).is_empty()
+}
+
+test "each wording forbids the pattern that it came from" {
+  for pattern in candidates([true, true, false, true], each(1..=4)) {
+    expect not wordings(pattern).is_empty()
+    for rule in wordings(pattern) {
+      expect rule.forbidden() == pattern
+      expect not patterns.is_backward(rule.conditions)
+    }
+  }
+}
+
+// Returns which of the 81 ways that four columns can compare are matched by the pattern.
+fn matched_cases(pattern: Pattern) -> Set<Int> {
+  var cases = Set<Int>()
+  for case in 0..81 {
+    for direction in [1, -1] {
+      is_match = pattern.all(term => {
+        sign = direction * (case / 3.pow(term.column) % 3 - 1)
+        [sign == 0, sign > 0, sign < 0, sign != 0, true][Int(term.relation)]
+      })
+
+      if is_match { cases.add(case) }
+    }
+  }
+
+  cases
+}
+
+test "one rule implies another just when a truth table says so, and never one of its own size" {
+  all = [1, 2, 3, 4][..].flat_map(size => candidates([true; 4], size))
+  cases = all.map(pattern => matched_cases(pattern))
+  for i, wide in all {
+    for j, narrow in all {
+      is_implied = patterns.includes(wide, narrow)
+      expect is_implied == cases[i].has_all(cases[j])
+      if is_implied and i != j { expect wide.size < narrow.size }
+    }
+  }
+}
