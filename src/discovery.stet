@@ -1,0 +1,107 @@
+// Decides which rules to report, from the shortest to the longest.
+import ./census { Census }
+import ./patterns { Pattern }
+import ./rules { Rule }
+import ./sheets { Sheet }
+import ./tiles { Packed }
+
+pub type Percent = Decimal(4) where 0 <= it <= 100
+pub type Positive = Int where it >= 1
+
+pub data Criteria {
+  max_conditions: Size = 2,
+  max_exceptions: Percent = 2,
+  min_support: Positive = 10,
+  keep_coincidences: Bool = false,
+}
+
+// Returns how many exceptions are allowed among this many pairs or rows.
+fn Criteria.allowance(self, total: Int) -> Int {
+  total.mul_div(@max_exceptions.units, 1_000_000, :down) else panic("it's at most the total")
+}
+
+// A pair with a missing value in one of the rule's columns is in neither count.
+pub data Finding { rule: Rule, supporting: Int, violating: Int }
+
+pub fn Finding.applicable(self) -> Int { @supporting + @violating }
+
+// Returns the rules that almost always hold, best supported first.
+pub fn discover(sheet: Sheet, packed: Packed, criteria: Criteria) -> List<Finding> {
+  claim every i in 1..result.size { result[i - 1].supporting >= result[i].supporting }
+
+  is_ordered = sheet.columns.map(column => column.kind != :text)
+  var counts = Census(sheet), found = List<Finding>()
+  for size in 1..=min(criteria.max_conditions + 1, is_ordered.size) {
+    simpler = found.map(finding => finding.rule.forbidden())
+    var candidates = List<Pattern>()
+    rules.each_candidate(is_ordered, size, pattern => {
+      if not simpler.any(wide => patterns.includes(wide, pattern)) { candidates.push(pattern) }
+    })
+
+    counts.add(packed, candidates.flat_map(pattern => patterns_to_judge(pattern)))
+    found.append(candidates.filter_map(pattern => best_wording(sheet, counts, criteria, pattern)))
+  }
+
+  found.sort_by(finding => -finding.supporting)
+  found
+}
+
+// Returns the patterns whose counts `best_wording` looks up.
+fn patterns_to_judge(forbidden: Pattern) -> List<Pattern> {
+  var needed = List<Pattern>()
+  for wording in rules.wordings(forbidden) {
+    for rule in wording.parents() + [wording] {
+      needed.push(rule.forbidden())
+      needed.push(rule.applicable())
+    }
+  }
+
+  needed
+}
+
+// The wordings of one pattern imply each other, so only the best supported is reported.
+fn best_wording(sheet: Sheet, counts: Census, criteria: Criteria, forbidden: Pattern) -> Finding? {
+  rules.wordings(forbidden)
+    .map(rule => measure(counts, rule))
+    .filter(finding => qualifies(sheet, counts, criteria, finding))
+    .sorted_by(finding => (-finding.supporting, -finding.rule.breach.column))
+    .first()
+}
+
+fn measure(counts: Census, rule: Rule) -> Finding {
+  violating = counts.count(rule.forbidden())
+  Finding { rule, supporting: counts.count(rule.applicable()) - violating, violating }
+}
+
+fn qualifies(sheet: Sheet, counts: Census, criteria: Criteria, finding: Finding) -> Bool {
+  rule = finding.rule
+
+  // Few pairs share a value in any column that has many values, even if every value is repeated.
+  // So for "it never repeats", the exceptions have to be few beside the rows.
+  total = if rule.conditions.is_empty() and rule.breach.relation == :equal {
+    sheet.row_count() - sheet.columns[rule.breach.column].missing_count
+  } else {
+    finding.applicable()
+  }
+
+  finding.supporting >= criteria.min_support
+    and finding.violating <= criteria.allowance(total)
+    and (criteria.keep_coincidences
+      or rule.parents().all(parent => improves_on(finding, measure(counts, parent))))
+}
+
+const chance_factor = 4
+const chance_margin = 20
+
+// Returns whether a condition matters: at the rate of the rule that lacks it, there would have been
+// far more exceptions. Otherwise a column that seldom varies would seem to follow from every other,
+// and a rule with few pairs could hold by luck.
+fn improves_on(finding: Finding, parent: Finding) -> Bool {
+  // If no condition says which row is first, a pair that differs breaks an order only half the
+  // time.
+  is_undirected = parent.rule.breach.relation.is_order()
+    and not parent.rule.conditions.any(term => term.relation.is_order())
+  chances = i128(parent.applicable()) * (if is_undirected { 2 } else { 1 })
+  needed = i128(finding.violating) * chance_factor + chance_margin
+  i128(finding.applicable()) * parent.violating >= needed * chances
+}

@@ -1,0 +1,145 @@
+import random
+import ./patterns { Relation, Term }
+import ./samples { Grid, sheet_of }
+
+fn findings_in(
+  grid: Grid,
+  width: Size,
+  criteria: Criteria,
+  as_text: List<Text> = [],
+) -> List<Finding> {
+  sheet = sheet_of(grid, width, as_text)
+  discover(sheet, Packed(sheet), criteria)
+}
+
+// The model takes each pair in both orders, and shares no code with the program.
+fn plain_holds(term: Term, first: [Int?], second: [Int?]) -> Bool? {
+  (a, b) = (try first[term.column], try second[term.column])
+  [a == b, a > b, a < b, a != b][Int(term.relation)]
+}
+
+// Returns how many ordered pairs support the rule, and how many break it.
+fn plain_tally(grid: Grid, rule: Rule) -> (Int, Int) {
+  var supporting = 0, violating = 0
+  for i, first in grid {
+    for j, second in grid {
+      if i == j or rule.conditions.any(term => plain_holds(term, first, second) != true) {
+        continue
+      }
+
+      is_broken = plain_holds(rule.breach, first, second) else continue
+      if is_broken { violating += 1 } else { supporting += 1 }
+    }
+  }
+
+  (supporting, violating)
+}
+
+fn plain_finding(grid: Grid, rule: Rule, criteria: Criteria) -> Finding? {
+  (for_it, against_it) = plain_tally(grid, rule)
+  times = if rule.breach.relation is :equal | :unequal { 2 } else { 1 }
+  (supporting, violating) = (for_it / times, against_it / times)
+  var total = supporting + violating
+  if rule.conditions.is_empty() and rule.breach.relation == :equal {
+    total = grid.count(row => row[rule.breach.column] is not none)
+  }
+
+  if supporting < criteria.min_support { return none }
+  if violating * 1_000_000 > total * criteria.max_exceptions.units { return none }
+  for i in 0..rule.conditions.size {
+    var parent = copy rule
+    _ = parent.conditions.remove(i)
+    (held, broken) = plain_tally(grid, parent)
+    is_chance = (supporting + violating) * broken < (4 * violating + 20) * (held + broken)
+    if is_chance and not criteria.keep_coincidences { return none }
+  }
+
+  Finding { rule, supporting, violating }
+}
+
+// The list of candidates, their wordings and `includes` have tests of their own.
+fn plain_discover(grid: Grid, is_ordered: [Bool], criteria: Criteria) -> List<Finding> {
+  var found = List<Finding>()
+  for size in 1..=criteria.max_conditions + 1 {
+    rules.each_candidate(is_ordered, size, pattern => {
+      if found.any(simpler => patterns.includes(simpler.rule.forbidden(), pattern)) { return }
+      var best: Finding? = none
+      for rule in rules.wordings(pattern) {
+        finding = plain_finding(grid, rule, criteria) else continue
+        if finding.supporting >= (best?.supporting else 0) { best = finding }
+      }
+
+      if best is some(finding) { found.push(finding) }
+    })
+  }
+
+  found.sorted_by(finding => -finding.supporting)
+}
+
+// Has a region, a quantity, a price that falls with it in each region, and the region's manager.
+// About one cell in `noise` is missing, and as many are wrong.
+fn contracts(seed: u64, row_count: Size, noise: Int) -> Grid {
+  var rng = random.new(seed), grid = List<List<Int?>>()
+  for _ in 0..row_count {
+    (region, quantity) = (rng.below(3), rng.below(30))
+    var row: List<Int?> = [region, quantity, 20 + 4 * region - quantity / 3, region / 2]
+    for edit cell in row {
+      draw = rng.below(noise)
+      if draw == 0 { cell = none } else if draw == 1 { cell = rng.below(30) }
+    }
+
+    grid.push(row)
+  }
+
+  grid
+}
+
+type RowCount = Int where 0 <= it <= 45
+type Conditions = Int where 0 <= it <= 3
+
+test "the findings are the plain model's" (
+  seed: u64,
+  fewer_rows: RowCount,
+  max_conditions: Conditions,
+  keep_coincidences: Bool,
+) {
+  var rng = random.new(seed)
+  grid = contracts(seed, 45 - fewer_rows, [4, 30, 200][rng.below(3)])
+  limits: List<Percent> = [0, 2, 7.5, 30, 100]
+  criteria = Criteria {
+    max_conditions,
+    max_exceptions: limits[rng.below(5)],
+    min_support: [1, 10, 100][rng.below(3)],
+    keep_coincidences,
+  }
+
+  // A column with no values at all is text.
+  is_ordered = List.filled_by(4, i => i != 3 and grid.any(row => row[i] is not none))
+  expect findings_in(grid, 4, criteria, ["c3"]) == plain_discover(grid, is_ordered, criteria)
+}
+
+fn term(column: Size, relation: Relation) -> Term { Term { column, relation } }
+
+test "the planted rules are found, and those that they imply are left out" {
+  found = findings_in(contracts(1, 600, 1000), 4, Criteria {}, ["c0", "c3"])
+  expect found.map(finding => finding.rule) == [
+    Rule { conditions: [term(0, :equal)], breach: term(3, :unequal) },
+    Rule { conditions: [term(0, :equal), term(1, :greater)], breach: term(2, :greater) },
+    // The price's formula can be solved for the region too, so these are just as true.
+    Rule { conditions: [term(1, :equal), term(2, :equal)], breach: term(3, :unequal) },
+    Rule { conditions: [term(0, :equal), term(1, :equal)], breach: term(2, :unequal) },
+    Rule { conditions: [term(1, :equal), term(2, :equal)], breach: term(0, :unequal) },
+  ]
+}
+
+test "columns that have nothing to do with each other give no rules" {
+  expect findings_in(samples.random_grid(3, 400, [2, 5, 60, 200, 400]), 5, Criteria {}).is_empty()
+}
+
+test "a rule right at a limit is kept" {
+  // Of the 10 pairs, 6 support "it's always the same" and 4 break it.
+  grid: Grid = [[1], [1], [1], [1], [2], [none]]
+  expect findings_in(grid, 1, Criteria { max_exceptions: 40, min_support: 6 }).size == 1
+  expect findings_in(grid, 1, Criteria { max_exceptions: 39.9999, min_support: 6 }).is_empty()
+  expect findings_in(grid, 1, Criteria { max_exceptions: 40, min_support: 7 }).is_empty()
+}
