@@ -5,13 +5,20 @@ import cli
 import csv
 import io
 import system
+import ./discovery { Percent, Positive }
 import ./report
 import ./sheets
+import ./tiles
 
 // Finds the rules that almost always hold between the rows of a CSV table, and the records that
 // break them. Reads standard input if there's no FILE.
 data Options {
   file: cli.FileOrDash?,
+  max_exceptions: Percent = 2,   // the share of its pairs that may break a rule
+  min_support: Positive = 10,    // how many pairs have to support a rule
+  max_conditions: Size = 2,      // how many conditions a rule may have
+  keep_coincidences: Bool,       // keep rules that chance could explain
+  top: Positive?,                // show only the N best supported rules
   ignore: List<Text>,            // leave this column out
   text: List<Text>,              // compare this column only for equality, as for zip codes
   missing: List<Text>,           // take this word as a missing value
@@ -20,6 +27,7 @@ data Options {
 
 Options is cli.Cli {
   file as "FILE"
+  max_exceptions as "--max-exceptions PERCENT"
   ignore as "--ignore COLUMN"
   text as "--text COLUMN"
   missing as "--missing WORD"
@@ -36,6 +44,20 @@ fn load(options: Options) -> sheets.Sheet {
 
   input = io.reader_or_stdin(options.file?.path())
   sheets.read(input.read_all(), layout)
+}
+
+fn analyze(sheet: sheets.Sheet, options: Options) -> Text {
+  criteria = discovery.Criteria {
+    max_conditions: options.max_conditions,
+    max_exceptions: options.max_exceptions,
+    min_support: options.min_support,
+    keep_coincidences: options.keep_coincidences,
+  }
+
+  packed = tiles.Packed(sheet)
+  found = discovery.discover(sheet, packed, criteria)
+  shown = found[..min(options.top else found.size, found.size)]
+  report.write(sheet, shown, found.size)
 }
 
 // Prints the message on standard error, with any control characters escaped, and returns the code.
@@ -55,7 +77,7 @@ fn main() -> u8 {
     }
   }
 
-  output = report.describe_sheet(sheet)
+  output = analyze(sheet, options)
   io.with_stdout(add => add(output)) catch e {
     return report_error(3, "the output is incomplete: {e.text()}")
   }

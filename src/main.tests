@@ -31,6 +31,62 @@ test "the report says how each column is compared" with scenarios {
   })
 }
 
+// In each region, larger orders cost less. C07 is too cheap, and C20 has no price.
+fn orders() -> Text {
+  var text = "id,region,quantity,price\n"
+  for i in 0..40 {
+    quantity = 1 + i * 7 % 40
+    price = if i == 7 { "95" } else if i == 20 { "" } else { "{90 + 30 * (i % 2) - quantity}" }
+    text.add("C{i.zero_pad(2)},{if i % 2 == 0 { "east" } else { "west" }},{quantity},{price}\n")
+  }
+
+  text
+}
+
+test "the spec's example" with scenarios {
+  with_tool(() => {
+    expect run_command("", input: orders()) == CommandResult {
+      stdout: """
+        Compared 40 rows in 780 pairs.
+          As numbers: quantity, price
+          As text: id, region
+
+        Found 4 rules, ranked by support.
+
+        1. No two rows have the same id.
+           Supported by 780 pairs, and never broken.
+
+        2. No two rows have the same quantity.
+           Supported by 780 pairs, and never broken.
+
+        3. No two rows have the same price.
+           Supported by 741 pairs, and never broken.
+
+        4. Of two rows with the same region, the one with the higher quantity never has the higher price.
+           Supported by 354 pairs, and broken by 7 (1.93%).
+
+        """,
+    }
+  })
+}
+
+test "the options narrow the list" with scenarios {
+  with_tool(() => {
+    for (options, line) in [
+      ("--top 1", "Found 4 rules, ranked by support. Showing the top 1.\n"),
+      ("--max-conditions 1", "Found 3 rules,"),
+      ("--max-exceptions 1.9", "Found 3 rules,"),
+      ("--min-support 781", "Found no rules."),
+    ] {
+      expect run_command(options, input: orders()).stdout.contains(line)
+    }
+
+    expect run_command("in --max-exceptions 101").exit_code == 2
+    expect run_command("", input: "a,b\n").stdout.contains("Found no rules.")
+    expect run_command("in --ignore a --ignore b").stdout.contains("Found no rules.")
+  })
+}
+
 test "each mistake has its message and exit code" with scenarios {
   with_tool(() => {
     expect run_command("x") == refusal(2, "\"x\": no such file or folder")

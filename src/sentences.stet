@@ -1,0 +1,38 @@
+// Says a rule in English.
+import ./patterns { Term }
+import ./rules { Rule }
+import ./sheets { Sheet }
+
+pub fn sentence(sheet: Sheet, rule: Rule) -> Text {
+  same = listed(
+    rule.conditions
+      .filter(term => term.relation == :equal)
+      .map(term => sheet.columns[term.column].name)
+  )
+
+  subject = sheet.columns[rule.breach.column].name
+  match rule.breach.relation {
+    :unequal if same.is_empty() => "All rows have the same {subject}."
+    :unequal => "Rows with the same {same} have the same {subject}."
+    :equal if same.is_empty() => "No two rows have the same {subject}."
+    :equal => "Rows with the same {same} never have the same {subject}."
+    :greater | :smaller => {
+      rows = if same.is_empty() { "two rows" } else { "two rows with the same {same}" }
+      orders = rule.conditions.filter(term => term.relation.is_order())
+      first = listed(orders.map(term => comparative(sheet, term)))
+      "Of {rows}, the one with {first} never has {comparative(sheet, rule.breach)}."
+    }
+    :known => panic("no rule forbids a value to be known")
+  }
+}
+
+fn comparative(sheet: Sheet, term: Term) -> Text {
+  column = sheet.columns[term.column]
+  (more, less) = if column.kind == :dates { ("later", "earlier") } else { ("higher", "lower") }
+  "the {if term.relation == :greater { more } else { less }} {column.name}"
+}
+
+fn listed(items: [Text]) -> Text {
+  if items.size <= 2 { return items.join(" and ") }
+  "{items[..items.size - 1].join(", ")} and {items[items.size - 1]}"
+}
