@@ -1,7 +1,7 @@
 // Counts the pairs of rows that match patterns, by combining the masks of each tile.
 import parallel
 import ./patterns { Pattern }
-import ./tiles { Mask, Packed, Slots, Tile, mask_words }
+import ./tiles { Mask, Packed, Slots, Tile, mask_words, row_words, strip_rows }
 
 // The strips are dealt out in turn to this many jobs, since later strips have more earlier rows.
 const job_count = 32
@@ -83,6 +83,39 @@ simd fn count_tile(masks: [Mask], families: [Family], edit counts: [Int]) {
       }
 
       own_counts[i] += count
+    }
+  }
+}
+
+// Returns, for each pattern and each row, how many other rows make a matching pair with that row.
+pub fn count_partners(packed: Packed, wanted: [Pattern]) -> List<List<Int>> {
+  slots = wanted.map(pattern => pattern.map(term => Slots.of(term)))
+  columns = patterns.columns_of(wanted)
+  by_strip = parallel.filled_by(packed.strip_count(), strip => {
+    var tile = Tile(packed), counts = List.filled(wanted.size, [0; strip_rows])
+    tile.each_block(packed, columns, strip, :other_rows, filled => {
+      count_tile_by_row(filled.masks, slots, edit counts)
+    })
+
+    counts
+  })
+
+  List.filled_by(wanted.size, i => {
+    List.filled_by(packed.row_count, row => by_strip[row / strip_rows][i][row % strip_rows])
+  })
+}
+
+simd fn count_tile_by_row(masks: [Mask], wanted: [List<Slots>], edit counts: [[Int; strip_rows]]) {
+  for i, terms in wanted {
+    (forward, backward) = combine(masks, terms)
+    for row in 0..strip_rows {
+      var count = 0
+      for word in 0..row_words {
+        k = row * row_words + word
+        count += (forward[k] | backward[k]).count_ones()
+      }
+
+      counts[i][row] += count
     }
   }
 }

@@ -51,3 +51,19 @@ test "counts equal a plain double loop's, over several blocks" {
 
   expect count_pairs(Packed(sheet_of(grid, 3)), wanted) == wanted[..].map(p => plain_count(grid, p))
 }
+
+test "each row's partners are a plain loop's, and never itself" {
+  grid = random_grid(4, 520, [4, 2000, 300])
+  wanted = [pattern_of([(0, :equal)]), pattern_of([(0, :equal), (1, :greater), (2, :smaller)])]
+  counts = count_partners(Packed(sheet_of(grid, 3)), wanted)
+  for i, pattern in wanted {
+    for row, own in grid {
+      partners = List.filled_by(grid.size, other => {
+        other != row
+          and (plain_holds(pattern, own, grid[other]) or plain_holds(pattern, grid[other], own))
+      })
+
+      expect counts[i][row] == partners.count(is_partner => is_partner)
+    }
+  }
+}

@@ -64,6 +64,10 @@ test "the spec's example" with scenarios {
 
         4. Of two rows with the same region, the one with the higher quantity never has the higher price.
            Supported by 354 pairs, and broken by 7 (1.93%).
+           1 record accounts for all of those:
+             pairs  row  id   region  quantity  price
+                 7    9  C07  west    10        95
+                vs    5  C03  west    22        98
 
         """,
     }
@@ -84,6 +88,14 @@ test "the options narrow the list" with scenarios {
     expect run_command("in --max-exceptions 101").exit_code == 2
     expect run_command("", input: "a,b\n").stdout.contains("Found no rules.")
     expect run_command("in --ignore a --ignore b").stdout.contains("Found no rules.")
+  })
+}
+
+test "a cell can't send commands to the terminal" with scenarios {
+  with_tool(() => {
+    input = "\"a\u{1b}[2J\"\n" + "x\n".repeat(200) + "\"y\u{1b}[2J\nz\"\n"
+    output = run_command("", input: input).stdout
+    expect output.contains("200  202  y\u{fffd}[2J\u{fffd}z\n") and not output.contains("\u{1b}")
   })
 }
 

@@ -1,16 +1,22 @@
 // Writes the report that people read.
 import printf { replace_control_chars }
+import unicode
+import ./blame { Explained }
 import ./columns
 import ./discovery { Finding }
 import ./sentences { sentence }
 import ./sheets { Sheet }
 
 // `shown` is the top of a list of `found_count` findings.
-pub fn write(sheet: Sheet, shown: [Finding], found_count: Size) -> Text {
+pub fn write(sheet: Sheet, shown: [Explained], found_count: Size) -> Text {
   var out = "{describe_sheet(sheet)}\n{describe_total(shown.size, found_count)}\n"
-  for i, finding in shown {
+  for i, explained in shown {
+    finding = explained.finding
     out.add("\n{i + 1}. {replace_control_chars(sentence(sheet, finding.rule))}\n")
     out.add("   {describe_counts(finding)}\n")
+    if explained.culprits.is_empty() { continue }
+    out.add("   {describe_coverage(explained)}\n")
+    for line in culprit_table(sheet, explained).lines() { out.add("     {line}\n") }
   }
 
   out
@@ -30,6 +36,34 @@ fn describe_counts(finding: Finding) -> Text {
   if finding.violating == 0 { return "{support}, and never broken." }
   share = percentage(finding.violating, finding.applicable())
   "{support}, and broken by {finding.violating.with_commas()} ({share})."
+}
+
+fn describe_coverage(explained: Explained) -> Text {
+  (covered, violating) = (explained.covered(), explained.finding.violating)
+  share = if covered == violating { "all" } else { percentage(covered, violating) }
+  "{explained.culprits.size.with_noun("record accounts", "records account")} for {share} of those:"
+}
+
+// Each culprit has a line, and under it is one of the rows that it conflicts with. The table's
+// first column is shown too, since it's usually an id.
+fn culprit_table(sheet: Sheet, explained: Explained) -> Text {
+  var shown = explained.finding.rule.columns()
+  if not shown.has(0) { shown.insert(0, 0) }
+  var header: List<Text> = ["pairs", "row"]
+  for i in shown { header.push(sheet.columns[i].name) }
+  var lines: List<List<Text>> = [header]
+  for culprit in explained.culprits {
+    lines.push(table_line(sheet, shown, culprit.pairs.with_commas(), culprit.row))
+    lines.push(table_line(sheet, shown, "vs", culprit.partner))
+  }
+
+  unicode.format_table(lines, [:right, :right])
+}
+
+fn table_line(sheet: Sheet, shown: [Size], label: Str, row: Size) -> List<Text> {
+  var cells: List<Text> = [label, "{sheet.row_numbers[row]}"]
+  for i in shown { cells.push(sheet.columns[i].text(row)) }
+  cells
 }
 
 // This rounds down, so that only the whole is called 100%.

@@ -8,6 +8,9 @@ import ./patterns { Pattern, Relation, Term, canonical }
 // In a pair that meets the conditions, the breach doesn't hold.
 pub data Rule { conditions: Pattern, breach: Term }
 
+// The conclusion's column comes last.
+pub fn Rule.columns(self) -> List<Size> { (@conditions + [@breach]).map(term => term.column) }
+
 // The pairs that break the rule.
 pub fn Rule.forbidden(self) -> Pattern { canonical(@conditions + [@breach]) }
 

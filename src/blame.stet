@@ -1,0 +1,81 @@
+// Finds the few records that are in most of a rule's exceptions.
+import parallel
+import ./counting
+import ./discovery { Finding }
+import ./patterns { Pattern }
+import ./sheets { Sheet }
+import ./tiles { Packed }
+
+// `row` breaks the rule with `pairs` other rows, of which `partner` is one. That leaves out the
+// culprits before it, so no pair is counted twice. Rows are counted from 0 here.
+pub data Culprit { row: Size, pairs: Int, partner: Size }
+
+pub data Explained { finding: Finding, culprits: List<Culprit> }
+
+pub fn Explained.covered(self) -> Int { @culprits.sum(culprit => culprit.pairs) }
+
+// Each rule needs a count for every row, so only this many are worked on at once.
+const batch_size = 64
+
+pub fn explain(sheet: Sheet, packed: Packed, findings: [Finding], limit: Size) -> List<Explained> {
+  var explained = findings.map(finding => Explained { finding, culprits: [] })
+  var broken = List<Size>()
+  for i, finding in findings {
+    if finding.violating > 0 and limit > 0 { broken.push(i) }
+  }
+
+  for batch in broken.chunks(batch_size) {
+    forbidden = batch.map(i => findings[i].rule.forbidden())
+    counts = counting.count_partners(packed, forbidden)
+    chosen = parallel.filled_by(batch.size, k => culprits(sheet, forbidden[k], counts[k], limit))
+    for k, i in batch { explained[i].culprits = chosen[k] }
+  }
+
+  explained
+}
+
+// Takes the row that's in the most exceptions, sets those aside, and repeats. So a good row isn't
+// blamed for the pairs that it makes with bad ones. `left` has each row's number of exceptions.
+fn culprits(sheet: Sheet, forbidden: Pattern, take left: List<Int>, limit: Size) -> List<Culprit> {
+  require left.size == sheet.row_count()
+
+  claim every culprit in result { is_conflict(sheet, forbidden, culprit.row, culprit.partner) }
+
+  var chosen = List<Culprit>()
+  while chosen.size < limit {
+    row = left.find_max_by(count => count) else break
+    if left[row] == 0 { break }
+    partners = partners_of(sheet, forbidden, left, row)
+
+    // The partner with the fewest exceptions of its own is the likeliest to be right.
+    partner = partners.min_by(other => left[other]) else panic("the row is in an exception")
+    chosen.push(Culprit { row, pairs: partners.size, partner })
+    left[row] = 0
+    for other in partners { left[other] -= 1 }
+  }
+
+  chosen
+}
+
+fn partners_of(sheet: Sheet, forbidden: Pattern, left: [Int], row: Size) -> List<Size> {
+  require left.size == sheet.row_count(), row < left.size
+
+  claim every other in result { is_conflict(sheet, forbidden, row, other) }
+
+  var partners = List<Size>()
+  for other, count in left {
+    if count > 0 and other != row and patterns.matches(sheet, forbidden, row, other) {
+      partners.push(other)
+    }
+  }
+
+  partners
+}
+
+// Two different rows of the table make a pair that the rule forbids.
+spec fn is_conflict(sheet: Sheet, forbidden: Pattern, row: Size, other: Size) -> Bool {
+  row != other
+    and row < sheet.row_count()
+    and other < sheet.row_count()
+    and patterns.matches(sheet, forbidden, row, other)
+}

@@ -1,0 +1,62 @@
+import ./discovery { Criteria, discover }
+import ./patterns { Term }
+import ./rules { Rule }
+import ./samples { Grid, random_grid, sheet_of }
+
+fn is_broken(rule: Rule, first: [Int?], second: [Int?]) -> Bool {
+  (rule.conditions + [rule.breach]).all(term => {
+    (some(a), some(b)) = (first[term.column], second[term.column]) else return false
+    [a == b, a > b, a < b, a != b][Int(term.relation)]
+  })
+}
+
+// Checks the culprits against a plain list of the pairs that break the rule.
+fn check_culprits(grid: Grid, explained: Explained) {
+  rule = explained.finding.rule
+  var pairs = List<[Int; 2]>()
+  for i in 0..grid.size {
+    for j in 0..i {
+      if is_broken(rule, grid[i], grid[j]) or is_broken(rule, grid[j], grid[i]) {
+        pairs.push([i, j])
+      }
+    }
+  }
+
+  expect pairs.size == explained.finding.violating
+  for culprit in explained.culprits {
+    shares = List.filled_by(grid.size, row => pairs.count(pair => pair.has(row)))
+    expect culprit.pairs == shares[culprit.row] and shares.max() == culprit.pairs
+    expect pairs.has([max(culprit.row, culprit.partner), min(culprit.row, culprit.partner)])
+    pairs.retain(pair => not pair.has(culprit.row))
+  }
+
+  expect pairs.is_empty()
+}
+
+test "with no limit, the culprits account for every exception once, worst first" (seed: u64) {
+  grid = random_grid(seed, 14, [2, 3, 5, 9])
+  sheet = sheet_of(grid, 4)
+  packed = Packed(sheet)
+  criteria = Criteria { max_exceptions: 25, min_support: 1, keep_coincidences: true }
+  for explained in explain(sheet, packed, discover(sheet, packed, criteria), grid.size) {
+    check_culprits(grid, explained)
+  }
+}
+
+test "the wrong rows are blamed and no others, for more rules than one batch holds" {
+  var grid: Grid = List.filled_by(30, row => [row, row])
+  grid[3][1] = 99
+  grid[20][1] = 12
+  sheet = sheet_of(grid, 2)
+  rule = Rule {
+    conditions: [Term { column: 0, relation: :greater }],
+    breach: Term { column: 1, relation: :smaller },
+  }
+
+  findings = List.filled(batch_size + 1, Finding { rule, supporting: 402, violating: 33 })
+  limit = each(0, 1, 5)
+  worst = [Culprit { row: 3, pairs: 26, partner: 4 }, Culprit { row: 20, pairs: 7, partner: 13 }]
+  for explained in explain(sheet, Packed(sheet), findings, limit) {
+    expect explained.culprits == worst.first_items(limit)
+  }
+}
