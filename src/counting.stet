@@ -28,13 +28,18 @@ fn families_of(wanted: [Pattern]) -> List<Family> {
 
 // Returns how many pairs of rows match each pattern.
 pub fn count_pairs(packed: Packed, wanted: [Pattern]) -> List<Int> {
+  count_in_strips(packed, wanted, List.filled_by(packed.strip_count(), strip => strip))
+}
+
+// Counts just the pairs whose later row is in one of these strips.
+pub fn count_in_strips(packed: Packed, wanted: [Pattern], strips: [Size]) -> List<Int> {
   if wanted.is_empty() { return [] }
   families = families_of(wanted)
   columns = patterns.columns_of(wanted)
-  subtotals = parallel.filled_by(min(job_count, packed.strip_count()), job => {
+  subtotals = parallel.filled_by(min(job_count, strips.size), job => {
     var tile = Tile(packed), counts = List.filled(wanted.size, 0)
-    for strip in job..packed.strip_count() by job_count {
-      tile.each_block(packed, columns, strip, :earlier_rows, filled => {
+    for i in job..strips.size by job_count {
+      tile.each_block(packed, columns, strips[i], :earlier_rows, filled => {
         count_tile(filled.masks, families, edit counts)
       })
     }

@@ -1,7 +1,9 @@
 // Decides which rules to report, from the shortest to the longest.
+import parallel
 import ./census { Census }
 import ./patterns { Pattern }
 import ./rules { Rule }
+import ./screening
 import ./sheets { Sheet }
 import ./tiles { Packed }
 
@@ -25,25 +27,60 @@ pub data Finding { rule: Rule, supporting: Int, violating: Int }
 
 pub fn Finding.applicable(self) -> Int { @supporting + @violating }
 
+// A wide table has millions of candidates, so only this many are in memory at once.
+const batch_size = 100_000
+
 // Returns the rules that almost always hold, best supported first.
 pub fn discover(sheet: Sheet, packed: Packed, criteria: Criteria) -> List<Finding> {
   claim every i in 1..result.size { result[i - 1].supporting >= result[i].supporting }
 
   is_ordered = sheet.columns.map(column => column.kind != :text)
+  longest = min(criteria.max_conditions + 1, is_ordered.size)
   var counts = Census(sheet), found = List<Finding>()
-  for size in 1..=min(criteria.max_conditions + 1, is_ordered.size) {
+  for size in 1..=longest {
     simpler = found.map(finding => finding.rule.forbidden())
-    var candidates = List<Pattern>()
-    rules.each_candidate(is_ordered, size, pattern => {
-      if not simpler.any(wide => patterns.includes(wide, pattern)) { candidates.push(pattern) }
-    })
+    rules.each_batch(is_ordered, size, batch_size, batch => {
+      var candidates = parallel.filter(batch, pattern => {
+        not simpler.any(wide => patterns.includes(wide, pattern))
+      })
 
-    counts.add(packed, candidates.flat_map(pattern => patterns_to_judge(pattern)))
-    found.append(candidates.filter_map(pattern => best_wording(sheet, counts, criteria, pattern)))
+      // Shorter patterns would be counted in full anyway, as the conditions of longer rules.
+      if size == longest and size > 1 {
+        candidates = screen(packed, edit counts, criteria, candidates)
+      }
+
+      counts.add(packed, candidates.flat_map(pattern => patterns_to_judge(pattern)))
+      found.append(candidates.filter_map(pattern => best_wording(sheet, counts, criteria, pattern)))
+    })
   }
 
   found.sort_by(finding => -finding.supporting)
   found
+}
+
+// Drops candidates that are sure not to qualify. A rule can't apply to more pairs than meet its
+// conditions, which limits its support and the exceptions that it's allowed.
+fn screen(
+  packed: Packed,
+  edit counts: Census,
+  criteria: Criteria,
+  candidates: [Pattern],
+) -> List<Pattern> {
+  conditions =
+    parallel.map(candidates, pattern => { rules.wordings(pattern).map(rule => rule.conditions) })
+
+  counts.add(packed, conditions.flat_map(each_wording => each_wording))
+  reaches = parallel.map(conditions, each_wording => {
+    each_wording.map(pattern => counts.count(pattern)).max() else panic("it has a wording")
+  })
+
+  var entries = List<screening.Entry>()
+  for i, pattern in candidates {
+    if reaches[i] < criteria.min_support { continue }
+    entries.push(screening.Entry { pattern, allowance: criteria.allowance(reaches[i]) })
+  }
+
+  screening.survivors(packed, entries)
 }
 
 // Returns the patterns whose counts `best_wording` looks up.

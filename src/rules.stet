@@ -52,6 +52,20 @@ pub fn each_candidate(is_ordered: [Bool], size: Int, visit: fn(Pattern)) {
   }
 }
 
+// Visits the same patterns in lists of at most `batch_size`.
+pub fn each_batch(is_ordered: [Bool], size: Int, batch_size: Int, visit: fn([Pattern])) {
+  var batch = List<Pattern>()
+  each_candidate(is_ordered, size, pattern => {
+    batch.push(pattern)
+    if batch.size == batch_size {
+      visit(batch)
+      batch.clear()
+    }
+  })
+
+  if not batch.is_empty() { visit(batch) }
+}
+
 // Returns the stem with each term that may come next, on a later column.
 fn extensions(stem: Pattern, is_ordered: [Bool]) -> List<Pattern> {
   relations: List<Relation> = if stem.any(term => term.relation == :unequal) {

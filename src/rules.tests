@@ -54,3 +54,14 @@ test "one rule implies another just when a truth table says so, and never one of
     }
   }
 }
+
+test "batches hold every candidate once" {
+  batch_size = each(1, 4, 15, 16)
+  var joined = List<Pattern>()
+  each_batch([true; 3], 2, batch_size, batch => {
+    expect 1 <= batch.size <= batch_size
+    joined.extend(batch)
+  })
+
+  expect joined == candidates([true; 3], 2)
+}
