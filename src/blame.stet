@@ -14,20 +14,26 @@ pub data Explained { finding: Finding, culprits: List<Culprit> }
 
 pub fn Explained.covered(self) -> Int { @culprits.sum(culprit => culprit.pairs) }
 
+// How many records to list: the usual number, or up to `extended` if that's enough for them to
+// account for most of the exceptions.
+pub data Quota { usual: Size = 10, extended: Size = 100 } where usual <= extended
+
+pub fn Quota.exactly(count: Size) -> Quota { Quota { usual: count, extended: count } }
+
 // Each rule needs a count for every row, so only this many are worked on at once.
 const batch_size = 64
 
-pub fn explain(sheet: Sheet, packed: Packed, findings: [Finding], limit: Size) -> List<Explained> {
+pub fn explain(sheet: Sheet, packed: Packed, findings: [Finding], quota: Quota) -> List<Explained> {
   var explained = findings.map(finding => Explained { finding, culprits: [] })
   var broken = List<Size>()
   for i, finding in findings {
-    if finding.violating > 0 and limit > 0 { broken.push(i) }
+    if finding.violating > 0 and quota.extended > 0 { broken.push(i) }
   }
 
   for batch in broken.chunks(batch_size) {
     forbidden = batch.map(i => findings[i].rule.forbidden())
     counts = counting.count_partners(packed, forbidden)
-    chosen = parallel.filled_by(batch.size, k => culprits(sheet, forbidden[k], counts[k], limit))
+    chosen = parallel.filled_by(batch.size, k => culprits(sheet, forbidden[k], counts[k], quota))
     for k, i in batch { explained[i].culprits = chosen[k] }
   }
 
@@ -36,24 +42,31 @@ pub fn explain(sheet: Sheet, packed: Packed, findings: [Finding], limit: Size) -
 
 // Takes the row that's in the most exceptions, sets those aside, and repeats. So a good row isn't
 // blamed for the pairs that it makes with bad ones. `left` has each row's number of exceptions.
-fn culprits(sheet: Sheet, forbidden: Pattern, take left: List<Int>, limit: Size) -> List<Culprit> {
+fn culprits(sheet: Sheet, forbidden: Pattern, take left: List<Int>, quota: Quota) -> List<Culprit> {
   require left.size == sheet.row_count()
 
   claim every culprit in result { is_conflict(sheet, forbidden, culprit.row, culprit.partner) }
 
-  var chosen = List<Culprit>()
-  while chosen.size < limit {
+  half = left.sum() / 4  // Each exception is in the counts of two rows.
+  var chosen = List<Culprit>(), covered = 0
+  while chosen.size < quota.usual or (chosen.size < quota.extended and covered <= half) {
     row = left.find_max_by(count => count) else break
     if left[row] == 0 { break }
+
+    // No later row will be in more exceptions than this one.
+    is_spread_out = covered + left[row] * (quota.extended - chosen.size) <= half
+    if is_spread_out and chosen.size >= quota.usual { break }
     partners = partners_of(sheet, forbidden, left, row)
 
     // The partner with the fewest exceptions of its own is the likeliest to be right.
     partner = partners.min_by(other => left[other]) else panic("the row is in an exception")
     chosen.push(Culprit { row, pairs: partners.size, partner })
+    covered += partners.size
     left[row] = 0
     for other in partners { left[other] -= 1 }
   }
 
+  if covered <= half { chosen.truncate(quota.usual) }
   chosen
 }
 

@@ -38,7 +38,12 @@ test "with no limit, the culprits account for every exception once, worst first"
   sheet = sheet_of(grid, 4)
   packed = Packed(sheet)
   criteria = Criteria { max_exceptions: 25, min_support: 1, keep_coincidences: true }
-  for explained in explain(sheet, packed, discover(sheet, packed, criteria), grid.size) {
+  for explained in explain(
+    sheet,
+    packed,
+    discover(sheet, packed, criteria),
+    Quota.exactly(grid.size),
+  ) {
     check_culprits(grid, explained)
   }
 }
@@ -56,7 +61,18 @@ test "the wrong rows are blamed and no others, for more rules than one batch hol
   findings = List.filled(batch_size + 1, Finding { rule, supporting: 402, violating: 33 })
   limit = each(0, 1, 5)
   worst = [Culprit { row: 3, pairs: 26, partner: 4 }, Culprit { row: 20, pairs: 7, partner: 13 }]
-  for explained in explain(sheet, Packed(sheet), findings, limit) {
+  for explained in explain(sheet, Packed(sheet), findings, Quota.exactly(limit)) {
     expect explained.culprits == worst.first_items(limit)
+  }
+}
+
+test "the list grows if that lets it account for most exceptions" {
+  // Each of 12 odd rows differs from the 20 others, so 6 account for just half and 7 for most.
+  sheet = sheet_of(List.filled_by(32, row => [Int(row < 12)]), 1)
+  rule = Rule { conditions: [], breach: Term { column: 0, relation: :unequal } }
+  finding = Finding { rule, supporting: 256, violating: 240 }
+  for (usual, extended, listed) in [(2, 6, 2), (2, 7, 7), (2, 50, 7), (9, 50, 9), (20, 50, 12)] {
+    explained = explain(sheet, Packed(sheet), [finding], Quota { usual, extended })
+    expect explained[0].culprits.size == listed
   }
 }

@@ -20,7 +20,7 @@ data Options {
   max_conditions: Size = 2,      // how many conditions a rule may have
   keep_coincidences: Bool,       // keep rules that chance could explain
   top: Positive?,                // show only the N best supported rules
-  records: Size = 10,            // how many records to list for each rule
+  records: Size?,                // list at most N records for each rule
   ignore: List<Text>,            // leave this column out
   text: List<Text>,              // compare this column only for equality, as for zip codes
   missing: List<Text>,           // take this word as a missing value
@@ -59,7 +59,8 @@ fn analyze(sheet: sheets.Sheet, options: Options) -> Text {
   packed = tiles.Packed(sheet)
   found = discovery.discover(sheet, packed, criteria)
   shown = found[..min(options.top else found.size, found.size)]
-  report.write(sheet, blame.explain(sheet, packed, shown, options.records), found.size)
+  quota = if options.records is some(count) { blame.Quota.exactly(count) } else { blame.Quota {} }
+  report.write(sheet, blame.explain(sheet, packed, shown, quota), found.size)
 }
 
 // Prints the message on standard error, with any control characters escaped, and returns the code.
