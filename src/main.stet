@@ -7,6 +7,7 @@ import io
 import system
 import ./blame
 import ./discovery { Percent, Positive }
+import ./json_report
 import ./report
 import ./sheets
 import ./tiles
@@ -21,6 +22,7 @@ data Options {
   keep_coincidences: Bool,       // keep rules that chance could explain
   top: Positive?,                // show only the N best supported rules
   records: Size?,                // list at most N records for each rule
+  json: Bool,                    // write the report as JSON
   ignore: List<Text>,            // leave this column out
   text: List<Text>,              // compare this column only for equality, as for zip codes
   missing: List<Text>,           // take this word as a missing value
@@ -60,7 +62,9 @@ fn analyze(sheet: sheets.Sheet, options: Options) -> Text {
   found = discovery.discover(sheet, packed, criteria)
   shown = found[..min(options.top else found.size, found.size)]
   quota = if options.records is some(count) { blame.Quota.exactly(count) } else { blame.Quota {} }
-  report.write(sheet, blame.explain(sheet, packed, shown, quota), found.size)
+  explained = blame.explain(sheet, packed, shown, quota)
+  if options.json { return json_report.write(sheet, explained, found.size) }
+  report.write(sheet, explained, found.size)
 }
 
 // Prints the message on standard error, with any control characters escaped, and returns the code.
@@ -76,6 +80,7 @@ fn main() -> u8 {
       csv.ParseError(cause) => report_error(1, "{cause}")
       sheets.Problem(:not_utf8) => report_error(1, "the table isn't UTF-8 text")
       sheets.Problem(:no_header) => report_error(1, "the table has no header row")
+      sheets.Problem(:repeated_name(name)) => report_error(1, "two columns are called \"{name}\"")
       sheets.Problem(:no_such_column(name)) => report_error(2, "no column is called \"{name}\"")
     }
   }

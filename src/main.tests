@@ -74,6 +74,24 @@ test "the spec's example" with scenarios {
   })
 }
 
+test "the same report as JSON" with scenarios {
+  with_tool(() => {
+    output = run_command("--json", input: orders()).stdout
+    expect output.starts_with(`{"rows":40,"columns":[{"name":"id","kind":"text","missing":0},`)
+    expect output.ends_with(
+      [
+        `"conditions":[{"column":"region","relation":"equal"},`,
+        `{"column":"quantity","relation":"greater"}],`,
+        `"forbids":{"column":"price","relation":"greater"},`,
+        `"supporting_pairs":354,"violating_pairs":7,"exceptions":[{"pairs":7,`,
+        `"record":{"row":9,"values":{"region":"west","quantity":"10","price":"95"}},`,
+        `"conflicts_with":{"row":5,"values":{"region":"west","quantity":"22","price":"98"}}}]}]}`,
+        "\n",
+      ].join("")
+    )
+  })
+}
+
 test "the options narrow the list" with scenarios {
   with_tool(() => {
     for (options, line) in [

@@ -87,19 +87,10 @@ fn describe_sheet(sheet: Sheet) -> Text {
   }
 
   for column in sheet.columns {
-    if describe_doubt(sheet, column) is some(note) {
+    if sentences.doubt(sheet, column) is some(note) {
       out.add("  Note: {replace_control_chars(note)}\n")
     }
   }
 
   out
-}
-
-fn describe_doubt(sheet: Sheet, column: columns.Column) -> Text? {
-  reason = match try column.doubt {
-    :misfit(row) => "row {sheet.row_numbers[row]} has \"{column.text(row)}\""
-    :day_or_month_first => "its dates could begin with the day or the month"
-  }
-
-  "{column.name} is compared as text, because {reason}."
 }

@@ -1,4 +1,5 @@
-// Says a rule in English.
+// Says a rule, or a doubt about a column, in English.
+import ./columns { Column }
 import ./patterns { Term }
 import ./rules { Rule }
 import ./sheets { Sheet }
@@ -35,4 +36,13 @@ fn comparative(sheet: Sheet, term: Term) -> Text {
 fn listed(items: [Text]) -> Text {
   if items.size <= 2 { return items.join(" and ") }
   "{items[..items.size - 1].join(", ")} and {items[items.size - 1]}"
+}
+
+pub fn doubt(sheet: Sheet, column: Column) -> Text? {
+  reason = match try column.doubt {
+    :misfit(row) => "row {sheet.row_numbers[row]} has \"{column.text(row)}\""
+    :day_or_month_first => "its dates could begin with the day or the month"
+  }
+
+  "{column.name} is compared as text, because {reason}."
 }

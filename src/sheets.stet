@@ -24,7 +24,7 @@ pub data Layout {
   as_text: List<Text> = [],      // These columns are text, even if they look like numbers.
 }
 
-pub type Problem = not_utf8 | no_header | no_such_column(Text)
+pub type Problem = not_utf8 | no_header | repeated_name(Text) | no_such_column(Text)
 
 pub fn read(bytes: [u8], layout: Layout = Layout {}) -> Sheet {
   text = bytes.utf8() else fail Problem.not_utf8
@@ -33,6 +33,12 @@ pub fn read(bytes: [u8], layout: Layout = Layout {}) -> Sheet {
   if reader.names.is_empty() { fail Problem.no_header }
 
   names = List.filled_by(reader.names.size, i => column_name(reader.names[i], i))
+  var seen = Set<Text>()
+  for name in names {
+    if seen.has(name) { fail Problem.repeated_name(name) }
+    seen.add(name)
+  }
+
   for name in layout.ignored + layout.as_text {
     if not names.has(name) { fail Problem.no_such_column(name) }
   }

@@ -20,6 +20,7 @@ test "an ignored column is left out" {
 
 test "a damaged file is refused" {
   expect read("") fails Problem.no_header
+  expect read("a, a\n") fails Problem.repeated_name("a")
   expect read([0xff]) fails Problem.not_utf8
   expect read("a,b\n1,2\n3\n") fails csv.ParseError { line: 3, kind: :wrong_cell_count }
 }
