@@ -38,10 +38,13 @@ pub fn Builder.add(edit self, cell: Str) {
   @cells.push(@indexes.get_or_insert(unicode.trim(cell), next))
 }
 
+pub type DateOrder = month_first | day_first
+
 pub data Hints {
   missing: List<Text> = [],  // These words mean a missing value too.
   is_text: Bool = false,
   prefers_decimal_comma: Bool = false,  // This decides whether 1,500 is one and a half.
+  date_order: DateOrder? = none,        // This decides, if the dates fit both orders.
 }
 
 const missing_words: List<Text> = ["", "n/a", "#n/a", "null"]
@@ -103,8 +106,14 @@ fn interpret(spellings: [Text?], hints: Hints) -> Interpretation {
     fit = reading.keys.count(key => key is not none)
     if fit == 0 { continue }
     if reading.misfits.is_empty() {
-      is_ambiguous = notation == :month_first and read_all(spellings, :day_first).misfits.is_empty()
-      return if is_ambiguous { :ambiguous_dates } else { :ordered(notation, reading.keys) }
+      if notation != :month_first { return :ordered(notation, reading.keys) }
+      swapped = read_all(spellings, :day_first)
+      if not swapped.misfits.is_empty() { return :ordered(notation, reading.keys) }
+      return match hints.date_order {
+        some(:month_first) => :ordered(:month_first, reading.keys)
+        some(:day_first) => :ordered(:day_first, swapped.keys)
+        none => :ambiguous_dates
+      }
     }
 
     if fit > reading.misfits.size and fit > best_fit {

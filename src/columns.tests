@@ -48,3 +48,9 @@ test "the order of day and month is never guessed" {
   column = column_of(["1/2/2026", "2/1/2026"])
   expect (column.kind, column.doubt) == (:text, :day_or_month_first)
 }
+
+test "dates that fit both orders are read in the one that's given" {
+  cells = ["1/2/2026", "2/1/2026"]
+  expect column_of(cells, Hints { date_order: :month_first }).ranks() == [0, 1]
+  expect column_of(cells, Hints { date_order: :day_first }).ranks() == [1, 0]
+}

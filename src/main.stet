@@ -6,6 +6,7 @@ import csv
 import io
 import system
 import ./blame
+import ./columns { DateOrder }
 import ./discovery { Percent, Positive }
 import ./json_report
 import ./report
@@ -26,6 +27,7 @@ data Options {
   ignore: List<Text>,            // leave this column out
   text: List<Text>,              // compare this column only for equality, as for zip codes
   missing: List<Text>,           // take this word as a missing value
+  dates: DateOrder?,             // how to read dates such as 1/2/2026
   separator: sheets.Separator?,  // what's between cells, if the guess is wrong
 }
 
@@ -35,6 +37,7 @@ Options is cli.Cli {
   ignore as "--ignore COLUMN"
   text as "--text COLUMN"
   missing as "--missing WORD"
+  dates as "--dates"
   separator as "--separator"
 }
 
@@ -44,6 +47,7 @@ fn load(options: Options) -> sheets.Sheet {
     missing: options.missing,
     ignored: options.ignore,
     as_text: options.text,
+    date_order: options.dates,
   }
 
   input = io.reader_or_stdin(options.file?.path())

@@ -28,6 +28,9 @@ test "the report says how each column is compared" with scenarios {
         Note: size is compared as text, because row 4 has "tbd".
       """)
     expect run_command("--missing tbd", input: input).stdout.contains("numbers: zip, fee, size\n")
+    starts = "start\n1/2/2026\n1/3/2026\n"
+    expect run_command("", input: starts).stdout.contains("the day or the month (see --dates).\n")
+    expect run_command("--dates day-first", input: starts).stdout.contains("As dates: start\n")
   })
 }
 

@@ -22,6 +22,7 @@ pub data Layout {
   missing: List<Text> = [],      // These words mean a missing value, as an empty cell does.
   ignored: List<Text> = [],      // These columns are left out.
   as_text: List<Text> = [],      // These columns are text, even if they look like numbers.
+  date_order: columns.DateOrder? = none,
 }
 
 pub type Problem = not_utf8 | no_header | repeated_name(Text) | no_such_column(Text)
@@ -56,6 +57,7 @@ pub fn read(bytes: [u8], layout: Layout = Layout {}) -> Sheet {
       missing: copy layout.missing,
       is_text: layout.as_text.has(name),
       prefers_decimal_comma: separator == ';',
+      date_order: layout.date_order,
     }
 
     kept.push(builders[i].finish(name, hints))
