@@ -1,3 +1,4 @@
+import chip { VectorWidth }
 import ./patterns { Relation, Term }
 import ./samples { Grid, random_grid, sheet_of }
 
@@ -34,10 +35,15 @@ fn pattern_of(terms: [(Place, Relation)]) -> Pattern {
   terms.map(((column, relation)) => Term { column, relation })
 }
 
-test "counts equal a plain double loop's" (rows: List<[Small?; 3]>, drawn: List<Terms>) {
+test "counts equal a plain double loop's" (
+  rows: List<[Small?; 3]>,
+  drawn: List<Terms>,
+  width: VectorWidth,
+) {
   grid: Grid = rows.map(row => [row[0], row[1], row[2]])
   wanted = drawn.map(terms => pattern_of(terms))
-  expect count_pairs(Packed(sheet_of(grid, 3)), wanted) == wanted.map(p => plain_count(grid, p))
+  expect count_pairs(Packed(sheet_of(grid, 3), width), wanted)
+    == wanted.map(p => plain_count(grid, p))
 }
 
 test "counts equal a plain double loop's, over several blocks" {
@@ -49,7 +55,8 @@ test "counts equal a plain double loop's, over several blocks" {
     pattern_of([(0, :equal), (1, :greater), (2, :greater)]),
   ]
 
-  expect count_pairs(Packed(sheet_of(grid, 3)), wanted) == wanted[..].map(p => plain_count(grid, p))
+  (sheet, expected) = (sheet_of(grid, 3), wanted[..].map(p => plain_count(grid, p)))
+  for width in VectorWidth.all { expect count_pairs(Packed(sheet, width), wanted) == expected }
 }
 
 test "each row's partners are a plain loop's, and never itself" {

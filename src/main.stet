@@ -1,6 +1,7 @@
 // hidden-rules [OPTIONS] [FILE]
 //
 // Reads a table, and reports the rules that almost all pairs of its rows follow.
+import chip { Chip }
 import cli
 import csv
 import io
@@ -62,7 +63,7 @@ fn analyze(sheet: sheets.Sheet, options: Options) -> Text {
     keep_coincidences: options.keep_coincidences,
   }
 
-  packed = tiles.Packed(sheet)
+  packed = tiles.Packed(sheet, Chip.vector_width())
   found = discovery.discover(sheet, packed, criteria)
   shown = found[..min(options.top else found.size, found.size)]
   quota = if options.records is some(count) { blame.Quota.exactly(count) } else { blame.Quota {} }
