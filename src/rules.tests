@@ -65,3 +65,25 @@ test "batches hold every candidate once" {
 
   expect joined == candidates([true; 3], 2)
 }
+
+test "the candidates are all the patterns of the three shapes, each just once" {
+  is_ordered = [true, false, true, true]
+  var expected = Set<Pattern>()
+  for choice in 1..5.pow(4) {
+    var terms = List<Term>()
+    for column in 0..4 {
+      digit = choice / 5.pow(column) % 5
+      if digit > 0 {
+        terms.push(Term { column, relation: Relation.all[digit - 1] })
+      }
+    }
+
+    orders = terms.filter(term => term.relation is :greater | :smaller)
+    unequals = terms.count(term => term.relation == :unequal)
+    has_shape = (orders.is_empty() and unequals <= 1) or (orders.size >= 2 and unequals == 0)
+    if has_shape and orders.all(term => is_ordered[term.column]) { expected.add(canonical(terms)) }
+  }
+
+  listed = [1, 2, 3, 4][..].flat_map(size => candidates(is_ordered, size))
+  expect Set.of(listed) == expected and listed.size == expected.size
+}
