@@ -4,6 +4,11 @@
 - How often is "almost always"? We take it as all but 2% of the pairs that a rule applies to.
 - How long is a "short" rule? We take it as up to two conditions and a conclusion.
 - Is a pair ordered? We count two rows as one pair, whichever comes first.
+- Should rules that hold by chance be reported? We leave them out, unless asked. A rule is kept only
+  if, for each condition, the rule without it has a rate of exceptions that would predict at least
+  4 times as many as there are, plus 20.
+- Does a rule that follows only from two others count as implied? We say no. If a customer fixes the
+  region and the region fixes the manager, "a customer fixes the manager" is reported too.
 
 ## Rules that must always hold
 1. The counts of supporting and breaking pairs are exactly what a plain double loop gives.
@@ -13,3 +18,33 @@
 4. Every exception names two real rows, and shows their own values, which do break the rule.
 5. Rules are ranked by support, and no rule that qualifies is lost to a shortcut.
 6. Numbers and dates are compared by their exact values, and not by how they're spelled.
+
+## Other rules
+Rules:
+- A rule only compares a column with itself in another row, and never with a constant.
+- "Never higher" allows a tie, so a tie supports it.
+- Wordings that the same pairs break, such as "a higher quantity never has a higher price" and "a
+  higher price never has a higher quantity", are one rule. The best supported is reported, and on a
+  tie, the one that concludes about the later column.
+- Among rules with equal support, the shorter comes first.
+- For "No two rows have the same X", the allowed exceptions are a share of the rows that have an X,
+  and not of the pairs.
+- `--top` only cuts the finished list. A rule below the cut still hides those that it implies.
+
+Exceptions:
+- A record's pairs leave out those with the records above it. On a tie, the earlier row is listed.
+- The row under a record is the one of its conflicts that has the fewest exceptions left.
+- The text report also shows the table's first column, as a likely id. Percentages are rounded down.
+
+Tables:
+- A table is UTF-8, with a header of distinct names, and the same number of cells in every row.
+  Blank lines are skipped, and spaces around a cell are ignored. Text is compared case and all.
+- `N/A`, `#N/A` and `NULL` are missing in any case of letters. So are `NA`, `NaN`, `none`, `-` and
+  `?`, but only among numbers or dates.
+- A number may have thousands marks, an exponent, parentheses for a negative, and one of $ € £ ¥ %.
+  A column is text if it mixes those symbols, mixes percentages with plain numbers other than 0, or
+  has a leading zero, as in 007.
+- If a column fits both, 1,500 is fifteen hundred, except between semicolons, where it's 1.5.
+- Dates are 2026-01-31, with an optional time and zone, or 1/31/2026 or 31.1.2026. A time with no
+  zone is in UTC, and a date alone is midnight.
+- The report notes a column that's text although most of its distinct values are numbers or dates.
