@@ -64,6 +64,8 @@ AVX-512:
   rows of the table whose ranks break that rule. Ranking the values, and printing the right rows and
   cells under the right rule, are only tested.
 - The list of rules that the search returns is in order of support.
+- The quicker way of counting a mask's bits, for processors without AVX-512, gives the same count as
+  the plain way.
 
 ## What's only tested
 - The counts equal a plain double loop's, with missing values in neither. That's tested on generated

@@ -1,5 +1,6 @@
 // Counts the pairs of rows that match patterns, by combining the masks of each tile.
 import parallel
+import ./bit_count { count_bits }
 import ./patterns { Pattern }
 import ./tiles { Mask, Packed, Slots, Tile, mask_words, row_words, strip_rows }
 
@@ -40,11 +41,7 @@ pub fn count_in_strips(packed: Packed, wanted: [Pattern], strips: [Size]) -> Lis
     var tile = Tile(packed), counts = List.filled(wanted.size, 0)
     for i in job..strips.size by job_count {
       tile.each_block(packed, columns, strips[i], :earlier_rows, filled => {
-        if packed.vector_width is :bytes64 {
-          count_tile_wide(filled.masks, families, edit counts)
-        } else {
-          count_tile_narrow(filled.masks, families, edit counts)
-        }
+        count_tile(filled.masks, families, edit counts)
       })
     }
 
@@ -73,50 +70,8 @@ inline fn combine(masks: [Mask], terms: [Slots]) -> (Mask, Mask) {
   (forward, backward)
 }
 
-// Most processors with AVX-512 count the bits of a whole vector in one instruction.
-simd fn count_tile_wide(masks: [Mask], families: [Family], edit counts: [Int]) {
-  count_tile(masks, families, edit counts, mask => {
-    var count = 0
-    for word in mask { count += word.count_ones() }
-    count
-  })
-}
-
-// AVX2 counts bits a word at a time, so this first adds the mask's 8 rows together, bit by bit, and
-// has half as many words left to count.
-simd fn count_tile_narrow(masks: [Mask], families: [Family], edit counts: [Int]) {
-  count_tile(masks, families, edit counts, mask => {
-    var ones = [u64(0); row_words], twos = [u64(0); row_words], fours = [u64(0); row_words]
-    for k in 0..row_words {
-      (carry_a, sum_a) = add_bits(mask[k], mask[row_words + k], mask[2 * row_words + k])
-      (carry_b, sum_b) = add_bits(sum_a, mask[3 * row_words + k], mask[4 * row_words + k])
-      (carry_c, sum_c) = add_bits(sum_b, mask[5 * row_words + k], mask[6 * row_words + k])
-      ones[k] = sum_c
-      (fours[k], twos[k]) = add_bits(carry_a, carry_b, carry_c)
-    }
-
-    var count = 0
-    for k in 0..row_words {
-      count += mask[7 * row_words + k].count_ones()
-        + ones[k].count_ones()
-        + 2 * twos[k].count_ones()
-        + 4 * fours[k].count_ones()
-    }
-
-    count
-  })
-}
-
-// Adds three bits in each of the 64 places, and returns the carries and the sums.
-inline fn add_bits(a: u64, b: u64, c: u64) -> (u64, u64) { ((a & b) | (c & (a ^ b)), a ^ b ^ c) }
-
 // Adds to a count for each ending of each family, in order.
-inline fn count_tile(
-  masks: [Mask],
-  families: [Family],
-  edit counts: [Int],
-  count_bits: fn(Mask) -> Int,
-) {
+simd fn count_tile(masks: [Mask], families: [Family], edit counts: [Int]) {
   var start: Size = 0
   for family in families {
     edit own_counts = counts[start..start + family.endings.size]

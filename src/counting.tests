@@ -1,4 +1,3 @@
-import chip { VectorWidth }
 import ./patterns { Relation, Term }
 import ./samples { Grid, random_grid, sheet_of }
 
@@ -35,15 +34,10 @@ fn pattern_of(terms: [(Place, Relation)]) -> Pattern {
   terms.map(((column, relation)) => Term { column, relation })
 }
 
-test "counts equal a plain double loop's" (
-  rows: List<[Small?; 3]>,
-  drawn: List<Terms>,
-  width: VectorWidth,
-) {
+test "counts equal a plain double loop's" (rows: List<[Small?; 3]>, drawn: List<Terms>) {
   grid: Grid = rows.map(row => [row[0], row[1], row[2]])
   wanted = drawn.map(terms => pattern_of(terms))
-  expect count_pairs(Packed(sheet_of(grid, 3), width), wanted)
-    == wanted.map(p => plain_count(grid, p))
+  expect count_pairs(Packed(sheet_of(grid, 3)), wanted) == wanted.map(p => plain_count(grid, p))
 }
 
 test "counts equal a plain double loop's, over several blocks" {
@@ -55,8 +49,7 @@ test "counts equal a plain double loop's, over several blocks" {
     pattern_of([(0, :equal), (1, :greater), (2, :greater)]),
   ]
 
-  (sheet, expected) = (sheet_of(grid, 3), wanted[..].map(p => plain_count(grid, p)))
-  for width in VectorWidth.all { expect count_pairs(Packed(sheet, width), wanted) == expected }
+  expect count_pairs(Packed(sheet_of(grid, 3)), wanted) == wanted[..].map(p => plain_count(grid, p))
 }
 
 test "each row's partners are a plain loop's, and never itself" {

@@ -1,7 +1,6 @@
 // hidden-rules [OPTIONS] [FILE]
 //
 // Reads a table, and reports the rules that almost all pairs of its rows follow.
-import chip { Chip }
 import cli
 import csv
 import io
@@ -63,7 +62,7 @@ fn analyze(sheet: sheets.Sheet, options: Options) -> Text {
     keep_coincidences: options.keep_coincidences,
   }
 
-  packed = tiles.Packed(sheet, Chip.vector_width())
+  packed = tiles.Packed(sheet)
   found = discovery.discover(sheet, packed, criteria)
   shown = found[..min(options.top else found.size, found.size)]
   quota = if options.records is some(count) { blame.Quota.exactly(count) } else { blame.Quota {} }

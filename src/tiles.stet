@@ -1,6 +1,5 @@
 // Compares rows with SIMD, a tile at a time. A tile sets a strip of 8 rows against a block of 512,
 // and records each relation in each column as a mask with one bit for each of those pairs.
-import chip { VectorWidth }
 import masks { bitmask_x64 }
 import ./columns { Column }
 import ./patterns { Relation, Term }
@@ -38,19 +37,11 @@ fn pack_column(column: Column, row_count: Size) -> PackedColumn {
   PackedColumn { digits, present }
 }
 
-pub type Packed {
-  columns: List<PackedColumn>,
-  pub readonly row_count: Size,
-  pub readonly vector_width: VectorWidth,  // This only affects speed.
-}
+pub type Packed { columns: List<PackedColumn>, pub readonly row_count: Size }
 
-pub fn Packed.new(sheet: Sheet, vector_width: VectorWidth = :bytes32) -> Packed {
+pub fn Packed.new(sheet: Sheet) -> Packed {
   row_count = sheet.row_count()
-  Packed {
-    columns: sheet.columns.map(column => pack_column(column, row_count)),
-    row_count,
-    vector_width,
-  }
+  Packed { columns: sheet.columns.map(column => pack_column(column, row_count)), row_count }
 }
 
 pub fn Packed.strip_count(self) -> Size { @row_count.ceil_div(strip_rows) }
