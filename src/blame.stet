@@ -45,7 +45,9 @@ pub fn explain(sheet: Sheet, packed: Packed, findings: [Finding], quota: Quota) 
 fn culprits(sheet: Sheet, forbidden: Pattern, take left: List<Int>, quota: Quota) -> List<Culprit> {
   require left.size == sheet.row_count()
 
-  claim every culprit in result { is_conflict(sheet, forbidden, culprit.row, culprit.partner) }
+  tested claim every culprit in result {
+    is_conflict(sheet, forbidden, culprit.row, culprit.partner)
+  }
 
   half = left.sum() / 4  // Each exception is in the counts of two rows.
   var chosen = List<Culprit>(), covered = 0
@@ -73,7 +75,7 @@ fn culprits(sheet: Sheet, forbidden: Pattern, take left: List<Int>, quota: Quota
 fn partners_of(sheet: Sheet, forbidden: Pattern, left: [Int], row: Size) -> List<Size> {
   require left.size == sheet.row_count(), row < left.size
 
-  claim every other in result { is_conflict(sheet, forbidden, row, other) }
+  tested claim every other in result { is_conflict(sheet, forbidden, row, other) }
 
   var partners = List<Size>()
   for other, count in left {

@@ -1,6 +1,8 @@
 // A column of cells, in which each value is replaced by its rank, so that comparing two cells only
 // takes comparing two small numbers.
 import unicode
+import ./codes { Codes }
+import ./spellings { Dictionary, Spellings }
 import ./values { Notation }
 
 // Text is only compared for equality, since its alphabetical order means nothing.
@@ -9,8 +11,12 @@ pub type Kind = numbers | dates | text
 // Why a column that looks like numbers or dates is compared as text.
 pub type Doubt = misfit(row: Size) | day_or_month_first
 
-// One way that a value is written in the column. A missing value has no rank.
-type Spelling { text: Text, rank: Size? }
+// A column's codes are padded with missing values to a multiple of this, which is one vector's
+// bits.
+pub const block_rows = 512
+
+// How to find a row's spelling. In most columns each value is written in just one way.
+type Lookup = by_code(Codes) | by_row(Codes)
 
 pub type Column {
   pub readonly name: Text,
@@ -18,24 +24,30 @@ pub type Column {
   pub readonly doubt: Doubt?,
   pub readonly distinct_count: Size,  // Every rank is below this.
   pub readonly missing_count: Size,
-  spellings: List<Spelling>,
-  cells: List<Size>,  // Each row has an index into `spellings`.
+  pub readonly codes: Codes,  // Each row has its rank plus 1, or 0 if its value is missing.
+  spellings: Spellings,
+  lookup: Lookup,
 }
 
 // Returns the row's cell as it's written in the file, apart from spaces around it.
-pub fn Column.text(self, row: Int) -> Str { @spellings[@cells[row]].text }
+pub fn Column.text(self, row: Int) -> Str {
+  @spellings.text(match @lookup {
+    :by_code(numbers) => numbers.at(@codes.at(row))
+    :by_row(numbers) => numbers.at(row)
+  })
+}
 
-// Equal values have equal ranks, and a greater value has a greater one.
-pub fn Column.rank(self, row: Int) -> Size? { @spellings[@cells[row]].rank }
+// Equal values have equal ranks, and a greater number or a later date has a greater one.
+pub fn Column.rank(self, row: Int) -> Size? { Size.of(Int(@codes.at(row)) - 1) }
 
-// Collects a column's cells, and stores each spelling once.
-pub type Builder { indexes: Map<Text, Size> = Map(), cells: List<Size> = [] }
+// Collects a column's cells, as the numbers of their spellings.
+pub type Builder { dictionary: Dictionary, cells: Codes }
 
-pub fn Builder.new() -> Builder { Builder {} }
+pub fn Builder.new() -> Builder { Builder { dictionary: Dictionary(), cells: Codes(0, 0) } }
 
 pub fn Builder.add(edit self, cell: Str) {
-  next = @indexes.size
-  @cells.push(@indexes.get_or_insert(unicode.trim(cell), next))
+  number = @dictionary.number_of(unicode.trim(cell))
+  @cells.extend([number], number)
 }
 
 pub type DateOrder = month_first | day_first
@@ -56,27 +68,35 @@ fn is_one_of(text: Str, words: [Text]) -> Bool {
   words.any(word => text.equals_no_case_ascii(word))
 }
 
-pub fn Builder.finish(self, name: Str, hints: Hints) -> Column {
-  texts = @indexes.keys()
-  present: List<Text?> = texts.map(text => {
+pub fn Builder.finish(take self, name: Str, hints: Hints) -> Column {
+  Builder { dictionary, cells } = take self
+  texts = dictionary.into_spellings()
+  present: List<Text?> = List.filled_by(texts.count(), i => {
+    text = texts.text(i)
     if is_one_of(text, missing_words) or hints.missing.has(text) { none } else { text }
   })
 
   var kind = Kind.text, doubt: Doubt? = none
-  (ranks, distinct_count) = match interpret(present, hints) {
+  code_of = match interpret(present, hints) {
     :ordered(notation, keys) => {
       kind = if notation is :decimal_point | :decimal_comma { :numbers } else { :dates }
-      rank_keys(keys)
+      codes_by_key(keys)
     }
-    :text => rank_keys(present)
+    :text => codes_by_appearance(present)
     :ambiguous_dates => {
       doubt = :day_or_month_first
-      rank_keys(present)
+      codes_by_appearance(present)
     }
     :misfit(spelling) => {
-      doubt = :misfit(@cells.find(spelling) else panic("each spelling is in a cell"))
-      rank_keys(present)
+      doubt = :misfit(first_row_with(cells, spelling))
+      codes_by_appearance(present)
     }
+  }
+
+  distinct_count = Size(code_of.max() else 0)
+  var missing_count: Size = 0
+  if code_of.has(0) {
+    cells.each((_, number) => { missing_count += Int(code_of[number] == 0) })
   }
 
   Column {
@@ -84,10 +104,25 @@ pub fn Builder.finish(self, name: Str, hints: Hints) -> Column {
     kind,
     doubt,
     distinct_count,
-    missing_count: @cells.count(cell => ranks[cell] is none),
-    spellings: List.filled_by(texts.size, i => Spelling { text: texts[i], rank: ranks[i] }),
-    cells: @cells,
+    missing_count,
+    codes: cells.translated(code_of, cells.size().round_up(block_rows)),
+    spellings: texts,
+    lookup: choose_lookup(cells, code_of, distinct_count),
   }
+}
+
+fn first_row_with(cells: Codes, spelling: Size) -> Size {
+  var row: Size = 0
+  while cells.at(row) != spelling { row += 1 }
+  row
+}
+
+fn choose_lookup(take cells: Codes, code_of: [u32], distinct_count: Size) -> Lookup {
+  if code_of.size > distinct_count + Int(code_of.has(0)) { return :by_row(cells) }
+  var numbers = List.filled(distinct_count + 1, u32(0)), by_code = Codes(0, 0)
+  for number, code in code_of { numbers[code] = u32(number) }
+  by_code.extend(numbers, code_of.size)
+  :by_code(by_code)
 }
 
 type Interpretation =
@@ -148,10 +183,19 @@ fn has_unit(value: values.Value, unit: Str) -> Bool {
   value.unit == unit or (value.unit.is_empty() and (unit != "%" or value.is_zero()))
 }
 
-// Returns each key's position among the distinct keys in order, and how many of those there are.
-fn rank_keys<K: Ordered + Equal + Copy>(keys: [K?]) -> (List<Size?>, Size) {
+// Returns each key's position among the distinct keys in order, counting from 1, or 0 for none.
+fn codes_by_key(keys: [values.Key?]) -> List<u32> {
   var distinct = keys.filter_map(key => key).sorted()
   distinct.dedup()
-  ranks = keys.map(key => key.map(known => Size(distinct.partition_point(other => other < known))))
-  (ranks, distinct.size)
+  keys.map(key => key.map(known => u32(distinct.partition_point(other => other <= known))) else 0)
+}
+
+// Text has no order, so it needn't be sorted.
+fn codes_by_appearance(spellings: [Text?]) -> List<u32> {
+  var count: u32 = 0
+  spellings.map(spelling => {
+    if spelling is none { return 0 }
+    count += 1
+    count
+  })
 }

@@ -4,11 +4,15 @@ fn column_of(cells: [Str], hints: Hints = Hints {}) -> Column {
   builder.finish("x", hints)
 }
 
-fn Column.ranks(self) -> List<Size?> { List.filled_by(@cells.size, row => @rank(row)) }
+// Leaves out the padding.
+fn Column.ranks(self) -> List<Size?> {
+  all = List.filled_by(@codes.size(), row => @rank(row))
+  copy all[..all.count(rank => rank is not none) + @missing_count]
+}
 
 test "equal text has one rank, whatever spaces are around it" {
   column = column_of(["west", "east", " west\u{a0}", "West"])
-  expect column.ranks() == [2, 1, 2, 0]
+  expect column.ranks() == [0, 1, 0, 2]
   expect column.distinct_count == 3
   expect column.text(2) == "west"
 }
@@ -53,4 +57,11 @@ test "dates that fit both orders are read in the one that's given" {
   cells = ["1/2/2026", "2/1/2026"]
   expect column_of(cells, Hints { date_order: :month_first }).ranks() == [0, 1]
   expect column_of(cells, Hints { date_order: :day_first }).ranks() == [1, 0]
+}
+
+test "a cell keeps its spelling, whether or not its value has others" {
+  cells =
+    each(["3", "", "1", "3"], ["3", "", "1", "3.0"], ["3", "", "null", "3"], ["b", "a", "b", ""])
+  column = column_of(cells)
+  for row, cell in cells { expect column.text(row) == cell }
 }

@@ -51,7 +51,8 @@ pub fn read(bytes: [u8], layout: Layout = Layout {}) -> Sheet {
   }
 
   var kept = List<Column>()
-  for i, name in names {
+  for i, builder in take builders {
+    name = names[i]
     if layout.ignored.has(name) { continue }
     hints = columns.Hints {
       missing: copy layout.missing,
@@ -60,7 +61,7 @@ pub fn read(bytes: [u8], layout: Layout = Layout {}) -> Sheet {
       date_order: layout.date_order,
     }
 
-    kept.push(builders[i].finish(name, hints))
+    kept.push(builder.finish(name, hints))
   }
 
   Sheet { columns: kept, row_numbers }

@@ -1,0 +1,87 @@
+// A list of numbers that's stored at the narrowest width that holds them all, so that it's small
+// and one instruction compares as many as possible.
+pub type Codes = narrow(List<u8>) | medium(List<u16>) | wide(List<u32>)
+
+// The types that a code may be stored in.
+pub trait Lane {
+  widened(self) -> u32
+  narrowed(code: u32) -> Self
+}
+
+pub u8 is Lane {
+  fn widened(self) -> u32 { self }
+  fn narrowed(code: u32) -> u8 { u8(code) }
+}
+
+pub u16 is Lane {
+  fn widened(self) -> u32 { self }
+  fn narrowed(code: u32) -> u16 { u16(code) }
+}
+
+pub u32 is Lane {
+  fn widened(self) -> u32 { self }
+  fn narrowed(code: u32) -> u32 { code }
+}
+
+// Returns `size` zeros, in a list that can hold any code up to `largest`.
+pub fn Codes.new(size: Size, largest: Int) -> Codes {
+  if largest <= u8.max_value() { return :narrow(List.filled(size, 0)) }
+  if largest <= u16.max_value() { return :medium(List.filled(size, 0)) }
+  :wide(List.filled(size, 0))
+}
+
+pub fn Codes.size(self) -> Size {
+  match self {
+    :narrow(codes) => codes.size
+    :medium(codes) => codes.size
+    :wide(codes) => codes.size
+  }
+}
+
+pub fn Codes.at(self, index: Int) -> u32 {
+  match self {
+    :narrow(codes) => codes[index]
+    :medium(codes) => codes[index]
+    :wide(codes) => codes[index]
+  }
+}
+
+// Adds codes of at most `largest`, and widens the list first if they need that.
+pub fn Codes.extend(edit self, more: [u32], largest: Int) {
+  if largest > u8.max_value() and self is :narrow(codes) { self = :medium(codes.map(c => u16(c))) }
+  if largest > u16.max_value() and self is :medium(codes) { self = :wide(codes.map(c => u32(c))) }
+  match edit self {
+    :narrow(codes) => extend_lanes(edit codes, more)
+    :medium(codes) => extend_lanes(edit codes, more)
+    :wide(codes) => codes.extend(more)
+  }
+}
+
+simd fn extend_lanes<T: Lane + Plain>(edit codes: List<T>, more: [u32]) {
+  for code in more { codes.push(T.narrowed(code)) }
+}
+
+// Returns `table[code]` for each code, followed by zeros up to `size`.
+pub fn Codes.translated(self, table: [u32], size: Size) -> Codes {
+  var out = Codes(size, table.max() else 0)
+  match edit out {
+    :narrow(codes) => @translate_into(table, edit codes)
+    :medium(codes) => @translate_into(table, edit codes)
+    :wide(codes) => @translate_into(table, edit codes)
+  }
+
+  out
+}
+
+fn Codes.translate_into<T: Lane + Plain>(self, table: [u32], edit out: [T]) {
+  @each((i, code) => { out[i] = T.narrowed(table[code]) })
+}
+
+// Visits each index and its code.
+pub inline fn Codes.each(self, visit: fn(Int, u32)) {
+  match self {
+    :narrow(codes) => for i, code in codes { visit(i, code) }
+    :medium(codes) => for i, code in codes { visit(i, code) }
+    :wide(codes) => for i, code in codes { visit(i, code) }
+  }
+}

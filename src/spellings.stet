@@ -1,0 +1,105 @@
+// Stores each way that a column's cells are written just once, and numbers them in the order that
+// they first appear.
+import hint
+import masks { bitmask_x32 }
+
+// Text is hashed and compared this many bytes at a time, so as many have to follow any cell.
+pub const margin = 32
+
+// Spelling i is `bytes[bounds[i]..bounds[i + 1]]`.
+pub type Spellings { bytes: List<u8> = List.filled(margin, 0), bounds: List<Size> = [0] }
+
+pub fn Spellings.count(self) -> Size { @bounds.size - 1 }
+
+pub fn Spellings.bytes_of(self, number: Int) -> [u8] {
+  @bytes[@bounds[number]..@bounds[number + 1]]
+}
+
+pub fn Spellings.text(self, number: Int) -> Str {
+  @bytes_of(number).utf8() else panic("a cell is UTF-8")
+}
+
+// A hash table of spellings. A slot holds a spelling's number plus 1, or 0 if it's free.
+pub type Dictionary { spellings: Spellings = Spellings {}, slots: List<u32> = List.filled(256, 0) }
+
+pub fn Dictionary.new() -> Dictionary { Dictionary {} }
+
+pub fn Dictionary.count(self) -> Size { @spellings.count() }
+
+pub fn Dictionary.into_spellings(take self) -> Spellings { @spellings }
+
+// Returns the number of `text[start..end]`, which is added if it's new.
+pub inline fn Dictionary.number_at(edit self, text: [u8], start: Size, end: Size) -> u32 {
+  require start <= end, end + margin <= text.size
+
+  size = end - start
+  var slot = Int(hash(text, start, size) & u64(@slots.size - 1))
+  while @slots[slot] != 0 {
+    number = @slots[slot] - 1
+    from = @spellings.bounds[number]
+    is_same_size = @spellings.bounds[Int(number) + 1] - from == size
+    if is_same_size and are_equal(text, start, @spellings.bytes, from, size) { return number }
+    slot = (slot + 1) & (@slots.size - 1)
+  }
+
+  @insert(slot, text[start..end + margin])
+}
+
+// The same, for text that has no margin after it.
+pub fn Dictionary.number_of(edit self, text: [u8]) -> u32 {
+  @number_at(concat([text, [u8(0); margin]]), 0, text.size)
+}
+
+fn Dictionary.insert(edit self, slot: Int, with_margin: [u8]) -> u32 {
+  hint.no_inline()
+  @spellings.bytes.truncate(@spellings.bytes.size - margin)
+  @spellings.bytes.extend(with_margin)
+  @spellings.bounds.push(@spellings.bytes.size - margin)
+  count = @count()
+  @slots[slot] = u32(count)
+
+  // A collision costs a mispredicted branch, so the table is kept sparse while that's cheap.
+  if count * (if count < 4096 { 8 } else { 2 }) > @slots.size { @grow() }
+  u32(count - 1)
+}
+
+fn Dictionary.grow(edit self) {
+  @slots = List.filled(@slots.size * 4, 0)
+  for number in 0..@count() {
+    start = @spellings.bounds[number]
+    size = @spellings.bounds[number + 1] - start
+    var slot = Int(hash(@spellings.bytes, start, size) & u64(@slots.size - 1))
+    while @slots[slot] != 0 { slot = (slot + 1) & (@slots.size - 1) }
+    @slots[slot] = u32(number + 1)
+  }
+}
+
+// Starting at `16 - n`, this has n bytes of ones and then zeros.
+const byte_masks: List<u8> = List.filled_by(32, i => if i < 16 { 255 } else { 0 })
+
+inline fn hash(text: [u8], start: Size, size: Size) -> u64 {
+  var state: u64 = 0x9e37_79b9_7f4a_7c15, at = start, left = size
+  while left > 16 {
+    state = mix(text.load_le64(at) ^ state, text.load_le64(at + 8))
+    (at, left) = (at + 16, left - 16)
+  }
+
+  low = text.load_le64(at) & byte_masks.load_le64(16 - left)
+  high = text.load_le64(at + 8) & byte_masks.load_le64(24 - left)
+  mix(low ^ state, high)
+}
+
+inline fn mix(a: u64, b: u64) -> u64 {
+  factor = b ^ 0xe703_7ed1_a0b4_28db
+  folded = (a.mul_high(factor) ^ (a *% factor)) *% 0xa076_1d64_78bd_642f
+  folded.rotate_left(32)
+}
+
+inline fn are_equal(one: [u8], one_at: Size, other: [u8], other_at: Size, size: Size) -> Bool {
+  if size > margin {
+    return one[one_at..one_at + size] == other[other_at..other_at + size]
+  }
+
+  (a, b) = (one[one_at..one_at + margin], other[other_at..other_at + margin])
+  bitmask_x32(k => a[k] != b[k]).trailing_zeros() >= size
+}
