@@ -85,3 +85,19 @@ pub inline fn Codes.each(self, visit: fn(Int, u32)) {
     :wide(codes) => for i, code in codes { visit(i, code) }
   }
 }
+
+// Returns the codes at these indexes, followed by zeros up to `size`.
+pub fn Codes.gathered(self, indexes: [u32], size: Size) -> Codes {
+  match self {
+    :narrow(codes) => :narrow(gather(codes, indexes, size))
+    :medium(codes) => :medium(gather(codes, indexes, size))
+    :wide(codes) => :wide(gather(codes, indexes, size))
+  }
+}
+
+fn gather<T: Lane + Plain>(codes: [T], indexes: [u32], size: Size) -> List<T> {
+  var gathered = List.filled(size, T.narrowed(0))
+  edit out = gathered[..indexes.size]
+  for i, index in indexes { out[i] = codes[index] }
+  gathered
+}

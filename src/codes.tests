@@ -14,3 +14,8 @@ test "codes are translated and padded" {
   large = u32(each(255, 256, 65_535, 65_536))
   expect Codes.narrow([1, 0, 1]).translated([7, large], 4).list() == [large, 7, large, 0]
 }
+
+test "codes are gathered and padded" {
+  codes = each(Codes.narrow([5, 6, 7]), Codes.medium([5, 6, 7]), Codes.wide([5, 6, 7]))
+  expect codes.gathered([2, 0, 2], 4).list() == [7, 5, 7, 0]
+}
