@@ -66,13 +66,9 @@ simd fn take_lanes<T: Equal + Plain>(edit left: [u64], edit taken: [u64], lanes:
 }
 
 pub simd fn count_rows(mask: [u64]) -> Int {
-  var counts = [u64(0); 8], at: Size = 0
-  while at + 8 <= mask.size {
-    for k in 0..8 { counts[k] = counts[k] +% u64(mask[at + k].count_ones()) }
-    at += 8
-  }
-
-  Int(counts.sum()) + mask[at..].sum(word => word.count_ones())
+  var count = 0
+  for word in mask { count += word.count_ones() }
+  count
 }
 
 // Visits the position of each bit that's set, in order.
