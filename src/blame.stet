@@ -3,8 +3,8 @@ import parallel
 import ./counting
 import ./discovery { Finding }
 import ./patterns { Pattern }
+import ./runs { Sorted }
 import ./sheets { Sheet }
-import ./tiles { Packed }
 
 // `row` breaks the rule with `pairs` other rows, of which `partner` is one. That leaves out the
 // culprits before it, so no pair is counted twice. Rows are counted from 0 here.
@@ -20,24 +20,13 @@ pub data Quota { usual: Size = 10, extended: Size = 100 } where usual <= extende
 
 pub fn Quota.exactly(count: Size) -> Quota { Quota { usual: count, extended: count } }
 
-// Each rule needs a count for every row, so only this many are worked on at once.
-const batch_size = 64
-
-pub fn explain(sheet: Sheet, packed: Packed, findings: [Finding], quota: Quota) -> List<Explained> {
-  var explained = findings.map(finding => Explained { finding, culprits: [] })
-  var broken = List<Size>()
-  for i, finding in findings {
-    if finding.violating > 0 and quota.extended > 0 { broken.push(i) }
-  }
-
-  for batch in broken.chunks(batch_size) {
-    forbidden = batch.map(i => findings[i].rule.forbidden())
-    counts = counting.count_partners(packed, forbidden)
-    chosen = parallel.filled_by(batch.size, k => culprits(sheet, forbidden[k], counts[k], quota))
-    for k, i in batch { explained[i].culprits = chosen[k] }
-  }
-
-  explained
+pub fn explain(sheet: Sheet, sorted: Sorted, findings: [Finding], quota: Quota) -> List<Explained> {
+  parallel.map(findings, finding => {
+    if finding.violating == 0 or quota.extended == 0 { return Explained { finding, culprits: [] } }
+    forbidden = finding.rule.forbidden()
+    counts = counting.count_partners(sorted, forbidden).map(count => Int(count))
+    Explained { finding, culprits: culprits(sheet, forbidden, counts, quota) }
+  })
 }
 
 // Takes the row that's in the most exceptions, sets those aside, and repeats. So a good row isn't

@@ -36,19 +36,19 @@ fn check_culprits(grid: Grid, explained: Explained) {
 test "with no limit, the culprits account for every exception once, worst first" (seed: u64) {
   grid = random_grid(seed, 14, [2, 3, 5, 9])
   sheet = sheet_of(grid, 4)
-  packed = Packed(sheet)
+  sorted = Sorted(sheet)
   criteria = Criteria { max_exceptions: 25, min_support: 1, keep_coincidences: true }
   for explained in explain(
     sheet,
-    packed,
-    discover(sheet, packed, criteria),
+    sorted,
+    discover(sheet, sorted, criteria),
     Quota.exactly(grid.size),
   ) {
     check_culprits(grid, explained)
   }
 }
 
-test "the wrong rows are blamed and no others, for more rules than one batch holds" {
+test "the wrong rows are blamed and no others, for each of many rules" {
   var grid: Grid = List.filled_by(30, row => [row, row])
   grid[3][1] = 99
   grid[20][1] = 12
@@ -58,10 +58,10 @@ test "the wrong rows are blamed and no others, for more rules than one batch hol
     breach: Term { column: 1, relation: :smaller },
   }
 
-  findings = List.filled(batch_size + 1, Finding { rule, supporting: 402, violating: 33 })
+  findings = List.filled(65, Finding { rule, supporting: 402, violating: 33 })
   limit = each(0, 1, 5)
   worst = [Culprit { row: 3, pairs: 26, partner: 4 }, Culprit { row: 20, pairs: 7, partner: 13 }]
-  for explained in explain(sheet, Packed(sheet), findings, Quota.exactly(limit)) {
+  for explained in explain(sheet, Sorted(sheet), findings, Quota.exactly(limit)) {
     expect explained.culprits == worst.first_items(limit)
   }
 }
@@ -72,7 +72,7 @@ test "the list grows if that lets it account for most exceptions" {
   rule = Rule { conditions: [], breach: Term { column: 0, relation: :unequal } }
   finding = Finding { rule, supporting: 256, violating: 240 }
   for (usual, extended, listed) in [(2, 6, 2), (2, 7, 7), (2, 50, 7), (9, 50, 9), (20, 50, 12)] {
-    explained = explain(sheet, Packed(sheet), [finding], Quota { usual, extended })
+    explained = explain(sheet, Sorted(sheet), [finding], Quota { usual, extended })
     expect explained[0].culprits.size == listed
   }
 }

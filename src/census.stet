@@ -1,8 +1,8 @@
 // Remembers how many pairs match each pattern, so that none is counted twice.
 import ./counting
 import ./patterns { Pattern }
+import ./runs { Sorted }
 import ./sheets { Sheet }
-import ./tiles { Packed }
 
 pub type Census { has_gaps: List<Bool>, counts: Map<Pattern, Int> }
 
@@ -11,7 +11,7 @@ pub fn Census.new(sheet: Sheet) -> Census {
 }
 
 // Counts those of the patterns that are new, in one pass over all pairs.
-pub fn Census.add(edit self, packed: Packed, wanted: [Pattern]) {
+pub fn Census.add(edit self, sorted: Sorted, wanted: [Pattern]) {
   var fresh = Set<Pattern>()
   for pattern in wanted {
     key = @key(pattern)
@@ -19,7 +19,7 @@ pub fn Census.add(edit self, packed: Packed, wanted: [Pattern]) {
   }
 
   keys = fresh.keys()
-  for i, count in counting.count_pairs(packed, keys) { @counts[keys[i]] = count }
+  for i, count in counting.count_pairs(sorted, keys) { @counts[keys[i]] = count }
 }
 
 pub fn Census.count(self, pattern: Pattern) -> Int {

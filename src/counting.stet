@@ -1,127 +1,61 @@
-// Counts the pairs of rows that match patterns, by combining the masks of each tile.
+// Counts the pairs of rows that match patterns. Each pattern is looked for in the runs of one of
+// its equal columns, or in the whole table if it has none, since every other pair's bit would be 0.
 import parallel
-import ./bit_count { count_bits }
-import ./patterns { Pattern }
-import ./tiles { Mask, Packed, Slots, Tile, mask_words, row_words, strip_rows }
+import ./long_runs
+import ./patterns { Pattern, Term }
+import ./runs { Sorted, pairs_among }
+import ./short_runs
 
-// The strips are dealt out in turn to this many jobs, since later strips have more earlier rows.
-const job_count = 32
-
-// Patterns that differ only in their last term. The masks of their stem are combined just once.
-type Family { stem: List<Slots>, endings: List<Slots>, positions: List<Size> }
-
-fn families_of(wanted: [Pattern]) -> List<Family> {
-  var families = List<Family>(), by_stem = Map<Pattern, Size>()
-  for position, pattern in wanted {
-    last = pattern.last() else panic("a pattern has a term")
-    stem = pattern[..pattern.size - 1]
-    index = by_stem.get_or_insert(stem, families.size)
-    if index == families.size {
-      families.push(Family { stem: stem.map(Slots.of), endings: [], positions: [] })
-    }
-
-    families[index].endings.push(Slots.of(last))
-    families[index].positions.push(position)
-  }
-
-  families
-}
+// Nobody needs the pattern's count if it's over the allowance.
+pub data Entry { pattern: Pattern, allowance: Int }
 
 // Returns how many pairs of rows match each pattern.
-pub fn count_pairs(packed: Packed, wanted: [Pattern]) -> List<Int> {
-  count_in_strips(packed, wanted, List.filled_by(packed.strip_count(), strip => strip))
+pub fn count_pairs(sorted: Sorted, wanted: [Pattern]) -> List<Int> {
+  entries = wanted.map(pattern => Entry { pattern, allowance: pairs_among(sorted.row_count) })
+  count_within(sorted, entries).map(count => count else panic("there are no more pairs than that"))
 }
 
-// Counts just the pairs whose later row is in one of these strips.
-pub fn count_in_strips(packed: Packed, wanted: [Pattern], strips: [Size]) -> List<Int> {
-  if wanted.is_empty() { return [] }
-  families = families_of(wanted)
-  columns = patterns.columns_of(wanted)
-  subtotals = parallel.filled_by(min(job_count, strips.size), job => {
-    var tile = Tile(packed), counts = List.filled(wanted.size, 0)
-    for i in job..strips.size by job_count {
-      tile.each_block(packed, columns, strips[i], :earlier_rows, filled => {
-        count_tile(filled.masks, families, edit counts)
-      })
-    }
-
-    counts
+// Returns each pattern's count, or none if that's over its allowance. This isn't an estimate: a
+// pattern is dropped only once the matches that have really been seen are too many.
+pub fn count_within(sorted: Sorted, entries: [Entry]) -> List<Int?> {
+  var by_lead = List.filled(sorted.runs.size, List<Size>())
+  for position, entry in entries { by_lead[sorted.lead(entry.pattern)].push(position) }
+  budgets = parallel.filled_by(by_lead.size, lead => {
+    spend(sorted, lead, by_lead[lead].map(position => entries[position]))
   })
 
-  var totals = List.filled(wanted.size, 0)
-  for i, position in families.flat_map(family => family.positions) {
-    totals[position] = subtotals.sum(counts => counts[i])
-  }
-
-  totals
-}
-
-// Returns the pairs in which all of the terms hold, with the rows in one order and in the other.
-inline fn combine(masks: [Mask], terms: [Slots]) -> (Mask, Mask) {
-  var forward = [u64.max_value(); mask_words], backward = [u64.max_value(); mask_words]
-  for term in terms {
-    (ahead, behind) = (masks[term.forward], masks[term.backward])
-    for k in 0..mask_words {
-      forward[k] &= ahead[k]
-      backward[k] &= behind[k]
-    }
-  }
-
-  (forward, backward)
-}
-
-// Adds to a count for each ending of each family, in order.
-simd fn count_tile(masks: [Mask], families: [Family], edit counts: [Int]) {
-  var start: Size = 0
-  for family in families {
-    edit own_counts = counts[start..start + family.endings.size]
-    start += family.endings.size
-    (forward, backward) = combine(masks, family.stem)
-    var any_pair: u64 = 0
-    for k in 0..mask_words { any_pair |= forward[k] | backward[k] }
-    if any_pair == 0 { continue }
-
-    for i, ending in family.endings {
-      (ahead, behind) = (masks[ending.forward], masks[ending.backward])
-      var matched = [u64(0); mask_words]
-      for k in 0..mask_words {
-        matched[k] = (forward[k] & ahead[k]) | (backward[k] & behind[k])
+  var counts: List<Int?> = List.filled(entries.size, none)
+  for lead, positions in by_lead {
+    for i, position in positions {
+      if budgets[lead][i] >= 0 {
+        counts[position] = entries[position].allowance - budgets[lead][i]
       }
-
-      own_counts[i] += count_bits(matched)
     }
   }
+
+  counts
 }
 
-// Returns, for each pattern and each row, how many other rows make a matching pair with that row.
-pub fn count_partners(packed: Packed, wanted: [Pattern]) -> List<List<Int>> {
-  slots = wanted.map(pattern => pattern.map(term => Slots.of(term)))
-  columns = patterns.columns_of(wanted)
-  by_strip = parallel.filled_by(packed.strip_count(), strip => {
-    var tile = Tile(packed), counts = List.filled(wanted.size, [0; strip_rows])
-    tile.each_block(packed, columns, strip, :other_rows, filled => {
-      count_tile_by_row(filled.masks, slots, edit counts)
-    })
-
-    counts
-  })
-
-  List.filled_by(wanted.size, i => {
-    List.filled_by(packed.row_count, row => by_strip[row / strip_rows][i][row % strip_rows])
-  })
-}
-
-simd fn count_tile_by_row(masks: [Mask], wanted: [List<Slots>], edit counts: [[Int; strip_rows]]) {
-  for i, terms in wanted {
-    (forward, backward) = combine(masks, terms)
-    for row in 0..strip_rows {
-      var count = 0
-      for word in 0..row_words {
-        k = row * row_words + word
-        count += (forward[k] | backward[k]).count_ones()
-      }
-
-      counts[i][row] += count
+// Returns what's left of each allowance after its pattern's matches, or else a negative number.
+fn spend(sorted: Sorted, lead: Size, entries: [Entry]) -> List<Int> {
+  wanted = entries.map(entry => entry.pattern)
+  var budgets = entries.map(entry => entry.allowance)
+  short_runs.spend(sorted, lead, wanted, edit budgets)
+  budgets.parallel_each((i, edit budget) => {
+    var no_partners = List<i32>()
+    if budget >= 0 {
+      budget -= long_runs.count(sorted, lead, wanted[i], budget, edit no_partners)
     }
-  }
+  })
+
+  budgets
+}
+
+// Returns, for each row, how many other rows make a matching pair with it.
+pub fn count_partners(sorted: Sorted, pattern: [Term]) -> List<i32> {
+  lead = sorted.lead(pattern)
+  var partners = List.filled(sorted.row_count, i32(0))
+  short_runs.add_partners(sorted, lead, pattern, edit partners)
+  _ = long_runs.count(sorted, lead, pattern, Int.max_value(), edit partners)
+  partners
 }

@@ -26,6 +26,9 @@ fn plain_count(grid: Grid, pattern: Pattern) -> Int {
   count
 }
 
+// These make all runs long, or some, or as few as the program does.
+const short_sizes: List<runs.ShortSize> = [1, 3, runs.max_short_size]
+
 type Small = Int where -1 <= it <= 2
 type Place = Int where 0 <= it < 3
 type Terms = List<(Place, Relation)> where 1 <= it.size <= 4
@@ -37,7 +40,10 @@ fn pattern_of(terms: [(Place, Relation)]) -> Pattern {
 test "counts equal a plain double loop's" (rows: List<[Small?; 3]>, drawn: List<Terms>) {
   grid: Grid = rows.map(row => [row[0], row[1], row[2]])
   wanted = drawn.map(terms => pattern_of(terms))
-  expect count_pairs(Packed(sheet_of(grid, 3)), wanted) == wanted.map(p => plain_count(grid, p))
+  (sheet, expected) = (sheet_of(grid, 3), wanted.map(p => plain_count(grid, p)))
+  for short_size in short_sizes {
+    expect count_pairs(Sorted(sheet, short_size), wanted) == expected
+  }
 }
 
 test "counts equal a plain double loop's, over several blocks" {
@@ -49,21 +55,49 @@ test "counts equal a plain double loop's, over several blocks" {
     pattern_of([(0, :equal), (1, :greater), (2, :greater)]),
   ]
 
-  expect count_pairs(Packed(sheet_of(grid, 3)), wanted) == wanted[..].map(p => plain_count(grid, p))
+  (sheet, expected) = (sheet_of(grid, 3), wanted[..].map(p => plain_count(grid, p)))
+  for short_size in short_sizes {
+    expect count_pairs(Sorted(sheet, short_size), wanted) == expected
+  }
 }
 
 test "each row's partners are a plain loop's, and never itself" {
   grid = random_grid(4, 520, [4, 2000, 300])
-  wanted = [pattern_of([(0, :equal)]), pattern_of([(0, :equal), (1, :greater), (2, :smaller)])]
-  counts = count_partners(Packed(sheet_of(grid, 3)), wanted)
-  for i, pattern in wanted {
+  wanted = [
+    pattern_of([(0, :equal)]),
+    pattern_of([(0, :equal), (1, :greater), (2, :smaller)]),
+    pattern_of([(2, :equal), (0, :equal), (1, :unequal)]),
+  ]
+
+  sheet = sheet_of(grid, 3)
+  for pattern in wanted {
+    counts = short_sizes.map(short_size => count_partners(Sorted(sheet, short_size), pattern))
     for row, own in grid {
       partners = List.filled_by(grid.size, other => {
         other != row
           and (plain_holds(pattern, own, grid[other]) or plain_holds(pattern, grid[other], own))
       })
 
-      expect counts[i][row] == partners.count(is_partner => is_partner)
+      expect counts.all(found => found[row] == partners.count(is_partner => is_partner))
     }
+  }
+}
+
+test "a pattern right at its allowance is counted, and one just over it isn't" {
+  sheet = sheet_of(random_grid(5, each(60, 700), [4, 9, 30]), 3)
+  sorted = Sorted(sheet, each(short_sizes))
+  var all = List<Pattern>()
+  for first in Relation.all {
+    for second in Relation.all {
+      all.push(pattern_of([(0, first), (1, second)]))
+      all.push(pattern_of([(0, first), (1, second), (2, :smaller)]))
+    }
+  }
+
+  counts = count_pairs(sorted, all)
+  for slack in [0, -1] {
+    entries = List.filled_by(all.size, i => Entry { pattern: all[i], allowance: counts[i] + slack })
+    expect count_within(sorted, entries)
+      == counts.map(count => if slack == 0 { some(count) } else { none })
   }
 }

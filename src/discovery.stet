@@ -1,11 +1,11 @@
 // Decides which rules to report, from the shortest to the longest.
 import parallel
 import ./census { Census }
+import ./counting
 import ./patterns { Pattern }
 import ./rules { Rule }
-import ./screening
+import ./runs { Sorted }
 import ./sheets { Sheet }
-import ./tiles { Packed }
 
 pub type Percent = Decimal(4) where 0 <= it <= 100
 pub type Positive = Int where it >= 1
@@ -31,7 +31,7 @@ pub fn Finding.applicable(self) -> Int { @supporting + @violating }
 const batch_size = 100_000
 
 // Returns the rules that almost always hold, best supported first.
-pub fn discover(sheet: Sheet, packed: Packed, criteria: Criteria) -> List<Finding> {
+pub fn discover(sheet: Sheet, sorted: Sorted, criteria: Criteria) -> List<Finding> {
   claim every i in 1..result.size { result[i - 1].supporting >= result[i].supporting }
 
   is_ordered = sheet.columns.map(column => column.kind != :text)
@@ -46,10 +46,10 @@ pub fn discover(sheet: Sheet, packed: Packed, criteria: Criteria) -> List<Findin
 
       // Shorter patterns would be counted in full anyway, as the conditions of longer rules.
       if size == longest and size > 1 {
-        candidates = screen(packed, edit counts, criteria, candidates)
+        candidates = screen(sorted, edit counts, criteria, candidates)
       }
 
-      counts.add(packed, candidates.flat_map(pattern => patterns_to_judge(pattern)))
+      counts.add(sorted, candidates.flat_map(pattern => patterns_to_judge(pattern)))
       found.append(candidates.filter_map(pattern => best_wording(sheet, counts, criteria, pattern)))
     })
   }
@@ -61,7 +61,7 @@ pub fn discover(sheet: Sheet, packed: Packed, criteria: Criteria) -> List<Findin
 // Drops candidates that are sure not to qualify. A rule can't apply to more pairs than meet its
 // conditions, which limits its support and the exceptions that it's allowed.
 fn screen(
-  packed: Packed,
+  sorted: Sorted,
   edit counts: Census,
   criteria: Criteria,
   candidates: [Pattern],
@@ -69,18 +69,23 @@ fn screen(
   conditions =
     parallel.map(candidates, pattern => { rules.wordings(pattern).map(rule => rule.conditions) })
 
-  counts.add(packed, conditions.flat_map(each_wording => each_wording))
+  counts.add(sorted, conditions.flat_map(each_wording => each_wording))
   reaches = parallel.map(conditions, each_wording => {
     each_wording.map(pattern => counts.count(pattern)).max() else panic("it has a wording")
   })
 
-  var entries = List<screening.Entry>()
+  var entries = List<counting.Entry>()
   for i, pattern in candidates {
     if reaches[i] < criteria.min_support { continue }
-    entries.push(screening.Entry { pattern, allowance: criteria.allowance(reaches[i]) })
+    entries.push(counting.Entry { pattern, allowance: criteria.allowance(reaches[i]) })
   }
 
-  screening.survivors(packed, entries)
+  var survivors = List<Pattern>()
+  for i, count in counting.count_within(sorted, entries) {
+    if count is not none { survivors.push(entries[i].pattern) }
+  }
+
+  survivors
 }
 
 // Returns the patterns whose counts `best_wording` looks up.

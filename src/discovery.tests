@@ -9,7 +9,7 @@ fn findings_in(
   as_text: List<Text> = [],
 ) -> List<Finding> {
   sheet = sheet_of(grid, width, as_text)
-  discover(sheet, Packed(sheet), criteria)
+  discover(sheet, Sorted(sheet), criteria)
 }
 
 // The model takes each pair in both orders, and shares no code with the program.

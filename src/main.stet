@@ -10,8 +10,8 @@ import ./columns { DateOrder }
 import ./discovery { Percent, Positive }
 import ./json_report
 import ./report
+import ./runs
 import ./sheets
-import ./tiles
 
 // Finds the rules that almost always hold between the rows of a CSV table, and the records that
 // break them. Reads standard input if there's no FILE.
@@ -62,11 +62,11 @@ fn analyze(sheet: sheets.Sheet, options: Options) -> Text {
     keep_coincidences: options.keep_coincidences,
   }
 
-  packed = tiles.Packed(sheet)
-  found = discovery.discover(sheet, packed, criteria)
+  sorted = runs.Sorted(sheet)
+  found = discovery.discover(sheet, sorted, criteria)
   shown = found[..min(options.top else found.size, found.size)]
   quota = if options.records is some(count) { blame.Quota.exactly(count) } else { blame.Quota {} }
-  explained = blame.explain(sheet, packed, shown, quota)
+  explained = blame.explain(sheet, sorted, shown, quota)
   if options.json { return json_report.write(sheet, explained, found.size) }
   report.write(sheet, explained, found.size)
 }

@@ -19,8 +19,9 @@ pub fn Runs.run(self, index: Int) -> [u32] { @rows[@bounds[index]..@bounds[index
 
 pub fn pairs_among(count: Int) -> Int { count * (count - 1) / 2 }
 
-// A short run has at most this many rows.
-pub type ShortSize = Int where 1 <= it <= 256
+// A short run has at most this many rows. Tests choose less, so that small tables have long runs.
+pub const max_short_size = 256
+pub type ShortSize = Int where 1 <= it <= max_short_size
 
 fn runs_of(take rows: List<u32>, take bounds: List<u32>, short_size: ShortSize) -> Runs {
   var long_count: Size = 0, pair_count = 0
@@ -66,7 +67,7 @@ pub type Sorted {
   pub readonly runs: List<Runs>,
 }
 
-pub fn Sorted.new(sheet: Sheet, short_size: ShortSize = 256) -> Sorted {
+pub fn Sorted.new(sheet: Sheet, short_size: ShortSize = max_short_size) -> Sorted {
   row_count = sheet.row_count()
   runs = parallel.filled_by(sheet.columns.size + 1, i => {
     if sheet.columns.get(i) is some(column) { return sort_column(column, short_size) }

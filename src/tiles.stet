@@ -1,53 +1,16 @@
-// Compares rows with SIMD, a tile at a time. A tile sets a strip of 8 rows against a block of 512,
-// and records each relation in each column as a mask with one bit for each of those pairs.
+// Compares all the pairs of rows in short runs by SIMD, a tile at a time. A tile has 4,096 pairs,
+// and records each relation in each column as a mask with one bit for each of them.
 import masks { bitmask_x64 }
+import ./codes { Codes, Lane }
 import ./columns { Column }
 import ./patterns { Relation, Term }
-import ./sheets { Sheet }
+import ./runs { Runs, max_short_size }
 
-pub const strip_rows = 8
-pub const block_rows = 512
-pub const row_words = block_rows / 64
-pub const mask_words = strip_rows * row_words
+pub const row_words = 8  // One vector has this many words.
+pub const mask_words = 8 * row_words
 
-// Bit 512 * i + j stands for the strip's row i, taken first, and the block's row j.
+// Each word sets 64 rows in a row, taken first, against those that are a fixed number later.
 pub type Mask = [u64; mask_words]
-
-// A column's ranks are split into bytes, so that one instruction compares 32 or 64 rows. Most
-// columns need only one or two bytes. Both lists are padded to whole blocks with missing values.
-type PackedColumn {
-  // The least significant byte comes first. They're signed, as AVX2's comparisons are.
-  digits: List<List<i8>>,
-  present: List<u64>,  // A row's bit is set unless its value is missing.
-}
-
-fn pack_column(column: Column, row_count: Size) -> PackedColumn {
-  padded_count = row_count.round_up(block_rows)
-  var digit_count = 1
-  while column.distinct_count > 1 << (8 * digit_count) { digit_count += 1 }
-
-  var digits = List.filled(digit_count, List.filled(padded_count, i8(0)))
-  var present = List.filled(padded_count / 64, u64(0))
-  for row in 0..row_count {
-    rank = column.rank(row) else continue
-    present[row / 64] |= u64(1) << (row % 64)
-    for place in 0..digit_count { digits[place][row] = i8(((rank >> (8 * place)) & 255) - 128) }
-  }
-
-  PackedColumn { digits, present }
-}
-
-pub type Packed { columns: List<PackedColumn>, pub readonly row_count: Size }
-
-pub fn Packed.new(sheet: Sheet) -> Packed {
-  row_count = sheet.row_count()
-  Packed { columns: sheet.columns.map(column => pack_column(column, row_count)), row_count }
-}
-
-pub fn Packed.strip_count(self) -> Size { @row_count.ceil_div(strip_rows) }
-
-// Which rows each row is paired with. With the earlier ones, every pair comes up just once.
-pub type Partners = earlier_rows | other_rows
 
 const relation_count = Relation.all.size
 
@@ -62,96 +25,174 @@ pub fn Slots.of(term: Term) -> Slots {
   }
 }
 
-pub type Tile { pub readonly masks: List<Mask> }
+// Which of a column's masks have to be filled in. Each includes those before it.
+pub type Need = nothing | presence | equality | order
 
-pub fn Tile.new(packed: Packed) -> Tile {
-  Tile { masks: List.filled(packed.columns.size * relation_count, [u64(0); mask_words]) }
-}
-
-// Compares a strip with each block that holds any of its partners, and visits the tile each time.
-// Only the masks of the columns that are `wanted` are filled in.
-pub fn Tile.each_block(
-  edit self,
-  packed: Packed,
-  wanted: [Size],
-  strip: Size,
-  partners: Partners,
-  visit: fn(Tile),
-) {
-  own_start = strip * strip_rows
-  end = if partners is :earlier_rows { own_start + 1 } else { packed.row_count }
-  for block_start in 0..end by block_rows {
-    pairs = pairs_in_tile(own_start - block_start, partners)
-    for column in wanted {
-      start = column * relation_count
-      edit out = @masks[start..start + relation_count]
-      compare(packed.columns[column], own_start, block_start, pairs, edit out)
-    }
-
-    visit(self)
+pub fn Need.of(relation: Relation) -> Need {
+  match relation {
+    :known => :presence
+    :equal | :unequal => :equality
+    :greater | :smaller => :order
   }
 }
 
-// Returns the pairs that count, given how many rows after the block's start the strip begins.
-fn pairs_in_tile(offset: Int, partners: Partners) -> Mask {
-  var pairs = [u64.max_value(); mask_words]
-  if not (0 <= offset < block_rows) { return pairs }
-  for row in 0..strip_rows {
-    (word, bit) = ((offset + row) / 64, u64(1) << ((offset + row) % 64))
-    match partners {
-      :other_rows => pairs[row * row_words + word] = ~bit
-      :earlier_rows => {
-        pairs[row * row_words + word] = bit - 1
-        for later in word + 1..row_words { pairs[row * row_words + later] = 0 }
-      }
+// The columns are put in the runs' order about this many rows at a time.
+const stretch_rows = 4096
+
+// Whole runs that are next to each other. `later_rows` says how many rows follow each in its run.
+type Stretch { rows: [u32], later_rows: List<u8>, codes: List<Codes?> }
+
+// Bit k of word w stands for a stretch's rows `first[w] + k` and `second[w] + k`, if that bit of
+// `pairs` is set.
+type Layout { first: [u32; mask_words], second: [u32; mask_words], pairs: Mask, word_count: Size }
+
+pub type Tile {
+  pub readonly masks: List<Mask>,
+  columns: [Column],
+  runs: read Runs,
+  next_run: Size,
+  stretch: Stretch,
+  layout: Layout,
+  position: Size = 0,  // The next word begins with this row of the stretch.
+  distance: Size = 1,
+}
+
+// Returns a tile that's just before the first pair of the short runs.
+pub fn Tile.new(columns: [Column], runs: Runs) -> Tile {
+  Tile {
+    masks: List.filled(columns.size * relation_count, [u64(0); mask_words]),
+    columns,
+    runs,
+    next_run: runs.long_count,
+    stretch: Stretch { rows: runs.rows[..0], later_rows: [], codes: [] },
+    layout: Layout {
+      first: [0; mask_words],
+      second: [0; mask_words],
+      pairs: [0; mask_words],
+      word_count: 0,
+    },
+  }
+}
+
+// The bits that stand for a pair. No other is set in any mask.
+pub fn Tile.pairs(self) -> read Mask { @layout.pairs }
+
+// Returns the table's two rows that a bit stands for.
+pub inline fn Tile.rows_at(self, bit: Int) -> (u32, u32) {
+  (word, k) = (bit / 64, bit % 64)
+  (@stretch.rows[@layout.first[word] + k], @stretch.rows[@layout.second[word] + k])
+}
+
+// Moves on to the next pairs, and fills in what each column needs. Returns false if none are left.
+pub fn Tile.advance(edit self, needs: [Need]) -> Bool {
+  if @position >= @stretch.rows.size {
+    if @next_run == @runs.count() { return false }
+    @start_stretch()
+  }
+
+  @lay_out()
+  for index, need in needs {
+    if need is :nothing { continue }
+    column = @columns[index]
+    if @stretch.codes[index] is none {
+      @stretch.codes[index] = column.codes.gathered(@stretch.rows, @stretch.later_rows.size)
+    }
+
+    codes = @stretch.codes[index] else panic("it was just gathered")
+    edit out = @masks[index * relation_count..(index + 1) * relation_count]
+    has_gaps = column.missing_count > 0
+    match codes {
+      :narrow(lanes) => compare(lanes, @layout, need, has_gaps, edit out)
+      :medium(lanes) => compare(lanes, @layout, need, has_gaps, edit out)
+      :wide(lanes) => compare(lanes, @layout, need, has_gaps, edit out)
     }
   }
 
-  pairs
+  true
 }
 
-// Writes one column's mask for each relation.
-simd fn compare(
-  column: PackedColumn,
-  own_start: Size,
-  block_start: Size,
-  pairs: Mask,
+// Its last n items say how many rows follow each one in a run of n.
+const countdown: List<u8> = List.filled_by(max_short_size, i => u8(max_short_size - 1 - i))
+
+fn Tile.start_stretch(edit self) {
+  start = @runs.bounds[@next_run]
+  edit later_rows = @stretch.later_rows
+  later_rows.clear()
+  while @next_run < @runs.count() and later_rows.size < stretch_rows {
+    later_rows.extend(countdown.last_items(@runs.run(@next_run).size))
+    @next_run += 1
+  }
+
+  @stretch.rows = @runs.rows[start..@runs.bounds[@next_run]]
+  later_rows.grow_by(64 + max_short_size, 0)
+  @stretch.codes = List.filled(@columns.size, none)
+  (@position, @distance) = (0, 1)
+}
+
+// Chooses the next words, by taking each 64 rows at every distance that stays within a run.
+simd fn Tile.lay_out(edit self) {
+  var count: Size = 0, position = @position, distance = @distance
+  while count < mask_words and position < @stretch.rows.size {
+    (later_rows, reached) = (@stretch.later_rows[position..position + 64], u8(distance - 1))
+    pairs = bitmask_x64(k => later_rows[k] > reached)
+    if pairs == 0 {
+      (position, distance) = (position + 64, 1)
+      continue
+    }
+
+    @layout.first[count] = u32(position)
+    @layout.second[count] = u32(position + distance)
+    @layout.pairs[count] = pairs
+    (count, distance) = (count + 1, distance + 1)
+  }
+
+  @layout.pairs[count..].fill(0)
+  (@layout.word_count, @position, @distance) = (count, position, distance)
+}
+
+// Writes one column's masks.
+simd fn compare<T: Lane + Ordered + Equal + Plain>(
+  lanes: [T],
+  layout: Layout,
+  need: Need,
+  has_gaps: Bool,
   edit out: [Mask],
 ) {
   require out.size == relation_count
 
-  var greater = [u64(0); mask_words], smaller = [u64(0); mask_words]
-  var above = [u64(0); mask_words], below = [u64(0); mask_words]
-  for digits in column.digits {
-    own = digits[own_start..own_start + strip_rows]
-    others = digits[block_start..block_start + block_rows]
-    for row in 0..strip_rows {
-      digit = own[row]
-      for word in 0..row_words {
-        above[row * row_words + word] = bitmask_x64(k => digit > others[word * 64 + k])
-        below[row * row_words + word] = bitmask_x64(k => digit < others[word * 64 + k])
-      }
-    }
+  known = Int(Relation.known)
+  equal = Int(Relation.equal)
+  unequal = Int(Relation.unequal)
+  greater = Int(Relation.greater)
+  smaller = Int(Relation.smaller)
 
-    // A more significant byte decides, unless it's equal.
-    for k in 0..mask_words {
-      greater[k] = above[k] | (greater[k] & ~below[k])
-      smaller[k] = below[k] | (smaller[k] & ~above[k])
-    }
+  if has_gaps {
+    missing = T.narrowed(0)
+    fill(lanes, layout, edit out[known], (a, b) => (a != missing) & (b != missing))
+    for k in 0..mask_words { out[known][k] &= layout.pairs[k] }
+  } else {
+    out[known] = layout.pairs
   }
 
-  own_present = column.present[own_start / 64] >> (own_start % 64)
-  others_present = column.present[block_start / 64..block_start / 64 + row_words]
-  for row in 0..strip_rows {
-    all_or_none = u64(0) -% ((own_present >> row) & 1)
-    for word in 0..row_words {
-      k = row * row_words + word
-      known = all_or_none & others_present[word] & pairs[k]
-      out[Int(Relation.equal)][k] = known & ~(greater[k] | smaller[k])
-      out[Int(Relation.greater)][k] = known & greater[k]
-      out[Int(Relation.smaller)][k] = known & smaller[k]
-      out[Int(Relation.unequal)][k] = known & (greater[k] | smaller[k])
-      out[Int(Relation.known)][k] = known
-    }
+  if need is :presence { return }
+  fill(lanes, layout, edit out[equal], (a, b) => a == b)
+  if need is :order { fill(lanes, layout, edit out[greater], (a, b) => a > b) }
+  for k in 0..mask_words {
+    out[unequal][k] = out[known][k] & ~out[equal][k]
+    out[equal][k] &= out[known][k]
+  }
+
+  if need is not :order { return }
+  for k in 0..mask_words {
+    out[smaller][k] = out[unequal][k] & ~out[greater][k]
+    out[greater][k] &= out[unequal][k]
+  }
+}
+
+inline fn fill<T: Plain>(lanes: [T], layout: Layout, edit out: Mask, holds: fn(T, T) -> Bool) {
+  for word in 0..min(layout.word_count, mask_words) {
+    (first, second) = (Int(layout.first[word]), Int(layout.second[word]))
+    (ones, others) = (lanes[first..first + 64], lanes[second..second + 64])
+    out[word] = bitmask_x64(k => holds(ones[k], others[k]))
   }
 }

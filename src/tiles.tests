@@ -1,3 +1,4 @@
+import ./runs { Sorted }
 import ./samples { Grid, random_grid, sheet_of }
 
 fn expected_bit(relation: Relation, first: Int?, second: Int?) -> Bool {
@@ -7,39 +8,42 @@ fn expected_bit(relation: Relation, first: Int?, second: Int?) -> Bool {
     or relation == (if a > b { :greater } else if a < b { :smaller } else { :equal })
 }
 
-// Checks every bit of every mask for these strips, in a table of one column.
-fn check_strips(grid: Grid, strips: [Size], partners: Partners) {
-  packed = Packed(sheet_of(grid, 1))
-  var tile = Tile(packed)
-  for strip in strips {
-    var block_start = 0, wrong_bits = 0
-    tile.each_block(packed, [0], strip, partners, filled => {
-      for bit in 0..strip_rows * block_rows {
-        (own, other) = (strip * strip_rows + bit / block_rows, block_start + bit % block_rows)
-        is_pair =
-          max(own, other) < grid.size and (other < own or (other > own and partners is :other_rows))
-        for relation in Relation.all {
-          is_set = (filled.masks[Int(relation)][bit / 64] >> (bit % 64)) & 1 == 1
-          expected = is_pair and expected_bit(relation, grid[own][0], grid[other][0])
-          if is_set != expected { wrong_bits += 1 }
-        }
+// Checks every bit of the second column's masks, and that each pair in the first column's runs
+// comes up once.
+fn check_tiles(grid: Grid) {
+  sheet = sheet_of(grid, 2)
+  sorted = Sorted(sheet)
+  var tile = Tile(sheet.columns, sorted.runs[0]), seen = Set<(u32, u32)>(), wrong_bits = 0
+  while tile.advance([:nothing, :order]) {
+    for bit in 0..mask_words * 64 {
+      var first: Int? = none, second: Int? = none
+      if (tile.pairs()[bit / 64] >> (bit % 64)) & 1 == 1 {
+        (one, other) = tile.rows_at(bit)
+        expect one < other and grid[one][0] == grid[other][0] and not seen.has((one, other))
+        seen.add((one, other))
+        (first, second) = (grid[one][1], grid[other][1])
       }
 
-      block_start += block_rows
-    })
-
-    expect wrong_bits == 0
-    expect block_start > (if partners is :other_rows { grid.size - 1 } else { strip * strip_rows })
+      for relation in Relation.all {
+        mask = tile.masks[Slots.of(Term { column: 1, relation }).forward]
+        is_set = (mask[bit / 64] >> (bit % 64)) & 1 == 1
+        if is_set != expected_bit(relation, first, second) { wrong_bits += 1 }
+      }
+    }
   }
+
+  expect wrong_bits == 0 and seen.size == sorted.runs[0].pair_count
 }
 
-test "each bit says how its pair compares, around the edges of strips and blocks" {
-  grid: Grid = random_grid(1, each(513, 700), [1, each(3, 256, 5000)]).map(row => [row[1]])
-  check_strips(grid, [0, 7, 8, 63, 64, (grid.size - 1) / strip_rows], each(Partners.all))
+test "each bit says how its pair compares, around the edges of words, tiles and stretches" {
+  (row_count, run_count) = each((64, 1), (65, 1), (max_short_size, 1), (700, 9), (9000, 3000))
+  check_tiles(random_grid(1, row_count, [run_count, each(3, 256, 5000)]))
 }
 
 test "ranks that just need a second or a third byte" {
-  size = each(256, 257, 65_537)
-  grid: Grid = List.filled_by(size, row => [row])
-  check_strips(grid, [(size - 1) / strip_rows], :other_rows)
+  size = each(255, 256, 257, 65_535, 65_536, 65_537)
+  check_tiles(List.filled_by(size, row => [
+    if row < 50 or row >= size - 50 { 1 } else { none },
+    row,
+  ]))
 }
