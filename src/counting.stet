@@ -4,10 +4,11 @@ import parallel
 import ./long_runs
 import ./patterns { Pattern, Term }
 import ./runs { Sorted, pairs_among }
+import ./screening
 import ./short_runs
 
 // Nobody needs the pattern's count if it's over the allowance.
-pub data Entry { pattern: Pattern, allowance: Int }
+pub data Entry { pattern: [Term], allowance: Int }
 
 // Returns how many pairs of rows match each pattern.
 pub fn count_pairs(sorted: Sorted, wanted: [Pattern]) -> List<Int> {
@@ -40,12 +41,14 @@ pub fn count_within(sorted: Sorted, entries: [Entry]) -> List<Int?> {
 fn spend(sorted: Sorted, lead: Size, entries: [Entry]) -> List<Int> {
   wanted = entries.map(entry => entry.pattern)
   var budgets = entries.map(entry => entry.allowance)
+  sure = screening.sure_counts(sorted, lead, wanted, budgets)
+  for i, count in sure { budgets[i] -= count }
   short_runs.spend(sorted, lead, wanted, edit budgets)
   budgets.parallel_each((i, edit budget) => {
+    if budget < 0 { return }
     var no_partners = List<i32>()
-    if budget >= 0 {
-      budget -= long_runs.count(sorted, lead, wanted[i], budget, edit no_partners)
-    }
+    budget += sure[i]
+    budget -= long_runs.count(sorted, lead, wanted[i], budget, edit no_partners)
   })
 
   budgets

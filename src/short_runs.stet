@@ -1,6 +1,6 @@
 // Counts the pairs in short runs that match patterns, by combining the masks of each tile.
 import ./bit_count { count_bits }
-import ./patterns { Pattern, Term }
+import ./patterns { Term }
 import ./row_masks { each_row }
 import ./runs { Sorted }
 import ./tiles { Mask, Need, Slots, Tile, mask_words }
@@ -12,7 +12,7 @@ data Probe { position: u32, start: u32, end: u32, has_order: Bool, budget: Int }
 fn is_given(term: Term, lead: Size) -> Bool { term.column == lead and term.relation == :equal }
 
 // Takes the number of each pattern's matches off its budget, but may stop once that's negative.
-pub fn spend(sorted: Sorted, lead: Size, wanted: [Pattern], edit budgets: [Int]) {
+pub fn spend(sorted: Sorted, lead: Size, wanted: [[Term]], edit budgets: [Int]) {
   runs = sorted.runs[lead]
   if runs.long_count == runs.count() { return }
   var probes = List<Probe>(), terms = List<Term>()
