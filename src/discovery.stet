@@ -2,7 +2,7 @@
 import parallel
 import ./census { Census }
 import ./counting
-import ./patterns { Pattern }
+import ./patterns { Pattern, Term }
 import ./rules { Rule }
 import ./runs { Sorted }
 import ./sheets { Sheet }
@@ -36,21 +36,17 @@ pub fn discover(sheet: Sheet, sorted: Sorted, criteria: Criteria) -> List<Findin
 
   is_ordered = sheet.columns.map(column => column.kind != :text)
   longest = min(criteria.max_conditions + 1, is_ordered.size)
-  var counts = Census(sheet), found = List<Finding>()
+  var counts = Census(sorted, longest), found = List<Finding>()
   for size in 1..=longest {
-    simpler = found.map(finding => finding.rule.forbidden())
+    simpler = found.map(finding => Ban.of(finding.rule.forbidden()))
     rules.each_batch(is_ordered, size, batch_size, batch => {
-      var candidates = parallel.filter(batch, pattern => {
-        not simpler.any(wide => patterns.includes(wide, pattern))
-      })
-
-      // Shorter patterns would be counted in full anyway, as the conditions of longer rules.
-      if size == longest and size > 1 {
-        candidates = screen(sorted, edit counts, criteria, candidates)
+      candidates = screen(sorted, edit counts, criteria, simpler, batch)
+      if size > 2 {
+        counts.add(sorted, candidates.flat_map(pattern => patterns_to_judge(pattern)))
       }
 
-      counts.add(sorted, candidates.flat_map(pattern => patterns_to_judge(pattern)))
-      found.append(candidates.filter_map(pattern => best_wording(sheet, counts, criteria, pattern)))
+      judged = parallel.map(candidates, pattern => best_wording(sheet, counts, criteria, pattern))
+      found.append(judged.filter_map(finding => finding))
     })
   }
 
@@ -58,34 +54,99 @@ pub fn discover(sheet: Sheet, sorted: Sorted, criteria: Criteria) -> List<Findin
   found
 }
 
-// Drops candidates that are sure not to qualify. A rule can't apply to more pairs than meet its
-// conditions, which limits its support and the exceptions that it's allowed.
+// What a rule that's been found forbids. `column_bits` is a quick test of whether it's relevant.
+data Ban { pattern: Pattern, column_bits: u64 }
+
+fn Ban.of(pattern: Pattern) -> Ban { Ban { pattern, column_bits: column_bits(pattern) } }
+
+fn column_bits(pattern: [Term]) -> u64 {
+  var bits: u64 = 0
+  for term in pattern { bits |= u64(1) << (term.column % 64) }
+  bits
+}
+
+fn is_implied(simpler: [Ban], pattern: Pattern) -> Bool {
+  other_columns = ~column_bits(pattern)
+  simpler.any(
+    ban => ban.column_bits & other_columns == 0 and patterns.includes(ban.pattern, pattern)
+  )
+}
+
+// Drops the candidates that are implied, or have too many exceptions to qualify.
 fn screen(
   sorted: Sorted,
   edit counts: Census,
   criteria: Criteria,
-  candidates: [Pattern],
+  simpler: [Ban],
+  batch: [Pattern],
 ) -> List<Pattern> {
-  conditions =
-    parallel.map(candidates, pattern => { rules.wordings(pattern).map(rule => rule.conditions) })
+  if batch.all(pattern => pattern.size > 3) {
+    var conditions = List<Pattern>()
+    for pattern in parallel.filter(batch, pattern => not is_implied(simpler, pattern)) {
+      for rule in rules.wordings(pattern) { conditions.push(rule.conditions) }
+    }
 
-  counts.add(sorted, conditions.flat_map(each_wording => each_wording))
-  reaches = parallel.map(conditions, each_wording => {
-    each_wording.map(pattern => counts.count(pattern)).max() else panic("it has a wording")
-  })
-
-  var entries = List<counting.Entry>()
-  for i, pattern in candidates {
-    if reaches[i] < criteria.min_support { continue }
-    entries.push(counting.Entry { pattern, allowance: criteria.allowance(reaches[i]) })
+    counts.add(sorted, conditions)
   }
 
-  var survivors = List<Pattern>()
+  allowances = parallel.map(batch, pattern => {
+    if is_implied(simpler, pattern) { -1 } else { most_exceptions(counts, criteria, pattern) }
+  })
+
+  var entries = List<counting.Entry>(), survivors = List<Pattern>()
+  for i, pattern in batch {
+    if allowances[i] < 0 { continue }
+    if pattern.size > 2 {
+      entries.push(counting.Entry { pattern, allowance: allowances[i] })
+    } else if counts.count(pattern) <= allowances[i] {
+      survivors.push(pattern)
+    }
+  }
+
   for i, count in counting.count_within(sorted, entries) {
-    if count is not none { survivors.push(entries[i].pattern) }
+    violating = count else continue
+    counts.record(copy entries[i].pattern, violating)
+    survivors.push(copy entries[i].pattern)
   }
 
   survivors
+}
+
+// Returns a number that no qualifying rule which forbids this pattern has more exceptions than. A
+// rule can't apply to more pairs than meet its conditions, which limits its support and exceptions.
+fn most_exceptions(counts: Census, criteria: Criteria, forbidden: Pattern) -> Int {
+  if forbidden.size == 1 { return Int.max_value() }
+  var most = -1, conditions = copy forbidden[1..]
+  for i, breach in forbidden {
+    if i > 0 { conditions[i - 1] = forbidden[i - 1] }
+    if not rules.can_conclude(forbidden, breach) { continue }
+    reach =
+      counts.count(if conditions.size > 2 { patterns.canonical(conditions) } else { conditions })
+    if reach < criteria.min_support { continue }
+    var allowed = criteria.allowance(reach)
+    if conditions.size == 2 and not criteria.keep_coincidences {
+      for kept in conditions {
+        allowed = min(allowed, most_beyond_chance(counts, kept, breach, reach))
+      }
+    }
+
+    most = max(most, allowed)
+  }
+
+  most
+}
+
+// Returns the most exceptions with which a rule that applies to `reach` pairs or fewer could
+// improve on its parent that has just this condition. It's `improves_on`, solved for the
+// exceptions.
+fn most_beyond_chance(counts: Census, condition: Term, breach: Term, reach: Int) -> Int {
+  applicable = counts.count([condition, Term { column: breach.column, relation: :known }])
+  if applicable == 0 { return -1 }
+  is_undirected = breach.relation.is_order() and not condition.relation.is_order()
+  violating = counts.count([condition, breach])
+  expected = reach.mul_div(violating, applicable * (1 + Int(is_undirected)), :down)
+    else panic("it's at most the reach")
+  (expected - chance_margin).floor_div(chance_factor)
 }
 
 // Returns the patterns whose counts `best_wording` looks up.

@@ -9,7 +9,9 @@ fn findings_in(
   as_text: List<Text> = [],
 ) -> List<Finding> {
   sheet = sheet_of(grid, width, as_text)
-  discover(sheet, Sorted(sheet), criteria)
+  found = discover(sheet, Sorted(sheet), criteria)
+  expect discover(sheet, Sorted(sheet, 4), criteria) == found  // This makes most runs long.
+  found
 }
 
 // The model takes each pair in both orders, and shares no code with the program.

@@ -26,11 +26,15 @@ pub fn Rule.parents(self) -> List<Rule> {
   })
 }
 
+// Returns whether a rule that forbids the pattern may have this term of it as its breach.
+pub fn can_conclude(forbidden: Pattern, breach: Term) -> Bool {
+  breach.relation != :equal or forbidden.all(term => term.relation == :equal)
+}
+
 // Returns the rules that forbid this pattern. They're broken by the same pairs, but each draws its
 // conclusion about another column, and so has its own support.
 pub fn wordings(forbidden: Pattern) -> List<Rule> {
-  is_all_equal = forbidden.all(term => term.relation == :equal)
-  forbidden.filter(term => is_all_equal or term.relation != :equal).map(breach => {
+  forbidden.filter(term => can_conclude(forbidden, term)).map(breach => {
     conditions = forbidden.filter(term => term != breach)
     is_backward = patterns.is_backward(conditions)
     Rule {
