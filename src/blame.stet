@@ -1,8 +1,10 @@
 // Finds the few records that are in most of a rule's exceptions.
 import parallel
+import ./columns { block_rows }
 import ./counting
 import ./discovery { Finding }
-import ./patterns { Pattern }
+import ./patterns { Pattern, Term }
+import ./row_masks { RowMask, all_rows, each_row, keep_between }
 import ./runs { Sorted }
 import ./sheets { Sheet }
 
@@ -24,60 +26,137 @@ pub fn explain(sheet: Sheet, sorted: Sorted, findings: [Finding], quota: Quota) 
   parallel.map(findings, finding => {
     if finding.violating == 0 or quota.extended == 0 { return Explained { finding, culprits: [] } }
     forbidden = finding.rule.forbidden()
-    counts = counting.count_partners(sorted, forbidden).map(count => Int(count))
+    counts = counting.count_partners(sorted, forbidden)
     Explained { finding, culprits: culprits(sheet, forbidden, counts, quota) }
   })
 }
 
 // Takes the row that's in the most exceptions, sets those aside, and repeats. So a good row isn't
-// blamed for the pairs that it makes with bad ones. `left` has each row's number of exceptions.
-fn culprits(sheet: Sheet, forbidden: Pattern, take left: List<Int>, quota: Quota) -> List<Culprit> {
-  require left.size == sheet.row_count()
-
+// blamed for the pairs that it makes with bad ones. `counts` has each row's number of exceptions.
+fn culprits(
+  sheet: Sheet,
+  forbidden: Pattern,
+  take counts: List<i32>,
+  quota: Quota,
+) -> List<Culprit> {
   tested claim every culprit in result {
     is_conflict(sheet, forbidden, culprit.row, culprit.partner)
   }
 
-  half = left.sum() / 4  // Each exception is in the counts of two rows.
-  var chosen = List<Culprit>(), covered = 0
+  half = total(counts) / 4  // Each exception is in the counts of two rows.
+  var left = Tally(counts), chosen = List<Culprit>(), covered = 0
   while chosen.size < quota.usual or (chosen.size < quota.extended and covered <= half) {
-    row = left.find_max_by(count => count) else break
-    if left[row] == 0 { break }
+    row = left.worst_row()
+    pairs = Int(left.counts[row])
+    if pairs == 0 { break }
 
     // No later row will be in more exceptions than this one.
-    is_spread_out = covered + left[row] * (quota.extended - chosen.size) <= half
+    is_spread_out = covered + pairs * (quota.extended - chosen.size) <= half
     if is_spread_out and chosen.size >= quota.usual { break }
-    partners = partners_of(sheet, forbidden, left, row)
-
-    // The partner with the fewest exceptions of its own is the likeliest to be right.
-    partner = partners.min_by(other => left[other]) else panic("the row is in an exception")
-    chosen.push(Culprit { row, pairs: partners.size, partner })
-    covered += partners.size
-    left[row] = 0
-    for other in partners { left[other] -= 1 }
+    partner = left.set_aside(row, partners_of(sheet, forbidden, row))
+    if not is_conflict(sheet, forbidden, row, partner) { panic("the masks match the ranks") }
+    chosen.push(Culprit { row, pairs, partner })
+    covered += pairs
   }
 
   if covered <= half { chosen.truncate(quota.usual) }
   chosen
 }
 
-fn partners_of(sheet: Sheet, forbidden: Pattern, left: [Int], row: Size) -> List<Size> {
-  require left.size == sheet.row_count(), row < left.size
+// How many exceptions each row has left. No count in a block of rows is above the block's ceiling.
+type Tally { counts: List<i32>, ceilings: List<i32> }
 
-  tested claim every other in result { is_conflict(sheet, forbidden, row, other) }
+fn Tally.new(take counts: List<i32>) -> Tally {
+  ceilings = counts.chunks(block_rows).map(block => highest(block))
+  Tally { counts, ceilings }
+}
 
-  var partners = List<Size>()
-  for other, count in left {
-    if count > 0 and other != row and patterns.matches(sheet, forbidden, row, other) {
-      partners.push(other)
+// Returns the first of the rows that have the most. Counts only fall, so a ceiling is brought down
+// only when it's the highest.
+fn Tally.worst_row(edit self) -> Size {
+  loop {
+    ceiling = highest(@ceilings)
+    block = @ceilings.find(ceiling) else panic("a table with exceptions has rows")
+    counts = @counts.chunk_up_to(block, block_rows)
+    @ceilings[block] = highest(counts)
+    if @ceilings[block] < ceiling { continue }
+    return block * block_rows + (counts.find(ceiling) else panic("it's one of them"))
+  }
+}
+
+// Takes away the row's exceptions, and returns the first of its partners that had the fewest of its
+// own, since that's the likeliest to be right. A partner with none was set aside before.
+simd fn Tally.set_aside(edit self, row: Size, partners: RowMask) -> Size {
+  edit counts = @counts[..]
+  counts[row] = 0
+  var best: Size? = none, fewest = i32.max_value()
+  each_row(partners, other => {
+    count = counts[other]
+    if count == 0 { return }
+    if count < fewest { (best, fewest) = (Size(other), count) }
+    counts[other] = count - 1
+  })
+
+  best else panic("the row is in an exception")
+}
+
+simd fn highest(counts: [i32]) -> i32 {
+  var most: i32 = 0
+  for count in counts { most = max(most, count) }
+  most
+}
+
+simd fn total(counts: [i32]) -> Int {
+  var sum = 0
+  for count in counts { sum += count }
+  sum
+}
+
+// Returns the rows that match the pattern with this one, which may include itself.
+fn partners_of(sheet: Sheet, forbidden: Pattern, row: Size) -> RowMask {
+  var mask = all_rows(sheet.row_count())
+  for term in forbidden {
+    if term.relation.is_order() { continue }
+    if term.relation is not :unequal {
+      keep_related(edit mask, sheet, term, row)
+      continue
     }
+
+    keep_in_either_order(edit mask, sheet, [Term { ..term, relation: :greater }], row)
   }
 
-  partners
+  orders = forbidden.filter(term => term.relation.is_order())
+  if not orders.is_empty() { keep_in_either_order(edit mask, sheet, orders, row) }
+  mask
+}
+
+fn keep_in_either_order(edit mask: RowMask, sheet: Sheet, orders: [Term], row: Size) {
+  var backward = copy mask
+  for term in orders {
+    keep_related(edit mask, sheet, term, row)
+    keep_related(edit backward, sheet, term.mirrored(), row)
+  }
+
+  for k in 0..mask.size { mask[k] |= backward[k] }
+}
+
+// Keeps the rows for which the term holds, with `row` taken first. That row has a value.
+fn keep_related(edit mask: RowMask, sheet: Sheet, term: Term, row: Size) {
+  column = sheet.columns[term.column]
+  own = Int(column.codes.at(row))
+  (low, high) = match term.relation {
+    :equal => (own, own)
+    :greater => (1, own - 1)
+    :smaller => (own + 1, column.distinct_count)
+    :known => (1, column.distinct_count)
+    :unequal => panic("that's two ranges")
+  }
+
+  keep_between(edit mask, column.codes, low, high)
 }
 
 // Two different rows of the table make a pair that the rule forbids.
-spec fn is_conflict(sheet: Sheet, forbidden: Pattern, row: Size, other: Size) -> Bool {
+fn is_conflict(sheet: Sheet, forbidden: Pattern, row: Size, other: Size) -> Bool {
   row != other
     and row < sheet.row_count()
     and other < sheet.row_count()
