@@ -1,6 +1,8 @@
 // A column of cells, in which each value is replaced by its rank, so that comparing two cells only
 // takes comparing two small numbers.
+import parallel
 import unicode
+import ./brief_values { Brief }
 import ./codes { Codes }
 import ./spellings { Dictionary, Spellings }
 import ./values { Notation }
@@ -64,32 +66,44 @@ const missing_words: List<Text> = ["", "n/a", "#n/a", "null"]
 // These only mean a missing value among numbers or dates. In text, NA may be North America.
 const placeholders: List<Text> = ["na", "nan", "none", "-", "?"]
 
-fn is_one_of(text: Str, words: [Text]) -> Bool {
+fn is_one_of(text: [u8], words: [Text]) -> Bool {
   words.any(word => text.equals_no_case_ascii(word))
+}
+
+// What a spelling can be seen to be without reading it.
+type Look = missing | placeholder | maybe_value | word
+
+// None of the built-in words for a missing value has more bytes than this.
+const longest_word = (missing_words + placeholders).map(word => word.size).max() else 0
+
+fn look_of(text: [u8], hints: Hints) -> Look {
+  if hints.missing.any(word => word.bytes == text) { return :missing }
+  if text.size <= longest_word {
+    if is_one_of(text, missing_words) { return :missing }
+    if is_one_of(text, placeholders) { return :placeholder }
+  }
+
+  if brief_values.may_be_value(text) { :maybe_value } else { :word }
 }
 
 pub fn Builder.finish(take self, name: Str, hints: Hints) -> Column {
   Builder { dictionary, cells } = take self
   texts = dictionary.into_spellings()
-  present: List<Text?> = List.filled_by(texts.count(), i => {
-    text = texts.text(i)
-    if is_one_of(text, missing_words) or hints.missing.has(text) { none } else { text }
-  })
-
+  looks = List.filled_by(texts.count(), i => look_of(texts.bytes_of(i), hints))
   var kind = Kind.text, doubt: Doubt? = none
-  code_of = match interpret(present, hints) {
-    :ordered(notation, keys) => {
+  code_of = match interpret(texts, looks, hints) {
+    :ordered(notation, read) => {
       kind = if notation is :decimal_point | :decimal_comma { :numbers } else { :dates }
-      codes_by_key(keys)
+      codes_by_brief_key(read) else codes_by_key(texts, read, notation)
     }
-    :text => codes_by_appearance(present)
+    :text => codes_by_appearance(looks)
     :ambiguous_dates => {
       doubt = :day_or_month_first
-      codes_by_appearance(present)
+      codes_by_appearance(looks)
     }
     :misfit(spelling) => {
       doubt = :misfit(first_row_with(cells, spelling))
-      codes_by_appearance(present)
+      codes_by_appearance(looks)
     }
   }
 
@@ -126,27 +140,28 @@ fn choose_lookup(take cells: Codes, code_of: [u32], distinct_count: Size) -> Loo
 }
 
 type Interpretation =
-  | ordered(Notation, List<values.Key?>)
+  | ordered(Notation, List<Brief?>)
   | text
   | ambiguous_dates
   | misfit(spelling: Size)  // Most spellings are numbers or dates, and this one isn't.
 
 // Looks for a notation that fits every spelling that isn't missing.
-fn interpret(spellings: [Text?], hints: Hints) -> Interpretation {
-  if hints.is_text { return :text }
+fn interpret(texts: Spellings, looks: [Look], hints: Hints) -> Interpretation {
+  is_mostly_words = looks.count(look => look is :word) >= looks.count(look => look is :maybe_value)
+  if hints.is_text or is_mostly_words { return :text }
   var notations = copy Notation.all[..], outcome = Interpretation.text, best_fit = 0
   if hints.prefers_decimal_comma { notations.sort_by(notation => notation != :decimal_comma) }
   for notation in notations {
-    reading = read_all(spellings, notation)
-    fit = reading.keys.count(key => key is not none)
+    reading = read_all(texts, looks, notation)
+    fit = reading.values.count(value => value is not none)
     if fit == 0 { continue }
     if reading.misfits.is_empty() {
-      if notation != :month_first { return :ordered(notation, reading.keys) }
-      swapped = read_all(spellings, :day_first)
-      if not swapped.misfits.is_empty() { return :ordered(notation, reading.keys) }
+      if notation != :month_first { return :ordered(notation, reading.values) }
+      swapped = read_all(texts, looks, :day_first)
+      if not swapped.misfits.is_empty() { return :ordered(notation, reading.values) }
       return match hints.date_order {
-        some(:month_first) => :ordered(:month_first, reading.keys)
-        some(:day_first) => :ordered(:day_first, swapped.keys)
+        some(:month_first) => :ordered(:month_first, reading.values)
+        some(:day_first) => :ordered(:day_first, swapped.values)
         none => :ambiguous_dates
       }
     }
@@ -159,42 +174,64 @@ fn interpret(spellings: [Text?], hints: Hints) -> Interpretation {
   outcome
 }
 
-type Reading { keys: List<values.Key?>, misfits: List<Size> }
+type Reading { values: List<Brief?>, misfits: List<Size> }
 
-fn read_all(spellings: [Text?], notation: Notation) -> Reading {
-  read = spellings.map(spelling => values.read(try spelling, notation))
-  unit = read.filter_map(value => value?.unit).first_where(symbol => not symbol.is_empty()) else ""
-  var reading = Reading { keys: [], misfits: [] }
-  for i, spelling in spellings {
-    if read[i] is some(value) and has_unit(value, unit) {
-      reading.keys.push(value.key)
-      continue
-    }
+fn read_all(texts: Spellings, looks: [Look], notation: Notation) -> Reading {
+  var read = parallel.filled_by(looks.size, i => {
+    if looks[i] is :maybe_value { brief_values.read(texts.bytes_of(i), notation) } else { none }
+  })
 
-    reading.keys.push(none)
-    if spelling is some(text) and not is_one_of(text, placeholders) { reading.misfits.push(i) }
+  unit =
+    read.first_where(value => (value?.unit else 0) != 0).map(value => value?.unit else 0) else 0
+  var misfits = List<Size>()
+  for i, look in looks {
+    if read[i] is some(value) and has_unit(value, unit) { continue }
+    read[i] = none
+    if look is :maybe_value | :word { misfits.push(i) }
   }
 
-  reading
+  Reading { values: read, misfits }
 }
 
 // A currency symbol may be left out. A percent sign may not, since 0.1 could mean 10% or 0.1%.
-fn has_unit(value: values.Value, unit: Str) -> Bool {
-  value.unit == unit or (value.unit.is_empty() and (unit != "%" or value.is_zero()))
+fn has_unit(value: Brief, unit: u8) -> Bool {
+  value.unit == unit or (value.unit == 0 and (unit != brief_values.percent or value.key == 0))
 }
 
-// Returns each key's position among the distinct keys in order, counting from 1, or 0 for none.
-fn codes_by_key(keys: [values.Key?]) -> List<u32> {
+// Returns each value's position among the distinct values in order, counting from 1, or 0 for none.
+// It's none unless every value has a brief key.
+fn codes_by_brief_key(read: [Brief?]) -> List<u32>? {
+  var keyed = List<(Int, u32)>()
+  for i, value in read {
+    if value is some(brief) { keyed.push((try brief.key, u32(i))) }
+  }
+
+  keyed.sort_by_int(((key, _)) => key)
+  var codes = List.filled(read.size, u32(0)), code: u32 = 0
+  for i, (key, spelling) in keyed {
+    code += u32(Int(i == 0 or key != keyed[i - 1].0))
+    codes[spelling] = code
+  }
+
+  codes
+}
+
+// The same for any values, which it reads again in full.
+fn codes_by_key(texts: Spellings, read: [Brief?], notation: Notation) -> List<u32> {
+  keys: List<values.Key?> = parallel.filled_by(read.size, i => {
+    if read[i] is none { none } else { values.read(texts.text(i), notation)?.key }
+  })
+
   var distinct = keys.filter_map(key => key).sorted()
   distinct.dedup()
   keys.map(key => key.map(known => u32(distinct.partition_point(other => other <= known))) else 0)
 }
 
 // Text has no order, so it needn't be sorted.
-fn codes_by_appearance(spellings: [Text?]) -> List<u32> {
+fn codes_by_appearance(looks: [Look]) -> List<u32> {
   var count: u32 = 0
-  spellings.map(spelling => {
-    if spelling is none { return 0 }
+  looks.map(look => {
+    if look is :missing { return 0 }
     count += 1
     count
   })

@@ -65,3 +65,8 @@ test "a cell keeps its spelling, whether or not its value has others" {
   column = column_of(cells)
   for row, cell in cells { expect column.text(row) == cell }
 }
+
+test "numbers that are too long for a brief key are ranked exactly too" {
+  column = column_of(["9007199254740993", "1", "NA", "9007199254740992", "1.0"])
+  expect column.ranks() == [2, 0, none, 1, 0]
+}

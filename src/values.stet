@@ -17,8 +17,6 @@ pub type Key = (Int, Int, List<u8>)
 // The unit is a currency symbol or a percent sign, or else it's empty.
 pub data Value { key: Key, unit: Text = "" }
 
-pub fn Value.is_zero(self) -> Bool { @key.0 == 0 }
-
 pub fn read(text: Str, notation: Notation) -> Value? {
   match notation {
     :decimal_point => read_number(text, '.', ',')
@@ -35,7 +33,7 @@ pub fn read(text: Str, notation: Notation) -> Value? {
   }
 }
 
-const units: List<Text> = ["$", "€", "£", "¥", "%"]
+pub const units: List<Text> = ["$", "€", "£", "¥", "%"]
 
 // Reads forms such as -$5, $-5, ($5), 5 € and 5%.
 fn read_number(text: Str, point: u8, group_mark: u8) -> Value? {
