@@ -2,6 +2,7 @@
 // takes comparing two small numbers.
 import parallel
 import unicode
+import ./batches { Batch }
 import ./brief_values { Brief }
 import ./codes { Codes }
 import ./spellings { Dictionary, Spellings }
@@ -42,14 +43,52 @@ pub fn Column.text(self, row: Int) -> Str {
 // Equal values have equal ranks, and a greater number or a later date has a greater one.
 pub fn Column.rank(self, row: Int) -> Size? { Size.of(Int(@codes.at(row)) - 1) }
 
-// Collects a column's cells, as the numbers of their spellings.
+// Collects a column's cells, as the numbers of their spellings. Those are kept as the file has
+// them, with spaces around them and their quotes doubled, so that each is tidied just once.
 pub type Builder { dictionary: Dictionary, cells: Codes }
 
 pub fn Builder.new() -> Builder { Builder { dictionary: Dictionary(), cells: Codes(0, 0) } }
 
 pub fn Builder.add(edit self, cell: Str) {
-  number = @dictionary.number_of(unicode.trim(cell))
+  number = @dictionary.number_of(cell.replace("\"", "\"\""))
   @cells.extend([number], number)
+}
+
+// Adds the cell at `place` in each of a batch's rows, which have `width` cells.
+pub simd fn Builder.add_batch(edit self, batch: Batch, row_count: Size, place: Size, width: Size) {
+  var numbers = List.filled(row_count, u32(0))
+  for row in 0..row_count {
+    (start, end) = batch.cell(row * width + place)
+    numbers[row] = @dictionary.number_at(batch.bytes, start, end)
+  }
+
+  @cells.extend(numbers, @dictionary.count() - 1)
+}
+
+// Returns the spellings with no spaces around them or doubled quotes, and each row's number.
+fn Builder.tidied(take self) -> (Spellings, Codes) {
+  Builder { dictionary, cells } = take self
+  written = dictionary.into_spellings()
+  if not written.has_byte('"') and not has_spaces_around(written) { return (written, cells) }
+  var tidy = Dictionary()
+  numbers = List.filled_by(written.count(), i => {
+    tidy.number_of(unicode.trim(written.text(i)).replace("\"\"", "\""))
+  })
+
+  (tidy.into_spellings(), cells.translated(numbers, cells.size()))
+}
+
+fn has_spaces_around(written: Spellings) -> Bool {
+  for i in 0..written.count() {
+    bytes = written.bytes_of(i)
+    if bytes.is_empty() or (bytes[0] is '!'..='~' and bytes[bytes.size - 1] is '!'..='~') {
+      continue
+    }
+
+    if unicode.trim(written.text(i)).size < bytes.size { return true }
+  }
+
+  false
 }
 
 pub type DateOrder = month_first | day_first
@@ -87,8 +126,7 @@ fn look_of(text: [u8], hints: Hints) -> Look {
 }
 
 pub fn Builder.finish(take self, name: Str, hints: Hints) -> Column {
-  Builder { dictionary, cells } = take self
-  texts = dictionary.into_spellings()
+  (texts, cells) = @tidied()
   looks = List.filled_by(texts.count(), i => look_of(texts.bytes_of(i), hints))
   var kind = Kind.text, doubt: Doubt? = none
   code_of = match interpret(texts, looks, hints) {

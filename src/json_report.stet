@@ -76,5 +76,5 @@ fn comparison(sheet: Sheet, term: patterns.Term) -> Comparison {
 fn record(sheet: Sheet, shown: [Size], row: Size) -> Record {
   values: Map<Text, Text> =
     Map.of(shown, i => (sheet.columns[i].name, "{sheet.columns[i].text(row)}"))
-  Record { row: sheet.row_numbers[row], values }
+  Record { row: sheet.row_number(row), values }
 }

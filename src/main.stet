@@ -50,8 +50,13 @@ fn load(options: Options) -> sheets.Sheet {
     date_order: options.dates,
   }
 
-  input = io.reader_or_stdin(options.file?.path())
-  sheets.read(input.read_all(), layout)
+  var input = io.reader_or_stdin(options.file?.path())
+  sheets.read_from(layout, sheets.usual_batch_size, (edit into) => {
+    count = min(input.fill(1), into.size)
+    into[..count].copy_from(input.buffered()[..count])
+    input.skip(count)
+    count
+  })
 }
 
 fn analyze(sheet: sheets.Sheet, options: Options) -> Text {

@@ -61,7 +61,7 @@ fn culprit_table(sheet: Sheet, explained: Explained) -> Text {
 }
 
 fn table_line(sheet: Sheet, shown: [Size], label: Str, row: Size) -> List<Text> {
-  var cells: List<Text> = [label, "{sheet.row_numbers[row]}"]
+  var cells: List<Text> = [label, "{sheet.row_number(row)}"]
   for i in shown { cells.push(sheet.columns[i].text(row)) }
   cells
 }

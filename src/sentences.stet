@@ -40,7 +40,7 @@ fn listed(items: [Text]) -> Text {
 
 pub fn doubt(sheet: Sheet, column: Column) -> Text? {
   reason = match try column.doubt {
-    :misfit(row) => "row {sheet.row_numbers[row]} has \"{column.text(row)}\""
+    :misfit(row) => "row {sheet.row_number(row)} has \"{column.text(row)}\""
     :day_or_month_first => "its dates could begin with the day or the month (see --dates)"
   }
 

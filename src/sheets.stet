@@ -1,14 +1,30 @@
 // Reads a CSV file into columns.
 import csv
-import ./columns { Column }
+import io
+import parallel
+import ./batches { Batch }
+import ./columns { Builder, Column }
 
-pub type Sheet {
-  pub readonly columns: List<Column>,
-  // The number that a spreadsheet shows beside each row, where the header is row 1.
-  pub readonly row_numbers: List<Size>,
+pub type Sheet { pub readonly columns: List<Column>, numbering: Numbering }
+
+pub fn Sheet.row_count(self) -> Size { @numbering.row_count }
+
+// Returns the number that a spreadsheet shows beside a row, where the header is row 1.
+pub fn Sheet.row_number(self, row: Int) -> Int {
+  jumps = @numbering.jumps
+  jump = jumps[jumps.partition_point(later => later.row <= row) - 1]
+  jump.number + row - jump.row
 }
 
-pub fn Sheet.row_count(self) -> Size { @row_numbers.size }
+// Rows are numbered in turn, except at the first and after blank lines.
+type Numbering { row_count: Size = 0, jumps: List<Jump> = [] }
+data Jump { row: Size, number: Int }
+
+fn Numbering.add(edit self, first_number: Int, count: Size) {
+  is_in_turn = @jumps.last() is some(last) and last.number + @row_count - last.row == first_number
+  if not is_in_turn { @jumps.push(Jump { row: @row_count, number: first_number }) }
+  @row_count += count
+}
 
 pub table Separator | character: csv.Separator {
   comma             | ','
@@ -27,10 +43,99 @@ pub data Layout {
 
 pub type Problem = not_utf8 | no_header | repeated_name(Text) | no_such_column(Text)
 
-pub fn read(bytes: [u8], layout: Layout = Layout {}) -> Sheet {
-  text = bytes.utf8() else fail Problem.not_utf8
+// Two batches and their cells fit in a core's cache.
+pub const usual_batch_size = 256 * 1024
+
+pub fn read(bytes: [u8], layout: Layout = Layout {}, batch_size: Int = usual_batch_size) -> Sheet {
+  var at: Size = 0
+  read_from(layout, batch_size, (edit into) => {
+    piece = bytes[at..].first_items(into.size)
+    into[..piece.size].copy_from(piece)
+    at += piece.size
+    piece.size
+  })
+}
+
+// Reads a batch at a time. `read_some` returns how many bytes it wrote, which is 0 at the end.
+pub fn read_from(
+  layout: Layout,
+  batch_size: Int,
+  read_some: fn(edit [u8]) -> Int fails io.Error,
+) -> Sheet {
+  var latest = Batch()
+  load(edit latest, layout, batch_size, read_some) catch e {
+    if e is io.Error(cause) { fail cause }
+
+    // A file that isn't UTF-8 is refused for that, whatever else is wrong with it.
+    latest.fill(Int.max_value(), read_some)
+    if latest.text().utf8() is none { fail Problem.not_utf8 }
+    fail e
+  }
+}
+
+// If this fails, all that came before `latest` is known to be UTF-8.
+fn load(
+  edit latest: Batch,
+  layout: Layout,
+  batch_size: Int,
+  read_some: fn(edit [u8]) -> Int fails io.Error,
+) -> Sheet {
+  latest.fill(batch_size, read_some)
+  while not latest.is_last and first_row_ends(latest.text()).size < sample_rows {
+    latest.fill(2 * latest.size, read_some)
+  }
+
+  header_end = first_row_ends(latest.text()).first() else latest.size
+  var loader = Loader(latest, header_end, layout), current = Batch()
+  (separator, width) = (loader.separator, loader.names.size)
+  current.continue_from(latest, header_end)
+  current.scan(separator, width)
+  loop {
+    if current.bytes[..current.end].utf8() is none { fail Problem.not_utf8 }
+    latest.continue_from(current, current.end)
+    latest.fill(max(batch_size, 2 * latest.size), read_some)
+    _ = parallel.both_complete(() => latest.scan(separator, width), () => loader.add(current))
+    if current.is_last { return loader.finish(layout) }
+    swap(edit current, edit latest)
+  }
+}
+
+// The separator is guessed from fewer rows than this.
+const sample_rows = 64
+
+// Returns where each of the first rows ends, leaving out blank lines.
+fn first_row_ends(text: [u8]) -> List<Size> {
+  var ends = List<Size>(), is_quoted = false, is_blank = true
+  for at in (if text.starts_with("\u{feff}") { 3 } else { 0 })..text.size {
+    if text[at] == '"' { is_quoted = not is_quoted }
+    if text[at] == '\n' and not is_quoted {
+      if not is_blank { ends.push(at + 1) }
+      if ends.size == sample_rows { break }
+      is_blank = true
+    } else if text[at] != '\r' {
+      is_blank = false
+    }
+  }
+
+  ends
+}
+
+type Loader {
+  separator: csv.Separator,
+  names: List<Text>,
+  builders: List<Builder?>,  // An ignored column has none.
+  numbering: Numbering = Numbering {},
+  line_count: Int,
+  last_number: Int,  // This is the spreadsheet's number for the last row or blank line so far.
+}
+
+// Reads the header.
+fn Loader.new(first: Batch, header_end: Size, layout: Layout) -> Loader {
+  whole_chars = if first.is_last { first.text() } else { first.text().trim_partial_char() }
+  text = whole_chars.utf8() else fail Problem.not_utf8
   separator = layout.separator?.character else csv.guess_separator(text)
-  var reader = csv.named_reader(text, separator)
+  header = text[..header_end]
+  reader = csv.named_reader(header, separator)
   if reader.names.is_empty() { fail Problem.no_header }
 
   names = List.filled_by(reader.names.size, i => column_name(reader.names[i], i))
@@ -44,27 +149,69 @@ pub fn read(bytes: [u8], layout: Layout = Layout {}) -> Sheet {
     if not names.has(name) { fail Problem.no_such_column(name) }
   }
 
-  var builders = List.filled(names.size, columns.Builder()), row_numbers = List<Size>()
-  while reader.next() {
-    row_numbers.push(reader.row_number)
-    for i, cell in reader.row { builders[i].add(cell) }
+  Loader {
+    separator,
+    builders: names.map(name => if layout.ignored.has(name) { none } else { some(Builder()) }),
+    names,
+    line_count: header.count("\n"),
+    last_number: reader.row_number,
+  }
+}
+
+fn Loader.add(edit self, batch: Batch) {
+  if batch.row_count is some(row_count) {
+    width = @names.size
+    @builders.parallel_each((place, edit slot) => {
+      if edit slot is some(builder) { builder.add_batch(batch, row_count, place, width) }
+    })
+
+    @numbering.add(@last_number + 1, row_count)
+    @last_number += row_count
+  } else {
+    @add_plainly(batch.bytes[..batch.end].utf8() else panic("it's been checked"))
   }
 
-  var kept = List<Column>()
-  for i, builder in take builders {
-    name = names[i]
-    if layout.ignored.has(name) { continue }
+  @line_count += batch.line_count
+}
+
+// The library is given a header of one line to count the cells by, and then these rows.
+fn Loader.add_plainly(edit self, rows: Str) {
+  header = List.filled_by(@names.size, i => "c{i}").join("{Char(@separator)}")
+  text = "{header}\n{rows}"
+  var reader = csv.named_reader(text, @separator), inner_lines = 0
+  while (reader.next() catch error {
+    fail csv.ParseError { ..error, line: error.line - 1 + @line_count }
+  }) {
+    @numbering.add(@last_number + reader.row_number - 1, 1)
+    for place, cell in reader.row {
+      inner_lines += cell.count("\n")
+      if edit @builders[place] is some(builder) { builder.add(cell) }
+    }
+  }
+
+  @last_number += rows.count("\n") - inner_lines
+}
+
+fn Loader.finish(take self, layout: Layout) -> Sheet {
+  Loader { separator, names, builders, numbering, .. } = take self
+  var unfinished = take builders, finished: List<Column?> = List.filled(names.size, none)
+  parallel.each_index(names.size, i => {
     hints = columns.Hints {
       missing: copy layout.missing,
-      is_text: layout.as_text.has(name),
+      is_text: layout.as_text.has(names[i]),
       prefers_decimal_comma: separator == ';',
       date_order: layout.date_order,
     }
 
-    kept.push(builder.finish(name, hints))
+    if take unfinished[i].take() is some(builder) { finished[i] = builder.finish(names[i], hints) }
+  })
+
+  var kept = List<Column>()
+  for column in take finished {
+    if take column is some(whole) { kept.push(whole) }
   }
 
-  Sheet { columns: kept, row_numbers }
+  Sheet { columns: kept, numbering }
 }
 
 fn column_name(header: Str, index: Size) -> Text {

@@ -1,6 +1,10 @@
+import io
+import random
+import unicode
+
 test "rows are numbered as a spreadsheet numbers them" {
   sheet = read("\u{feff}id,note\r\na,\"two\nlines\"\r\n\r\nb,x\r\n")
-  expect sheet.row_numbers == [2, 4]
+  expect [sheet.row_number(0), sheet.row_number(1)] == [2, 4]
   expect sheet.columns[1].text(0) == "two\nlines"
 }
 
@@ -23,4 +27,90 @@ test "a damaged file is refused" {
   expect read("a, a\n") fails Problem.repeated_name("a")
   expect read([0xff]) fails Problem.not_utf8
   expect read("a,b\n1,2\n3\n") fails csv.ParseError { line: 3, kind: :wrong_cell_count }
+}
+
+// Each row's number and cells, or else the line and kind of the first mistake.
+type Outcome = rows(List<(Int, List<Text>)>) | damaged(csv.ParseError) | not_utf8
+
+// Reads the whole text at once, with the library.
+fn plain_outcome(bytes: [u8]) -> Outcome {
+  text = bytes.utf8() else return :not_utf8
+  var rows = List<(Int, List<Text>)>()
+  {
+    var reader = csv.named_reader(text, csv.guess_separator(text))
+    while reader.next() {
+      rows.push((reader.row_number, reader.row.map(cell => "{unicode.trim(cell)}")))
+    }
+  } catch error {
+    return :damaged(error)
+  }
+
+  :rows(rows)
+}
+
+fn outcome(bytes: [u8], batch_size: Int) -> Outcome {
+  sheet = read(bytes, Layout {}, batch_size) catch e {
+    return match e {
+      csv.ParseError(error) => :damaged(error)
+      io.Error(_) => panic("nothing is read")
+      Problem(:not_utf8) => :not_utf8
+      Problem(_) => panic("the header is good")
+    }
+  }
+
+  :rows(List.filled_by(sheet.row_count(), row => {
+    (sheet.row_number(row), sheet.columns.map(column => "{column.text(row)}"))
+  }))
+}
+
+const cells: List<Text> = [
+  "",
+  "a",
+  " a",
+  "é\u{a0}",
+  "\u{feff}",
+  "12",
+  "\"\"",
+  "\"a\"",
+  "\"\"\"\"",
+  "\" \"\"a\"\"\"",
+  "\"x,\r\n\n;y\"",
+  "\"\r\"",
+  "a cell that is longer than a vector is wide",
+]
+
+// A valid table, in which a few bytes may then be changed.
+fn any_csv(seed: u64) -> List<u8> {
+  var rng = random.new(seed)
+  (width, separator) = (1 + rng.below(3), [",", ";"][rng.below(2)])
+  endings: List<Text> = ["\n", "\r\n", "\n\n", "\r\n\r\n"]
+  var text: Text = ["", "\u{feff}", "\n", "\u{feff}\r\n"][rng.below(4)]
+  text.add(List.filled_by(width, i => "\"h\n{i}\"").join(separator))
+  header_size = text.size + 2
+  for _ in 0..[3, 90][rng.below(2)] {
+    text.add(endings[rng.below(if rng.below(30) == 0 { 4 } else { 2 })])
+    text.add(List.filled_by(width, _ => copy cells[rng.below(cells.size)]).join(separator))
+  }
+
+  var bytes = concat([text, ["", "\n", "\r\n", "\r"][rng.below(4)]])
+  for _ in 0..rng.below(4) - 1 {
+    at = bytes.size - 1 - rng.below(bytes.size / 4 + 1)
+    if at >= header_size {
+      bytes[at] = [u8('"'), ',', '\r', '\n', 'a', 0xc3][rng.below(6)]
+    }
+  }
+
+  bytes
+}
+
+test "any size of batch gives what the library reads from the whole text" (seed: u64) {
+  bytes = any_csv(seed)
+  trace(bytes.utf8_lossy())
+  expected = plain_outcome(bytes)
+  for batch_size in [1, 100, usual_batch_size] { expect outcome(bytes, batch_size) == expected }
+}
+
+test "a file that isn't UTF-8 is refused for that, even after another mistake" {
+  bytes = concat([each("a,a\n", "a, a\n", "a,b\n1\n"), "1,2\n".repeat(300), [u8(0xff)]])
+  expect read(bytes, Layout {}, 16) fails Problem.not_utf8
 }

@@ -19,6 +19,10 @@ pub fn Spellings.text(self, number: Int) -> Str {
   @bytes_of(number).utf8() else panic("a cell is UTF-8")
 }
 
+pub fn Spellings.has_byte(self, byte: u8) -> Bool {
+  @bytes[..@bytes.size - margin].find(byte) is not none
+}
+
 // A hash table of spellings. A slot holds a spelling's number plus 1, or 0 if it's free.
 pub type Dictionary { spellings: Spellings = Spellings {}, slots: List<u32> = List.filled(256, 0) }
 
