@@ -101,8 +101,16 @@ simd fn Tally.set_aside(edit self, row: Size, partners: RowMask) -> Size {
 }
 
 simd fn highest(counts: [i32]) -> i32 {
-  var most: i32 = 0
-  for count in counts { most = max(most, count) }
+  var lanes = [i32(0); 16], most: i32 = 0
+  for group in 0..counts.size / 16 {
+    part = counts[group * 16..group * 16 + 16]
+    for k in 0..16 {
+      lanes[k] = if part[k] > lanes[k] { part[k] } else { lanes[k] }
+    }
+  }
+
+  for k in 0..16 { most = max(most, lanes[k]) }
+  for count in counts[counts.size / 16 * 16..] { most = max(most, count) }
   most
 }
 

@@ -192,12 +192,14 @@ simd fn add_sizes(within: [u64], groups: [Groups], terms: [Term], edit sizes: Li
       continue
     }
 
-    var size = 0
-    for at in 0..within.size by 8 {
-      (ones, others) = (within[at..at + 8], words[at..at + 8])
-      for k in 0..8 { size += (ones[k] & others[k]).count_ones() }
+    var lanes = [0; 8]
+    for group in 0..within.size / 8 {
+      (ones, others) = (within[group * 8..group * 8 + 8], words[group * 8..group * 8 + 8])
+      for k in 0..8 { lanes[k] += (ones[k] & others[k]).count_ones() }
     }
 
+    var size = 0
+    for k in 0..8 { size += lanes[k] }
     sizes.push(size)
   }
 }

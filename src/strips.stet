@@ -20,7 +20,7 @@ pub simd fn count_strip(
   edit counts: [u32],
 ) {
   end = start + counts.size
-  var words = List.filled(counts.size, u64(0)), scratch = List.filled(counts.size, u64(0))
+  var words = List.filled(counts.size + group_size, u64(0)), scratch = copy words
   var tie_start = start, tie_end = start
   for block in start..end by 64 {
     block_end = min(block + 64, end)
@@ -63,27 +63,34 @@ inline fn narrow(
   is_greater: Bool,
   edit scratch: [u64],
 ) {
-  edit found = scratch[..pairs.size]
+  size = pairs.size.round_up(group_size)
+  edit found = scratch[..size]
   match codes {
     :narrow(lanes) =>
-      compare(lanes[own..own + pairs.size], lanes[block..block + 64], is_greater, edit found)
+      compare(lanes[own..own + size], lanes[block..block + 64], is_greater, edit found)
     :medium(lanes) =>
-      compare(lanes[own..own + pairs.size], lanes[block..block + 64], is_greater, edit found)
+      compare(lanes[own..own + size], lanes[block..block + 64], is_greater, edit found)
     :wide(lanes) =>
-      compare(lanes[own..own + pairs.size], lanes[block..block + 64], is_greater, edit found)
+      compare(lanes[own..own + size], lanes[block..block + 64], is_greater, edit found)
   }
 
   for i in 0..pairs.size { pairs[i] &= found[i] }
 }
 
-simd fn compare<T: Ordered + Plain>(own: [T], block: [T], is_greater: Bool, edit found: [u64]) {
+// The compiler makes vector code of a mask only in a loop with a fixed count, so rows are taken in
+// groups.
+const group_size = 8
+
+inline fn compare<T: Ordered + Plain>(own: [T], block: [T], is_greater: Bool, edit found: [u64]) {
   require block.size == 64, found.size == own.size
 
-  var lanes = [block[0]; 64]
-  for k in 0..64 { lanes[k] = block[k] }
-  if is_greater {
-    for i, code in own { found[i] = bitmask_x64(k => code > lanes[k]) }
-  } else {
-    for i, code in own { found[i] = bitmask_x64(k => code < lanes[k]) }
+  for group in 0..own.size / group_size {
+    codes = own[group * group_size..group * group_size + group_size]
+    edit out = found[group * group_size..group * group_size + group_size]
+    if is_greater {
+      for i in 0..group_size { out[i] = bitmask_x64(k => codes[i] > block[k]) }
+    } else {
+      for i in 0..group_size { out[i] = bitmask_x64(k => codes[i] < block[k]) }
+    }
   }
 }

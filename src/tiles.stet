@@ -42,9 +42,10 @@ const stretch_rows = 4096
 // Whole runs that are next to each other. `later_rows` says how many rows follow each in its run.
 type Stretch { rows: [u32], later_rows: List<u8>, codes: List<Codes?> }
 
-// Bit k of word w stands for a stretch's rows `first[w] + k` and `second[w] + k`, if that bit of
-// `pairs` is set.
-type Layout { first: [u32; mask_words], second: [u32; mask_words], pairs: Mask, word_count: Size }
+// A mask has up to 8 sweeps of 8 words. Bit k of a sweep's word w stands for the stretch's rows
+// `first + k` and `second + w + k`, if that bit of `pairs` is set.
+data Sweep { first: Size, second: Size }
+type Layout { sweeps: List<Sweep>, pairs: Mask }
 
 pub type Tile {
   pub readonly masks: List<Mask>,
@@ -65,12 +66,7 @@ pub fn Tile.new(columns: [Column], runs: Runs) -> Tile {
     runs,
     next_run: runs.long_count,
     stretch: Stretch { rows: runs.rows[..0], later_rows: [], codes: [] },
-    layout: Layout {
-      first: [0; mask_words],
-      second: [0; mask_words],
-      pairs: [0; mask_words],
-      word_count: 0,
-    },
+    layout: Layout { sweeps: [], pairs: [0; mask_words] },
   }
 }
 
@@ -79,8 +75,8 @@ pub fn Tile.pairs(self) -> read Mask { @layout.pairs }
 
 // Returns the table's two rows that a bit stands for.
 pub inline fn Tile.rows_at(self, bit: Int) -> (u32, u32) {
-  (word, k) = (bit / 64, bit % 64)
-  (@stretch.rows[@layout.first[word] + k], @stretch.rows[@layout.second[word] + k])
+  (sweep, word, k) = (@layout.sweeps[bit / 64 / row_words], bit / 64 % row_words, bit % 64)
+  (@stretch.rows[sweep.first + k], @stretch.rows[sweep.second + word + k])
 }
 
 // Moves on to the next pairs, and fills in what each column needs. Returns false if none are left.
@@ -124,30 +120,33 @@ fn Tile.start_stretch(edit self) {
   }
 
   @stretch.rows = @runs.rows[start..@runs.bounds[@next_run]]
-  later_rows.grow_by(64 + max_short_size, 0)
+  later_rows.grow_by(64 + max_short_size + row_words, 0)
   @stretch.codes = List.filled(@columns.size, none)
   (@position, @distance) = (0, 1)
 }
 
 // Chooses the next words, by taking each 64 rows at every distance that stays within a run.
 simd fn Tile.lay_out(edit self) {
-  var count: Size = 0, position = @position, distance = @distance
-  while count < mask_words and position < @stretch.rows.size {
-    (later_rows, reached) = (@stretch.later_rows[position..position + 64], u8(distance - 1))
-    pairs = bitmask_x64(k => later_rows[k] > reached)
-    if pairs == 0 {
-      (position, distance) = (position + 64, 1)
-      continue
+  @layout.sweeps.clear()
+  @layout.pairs = [0; mask_words]
+  while @layout.sweeps.size < mask_words / row_words and @position < @stretch.rows.size {
+    later_rows = @stretch.later_rows[@position..@position + 64]
+    edit pairs = @layout.pairs.chunk(@layout.sweeps.size, row_words)
+    for word in 0..row_words {
+      reached = u8(@distance + word - 1)
+      pairs[word] = bitmask_x64(k => later_rows[k] > reached)
     }
 
-    @layout.first[count] = u32(position)
-    @layout.second[count] = u32(position + distance)
-    @layout.pairs[count] = pairs
-    (count, distance) = (count + 1, distance + 1)
-  }
+    if pairs[0] != 0 {
+      @layout.sweeps.push(Sweep { first: @position, second: @position + @distance })
+    }
 
-  @layout.pairs[count..].fill(0)
-  (@layout.word_count, @position, @distance) = (count, position, distance)
+    if pairs[row_words - 1] == 0 {
+      (@position, @distance) = (@position + 64, 1)
+    } else {
+      @distance += row_words
+    }
+  }
 }
 
 // Writes one column's masks.
@@ -160,39 +159,38 @@ simd fn compare<T: Lane + Ordered + Equal + Plain>(
 ) {
   require out.size == relation_count
 
-  known = Int(Relation.known)
-  equal = Int(Relation.equal)
-  unequal = Int(Relation.unequal)
-  greater = Int(Relation.greater)
-  smaller = Int(Relation.smaller)
-
+  var known = layout.pairs, found = [u64(0); mask_words]
   if has_gaps {
     missing = T.narrowed(0)
-    fill(lanes, layout, edit out[known], (a, b) => (a != missing) & (b != missing))
-    for k in 0..mask_words { out[known][k] &= layout.pairs[k] }
-  } else {
-    out[known] = layout.pairs
+    fill(lanes, layout, edit found, (a, b) => min(a, b) != missing)
+    for k in 0..mask_words { known[k] &= found[k] }
   }
 
+  out[Int(Relation.known)] = known
   if need is :presence { return }
-  fill(lanes, layout, edit out[equal], (a, b) => a == b)
-  if need is :order { fill(lanes, layout, edit out[greater], (a, b) => a > b) }
-  for k in 0..mask_words {
-    out[unequal][k] = out[known][k] & ~out[equal][k]
-    out[equal][k] &= out[known][k]
-  }
-
-  if need is not :order { return }
-  for k in 0..mask_words {
-    out[smaller][k] = out[unequal][k] & ~out[greater][k]
-    out[greater][k] &= out[unequal][k]
-  }
+  fill(lanes, layout, edit found, (a, b) => a == b)
+  split(known, found, edit out, :equal, :unequal)
+  if need is :equality { return }
+  fill(lanes, layout, edit found, (a, b) => a > b)
+  unequal = out[Int(Relation.unequal)]
+  split(unequal, found, edit out, :greater, :smaller)
 }
 
+inline fn split(whole: Mask, by: Mask, edit out: [Mask], inside: Relation, outside: Relation) {
+  edit shared = out[Int(inside)]
+  for k in 0..mask_words { shared[k] = whole[k] & by[k] }
+  edit rest = out[Int(outside)]
+  for k in 0..mask_words { rest[k] = whole[k] & ~by[k] }
+}
+
+// The compiler makes vector code of a mask only in a loop with a fixed count, as here.
 inline fn fill<T: Plain>(lanes: [T], layout: Layout, edit out: Mask, holds: fn(T, T) -> Bool) {
-  for word in 0..min(layout.word_count, mask_words) {
-    (first, second) = (Int(layout.first[word]), Int(layout.second[word]))
-    (ones, others) = (lanes[first..first + 64], lanes[second..second + 64])
-    out[word] = bitmask_x64(k => holds(ones[k], others[k]))
+  for i, sweep in layout.sweeps {
+    ones = lanes[sweep.first..sweep.first + 64]
+    others = lanes[sweep.second..sweep.second + 64 + row_words]
+    edit words = out[i * row_words..(i + 1) * row_words]
+    for word in 0..row_words {
+      words[word] = bitmask_x64(k => holds(ones[k], others[word + k]))
+    }
   }
 }
