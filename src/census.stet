@@ -2,10 +2,15 @@
 import ./counting
 import ./patterns { Pattern, Relation, Term }
 import ./runs { Sorted, pairs_among }
+import ./screening
 
 // The count of any pattern of two terms follows from these. They're for two columns in order, and
-// each is named for their relations.
-data Joint { known_known: Int, equal_known: Int, equal_equal: Int, greater_greater: Int }
+// each is named for their relations. Orders take longest to count, and few matter. So that count is
+// only given as the least and the most that it may be, until it's asked for.
+data Joint { known_known: Int, equal_known: Int, equal_equal: Int, greater_greater: (Int, Int) }
+
+// If fewer than one in this many pairs may go one way, bounds are too loose to screen rules by.
+const lopsided_share = 16
 
 pub type Census {
   has_gaps: List<Bool>,
@@ -15,7 +20,7 @@ pub type Census {
   longer: Map<Pattern, Int>,
 }
 
-// Counts every pattern of up to two terms, unless `longest` is less than that. Two terms are never
+// Counts the patterns of up to two terms, unless `longest` is less than that. Two terms are never
 // for the same column, and a column of text has no order.
 pub fn Census.new(sorted: Sorted, longest: Size) -> Census {
   width = sorted.columns.size
@@ -27,7 +32,11 @@ pub fn Census.new(sorted: Sorted, longest: Size) -> Census {
     longer: Map(),
   }
 
-  if longest >= 2 { census.count_joints(sorted) }
+  if longest >= 2 {
+    census.count_joints(sorted)
+    census.bound_orders(sorted)
+  }
+
   census
 }
 
@@ -41,29 +50,44 @@ fn Census.count_joints(edit self, sorted: Sorted) {
         known_known: if @has_gaps[a] { @known[a] } else { @known[b] },
         equal_known: @equal[a],
         equal_equal: 0,
-        greater_greater: 0,
+        greater_greater: (0, 0),
       })
 
       if a != b and @has_gaps[b] { wanted.push(two_terms(a, :equal, b, :known)) }
       if a >= b { continue }
       wanted.push(two_terms(a, :equal, b, :equal))
       if @has_gaps[a] and @has_gaps[b] { wanted.push(two_terms(a, :known, b, :known)) }
-      if sorted.columns[a].kind != :text and sorted.columns[b].kind != :text {
-        wanted.push(two_terms(a, :greater, b, :greater))
-      }
     }
   }
 
-  for i, count in counting.count_pairs(sorted, wanted) {
-    (first, second) = (wanted[i][0], wanted[i][1])
-    (at, turned) = (first.column * width + second.column, second.column * width + first.column)
-    match (first.relation, second.relation) {
-      (:equal, :known) => @joints[at].equal_known = count
-      (:equal, _) => (@joints[at].equal_equal, @joints[turned].equal_equal) = (count, count)
-      (:known, _) => (@joints[at].known_known, @joints[turned].known_known) = (count, count)
-      else => (@joints[at].greater_greater, @joints[turned].greater_greater) = (count, count)
+  for i, count in counting.count_pairs(sorted, wanted) { @record(wanted[i], count) }
+}
+
+fn Census.bound_orders(edit self, sorted: Sorted) {
+  var wanted = List<Pattern>()
+  for b, second in sorted.columns {
+    for a, first in sorted.columns[..b] {
+      if first.kind == :text or second.kind == :text { continue }
+      wanted.push(two_terms(a, :greater, b, :greater))
+      wanted.push(two_terms(a, :greater, b, :smaller))
     }
   }
+
+  sure = screening.close_counts(sorted, wanted.map(pattern => pattern[..]))
+  var lopsided = List<Pattern>()
+  for i in 0..wanted.size by 2 {
+    (first, second) = (wanted[i][0], wanted[i][1])
+    differing = @count_unordered(first, second)
+    @record_orders(first.column, second.column, (sure[i], differing - sure[i + 1]))
+    if min(sure[i], sure[i + 1]) < differing / lopsided_share { lopsided.push(wanted[i]) }
+  }
+
+  @add(sorted, lopsided)
+}
+
+fn Census.record_orders(edit self, a: Size, b: Size, bounds: (Int, Int)) {
+  @joints[a * @known.size + b].greater_greater = bounds
+  @joints[b * @known.size + a].greater_greater = bounds
 }
 
 fn two_terms(a: Size, in_a: Relation, b: Size, in_b: Relation) -> Pattern {
@@ -74,28 +98,57 @@ fn two_terms(a: Size, in_a: Relation, b: Size, in_b: Relation) -> Pattern {
 pub fn Census.add(edit self, sorted: Sorted, wanted: [Pattern]) {
   var fresh = Set<Pattern>()
   for pattern in wanted {
-    if pattern.size <= 2 { continue }
     key = @key(pattern)
     if key.size > 2 and not @longer.has(key) { fresh.add(key) }
+    if key.size == 2 and @bounds(key).0 != @bounds(key).1 {
+      (a, b) = (key[0].column, key[1].column)
+      fresh.add(two_terms(min(a, b), :greater, max(a, b), :greater))
+    }
   }
 
   keys = fresh.keys()
-  for i, count in counting.count_pairs(sorted, keys) { @longer[keys[i]] = count }
+  for i, count in counting.count_pairs(sorted, keys) { @record(keys[i], count) }
 }
 
-// Notes the count of a pattern that has no `known` term.
-pub fn Census.record(edit self, pattern: Pattern, count: Int) { @longer[pattern] = count }
+// Notes the count of a pattern that's its own key.
+pub fn Census.record(edit self, pattern: Pattern, count: Int) {
+  [first, second] = pattern else {
+    @longer[pattern] = count
+    return
+  }
 
+  at = first.column * @known.size + second.column
+  turned = second.column * @known.size + first.column
+  match (first.relation, second.relation) {
+    (:equal, :known) => @joints[at].equal_known = count
+    (:equal, :equal) => (@joints[at].equal_equal, @joints[turned].equal_equal) = (count, count)
+    (:known, :known) => (@joints[at].known_known, @joints[turned].known_known) = (count, count)
+    (:greater, :greater) => @record_orders(first.column, second.column, (count, count))
+    else => panic("that count follows from others")
+  }
+}
+
+// Returns the count of a pattern that's been added.
 pub fn Census.count(self, pattern: [Term]) -> Int {
-  match pattern {
+  (least, most) = @bounds(pattern)
+  if least != most { panic("a pattern is added before it's looked up") }
+  least
+}
+
+// Returns the least and the most that a count may be. A pattern of up to two terms needn't be
+// added.
+pub fn Census.bounds(self, pattern: [Term]) -> (Int, Int) {
+  count = match pattern {
     [term] => @count_one(term)
-    [first, second] => @count_two(first, second)
+    [first, second] => return @bound_two(first, second)
     else => {
       key = @key(pattern)
-      if key.size <= 2 { return @count(key) }
+      if key.size <= 2 { return @bounds(key) }
       @longer.get(key) else panic("a pattern is added before it's looked up")
     }
   }
+
+  (count, count)
 }
 
 // One order alone says no more than `unequal` does, since either row may come first.
@@ -103,21 +156,22 @@ fn Census.count_one(self, term: Term) -> Int {
   share(term.relation, @known[term.column], @equal[term.column])
 }
 
-fn Census.count_two(self, first: Term, second: Term) -> Int {
+fn Census.bound_two(self, first: Term, second: Term) -> (Int, Int) {
+  count = @count_unordered(first, second)
+  if not (first.relation.is_order() and second.relation.is_order()) { return (count, count) }
+  (least, most) = @joints[first.column * @known.size + second.column].greater_greater
+  if first.relation == second.relation { (least, most) } else { (count - most, count - least) }
+}
+
+// Counts as if each order were `unequal`.
+fn Census.count_unordered(self, first: Term, second: Term) -> Int {
   joint = @joints[first.column * @known.size + second.column]
   known_equal = @joints[second.column * @known.size + first.column].equal_known
-  count = share(
+  share(
     first.relation,
     share(second.relation, joint.known_known, known_equal),
     share(second.relation, joint.equal_known, joint.equal_equal),
   )
-
-  if not (first.relation.is_order() and second.relation.is_order()) { return count }
-  if first.relation == second.relation {
-    joint.greater_greater
-  } else {
-    count - joint.greater_greater
-  }
 }
 
 // Of some pairs that have values in a column, of which `equal` have the same one, returns how many

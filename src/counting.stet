@@ -21,15 +21,20 @@ pub fn count_pairs(sorted: Sorted, wanted: [Pattern]) -> List<Int> {
 pub fn count_within(sorted: Sorted, entries: [Entry]) -> List<Int?> {
   var by_lead = List.filled(sorted.runs.size, List<Size>())
   for position, entry in entries { by_lead[sorted.lead(entry.pattern)].push(position) }
-  budgets = parallel.filled_by(by_lead.size, lead => {
-    spend(sorted, lead, by_lead[lead].map(position => entries[position]))
-  })
 
+  // The leads with the most pairs take longest, so they're started first.
+  leads = List
+    .filled_by(by_lead.size, lead => Size(lead))
+    .sorted_by(lead => -sorted.runs[lead].pair_count)
+  budgets = parallel.map(
+    leads,
+    lead => spend(sorted, lead, by_lead[lead].map(position => entries[position])),
+  )
   var counts: List<Int?> = List.filled(entries.size, none)
-  for lead, positions in by_lead {
-    for i, position in positions {
-      if budgets[lead][i] >= 0 {
-        counts[position] = entries[position].allowance - budgets[lead][i]
+  for job, lead in leads {
+    for i, position in by_lead[lead] {
+      if budgets[job][i] >= 0 {
+        counts[position] = entries[position].allowance - budgets[job][i]
       }
     }
   }

@@ -41,9 +41,7 @@ pub fn discover(sheet: Sheet, sorted: Sorted, criteria: Criteria) -> List<Findin
     simpler = found.map(finding => Ban.of(finding.rule.forbidden()))
     rules.each_batch(is_ordered, size, batch_size, batch => {
       candidates = screen(sorted, edit counts, criteria, simpler, batch)
-      if size > 2 {
-        counts.add(sorted, candidates.flat_map(pattern => patterns_to_judge(pattern)))
-      }
+      counts.add(sorted, candidates.flat_map(pattern => patterns_to_judge(pattern)))
 
       judged = parallel.map(candidates, pattern => best_wording(sheet, counts, criteria, pattern))
       found.append(judged.filter_map(finding => finding))
@@ -98,7 +96,7 @@ fn screen(
     if allowances[i] < 0 { continue }
     if pattern.size > 2 {
       entries.push(counting.Entry { pattern, allowance: allowances[i] })
-    } else if counts.count(pattern) <= allowances[i] {
+    } else if counts.bounds(pattern).0 <= allowances[i] {
       survivors.push(pattern)
     }
   }
@@ -120,8 +118,8 @@ fn most_exceptions(counts: Census, criteria: Criteria, forbidden: Pattern) -> In
   for i, breach in forbidden {
     if i > 0 { conditions[i - 1] = forbidden[i - 1] }
     if not rules.can_conclude(forbidden, breach) { continue }
-    reach =
-      counts.count(if conditions.size > 2 { patterns.canonical(conditions) } else { conditions })
+    (_, reach) =
+      counts.bounds(if conditions.size > 2 { patterns.canonical(conditions) } else { conditions })
     if reach < criteria.min_support { continue }
     var allowed = criteria.allowance(reach)
     if conditions.size == 2 and not criteria.keep_coincidences {
@@ -143,7 +141,7 @@ fn most_beyond_chance(counts: Census, condition: Term, breach: Term, reach: Int)
   applicable = counts.count([condition, Term { column: breach.column, relation: :known }])
   if applicable == 0 { return -1 }
   is_undirected = breach.relation.is_order() and not condition.relation.is_order()
-  violating = counts.count([condition, breach])
+  (_, violating) = counts.bounds([condition, breach])
   expected = reach.mul_div(violating, applicable * (1 + Int(is_undirected)), :down)
     else panic("it's at most the reach")
   (expected - chance_margin).floor_div(chance_factor)

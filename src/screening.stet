@@ -10,7 +10,10 @@ import ./row_masks { RowMask, all_rows, codes_in, keep_between, take_equal }
 import ./runs { Sorted }
 
 // A few bands are enough for most patterns, and the rest get a second look.
-const band_counts = [4, 16]
+// With no equal column, the table has another axis and the run is longer, so there are fewer.
+fn band_counts(sorted: Sorted, lead: Size) -> List<Int> {
+  if lead == sorted.columns.size { [2, 4, 16] } else { [4, 12] }
+}
 
 // Rows with any further value are left out, which can only lower the count.
 const max_classes = 64
@@ -20,7 +23,7 @@ const max_classes = 64
 pub fn sure_counts(sorted: Sorted, lead: Size, wanted: [[Term]], budgets: [Int]) -> List<Int> {
   runs = sorted.runs[lead]
   var best = List.filled(wanted.size, 0)
-  for band_count in band_counts {
+  for band_count in band_counts(sorted, lead) {
     var open = List<Tally>()
     for position, budget in budgets {
       if best[position] <= budget < runs.pair_count { open.push(Tally { position, count: 0 }) }
@@ -52,6 +55,19 @@ pub fn sure_counts(sorted: Sorted, lead: Size, wanted: [[Term]], budgets: [Int])
   }
 
   best
+}
+
+// Returns a number for each pattern that its count is at least, and is usually near. The patterns
+// have no equal column.
+pub fn close_counts(sorted: Sorted, wanted: [[Term]]) -> List<Int> {
+  lead = sorted.columns.size
+  runs = sorted.runs[lead]
+  if runs.long_count == 0 { return List.filled(wanted.size, 0) }
+  groups = group_columns(sorted.columns, lead, wanted, runs.rows, 10)
+  parallel.map(wanted, pattern => {
+    var table = Table {}
+    table.sure_count(groups, lead, pattern, runs.rows.size)
+  })
 }
 
 data Tally { position: Size, count: Int }
