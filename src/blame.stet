@@ -1,10 +1,11 @@
 // Finds the few records that are in most of a rule's exceptions.
 import parallel
-import ./columns { block_rows }
+import ./codes { Codes }
+import ./columns { Column, block_rows }
 import ./counting
 import ./discovery { Finding }
-import ./patterns { Pattern, Term }
-import ./row_masks { RowMask, all_rows, each_row, keep_between }
+import ./patterns { Pattern, Relation }
+import ./row_masks { RowMask, all_rows, codes_in, each_row, keep_between }
 import ./runs { Sorted }
 import ./sheets { Sheet }
 
@@ -26,23 +27,18 @@ pub fn explain(sheet: Sheet, sorted: Sorted, findings: [Finding], quota: Quota) 
   parallel.map(findings, finding => {
     if finding.violating == 0 or quota.extended == 0 { return Explained { finding, culprits: [] } }
     forbidden = finding.rule.forbidden()
-    counts = counting.count_partners(sorted, forbidden)
-    Explained { finding, culprits: culprits(sheet, forbidden, counts, quota) }
+    Explained { finding, culprits: culprits(sheet, sorted, forbidden, quota) }
   })
 }
 
 // Takes the row that's in the most exceptions, sets those aside, and repeats. So a good row isn't
-// blamed for the pairs that it makes with bad ones. `counts` has each row's number of exceptions.
-fn culprits(
-  sheet: Sheet,
-  forbidden: Pattern,
-  take counts: List<i32>,
-  quota: Quota,
-) -> List<Culprit> {
+// blamed for the pairs that it makes with bad ones.
+fn culprits(sheet: Sheet, sorted: Sorted, forbidden: Pattern, quota: Quota) -> List<Culprit> {
   tested claim every culprit in result {
     is_conflict(sheet, forbidden, culprit.row, culprit.partner)
   }
 
+  (lead, counts) = (sorted.lead(forbidden), counting.count_partners(sorted, forbidden))
   half = total(counts) / 4  // Each exception is in the counts of two rows.
   var left = Tally(counts), chosen = List<Culprit>(), covered = 0
   while chosen.size < quota.usual or (chosen.size < quota.extended and covered <= half) {
@@ -53,7 +49,8 @@ fn culprits(
     // No later row will be in more exceptions than this one.
     is_spread_out = covered + pairs * (quota.extended - chosen.size) <= half
     if is_spread_out and chosen.size >= quota.usual { break }
-    partner = left.set_aside(row, partners_of(sheet, forbidden, row))
+    run = sorted.run_with(lead, row)
+    partner = left.set_aside(row, run, partners_of(sheet.columns, forbidden, lead, run, row))
     if not is_conflict(sheet, forbidden, row, partner) { panic("the masks match the ranks") }
     chosen.push(Culprit { row, pairs, partner })
     covered += pairs
@@ -86,11 +83,12 @@ fn Tally.worst_row(edit self) -> Size {
 
 // Takes away the row's exceptions, and returns the first of its partners that had the fewest of its
 // own, since that's the likeliest to be right. A partner with none was set aside before.
-simd fn Tally.set_aside(edit self, row: Size, partners: RowMask) -> Size {
+simd fn Tally.set_aside(edit self, row: Size, run: [u32], partners: RowMask) -> Size {
   edit counts = @counts[..]
   counts[row] = 0
   var best: Size? = none, fewest = i32.max_value()
-  each_row(partners, other => {
+  each_row(partners, at => {
+    other = run[at]
     count = counts[other]
     if count == 0 { return }
     if count < fewest { (best, fewest) = (Size(other), count) }
@@ -120,47 +118,40 @@ simd fn total(counts: [i32]) -> Int {
   sum
 }
 
-// Returns the rows that match the pattern with this one, which may include itself.
-fn partners_of(sheet: Sheet, forbidden: Pattern, row: Size) -> RowMask {
-  var mask = all_rows(sheet.row_count())
+// Returns those of a run's rows that match the pattern with this one, which may include itself.
+fn partners_of(
+  columns: [Column],
+  forbidden: Pattern,
+  lead: Size,
+  run: [u32],
+  row: Size,
+) -> RowMask {
+  var forward = all_rows(run.size), backward = copy forward
   for term in forbidden {
-    if term.relation.is_order() { continue }
-    if term.relation is not :unequal {
-      keep_related(edit mask, sheet, term, row)
-      continue
-    }
+    if term.column == lead and term.relation is :equal { continue }
+    column = columns[term.column]
+    (codes, own) = (codes_in(column, run), Int(column.codes.at(row)))
 
-    keep_in_either_order(edit mask, sheet, [Term { ..term, relation: :greater }], row)
+    // A rule has no order beside `unequal`, so that's the same as `greater` either way round.
+    relation = if term.relation is :unequal { :greater } else { term.relation }
+    keep_related(edit forward, codes, own, relation, column.distinct_count)
+    keep_related(edit backward, codes, own, relation.mirrored(), column.distinct_count)
   }
 
-  orders = forbidden.filter(term => term.relation.is_order())
-  if not orders.is_empty() { keep_in_either_order(edit mask, sheet, orders, row) }
-  mask
+  for k in 0..forward.size { forward[k] |= backward[k] }
+  forward
 }
 
-fn keep_in_either_order(edit mask: RowMask, sheet: Sheet, orders: [Term], row: Size) {
-  var backward = copy mask
-  for term in orders {
-    keep_related(edit mask, sheet, term, row)
-    keep_related(edit backward, sheet, term.mirrored(), row)
-  }
-
-  for k in 0..mask.size { mask[k] |= backward[k] }
-}
-
-// Keeps the rows for which the term holds, with `row` taken first. That row has a value.
-fn keep_related(edit mask: RowMask, sheet: Sheet, term: Term, row: Size) {
-  column = sheet.columns[term.column]
-  own = Int(column.codes.at(row))
-  (low, high) = match term.relation {
+// Keeps the rows that the code `own`, which isn't missing, has this relation to.
+fn keep_related(edit mask: RowMask, codes: Codes, own: Int, relation: Relation, largest: Int) {
+  (low, high) = match relation {
     :equal => (own, own)
     :greater => (1, own - 1)
-    :smaller => (own + 1, column.distinct_count)
-    :known => (1, column.distinct_count)
-    :unequal => panic("that's two ranges")
+    :smaller => (own + 1, largest)
+    :known | :unequal => panic("no rule is left with such a term")
   }
 
-  keep_between(edit mask, column.codes, low, high)
+  keep_between(edit mask, codes, low, high)
 }
 
 // Two different rows of the table make a pair that the rule forbids.

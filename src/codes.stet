@@ -98,6 +98,12 @@ pub fn Codes.gathered(self, indexes: [u32], size: Size) -> Codes {
 fn gather<T: Lane + Plain>(codes: [T], indexes: [u32], size: Size) -> List<T> {
   var gathered = List.filled(size, T.narrowed(0))
   edit out = gathered[..indexes.size]
-  for i, index in indexes { out[i] = codes[index] }
+  for group in 0..indexes.size / 8 {
+    from = indexes[group * 8..group * 8 + 8]
+    edit to = out[group * 8..group * 8 + 8]
+    for k in 0..8 { to[k] = codes[from[k]] }
+  }
+
+  for i in indexes.size / 8 * 8..indexes.size { out[i] = codes[indexes[i]] }
   gathered
 }

@@ -13,9 +13,15 @@ pub fn all_rows(count: Size) -> RowMask {
   mask
 }
 
-// Returns the column's codes in these rows, padded to the size of their mask.
+// Returns the column's codes in these rows, which are in order, padded to the size of their mask.
 pub fn codes_in(column: Column, rows: [u32]) -> Codes {
-  column.codes.gathered(rows, rows.size.round_up(block_rows))
+  size = rows.size.round_up(block_rows)
+  if size == column.codes.size() and rows.last() == rows.size - 1 {
+    // These are the table's first rows. Any that follow them are in no mask.
+    return copy column.codes
+  }
+
+  column.codes.gathered(rows, size)
 }
 
 // Clears the bit of each row whose code isn't from `low` to `high`.

@@ -1,6 +1,7 @@
 // Sorts the rows by each column, so that those with the same value are together in a run. A pattern
 // that needs equal values in a column can only match pairs within that column's runs.
 import parallel
+import ./codes { Codes }
 import ./columns { Column }
 import ./patterns { Term }
 import ./sheets { Sheet }
@@ -11,6 +12,7 @@ pub type Runs {
   pub readonly bounds: List<u32>,
   pub readonly long_count: Size,  // This many runs are long, and the rest are short.
   pub readonly pair_count: Int,
+  index_of: Codes = Codes(0, 0),  // Which run has each code, if any does.
 }
 
 pub fn Runs.count(self) -> Size { @bounds.size - 1 }
@@ -57,7 +59,11 @@ fn sort_column(column: Column, short_size: ShortSize) -> Runs {
   })
 
   rows.truncate(spare)
-  runs_of(rows, bounds, short_size)
+  var runs = runs_of(rows, bounds, short_size)
+  next.fill(0)
+  for i, code in repeated { next[code] = u32(i) }
+  runs.index_of.extend(next, repeated.size)
+  runs
 }
 
 // A table with the runs of each column, and after those, one run that has every row.
@@ -88,4 +94,12 @@ pub fn Sorted.lead(self, pattern: [Term]) -> Size {
   }
 
   lead
+}
+
+// Returns the lead's run that has this row, which has to be in one.
+pub fn Sorted.run_with(self, lead: Size, row: Size) -> [u32] {
+  runs = @runs[lead]
+  runs.run(
+    if @columns.get(lead) is some(column) { runs.index_of.at(column.codes.at(row)) } else { 0 }
+  )
 }

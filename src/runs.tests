@@ -3,8 +3,10 @@ import ./samples { sheet_of }
 test "runs hold the repeated values, longest first" {
   sheet = sheet_of([[7, 1], [none, 2], [5, 3], [7, 4], [5, 5], [none, 6], [9, 7], [5, 7]], 2)
   sorted = Sorted(sheet, 2)
-  expect sorted.runs[0]
-    == Runs { rows: [2, 4, 7, 0, 3], bounds: [0, 3, 5], long_count: 1, pair_count: 4 }
+  runs = sorted.runs[0]
+  expect runs.rows == [2, 4, 7, 0, 3] and runs.bounds == [0, 3, 5]
+  expect (runs.long_count, runs.pair_count) == (1, 4)
+  expect sorted.run_with(0, 3) == [0, 3]
   expect sorted.runs[2].run(0) == [0, 1, 2, 3, 4, 5, 6, 7]
 
   both = [Term { column: 0, relation: :equal }, Term { column: 1, relation: :equal }]
