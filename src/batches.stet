@@ -37,10 +37,15 @@ pub fn Batch.continue_from(edit self, other: Batch, start: Size) {
   @bytes[..@size].copy_from(other.bytes[start..other.size])
 }
 
+// Returns where a cell begins and ends, with any quotes around it and any CR after it.
+pub inline fn Batch.written_cell(self, index: Int) -> (Size, Int) {
+  (@starts[index], Int(@starts[index + 1]) - 1)
+}
+
 // Returns where a cell begins and ends, inside its quotes if it has them.
 pub inline fn Batch.cell(self, index: Int) -> (Size, Size) {
-  (start, next) = (Int(@starts[index]), Int(@starts[index + 1]))
-  var end = next - 1
+  (start, written_end) = @written_cell(index)
+  var end = written_end
   if end > start and @bytes[end - 1] == '\r' { end -= 1 }
   quotes = Int(@bytes[start] == '"')
   (start + quotes, end - quotes)

@@ -5,7 +5,8 @@ import unicode
 import ./batches { Batch }
 import ./brief_values { Brief }
 import ./codes { Codes }
-import ./spellings { Dictionary, Spellings }
+import ./recent_cells { RecentCells }
+import ./spellings { Cell, Dictionary, Spellings }
 import ./values { Notation }
 
 // Text is only compared for equality, since its alphabetical order means nothing.
@@ -45,21 +46,36 @@ pub fn Column.rank(self, row: Int) -> Size? { Size.of(Int(@codes.at(row)) - 1) }
 
 // Collects a column's cells, as the numbers of their spellings. Those are kept as the file has
 // them, with spaces around them and their quotes doubled, so that each is tidied just once.
-pub type Builder { dictionary: Dictionary, cells: Codes }
+pub type Builder { dictionary: Dictionary, recent: RecentCells, cells: Codes }
 
-pub fn Builder.new() -> Builder { Builder { dictionary: Dictionary(), cells: Codes(0, 0) } }
+pub fn Builder.new() -> Builder {
+  Builder { dictionary: Dictionary(), recent: RecentCells(), cells: Codes(0, 0) }
+}
 
 pub fn Builder.add(edit self, cell: Str) {
   number = @dictionary.number_of(cell.replace("\"", "\"\""))
   @cells.extend([number], number)
 }
 
+// Cells are hashed this many at a time, and then looked up.
+const group_size = 128
+
 // Adds the cell at `place` in each of a batch's rows, which have `width` cells.
 pub simd fn Builder.add_batch(edit self, batch: Batch, row_count: Size, place: Size, width: Size) {
   var numbers = List.filled(row_count, u32(0))
-  for row in 0..row_count {
-    (start, end) = batch.cell(row * width + place)
-    numbers[row] = @dictionary.number_at(batch.bytes, start, end)
+  var cells = [Cell { start: 0, size: 0, hash: 0 }; group_size], found = [u32(0); group_size]
+  @recent.suit(@dictionary.count())
+  for rows in @recent.look_up(batch, place, width, edit numbers).chunks(group_size) {
+    for i, row in rows {
+      (start, end) = batch.cell(row * width + place)
+      cells[i] = Cell.of(batch.bytes, start, end)
+    }
+
+    @dictionary.number_all(batch.bytes, cells[..rows.size], edit found[..rows.size])
+    for i, row in rows {
+      numbers[row] = found[i]
+      @recent.note(batch, row * width + place, found[i])
+    }
   }
 
   @cells.extend(numbers, @dictionary.count() - 1)
@@ -67,7 +83,7 @@ pub simd fn Builder.add_batch(edit self, batch: Batch, row_count: Size, place: S
 
 // Returns the spellings with no spaces around them or doubled quotes, and each row's number.
 fn Builder.tidied(take self) -> (Spellings, Codes) {
-  Builder { dictionary, cells } = take self
+  Builder { dictionary, cells, .. } = take self
   written = dictionary.into_spellings()
   if not written.has_byte('"') and not has_spaces_around(written) { return (written, cells) }
   var tidy = Dictionary()

@@ -32,26 +32,56 @@ pub fn Dictionary.count(self) -> Size { @spellings.count() }
 
 pub fn Dictionary.into_spellings(take self) -> Spellings { @spellings }
 
-// Returns the number of `text[start..end]`, which is added if it's new.
-pub inline fn Dictionary.number_at(edit self, text: [u8], start: Size, end: Size) -> u32 {
+// Where a cell is in some text, with its hash.
+pub data Cell { start: Size, size: Size, hash: u64 }
+
+pub inline fn Cell.of(text: [u8], start: Size, end: Size) -> Cell {
   require start <= end, end + margin <= text.size
 
-  size = end - start
-  var slot = Int(hash(text, start, size) & u64(@slots.size - 1))
+  Cell { start, size: end - start, hash: hash(text, start, end - start) }
+}
+
+// A table with more slots than this, and its spellings, won't stay in a core's first cache.
+const small_table = 2048
+
+// Writes the number of each cell's spelling, which is added if it's new.
+pub simd fn Dictionary.number_all(edit self, text: [u8], cells: [Cell], edit numbers: [u32]) {
+  require numbers.size == cells.size
+
+  if @slots.size > small_table { @fetch(cells, edit numbers) }
+  for i, cell in cells { numbers[i] = @number(text, cell) }
+}
+
+// Brings what the cells will need into the cache. Each of these loops has no branches, so its reads
+// overlap, where a lookup would wait for three in turn.
+inline fn Dictionary.fetch(self, cells: [Cell], edit scratch: [u32]) {
+  require scratch.size == cells.size
+
+  (slots, bounds, bytes) = (@slots[..], @spellings.bounds[..], @spellings.bytes[..])
+  for i, cell in cells { scratch[i] = slots[cell.hash & u64(slots.size - 1)] }
+  for slot in scratch { bytes.prefetch(bounds[max(Int(slot) - 1, 0)]) }
+}
+
+inline fn Dictionary.number(edit self, text: [u8], cell: Cell) -> u32 {
+  var slot = Int(cell.hash & u64(@slots.size - 1))
   while @slots[slot] != 0 {
     number = @slots[slot] - 1
     from = @spellings.bounds[number]
-    is_same_size = @spellings.bounds[Int(number) + 1] - from == size
-    if is_same_size and are_equal(text, start, @spellings.bytes, from, size) { return number }
+    is_same_size = @spellings.bounds[Int(number) + 1] - from == cell.size
+    if is_same_size and are_equal(text, cell.start, @spellings.bytes, from, cell.size) {
+      return number
+    }
+
     slot = (slot + 1) & (@slots.size - 1)
   }
 
-  @insert(slot, text[start..end + margin])
+  @insert(slot, text[cell.start..cell.start + cell.size + margin])
 }
 
-// The same, for text that has no margin after it.
+// Returns the number of one spelling, which needs no margin after it.
 pub fn Dictionary.number_of(edit self, text: [u8]) -> u32 {
-  @number_at(concat([text, [u8(0); margin]]), 0, text.size)
+  padded = concat([text, [u8(0); margin]])
+  @number(padded, Cell.of(padded, 0, text.size))
 }
 
 fn Dictionary.insert(edit self, slot: Int, with_margin: [u8]) -> u32 {
@@ -81,6 +111,17 @@ fn Dictionary.grow(edit self) {
 // Starting at `16 - n`, this has n bytes of ones and then zeros.
 const byte_masks: List<u8> = List.filled_by(32, i => if i < 16 { 255 } else { 0 })
 
+// Returns up to 16 bytes, followed by zeros.
+pub inline fn words_at(text: [u8], start: Size, size: Int) -> (u64, u64) {
+  require 0 <= size <= 16
+
+  bytes = text[start..start + 16]
+  (
+    bytes.load_le64(0) & byte_masks.load_le64(16 - size),
+    bytes.load_le64(8) & byte_masks.load_le64(24 - size),
+  )
+}
+
 inline fn hash(text: [u8], start: Size, size: Size) -> u64 {
   var state: u64 = 0x9e37_79b9_7f4a_7c15, at = start, left = size
   while left > 16 {
@@ -88,8 +129,7 @@ inline fn hash(text: [u8], start: Size, size: Size) -> u64 {
     (at, left) = (at + 16, left - 16)
   }
 
-  low = text.load_le64(at) & byte_masks.load_le64(16 - left)
-  high = text.load_le64(at + 8) & byte_masks.load_le64(24 - left)
+  (low, high) = words_at(text, at, left)
   mix(low ^ state, high)
 }
 

@@ -26,7 +26,8 @@ test "spellings of any size that differ in one byte are told apart, as the table
 test "what follows a cell isn't part of it" {
   var dictionary = Dictionary()
   text = "ab,ab;abc" + " ".repeat(margin)
-  numbers =
-    [(0, 2), (3, 5), (6, 8), (6, 9)].map(((from, to)) => dictionary.number_at(text, from, to))
+  cells = [(0, 2), (3, 5), (6, 8), (6, 9)].map(((from, to)) => Cell.of(text, from, to))
+  var numbers = List.filled(4, u32(9))
+  dictionary.number_all(text, cells, edit numbers)
   expect numbers == [0, 0, 0, 1]
 }
