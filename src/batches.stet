@@ -30,11 +30,9 @@ pub fn Batch.fill<E>(edit self, wanted: Int, read_some: fn(edit [u8]) -> Int fai
   }
 }
 
-// Begins with what another batch has from `start` on.
-pub fn Batch.continue_from(edit self, other: Batch, start: Size) {
-  (@size, @is_last) = (other.size - start, other.is_last)
-  @bytes.grow_to(@size + margin, 0)
-  @bytes[..@size].copy_from(other.bytes[start..other.size])
+pub fn Batch.drop_front(edit self, count: Size) {
+  @size -= count
+  @bytes.copy_items(count, 0, @size)
 }
 
 // Returns where a cell begins and ends, with any quotes around it and any CR after it.

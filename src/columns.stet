@@ -6,7 +6,7 @@ import ./batches { Batch }
 import ./brief_values { Brief }
 import ./codes { Codes }
 import ./recent_cells { RecentCells }
-import ./spellings { Cell, Dictionary, Spellings }
+import ./spellings { Cell, Dictionary, Spellings, group_size }
 import ./values { Notation }
 
 // Text is only compared for equality, since its alphabetical order means nothing.
@@ -57,9 +57,6 @@ pub fn Builder.add(edit self, cell: Str) {
   @cells.extend([number], number)
 }
 
-// Cells are hashed this many at a time, and then looked up.
-const group_size = 128
-
 // Adds the cell at `place` in each of a batch's rows, which have `width` cells.
 pub simd fn Builder.add_batch(edit self, batch: Batch, row_count: Size, place: Size, width: Size) {
   var numbers = List.filled(row_count, u32(0))
@@ -79,6 +76,15 @@ pub simd fn Builder.add_batch(edit self, batch: Batch, row_count: Size, place: S
   }
 
   @cells.extend(numbers, @dictionary.count() - 1)
+}
+
+// Adds the cells that another builder has collected.
+pub fn Builder.append(edit self, take later: Builder) {
+  Builder { dictionary, cells, .. } = take later
+  numbers = @dictionary.number_each(dictionary.into_spellings())
+  var renumbered = List.filled(cells.size(), u32(0))
+  cells.each((row, number) => { renumbered[row] = numbers[number] })
+  @cells.extend(renumbered, @dictionary.count() - 1)
 }
 
 // Returns the spellings with no spaces around them or doubled quotes, and each row's number.

@@ -2,6 +2,7 @@
 //
 // Reads a table, and reports the rules that almost all pairs of its rows follow.
 import cli
+import cores
 import csv
 import io
 import system
@@ -41,6 +42,20 @@ Options is cli.Cli {
   separator as "--separator"
 }
 
+// A smaller file isn't worth starting cores for.
+const large_size = 1 << 20
+
+// Returns the input, if it's a large file that can be read in any order, as a pipe can't.
+fn open_if_large(path: Path?) -> io.File? {
+  named = path else {
+    file = try io.open_stdin()
+    return if file.size() >= large_size { file } else { none }
+  }
+
+  stat = try io.stat(named)
+  if stat.kind is :file and stat.size >= large_size { io.open(named) } else { none }
+}
+
 fn load(options: Options) -> sheets.Sheet {
   layout = sheets.Layout {
     separator: options.separator,
@@ -50,7 +65,14 @@ fn load(options: Options) -> sheets.Sheet {
     date_order: options.dates,
   }
 
-  var input = io.reader_or_stdin(options.file?.path())
+  path = options.file?.path()
+  if (open_if_large(path) catch _ { none }) is some(file) {
+    if sheets.read_in_parts(file, layout, sheets.usual_batch_size, cores.count()) is some(sheet) {
+      return sheet
+    }
+  }
+
+  var input = io.reader_or_stdin(path)
   sheets.read_from(layout, sheets.usual_batch_size, (edit into) => {
     count = min(input.fill(1), into.size)
     into[..count].copy_from(input.buffered()[..count])

@@ -1,4 +1,5 @@
 // Reads a CSV file into columns.
+import cores
 import csv
 import io
 import parallel
@@ -26,6 +27,13 @@ fn Numbering.add(edit self, first_number: Int, count: Size) {
   @row_count += count
 }
 
+fn Numbering.append(edit self, later: Numbering, offset: Int) {
+  for i, jump in later.jumps {
+    end = later.jumps.get(i + 1)?.row else later.row_count
+    @add(jump.number + offset, end - jump.row)
+  }
+}
+
 pub table Separator | character: csv.Separator {
   comma             | ','
   semicolon         | ';'
@@ -43,7 +51,7 @@ pub data Layout {
 
 pub type Problem = not_utf8 | no_header | repeated_name(Text) | no_such_column(Text)
 
-// Two batches and their cells fit in a core's cache.
+// A batch and its cells fit in a core's cache.
 pub const usual_batch_size = 256 * 1024
 
 pub fn read(bytes: [u8], layout: Layout = Layout {}, batch_size: Int = usual_batch_size) -> Sheet {
@@ -62,42 +70,81 @@ pub fn read_from(
   batch_size: Int,
   read_some: fn(edit [u8]) -> Int fails io.Error,
 ) -> Sheet {
-  var latest = Batch()
-  load(edit latest, layout, batch_size, read_some) catch e {
+  var batch = Batch()
+  {
+    var loader = read_header(edit batch, layout, batch_size, read_some)
+    batch.drop_front(loader.header_size)
+    loader.add_all(edit batch, batch_size, read_some)
+    finish([loader], layout)
+  } catch e {
     if e is io.Error(cause) { fail cause }
 
-    // A file that isn't UTF-8 is refused for that, whatever else is wrong with it.
-    latest.fill(Int.max_value(), read_some)
-    if latest.text().utf8() is none { fail Problem.not_utf8 }
+    // A file that isn't UTF-8 is refused for that, whatever else is wrong with it. All that came
+    // before this batch has been checked.
+    batch.fill(Int.max_value(), read_some)
+    if batch.text().utf8() is none { fail Problem.not_utf8 }
     fail e
   }
 }
 
-// If this fails, all that came before `latest` is known to be UTF-8.
-fn load(
-  edit latest: Batch,
+// Reads a file in parts that each have a core. They're cut at line endings, which may be inside
+// quotes, and then a part fails. After any failure this returns none, so that `read_from` can be
+// used.
+pub fn read_in_parts(file: io.File, layout: Layout, batch_size: Int, part_count: Int) -> Sheet? {
+  {
+    size = file.size()
+    var first = Batch(), at: Size = 0
+    header = read_header(
+      edit first,
+      layout,
+      batch_size,
+      (edit into) => read_range(file, edit at, size, edit into),
+    )
+    var cuts: List<Size> = [header.header_size]
+    for part in 1..part_count {
+      from = max(size / part_count * part, cuts[cuts.size - 1])
+      window = file.read_exact(from, min(size - from, 4096)) else return none
+      if window.find('\n') is some(offset) { cuts.push(from + offset + 1) }
+    }
+
+    cuts.push(size)
+    loaders = cores.map(List.filled_by(cuts.size - 1, part => part), part => {
+      var loader = copy header, batch = Batch(), next = cuts[part]
+      if part > 0 { loader.last_number = 0 }
+      loader.add_all(
+        edit batch,
+        batch_size,
+        (edit into) => read_range(file, edit next, cuts[part + 1], edit into),
+      )
+      loader
+    })
+
+    finish(loaders, layout)
+  } catch _ {
+    none
+  }
+}
+
+fn read_range(file: io.File, edit at: Size, end: Size, edit into: [u8]) -> Int {
+  wanted = min(into.size, end - at)
+  if file.read_at(at, edit into[..wanted]) < wanted { fail file.error(:busy) }
+  at += wanted
+  wanted
+}
+
+// Leaves the header at the start of the batch.
+fn read_header(
+  edit batch: Batch,
   layout: Layout,
   batch_size: Int,
   read_some: fn(edit [u8]) -> Int fails io.Error,
-) -> Sheet {
-  latest.fill(batch_size, read_some)
-  while not latest.is_last and first_row_ends(latest.text()).size < sample_rows {
-    latest.fill(2 * latest.size, read_some)
+) -> Loader {
+  batch.fill(batch_size, read_some)
+  while not batch.is_last and first_row_ends(batch.text()).size < sample_rows {
+    batch.fill(2 * batch.size, read_some)
   }
 
-  header_end = first_row_ends(latest.text()).first() else latest.size
-  var loader = Loader(latest, header_end, layout), current = Batch()
-  (separator, width) = (loader.separator, loader.names.size)
-  current.continue_from(latest, header_end)
-  current.scan(separator, width)
-  loop {
-    if current.bytes[..current.end].utf8() is none { fail Problem.not_utf8 }
-    latest.continue_from(current, current.end)
-    latest.fill(max(batch_size, 2 * latest.size), read_some)
-    _ = parallel.both_complete(() => latest.scan(separator, width), () => loader.add(current))
-    if current.is_last { return loader.finish(layout) }
-    swap(edit current, edit latest)
-  }
+  Loader(batch, first_row_ends(batch.text()).first() else batch.size, layout)
 }
 
 // The separator is guessed from fewer rows than this.
@@ -123,6 +170,7 @@ fn first_row_ends(text: [u8]) -> List<Size> {
 type Loader {
   separator: csv.Separator,
   names: List<Text>,
+  header_size: Size,
   builders: List<Builder?>,  // An ignored column has none.
   numbering: Numbering = Numbering {},
   line_count: Int,
@@ -153,22 +201,40 @@ fn Loader.new(first: Batch, header_end: Size, layout: Layout) -> Loader {
     separator,
     builders: names.map(name => if layout.ignored.has(name) { none } else { some(Builder()) }),
     names,
+    header_size: header_end,
     line_count: header.count("\n"),
     last_number: reader.row_number,
   }
 }
 
+// Adds the rows that the batch begins with, and all that follow.
+fn Loader.add_all(
+  edit self,
+  edit batch: Batch,
+  batch_size: Int,
+  read_some: fn(edit [u8]) -> Int fails io.Error,
+) {
+  loop {
+    batch.scan(@separator, @names.size)
+    @add(batch)
+    if batch.is_last { return }
+    batch.drop_front(batch.end)
+    batch.fill(max(batch_size, 2 * batch.size), read_some)
+  }
+}
+
 fn Loader.add(edit self, batch: Batch) {
+  rows = batch.bytes[..batch.end].utf8() else fail Problem.not_utf8
   if batch.row_count is some(row_count) {
     width = @names.size
-    @builders.parallel_each((place, edit slot) => {
+    for place, edit slot in @builders {
       if edit slot is some(builder) { builder.add_batch(batch, row_count, place, width) }
-    })
+    }
 
     @numbering.add(@last_number + 1, row_count)
     @last_number += row_count
   } else {
-    @add_plainly(batch.bytes[..batch.end].utf8() else panic("it's been checked"))
+    @add_plainly(rows)
   }
 
   @line_count += batch.line_count
@@ -192,10 +258,23 @@ fn Loader.add_plainly(edit self, rows: Str) {
   @last_number += rows.count("\n") - inner_lines
 }
 
-fn Loader.finish(take self, layout: Layout) -> Sheet {
-  Loader { separator, names, builders, numbering, .. } = take self
-  var unfinished = take builders, finished: List<Column?> = List.filled(names.size, none)
+// Joins the parts of a table. Each after the first has numbered its rows from 1.
+fn finish(take parts: List<Loader>, layout: Layout) -> Sheet {
+  (names, separator) = (copy parts[0].names, parts[0].separator)
+  var numbering = Numbering {}, last_number = 0, builders = List.filled(names.size, List<Builder>())
+  for edit part in parts {
+    numbering.append(part.numbering, last_number)
+    last_number += part.last_number
+    for place, edit slot in part.builders {
+      if take slot.take() is some(builder) { builders[place].push(builder) }
+    }
+  }
+
+  var finished: List<Column?> = List.filled(names.size, none)
   parallel.each_index(names.size, i => {
+    if builders[i].is_empty() { return }
+    var whole = builders[i].remove(0)
+    for later in take builders[i].take() { whole.append(later) }
     hints = columns.Hints {
       missing: copy layout.missing,
       is_text: layout.as_text.has(names[i]),
@@ -203,7 +282,7 @@ fn Loader.finish(take self, layout: Layout) -> Sheet {
       date_order: layout.date_order,
     }
 
-    if take unfinished[i].take() is some(builder) { finished[i] = builder.finish(names[i], hints) }
+    finished[i] = whole.finish(names[i], hints)
   })
 
   var kept = List<Column>()

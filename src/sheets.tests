@@ -1,6 +1,9 @@
 import io
 import random
+import system { FakeDisk }
 import unicode
+
+with Fs, Disk, FileInfo, FileControl = FakeDisk.new()
 
 test "rows are numbered as a spreadsheet numbers them" {
   sheet = read("\u{feff}id,note\r\na,\"two\nlines\"\r\n\r\nb,x\r\n")
@@ -58,6 +61,10 @@ fn outcome(bytes: [u8], batch_size: Int) -> Outcome {
     }
   }
 
+  rows_of(sheet)
+}
+
+fn rows_of(sheet: Sheet) -> Outcome {
   :rows(List.filled_by(sheet.row_count(), row => {
     (sheet.row_number(row), sheet.columns.map(column => "{column.text(row)}"))
   }))
@@ -113,4 +120,27 @@ test "any size of batch gives what the library reads from the whole text" (seed:
 test "a file that isn't UTF-8 is refused for that, even after another mistake" {
   bytes = concat([each("a,a\n", "a, a\n", "a,b\n1\n"), "1,2\n".repeat(300), [u8(0xff)]])
   expect read(bytes, Layout {}, 16) fails Problem.not_utf8
+}
+
+fn outcome_in_parts(bytes: [u8], part_count: Int) -> Outcome? {
+  io.save("table.csv", bytes)
+  rows_of(try read_in_parts(io.open("table.csv"), Layout {}, 100, part_count))
+}
+
+test "reading in parts gives the same rows, or gives up" (seed: u64) {
+  bytes = any_csv(seed)
+  expected = plain_outcome(bytes)
+  expect outcome_in_parts(bytes, 1) == if expected is :rows(_) { some(expected) } else { none }
+  for part_count in 2..6 {
+    expect (outcome_in_parts(bytes, part_count) else expected) == expected
+  }
+}
+
+test "it doesn't give up unless a cell has a line ending" {
+  var text = "\na,b\n"
+  for row in 0..700 {
+    text.add("{row % 300},\"x, {row % 7}\"\r\n{if row % 100 == 0 { "\n" } else { "" }}")
+  }
+
+  expect outcome_in_parts(text, each(2, 3, 8)) == plain_outcome(text)
 }

@@ -52,6 +52,24 @@ pub simd fn Dictionary.number_all(edit self, text: [u8], cells: [Cell], edit num
   for i, cell in cells { numbers[i] = @number(text, cell) }
 }
 
+// Cells are best hashed this many at a time, and then looked up.
+pub const group_size = 128
+
+// Returns the number of each of another dictionary's spellings.
+pub fn Dictionary.number_each(edit self, other: Spellings) -> List<u32> {
+  var numbers = List.filled(other.count(), u32(0))
+  for first in 0..numbers.size by group_size {
+    edit group = numbers[first..min(first + group_size, other.count())]
+    cells = List.filled_by(
+      group.size,
+      i => Cell.of(other.bytes, other.bounds[first + i], other.bounds[first + i + 1]),
+    )
+    @number_all(other.bytes, cells, edit group)
+  }
+
+  numbers
+}
+
 // Brings what the cells will need into the cache. Each of these loops has no branches, so its reads
 // overlap, where a lookup would wait for three in turn.
 inline fn Dictionary.fetch(self, cells: [Cell], edit scratch: [u32]) {
