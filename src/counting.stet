@@ -19,44 +19,69 @@ pub fn count_pairs(sorted: Sorted, wanted: [Pattern]) -> List<Int> {
 // Returns each pattern's count, or none if that's over its allowance. This isn't an estimate: a
 // pattern is dropped only once the matches that have really been seen are too many.
 pub fn count_within(sorted: Sorted, entries: [Entry]) -> List<Int?> {
-  var by_lead = List.filled(sorted.runs.size, List<Size>())
-  for position, entry in entries { by_lead[sorted.lead(entry.pattern)].push(position) }
+  jobs = jobs_for(sorted, entries)
+  var open = parallel.map(jobs, job => screen(sorted, job, entries)).flatten()
 
-  // The leads with the most pairs take longest, so they're started first.
-  leads = List
-    .filled_by(by_lead.size, lead => Size(lead))
-    .sorted_by(lead => -sorted.runs[lead].pair_count)
-  budgets = parallel.map(
-    leads,
-    lead => spend(sorted, lead, by_lead[lead].map(position => entries[position])),
-  )
+  // Patterns with more orders take longer, so they're started first.
+  open.sort_by(tally => -entries[tally.position].pattern.count(term => term.relation.is_order()))
+  open.parallel_each((_, edit tally) => {
+    entry = entries[tally.position]
+    var no_partners = List<i32>()
+    tally.count += long_runs.count(
+      sorted,
+      tally.lead,
+      entry.pattern,
+      entry.allowance - tally.count,
+      edit no_partners,
+    )
+  })
+
   var counts: List<Int?> = List.filled(entries.size, none)
-  for job, lead in leads {
-    for i, position in by_lead[lead] {
-      if budgets[job][i] >= 0 {
-        counts[position] = entries[position].allowance - budgets[job][i]
-      }
-    }
+  for tally in open {
+    if tally.count <= entries[tally.position].allowance { counts[tally.position] = tally.count }
   }
 
   counts
 }
 
-// Returns what's left of each allowance after its pattern's matches, or else a negative number.
-fn spend(sorted: Sorted, lead: Size, entries: [Entry]) -> List<Int> {
-  wanted = entries.map(entry => entry.pattern)
-  var budgets = entries.map(entry => entry.allowance)
-  sure = screening.sure_counts(sorted, lead, wanted, budgets)
-  for i, count in sure { budgets[i] -= count }
-  short_runs.spend(sorted, lead, wanted, edit budgets)
-  budgets.parallel_each((i, edit budget) => {
-    if budget < 0 { return }
-    var no_partners = List<i32>()
-    budget += sure[i]
-    budget -= long_runs.count(sorted, lead, wanted[i], budget, edit no_partners)
-  })
+// Entries that have the same lead, and so can share masks.
+data Job { lead: Size, positions: List<Size> }
 
-  budgets
+// The patterns with no equal column are the most work, so they're shared among this many jobs.
+const whole_table_jobs = 4
+
+// The jobs with the most pairs come first, since they take longest.
+fn jobs_for(sorted: Sorted, entries: [Entry]) -> List<Job> {
+  var by_lead = List.filled(sorted.runs.size, List<Size>()), jobs = List<Job>()
+  for position, entry in entries { by_lead[sorted.lead(entry.pattern)].push(position) }
+  for lead, positions in by_lead {
+    if positions.is_empty() { continue }
+    job_count = if lead == sorted.columns.size { whole_table_jobs } else { 1 }
+    for share in positions.chunks(positions.size.ceil_div(job_count)) {
+      jobs.push(Job { lead, positions: copy share })
+    }
+  }
+
+  jobs.sorted_by(job => -sorted.runs[job.lead].pair_count)
+}
+
+// An entry's matches so far.
+data Tally { position: Size, lead: Size, count: Int }
+
+// Returns the job's entries that may be within their allowances, with their counts in short runs.
+fn screen(sorted: Sorted, job: Job, entries: [Entry]) -> List<Tally> {
+  wanted = job.positions.map(position => entries[position].pattern)
+  var budgets = job.positions.map(position => entries[position].allowance)
+  for i, count in screening.sure_counts(sorted, job.lead, wanted, budgets) { budgets[i] -= count }
+  var left = copy budgets, open = List<Tally>()
+  short_runs.spend(sorted, job.lead, wanted, edit left)
+  for i, position in job.positions {
+    if left[i] >= 0 {
+      open.push(Tally { position, lead: job.lead, count: budgets[i] - left[i] })
+    }
+  }
+
+  open
 }
 
 // Returns, for each row, how many other rows make a matching pair with it.

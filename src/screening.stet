@@ -22,7 +22,7 @@ const max_classes = 64
 // looking once that's over the pattern's budget.
 pub fn sure_counts(sorted: Sorted, lead: Size, wanted: [[Term]], budgets: [Int]) -> List<Int> {
   runs = sorted.runs[lead]
-  var best = List.filled(wanted.size, 0)
+  var best = List.filled(wanted.size, 0), table = Table {}
   for band_count in band_counts(sorted, lead) {
     var open = List<Tally>()
     for position, budget in budgets {
@@ -39,14 +39,8 @@ pub fn sure_counts(sorted: Sorted, lead: Size, wanted: [[Term]], budgets: [Int])
         run,
         band_count,
       )
-      open.parallel_chunks(32, (_, edit tallies) => {
-        var table = Table {}
-        for edit tally in tallies {
-          tally.count += table.sure_count(groups, lead, wanted[tally.position], run.size)
-        }
-      })
-
-      for tally in open {
+      for edit tally in open {
+        tally.count += table.sure_count(groups, lead, wanted[tally.position], run.size)
         best[tally.position] = max(best[tally.position], tally.count)
       }
 
