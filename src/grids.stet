@@ -5,16 +5,20 @@
 import ./codes { Codes }
 import ./columns { Column }
 import ./patterns { Term }
-import ./strips { Ordering, Side, count_strip }
+import ./strips { Ordering, Side }
 
-// One column of the pattern, in the rows that are being counted.
-type Axis {
-  keys: Codes,
-  is_greater: Bool,
-  sizes: List<u32>,  // How many rows have each key. It's empty if nothing needs them sorted.
-  bands: Codes,      // Each row's band.
-  band_count: Size,
+// One column of the pattern, in the rows that are being counted. A column with few values needs no
+// more than its keys, since each is a band.
+type Axis { keys: Codes, is_greater: Bool, band_count: Size, banding: Banding? }
+
+type Banding {
+  sizes: List<u32>,  // How many rows have each key.
   cuts: List<Band>,
+  bands: Codes,  // Each row's band.
+}
+
+fn Axis.bands(self) -> read Codes {
+  if @banding is some(banding) { banding.bands } else { @keys }
 }
 
 // A stretch of the rows in order of key. A band isn't mixed if all its rows have the same key.
@@ -45,43 +49,40 @@ fn has_few_values(column: Column, row_count: Size, height: Int) -> Bool {
   column.distinct_count < 4 * row_count / height
 }
 
-// Lower bands make the strips cheaper and the grid dearer. This is about where they balance.
+// Lower bands make the strips cheaper, and the grid dearer and larger. This is about where they
+// balance.
+const cells_per_row = 1.5
+
 fn band_height(columns: [Column], orders: [Term], row_count: Size, least: Int) -> Int {
   var height = least
-  loop {
+  while height < row_count {
     var cells = 1.0
     for term in orders {
       column = columns[term.column]
       is_exact = has_few_values(column, row_count, height)
-      cells *= F64(if is_exact { column.distinct_count } else { row_count.ceil_div(height) })
+      cells *= F64(1 + (if is_exact { column.distinct_count } else { row_count.ceil_div(height) }))
     }
 
-    if cells <= F64(row_count) * F64(height) / 32.0 { return height }
+    if cells <= F64(row_count) * cells_per_row { break }
     height += height.ceil_div(4)
   }
+
+  height
 }
 
-fn Axis.new(column: Column, term: Term, rows: [u32], height: Int, is_first: Bool) -> Axis {
+fn Axis.new(column: Column, term: Term, rows: [u32], height: Int) -> Axis {
   var keys = column.codes.gathered(rows, rows.size), key_count = column.distinct_count + 1
   is_greater = term.relation == :greater
-  is_exact = has_few_values(column, rows.size, height)
-  if is_exact and not is_first {
-    return Axis {
-      keys: Codes(0, 0),
-      is_greater,
-      sizes: [],
-      bands: keys,
-      band_count: key_count,
-      cuts: [],
-    }
+  if has_few_values(column, rows.size, height) {
+    return Axis { keys, is_greater, band_count: key_count, banding: none }
   }
 
   if key_count > 16 * rows.size { (keys, key_count) = (renumbered(keys), rows.size) }
   var sizes = List.filled(key_count, u32(0))
   keys.each((_, key) => { sizes[key] += 1 })
-  (cuts, band_of) = cut_bands(sizes, if is_exact { 0 } else { height })
+  (cuts, band_of) = cut_bands(sizes, height)
   bands = keys.translated(band_of, rows.size)
-  Axis { keys, is_greater, sizes, bands, band_count: cuts.size, cuts }
+  Axis { keys, is_greater, band_count: cuts.size, banding: Banding { sizes, cuts, bands } }
 }
 
 // Returns keys that are in the same order, and are below their own number.
@@ -98,16 +99,12 @@ fn renumbered(keys: Codes) -> Codes {
   out
 }
 
-fn Axis.exact_keys(self) -> read Codes {
-  if @sizes.is_empty() { @bands } else { @keys }
-}
-
 // Returns the positions of the rows in order of key.
-fn Axis.order(self) -> List<u32> {
-  var next = List.filled(@sizes.size, u32(0)), total: u32 = 0
-  for key, size in @sizes { (next[key], total) = (total, total + size) }
+fn sorted_order(keys: Codes, sizes: [u32]) -> List<u32> {
+  var next = List.filled(sizes.size, u32(0)), total: u32 = 0
+  for key, size in sizes { (next[key], total) = (total, total + size) }
   var order = List.filled(total, u32(0))
-  @keys.each((at, key) => {
+  keys.each((at, key) => {
     order[next[key]] = u32(at)
     next[key] += 1
   })
@@ -128,53 +125,49 @@ pub fn count_ordered(
 ) -> Int {
   height = band_height(columns, orders, rows.size, least_height)
   terms = orders.sorted_by(term => -columns[term.column].distinct_count)
-  axes =
-    List.filled_by(terms.size, i => Axis(columns[terms[i].column], terms[i], rows, height, i == 0))
-  sides = Side.all.first_items(if partners.is_empty() { 1 } else { 2 })
-  var total = 0, counts = List.filled(rows.size, u32(0))
-  for index, axis in axes {
-    if index > 0 and not axis.cuts.any(band => band.is_mixed) { continue }
-    order = axis.order()
-    counts.fill(0)
-    if index == 0 { total += count_settled(axes, order, sides, edit counts) }
+  axes = terms.map(term => Axis(columns[term.column], term, rows, height))
+  var total = count_settled(axes, rows.size, edit partners)
+  for index in 0..axes.size {
     if total > limit { break }
-    total += count_strips(axes, index, order, sides, edit counts)
-    if total > limit { break }
-    if not partners.is_empty() {
-      for i, at in order { partners[at] += counts[i] }
-    }
+    total += count_strips(axes, index, edit partners)
   }
 
   total
 }
 
 // Counts the pairs that share a band on this axis, and on no earlier one.
-fn count_strips(axes: [Axis], index: Size, order: [u32], sides: [Side], edit counts: [u32]) -> Int {
+fn count_strips(axes: [Axis], index: Size, edit partners: [u32]) -> Int {
   own = axes[index]
-  if not own.cuts.any(band => band.is_mixed) { return 0 }
-  keys = own.keys.gathered(order, order.size + 64)
+  banding = own.banding else return 0
+  if not banding.cuts.any(band => band.is_mixed) { return 0 }
+  order = sorted_order(own.keys, banding.sizes)
+  padded_size = order.size + strips.padding
+  keys = own.keys.gathered(order, padded_size)
   var others = List<Ordering>()
   for i, axis in axes {
     if i == index { continue }
     codes = if i < index {
-      axis.bands.gathered(order, order.size + 64)
+      axis.bands().gathered(order, padded_size)
     } else {
-      axis.exact_keys().gathered(order, order.size + 64)
+      axis.keys.gathered(order, padded_size)
     }
 
     others.push(Ordering { codes, rises: axis.is_greater == own.is_greater })
   }
 
-  before = sum(counts)
-  for side in sides {
-    for band in own.cuts {
-      if band.is_mixed {
-        count_strip(keys, others, band.start, side, edit counts[band.start..band.end])
-      }
+  sides = Side.all.first_items(if partners.is_empty() { 1 } else { 2 })
+  var counts = List.filled(order.size, u32(0)), counter = strips.Counter()
+  for band in banding.cuts {
+    if band.is_mixed {
+      counter.count(keys, others, band.start, sides, edit counts[band.start..band.end])
     }
   }
 
-  (sum(counts) - before) / sides.size
+  if not partners.is_empty() {
+    for i, at in order { partners[at] += counts[i] }
+  }
+
+  sum(counts) / sides.size
 }
 
 simd fn sum(counts: [u32]) -> Int {
@@ -183,65 +176,53 @@ simd fn sum(counts: [u32]) -> Int {
   total
 }
 
-// Counts the pairs that share no band, by sweeping along the first axis. The other axes make a
-// table, which says how many of the rows that have been passed are below each cell on all of them.
-fn count_settled(axes: [Axis], order: [u32], sides: [Side], edit counts: [u32]) -> Int {
-  // Each axis has a spare place, since a row is entered one step above its cell on all of them.
-  var cells = List.filled(order.size, u32(0)), strides: List<Size> = [1]
-  for axis in axes[1..] {
+// Counts the pairs that share no band, from a table of how many rows are below each cell of the
+// grid on every axis. Each axis has a spare place, since a row is entered a step above its cell.
+simd fn count_settled(axes: [Axis], row_count: Size, edit partners: [u32]) -> Int {
+  var cells = List.filled(row_count, u32(0)), strides: List<Size> = [1]
+  for axis in axes {
     stride = strides[strides.size - 1]
     strides.push(stride * (axis.band_count + 1))
-    bands = axis.bands.gathered(order, order.size)
-    if axis.is_greater == axes[0].is_greater {
-      bands.each((i, band) => { cells[i] += u32(stride * band) })
+    (step, last) = (u32(stride), u32(axis.band_count - 1))
+    if axis.is_greater {
+      axis.bands().each((i, band) => { cells[i] += step * band })
     } else {
-      bands.each((i, band) => { cells[i] += u32(stride * (axis.band_count - 1 - band)) })
+      axis.bands().each((i, band) => { cells[i] += step * (last - band) })
     }
   }
 
   cell_count = strides[strides.size - 1]
   step = strides.sum() - cell_count
-  for side in sides {
-    // From the other side, the table is turned around.
-    if side is :later {
-      for edit cell in cells { cell = u32(cell_count - 1 - step) - cell }
-    }
+  var below = List.filled(cell_count, u32(0)), total = 0
+  for cell in cells { below[cell + step] += 1 }
+  accumulate(edit below, strides)
+  for cell in cells { total += below[cell] }
+  if partners.is_empty() { return total }
 
-    var entered = List.filled(cell_count, u32(0)), below = List.filled(cell_count, u32(0))
-    cuts = axes[0].cuts
-    for i in 0..cuts.size {
-      band = cuts[if side is :earlier { i } else { cuts.size - 1 - i }]
-      if i > 0 { accumulate(entered, strides, edit below) }
-      for at in band.start..band.end {
-        counts[at] += below[cells[at]]
-        entered[cells[at] + step] += 1
-      }
-    }
-  }
-
-  sum(counts) / sides.size
+  // The rows above a cell are those below it when the grid is turned around.
+  for i, cell in cells { partners[i] += below[cell] }
+  below.fill(0)
+  for cell in cells { below[cell_count - 1 - cell] += 1 }
+  accumulate(edit below, strides)
+  for i, cell in cells { partners[i] += below[cell_count - 1 - step - cell] }
+  total
 }
 
-// Sets each cell of `below` to the sum of the entries that are at or below it on every axis.
-simd fn accumulate(entered: [u32], strides: [Size], edit below: [u32]) {
-  require below.size == entered.size
-
-  line_size = strides.get(1) else 1
-  for start in 0..below.size by line_size {
-    line = entered[start..start + line_size]
-    edit out = below[start..start + line_size]
-    var running: u32 = 0
-    for k in 0..line_size {
-      running += line[k]
-      out[k] = running
+// Sets each cell to the sum of those that are at or below it on every axis.
+simd fn accumulate(edit table: [u32], strides: [Size]) {
+  for start in 0..table.size by strides[1] {
+    var running = 0
+    for edit cell in table[start..start + strides[1]] {
+      running += cell
+      cell = u32(running)
     }
   }
 
   for axis in 1..strides.size - 1 {
     stride = strides[axis]
-    for slab in 0..below.size by strides[axis + 1] {
+    for slab in 0..table.size by strides[axis + 1] {
       for start in slab + stride..slab + strides[axis + 1] by stride {
-        add_to(below[start - stride..start], edit below[start..start + stride])
+        add_to(table[start - stride..start], edit table[start..start + stride])
       }
     }
   }

@@ -95,11 +95,28 @@ pub inline fn each_row(mask: [u64], visit: fn(Int)) {
 
 // Returns those of the rows whose bits are set.
 pub simd fn select(rows: [u32], mask: [u64]) -> List<u32> {
-  var selected = List.filled(count_rows(mask), u32(0)), count: Size = 0
-  each_row(mask, at => {
-    selected[count] = rows[at]
-    count += 1
-  })
+  size = count_rows(mask)
+  var selected = List.filled(size, u32(0)), count: Size = 0
+  if size < rows.size - rows.size / 8 {
+    each_row(mask, at => {
+      selected[count] = rows[at]
+      count += 1
+    })
 
+    return selected
+  }
+
+  // Where few are left out, it's quicker to copy the stretches between them.
+  var start: Size = 0
+  for word, bits in mask {
+    var gaps = ~bits
+    while gaps != 0 and count < size {
+      gap = word * 64 + first_set_bit(gaps)
+      selected[count..count + gap - start].copy_from(rows[start..gap])
+      (count, start, gaps) = (count + gap - start, gap + 1, clear_first_set_bit(gaps))
+    }
+  }
+
+  if count < size { selected[count..].copy_from(rows[start..]) }
   selected
 }
