@@ -6,8 +6,8 @@ import parallel
 import ./codes { Codes }
 import ./columns { Column }
 import ./patterns { Relation, Term }
-import ./row_masks { RowMask, all_rows, codes_in, keep_between, take_equal }
-import ./runs { Sorted }
+import ./row_masks { RowMask, all_rows, codes_in, count_rows, keep_between, take_equal }
+import ./runs { Sorted, pairs_among }
 
 // A few bands are enough for most patterns, and the rest get a second look.
 // With no equal column, the table has another axis and the run is longer, so there are fewer.
@@ -29,6 +29,7 @@ pub fn sure_counts(sorted: Sorted, lead: Size, wanted: [[Term]], budgets: [Int])
       if best[position] <= budget < runs.pair_count { open.push(Tally { position, count: 0 }) }
     }
 
+    var pairs_seen = 0
     for index in 0..runs.long_count {
       if open.is_empty() { break }
       run = runs.run(index)
@@ -44,7 +45,15 @@ pub fn sure_counts(sorted: Sorted, lead: Size, wanted: [[Term]], budgets: [Int])
         best[tally.position] = max(best[tally.position], tally.count)
       }
 
-      open.retain(tally => tally.count <= budgets[tally.position])
+      // A pattern that's far from on course to be ruled out is likely to be a rule.
+      pairs_seen += pairs_among(run.size)
+      is_fair_sample = pairs_seen >= runs.pair_count / 16
+      share = F64(pairs_seen) / F64(runs.pair_count)
+      open.retain(tally => {
+        budget = budgets[tally.position]
+        tally.count <= budget
+          and not (is_fair_sample and F64(tally.count) < F64(budget) * share / 2.0)
+      })
     }
   }
 
@@ -198,7 +207,17 @@ simd fn add_sizes(within: [u64], groups: [Groups], terms: [Term], edit sizes: Li
     if terms.size > 1 {
       var shared = copy within
       for k in 0..shared.size { shared[k] &= words[k] }
-      add_sizes(shared, groups, terms[1..], edit sizes)
+      if count_rows(shared) > 0 {
+        add_sizes(shared, groups, terms[1..], edit sizes)
+      } else {
+        var cell_count = 1
+        for term in terms[1..] {
+          cell_count *= groups[term.column].for_relation(term.relation).size
+        }
+
+        sizes.grow_by(cell_count, 0)
+      }
+
       continue
     }
 
