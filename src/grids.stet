@@ -5,7 +5,7 @@
 import ./codes { Codes }
 import ./columns { Column }
 import ./patterns { Term }
-import ./strips { Ordering, Side }
+import ./strips { Ordering }
 
 // One column of the pattern, in the rows that are being counted. A column with few values needs no
 // more than its keys, since each is a band.
@@ -155,11 +155,11 @@ fn count_strips(axes: [Axis], index: Size, edit partners: [u32]) -> Int {
     others.push(Ordering { codes, rises: axis.is_greater == own.is_greater })
   }
 
-  sides = Side.all.first_items(if partners.is_empty() { 1 } else { 2 })
-  var counts = List.filled(order.size, u32(0)), counter = strips.Counter()
+  var counts = List.filled(if partners.is_empty() { 0 } else { padded_size }, u32(0))
+  var counter = strips.Counter(), total = 0
   for band in banding.cuts {
     if band.is_mixed {
-      counter.count(keys, others, band.start, sides, edit counts[band.start..band.end])
+      total += counter.count(keys, others, band.start, band.end, edit counts)
     }
   }
 
@@ -167,12 +167,6 @@ fn count_strips(axes: [Axis], index: Size, edit partners: [u32]) -> Int {
     for i, at in order { partners[at] += counts[i] }
   }
 
-  sum(counts) / sides.size
-}
-
-simd fn sum(counts: [u32]) -> Int {
-  var total = 0
-  for count in counts { total += count }
   total
 }
 

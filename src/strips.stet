@@ -12,65 +12,54 @@ pub const padding = 64
 // `rises` is true, and otherwise the smaller.
 pub data Ordering { codes: Codes, rises: Bool }
 
-// Which of a row's matching pairs to count: those with earlier rows, or those with later ones.
-pub type Side = earlier | later
-
 // Counts the pairs of one strip after another. The lists are only kept to save allocations.
-pub type Counter { counts: List<u64> = [], pairs: List<u64> = [], found: List<u64> = [] }
+pub type Counter { pairs: List<u64> = [], found: List<u64> = [] }
 
 pub fn Counter.new() -> Counter { Counter {} }
 
-// Writes how many rows on those sides each row matches, in the strip that begins at `start` and is
-// sorted by `keys`.
+// Returns how many pairs match in the strip `start..end`, which is sorted by `keys`. Unless
+// `counts` is empty, it's padded as the codes are, and each row's entry gains the number of its
+// pairs.
 pub simd fn Counter.count(
   edit self,
   keys: Codes,
   others: [Ordering],
   start: Size,
-  sides: [Side],
-  edit out: [u32],
-) {
-  (end, size) = (start + out.size, out.size.round_up(group_size))
-  @counts.clear()
-  @counts.grow_to(size, 0)
-  @pairs.grow_to(size, 0)
-  @found.grow_to(size, 0)
-  for side in sides {
-    is_own_later = side is :earlier
-    for block in start..end by 64 {
-      (from, to) = if is_own_later { (block, end) } else { (start, min(block + 64, end)) }
-      edit pairs = @pairs[..(to - from).round_up(group_size)]
-      edit found = @found[..pairs.size]
-      if others.is_empty() { pairs.fill(u64.max_value()) }
-      for i, other in others {
-        is_greater = other.rises == is_own_later
-        if i == 0 {
-          compare(other.codes, from, block, is_greater, edit pairs)
-        } else {
-          compare(other.codes, from, block, is_greater, edit found)
-          keep_shared(edit pairs, found)
-        }
+  end: Size,
+  edit counts: [u32],
+) -> Int {
+  @pairs.grow_to(end - start + group_size, 0)
+  @found.grow_to(@pairs.size, 0)
+  var total = 0
+  for block in start..end by 64 {
+    // Each row from the block on is taken as the later one, and set against the block's rows.
+    edit pairs = @pairs[..(end - block).round_up(group_size)]
+    edit found = @found[..pairs.size]
+    if others.is_empty() { pairs.fill(u64.max_value()) }
+    for i, other in others {
+      if i == 0 {
+        compare(other.codes, block, other.rises, edit pairs)
+      } else {
+        compare(other.codes, block, other.rises, edit found)
+        keep_shared(edit pairs, found)
       }
-
-      (near, near_end) = near_block(keys, block, from, to)
-      compare(keys, from + near, block, is_own_later, edit found[near..near_end])
-      keep_shared(edit pairs[near..near_end], found[near..near_end])
-      present = u64.max_value() >> max(block + 64 - end, 0)
-      add_bit_counts(pairs, present, edit @counts[from - start..from - start + pairs.size])
     }
+
+    // The order of the keys is in doubt only within the block, and in the rows that tie with its
+    // last.
+    var near = min(64, pairs.size)
+    while near < pairs.size and keys.at(block + near) == keys.at(block + 63) { near += group_size }
+    compare(keys, block, true, edit found[..near])
+    keep_shared(edit pairs[..near], found[..near])
+    for i in end - block..pairs.size { pairs[i] = 0 }
+
+    present = u64.max_value() >> max(block + 64 - end, 0)
+    count = count_bits(pairs, present)
+    total += count
+    if count > 0 and not counts.is_empty() { add_to_rows(pairs, present, edit counts[block..]) }
   }
 
-  for i, count in @counts[..out.size] { out[i] = u32(count) }
-}
-
-// Returns the groups of `from..to` that are in the block or tie with it, as offsets after `from`.
-// Only there is the order of the keys in doubt.
-inline fn near_block(keys: Codes, block: Int, from: Int, to: Int) -> (Int, Int) {
-  var near = block, near_end = min(block + 64, to)
-  (first, last) = (keys.at(near), keys.at(near_end - 1))
-  while near > from and keys.at(near - 1) == first { near -= group_size }
-  while near_end < to and keys.at(near_end) == last { near_end += group_size }
-  (near - from, (near_end - from).round_up(group_size))
+  total
 }
 
 inline fn keep_shared(edit pairs: [u64], found: [u64]) {
@@ -83,28 +72,50 @@ inline fn keep_shared(edit pairs: [u64], found: [u64]) {
   }
 }
 
-inline fn add_bit_counts(pairs: [u64], present: u64, edit counts: [u64]) {
-  require counts.size == pairs.size
-
+inline fn count_bits(pairs: [u64], present: u64) -> Int {
+  var lanes = [0; group_size], count = 0
   for group in 0..pairs.size / group_size {
     part = pairs[group * group_size..group * group_size + group_size]
-    edit out = counts[group * group_size..group * group_size + group_size]
-    var sums = [u64(0); group_size]
-    for i in 0..group_size { sums[i] = out[i] + u64((part[i] & present).count_ones()) }
-    for i in 0..group_size { out[i] = sums[i] }
+    for i in 0..group_size { lanes[i] += (part[i] & present).count_ones() }
+  }
+
+  for i in 0..group_size { count += lanes[i] }
+  count
+}
+
+// Adds each bit to the counts of both its rows. The counts begin with the block's.
+inline fn add_to_rows(pairs: [u64], present: u64, edit counts: [u32]) {
+  for group in 0..pairs.size / group_size {
+    part = pairs[group * group_size..group * group_size + group_size]
+    var any_pair: u64 = 0
+    for i in 0..group_size { any_pair |= part[i] }
+    if any_pair & present == 0 { continue }
+
+    var columns = [u8(0); 64]
+    for i in 0..group_size {
+      bits = part[i] & present
+      counts[group * group_size + i] += u32(bits.count_ones())
+      for k in 0..64 {
+        columns[k] += if (bits >> k) & 1 == 1 { 1 } else { 0 }
+      }
+    }
+
+    edit block = counts[..64]
+    for k in 0..64 { block[k] += columns[k] }
   }
 }
 
-// Bit k of `found[i]` stands for the rows at `own + i` and `block + k`. It's set if the first has
+// Bit k of `found[i]` stands for the rows at `block + i` and `block + k`. It's set if the first has
 // the greater code, or the smaller, as `is_greater` says.
-inline fn compare(codes: Codes, own: Int, block: Int, is_greater: Bool, edit found: [u64]) {
-  end = own + found.size
+inline fn compare(codes: Codes, block: Int, is_greater: Bool, edit found: [u64]) {
+  end = block + found.size
   match codes {
     :narrow(lanes) =>
-      compare_lanes(lanes[own..end], lanes[block..block + 64], is_greater, edit found)
+      compare_lanes(lanes[block..end], lanes[block..block + 64], is_greater, edit found)
     :medium(lanes) =>
-      compare_lanes(lanes[own..end], lanes[block..block + 64], is_greater, edit found)
-    :wide(lanes) => compare_lanes(lanes[own..end], lanes[block..block + 64], is_greater, edit found)
+      compare_lanes(lanes[block..end], lanes[block..block + 64], is_greater, edit found)
+    :wide(lanes) =>
+      compare_lanes(lanes[block..end], lanes[block..block + 64], is_greater, edit found)
   }
 }
 
