@@ -78,13 +78,27 @@ pub simd fn Builder.add_batch(edit self, batch: Batch, row_count: Size, place: S
   @cells.extend(numbers, @dictionary.count() - 1)
 }
 
-// Adds the cells that another builder has collected.
-pub fn Builder.append(edit self, take later: Builder) {
-  Builder { dictionary, cells, .. } = take later
-  numbers = @dictionary.number_each(dictionary.into_spellings())
-  var renumbered = List.filled(cells.size(), u32(0))
-  cells.each((row, number) => { renumbered[row] = numbers[number] })
-  @cells.extend(renumbered, @dictionary.count() - 1)
+// Returns a builder that has the cells of each of these in turn.
+pub fn Builder.joined(take parts: List<Builder>) -> Builder {
+  var whole = parts.remove(0)
+  whole.recent = RecentCells()
+  is_mostly_unique = whole.dictionary.count() > whole.cells.size() / 2
+  if is_mostly_unique {
+    whole.dictionary.reserve(
+      parts.sum(part => part.dictionary.count()),
+      parts.sum(part => part.dictionary.byte_count()),
+    )
+  }
+
+  for part in take parts {
+    Builder { dictionary, cells, .. } = take part
+    numbers = whole.dictionary.number_each(dictionary.into_spellings())
+    var renumbered = List.filled(cells.size(), u32(0))
+    cells.each((row, number) => { renumbered[row] = numbers[number] })
+    whole.cells.extend(renumbered, whole.dictionary.count() - 1)
+  }
+
+  whole
 }
 
 // Returns the spellings with no spaces around them or doubled quotes, and each row's number.

@@ -3,9 +3,10 @@
 import ./batches { Batch }
 import ./spellings { words_at }
 
-// A cell of up to 15 bytes, with its size plus 1 in the last byte, so that an unused entry has 0.
-data Entry { low: u64, high: u64, number: u32 }
-const max_size = 15
+// A cell of up to 13 bytes. Then comes its size plus 1, so that an unused entry has 0, and then its
+// number, in the top 16 bits.
+data Entry { low: u64, high: u64 }
+const max_size = 13
 
 pub type RecentCells { entries: List<Entry> = [] }
 
@@ -13,17 +14,15 @@ pub fn RecentCells.new() -> RecentCells { RecentCells {} }
 
 // Makes room for a column that has this many spellings so far, or gives up if they're too many.
 pub fn RecentCells.suit(edit self, spelling_count: Size) {
-  size = if spelling_count > 4096 { 0 } else { 1 << min(u64(spelling_count).bit_width() + 5, 13) }
-  if size != @entries.size {
-    @entries = List.filled(size, Entry { low: 0, high: 0, number: 0 })
-  }
+  size = if spelling_count > 3000 { 0 } else { 1 << min(u64(spelling_count).bit_width() + 5, 13) }
+  if size != @entries.size { @entries = List.filled(size, Entry { low: 0, high: 0 }) }
 }
 
 inline fn entry_for(text: [u8], start: Size, size: Int) -> Entry {
   require 0 <= size <= max_size
 
   (low, high) = words_at(text, start, size)
-  Entry { low, high: high | (u64(size + 1) << 56), number: 0 }
+  Entry { low, high: high | (u64(size + 1) << 40) }
 }
 
 inline fn Entry.slot(self, slot_count: Size) -> Int {
@@ -48,8 +47,8 @@ pub simd fn RecentCells.look_up(
     if 0 <= end - start <= max_size {
       wanted = entry_for(text, start, end - start)
       entry = entries[wanted.slot(entries.size)]
-      numbers[row] = entry.number
-      if (entry.low ^ wanted.low) | (entry.high ^ wanted.high) == 0 { continue }
+      numbers[row] = u32(entry.high >> 48)
+      if (entry.low ^ wanted.low) | ((entry.high ^ wanted.high) <<% 16) == 0 { continue }
     }
 
     unknown.push(u32(row))
@@ -61,7 +60,7 @@ pub simd fn RecentCells.look_up(
 pub inline fn RecentCells.note(edit self, batch: Batch, index: Int, number: u32) {
   if @entries.is_empty() { return }
   (start, end) = batch.written_cell(index)
-  if end - start > max_size { return }
+  if end - start > max_size or number > u16.max_value() { return }
   entry = entry_for(batch.bytes, start, end - start)
-  @entries[entry.slot(@entries.size)] = Entry { ..entry, number }
+  @entries[entry.slot(@entries.size)] = Entry { ..entry, high: entry.high | (u64(number) << 48) }
 }

@@ -1,4 +1,5 @@
 // Writes the report that people read.
+import parallel
 import printf { replace_control_chars }
 import unicode
 import ./blame { Explained }
@@ -10,15 +11,18 @@ import ./sheets { Sheet }
 // `shown` is the top of a list of `found_count` findings.
 pub fn write(sheet: Sheet, shown: [Explained], found_count: Size) -> Text {
   var out = "{describe_sheet(sheet)}\n{describe_total(shown.size, found_count)}\n"
-  for i, explained in shown {
-    finding = explained.finding
-    out.add("\n{i + 1}. {replace_control_chars(sentence(sheet, finding.rule))}\n")
-    out.add("   {describe_counts(finding)}\n")
-    if explained.culprits.is_empty() { continue }
-    out.add("   {describe_coverage(explained)}\n")
-    for line in culprit_table(sheet, explained).lines() { out.add("     {line}\n") }
-  }
+  sections = parallel.filled_by(shown.size, i => describe_rule(sheet, i + 1, shown[i]))
+  for section in sections { out.add(section) }
+  out
+}
 
+fn describe_rule(sheet: Sheet, number: Int, explained: Explained) -> Text {
+  finding = explained.finding
+  var out = "\n{number}. {replace_control_chars(sentence(sheet, finding.rule))}\n"
+  out.add("   {describe_counts(finding)}\n")
+  if explained.culprits.is_empty() { return out }
+  out.add("   {describe_coverage(explained)}\n")
+  for line in culprit_table(sheet, explained).lines() { out.add("     {line}\n") }
   out
 }
 

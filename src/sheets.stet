@@ -52,7 +52,7 @@ pub data Layout {
 pub type Problem = not_utf8 | no_header | repeated_name(Text) | no_such_column(Text)
 
 // A batch and its cells fit in a core's cache.
-pub const usual_batch_size = 256 * 1024
+pub const usual_batch_size = 128 * 1024
 
 pub fn read(bytes: [u8], layout: Layout = Layout {}, batch_size: Int = usual_batch_size) -> Sheet {
   var at: Size = 0
@@ -273,8 +273,6 @@ fn finish(take parts: List<Loader>, layout: Layout) -> Sheet {
   var finished: List<Column?> = List.filled(names.size, none)
   parallel.each_index(names.size, i => {
     if builders[i].is_empty() { return }
-    var whole = builders[i].remove(0)
-    for later in take builders[i].take() { whole.append(later) }
     hints = columns.Hints {
       missing: copy layout.missing,
       is_text: layout.as_text.has(names[i]),
@@ -282,7 +280,7 @@ fn finish(take parts: List<Loader>, layout: Layout) -> Sheet {
       date_order: layout.date_order,
     }
 
-    finished[i] = whole.finish(names[i], hints)
+    finished[i] = Builder.joined(builders[i].take()).finish(names[i], hints)
   })
 
   var kept = List<Column>()

@@ -30,6 +30,8 @@ pub fn Dictionary.new() -> Dictionary { Dictionary {} }
 
 pub fn Dictionary.count(self) -> Size { @spellings.count() }
 
+pub fn Dictionary.byte_count(self) -> Size { @spellings.bytes.size - margin }
+
 pub fn Dictionary.into_spellings(take self) -> Spellings { @spellings }
 
 // Where a cell is in some text, with its hash.
@@ -110,13 +112,23 @@ fn Dictionary.insert(edit self, slot: Int, with_margin: [u8]) -> u32 {
   count = @count()
   @slots[slot] = u32(count)
 
-  // A collision costs a mispredicted branch, so the table is kept sparse while that's cheap.
-  if count * (if count < 4096 { 8 } else { 2 }) > @slots.size { @grow() }
+  if count * 2 > @slots.size {
+    @resize(@slots.size * (if count < 8192 { 4 } else { 2 }))
+  }
+
   u32(count - 1)
 }
 
-fn Dictionary.grow(edit self) {
-  @slots = List.filled(@slots.size * 4, 0)
+// Makes room for these spellings, on the guess that they're all new.
+pub fn Dictionary.reserve(edit self, count: Size, byte_count: Size) {
+  @spellings.bytes.reserve_exact(byte_count)
+  @spellings.bounds.reserve_exact(count)
+  slot_count = 1 << u64(2 * (@count() + count)).bit_width()
+  if slot_count > @slots.size { @resize(slot_count) }
+}
+
+fn Dictionary.resize(edit self, slot_count: Size) {
+  @slots = List.filled(slot_count, 0)
   for number in 0..@count() {
     start = @spellings.bounds[number]
     size = @spellings.bounds[number + 1] - start
