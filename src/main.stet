@@ -45,15 +45,12 @@ Options is cli.Cli {
 // A smaller file isn't worth starting cores for.
 const large_size = 1 << 20
 
-// Returns the input, if it's a large file that can be read in any order, as a pipe can't.
-fn open_if_large(path: Path?) -> io.File? {
-  named = path else {
-    file = try io.open_stdin()
-    return if file.size() >= large_size { file } else { none }
-  }
-
-  stat = try io.stat(named)
-  if stat.kind is :file and stat.size >= large_size { io.open(named) } else { none }
+// Returns the input if it's a file that can be read in any order, as a pipe can't. If standard
+// input is such a file, this uses it up. A path that can't be opened is left for the reader to
+// report.
+fn open_plain_file(path: Path?) -> io.File? {
+  named = path else return io.open_stdin()
+  (if io.stat(named)?.kind == :file { some(io.open(named)) } else { none }) catch _ { none }
 }
 
 fn load(options: Options) -> sheets.Sheet {
@@ -66,13 +63,13 @@ fn load(options: Options) -> sheets.Sheet {
   }
 
   path = options.file?.path()
-  if (open_if_large(path) catch _ { none }) is some(file) {
-    if sheets.read_in_parts(file, layout, sheets.usual_batch_size, cores.count()) is some(sheet) {
-      return sheet
-    }
+  opened = open_plain_file(path)
+  if opened is some(file) and file.size() >= large_size {
+    in_parts = sheets.read_in_parts(file, layout, sheets.usual_batch_size, cores.count())
+    if take in_parts is some(sheet) { return sheet }
   }
 
-  var input = io.reader_or_stdin(path)
+  var input = if opened is some(file) { file.reader() } else { io.reader_or_stdin(path) }
   sheets.read_from(layout, sheets.usual_batch_size, (edit into) => {
     count = min(input.fill(1), into.size)
     into[..count].copy_from(input.buffered()[..count])
