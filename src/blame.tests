@@ -1,5 +1,5 @@
 import ./discovery { Criteria, discover }
-import ./patterns { Term }
+import ./patterns { Relation, Term }
 import ./rules { Rule }
 import ./samples { Grid, random_grid, sheet_of }
 
@@ -76,3 +76,57 @@ test "the list grows if that lets it account for most exceptions" {
     expect explained[0].culprits.size == listed
   }
 }
+
+// Scans every row for each culprit, and shares no code with the program.
+fn plain_culprits(grid: Grid, rule: Rule, quota: Quota) -> List<Culprit> {
+  var others = List.filled(grid.size, List<Size>())
+  for i in 0..grid.size {
+    for j in 0..i {
+      if not (is_broken(rule, grid[i], grid[j]) or is_broken(rule, grid[j], grid[i])) { continue }
+      others[i].push(j)
+      others[j].push(i)
+    }
+  }
+
+  var left = others.map(rows => Int(rows.size)), chosen = List<Culprit>(), covered = 0
+  half = left.sum() / 4
+  while chosen.size < quota.usual or (chosen.size < quota.extended and covered <= half) {
+    row = left.find_max_by(count => count) else break
+    partners = others[row].filter(other => left[other] > 0)
+    if left[row] == 0 { break }
+    partner = partners.min_by(other => left[other]) else panic("the row is in an exception")
+    chosen.push(Culprit { row, pairs: partners.size, partner })
+    (covered, left[row]) = (covered + partners.size, 0)
+    for other in partners { left[other] -= 1 }
+  }
+
+  if covered <= half { chosen.truncate(quota.usual) }
+  chosen
+}
+
+fn check_against_plain(grid: Grid) {
+  sheet = sheet_of(grid, 3)
+  quota = Quota { usual: 3, extended: 12 }
+  for (condition, breach) in [
+    (Relation.equal, Relation.unequal),
+    (:equal, :equal),
+    (:greater, :smaller),
+  ] {
+    rule = Rule {
+      conditions: [Term { column: 0, relation: :equal }, Term { column: 1, relation: condition }],
+      breach: Term { column: 2, relation: breach },
+    }
+
+    for shortened in [Rule { ..rule, conditions: copy rule.conditions[1..] }, copy rule] {
+      expected = plain_culprits(grid, shortened, quota)
+      expect culprits(sheet, Sorted(sheet), shortened.forbidden(), quota) == expected
+      expect culprits(sheet, Sorted(sheet, 4), shortened.forbidden(), quota) == expected
+    }
+  }
+}
+
+test "the culprits and their partners are the plain version's, ties included" (seed: u64) {
+  check_against_plain(random_grid(seed, 25, [2, 4, 6]))
+}
+
+test "the same, over several blocks" { check_against_plain(random_grid(1, 530, [3, 40, 300])) }

@@ -1,3 +1,5 @@
+import random
+
 fn column_of(cells: [Str], hints: Hints = Hints {}) -> Column {
   var builder = Builder()
   for cell in cells { builder.add(cell) }
@@ -69,4 +71,61 @@ test "a cell keeps its spelling, whether or not its value has others" {
 test "numbers that are too long for a brief key are ranked exactly too" {
   column = column_of(["9007199254740993", "1", "NA", "9007199254740992", "1.0"])
   expect column.ranks() == [2, 0, none, 1, 0]
+}
+
+// Reads every cell in full. Returns each cell's key, and the rows that don't fit.
+fn plain_reading(cells: [Str], notation: Notation) -> (List<values.Key?>, List<Int>) {
+  read = cells.map(cell => values.read(cell, notation))
+  unit = read.filter_map(value => value?.unit).first_where(symbol => not symbol.is_empty()) else ""
+  var keys = List<values.Key?>(), misfits = List<Int>()
+  for row, cell in cells {
+    if read[row] is some(value)
+        and (value.unit == unit or (value.unit == "" and (unit != "%" or value.key.0 == 0))) {
+      keys.push(value.key)
+      continue
+    }
+
+    keys.push(none)
+    if not is_one_of(cell, missing_words + placeholders) { misfits.push(row) }
+  }
+
+  (keys, misfits)
+}
+
+// For cells that are all different, returns their keys, or else why they're text.
+fn plain_interpret(cells: [Str]) -> (List<values.Key?>?, Doubt?) {
+  var doubt: Doubt? = none, best_fit = 0
+  for notation in Notation.all {
+    (keys, misfits) = plain_reading(cells, notation)
+    fit = keys.count(key => key is not none)
+    if fit > 0 and misfits.is_empty() {
+      is_ambiguous = notation == :month_first and plain_reading(cells, :day_first).1.is_empty()
+      return if is_ambiguous { (none, :day_or_month_first) } else { (keys, none) }
+    }
+
+    if fit > misfits.size and fit > best_fit { (doubt, best_fit) = (:misfit(misfits[0]), fit) }
+  }
+
+  (none, doubt)
+}
+
+test "a column is read as the plain version reads it" (seed: u64) {
+  var rng = random.new(seed)
+  choices = "|NA|null|x|0|0.0|-2|1,500|1.5|$3|4%|(7)|1e400|1.00000000000000001|1/2/2026|13/2/2026|2026-01-31".split(
+    '|'
+  ).list()
+  for _ in 0..30 {
+    var cells = List<Str>()
+    first = rng.below(choices.size)
+    for _ in 0..rng.below(6) {
+      cells.push_unique(choices[(first + rng.below(7)) % choices.size])
+    }
+
+    (column, (keys, doubt)) = (column_of(cells), plain_interpret(cells))
+    expect column.doubt == doubt and (column.kind == :text) == (keys is none)
+    ordered = keys else continue
+    known = Set.of(ordered.filter_map(key => key))
+    expect column.ranks()
+      == ordered.map(key => key.map(own => Size(known.count(other => other < own))))
+  }
 }
