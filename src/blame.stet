@@ -34,9 +34,7 @@ pub fn explain(sheet: Sheet, sorted: Sorted, findings: [Finding], quota: Quota) 
 // Takes the row that's in the most exceptions, sets those aside, and repeats. So a good row isn't
 // blamed for the pairs that it makes with bad ones.
 fn culprits(sheet: Sheet, sorted: Sorted, forbidden: Pattern, quota: Quota) -> List<Culprit> {
-  tested claim every culprit in result {
-    is_conflict(sheet, forbidden, culprit.row, culprit.partner)
-  }
+  claim every culprit in result { is_conflict(sheet, forbidden, culprit.row, culprit.partner) }
 
   (lead, counts) = (sorted.lead(forbidden), counting.count_partners(sorted, forbidden))
   half = total(counts) / 4  // Each exception is in the counts of two rows.
@@ -51,7 +49,11 @@ fn culprits(sheet: Sheet, sorted: Sorted, forbidden: Pattern, quota: Quota) -> L
     if is_spread_out and chosen.size >= quota.usual { break }
     run = sorted.run_with(lead, row)
     partner = left.set_aside(row, run, partners_of(sheet.columns, forbidden, lead, run, row))
-    if not is_conflict(sheet, forbidden, row, partner) { panic("the masks match the ranks") }
+    is_real = partner != row and max(row, partner) < sheet.row_count()
+    if not (is_real and patterns.matches(sheet, forbidden, row, partner)) {
+      panic("the masks agree with the ranks")
+    }
+
     chosen.push(Culprit { row, pairs, partner })
     covered += pairs
   }
@@ -155,7 +157,7 @@ fn keep_related(edit mask: RowMask, codes: Codes, own: Int, relation: Relation, 
 }
 
 // Two different rows of the table make a pair that the rule forbids.
-fn is_conflict(sheet: Sheet, forbidden: Pattern, row: Size, other: Size) -> Bool {
+spec fn is_conflict(sheet: Sheet, forbidden: Pattern, row: Size, other: Size) -> Bool {
   row != other
     and row < sheet.row_count()
     and other < sheet.row_count()

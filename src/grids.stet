@@ -46,7 +46,7 @@ fn cut_bands(sizes: [u32], height: Int) -> (List<Band>, List<u32>) {
 
 // With so few values, each can have a band of its own, and no strips are needed.
 fn has_few_values(column: Column, row_count: Size, height: Int) -> Bool {
-  column.distinct_count < 4 * row_count / height
+  height < row_count and column.distinct_count < 4 * row_count / height
 }
 
 // Lower bands make the strips cheaper, and the grid dearer and larger. This is about where they
@@ -173,6 +173,7 @@ fn count_strips(axes: [Axis], index: Size, edit partners: [u32]) -> Int {
 // Counts the pairs that share no band, from a table of how many rows are below each cell of the
 // grid on every axis. Each axis has a spare place, since a row is entered a step above its cell.
 simd fn count_settled(axes: [Axis], row_count: Size, edit partners: [u32]) -> Int {
+  if axes.any(axis => axis.band_count == 1) { return 0 }
   var cells = List.filled(row_count, u32(0)), strides: List<Size> = [1]
   for axis in axes {
     stride = strides[strides.size - 1]

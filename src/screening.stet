@@ -9,8 +9,8 @@ import ./patterns { Relation, Term }
 import ./row_masks { RowMask, all_rows, codes_in, count_rows, keep_between, take_equal }
 import ./runs { Sorted, pairs_among }
 
-// A few bands are enough for most patterns, and the rest get a second look.
-// With no equal column, the table has another axis and the run is longer, so there are fewer.
+// A few bands are enough for most patterns, and the rest get a closer look. With no equal column,
+// there's one more column to cut into bands, so the first look is coarser still.
 fn band_counts(sorted: Sorted, lead: Size) -> List<Int> {
   if lead == sorted.columns.size { [2, 4, 16] } else { [4, 12] }
 }
@@ -45,7 +45,7 @@ pub fn sure_counts(sorted: Sorted, lead: Size, wanted: [[Term]], budgets: [Int])
         best[tally.position] = max(best[tally.position], tally.count)
       }
 
-      // A pattern that's far from on course to be ruled out is likely to be a rule.
+      // A pattern that's on course for under half its budget is left to be counted exactly.
       pairs_seen += pairs_among(run.size)
       is_fair_sample = pairs_seen >= runs.pair_count / 16
       share = F64(pairs_seen) / F64(runs.pair_count)
@@ -136,15 +136,17 @@ fn bands_of(codes: Codes, column: Column, row_count: Size, band_count: Int) -> L
   })
 }
 
+const samples_per_band = 6
+
 // Returns the lowest code of each band, so that they have about equal shares of a sample.
 fn even_starts(codes: Codes, row_count: Size, band_count: Int) -> List<Int> {
-  sample_size = 6 * band_count
+  sample_size = samples_per_band * band_count
   var sample = List.filled_by(sample_size, i => codes.at(i * row_count / sample_size))
   sample.sort()
   var starts: List<Int> = [1], filled = 0
   for same in sample.chunks_by(code => code) {
     if same[0] == 0 { continue }
-    if filled > 0 and filled + same.size / 2 >= 6 {
+    if filled > 0 and filled + same.size / 2 >= samples_per_band {
       starts.push(same[0])
       filled = 0
     }

@@ -1,6 +1,5 @@
 // Stores each way that a column's cells are written just once, and numbers them in the order that
 // they first appear.
-import hint
 import masks { bitmask_x32 }
 
 // Text is hashed and compared this many bytes at a time, so as many have to follow any cell.
@@ -105,7 +104,6 @@ pub fn Dictionary.number_of(edit self, text: [u8]) -> u32 {
 }
 
 fn Dictionary.insert(edit self, slot: Int, with_margin: [u8]) -> u32 {
-  hint.no_inline()
   @spellings.bytes.truncate(@spellings.bytes.size - margin)
   @spellings.bytes.extend(with_margin)
   @spellings.bounds.push(@spellings.bytes.size - margin)

@@ -9,7 +9,7 @@ import ./runs { Runs, max_short_size }
 pub const row_words = 8  // One vector has this many words.
 pub const mask_words = 8 * row_words
 
-// Each word sets 64 rows in a row, taken first, against those that are a fixed number later.
+// Each word sets 64 adjacent rows, taken first, against those that are a fixed number later.
 pub type Mask = [u64; mask_words]
 
 const relation_count = Relation.all.size
