@@ -1,6 +1,9 @@
 # Notes
 
 ## Open questions about the spec
+- Does "compares all pairs of rows with SIMD" need a bit to be computed for every pair? We say no.
+  Every pair is counted exactly, but where sorting shows that a block of a mask is all zeros or all
+  ones, or the same as another row's, it isn't built. README.md says which pairs are compared.
 - How often is "almost always"? We take it as all but 2% of the pairs that a rule applies to.
 - How long is a "short" rule? We take it as up to two conditions and a conclusion.
 - Is a pair ordered? We count two rows as one pair, whichever comes first.

@@ -42,37 +42,50 @@ With no file, it reads standard input. It exits with 0 after a report, 1 for a d
 wrong option or a file that can't be read, and 3 if output was lost. NOTES.md has the finer rules.
 
 ## How it works
-Each value is replaced by its rank in its column (src/columns.stet). SIMD comparisons of 8 rows with
-512 others give a bit mask for each column and relation, with a bit for each pair (src/tiles.stet).
-A rule's count is the number of bits that its masks share (src/counting.stet). Nothing is sampled:
-a candidate is dropped early only when it already has too many exceptions (src/screening.stet).
+Each value is replaced by its rank in its column (src/columns.stet). SIMD comparisons of the ranks
+give bit masks, with a bit for each pair, and a rule's count is the number of bits that its masks
+share. Every pair is accounted for and nothing is sampled, but masks that are known aren't built:
+- Rows are sorted into runs of equal values (src/runs.stet). A rule about the same region is only
+  looked for within each region, since every other pair's bit would be 0.
+- In a run of up to 256 rows, every pair is compared, for all rules at once (src/tiles.stet).
+- In a longer run, rows with the same values share one mask (src/classes.stet). For orders, the
+  values are cut into bands. Rows that share a band are compared (src/strips.stet), and the tiles
+  between bands, whose bits are all alike, are counted by their size (src/grids.stet).
+- Some counts follow from others, as unequal is known less equal (src/census.stet).
+- A candidate is dropped early only when it's sure to have too many exceptions (src/screening.stet).
 
-Time grows with the square of the rows, and with about the cube of the columns. On four cores with
+Time grows a little faster than the rows, and with about the cube of the columns. On four cores with
 AVX-512:
 
 | Rows | Columns | Time | Memory |
 |-:|-:|-:|-:|
-| 100,000 | 16 | 4 s, or 12 s with only AVX2 | 80 MB |
-| 350,000 | 16 | 55 s | 260 MB |
-| 20,000 | 50 | 3 s | 90 MB |
-| 2,000 | 150 | 5 s | 160 MB |
+| 100,000 | 20 | 60 ms, or 90 ms with only AVX2 | 40 MB |
+| 350,000 | 20 | 0.3 s | 105 MB |
+| 20,000 | 50 | 45 ms | 32 MB |
+| 2,000 | 150 | 0.3 s | 45 MB |
+
+`python3 test/contracts.py ROWS` makes the first two tables, and the others are random. A file of a
+megabyte or more is read on all cores. A pipe is read on one, and so is a file whose parts would be
+cut inside a cell of several lines.
 
 ## What's proved
 - When the program decides that one rule implies another, any two rows that break the second do
   break the first. That it notices every such case, and leaves the rule out, is only tested.
 - Each record that's picked for a rule, and the row that's picked to go with it, are two different
-  rows of the table whose ranks break that rule. Ranking the values, and printing the right rows and
-  cells under the right rule, are only tested.
+  rows of the table whose ranks break that rule. That's checked on every call, and the program stops
+  if it isn't so. Finding those rows, ranking the values, and printing the right rows and cells under
+  the right rule are only tested.
 - The list of rules that the search returns is in order of support.
-- The quicker way of counting a mask's bits, for processors without AVX-512, gives the same count as
+- The quicker way of counting a short run's bits, for processors without AVX-512, gives the same count as
   the plain way.
 
 ## What's only tested
 - The counts equal a plain double loop's, with missing values in neither. That's tested on generated
-  tables, at the edges of the SIMD blocks, and by a separate double loop against the built program.
-  One table of 100,000 rows is checked against counts that are known.
+  tables, in short and long runs, at the edges of the SIMD blocks, and by a separate double loop
+  against the built program. One table of 100,000 rows is checked against counts that are known.
 - The search, with its shortcuts, reports just the rules that a slow model does.
 - The records are picked worst first, and no pair is counted for two of them.
-- Numbers and dates are read and ordered exactly.
+- Numbers and dates are read and ordered exactly, and the quick reader agrees with the plain one.
+- Reading in batches or in parts gives the rows and the errors that the csv library gives.
 
 Indexes and arithmetic that the compiler can't prove safe are checked at run time.
