@@ -1,8 +1,5 @@
 #!/usr/bin/env python3
-"""Runs the built program on 100,000 rows, whose counts are known and don't fit in 32 bits.
-
-It takes about a second with an optimized build, and well over a minute with a development one.
-"""
+"""Runs the built program on 100,000 rows, whose counts are known and don't fit in 32 bits."""
 import collections
 import json
 import math
