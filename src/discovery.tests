@@ -14,31 +14,43 @@ fn findings_in(
   found
 }
 
-// The model takes each pair in both orders, and shares no code with the program.
-fn plain_holds(term: Term, first: [Int?], second: [Int?]) -> Bool? {
-  (a, b) = (try first[term.column], try second[term.column])
-  [a == b, a > b, a < b, a != b][Int(term.relation)]
+// The model takes each pair in both orders, and shares no code with the program. It notes how many
+// pairs compare in each way, as a sign for each column, so that it can afford long tables.
+type Comparisons = Map<List<Int?>, Int>
+
+fn compare_all(grid: Grid) -> Comparisons {
+  var found = Comparisons()
+  for i, first in grid {
+    for j, second in grid {
+      if i == j { continue }
+      found.increment(List.filled_by(first.size, k => sign_of(first[k], second[k])))
+    }
+  }
+
+  found
+}
+
+fn sign_of(first: Int?, second: Int?) -> Int? { ((try first) - (try second)).sign() }
+
+fn plain_holds(term: Term, signs: [Int?]) -> Bool? {
+  sign = try signs[term.column]
+  [sign == 0, sign > 0, sign < 0, sign != 0][Int(term.relation)]
 }
 
 // Returns how many ordered pairs support the rule, and how many break it.
-fn plain_tally(grid: Grid, rule: Rule) -> (Int, Int) {
+fn plain_tally(pairs: Comparisons, rule: Rule) -> (Int, Int) {
   var supporting = 0, violating = 0
-  for i, first in grid {
-    for j, second in grid {
-      if i == j or rule.conditions.any(term => plain_holds(term, first, second) != true) {
-        continue
-      }
-
-      is_broken = plain_holds(rule.breach, first, second) else continue
-      if is_broken { violating += 1 } else { supporting += 1 }
-    }
+  for signs, count in pairs {
+    if rule.conditions.any(term => plain_holds(term, signs) != true) { continue }
+    is_broken = plain_holds(rule.breach, signs) else continue
+    if is_broken { violating += count } else { supporting += count }
   }
 
   (supporting, violating)
 }
 
-fn plain_finding(grid: Grid, rule: Rule, criteria: Criteria) -> Finding? {
-  (for_it, against_it) = plain_tally(grid, rule)
+fn plain_finding(grid: Grid, pairs: Comparisons, rule: Rule, criteria: Criteria) -> Finding? {
+  (for_it, against_it) = plain_tally(pairs, rule)
   times = if rule.breach.relation is :equal | :unequal { 2 } else { 1 }
   (supporting, violating) = (for_it / times, against_it / times)
   var total = supporting + violating
@@ -51,7 +63,7 @@ fn plain_finding(grid: Grid, rule: Rule, criteria: Criteria) -> Finding? {
   for i in 0..rule.conditions.size {
     var parent = copy rule
     _ = parent.conditions.remove(i)
-    (held, broken) = plain_tally(grid, parent)
+    (held, broken) = plain_tally(pairs, parent)
     is_chance = (supporting + violating) * broken < (4 * violating + 20) * (held + broken)
     if is_chance and not criteria.keep_coincidences { return none }
   }
@@ -61,13 +73,14 @@ fn plain_finding(grid: Grid, rule: Rule, criteria: Criteria) -> Finding? {
 
 // The list of candidates, their wordings and `includes` have tests of their own.
 fn plain_discover(grid: Grid, is_ordered: [Bool], criteria: Criteria) -> List<Finding> {
+  pairs = compare_all(grid)
   var found = List<Finding>()
   for size in 1..=criteria.max_conditions + 1 {
     rules.each_candidate(is_ordered, size, pattern => {
       if found.any(simpler => patterns.includes(simpler.rule.forbidden(), pattern)) { return }
       var best: Finding? = none
       for rule in rules.wordings(pattern) {
-        finding = plain_finding(grid, rule, criteria) else continue
+        finding = plain_finding(grid, pairs, rule, criteria) else continue
         if finding.supporting >= (best?.supporting else 0) { best = finding }
       }
 
@@ -99,17 +112,12 @@ fn contracts(seed: u64, row_count: Size, noise: Int) -> Grid {
 type RowCount = Int where 0 <= it <= 45
 type Conditions = Int where 0 <= it <= 3
 
-test "the findings are the plain model's" (
-  seed: u64,
-  fewer_rows: RowCount,
-  max_conditions: Conditions,
-  keep_coincidences: Bool,
-) {
+fn check_against_model(seed: u64, row_count: Size, conditions: Size, keep_coincidences: Bool) {
   var rng = random.new(seed)
-  grid = contracts(seed, 45 - fewer_rows, [4, 30, 200][rng.below(3)])
+  grid = contracts(seed, row_count, [4, 30, 200][rng.below(3)])
   limits: List<Percent> = [0, 2, 7.5, 30, 100]
   criteria = Criteria {
-    max_conditions,
+    max_conditions: conditions,
     max_exceptions: limits[rng.below(5)],
     min_support: [1, 10, 100][rng.below(3)],
     keep_coincidences,
@@ -118,6 +126,42 @@ test "the findings are the plain model's" (
   // A column with no values at all is text.
   is_ordered = List.filled_by(4, i => i != 3 and grid.any(row => row[i] is not none))
   expect findings_in(grid, 4, criteria, ["c3"]) == plain_discover(grid, is_ordered, criteria)
+}
+
+test "the findings are the plain model's" (
+  seed: u64,
+  fewer_rows: RowCount,
+  max_conditions: Conditions,
+  keep_coincidences: Bool,
+) {
+  check_against_model(seed, 45 - fewer_rows, max_conditions, keep_coincidences)
+}
+
+// With 780 rows, each region is near the size at which a run becomes long, on one side or the
+// other.
+test "the same, where runs are long" {
+  set_time_limit(120s)
+  seed = each(0..8)
+  check_against_model(u64(seed), [257, 780][seed % 2], 2 + seed / 4, seed % 4 < 2)
+}
+
+// Columns 64 apart have the same bit in the quick test for an implied rule. Empty columns are in no
+// rule, so spreading a table out among them has to change nothing but its columns' numbers.
+test "the same, with more than 64 columns" {
+  set_time_limit(120s)
+  places: [Size; 4] = each([0, 1, 64, 65], [1, 63, 64, 65])
+  narrow = contracts(1, 120, 200)
+  wide = narrow.map(row => List.filled_by(66, i => row[try places.find(i)]))
+  expected = plain_discover(narrow, [true; 4], Criteria {}).map(finding => {
+    var moved = copy finding
+    for edit condition in moved.rule.conditions { condition.column = places[condition.column] }
+    moved.rule.breach.column = places[moved.rule.breach.column]
+    moved
+  })
+
+  expect expected.any(finding => finding.rule.conditions.size == 1)
+  expect expected.any(finding => finding.rule.conditions.size == 2)
+  expect findings_in(wide, 66, Criteria {}) == expected
 }
 
 fn term(column: Size, relation: Relation) -> Term { Term { column, relation } }
