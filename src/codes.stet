@@ -25,6 +25,9 @@ pub u32 is Lane {
 
 // Returns `size` zeros, in a list that can hold any code up to `largest`.
 pub fn Codes.new(size: Size, largest: Int) -> Codes {
+  claim result.size() == size
+  claim every i in 0..size { result.code(i) == 0 }
+
   if largest <= u8.max_value() { return :narrow(List.filled(size, 0)) }
   if largest <= u16.max_value() { return :medium(List.filled(size, 0)) }
   :wide(List.filled(size, 0))
@@ -38,6 +41,18 @@ pub fn Codes.size(self) -> Size {
   }
 }
 
+// What `at` returns, as if there were zeros beyond both ends.
+pub spec fn Codes.code(self, index: Int) -> Int {
+  claim 0 <= result <= u32.max_value()
+
+  if index < 0 or index >= @size() { return 0 }
+  match self {
+    :narrow(codes) => codes[index]
+    :medium(codes) => codes[index]
+    :wide(codes) => codes[index]
+  }
+}
+
 pub fn Codes.at(self, index: Int) -> u32 {
   match self {
     :narrow(codes) => codes[index]
@@ -48,6 +63,12 @@ pub fn Codes.at(self, index: Int) -> u32 {
 
 // Adds codes of at most `largest`, and widens the list first if they need that.
 pub fn Codes.extend(edit self, more: [u32], largest: Int) {
+  spec start = (old self).size()
+  claim @size() == start + more.size
+  claim every i in 0..@size() {
+    @code(i) == if i < start { (old self).code(i) } else { more[i - start] }
+  }
+
   if largest > u8.max_value() and self is :narrow(codes) { self = :medium(codes.map(c => u16(c))) }
   if largest > u16.max_value() and self is :medium(codes) { self = :wide(codes.map(c => u32(c))) }
   match edit self {
@@ -58,11 +79,21 @@ pub fn Codes.extend(edit self, more: [u32], largest: Int) {
 }
 
 simd fn extend_lanes<T: Lane + Plain>(edit codes: List<T>, more: [u32]) {
+  claim codes.size == old codes.size + more.size
+  claim every i, code in codes {
+    code.widened()
+      == if i < old codes.size { (old codes)[i].widened() } else { more[i - old codes.size] }
+  }
+
   for code in more { codes.push(T.narrowed(code)) }
 }
 
 // Returns `table[code]` for each code, followed by zeros up to `size`.
 pub fn Codes.translated(self, table: [u32], size: Size) -> Codes {
+  claim result.size() == size and @size() <= size
+  claim every i in 0..@size() { @code(i) < table.size and result.code(i) == table[@code(i)] }
+  claim every i in @size()..size { result.code(i) == 0 }
+
   var out = Codes(size, table.max() else 0)
   match edit out {
     :narrow(codes) => @translate_into(table, edit codes)
@@ -74,6 +105,13 @@ pub fn Codes.translated(self, table: [u32], size: Size) -> Codes {
 }
 
 fn Codes.translate_into<T: Lane + Plain>(self, table: [u32], edit out: [T]) {
+  claim @size() <= out.size
+  claim every i in 0..@size() {
+    @code(i) < table.size and out[i].widened() == table[@code(i)]
+  }
+
+  claim every i in @size()..out.size { out[i].widened() == (old out)[i].widened() }
+
   @each((i, code) => { out[i] = T.narrowed(table[code]) })
 }
 
@@ -88,6 +126,9 @@ pub inline fn Codes.each(self, visit: fn(Int, u32)) {
 
 // Returns the codes at these indexes, followed by zeros up to `size`.
 pub fn Codes.gathered(self, indexes: [u32], size: Size) -> Codes {
+  claim result.size() == size and indexes.size <= size
+  claim every i, index in indexes { result.code(i) == @code(index) }
+
   match self {
     :narrow(codes) => :narrow(gather(codes, indexes, size))
     :medium(codes) => :medium(gather(codes, indexes, size))
@@ -96,6 +137,11 @@ pub fn Codes.gathered(self, indexes: [u32], size: Size) -> Codes {
 }
 
 fn gather<T: Lane + Plain>(codes: [T], indexes: [u32], size: Size) -> List<T> {
+  claim result.size == size and indexes.size <= size
+  claim every i, index in indexes {
+    index < codes.size and result[i].widened() == codes[index].widened()
+  }
+
   var gathered = List.filled(size, T.narrowed(0))
   edit out = gathered[..indexes.size]
   for group in 0..indexes.size / 8 {

@@ -3,21 +3,49 @@ import masks { bitmask_x64, clear_first_set_bit, first_set_bit }
 import ./codes { Codes, Lane }
 import ./columns { Column, block_rows }
 
+part proofs/row_masks
+
 // Bit k of word w stands for row 64 * w + k. It's padded with zeros to whole blocks.
 pub type RowMask = List<u64>
 
+pub spec fn has_row(mask: [u64], row: Int) -> Bool {
+  0 <= row < mask.size * 64 and has_bit(mask[row / 64], row % 64)
+}
+
 pub fn all_rows(count: Size) -> RowMask {
+  claim count <= result.size * 64
+  claim every row in 0..result.size * 64 { has_row(result, row) == (row < count) }
+
   var mask = List.filled(count.round_up(block_rows) / 64, u64(0))
   mask[..count / 64].fill(u64.max_value())
   if count % 64 > 0 { mask[count / 64] = (u64(1) << (count % 64)) - 1 }
   mask
 }
 
+pub spec fn is_rising(rows: [u32]) -> Bool {
+  every j in 0..rows.size {
+    every i in 0..j { rows[i] < rows[j] }
+  }
+}
+
 // Returns the column's codes in these rows, which are in order, padded to the size of their mask.
 pub fn codes_in(column: Column, rows: [u32]) -> Codes {
+  claim if is_rising(rows) {
+    every i, row in rows { result.code(i) == column.codes.code(row) }
+  }
+
   size = rows.size.round_up(block_rows)
   if size == column.codes.size() and rows.last() == rows.size - 1 {
     // These are the table's first rows. Any that follow them are in no mask.
+    prove if is_rising(rows) {
+      every i, row in rows { row == i }
+    } by {
+      prove every i in 0..rows.size { rows[i] == i } by {
+        rises_by_one_or_more(rows, 0, i)
+        rises_by_one_or_more(rows, i, rows.size - 1)
+      }
+    }
+
     return copy column.codes
   }
 
@@ -26,6 +54,10 @@ pub fn codes_in(column: Column, rows: [u32]) -> Codes {
 
 // Clears the bit of each row whose code isn't from `low` to `high`.
 pub fn keep_between(edit mask: [u64], codes: Codes, low: Int, high: Int) {
+  claim every row in 0..mask.size * 64 {
+    has_row(mask, row) == (has_row(old mask, row) and low <= codes.code(row) <= high)
+  }
+
   if low > high {
     mask.fill(0)
     return
@@ -40,6 +72,9 @@ pub fn keep_between(edit mask: [u64], codes: Codes, low: Int, high: Int) {
 
 simd fn keep_lanes_between<T: Ordered + Plain>(edit mask: [u64], lanes: [T], low: T, high: T) {
   require lanes.size == mask.size * 64
+  claim every row, lane in lanes {
+    has_row(mask, row) == (has_row(old mask, row) and low <= lane <= high)
+  }
 
   for word in 0..mask.size {
     block = lanes[word * 64..word * 64 + 64]
@@ -50,6 +85,12 @@ simd fn keep_lanes_between<T: Ordered + Plain>(edit mask: [u64], lanes: [T], low
 // Moves the rows that have this code out of `left` and into `taken`. Both masks leave out their
 // first `skipped` words.
 pub fn take_equal(edit left: [u64], edit taken: [u64], codes: Codes, skipped: Size, code: u32) {
+  claim every row in 0..left.size * 64 {
+    spec is_equal = codes.code(skipped * 64 + row) == code
+    has_row(taken, row) == (has_row(old left, row) and is_equal)
+      and has_row(left, row) == (has_row(old left, row) and not is_equal)
+  }
+
   match codes {
     :narrow(lanes) => take_lanes(edit left, edit taken, lanes[skipped * 64..], u8(code))
     :medium(lanes) => take_lanes(edit left, edit taken, lanes[skipped * 64..], u16(code))
@@ -59,21 +100,35 @@ pub fn take_equal(edit left: [u64], edit taken: [u64], codes: Codes, skipped: Si
 
 simd fn take_lanes<T: Equal + Plain>(edit left: [u64], edit taken: [u64], lanes: [T], code: T) {
   require taken.size == left.size, lanes.size == left.size * 64
+  claim every row, lane in lanes {
+    has_row(taken, row) == (has_row(old left, row) and lane == code)
+      and has_row(left, row) == (has_row(old left, row) and lane != code)
+  }
 
   for word in 0..taken.size {
+    invariant every row in 0..word * 64 { has_row(taken, row) == (lanes[row] == code) }
+
     block = lanes[word * 64..word * 64 + 64]
     taken[word] = bitmask_x64(k => block[k] == code)
   }
 
+  spec equal = taken
   for word in 0..taken.size {
+    invariant every w in 0..word {
+      taken[w] == equal[w] & (old left)[w] and left[w] == (old left)[w] ^ taken[w]
+    }
+
     taken[word] &= left[word]
     left[word] ^= taken[word]
   }
 }
 
 pub simd fn count_rows(mask: [u64]) -> Int {
+  claim result == range_list(0, mask.size * 64).count(row => has_row(mask, row))
+
   var count = 0
   for word in mask { count += word.count_ones() }
+  proof ones_are_rows(mask, mask.size)
   count
 }
 

@@ -1,0 +1,52 @@
+part of row_masks
+
+// Rows that rise, and have no room for a gap, are the table's first.
+proof fn rises_by_one_or_more(rows: [u32], from: Int, to: Int) {
+  require is_rising(rows), 0 <= from <= to < rows.size
+  claim rows[to] - rows[from] >= to - from
+  decreases to - from
+
+  if from < to { rises_by_one_or_more(rows, from, to - 1) }
+}
+
+proof fn ones_from(word: u64, from: Int) {
+  require 0 <= from < 64
+  claim (word >> from).count_ones() == range_list(from, 64).count(k => has_bit(word, k))
+  decreases 64 - from
+
+  range_list_join(from, from + 1, 64)
+  if from < 63 {
+    ones_from(word, from + 1)
+    lowest_one(word >> from)
+    prove (word >> from) >> 1 == word >> (from + 1) by bits
+  } else {
+    prove (word >> 63).count_ones() == Int(has_bit(word, 63)) by bits
+  }
+}
+
+proof fn lowest_one(word: u64) {
+  claim word.count_ones() == (word >> 1).count_ones() + Int(word & 1 == 1) by bits
+}
+
+// A mask has as many rows as its words have ones.
+pub proof fn ones_are_rows(mask: [u64], words: Int) {
+  require 0 <= words <= mask.size
+  claim mask[..words].sum(word => word.count_ones())
+    == range_list(0, words * 64).count(row => has_row(mask, row))
+
+  if words > 0 {
+    start = (words - 1) * 64
+    ones_are_rows(mask, words - 1)
+    ones_from(mask[words - 1], 0)
+    range_list_join(0, start, start + 64)
+    rows_in_word(mask, words - 1, 64)
+  }
+}
+
+proof fn rows_in_word(mask: [u64], word: Int, bits: Int) {
+  require 0 <= word < mask.size, 0 <= bits <= 64
+  claim range_list(word * 64, word * 64 + bits).count(row => has_row(mask, row))
+    == range_list(0, bits).count(k => has_bit(mask[word], k))
+
+  if bits > 0 { rows_in_word(mask, word, bits - 1) }
+}
