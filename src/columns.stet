@@ -26,11 +26,24 @@ pub type Column {
   pub readonly name: Text,
   pub readonly kind: Kind,
   pub readonly doubt: Doubt?,
+  pub readonly row_count: Size,
   pub readonly distinct_count: Size,  // Every rank is below this.
   pub readonly missing_count: Size,
   pub readonly codes: Codes,  // Each row has its rank plus 1, or 0 if its value is missing.
   spellings: Spellings,
   lookup: Lookup,
+}
+  claim @row_count <= @codes.size()
+  claim every row in 0..@row_count { @codes.code(row) <= @distinct_count }
+  claim every row in @row_count..@codes.size() { @codes.code(row) == 0 }
+  claim @missing_count == range_list(0, @row_count).count(row => @codes.code(row) == 0)
+
+// Returns which spelling `text` shows for a row.
+spec fn Column.spelling_at(self, row: Int) -> Int {
+  match @lookup {
+    :by_code(numbers) => numbers.code(@codes.code(row))
+    :by_row(numbers) => numbers.code(row)
+  }
 }
 
 // Returns the row's cell as it's written in the file, apart from spaces around it.
@@ -181,16 +194,40 @@ pub fn Builder.finish(take self, name: Str, hints: Hints) -> Column {
     }
   }
 
+  assemble(name, kind, doubt, texts, cells, code_of)
+}
+
+// `cells` has the number of each row's spelling, and `code_of` has each spelling's code.
+fn assemble(
+  name: Str,
+  kind: Kind,
+  doubt: Doubt?,
+  take texts: Spellings,
+  take cells: Codes,
+  code_of: [u32],
+) -> Column {
+  // A row is shown as its own cell, and is compared by that cell's code.
+  claim result.row_count == cells.size() and result.spellings == texts
+  claim every row in 0..cells.size() {
+    result.spelling_at(row) == cells.code(row)
+      and result.codes.code(row) == code_of[cells.code(row)]
+  }
+
   distinct_count = Size(code_of.max() else 0)
   var missing_count: Size = 0
   if code_of.has(0) {
-    cells.each((_, number) => { missing_count += Int(code_of[number] == 0) })
+    cells.each((row, number) => {
+      invariant missing_count == range_list(0, row).count(i => code_of.get(cells.code(i)) == 0)
+
+      missing_count += Int(code_of[number] == 0)
+    })
   }
 
   Column {
     name,
     kind,
     doubt,
+    row_count: cells.size(),
     distinct_count,
     missing_count,
     codes: cells.translated(code_of, cells.size().round_up(block_rows)),
@@ -206,9 +243,18 @@ fn first_row_with(cells: Codes, spelling: Size) -> Size {
 }
 
 fn choose_lookup(take cells: Codes, code_of: [u32], distinct_count: Size) -> Lookup {
+  claim match result {
+    :by_row(numbers) => numbers == cells
+    :by_code(numbers) => every number, code in code_of { numbers.code(code) == number }
+  }
+
   if code_of.size > distinct_count + Int(code_of.has(0)) { return :by_row(cells) }
   var numbers = List.filled(distinct_count + 1, u32(0)), by_code = Codes(0, 0)
   for number, code in code_of { numbers[code] = u32(number) }
+  for number, code in code_of {
+    if numbers[code] != number { return :by_row(cells) }
+  }
+
   by_code.extend(numbers, code_of.size)
   :by_code(by_code)
 }
