@@ -175,12 +175,27 @@ fn look_of(text: [u8], hints: Hints) -> Look {
 }
 
 pub fn Builder.finish(take self, name: Str, hints: Hints) -> Column {
+  // Rows that have ranks compare as the cells that are shown for them do. Only tests cover which
+  // cells are missing, that each text is stored once, and that a key sorts as its value does.
+  claim if result.kind == :text {
+    every a in 0..result.row_count {
+      every b in 0..result.row_count {
+        (first, second) = (result.codes.code(a), result.codes.code(b))
+        first == 0 or (first == second) == (result.spelling_at(a) == result.spelling_at(b))
+      }
+    }
+  } else {
+    any notation: Notation { result.is_ranked_as(notation) }
+  }
+
   (texts, cells) = @tidied()
   looks = List.filled_by(texts.count(), i => look_of(texts.bytes_of(i), hints))
   var kind = Kind.text, doubt: Doubt? = none
+  spec var chosen = Notation.decimal_point
   code_of = match interpret(texts, looks, hints) {
     :ordered(notation, read) => {
       kind = if notation is :decimal_point | :decimal_comma { :numbers } else { :dates }
+      spec chosen = notation
       codes_by_brief_key(read) else codes_by_key(texts, read, notation)
     }
     :text => codes_by_appearance(looks)
@@ -194,7 +209,13 @@ pub fn Builder.finish(take self, name: Str, hints: Hints) -> Column {
     }
   }
 
-  assemble(name, kind, doubt, texts, cells, code_of)
+  spec spelled = texts
+  column = assemble(name, kind, doubt, texts, cells, code_of)
+  prove kind == :text
+    or are_ranks(code_of, number => brief_key(spelled, number, chosen))
+    or are_ranks(code_of, number => full_key(spelled, number, chosen))
+  prove kind == :text or column.is_ranked_as(chosen)
+  column
 }
 
 // `cells` has the number of each row's spelling, and `code_of` has each spelling's code.
@@ -207,7 +228,7 @@ fn assemble(
   code_of: [u32],
 ) -> Column {
   // A row is shown as its own cell, and is compared by that cell's code.
-  claim result.row_count == cells.size() and result.spellings == texts
+  claim result.row_count == cells.size() and result.spellings == texts and result.kind == kind
   claim every row in 0..cells.size() {
     result.spelling_at(row) == cells.code(row)
       and result.codes.code(row) == code_of[cells.code(row)]
@@ -267,6 +288,8 @@ type Interpretation =
 
 // Looks for a notation that fits every spelling that isn't missing.
 fn interpret(texts: Spellings, looks: [Look], hints: Hints) -> Interpretation {
+  claim if result is :ordered(notation, read) { is_reading(texts, notation, read) }
+
   is_mostly_words = looks.count(look => look is :word) >= looks.count(look => look is :maybe_value)
   if hints.is_text or is_mostly_words { return :text }
   var notations = copy Notation.all[..], outcome = Interpretation.text, best_fit = 0
@@ -297,6 +320,8 @@ fn interpret(texts: Spellings, looks: [Look], hints: Hints) -> Interpretation {
 type Reading { values: List<Brief?>, misfits: List<Size> }
 
 fn read_all(texts: Spellings, looks: [Look], notation: Notation) -> Reading {
+  claim is_reading(texts, notation, result.values)
+
   var read = parallel.filled_by(looks.size, i => {
     if looks[i] is :maybe_value { brief_values.read(texts.bytes_of(i), notation) } else { none }
   })
@@ -321,14 +346,34 @@ fn has_unit(value: Brief, unit: u8) -> Bool {
 // Returns each value's position among the distinct values in order, counting from 1, or 0 for none.
 // It's none unless every value has a brief key.
 fn codes_by_brief_key(read: [Brief?]) -> List<u32>? {
+  claim if result is some(codes) {
+    are_ranks(codes, number => key_at(read, number)) and are_given(codes, read)
+  }
+
   var keyed = List<(Int, u32)>()
   for i, value in read {
+    invariant every entry in keyed { key_at(read, entry.1) == entry.0 }
+    invariant every number in 0..i {
+      read[number] is none or any entry in keyed { entry.1 == number }
+    }
+
     if value is some(brief) { keyed.push((try brief.key, u32(i))) }
   }
 
   keyed.sort_by_int(((key, _)) => key)
   var codes = List.filled(read.size, u32(0)), code: u32 = 0
   for i, (key, spelling) in keyed {
+    invariant are_ranks(codes, number => key_at(read, number))
+    invariant every j in 0..i { codes[keyed[j].1] != 0 }
+    invariant (code == 0) == (i == 0)
+    invariant every number, given in codes {
+      given == 0
+        or (given <= code
+          and key_at(read, number) is some(earlier)
+          and earlier <= keyed[i - 1].0
+          and (given == code) == (earlier == keyed[i - 1].0))
+    }
+
     code += u32(Int(i == 0 or key != keyed[i - 1].0))
     codes[spelling] = code
   }
@@ -338,21 +383,93 @@ fn codes_by_brief_key(read: [Brief?]) -> List<u32>? {
 
 // The same for any values, which it reads again in full.
 fn codes_by_key(texts: Spellings, read: [Brief?], notation: Notation) -> List<u32> {
+  claim are_ranks(result, number => full_key(texts, number, notation))
+
   keys: List<values.Key?> = parallel.filled_by(read.size, i => {
     if read[i] is none { none } else { values.read(texts.text(i), notation)?.key }
   })
 
   var distinct = keys.filter_map(key => key).sorted()
   distinct.dedup()
+  prove every key in keys {
+    key is none or any known in distinct { key == known }
+  }
+
+  prove every j in 0..distinct.size {
+    every i in 0..j { distinct[i] < distinct[j] }
+  }
+
   keys.map(key => key.map(known => u32(distinct.partition_point(other => other <= known))) else 0)
 }
 
 // Text has no order, so it needn't be sorted.
 fn codes_by_appearance(looks: [Look]) -> List<u32> {
-  var count: u32 = 0
-  looks.map(look => {
-    if look is :missing { return 0 }
+  claim result.size == looks.size
+  claim every a, code in result {
+    (code == 0) == (looks[a] is :missing) and every b in 0..a { code == 0 or code != result[b] }
+  }
+
+  var codes = List.filled(looks.size, u32(0)), count: u32 = 0
+  for i, look in looks {
+    invariant every code in codes { code <= count }
+
+    if look is :missing { continue }
     count += 1
-    count
-  })
+    codes[i] = count
+  }
+
+  codes
+}
+
+// The rest defines the terms of the claims above.
+
+spec fn brief_key(texts: Spellings, number: Int, notation: Notation) -> Int? {
+  if number < 0 or number >= texts.count() { return none }
+  brief_values.read(texts.bytes_of(number), notation)?.key
+}
+
+spec fn full_key(texts: Spellings, number: Int, notation: Notation) -> values.Key? {
+  if number < 0 or number >= texts.count() { return none }
+  values.read(texts.text(number), notation)?.key
+}
+
+spec fn key_at(read: [Brief?], number: Int) -> Int? {
+  if 0 <= number < read.size { read[number]?.key } else { none }
+}
+
+spec fn is_reading(texts: Spellings, notation: Notation, read: [Brief?]) -> Bool {
+  every number, value in read {
+    value is none or value?.key == brief_key(texts, number, notation)
+  }
+}
+
+// Two codes stand for keys, and are in the order of those.
+spec fn agree<K: Exact + Ordered>(first: Int, second: Int, one: K?, other: K?) -> Bool {
+  one is some(a) and other is some(b) and (first < second) == (a < b)
+}
+
+spec fn are_ranks<K: Exact + Ordered>(codes: [u32], key: fn(Int) -> K?) -> Bool {
+  every a, first in codes {
+    every b, second in codes {
+      first == 0 or second == 0 or agree(first, second, key(a), key(b))
+    }
+  }
+}
+
+spec fn Column.is_ranked_by<K: Exact + Ordered>(self, key: fn(Int) -> K?) -> Bool {
+  every a in 0..@row_count {
+    every b in 0..@row_count {
+      (first, second) = (@codes.code(a), @codes.code(b))
+      first == 0 or second == 0 or agree(first, second, key(@spelling_at(a)), key(@spelling_at(b)))
+    }
+  }
+}
+
+spec fn Column.is_ranked_as(self, notation: Notation) -> Bool {
+  @is_ranked_by(number => brief_key(@spellings, number, notation))
+    or @is_ranked_by(number => full_key(@spellings, number, notation))
+}
+
+spec fn are_given(codes: [u32], read: [Brief?]) -> Bool {
+  codes.size == read.size and every number, code in codes { (code == 0) == (read[number] is none) }
 }
