@@ -6,6 +6,8 @@ import ./columns { Column }
 import ./patterns { Term }
 import ./sheets { Sheet }
 
+part proofs/runs
+
 // The runs of two or more rows, longest first. Run i is `rows[bounds[i]..bounds[i + 1]]`.
 pub type Runs {
   pub readonly rows: List<u32>,
@@ -14,10 +16,45 @@ pub type Runs {
   pub readonly pair_count: Int,
   index_of: Codes = Codes(0, 0),  // Which run has each code, if any does.
 }
+  claim @bounds.size >= 1 and never_falls(@bounds) and @bounds[@bounds.size - 1] == @rows.size
+  claim @long_count < @bounds.size
+  claim every i in @long_count..@bounds.size - 1 { @bounds[i + 1] - @bounds[i] <= max_short_size }
+  claim @pair_count == pairs_within(@bounds, @bounds.size - 1)
 
 pub fn Runs.count(self) -> Size { @bounds.size - 1 }
 
 pub fn Runs.run(self, index: Int) -> [u32] { @rows[@bounds[index]..@bounds[index + 1]] }
+
+// What `run` returns, for any index.
+pub spec fn Runs.members(self, index: Int) -> [u32] {
+  if not (0 <= index < @bounds.size - 1) { return [] }
+  (start, end) = (@bounds[index], @bounds[index + 1])
+  if start <= end <= @rows.size { @rows[start..end] } else { [] }
+}
+
+// The rows before `end` that have this code, in order.
+pub spec fn rows_with(codes: Codes, code: Int, end: Int) -> [Int] {
+  range_list(0, end).filter(row => codes.code(row) == code)
+}
+
+// Each value that's repeated in the column has a run, which has just its rows.
+pub spec fn Runs.groups(self, column: Column) -> Bool {
+  opaque
+  (every code in 1..=column.distinct_count {
+    rows = rows_with(column.codes, code, column.row_count)
+    rows.size < 2 or @members(@index_of.code(code)) == rows
+  })
+    and every index in 0..@count() {
+      code = @code_of(column, index)
+      code != 0
+        and @index_of.code(code) == index
+        and @members(index) == rows_with(column.codes, code, column.row_count)
+    }
+}
+
+pub spec fn Runs.code_of(self, column: Column, index: Int) -> Int {
+  column.codes.code(@members(index).first() else 0)
+}
 
 pub fn pairs_among(count: Int) -> Int { count * (count - 1) / 2 }
 
@@ -26,8 +63,15 @@ pub const max_short_size = 256
 pub type ShortSize = Int where 1 <= it <= max_short_size
 
 fn runs_of(take rows: List<u32>, take bounds: List<u32>, short_size: ShortSize) -> Runs {
+  proved require bounds.size >= 1, never_falls(bounds), bounds[bounds.size - 1] == rows.size
+  proved require is_longest_first(bounds)
+  claim result.rows == rows and result.bounds == bounds
+
   var long_count: Size = 0, pair_count = 0
   for i in 1..bounds.size {
+    invariant long_count < i and pair_count == pairs_within(bounds, i - 1)
+    invariant every j in 0..i - 1 { (bounds[j + 1] - bounds[j] > short_size) == (j < long_count) }
+
     size = Int(bounds[i] - bounds[i - 1])
     long_count += Int(size > short_size)
     pair_count += pairs_among(size)
@@ -37,33 +81,147 @@ fn runs_of(take rows: List<u32>, take bounds: List<u32>, short_size: ShortSize) 
 }
 
 fn sort_column(column: Column, short_size: ShortSize) -> Runs {
-  var sizes = List.filled(column.distinct_count + 1, u32(0)), repeated = List<u32>()
-  column.codes.each((_, code) => { sizes[code] += 1 })
+  claim result.groups(column)
+
+  var sizes = count_codes(column)
+  repeated = repeated_codes(sizes)
+  bounds = bounds_of(sizes, repeated)
+  var next = take sizes
+  var runs = runs_of(place_rows(column, repeated, bounds, edit next), bounds, short_size)
+  runs.index_of = index_of(repeated, next)
+  prove every i, code in repeated {
+    runs.members(i) == rows_with(column.codes, code, column.row_count)
+      and runs.members(i).size >= 2
+      and runs.code_of(column, i) == code
+  } by {
+    padding_has_no_rows(column, code)
+  }
+
+  prove every code in 1..=column.distinct_count {
+    rows = rows_with(column.codes, code, column.row_count)
+    rows.size < 2 or any listed in repeated { listed == code }
+  } by {
+    padding_has_no_rows(column, code)
+  }
+
+  proof unfold runs.groups(column)
+  runs
+}
+
+// Returns how many rows have each code. The count for 0 includes the padding.
+fn count_codes(column: Column) -> List<u32> {
+  claim result.size == column.distinct_count + 1
+  claim every code in 1..result.size {
+    result[code] == rows_with(column.codes, code, column.codes.size()).size
+  }
+
+  var sizes = List.filled(column.distinct_count + 1, u32(0))
+  column.codes.each((row, code) => {
+    invariant every each in 0..sizes.size { sizes[each] == rows_with(column.codes, each, row).size }
+
+    sizes[code] += 1
+  })
+
+  sizes
+}
+
+// Returns the codes that two or more rows have, commonest first.
+fn repeated_codes(sizes: [u32]) -> List<u32> {
+  claim is_distinct(result)
+  claim every code in result { 1 <= code < sizes.size and sizes[code] >= 2 }
+  claim every j in 0..result.size {
+    every i in 0..j { sizes[result[i]] >= sizes[result[j]] }
+  }
+
+  claim every code in 1..sizes.size {
+    sizes[code] < 2 or any listed in result { listed == code }
+  }
+
+  var repeated = List<u32>()
   for code in 1..sizes.size {
+    invariant is_distinct(repeated) and every listed in repeated { 1 <= listed < code }
+
     if sizes[code] >= 2 { repeated.push(u32(code)) }
   }
 
   repeated.sort_by_int(code => -Int(sizes[code]))
+  repeated
+}
+
+fn bounds_of(sizes: [u32], repeated: [u32]) -> List<u32> {
+  claim result.size == repeated.size + 1 and never_falls(result)
+  claim every i, code in repeated {
+    code < sizes.size and result[i + 1] == result[i] + sizes[code]
+  }
+
   var bounds: List<u32> = [0]
   for code in repeated { bounds.push(bounds[bounds.size - 1] + sizes[code]) }
+  bounds
+}
+
+// Returns the rows of each run in turn. `next` is scratch space, with an entry for each code.
+fn place_rows(column: Column, repeated: [u32], bounds: [u32], edit next: [u32]) -> List<u32> {
+  proved require bounds.size == repeated.size + 1, never_falls(bounds), is_distinct(repeated)
+  proved require every i, code in repeated {
+    code < next.size
+      and bounds[i + 1] == bounds[i] + rows_with(column.codes, code, column.codes.size()).size
+  }
+
+  claim result.size == bounds[repeated.size]
+  claim every i, code in repeated {
+    result[bounds[i]..bounds[i + 1]] == rows_with(column.codes, code, column.codes.size())
+  }
 
   // A row that's in no run is written to a spare place at the end, which saves a branch.
   spare = bounds[bounds.size - 1]
-  var next = take sizes, rows = List.filled(Int(spare) + 1, u32(0))
+  var rows = List.filled(Int(spare) + 1, u32(0))
   next.fill(spare)
-  for i, code in repeated { next[code] = bounds[i] }
+  for i, code in repeated {
+    invariant every j in 0..i { next[repeated[j]] == bounds[j] }
+    invariant every other, at in next {
+      at == spare or any listed in repeated { listed == other }
+    }
+
+    next[code] = bounds[i]
+  }
+
   column.codes.each((row, code) => {
+    invariant every other, at in next {
+      at == spare or any listed in repeated { listed == other }
+    }
+
+    invariant every i, listed in repeated {
+      placed = rows_with(column.codes, listed, row)
+      next[listed] == bounds[i] + placed.size
+        and next[listed] <= bounds[i + 1]
+        and every k, each in placed { rows[bounds[i] + k] == each }
+    }
+
+    proof more_rows_with(column.codes, code, row + 1, column.codes.size())
     at = next[code]
     rows[at] = u32(row)
     next[code] = at + u32(Int(at != spare))
   })
 
   rows.truncate(spare)
-  var runs = runs_of(rows, bounds, short_size)
-  next.fill(0)
-  for i, code in repeated { next[code] = u32(i) }
-  runs.index_of.extend(next, repeated.size)
-  runs
+  rows
+}
+
+// Returns each repeated code's place in their list. `places` is scratch space, as above.
+fn index_of(repeated: [u32], take places: List<u32>) -> Codes {
+  proved require is_distinct(repeated)
+  claim every i, code in repeated { result.code(code) == i }
+
+  places.fill(0)
+  for i, code in repeated {
+    invariant every j in 0..i { repeated[j] < places.size and places[repeated[j]] == j }
+
+    places[code] = u32(i)
+  }
+
+  var index = Codes(0, 0)
+  index.extend(places, repeated.size)
+  index
 }
 
 // A table with the runs of each column, and after those, one run that has every row.
@@ -72,8 +230,15 @@ pub type Sorted {
   pub readonly row_count: Size,
   pub readonly runs: List<Runs>,
 }
+  claim @runs.size == @columns.size + 1
+  claim every i, column in @columns { column.row_count == @row_count and @runs[i].groups(column) }
+  claim @runs[@columns.size].count() == 1
+  claim @runs[@columns.size].members(0) == range_list(0, @row_count)
 
 pub fn Sorted.new(sheet: Sheet, short_size: ShortSize = max_short_size) -> Sorted {
+  require sheet.columns.all(column => column.row_count == sheet.row_count())
+  claim identical(result.columns, sheet.columns) and result.row_count == sheet.row_count()
+
   row_count = sheet.row_count()
   runs = parallel.filled_by(sheet.columns.size + 1, i => {
     if sheet.columns.get(i) is some(column) { return sort_column(column, short_size) }
@@ -83,9 +248,17 @@ pub fn Sorted.new(sheet: Sheet, short_size: ShortSize = max_short_size) -> Sorte
   Sorted { columns: sheet.columns, row_count, runs }
 }
 
+pub spec fn Sorted.can_lead(self, lead: Int, pattern: [Term]) -> Bool {
+  lead == @columns.size
+    or (0 <= lead < @columns.size
+      and any term in pattern { term.column == lead and term.relation is :equal })
+}
+
 // Returns which runs to search for a pattern: those with the fewest pairs that hold all its
 // matches.
 pub fn Sorted.lead(self, pattern: [Term]) -> Size {
+  claim @can_lead(result, pattern)
+
   var lead = @columns.size
   for term in pattern {
     if term.relation == :equal and @runs[term.column].pair_count <= @runs[lead].pair_count {
