@@ -4,10 +4,14 @@ import ./codes { Codes }
 import ./columns { Column, block_rows }
 import ./counting
 import ./discovery { Finding }
-import ./patterns { Pattern, Relation }
-import ./row_masks { RowMask, all_rows, codes_in, each_row, keep_between }
-import ./runs { Sorted }
-import ./sheets { Sheet }
+import ./double_loop { code_at, holds, matches, relates }
+import ./patterns { Pattern, Relation, Term }
+import ./row_masks {
+  all_rows, codes_in, has_row, is_rising, keep_between, picks_by, select, take_equal,
+}
+import ./runs { Sorted, rows_with }
+
+part proofs/blame
 
 // `row` breaks the rule with `pairs` other rows, of which `partner` is one. That leaves out the
 // culprits before it, so no pair is counted twice. Rows are counted from 0 here.
@@ -23,39 +27,85 @@ pub data Quota { usual: Size = 10, extended: Size = 100 } where usual <= extende
 
 pub fn Quota.exactly(count: Size) -> Quota { Quota { usual: count, extended: count } }
 
-pub fn explain(sheet: Sheet, sorted: Sorted, findings: [Finding], quota: Quota) -> List<Explained> {
-  parallel.map(findings, finding => {
-    if finding.violating == 0 or quota.extended == 0 { return Explained { finding, culprits: [] } }
-    forbidden = finding.rule.forbidden()
-    Explained { finding, culprits: culprits(sheet, sorted, forbidden, quota) }
+// Each listed row really breaks the pattern with its partner, and with just as many rows as it
+// says.
+pub spec fn are_guilty(
+  columns: [Column],
+  row_count: Int,
+  forbidden: [Term],
+  culprits: [Culprit],
+) -> Bool {
+  every i, culprit in culprits {
+    conflicts = conflicts_of(columns, row_count, forbidden, culprit.row, culprits[..i])
+    culprit.row < row_count
+      and not is_listed(culprits[..i], culprit.row)
+      and conflicts.has(culprit.partner)
+      and culprit.pairs == conflicts.size
+  }
+}
+
+// The other rows that match the pattern with this one, apart from those that are listed above it.
+pub spec fn conflicts_of(
+  columns: [Column],
+  row_count: Int,
+  forbidden: [Term],
+  row: Int,
+  above: [Culprit],
+) -> [Int] {
+  range_list(0, row_count).filter(other => {
+    other != row and not is_listed(above, other) and matches(columns, forbidden, row, other)
   })
+}
+
+pub spec fn is_listed(culprits: [Culprit], row: Int) -> Bool {
+  any culprit in culprits { culprit.row == row }
+}
+
+pub fn explain(sorted: Sorted, findings: [Finding], quota: Quota) -> List<Explained> {
+  claim result.size == findings.size
+  claim every i, explained in result {
+    explained.finding == findings[i]
+      and are_guilty(
+        sorted.columns,
+        sorted.row_count,
+        explained.finding.rule.terms(),
+        explained.culprits,
+      )
+  }
+
+  parallel.map(findings, finding => explain_one(sorted, finding, quota))
+}
+
+fn explain_one(sorted: Sorted, finding: Finding, quota: Quota) -> Explained {
+  claim result.finding == finding
+    and are_guilty(sorted.columns, sorted.row_count, finding.rule.terms(), result.culprits)
+
+  if finding.violating == 0 or quota.extended == 0 { return Explained { finding, culprits: [] } }
+  Explained { finding, culprits: culprits(sorted, finding.rule.terms(), quota) }
 }
 
 // Takes the row that's in the most exceptions, sets those aside, and repeats. So a good row isn't
 // blamed for the pairs that it makes with bad ones.
-fn culprits(sheet: Sheet, sorted: Sorted, forbidden: Pattern, quota: Quota) -> List<Culprit> {
-  claim every culprit in result { is_conflict(sheet, forbidden, culprit.row, culprit.partner) }
+fn culprits(sorted: Sorted, forbidden: Pattern, quota: Quota) -> List<Culprit> {
+  claim are_guilty(sorted.columns, sorted.row_count, forbidden, result)
 
-  (lead, counts) = (sorted.lead(forbidden), counting.count_partners(sorted, forbidden))
+  counts = counting.count_partners(sorted, forbidden)
   half = total(counts) / 4  // Each exception is in the counts of two rows.
   var left = Tally(counts), chosen = List<Culprit>(), covered = 0
   while chosen.size < quota.usual or (chosen.size < quota.extended and covered <= half) {
+    invariant left.lists(sorted, chosen)
+      and are_guilty(sorted.columns, sorted.row_count, forbidden, chosen)
+
     row = left.worst_row()
-    pairs = Int(left.counts[row])
-    if pairs == 0 { break }
+    most = Int(left.counts[row])
+    if most == 0 { break }
 
     // No later row will be in more exceptions than this one.
-    is_spread_out = covered + pairs * (quota.extended - chosen.size) <= half
+    is_spread_out = covered + most * (quota.extended - chosen.size) <= half
     if is_spread_out and chosen.size >= quota.usual { break }
-    run = sorted.run_with(lead, row)
-    partner = left.set_aside(row, run, partners_of(sheet.columns, forbidden, lead, run, row))
-    is_real = partner != row and max(row, partner) < sheet.row_count()
-    if not (is_real and patterns.matches(sheet, forbidden, row, partner)) {
-      panic("the masks agree with the ranks")
-    }
-
-    chosen.push(Culprit { row, pairs, partner })
-    covered += pairs
+    culprit = left.accuse(sorted, forbidden, row, chosen)
+    chosen.push(culprit)
+    covered += culprit.pairs
   }
 
   if covered <= half { chosen.truncate(quota.usual) }
@@ -63,11 +113,18 @@ fn culprits(sheet: Sheet, sorted: Sorted, forbidden: Pattern, quota: Quota) -> L
 }
 
 // How many exceptions each row has left. No count in a block of rows is above the block's ceiling.
-type Tally { counts: List<i32>, ceilings: List<i32> }
+type Tally { counts: List<i32>, ceilings: List<i32>, is_set_aside: List<Bool> }
+  claim @is_set_aside.size == @counts.size
+  claim every row, count in @counts { count == 0 or not @is_set_aside[row] }
 
 fn Tally.new(take counts: List<i32>) -> Tally {
   ceilings = counts.chunks(block_rows).map(block => highest(block))
-  Tally { counts, ceilings }
+  Tally { is_set_aside: List.filled(counts.size, false), counts, ceilings }
+}
+
+spec fn Tally.lists(self, sorted: Sorted, culprits: [Culprit]) -> Bool {
+  @is_set_aside.size == sorted.row_count
+    and every row, is_aside in @is_set_aside { is_aside == is_listed(culprits, row) }
 }
 
 // Returns the first of the rows that have the most. Counts only fall, so a ceiling is brought down
@@ -83,21 +140,58 @@ fn Tally.worst_row(edit self) -> Size {
   }
 }
 
-// Takes away the row's exceptions, and returns the first of its partners that had the fewest of its
-// own, since that's the likeliest to be right. A partner with none was set aside before.
-simd fn Tally.set_aside(edit self, row: Size, run: [u32], partners: RowMask) -> Size {
+// Finds the row's partners in its own run, which is where they all are, and sets it aside.
+fn Tally.accuse(
+  edit self,
+  sorted: Sorted,
+  forbidden: Pattern,
+  row: Size,
+  _above: [Culprit],
+) -> Culprit {
+  proved require @lists(sorted, _above)
+  spec conflicts = conflicts_of(sorted.columns, sorted.row_count, forbidden, row, _above)
+  claim result.row == row and conflicts.has(result.partner) and result.pairs == conflicts.size
+  claim row < sorted.row_count and @is_set_aside == (old @is_set_aside).with_item_at(row, true)
+
+  lead = sorted.lead(forbidden)
+  run = sorted.run_with(lead, row)
+  partners = partners_of(sorted.columns, forbidden, lead, run, row)
+  culprit = @set_aside(row, partners)
+  proof conflicts_are_in_run(sorted, forbidden, lead, run, row, _above)
+  prove every other in run { other < sorted.row_count }
+  prove partners.count(other => @is_set_aside.get(other) == false)
+    == partners.count(other => is_new(row, _above, other))
+  culprit
+}
+
+// Takes away the row's exceptions. Its partner is the first of those that had the fewest of their
+// own, since that's the likeliest to be right.
+simd fn Tally.set_aside(edit self, row: Size, partners: [u32]) -> Culprit {
+  claim row < old @is_set_aside.size
+    and @is_set_aside == (old @is_set_aside).with_item_at(row, true)
+  claim result.row == row
+  claim result.pairs == partners.count(other => @is_set_aside.get(other) == false)
+  claim any other in partners {
+    other == result.partner and @is_set_aside.get(other) == false
+  }
+
   edit counts = @counts[..]
-  counts[row] = 0
-  var best: Size? = none, fewest = i32.max_value()
-  each_row(partners, at => {
-    other = run[at]
+  (counts[row], @is_set_aside[row]) = (0, true)
+  is_aside = @is_set_aside[..]
+  var best: Size? = none, fewest = i32.max_value(), pairs = 0
+  for done, other in partners {
+    invariant every i, count in counts { count == 0 or not is_aside[i] }
+    invariant pairs == partners[..done].count(each => is_aside.get(each) == false)
+    invariant best is none or any each in partners { best == each and is_aside.get(each) == false }
+
+    if is_aside[other] { continue }
     count = counts[other]
-    if count == 0 { return }
     if count < fewest { (best, fewest) = (Size(other), count) }
     counts[other] = count - 1
-  })
+    pairs += 1
+  }
 
-  best else panic("the row is in an exception")
+  Culprit { row, pairs, partner: best else panic("the row is in an exception") }
 }
 
 simd fn highest(counts: [i32]) -> i32 {
@@ -127,39 +221,69 @@ fn partners_of(
   lead: Size,
   run: [u32],
   row: Size,
-) -> RowMask {
-  var forward = all_rows(run.size), backward = copy forward
-  for term in forbidden {
-    if term.column == lead and term.relation is :equal { continue }
-    column = columns[term.column]
-    (codes, own) = (codes_in(column, run), Int(column.codes.at(row)))
+) -> List<u32> {
+  proved require is_rising(run), shares_lead(columns, lead, run, row)
+  claim result == run.filter(other => matches(columns, forbidden, row, other))
 
-    // A rule has no order beside `unequal`, so that's the same as `greater` either way round.
-    relation = if term.relation is :unequal { :greater } else { term.relation }
-    keep_related(edit forward, codes, own, relation, column.distinct_count)
-    keep_related(edit backward, codes, own, relation.mirrored(), column.distinct_count)
+  var forward = all_rows(run.size), backward = copy forward, either = copy forward
+  for done, term in forbidden {
+    invariant backward.size == either.size
+      and forward.size == either.size
+      and run.size <= either.size * 64
+    invariant every at in 0..either.size * 64 {
+      (has_row(either, at) and has_row(forward, at))
+        == (at < run.size and holds(columns, forbidden[..done], row, run[at]))
+    }
+
+    invariant every at in 0..either.size * 64 {
+      (has_row(either, at) and has_row(backward, at))
+        == (at < run.size and holds(columns, forbidden[..done], run[at], row))
+    }
+
+    column = columns[term.column]
+    if term.column == lead and term.relation is :equal { continue }
+    (codes, own) = (codes_in(column, run), column.codes.at(row))
+    if term.relation.is_order() {
+      keep_related(edit forward, codes, own, term.relation, column.distinct_count)
+      keep_related(edit backward, codes, own, term.relation.mirrored(), column.distinct_count)
+    } else {
+      keep_related(edit either, codes, own, term.relation, column.distinct_count)
+    }
   }
 
-  for k in 0..forward.size { forward[k] |= backward[k] }
-  forward
+  for k in 0..either.size { either[k] &= forward[k] | backward[k] }
+  proof picks_by(run, either, run.size, other => matches(columns, forbidden, row, other))
+  select(run, either)
 }
 
-// Keeps the rows that the code `own`, which isn't missing, has this relation to.
-fn keep_related(edit mask: RowMask, codes: Codes, own: Int, relation: Relation, largest: Int) {
+// Unless the run is the whole table, its rows have the same value as this one in the lead column.
+spec fn shares_lead(columns: [Column], lead: Int, run: [u32], row: Int) -> Bool {
+  lead >= columns.size or every other in run {
+    relates(:equal, code_at(columns, lead, row), code_at(columns, lead, other))
+  }
+}
+
+// Keeps the rows that the code `own` has this relation to.
+fn keep_related(edit mask: [u64], codes: Codes, own: u32, relation: Relation, largest: Int) {
+  claim every at in 0..mask.size * 64 {
+    if codes.code(at) <= largest {
+      has_row(mask, at) == (has_row(old mask, at) and relates(relation, own, codes.code(at)))
+    }
+  }
+
+  claim every at in 0..mask.size * 64 { has_row(old mask, at) or not has_row(mask, at) }
+
   (low, high) = match relation {
-    :equal => (own, own)
-    :greater => (1, own - 1)
-    :smaller => (own + 1, largest)
-    :known | :unequal => panic("no rule is left with such a term")
+    _ if own == 0 => (1, 0)
+    :equal => (Int(own), Int(own))
+    :greater => (1, Int(own) - 1)
+    :smaller => (Int(own) + 1, largest)
+    :known | :unequal => (1, largest)
   }
 
   keep_between(edit mask, codes, low, high)
-}
-
-// Two different rows of the table make a pair that the rule forbids.
-spec fn is_conflict(sheet: Sheet, forbidden: Pattern, row: Size, other: Size) -> Bool {
-  row != other
-    and row < sheet.row_count()
-    and other < sheet.row_count()
-    and patterns.matches(sheet, forbidden, row, other)
+  if relation is :unequal {
+    var equal = List.filled(mask.size, u64(0))
+    take_equal(edit mask, edit equal, codes, 0, own)
+  }
 }

@@ -38,12 +38,7 @@ test "with no limit, the culprits account for every exception once, worst first"
   sheet = sheet_of(grid, 4)
   sorted = Sorted(sheet)
   criteria = Criteria { max_exceptions: 25, min_support: 1, keep_coincidences: true }
-  for explained in explain(
-    sheet,
-    sorted,
-    discover(sheet, sorted, criteria),
-    Quota.exactly(grid.size),
-  ) {
+  for explained in explain(sorted, discover(sheet, sorted, criteria), Quota.exactly(grid.size)) {
     check_culprits(grid, explained)
   }
 }
@@ -61,7 +56,7 @@ test "the wrong rows are blamed and no others, for each of many rules" {
   findings = List.filled(65, Finding { rule, supporting: 402, violating: 33 })
   limit = each(0, 1, 5)
   worst = [Culprit { row: 3, pairs: 26, partner: 4 }, Culprit { row: 20, pairs: 7, partner: 13 }]
-  for explained in explain(sheet, Sorted(sheet), findings, Quota.exactly(limit)) {
+  for explained in explain(Sorted(sheet), findings, Quota.exactly(limit)) {
     expect explained.culprits == worst.first_items(limit)
   }
 }
@@ -72,7 +67,7 @@ test "the list grows if that lets it account for most exceptions" {
   rule = Rule { conditions: [], breach: Term { column: 0, relation: :unequal } }
   finding = Finding { rule, supporting: 256, violating: 240 }
   for (usual, extended, listed) in [(2, 6, 2), (2, 7, 7), (2, 50, 7), (9, 50, 9), (20, 50, 12)] {
-    explained = explain(sheet, Sorted(sheet), [finding], Quota { usual, extended })
+    explained = explain(Sorted(sheet), [finding], Quota { usual, extended })
     expect explained[0].culprits.size == listed
   }
 }
@@ -119,8 +114,8 @@ fn check_against_plain(grid: Grid) {
 
     for shortened in [Rule { ..rule, conditions: copy rule.conditions[1..] }, copy rule] {
       expected = plain_culprits(grid, shortened, quota)
-      expect culprits(sheet, Sorted(sheet), shortened.forbidden(), quota) == expected
-      expect culprits(sheet, Sorted(sheet, 4), shortened.forbidden(), quota) == expected
+      expect culprits(Sorted(sheet), shortened.forbidden(), quota) == expected
+      expect culprits(Sorted(sheet, 4), shortened.forbidden(), quota) == expected
     }
   }
 }

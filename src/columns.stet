@@ -29,7 +29,9 @@ pub type Column {
   pub readonly row_count: Size,
   pub readonly distinct_count: Size,  // Every rank is below this.
   pub readonly missing_count: Size,
-  pub readonly codes: Codes,  // Each row has its rank plus 1, or 0 if its value is missing.
+  // Each row has its rank plus 1, or 0 if its value is missing. Equal values have equal ranks, and
+  // a greater number or a later date has a greater one.
+  pub readonly codes: Codes,
   spellings: Spellings,
   lookup: Lookup,
 }
@@ -53,9 +55,6 @@ pub fn Column.text(self, row: Int) -> Str {
     :by_row(numbers) => numbers.at(row)
   })
 }
-
-// Equal values have equal ranks, and a greater number or a later date has a greater one.
-pub fn Column.rank(self, row: Int) -> Size? { Size.of(Int(@codes.at(row)) - 1) }
 
 // Collects a column's cells, as the numbers of their spellings. Those are kept as the file has
 // them, with spaces around them and their quotes doubled, so that each is tidied just once.

@@ -8,7 +8,7 @@ fn column_of(cells: [Str], hints: Hints = Hints {}) -> Column {
 
 // Leaves out the padding.
 fn Column.ranks(self) -> List<Size?> {
-  all = List.filled_by(@codes.size(), row => @rank(row))
+  all = List.filled_by(@codes.size(), row => Size.of(Int(@codes.at(row)) - 1))
   copy all[..all.count(rank => rank is not none) + @missing_count]
 }
 

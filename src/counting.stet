@@ -86,6 +86,8 @@ fn screen(sorted: Sorted, job: Job, entries: [Entry]) -> List<Tally> {
 
 // Returns, for each row, how many other rows make a matching pair with it.
 pub fn count_partners(sorted: Sorted, pattern: [Term]) -> List<i32> {
+  claim result.size == sorted.row_count
+
   lead = sorted.lead(pattern)
   var partners = List.filled(sorted.row_count, i32(0))
   short_runs.add_partners(sorted, lead, pattern, edit partners)

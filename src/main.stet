@@ -90,7 +90,7 @@ fn analyze(sheet: sheets.Sheet, options: Options) -> Text {
   found = discovery.discover(sheet, sorted, criteria)
   shown = found[..min(options.top else found.size, found.size)]
   quota = if options.records is some(count) { blame.Quota.exactly(count) } else { blame.Quota {} }
-  explained = blame.explain(sheet, sorted, shown, quota)
+  explained = blame.explain(sorted, shown, quota)
   if options.json { return json_report.write(sheet, explained, found.size) }
   report.write(sheet, explained, found.size)
 }

@@ -1,5 +1,8 @@
 // A pattern describes a pair of rows, such as "the same region, and a greater quantity".
-import ./sheets { Sheet }
+import ./columns { Column }
+import ./double_loop { holds, matches, term_holds }
+
+part proofs/patterns
 
 // How the first row's value stands to the second's. None of these holds if either is missing.
 pub type Relation = equal | greater | smaller | unequal | known
@@ -15,17 +18,6 @@ pub fn Relation.mirrored(self) -> Relation {
 
 pub fn Relation.is_order(self) -> Bool { self is :greater | :smaller }
 
-pub fn Relation.holds(self, first: Size?, second: Size?) -> Bool {
-  (some(a), some(b)) = (first, second) else return false
-  match self {
-    :equal => a == b
-    :greater => a > b
-    :smaller => a < b
-    :unequal => a != b
-    :known => true
-  }
-}
-
 pub data Term { column: Size, relation: Relation }
 
 // A pair matches a pattern if all of its terms hold, with either of the rows taken first.
@@ -38,8 +30,17 @@ pub fn is_backward(terms: [Term]) -> Bool {
   terms.first_where(term => term.relation.is_order())?.relation == :smaller
 }
 
+// The two have the same terms in any order, perhaps with the rows the other way round.
+pub spec fn is_rewording(one: [Term], other: [Term]) -> Bool {
+  (every term in one { other.has(term) } and every term in other { one.has(term) })
+    or (every term in one { other.has(term.mirrored()) }
+      and every term in other { one.has(term.mirrored()) })
+}
+
 // Returns the one way of writing this pattern that's used as a key.
 pub fn canonical(terms: [Term]) -> Pattern {
+  claim is_rewording(result, terms) and result.size == terms.size
+
   sorted = terms.sorted_by(term => term.column)
   if is_backward(sorted) { sorted.map(term => term.mirrored()) } else { sorted }
 }
@@ -47,10 +48,8 @@ pub fn canonical(terms: [Term]) -> Pattern {
 // Returns whether every pair that matches `narrow` also matches `wide`. If so, a rule that forbids
 // `wide` implies one that forbids `narrow`.
 pub fn includes(wide: [Term], narrow: [Term]) -> Bool {
-  claim every first: List<Size?>, second: List<Size?> {
-    if result and all_hold(narrow, first, second) {
-      all_hold(wide, first, second) or all_hold(wide, second, first)
-    }
+  claim every columns: List<Column>, one: Int, other: Int {
+    if result and matches(columns, narrow, one, other) { matches(columns, wide, one, other) }
   }
 
   wide.all(term => follows_from(term, narrow))
@@ -63,35 +62,4 @@ fn follows_from(term: Term, facts: [Term]) -> Bool {
       and (fact.relation == term.relation
         or (term.relation == :unequal and fact.relation.is_order()))
   })
-}
-
-// What a pattern means, for two rows that are given as their ranks.
-spec fn all_hold(terms: [Term], first: [Size?], second: [Size?]) -> Bool {
-  every term in terms {
-    term.column < first.size
-      and term.column < second.size
-      and term.relation.holds(first[term.column], second[term.column])
-  }
-}
-
-// Returns whether every term holds with the rows in this order.
-pub fn holds(sheet: Sheet, terms: [Term], first: Int, second: Int) -> Bool {
-  terms.all(term => {
-    column = sheet.columns[term.column]
-    term.relation.holds(column.rank(first), column.rank(second))
-  })
-}
-
-pub fn matches(sheet: Sheet, terms: [Term], one: Int, other: Int) -> Bool {
-  holds(sheet, terms, one, other) or holds(sheet, terms, other, one)
-}
-
-// Returns the columns that any of the patterns mention.
-pub fn columns_of(patterns: [Pattern]) -> List<Size> {
-  var found = Set<Size>()
-  for pattern in patterns {
-    for term in pattern { found.add(term.column) }
-  }
-
-  found.keys()
 }

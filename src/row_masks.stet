@@ -13,8 +13,7 @@ pub spec fn has_row(mask: [u64], row: Int) -> Bool {
 }
 
 pub fn all_rows(count: Size) -> RowMask {
-  claim count <= result.size * 64
-  claim every row in 0..result.size * 64 { has_row(result, row) == (row < count) }
+  claim is_mask_for(result, count) and every row in 0..count { has_row(result, row) }
 
   var mask = List.filled(count.round_up(block_rows) / 64, u64(0))
   mask[..count / 64].fill(u64.max_value())
@@ -148,30 +147,88 @@ pub inline fn each_row(mask: [u64], visit: fn(Int)) {
   }
 }
 
+// The mask has a bit for each of `count` rows, and no other bit is set.
+pub spec fn is_mask_for(mask: [u64], count: Int) -> Bool {
+  count <= mask.size * 64 and every at in count..mask.size * 64 { not has_row(mask, at) }
+}
+
+// Those of the first `end` rows whose bits are set.
+pub spec fn picked(rows: [u32], mask: [u64], end: Int) -> [u32] {
+  if not (0 < end <= rows.size) { return [] }
+  picked(rows, mask, end - 1) + if has_row(mask, end - 1) { [rows[end - 1]] } else { [] }
+}
+
 // Returns those of the rows whose bits are set.
 pub simd fn select(rows: [u32], mask: [u64]) -> List<u32> {
-  size = count_rows(mask)
-  var selected = List.filled(size, u32(0)), count: Size = 0
-  if size < rows.size - rows.size / 8 {
-    each_row(mask, at => {
-      selected[count] = rows[at]
-      count += 1
-    })
+  require rows.size <= mask.size * 64
+  claim result == picked(rows, mask, rows.size)
 
-    return selected
+  size = count_rows(mask)
+  var selected = List<u32>()
+  selected.reserve(size)
+  if size < rows.size - rows.size / 8 {
+    add_each_set(rows, mask, edit selected)
+  } else {
+    add_between_gaps(rows, mask, edit selected)
   }
 
-  // Where few are left out, it's quicker to copy the stretches between them.
-  var start: Size = 0
-  for word, bits in mask {
-    var gaps = ~bits
-    while gaps != 0 and count < size {
-      gap = word * 64 + first_set_bit(gaps)
-      selected[count..count + gap - start].copy_from(rows[start..gap])
-      (count, start, gaps) = (count + gap - start, gap + 1, clear_first_set_bit(gaps))
+  selected
+}
+
+inline fn add_each_set(rows: [u32], mask: [u64], edit selected: List<u32>) {
+  proved require rows.size <= mask.size * 64, selected.is_empty()
+  claim selected == picked(rows, mask, rows.size)
+
+  spec var from = 0
+  for word, all_bits in mask {
+    invariant 0 <= from <= min(word * 64, rows.size) and selected == picked(rows, mask, from)
+    invariant every at in from..word * 64 { not has_row(mask, at) }
+
+    var bits = all_bits
+    while bits != 0 {
+      invariant 0 <= from <= min(word * 64 + 64, rows.size) and selected == picked(rows, mask, from)
+      invariant every at in from..word * 64 { not has_row(mask, at) }
+      invariant every k in 0..64 {
+        has_bit(bits, k) == (has_bit(all_bits, k) and word * 64 + k >= from)
+      }
+
+      next = word * 64 + first_set_bit(bits)
+      selected.push(rows[next])
+      proof none_picked(rows, mask, from, next)
+      spec from = next + 1
+      bits = clear_first_set_bit(bits)
     }
   }
 
-  if count < size { selected[count..].copy_from(rows[start..]) }
-  selected
+  proof none_picked(rows, mask, from, rows.size)
+}
+
+// Where few are left out, it's quicker to copy the stretches between them.
+inline fn add_between_gaps(rows: [u32], mask: [u64], edit selected: List<u32>) {
+  proved require rows.size <= mask.size * 64, selected.is_empty()
+  claim selected == picked(rows, mask, rows.size)
+
+  var start: Size = 0
+  for word, bits in mask {
+    invariant start <= min(word * 64, rows.size) and selected == picked(rows, mask, start)
+    invariant every at in start..min(word * 64, rows.size) { has_row(mask, at) }
+
+    var gaps = ~bits
+    while gaps != 0 {
+      invariant start <= min(word * 64 + 64, rows.size) and selected == picked(rows, mask, start)
+      invariant every at in start..min(word * 64, rows.size) { has_row(mask, at) }
+      invariant every k in 0..64 {
+        has_bit(gaps, k) == (not has_bit(bits, k) and word * 64 + k >= start)
+      }
+
+      gap = word * 64 + first_set_bit(gaps)
+      if gap >= rows.size { break }
+      selected.extend(rows[start..gap])
+      proof all_picked(rows, mask, start, gap)
+      (start, gaps) = (gap + 1, clear_first_set_bit(gaps))
+    }
+  }
+
+  selected.extend(rows[start..])
+  proof all_picked(rows, mask, start, rows.size)
 }

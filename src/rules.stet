@@ -8,11 +8,13 @@ import ./patterns { Pattern, Relation, Term, canonical }
 // In a pair that meets the conditions, the breach doesn't hold.
 pub data Rule { conditions: Pattern, breach: Term }
 
-// The conclusion's column comes last.
-pub fn Rule.columns(self) -> List<Size> { (@conditions + [@breach]).map(term => term.column) }
+// These all hold in a pair that breaks the rule. The conclusion's comes last.
+pub fn Rule.terms(self) -> Pattern { @conditions + [@breach] }
+
+pub fn Rule.columns(self) -> List<Size> { @terms().map(term => term.column) }
 
 // The pairs that break the rule.
-pub fn Rule.forbidden(self) -> Pattern { canonical(@conditions + [@breach]) }
+pub fn Rule.forbidden(self) -> Pattern { canonical(@terms()) }
 
 // The pairs that either support the rule or break it.
 pub fn Rule.applicable(self) -> Pattern {

@@ -3,7 +3,9 @@
 import parallel
 import ./codes { Codes }
 import ./columns { Column }
+import ./double_loop { code_at }
 import ./patterns { Term }
+import ./row_masks { is_rising }
 import ./sheets { Sheet }
 
 part proofs/runs
@@ -269,10 +271,21 @@ pub fn Sorted.lead(self, pattern: [Term]) -> Size {
   lead
 }
 
-// Returns the lead's run that has this row, which has to be in one.
+// Returns the lead's run that has this row, or no rows if it's in none.
 pub fn Sorted.run_with(self, lead: Size, row: Size) -> [u32] {
+  claim @is_run_with(lead, row, result) and is_rising(result)
+
   runs = @runs[lead]
-  runs.run(
-    if @columns.get(lead) is some(column) { runs.index_of.at(column.codes.at(row)) } else { 0 }
-  )
+  column = @columns.get(lead) else return runs.run(0)
+  proof unfold runs.groups(column)
+  code = column.codes.at(row)
+  run = if runs.count() > 0 { runs.run(runs.index_of.at(code)) } else { runs.rows[..0] }
+  if run.first() is some(first) and column.codes.at(first) == code { run } else { run[..0] }
+}
+
+pub spec fn Sorted.is_run_with(self, lead: Int, row: Int, run: [u32]) -> Bool {
+  if not (0 <= lead < @columns.size) { return run == range_list(0, @row_count) }
+  code = code_at(@columns, lead, row)
+  rows = rows_with(@columns[lead].codes, code, @row_count)
+  (code != 0 and run == rows) or (run.is_empty() and (code == 0 or rows.size < 2))
 }

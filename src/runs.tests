@@ -7,6 +7,7 @@ test "runs hold the repeated values, longest first" {
   expect runs.rows == [2, 4, 7, 0, 3] and runs.bounds == [0, 3, 5]
   expect (runs.long_count, runs.pair_count) == (1, 4)
   expect sorted.run_with(0, 3) == [0, 3]
+  expect sorted.run_with(0, 1).is_empty() and sorted.run_with(0, 6).is_empty()
   expect sorted.runs[2].run(0) == [0, 1, 2, 3, 4, 5, 6, 7]
 
   both = [Term { column: 0, relation: :equal }, Term { column: 1, relation: :equal }]

@@ -50,3 +50,22 @@ proof fn rows_in_word(mask: [u64], word: Int, bits: Int) {
 
   if bits > 0 { rows_in_word(mask, word, bits - 1) }
 }
+
+proof fn none_picked(rows: [u32], mask: [u64], from: Int, to: Int) {
+  require 0 <= from <= to <= rows.size, every at in from..to { not has_row(mask, at) }
+  claim picked(rows, mask, to) == picked(rows, mask, from)
+}
+
+proof fn all_picked(rows: [u32], mask: [u64], from: Int, to: Int) {
+  require 0 <= from <= to <= rows.size, every at in from..to { has_row(mask, at) }
+  claim picked(rows, mask, to) == picked(rows, mask, from) + rows[from..to]
+}
+
+// A mask whose bits are a test's answers picks the rows that pass it.
+pub proof fn picks_by(rows: [u32], mask: [u64], end: Int, passes: fn(u32) -> Bool) {
+  require 0 <= end <= rows.size, every at, row in rows { has_row(mask, at) == passes(row) }
+  claim picked(rows, mask, end) == rows[..end].filter(passes)
+  claim picked(rows, mask, end).size == range_list(0, end).count(at => has_row(mask, at))
+
+  if end > 0 { picks_by(rows, mask, end - 1, passes) }
+}

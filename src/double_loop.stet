@@ -1,0 +1,37 @@
+// The plain double loop that the claims compare the program with. None of it is compiled, and it
+// shares no code with the counting.
+import ./columns { Column }
+import ./patterns { Relation, Term }
+
+// Returns a row's rank in a column, counted from 1, or 0 if its value is missing.
+pub spec fn code_at(columns: [Column], column: Int, row: Int) -> Int {
+  if 0 <= column < columns.size { columns[column].codes.code(row) } else { 0 }
+}
+
+// No relation holds if either value is missing.
+pub spec fn relates(relation: Relation, first: Int, second: Int) -> Bool {
+  first != 0 and second != 0 and match relation {
+    :equal => first == second
+    :greater => first > second
+    :smaller => first < second
+    :unequal => first != second
+    :known => true
+  }
+}
+
+pub spec fn term_holds(columns: [Column], term: Term, first: Int, second: Int) -> Bool {
+  relates(
+    term.relation,
+    code_at(columns, term.column, first),
+    code_at(columns, term.column, second),
+  )
+}
+
+// Every term holds with the rows in this order.
+pub spec fn holds(columns: [Column], terms: [Term], first: Int, second: Int) -> Bool {
+  every term in terms { term_holds(columns, term, first, second) }
+}
+
+pub spec fn matches(columns: [Column], terms: [Term], one: Int, other: Int) -> Bool {
+  holds(columns, terms, one, other) or holds(columns, terms, other, one)
+}
