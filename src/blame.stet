@@ -27,6 +27,11 @@ pub data Quota { usual: Size = 10, extended: Size = 100 } where usual <= extende
 
 pub fn Quota.exactly(count: Size) -> Quota { Quota { usual: count, extended: count } }
 
+// All that a report says about a rule is true of this table.
+pub spec fn Explained.is_true_of(self, columns: [Column], row_count: Int) -> Bool {
+  are_guilty(columns, row_count, @finding.rule.terms(), @culprits)
+}
+
 // Each listed row really breaks the pattern with its partner, and with just as many rows as it
 // says.
 pub spec fn are_guilty(

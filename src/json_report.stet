@@ -33,6 +33,8 @@ data Record is Json { row: Int, values: Map<Text, Text> }
 
 // `shown` is the top of a list of `found_count` findings.
 pub fn write(sheet: Sheet, shown: [Explained], found_count: Size) -> Text {
+  proved require every explained in shown { explained.is_true_of(sheet.columns, sheet.row_count()) }
+
   report = Report {
     rows: sheet.row_count(),
     columns: sheet.columns.map(column => column_entry(sheet, column)),
@@ -53,6 +55,17 @@ fn column_entry(sheet: Sheet, column: Column) -> ColumnEntry {
 }
 
 fn rule_entry(sheet: Sheet, explained: Explained) -> RuleEntry {
+  proved require explained.is_true_of(sheet.columns, sheet.row_count())
+  claim result.supporting_pairs == explained.finding.supporting
+  claim result.violating_pairs == explained.finding.violating
+  claim result.exceptions.size == explained.culprits.size
+  claim every i, exception in result.exceptions {
+    (culprit, shown) = (explained.culprits[i], explained.finding.rule.columns())
+    exception.pairs == culprit.pairs
+      and is_record(exception.record, sheet, shown, culprit.row)
+      and is_record(exception.conflicts_with, sheet, shown, culprit.partner)
+  }
+
   finding = explained.finding
   rule = finding.rule
   RuleEntry {
@@ -74,7 +87,22 @@ fn comparison(sheet: Sheet, term: patterns.Term) -> Comparison {
 }
 
 fn record(sheet: Sheet, shown: [Size], row: Size) -> Record {
+  claim is_record(result, sheet, shown, row)
+
   values: Map<Text, Text> =
     Map.of(shown, i => (sheet.columns[i].name, "{sheet.columns[i].text(row)}"))
   Record { row: sheet.row_number(row), values }
+}
+
+// The record has the row's own number, and its own cell under each shown column's name.
+spec fn is_record(written: Record, sheet: Sheet, shown: [Size], row: Int) -> Bool {
+  written.row == sheet.row_number(row)
+    and every i in shown {
+      i < sheet.columns.size and written.values.has(sheet.columns[i].name)
+    }
+    and every name, cell in written.values {
+      any i in shown {
+        name == sheet.columns[i].name and cell == sheet.columns[i].text(row)
+      }
+    }
 }

@@ -5,11 +5,14 @@ import unicode
 import ./blame { Explained }
 import ./columns
 import ./discovery { Finding }
+import ./rules { Rule }
 import ./sentences { sentence }
 import ./sheets { Sheet }
 
 // `shown` is the top of a list of `found_count` findings.
 pub fn write(sheet: Sheet, shown: [Explained], found_count: Size) -> Text {
+  proved require every explained in shown { explained.is_true_of(sheet.columns, sheet.row_count()) }
+
   var out = "{describe_sheet(sheet)}\n{describe_total(shown.size, found_count)}\n"
   sections = parallel.filled_by(shown.size, i => describe_rule(sheet, i + 1, shown[i]))
   for section in sections { out.add(section) }
@@ -17,12 +20,15 @@ pub fn write(sheet: Sheet, shown: [Explained], found_count: Size) -> Text {
 }
 
 fn describe_rule(sheet: Sheet, number: Int, explained: Explained) -> Text {
+  proved require explained.is_true_of(sheet.columns, sheet.row_count())
+
   finding = explained.finding
   var out = "\n{number}. {replace_control_chars(sentence(sheet, finding.rule))}\n"
   out.add("   {describe_counts(finding)}\n")
   if explained.culprits.is_empty() { return out }
   out.add("   {describe_coverage(explained)}\n")
-  for line in culprit_table(sheet, explained).lines() { out.add("     {line}\n") }
+  table = unicode.format_table(culprit_table(sheet, explained), [:right, :right])
+  for line in table.lines() { out.add("     {line}\n") }
   out
 }
 
@@ -48,23 +54,57 @@ fn describe_coverage(explained: Explained) -> Text {
   "{explained.culprits.size.with_noun("record accounts", "records account")} for {share} of those:"
 }
 
-// Each culprit has a line, and under it is one of the rows that it conflicts with. The table's
-// first column is shown too, since it's usually an id.
-fn culprit_table(sheet: Sheet, explained: Explained) -> Text {
-  var shown = explained.finding.rule.columns()
-  if not shown.has(0) { shown.insert(0, 0) }
+// Each culprit has a line, and under it is one of the rows that it conflicts with.
+fn culprit_table(sheet: Sheet, explained: Explained) -> List<List<Text>> {
+  proved require explained.is_true_of(sheet.columns, sheet.row_count())
+  spec columns = shown_columns(explained.finding.rule)
+  claim result.size == 1 + 2 * explained.culprits.size
+  claim result[0][2..] == columns.map(i => sheet.columns[i].name)
+  claim every i, culprit in explained.culprits {
+    is_line(result[1 + 2 * i], sheet, columns, culprit.pairs.with_commas(), culprit.row)
+      and is_line(result[2 + 2 * i], sheet, columns, "vs", culprit.partner)
+  }
+
+  shown = shown_columns(explained.finding.rule)
   var header: List<Text> = ["pairs", "row"]
   for i in shown { header.push(sheet.columns[i].name) }
   var lines: List<List<Text>> = [header]
-  for culprit in explained.culprits {
+  for done, culprit in explained.culprits {
+    invariant lines.size == 1 + 2 * done and lines[0][2..] == shown.map(i => sheet.columns[i].name)
+    invariant every i, above in explained.culprits[..done] {
+      is_line(lines[1 + 2 * i], sheet, shown, above.pairs.with_commas(), above.row)
+        and is_line(lines[2 + 2 * i], sheet, shown, "vs", above.partner)
+    }
+
     lines.push(table_line(sheet, shown, culprit.pairs.with_commas(), culprit.row))
     lines.push(table_line(sheet, shown, "vs", culprit.partner))
   }
 
-  unicode.format_table(lines, [:right, :right])
+  lines
+}
+
+// The table's first column is shown too, since it's usually an id.
+fn shown_columns(rule: Rule) -> List<Size> {
+  claim every term in rule.terms() { result.has(term.column) }
+
+  var shown = rule.columns()
+  if not shown.has(0) { shown.insert(0, 0) }
+  shown
+}
+
+// After its label, the line has the row's own number and cells.
+spec fn is_line(line: [Text], sheet: Sheet, shown: [Size], label: [u8], row: Int) -> Bool {
+  line.size == 2 + shown.size
+    and line[0] == label
+    and line[1] == signed_decimal(sheet.row_number(row))
+    and every k, i in shown {
+      i < sheet.columns.size and line[2 + k] == sheet.columns[i].text(row)
+    }
 }
 
 fn table_line(sheet: Sheet, shown: [Size], label: Str, row: Size) -> List<Text> {
+  claim is_line(result, sheet, shown, label, row)
+
   var cells: List<Text> = [label, "{sheet.row_number(row)}"]
   for i in shown { cells.push(sheet.columns[i].text(row)) }
   cells
