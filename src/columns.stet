@@ -40,6 +40,17 @@ pub type Column {
   claim every row in @row_count..@codes.size() { @codes.code(row) == 0 }
   claim @missing_count == range_list(0, @row_count).count(row => @codes.code(row) == 0)
 
+// These are rows of the table, and not its padding.
+pub spec fn are_in_table(columns: [Column], rows: [u32]) -> Bool {
+  every column in columns {
+    every row in rows { row < column.row_count }
+  }
+}
+
+pub proof fn has_no_gaps(column: Column) {
+  claim column.missing_count > 0 or every row in 0..column.row_count { column.codes.code(row) != 0 }
+}
+
 // Returns which spelling `text` shows for a row.
 spec fn Column.spelling_at(self, row: Int) -> Int {
   match @lookup {

@@ -2,7 +2,7 @@
 // that needs equal values in a column can only match pairs within that column's runs.
 import parallel
 import ./codes { Codes }
-import ./columns { Column }
+import ./columns { Column, are_in_table }
 import ./double_loop { code_at }
 import ./patterns { Term }
 import ./row_masks { is_rising }
@@ -84,6 +84,7 @@ fn runs_of(take rows: List<u32>, take bounds: List<u32>, short_size: ShortSize) 
 
 fn sort_column(column: Column, short_size: ShortSize) -> Runs {
   claim result.groups(column)
+  claim every row in result.rows { row < column.row_count }
 
   var sizes = count_codes(column)
   repeated = repeated_codes(sizes)
@@ -151,7 +152,7 @@ fn repeated_codes(sizes: [u32]) -> List<u32> {
 }
 
 fn bounds_of(sizes: [u32], repeated: [u32]) -> List<u32> {
-  claim result.size == repeated.size + 1 and never_falls(result)
+  claim result.size == repeated.size + 1 and result[0] == 0 and never_falls(result)
   claim every i, code in repeated {
     code < sizes.size and result[i + 1] == result[i] + sizes[code]
   }
@@ -164,14 +165,26 @@ fn bounds_of(sizes: [u32], repeated: [u32]) -> List<u32> {
 // Returns the rows of each run in turn. `next` is scratch space, with an entry for each code.
 fn place_rows(column: Column, repeated: [u32], bounds: [u32], edit next: [u32]) -> List<u32> {
   proved require bounds.size == repeated.size + 1, never_falls(bounds), is_distinct(repeated)
+  proved require every code in repeated { code != 0 }, bounds[0] == 0
   proved require every i, code in repeated {
     code < next.size
       and bounds[i + 1] == bounds[i] + rows_with(column.codes, code, column.codes.size()).size
   }
 
   claim result.size == bounds[repeated.size]
+  claim every row in result { row < column.row_count }
   claim every i, code in repeated {
     result[bounds[i]..bounds[i + 1]] == rows_with(column.codes, code, column.codes.size())
+  }
+
+  prove column.row_count > 0 or bounds[repeated.size] == 0 by {
+    if column.row_count == 0 {
+      prove every i, code in repeated { bounds[i + 1] == bounds[i] } by {
+        padding_has_no_rows(column, code)
+      }
+
+      prove every i in 0..bounds.size { bounds[i] == 0 }
+    }
   }
 
   // A row that's in no run is written to a spare place at the end, which saves a branch.
@@ -188,6 +201,7 @@ fn place_rows(column: Column, repeated: [u32], bounds: [u32], edit next: [u32]) 
   }
 
   column.codes.each((row, code) => {
+    invariant every at in 0..spare { rows[at] < column.row_count }
     invariant every other, at in next {
       at == spare or any listed in repeated { listed == other }
     }
@@ -236,6 +250,7 @@ pub type Sorted {
   claim every i, column in @columns { column.row_count == @row_count and @runs[i].groups(column) }
   claim @runs[@columns.size].count() == 1
   claim @runs[@columns.size].members(0) == range_list(0, @row_count)
+  claim every runs in @runs { are_in_table(@columns, runs.rows) }
 
 pub fn Sorted.new(sheet: Sheet, short_size: ShortSize = max_short_size) -> Sorted {
   require sheet.columns.all(column => column.row_count == sheet.row_count())
