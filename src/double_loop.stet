@@ -3,6 +3,8 @@
 import ./columns { Column }
 import ./patterns { Relation, Term }
 
+part proofs/double_loop
+
 // Returns a row's rank in a column, counted from 1, or 0 if its value is missing.
 pub spec fn code_at(columns: [Column], column: Int, row: Int) -> Int {
   if 0 <= column < columns.size { columns[column].codes.code(row) } else { 0 }
@@ -34,4 +36,16 @@ pub spec fn holds(columns: [Column], terms: [Term], first: Int, second: Int) -> 
 
 pub spec fn matches(columns: [Column], terms: [Term], one: Int, other: Int) -> Bool {
   holds(columns, terms, one, other) or holds(columns, terms, other, one)
+}
+
+// Each two of the rows, once.
+pub spec fn pairs(rows: [Int]) -> [(Int, Int)] {
+  first = rows.first() else return []
+  rows[1..].map(other => (first, other)) + pairs(rows[1..])
+}
+
+pub spec fn count_among(columns: [Column], terms: [Term], rows: [Int]) -> Int {
+  claim result >= 0
+
+  pairs(rows).count(pair => matches(columns, terms, pair.0, pair.1))
 }

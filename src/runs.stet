@@ -3,7 +3,7 @@
 import parallel
 import ./codes { Codes }
 import ./columns { Column, are_in_table }
-import ./double_loop { code_at }
+import ./double_loop { code_at, count_among }
 import ./patterns { Term }
 import ./row_masks { is_rising }
 import ./sheets { Sheet }
@@ -32,6 +32,13 @@ pub spec fn Runs.members(self, index: Int) -> [u32] {
   if not (0 <= index < @bounds.size - 1) { return [] }
   (start, end) = (@bounds[index], @bounds[index + 1])
   if start <= end <= @rows.size { @rows[start..end] } else { [] }
+}
+
+// The matching pairs within each of the runs `start..end`.
+pub spec fn Runs.matches_in(self, columns: [Column], terms: [Term], start: Int, end: Int) -> Int {
+  claim result >= 0
+
+  range_list(start, end).sum(index => count_among(columns, terms, @members(index)))
 }
 
 // The rows before `end` that have this code, in order.

@@ -3,8 +3,10 @@
 import masks { bitmask_x64, first_set_bit }
 import ./codes { Codes, Lane }
 import ./columns { Column, are_in_table, has_no_gaps }
-import ./double_loop { code_at, relates, term_holds }
-import ./patterns { Relation, Term }
+import ./double_loop {
+  code_at, count_among, first_and_rest, matches, relates, same_sums, term_holds,
+}
+import ./patterns { Pattern, Relation, Term }
 import ./runs { Runs, max_short_size }
 
 part proofs/tiles
@@ -72,7 +74,7 @@ spec fn Layout.fits(self, size: Int) -> Bool {
 
 pub type Tile {
   pub readonly masks: List<Mask>,
-  columns: [Column],
+  pub readonly columns: [Column],
   runs: read Runs,
   next_run: Size,
   stretch: Stretch,
@@ -116,6 +118,30 @@ pub spec fn Tile.records(self, term: Term) -> Bool {
   }
 }
 
+pub spec fn Tile.has_match(self, terms: [Term], word: Int, k: Int) -> Bool {
+  (first, second) = @pair_at(word, k)
+  0 <= word < mask_words
+    and has_bit(@layout.pairs[word], k)
+    and matches(@columns, terms, first, second)
+}
+
+pub spec fn Tile.matches_in_word(self, terms: [Term], word: Int) -> Int {
+  range_list(0, 64).count(k => @has_match(terms, word, k))
+}
+
+// How many of this tile's pairs match.
+pub spec fn Tile.matches_here(self, terms: [Term]) -> Int {
+  range_list(0, mask_words).sum(word => @matches_in_word(terms, word))
+}
+
+// How many match in the tiles that are still to come.
+pub spec fn Tile.matches_left(self, terms: [Term]) -> Int {
+  claim result >= 0
+
+  matches_from(@stretch.rows, @stretch.later_rows, @columns, terms, @position, @distance)
+    + @runs.matches_in(@columns, terms, @next_run, @runs.count())
+}
+
 pub spec fn is_needed(needs: [Need], term: Term) -> Bool {
   term.column < needs.size and Int(Need.of(term.relation)) <= Int(needs[term.column])
 }
@@ -123,6 +149,10 @@ pub spec fn is_needed(needs: [Need], term: Term) -> Bool {
 // Returns a tile that's just before the first pair of the short runs.
 pub fn Tile.new(columns: [Column], runs: Runs) -> Tile {
   proved require are_in_table(columns, runs.rows)
+  claim identical(result.columns, columns)
+  claim every terms: Pattern {
+    result.matches_left(terms) == runs.matches_in(columns, terms, runs.long_count, runs.count())
+  }
 
   Tile {
     masks: List.filled(columns.size * relation_count, [u64(0); mask_words]),
@@ -147,6 +177,12 @@ pub inline fn Tile.rows_at(self, bit: Int) -> (u32, u32) {
 pub fn Tile.advance(edit self, needs: [Need]) -> Bool {
   claim every term: Term { not (result and is_needed(needs, term)) or @records(term) }
 
+  // No pair is left out, or comes up twice.
+  claim every terms: Pattern {
+    (old self).matches_left(terms)
+      == if result { @matches_here(terms) + @matches_left(terms) } else { 0 }
+  }
+
   if @position >= @stretch.rows.size {
     if @next_run == @runs.count() { return false }
     @start_stretch()
@@ -166,6 +202,11 @@ pub fn Tile.advance(edit self, needs: [Need]) -> Bool {
 
 fn Tile.fill_column(edit self, index: Size, need: Need) {
   proved require @layout.fits(@stretch.rows.size)
+  claim every terms: Pattern {
+    @matches_here(terms) == (old self).matches_here(terms)
+      and @matches_left(terms) == (old self).matches_left(terms)
+  }
+
   claim every term: Term {
     if term.column == index {
       Int(Need.of(term.relation)) > Int(need) or @records(term)
@@ -229,6 +270,10 @@ spec fn lane_at<T: Lane + Plain>(lanes: [T], at: Int) -> Int {
 const countdown: List<u8> = List.filled_by(max_short_size, i => u8(max_short_size - 1 - i))
 
 fn Tile.start_stretch(edit self) {
+  proved require @position >= @stretch.rows.size
+  claim every terms: Pattern { @matches_left(terms) == (old self).matches_left(terms) }
+
+  spec first_run = @next_run
   start = @runs.bounds[@next_run]
   edit later_rows = @stretch.later_rows
   later_rows.clear()
@@ -236,6 +281,7 @@ fn Tile.start_stretch(edit self) {
     invariant @runs.long_count <= @next_run <= @runs.count()
     invariant later_rows.size == @runs.bounds[@next_run] - start
     invariant every at, later in later_rows { at + later < later_rows.size }
+    invariant first_run <= @next_run and counts_to_ends(later_rows, @runs, first_run, @next_run)
 
     proof counts_down()
     later_rows.extend(countdown.last_items(@runs.run(@next_run).size))
@@ -246,24 +292,44 @@ fn Tile.start_stretch(edit self) {
   later_rows.grow_by(64 + max_short_size + row_words, 0)
   @stretch.codes = List.filled(@columns.size, none)
   (@position, @distance) = (0, 1)
+  prove every terms: Pattern { @matches_left(terms) == (old self).matches_left(terms) } by {
+    has_its_runs(@stretch.rows, @stretch.later_rows, @columns, terms, @runs, first_run, @next_run)
+    range_list_join(first_run, @next_run, @runs.count())
+  }
 }
 
 // Chooses the next words, by taking each 64 rows at every distance that stays within a run.
 simd fn Tile.lay_out(edit self) {
   claim @layout.fits(@stretch.rows.size)
+  claim every terms: Pattern {
+    @matches_here(terms) + @matches_left(terms) == (old self).matches_left(terms)
+  }
 
   @layout.sweeps.clear()
   @layout.pairs = [0; mask_words]
   while @layout.sweeps.size < mask_words / row_words and @position < @stretch.rows.size {
-    invariant @layout.fits(@stretch.rows.size)
+    invariant @layout.fits(@stretch.rows.size) and @layout.marks(@stretch)
+    invariant every terms: Pattern {
+      @matches_swept(terms) + @matches_left(terms) == (old self).matches_left(terms)
+    }
 
     @add_sweep()
+  }
+
+  prove every terms: Pattern { @matches_here(terms) == @matches_swept(terms) } by {
+    bits_are_sweeps(self, terms)
   }
 }
 
 inline fn Tile.add_sweep(edit self) {
-  proved require @layout.fits(@stretch.rows.size)
-  claim @layout.fits(@stretch.rows.size)
+  proved require @layout.fits(@stretch.rows.size),
+    @layout.marks(@stretch),
+    @position < @stretch.rows.size
+  claim @layout.fits(@stretch.rows.size) and @layout.marks(@stretch)
+  claim every terms: Pattern {
+    @matches_swept(terms) + @matches_left(terms)
+      == (old self).matches_swept(terms) + (old self).matches_left(terms)
+  }
 
   edit pairs = @layout.pairs.chunk(@layout.sweeps.size, row_words)
   mark_pairs(@stretch.later_rows[@position..@position + 64], @distance, edit pairs)
@@ -273,6 +339,28 @@ inline fn Tile.add_sweep(edit self) {
   }
 
   if is_last_empty { (@position, @distance) = (@position + 64, 1) } else { @distance += row_words }
+
+  prove every terms: Pattern {
+    swept = sweep_matches(
+      @stretch.rows,
+      @stretch.later_rows,
+      @columns,
+      terms,
+      old @position,
+      old @distance,
+    )
+    (old self).matches_left(terms) == swept + @matches_left(terms)
+      and (swept == 0 or not is_first_empty)
+  } by {
+    sweep_moves_on(
+      @stretch.rows,
+      @stretch.later_rows,
+      @columns,
+      terms,
+      old @position,
+      old @distance,
+    )
+  }
 }
 
 // Sets bit k of word w if row k has a row `distance + w` later in its run.
