@@ -4,6 +4,7 @@ import ./tiles { Mask, row_words }
 // Most processors with AVX-512 count the bits of a whole vector in one instruction.
 pub inline fn count_bits(mask: Mask) -> Int {
   claim same as count_each_word
+  claim result == mask.sum(word => word.count_ones())
 
   if has_avx512() { count_each_word(mask) } else { count_by_adding_rows(mask) }
 }

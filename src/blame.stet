@@ -246,7 +246,7 @@ fn partners_of(
     }
 
     column = columns[term.column]
-    if term.column == lead and term.relation is :equal { continue }
+    if term.is_given(lead) { continue }
     (codes, own) = (codes_in(column, run), column.codes.at(row))
     if term.relation.is_order() {
       keep_related(edit forward, codes, own, term.relation, column.distinct_count)

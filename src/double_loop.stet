@@ -40,6 +40,8 @@ pub spec fn matches(columns: [Column], terms: [Term], one: Int, other: Int) -> B
 
 // Each two of the rows, once.
 pub spec fn pairs(rows: [Int]) -> [(Int, Int)] {
+  claim every pair in result { rows.has(pair.0) and rows.has(pair.1) }
+
   first = rows.first() else return []
   rows[1..].map(other => (first, other)) + pairs(rows[1..])
 }

@@ -25,6 +25,13 @@ pub type Pattern = List<Term>
 
 pub fn Term.mirrored(self) -> Term { Term { column: @column, relation: @relation.mirrored() } }
 
+// All the pairs of a run have equal values in its column, so that needn't be compared.
+pub fn Term.is_given(self, lead: Size) -> Bool { @column == lead and @relation == :equal }
+
+pub spec fn without_lead(terms: [Term], lead: Size) -> [Term] {
+  terms.filter(term => not term.is_given(lead))
+}
+
 // Returns whether the rows have to change places for the first order to be `greater`.
 pub fn is_backward(terms: [Term]) -> Bool {
   terms.first_where(term => term.relation.is_order())?.relation == :smaller

@@ -3,8 +3,8 @@
 import parallel
 import ./codes { Codes }
 import ./columns { Column, are_in_table }
-import ./double_loop { code_at, count_among }
-import ./patterns { Term }
+import ./double_loop { code_at, count_among, holds, matches, pairs }
+import ./patterns { Term, without_lead }
 import ./row_masks { is_rising }
 import ./sheets { Sheet }
 
@@ -272,15 +272,26 @@ pub fn Sorted.new(sheet: Sheet, short_size: ShortSize = max_short_size) -> Sorte
   Sorted { columns: sheet.columns, row_count, runs }
 }
 
-pub spec fn Sorted.can_lead(self, lead: Int, pattern: [Term]) -> Bool {
-  lead == @columns.size
-    or (0 <= lead < @columns.size
-      and any term in pattern { term.column == lead and term.relation is :equal })
+pub spec fn Sorted.can_lead(self, lead: Size, pattern: [Term]) -> Bool {
+  pattern.all(term => term.column < @columns.size)
+    and (lead == @columns.size or any term in pattern { term.is_given(lead) })
+}
+
+// The pairs in the lead's short runs that match the pattern, and those in its long runs.
+pub spec fn Sorted.short_matches(self, lead: Size, pattern: [Term]) -> Int {
+  runs = @runs.get(lead) else return 0
+  runs.matches_in(@columns, pattern, runs.long_count, runs.count())
+}
+
+pub spec fn Sorted.long_matches(self, lead: Size, pattern: [Term]) -> Int {
+  runs = @runs.get(lead) else return 0
+  runs.matches_in(@columns, pattern, 0, runs.long_count)
 }
 
 // Returns which runs to search for a pattern: those with the fewest pairs that hold all its
 // matches.
 pub fn Sorted.lead(self, pattern: [Term]) -> Size {
+  require pattern.all(term => term.column < @columns.size)
   claim @can_lead(result, pattern)
 
   var lead = @columns.size

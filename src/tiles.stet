@@ -22,7 +22,11 @@ const relation_count = Relation.all.size
 // Where a term's mask is in a tile, and where it is for the rows in the other order.
 pub data Slots { forward: u32, backward: u32 }
 
+pub spec fn term_slot(term: Term) -> Int { term.column * relation_count + Int(term.relation) }
+
 pub fn Slots.of(term: Term) -> Slots {
+  claim result.forward == term_slot(term) and result.backward == term_slot(term.mirrored())
+
   start = term.column * relation_count
   Slots {
     forward: u32(start + Int(term.relation)),
@@ -108,7 +112,7 @@ pub spec fn Tile.pair_at(self, word: Int, k: Int) -> (Int, Int) {
 
 // Each bit of the term's mask says whether the term holds in that bit's pair.
 pub spec fn Tile.records(self, term: Term) -> Bool {
-  slot = term.column * relation_count + Int(term.relation)
+  slot = term_slot(term)
   slot < @masks.size and every word in 0..mask_words {
     every k in 0..64 {
       (first, second) = @pair_at(word, k)

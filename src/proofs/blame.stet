@@ -7,7 +7,7 @@ spec fn is_new(row: Int, above: [Culprit], other: Int) -> Bool {
 proof fn conflicts_are_in_run(
   sorted: Sorted,
   forbidden: [Term],
-  lead: Int,
+  lead: Size,
   run: [u32],
   row: Int,
   above: [Culprit],
@@ -34,7 +34,17 @@ proof fn conflicts_are_in_run(
       other => is_new(row, above, other) and matches(sorted.columns, forbidden, row, other)
     )
     if conflicts.first() is some(other) {
-      prove code != 0 and rows.has(other) and rows.has(row) and other != row
+      prove other != row and matches(sorted.columns, forbidden, row, other)
+      two_rows_with(sorted.columns[lead].codes, sorted.row_count, row, other)
     }
   }
+}
+
+proof fn two_rows_with(codes: Codes, end: Int, one: Int, other: Int) {
+  require 0 <= one < end, 0 <= other < end, one != other, codes.code(one) == codes.code(other)
+  claim rows_with(codes, codes.code(one), end).size >= 2
+
+  rows = rows_with(codes, codes.code(one), end)
+  prove range_list(0, end)[one] == one and range_list(0, end)[other] == other
+  prove rows.has(one) and rows.has(other)
 }

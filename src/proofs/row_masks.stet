@@ -9,7 +9,7 @@ proof fn rises_by_one_or_more(rows: [u32], from: Int, to: Int) {
   if from < to { rises_by_one_or_more(rows, from, to - 1) }
 }
 
-proof fn ones_from(word: u64, from: Int) {
+pub proof fn ones_from(word: u64, from: Int) {
   require 0 <= from < 64
   claim (word >> from).count_ones() == range_list(from, 64).count(k => has_bit(word, k))
   decreases 64 - from

@@ -39,3 +39,38 @@ spec fn pairs_within(bounds: [u32], count: Int) -> Int {
   size = bounds[count] - bounds[count - 1]
   pairs_within(bounds, count - 1) + size * (size - 1) / 2
 }
+
+// Within a run, the equality in its own column can be left out of a pattern.
+pub proof fn lead_is_given(sorted: Sorted, lead: Size, pattern: [Term], index: Int) {
+  require sorted.can_lead(lead, pattern)
+
+  spec (run, rest) = (sorted.runs[lead].members(index), without_lead(pattern, lead))
+  claim count_among(sorted.columns, rest, run) == count_among(sorted.columns, pattern, run)
+
+  if lead < sorted.columns.size and not run.is_empty() {
+    column = sorted.columns[lead]
+    unfold sorted.runs[lead].groups(column)
+    code = sorted.runs[lead].code_of(column, index)
+    prove every row in run { code != 0 and code_at(sorted.columns, lead, row) == code }
+  }
+
+  prove every a in run {
+    every b in run {
+      holds(sorted.columns, rest, a, b) == holds(sorted.columns, pattern, a, b)
+    }
+  }
+}
+
+pub proof fn lead_is_always_given(sorted: Sorted, lead: Size, pattern: [Term]) {
+  require sorted.can_lead(lead, pattern)
+  claim sorted.short_matches(lead, without_lead(pattern, lead))
+    == sorted.short_matches(lead, pattern)
+
+  runs = sorted.runs[lead]
+  prove every index in runs.long_count..runs.count() {
+    count_among(sorted.columns, without_lead(pattern, lead), runs.members(index))
+      == count_among(sorted.columns, pattern, runs.members(index))
+  } by {
+    lead_is_given(sorted, lead, pattern, index)
+  }
+}
