@@ -51,3 +51,10 @@ pub spec fn count_among(columns: [Column], terms: [Term], rows: [Int]) -> Int {
 
   pairs(rows).count(pair => matches(columns, terms, pair.0, pair.1))
 }
+
+// Takes each two items in both orders, and each item with itself.
+pub spec fn count_both_ways(items: [Int], passes: fn(Int, Int) -> Bool) -> Int {
+  claim result >= 0
+
+  items.sum(first => items.count(second => passes(first, second)))
+}
