@@ -4,12 +4,22 @@
 // cells would be the same, so those tiles are counted by their sizes.
 import ./codes { Codes }
 import ./columns { Column }
+import ./double_loop { count_both_ways }
 import ./patterns { Term }
+import ./proofs/lattice {
+  Dimension, all_axes_tally, cell_sum, divides, divides_twice, histogram_tallies, in_slab,
+  is_complete, is_histogram, is_summed, item, line_sum, place_of, reaches, reaches_last, slab_fits,
+  sums_next_axis, tallies, volume, volume_grows, volume_splits,
+}
 import ./strips { Ordering }
+
+part proofs/grids
 
 // One column of the pattern, in the rows that are being counted. A column with few values needs no
 // more than its keys, since each is a band.
 type Axis { keys: Codes, is_greater: Bool, band_count: Size, banding: Banding? }
+  claim @band_count >= 1 and @bands_size() == @keys.size()
+  claim every row in 0..@keys.size() { @band_of(row) < @band_count }
 
 type Banding {
   sizes: List<u32>,  // How many rows have each key.
@@ -21,15 +31,53 @@ fn Axis.bands(self) -> read Codes {
   if @banding is some(banding) { banding.bands } else { @keys }
 }
 
+spec fn Axis.bands_size(self) -> Int {
+  if @banding is some(banding) { banding.bands.size() } else { @keys.size() }
+}
+
+spec fn Axis.band_of(self, row: Int) -> Int {
+  if @banding is some(banding) { banding.bands.code(row) } else { @keys.code(row) }
+}
+
+spec fn Axis.is_key_ahead(self, first: Int, second: Int) -> Bool {
+  if @is_greater {
+    @keys.code(first) > @keys.code(second)
+  } else {
+    @keys.code(first) < @keys.code(second)
+  }
+}
+
+spec fn Axis.is_band_ahead(self, first: Int, second: Int) -> Bool {
+  if @is_greater { @band_of(first) > @band_of(second) } else { @band_of(first) < @band_of(second) }
+}
+
+// The two rows match in this order, and share no band on the first `settled` axes.
+spec fn is_ahead(axes: [Axis], settled: Int, first: Int, second: Int) -> Bool {
+  every i, axis in axes {
+    if i < settled { axis.is_band_ahead(first, second) } else { axis.is_key_ahead(first, second) }
+  }
+}
+
+spec fn count_ahead(axes: [Axis], settled: Int, row_count: Int) -> Int {
+  count_both_ways(
+    range_list(0, row_count),
+    (first, second) => is_ahead(axes, settled, first, second),
+  )
+}
+
 // A stretch of the rows in order of key. A band isn't mixed if all its rows have the same key.
 data Band { start: Size, end: Size, is_mixed: Bool }
 
 // Cuts the keys into bands of at most `height` rows, apart from a key that has more by itself.
 // Returns the bands, and the band of each key.
 fn cut_bands(sizes: [u32], height: Int) -> (List<Band>, List<u32>) {
+  claim result.0.size >= 1 and every band in result.1 { band < result.0.size }
+
   var bands = List<Band>(), band_of = List.filled(sizes.size, u32(0))
   var start: Size = 0, end: Size = 0, key_count = 0
   for key, size in sizes {
+    invariant every band in band_of { band <= bands.size }
+
     if end + size - start > height and size > 0 and key_count > 0 {
       bands.push(Band { start, end, is_mixed: key_count > 1 })
       (start, key_count) = (end, 0)
@@ -71,6 +119,8 @@ fn band_height(columns: [Column], orders: [Term], row_count: Size, least: Int) -
 }
 
 fn Axis.new(column: Column, term: Term, rows: [u32], height: Int) -> Axis {
+  claim result.keys.size() == rows.size
+
   var keys = column.codes.gathered(rows, rows.size), key_count = column.distinct_count + 1
   is_greater = term.relation == :greater
   if has_few_values(column, rows.size, height) {
@@ -87,6 +137,8 @@ fn Axis.new(column: Column, term: Term, rows: [u32], height: Int) -> Axis {
 
 // Returns keys that are in the same order, and are below their own number.
 fn renumbered(keys: Codes) -> Codes {
+  claim result.size() == keys.size()
+
   var order = List.filled_by(keys.size(), i => (keys.at(i), u32(i)))
   order.sort_by_int(((key, _)) => key)
   var numbers = List.filled(order.size, u32(0)), number: u32 = 0, out = Codes(0, 0)
@@ -123,6 +175,8 @@ pub fn count_ordered(
   edit partners: [u32],
   least_height: Int = 128,
 ) -> Int {
+  require not orders.is_empty()
+
   height = band_height(columns, orders, rows.size, least_height)
   terms = orders.sorted_by(term => -columns[term.column].distinct_count)
   axes = terms.map(term => Axis(columns[term.column], term, rows, height))
@@ -173,58 +227,166 @@ fn count_strips(axes: [Axis], index: Size, edit partners: [u32]) -> Int {
 // Counts the pairs that share no band, from a table of how many rows are below each cell of the
 // grid on every axis. Each axis has a spare place, since a row is entered a step above its cell.
 simd fn count_settled(axes: [Axis], row_count: Size, edit partners: [u32]) -> Int {
-  if axes.any(axis => axis.band_count == 1) { return 0 }
-  var cells = List.filled(row_count, u32(0)), strides: List<Size> = [1]
-  for axis in axes {
-    stride = strides[strides.size - 1]
-    strides.push(stride * (axis.band_count + 1))
-    (step, last) = (u32(stride), u32(axis.band_count - 1))
-    if axis.is_greater {
-      axis.bands().each((i, band) => { cells[i] += step * band })
-    } else {
-      axis.bands().each((i, band) => { cells[i] += step * (last - band) })
+  proved require axes.size >= 1, every axis in axes { axis.keys.size() == row_count }
+  claim result == count_ahead(axes, axes.size, row_count)
+
+  if axes.any(axis => axis.band_count == 1) {
+    prove every first in 0..row_count {
+      range_list(0, row_count).count(second => is_ahead(axes, axes.size, first, second)) == 0
     }
+
+    return 0
   }
 
+  (cells, strides) = place_in_cells(axes, row_count)
   cell_count = strides[strides.size - 1]
   step = strides.sum() - cell_count
+  spec entries = entries_of(axes, row_count)
   var below = List.filled(cell_count, u32(0)), total = 0
-  for cell in cells { below[cell + step] += 1 }
-  accumulate(edit below, strides)
-  for cell in cells { total += below[cell] }
+  for done, cell in cells {
+    invariant is_histogram(below, entries[..done])
+
+    below[cell + step] += 1
+  }
+
+  prove entries[..row_count] == entries and dimensions(axes)[..axes.size] == dimensions(axes)
+  accumulate(edit below, strides, proof_only(dimensions(axes)), proof_only(entries))
+  for done, cell in cells {
+    invariant total == range_list(0, done).sum(
+      first => range_list(0, row_count).count(second => is_ahead(axes, axes.size, first, second))
+    )
+
+    proof counts_lower_bands(axes, row_count, below, done)
+    total += below[cell]
+  }
+
   if partners.is_empty() { return total }
 
   // The rows above a cell are those below it when the grid is turned around.
   for i, cell in cells { partners[i] += below[cell] }
   below.fill(0)
   for cell in cells { below[cell_count - 1 - cell] += 1 }
-  accumulate(edit below, strides)
+  accumulate(edit below, strides, proof_only(dimensions(axes)), proof_only([]))
   for i, cell in cells { partners[i] += below[cell_count - 1 - step - cell] }
   total
 }
 
+// Returns each row's cell, and how far apart cells are on each axis, followed by their number.
+inline fn place_in_cells(axes: [Axis], row_count: Size) -> (List<u32>, List<Size>) {
+  proved require every axis in axes { axis.keys.size() == row_count }
+  claim result.0.size == row_count
+    and every row, cell in result.0 { cell == cell_of(axes, axes.size, row) }
+  claim are_strides(result.1, dimensions(axes), axes.size)
+  claim result.1.sum() == one_step(axes, axes.size) + result.1[axes.size]
+
+  var cells = List.filled(row_count, u32(0)), strides: List<Size> = [1]
+  for done, axis in axes {
+    invariant every row, cell in cells { cell == cell_of(axes, done, row) }
+    invariant are_strides(strides, dimensions(axes), done)
+      and strides.sum() == one_step(axes, done) + strides[done]
+
+    stride = strides[strides.size - 1]
+    strides.push(stride * (axis.band_count + 1))
+    proof volume_grows(dimensions(axes), done)
+    axis.add_places(u32(stride), edit cells)
+  }
+
+  (cells, strides)
+}
+
+inline fn Axis.add_places(self, stride: u32, edit cells: [u32]) {
+  proved require cells.size == @keys.size()
+  claim every row, cell in cells { cell == (old cells)[row] + @place(row) * stride }
+
+  last = u32(@band_count - 1)
+  if @is_greater {
+    @bands().each((i, band) => { cells[i] += stride * band })
+  } else {
+    @bands().each((i, band) => { cells[i] += stride * (last - band) })
+  }
+}
+
 // Sets each cell to the sum of those that are at or below it on every axis.
-simd fn accumulate(edit table: [u32], strides: [Size]) {
-  for start in 0..table.size by strides[1] {
+simd fn accumulate(
+  edit table: [u32],
+  strides: [Size],
+  axes: ProofOnly<List<Dimension>>,
+  entries: ProofOnly<List<Int>>,
+) {
+  proved require axes.size >= 1, are_strides(strides, axes, axes.size), table.size == volume(axes)
+  proved require every axis in axes { axis.length >= 1 and axis == running_sum(axis.length) }
+  claim if is_histogram(old table, entries) { is_complete(table, entries, axes) }
+
+  proof if is_histogram(table, entries) { histogram_tallies(table, entries, axes) }
+  for axis in 0..strides.size - 1 {
+    invariant not is_histogram(old table, entries) or tallies(table, entries, axes[..axis])
+
+    spec before = table
+    proof volume_grows(axes, axis)
+    proof volume_splits(axes, axis + 1)
+    if axis == 0 {
+      add_along_lines(edit table, strides[1])
+    } else {
+      add_across_lines(edit table, strides[axis], strides[axis + 1])
+    }
+
+    proof running_is_summed(before, table, strides[axis], axes[axis].length)
+    proof if is_histogram(old table, entries) { sums_next_axis(before, table, entries, axes, axis) }
+  }
+
+  prove axes[..axes.size] == axes
+  proof if is_histogram(old table, entries) { all_axes_tally(table, entries, axes) }
+}
+
+inline fn add_along_lines(edit table: [u32], length: Size) {
+  proved require length >= 1
+  claim is_running(old table, table, 1, length, table.size)
+
+  for start in 0..table.size by length {
+    invariant start % length == 0 and is_running(old table, table, 1, length, start)
+
     var running = 0
-    for edit cell in table[start..start + strides[1]] {
+    for k, edit cell in table[start..start + length] {
+      invariant is_running(old table, table, 1, length, start + k)
+      invariant running == if k == 0 { 0 } else { table[start + k - 1] }
+
+      proof in_slab(start, length, start + k)
       running += cell
       cell = u32(running)
     }
-  }
 
-  for axis in 1..strides.size - 1 {
-    stride = strides[axis]
-    for slab in 0..table.size by strides[axis + 1] {
-      for start in slab + stride..slab + strides[axis + 1] by stride {
-        add_to(table[start - stride..start], edit table[start..start + stride])
-      }
+    proof in_slab(start, length, start + length)
+  }
+}
+
+inline fn add_across_lines(edit table: [u32], stride: Size, span: Size) {
+  proved require 1 <= stride <= span, span % stride == 0
+  claim is_running(old table, table, stride, span, table.size)
+
+  for slab in 0..table.size by span {
+    invariant slab % span == 0 and is_running(old table, table, stride, span, slab)
+
+    prove every cell in slab..slab + span { cell % span == cell - slab } by {
+      in_slab(slab, span, cell)
     }
+
+    for start in slab + stride..slab + span by stride {
+      invariant (start - slab) % stride == 0
+        and start <= slab + span
+        and is_running(old table, table, stride, span, start)
+
+      proof slab_fits(start - slab, stride, span)
+      proof in_slab(start - slab, stride, start - slab + stride)
+      add_to(table[start - stride..start], edit table[start..start + stride])
+    }
+
+    proof in_slab(slab, span, slab + span)
   }
 }
 
 inline fn add_to(from: [u32], edit to: [u32]) {
   require from.size == to.size
+  claim every k, sum in to { sum == (old to)[k] + from[k] }
 
   for k in 0..to.size { to[k] += from[k] }
 }
