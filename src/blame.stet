@@ -1,6 +1,6 @@
 // Finds the few records that are in most of a rule's exceptions.
 import parallel
-import ./codes { Codes }
+import ./codes { Codes, rows_with }
 import ./columns { Column, block_rows }
 import ./counting
 import ./discovery { Finding }
@@ -9,7 +9,7 @@ import ./patterns { Pattern, Relation, Term }
 import ./row_masks {
   all_rows, codes_in, has_row, is_rising, keep_between, picks_by, select, take_equal,
 }
-import ./runs { Sorted, rows_with }
+import ./runs { Sorted }
 
 part proofs/blame
 

@@ -124,6 +124,38 @@ pub inline fn Codes.each(self, visit: fn(Int, u32)) {
   }
 }
 
+// The rows before `end` that have this code, in order.
+pub spec fn rows_with(codes: Codes, code: Int, end: Int) -> [Int] {
+  range_list(0, end).filter(row => codes.code(row) == code)
+}
+
+pub proof fn more_rows_with(codes: Codes, code: Int, end: Int, later_end: Int) {
+  require 0 <= end <= later_end
+  claim rows_with(codes, code, end).size <= rows_with(codes, code, later_end).size
+
+  range_list_join(0, end, later_end)
+}
+
+pub spec fn Codes.has_histogram(self, sizes: [u32]) -> Bool {
+  (every row in 0..@size() { @code(row) < sizes.size })
+    and every code, size in sizes { size == rows_with(self, code, @size()).size }
+}
+
+// Returns how often each code comes up. All are below `code_count`.
+pub fn Codes.histogram(self, code_count: Size) -> List<u32> {
+  claim result.size == code_count and @has_histogram(result)
+
+  var sizes = List.filled(code_count, u32(0))
+  @each((row, code) => {
+    invariant every earlier in 0..row { @code(earlier) < code_count }
+    invariant every each, size in sizes { size == rows_with(self, each, row).size }
+
+    sizes[code] += 1
+  })
+
+  sizes
+}
+
 // Returns the codes at these indexes, followed by zeros up to `size`.
 pub fn Codes.gathered(self, indexes: [u32], size: Size) -> Codes {
   claim result.size() == size and indexes.size <= size

@@ -2,9 +2,12 @@
 // into bands, which makes a grid of the rows. Two rows that share a band in some column are
 // compared by SIMD, in that band's strip. For any other two, every bit of the tile between their
 // cells would be the same, so those tiles are counted by their sizes.
-import ./codes { Codes }
+import ./codes { Codes, more_rows_with, rows_with }
 import ./columns { Column }
-import ./double_loop { count_both_ways }
+import ./double_loop {
+  both_within, both_none, both_permuted, both_replaced, both_same, both_split, both_swapped,
+  code_at, count_among, count_both_ways, holds, orders_go_one_way, term_holds,
+}
 import ./patterns { Term }
 import ./proofs/lattice {
   Dimension, all_axes_tally, cell_sum, divides, divides_twice, histogram_tallies, in_slab,
@@ -19,12 +22,14 @@ part proofs/grids
 // more than its keys, since each is a band.
 type Axis { keys: Codes, is_greater: Bool, band_count: Size, banding: Banding? }
   claim @band_count >= 1 and @bands_size() == @keys.size()
-  claim every row in 0..@keys.size() { @band_of(row) < @band_count }
+  claim @banding is not none or every row in 0..@keys.size() { @keys.code(row) < @band_count }
+  claim if @banding is some(banding) { banding.cuts.size == @band_count and banding.is_for(@keys) }
 
 type Banding {
   sizes: List<u32>,  // How many rows have each key.
   cuts: List<Band>,
-  bands: Codes,  // Each row's band.
+  bands: Codes,                   // Each row's band.
+  band_of: ProofOnly<List<u32>>,  // Each key's band.
 }
 
 fn Axis.bands(self) -> read Codes {
@@ -66,20 +71,34 @@ spec fn count_ahead(axes: [Axis], settled: Int, row_count: Int) -> Int {
 }
 
 // A stretch of the rows in order of key. A band isn't mixed if all its rows have the same key.
-data Band { start: Size, end: Size, is_mixed: Bool }
+data Band { start: Size, end: Size, is_mixed: Bool, keys: ProofOnly<(Size, Size)> }
 
 // Cuts the keys into bands of at most `height` rows, apart from a key that has more by itself.
 // Returns the bands, and the band of each key.
 fn cut_bands(sizes: [u32], height: Int) -> (List<Band>, List<u32>) {
-  claim result.0.size >= 1 and every band in result.1 { band < result.0.size }
+  claim result.0.size >= 1 and are_cuts(sizes, result.0, result.1)
 
   var bands = List<Band>(), band_of = List.filled(sizes.size, u32(0))
   var start: Size = 0, end: Size = 0, key_count = 0
+  spec var low = 0
   for key, size in sizes {
-    invariant every band in band_of { band <= bands.size }
+    invariant 0 <= low <= key and start == offset(sizes, low) and end == offset(sizes, key)
+    invariant key_count == count_used(sizes, low, key)
+    invariant every k in 0..key {
+      band_of[k] <= bands.size and (band_of[k] == bands.size) == (k >= low)
+    }
+
+    invariant every b, band in bands {
+      band.keys.1 <= low and is_cut(sizes, band_of[..key], b, band)
+    }
+
+    invariant every later in 0..key {
+      every earlier in 0..later { band_of[earlier] <= band_of[later] }
+    }
 
     if end + size - start > height and size > 0 and key_count > 0 {
-      bands.push(Band { start, end, is_mixed: key_count > 1 })
+      bands.push(Band { start, end, is_mixed: key_count > 1, keys: proof_only((low, key)) })
+      spec low = key
       (start, key_count) = (end, 0)
     }
 
@@ -88,7 +107,7 @@ fn cut_bands(sizes: [u32], height: Int) -> (List<Band>, List<u32>) {
     key_count += Int(size > 0)
   }
 
-  bands.push(Band { start, end, is_mixed: key_count > 1 })
+  bands.push(Band { start, end, is_mixed: key_count > 1, keys: proof_only((low, sizes.size)) })
   (bands, band_of)
 }
 
@@ -119,30 +138,66 @@ fn band_height(columns: [Column], orders: [Term], row_count: Size, least: Int) -
 }
 
 fn Axis.new(column: Column, term: Term, rows: [u32], height: Int) -> Axis {
-  claim result.keys.size() == rows.size
+  claim result.keys.size() == rows.size and result.is_greater == (term.relation == :greater)
+  claim every a, first in rows {
+    every b, second in rows {
+      (result.keys.code(a) < result.keys.code(b))
+        == (column.codes.code(first) < column.codes.code(second))
+    }
+  }
 
   var keys = column.codes.gathered(rows, rows.size), key_count = column.distinct_count + 1
   is_greater = term.relation == :greater
   if has_few_values(column, rows.size, height) {
+    prove every at in 0..keys.size() {
+      keys.code(at) == column.codes.code(rows[at]) and keys.code(at) < key_count
+    }
+
     return Axis { keys, is_greater, band_count: key_count, banding: none }
   }
 
   if key_count > 16 * rows.size { (keys, key_count) = (renumbered(keys), rows.size) }
-  var sizes = List.filled(key_count, u32(0))
-  keys.each((_, key) => { sizes[key] += 1 })
+  sizes = keys.histogram(key_count)
   (cuts, band_of) = cut_bands(sizes, height)
   bands = keys.translated(band_of, rows.size)
-  Axis { keys, is_greater, band_count: cuts.size, banding: Banding { sizes, cuts, bands } }
+  Axis {
+    keys,
+    is_greater,
+    band_count: cuts.size,
+    banding: Banding { sizes, cuts, bands, band_of: proof_only(band_of) },
+  }
 }
 
 // Returns keys that are in the same order, and are below their own number.
 fn renumbered(keys: Codes) -> Codes {
   claim result.size() == keys.size()
+  claim every a in 0..keys.size() {
+    every b in 0..keys.size() {
+      (result.code(a) < result.code(b)) == (keys.code(a) < keys.code(b))
+    }
+  }
 
   var order = List.filled_by(keys.size(), i => (keys.at(i), u32(i)))
+  prove every at in 0..keys.size() { order[at].1 == at }
   order.sort_by_int(((key, _)) => key)
+  prove every entry in order { entry.1 < order.size and entry.0 == keys.code(entry.1) }
+  prove every at in 0..keys.size() {
+    any entry in order { entry.1 == at }
+  }
+
   var numbers = List.filled(order.size, u32(0)), number: u32 = 0, out = Codes(0, 0)
   for i, (key, at) in order {
+    invariant every a in 0..i {
+      numbers[order[a].1] <= number
+        and (numbers[order[a].1] == number) == (order[a].0 == order[i - 1].0)
+    }
+
+    invariant every a in 0..i {
+      every b in 0..i {
+        (numbers[order[a].1] < numbers[order[b].1]) == (order[a].0 < order[b].0)
+      }
+    }
+
     number += u32(Int(i > 0 and key != order[i - 1].0))
     numbers[at] = number
   }
@@ -153,10 +208,27 @@ fn renumbered(keys: Codes) -> Codes {
 
 // Returns the positions of the rows in order of key.
 fn sorted_order(keys: Codes, sizes: [u32]) -> List<u32> {
+  proved require keys.has_histogram(sizes)
+  claim is_sorted_order(keys, sizes, result)
+
   var next = List.filled(sizes.size, u32(0)), total: u32 = 0
-  for key, size in sizes { (next[key], total) = (total, total + size) }
+  for key, size in sizes {
+    invariant total == offset(sizes, key) and every k in 0..key { next[k] == offset(sizes, k) }
+
+    (next[key], total) = (total, total + size)
+  }
+
   var order = List.filled(total, u32(0))
+  proof offsets_rise(sizes)
   keys.each((at, key) => {
+    invariant every each in 0..sizes.size {
+      placed = rows_with(keys, each, at)
+      next[each] == offset(sizes, each) + placed.size
+        and next[each] <= offset(sizes, each + 1)
+        and every k, row in placed { order[offset(sizes, each) + k] == row }
+    }
+
+    proof more_rows_with(keys, key, at + 1, keys.size())
     order[next[key]] = u32(at)
     next[key] += 1
   })
@@ -176,12 +248,18 @@ pub fn count_ordered(
   least_height: Int = 128,
 ) -> Int {
   require not orders.is_empty()
+  spec exact = count_among(columns, orders, rows)
+  claim if are_known_orders(columns, orders, rows) { result == exact or limit < result <= exact }
 
-  height = band_height(columns, orders, rows.size, least_height)
-  terms = orders.sorted_by(term => -columns[term.column].distinct_count)
-  axes = terms.map(term => Axis(columns[term.column], term, rows, height))
+  axes = axes_for(columns, orders, rows, band_height(columns, orders, rows.size, least_height))
   var total = count_settled(axes, rows.size, edit partners)
   for index in 0..axes.size {
+    invariant total
+      == count_ahead(axes, axes.size, rows.size)
+        + count_ahead(axes, 0, rows.size)
+        - count_ahead(axes, index, rows.size)
+
+    proof settling_leaves_fewer(axes, index, rows.size)
     if total > limit { break }
     total += count_strips(axes, index, edit partners)
   }
@@ -189,29 +267,50 @@ pub fn count_ordered(
   total
 }
 
+pub spec fn are_known_orders(columns: [Column], orders: [Term], rows: [u32]) -> Bool {
+  every term in orders {
+    term.relation.is_order() and every row in rows { code_at(columns, term.column, row) != 0 }
+  }
+}
+
+fn axes_for(columns: [Column], orders: [Term], rows: [u32], height: Int) -> List<Axis> {
+  claim result.size == orders.size and every axis in result { axis.keys.size() == rows.size }
+  claim if not orders.is_empty() and are_known_orders(columns, orders, rows) {
+    count_ahead(result, 0, rows.size) == count_among(columns, orders, rows)
+  }
+
+  terms = orders.sorted_by(term => -columns[term.column].distinct_count)
+  var axes = List<Axis>()
+  for term in terms { axes.push(Axis(columns[term.column], term, rows, height)) }
+  proof if not orders.is_empty() and are_known_orders(columns, orders, rows) {
+    prove every i, axis in axes { axis.stands_for(columns, terms[i], rows) }
+    axes_stand_for_terms(columns, orders, terms, rows, axes)
+  }
+
+  axes
+}
+
 // Counts the pairs that share a band on this axis, and on no earlier one.
 fn count_strips(axes: [Axis], index: Size, edit partners: [u32]) -> Int {
+  proved require index < axes.size
+  spec row_count = axes[index].keys.size()
+  claim result == count_ahead(axes, index, row_count) - count_ahead(axes, index + 1, row_count)
+
   own = axes[index]
+  proof strips_are_the_difference(axes, index)
   banding = own.banding else return 0
   if not banding.cuts.any(band => band.is_mixed) { return 0 }
   order = sorted_order(own.keys, banding.sizes)
   padded_size = order.size + strips.padding
   keys = own.keys.gathered(order, padded_size)
-  var others = List<Ordering>()
-  for i, axis in axes {
-    if i == index { continue }
-    codes = if i < index {
-      axis.bands().gathered(order, padded_size)
-    } else {
-      axis.keys.gathered(order, padded_size)
-    }
-
-    others.push(Ordering { codes, rises: axis.is_greater == own.is_greater })
-  }
-
+  others = orderings(axes, index, order, padded_size)
   var counts = List.filled(if partners.is_empty() { 0 } else { padded_size }, u32(0))
   var counter = strips.Counter(), total = 0
-  for band in banding.cuts {
+  proof no_strips_yet(axes, index)
+  for done, band in banding.cuts {
+    invariant total == count_in_strips(axes, index, done)
+
+    proof next_strip(axes, index, banding, done, order, keys, others)
     if band.is_mixed {
       total += counter.count(keys, others, band.start, band.end, edit counts)
     }
@@ -222,6 +321,28 @@ fn count_strips(axes: [Axis], index: Size, edit partners: [u32]) -> Int {
   }
 
   total
+}
+
+// Returns the other axes in this one's order. Earlier ones are compared by their bands.
+fn orderings(axes: [Axis], index: Size, order: [u32], padded_size: Size) -> List<Ordering> {
+  proved require index < axes.size
+  claim are_orderings(axes, index, order, result, axes.size)
+
+  var others = List<Ordering>()
+  for i, axis in axes {
+    invariant are_orderings(axes, index, order, others, i)
+
+    if i == index { continue }
+    codes = if i < index {
+      axis.bands().gathered(order, padded_size)
+    } else {
+      axis.keys.gathered(order, padded_size)
+    }
+
+    others.push(Ordering { codes, rises: axis.is_greater == axes[index].is_greater })
+  }
+
+  others
 }
 
 // Counts the pairs that share no band, from a table of how many rows are below each cell of the

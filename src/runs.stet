@@ -1,7 +1,7 @@
 // Sorts the rows by each column, so that those with the same value are together in a run. A pattern
 // that needs equal values in a column can only match pairs within that column's runs.
 import parallel
-import ./codes { Codes }
+import ./codes { Codes, more_rows_with, rows_with }
 import ./columns { Column, are_in_table }
 import ./double_loop { code_at, count_among, holds, matches, pairs }
 import ./patterns { Term, without_lead }
@@ -39,11 +39,6 @@ pub spec fn Runs.matches_in(self, columns: [Column], terms: [Term], start: Int, 
   claim result >= 0
 
   range_list(start, end).sum(index => count_among(columns, terms, @members(index)))
-}
-
-// The rows before `end` that have this code, in order.
-pub spec fn rows_with(codes: Codes, code: Int, end: Int) -> [Int] {
-  range_list(0, end).filter(row => codes.code(row) == code)
 }
 
 // Each value that's repeated in the column has a run, which has just its rows.
@@ -93,7 +88,7 @@ fn sort_column(column: Column, short_size: ShortSize) -> Runs {
   claim result.groups(column)
   claim every row in result.rows { row < column.row_count }
 
-  var sizes = count_codes(column)
+  var sizes = column.codes.histogram(column.distinct_count + 1)
   repeated = repeated_codes(sizes)
   bounds = bounds_of(sizes, repeated)
   var next = take sizes
@@ -116,23 +111,6 @@ fn sort_column(column: Column, short_size: ShortSize) -> Runs {
 
   proof unfold runs.groups(column)
   runs
-}
-
-// Returns how many rows have each code. The count for 0 includes the padding.
-fn count_codes(column: Column) -> List<u32> {
-  claim result.size == column.distinct_count + 1
-  claim every code in 1..result.size {
-    result[code] == rows_with(column.codes, code, column.codes.size()).size
-  }
-
-  var sizes = List.filled(column.distinct_count + 1, u32(0))
-  column.codes.each((row, code) => {
-    invariant every each in 0..sizes.size { sizes[each] == rows_with(column.codes, each, row).size }
-
-    sizes[code] += 1
-  })
-
-  sizes
 }
 
 // Returns the codes that two or more rows have, commonest first.

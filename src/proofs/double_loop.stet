@@ -14,3 +14,157 @@ pub proof fn same_sums(one: Int, other: Int, size: Int, f: fn(Int) -> Int, g: fn
 
   if size > 0 { same_sums(one, other, size - 1, f, g) }
 }
+
+// Facts about `count_both_ways`.
+
+pub proof fn both_split(
+  items: [Int],
+  whole: fn(Int, Int) -> Bool,
+  one: fn(Int, Int) -> Bool,
+  other: fn(Int, Int) -> Bool,
+) {
+  require every a in items {
+    every b in items { Int(whole(a, b)) == Int(one(a, b)) + Int(other(a, b)) }
+  }
+
+  claim count_both_ways(items, whole) == count_both_ways(items, one) + count_both_ways(items, other)
+
+  prove every a in items {
+    items.count(b => whole(a, b)) == items.count(b => one(a, b)) + items.count(b => other(a, b))
+  }
+}
+
+pub proof fn both_same(items: [Int], one: fn(Int, Int) -> Bool, other: fn(Int, Int) -> Bool) {
+  require every a in items {
+    every b in items { one(a, b) == other(a, b) }
+  }
+
+  claim count_both_ways(items, one) == count_both_ways(items, other)
+
+  prove every a in items { items.count(b => one(a, b)) == items.count(b => other(a, b)) }
+}
+
+pub proof fn both_none(items: [Int], passes: fn(Int, Int) -> Bool) {
+  require every a in items {
+    every b in items { not passes(a, b) }
+  }
+
+  claim count_both_ways(items, passes) == 0
+
+  prove every a in items { items.count(b => passes(a, b)) == 0 }
+}
+
+pub proof fn both_swapped(items: [Int], passes: fn(Int, Int) -> Bool) {
+  claim count_both_ways(items, passes) == count_both_ways(items, (a, b) => passes(b, a))
+
+  sum_by_rows_or_columns(
+    items,
+    items,
+    (a, b) => Int(passes(a, b)),
+    a => items.count(b => passes(a, b)),
+    b => items.count(a => passes(a, b)),
+  )
+}
+
+pub proof fn both_within(
+  items: [Int],
+  keeps: fn(Int) -> Bool,
+  passes: fn(Int, Int) -> Bool,
+  both: fn(Int, Int) -> Bool,
+) {
+  require every a in items {
+    every b in items { both(a, b) == (keeps(a) and keeps(b) and passes(a, b)) }
+  }
+
+  claim count_both_ways(items.filter(keeps), passes) == count_both_ways(items, both)
+
+  kept = items.filter(keeps)
+  filter_sum(items, keeps, a => kept.count(b => passes(a, b)))
+  prove every a in items {
+    items.count(b => both(a, b)) == if keeps(a) { kept.count(b => passes(a, b)) } else { 0 }
+  } by {
+    filter_sum(items, keeps, b => Int(passes(a, b)))
+    if keeps(a) {
+      prove every b in items {
+        Int(both(a, b)) == if keeps(b) { Int(passes(a, b)) } else { 0 }
+      }
+    } else {
+      prove every b in items { not both(a, b) }
+    }
+  }
+}
+
+pub proof fn both_permuted(one: [Int], other: [Int], passes: fn(Int, Int) -> Bool) {
+  require is_permutation(one, other)
+  claim count_both_ways(one, passes) == count_both_ways(other, passes)
+
+  permutation_sum(one, other, a => one.count(b => passes(a, b)))
+  prove every a in other {
+    one.count(b => passes(a, b)) == other.count(b => passes(a, b))
+  }
+}
+
+// The items may be replaced by others, one for one, that pass together just when they do.
+pub proof fn both_replaced(
+  one: [Int],
+  other: [Int],
+  f: fn(Int, Int) -> Bool,
+  g: fn(Int, Int) -> Bool,
+) {
+  require one.size == other.size
+  require every i, a in one {
+    every j, b in one { f(a, b) == g(other[i], other[j]) }
+  }
+
+  claim count_both_ways(one, f) == count_both_ways(other, g)
+
+  prove every i, a in one { one.count(b => f(a, b)) == other.count(b => g(other[i], b)) } by {
+    twin = other[i]
+    same_terms(one, other, b => Int(f(a, b)), b => Int(g(twin, b)))
+  }
+
+  same_terms(one, other, a => one.count(b => f(a, b)), a => other.count(b => g(a, b)))
+}
+
+pub proof fn same_terms(one: [Int], other: [Int], f: fn(Int) -> Int, g: fn(Int) -> Int) {
+  require one.size == other.size, every i, a in one { f(a) == g(other[i]) }
+  claim one.sum(f) == other.sum(g)
+
+  if one.size > 0 { same_terms(one[..one.size - 1], other[..one.size - 1], f, g) }
+}
+
+pub proof fn both_are_pairs(items: [Int], passes: fn(Int, Int) -> Bool) {
+  claim count_both_ways(items, passes)
+    == pairs(items).count(pair => passes(pair.0, pair.1))
+      + pairs(items).count(pair => passes(pair.1, pair.0))
+      + items.count(a => passes(a, a))
+
+  if items.size == 0 { return }
+  (first, rest) = (items[0], items[1..])
+  both_are_pairs(rest, passes)
+  prove items == [first] + rest
+  prove every a in items {
+    items.count(b => passes(a, b)) == Int(passes(a, first)) + rest.count(b => passes(a, b))
+  }
+
+  prove rest.sum(a => items.count(b => passes(a, b)))
+    == rest.count(a => passes(a, first)) + count_both_ways(rest, passes)
+  prove pairs(items).count(pair => passes(pair.0, pair.1))
+    == rest.count(b => passes(first, b)) + pairs(rest).count(pair => passes(pair.0, pair.1))
+  prove pairs(items).count(pair => passes(pair.1, pair.0))
+    == rest.count(a => passes(a, first)) + pairs(rest).count(pair => passes(pair.1, pair.0))
+}
+
+// A pair can match a pattern that has an order only one way round.
+pub proof fn orders_go_one_way(columns: [Column], terms: [Term], rows: [Int]) {
+  require any term in terms { term.relation.is_order() }
+  claim count_among(columns, terms, rows)
+    == count_both_ways(rows, (a, b) => holds(columns, terms, a, b))
+
+  both_are_pairs(rows, (a, b) => holds(columns, terms, a, b))
+  prove rows.count(a => holds(columns, terms, a, a)) == 0
+  prove every pair in pairs(rows) {
+    Int(matches(columns, terms, pair.0, pair.1))
+      == Int(holds(columns, terms, pair.0, pair.1)) + Int(holds(columns, terms, pair.1, pair.0))
+  }
+}

@@ -12,13 +12,6 @@ spec fn never_falls(bounds: [u32]) -> Bool {
   }
 }
 
-proof fn more_rows_with(codes: Codes, code: Int, end: Int, later_end: Int) {
-  require 0 <= end <= later_end
-  claim rows_with(codes, code, end).size <= rows_with(codes, code, later_end).size
-
-  range_list_join(0, end, later_end)
-}
-
 proof fn padding_has_no_rows(column: Column, code: Int) {
   require code != 0
   claim rows_with(column.codes, code, column.codes.size())
