@@ -168,3 +168,73 @@ pub proof fn orders_go_one_way(columns: [Column], terms: [Term], rows: [Int]) {
       == Int(holds(columns, terms, pair.0, pair.1)) + Int(holds(columns, terms, pair.1, pair.0))
   }
 }
+
+// Facts about `count_among`.
+
+proof fn partners_kept(first: Int, rest: [Int], keeps: fn(Int) -> Bool) {
+  claim rest.map(other => (first, other)).filter(pair => keeps(pair.0) and keeps(pair.1))
+    == if keeps(first) { rest.filter(keeps).map(other => (first, other)) } else { [] }
+
+  if rest.size > 0 {
+    (most, last) = (rest[..rest.size - 1], rest[rest.size - 1])
+    partners_kept(first, most, keeps)
+    prove rest == most + [last]
+    prove rest.map(other => (first, other)) == most.map(other => (first, other)) + [(first, last)]
+  }
+}
+
+proof fn pairs_kept(rows: [Int], keeps: fn(Int) -> Bool) {
+  claim pairs(rows.filter(keeps)) == pairs(rows).filter(pair => keeps(pair.0) and keeps(pair.1))
+
+  if rows.size == 0 { return }
+  (first, rest) = (rows[0], rows[1..])
+  pairs_kept(rest, keeps)
+  prove rows == [first] + rest
+  prove rows.filter(keeps) == (if keeps(first) { [first] } else { [] }) + rest.filter(keeps)
+  partners_kept(first, rest, keeps)
+  prove not keeps(first) or rows.filter(keeps)[1..] == rest.filter(keeps)
+}
+
+pub proof fn count_kept(columns: [Column], terms: [Term], rows: [Int], keeps: fn(Int) -> Bool) {
+  claim count_among(columns, terms, rows.filter(keeps)) == pairs(rows)
+    .count(pair => keeps(pair.0) and keeps(pair.1) and matches(columns, terms, pair.0, pair.1))
+
+  pairs_kept(rows, keeps)
+  filter_sum(
+    pairs(rows),
+    pair => keeps(pair.0) and keeps(pair.1),
+    pair => Int(matches(columns, terms, pair.0, pair.1)),
+  )
+}
+
+pub proof fn number_of_pairs(rows: [Int]) {
+  claim 2 * pairs(rows).size == rows.size * (rows.size - 1)
+
+  if rows.size > 0 { number_of_pairs(rows[1..]) }
+}
+
+// Rows that differ in a column never match a pattern that needs it to be equal.
+pub proof fn splits_by_code(
+  columns: [Column],
+  terms: [Term],
+  rows: [Int],
+  column: Size,
+  code: Int,
+) {
+  require terms.has(Term { column, relation: :equal })
+
+  spec class = rows.filter(row => code_at(columns, column, row) == code)
+  claim count_among(columns, terms, rows)
+    == count_among(columns, terms, class)
+      + count_among(columns, terms, rows.filter(row => code_at(columns, column, row) != code))
+  claim (code != 0 and class.size >= 2) or count_among(columns, terms, class) == 0
+
+  count_kept(columns, terms, rows, row => code_at(columns, column, row) == code)
+  count_kept(columns, terms, rows, row => code_at(columns, column, row) != code)
+  prove every pair in pairs(rows) {
+    not matches(columns, terms, pair.0, pair.1)
+      or relates(:equal, code_at(columns, column, pair.0), code_at(columns, column, pair.1))
+  }
+
+  prove class.size >= 2 or pairs(class).size == 0 by { number_of_pairs(class) }
+}

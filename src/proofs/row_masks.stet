@@ -51,12 +51,12 @@ proof fn rows_in_word(mask: [u64], word: Int, bits: Int) {
   if bits > 0 { rows_in_word(mask, word, bits - 1) }
 }
 
-proof fn none_picked(rows: [u32], mask: [u64], from: Int, to: Int) {
+pub proof fn none_picked(rows: [u32], mask: [u64], from: Int, to: Int) {
   require 0 <= from <= to <= rows.size, every at in from..to { not has_row(mask, at) }
   claim picked(rows, mask, to) == picked(rows, mask, from)
 }
 
-proof fn all_picked(rows: [u32], mask: [u64], from: Int, to: Int) {
+pub proof fn all_picked(rows: [u32], mask: [u64], from: Int, to: Int) {
   require 0 <= from <= to <= rows.size, every at in from..to { has_row(mask, at) }
   claim picked(rows, mask, to) == picked(rows, mask, from) + rows[from..to]
 }
@@ -68,4 +68,25 @@ pub proof fn picks_by(rows: [u32], mask: [u64], end: Int, passes: fn(u32) -> Boo
   claim picked(rows, mask, end).size == range_list(0, end).count(at => has_row(mask, at))
 
   if end > 0 { picks_by(rows, mask, end - 1, passes) }
+}
+
+proof fn picks_in_order(rows: [u32], mask: [u64], end: Int) {
+  require 0 <= end <= rows.size, is_rising(rows)
+  claim picked(rows, mask, end).size == range_list(0, end).count(at => has_row(mask, at))
+  claim is_rising(picked(rows, mask, end))
+    and every row in picked(rows, mask, end) { row <= rows[end - 1] }
+  claim picked(rows, mask, end).size < end or picked(rows, mask, end) == rows[..end]
+
+  if end > 0 { picks_in_order(rows, mask, end - 1) }
+}
+
+pub proof fn counts_picked(rows: [u32], mask: [u64]) {
+  require is_mask_for(mask, rows.size), is_rising(rows)
+
+  spec members = picked(rows, mask, rows.size)
+  claim members.size == range_list(0, mask.size * 64).count(at => has_row(mask, at))
+  claim is_rising(members) and (members.size < rows.size or members == rows)
+
+  picks_in_order(rows, mask, rows.size)
+  range_list_join(0, rows.size, mask.size * 64)
 }

@@ -67,3 +67,10 @@ pub proof fn lead_is_always_given(sorted: Sorted, lead: Size, pattern: [Term]) {
     lead_is_given(sorted, lead, pattern, index)
   }
 }
+
+pub proof fn run_rises(sorted: Sorted, lead: Int, index: Int) {
+  require 0 <= lead < sorted.runs.size
+  claim is_rising(sorted.runs[lead].members(index))
+
+  if lead < sorted.columns.size { unfold sorted.runs[lead].groups(sorted.columns[lead]) }
+}
