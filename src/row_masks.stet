@@ -12,7 +12,12 @@ pub spec fn has_row(mask: [u64], row: Int) -> Bool {
   0 <= row < mask.size * 64 and has_bit(mask[row / 64], row % 64)
 }
 
+pub spec fn words_for(count: Int) -> Int {
+  (count + block_rows - 1) / block_rows * (block_rows / 64)
+}
+
 pub fn all_rows(count: Size) -> RowMask {
+  claim result.size == words_for(count)
   claim is_mask_for(result, count) and every row in 0..count { has_row(result, row) }
 
   var mask = List.filled(count.round_up(block_rows) / 64, u64(0))

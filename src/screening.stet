@@ -5,9 +5,23 @@ import masks { first_set_bit }
 import parallel
 import ./codes { Codes }
 import ./columns { Column }
-import ./patterns { Relation, Term }
-import ./row_masks { RowMask, all_rows, codes_in, count_rows, keep_between, take_equal }
-import ./runs { Sorted, pairs_among }
+import ./double_loop {
+  both_are_pairs, both_within, code_at, count_among, count_both_ways, fewer_pairs, holds,
+  term_holds, ways_of_holding,
+}
+import ./patterns { Relation, Term, without_lead }
+import ./proofs/lattice {
+  Dimension, all_axes_tally, cell_sum, divides, divides_twice, histogram_tallies, in_slab,
+  is_complete, is_histogram, is_summed, item, line_sum, place_of, reaches, reaches_last,
+  sums_next_axis, tallies, volume, volume_grows, volume_splits,
+}
+import ./row_masks {
+  RowMask, all_rows, codes_in, count_rows, has_row, is_mask_for, is_rising, keep_between,
+  ones_are_rows, take_equal, words_for,
+}
+import ./runs { Sorted, pairs_among, run_rises }
+
+part proofs/screening
 
 // A few bands are enough for most patterns, and the rest get a closer look. With no equal column,
 // there's one more column to cut into bands, so the first look is coarser still.
@@ -21,56 +35,105 @@ const max_classes = 64
 // Returns a number for each pattern that its matches in the long runs are at least. It stops
 // looking once that's over the pattern's budget.
 pub fn sure_counts(sorted: Sorted, lead: Size, wanted: [[Term]], budgets: [Int]) -> List<Int> {
-  runs = sorted.runs[lead]
-  var best = List.filled(wanted.size, 0), table = Table {}
+  require budgets.size == wanted.size
+  claim are_sure(sorted, lead, wanted, result)
+
+  var best = List.filled(wanted.size, 0)
   for band_count in band_counts(sorted, lead) {
-    var open = List<Tally>()
-    for position, budget in budgets {
-      if best[position] <= budget < runs.pair_count { open.push(Tally { position, count: 0 }) }
-    }
+    invariant are_sure(sorted, lead, wanted, best)
 
-    var pairs_seen = 0
-    for index in 0..runs.long_count {
-      if open.is_empty() { break }
-      run = runs.run(index)
-      groups = group_columns(
-        sorted.columns,
-        lead,
-        open.map(tally => wanted[tally.position]),
-        run,
-        band_count,
-      )
-      for edit tally in open {
-        tally.count += table.sure_count(groups, lead, wanted[tally.position], run.size)
-        best[tally.position] = max(best[tally.position], tally.count)
-      }
-
-      // A pattern that's on course for under half its budget is left to be counted exactly.
-      pairs_seen += pairs_among(run.size)
-      is_fair_sample = pairs_seen >= runs.pair_count / 16
-      share = F64(pairs_seen) / F64(runs.pair_count)
-      open.retain(tally => {
-        budget = budgets[tally.position]
-        tally.count <= budget
-          and not (is_fair_sample and F64(tally.count) < F64(budget) * share / 2.0)
-      })
-    }
+    look(sorted, lead, wanted, budgets, band_count, edit best)
   }
 
   best
 }
 
+pub spec fn are_sure(sorted: Sorted, lead: Size, wanted: [[Term]], counts: [Int]) -> Bool {
+  counts.size == wanted.size and every i, pattern in wanted {
+    0 <= counts[i] <= sorted.long_matches(lead, without_lead(pattern, lead))
+  }
+}
+
+// Looks at the patterns that are still in doubt with this many bands, and raises their best counts.
+fn look(
+  sorted: Sorted,
+  lead: Size,
+  wanted: [[Term]],
+  budgets: [Int],
+  band_count: Int,
+  edit best: [Int],
+) {
+  proved require are_sure(sorted, lead, wanted, best)
+  claim are_sure(sorted, lead, wanted, best)
+
+  runs = sorted.runs[lead]
+  var open = List<Tally>(), table = Table {}, pairs_seen = 0
+  for position, budget in budgets {
+    invariant every tally in open { tally.position < wanted.size and tally.count == 0 }
+
+    if best[position] <= budget < runs.pair_count { open.push(Tally { position, count: 0 }) }
+  }
+
+  for index in 0..runs.long_count {
+    invariant are_sure(sorted, lead, wanted, best)
+    invariant every tally in open { tally.is_sure(sorted, lead, wanted, index) }
+
+    if open.is_empty() { break }
+    run = runs.run(index)
+    proof run_rises(sorted, lead, index)
+    groups = group_columns(
+      sorted.columns,
+      lead,
+      open.map(tally => wanted[tally.position]),
+      run,
+      band_count,
+    )
+    for done, edit tally in open {
+      invariant are_sure(sorted, lead, wanted, best)
+      invariant every i, each in open { each.is_sure(sorted, lead, wanted, index + Int(i < done)) }
+
+      proof range_list_join(0, index + 1, runs.long_count)
+      tally.count += table.sure_count(sorted.columns, groups, lead, wanted[tally.position], run)
+      best[tally.position] = max(best[tally.position], tally.count)
+    }
+
+    // A pattern that's on course for under half its budget is left to be counted exactly.
+    pairs_seen += pairs_among(run.size)
+    is_fair_sample = pairs_seen >= runs.pair_count / 16
+    share = F64(pairs_seen) / F64(runs.pair_count)
+    open.retain(tally => {
+      budget = budgets[tally.position]
+      tally.count <= budget
+        and not (is_fair_sample and F64(tally.count) < F64(budget) * share / 2.0)
+    })
+  }
+}
+
 // Returns a number for each pattern that its count is at least, and is usually near. The patterns
 // have no equal column.
 pub fn close_counts(sorted: Sorted, wanted: [[Term]]) -> List<Int> {
+  claim result.size == wanted.size
+  claim every i, pattern in wanted {
+    result[i] <= count_among(
+      sorted.columns,
+      without_lead(pattern, sorted.columns.size),
+      range_list(0, sorted.row_count),
+    )
+  }
+
   lead = sorted.columns.size
   runs = sorted.runs[lead]
   if runs.long_count == 0 { return List.filled(wanted.size, 0) }
-  groups = group_columns(sorted.columns, lead, wanted, runs.rows, 10)
-  parallel.map(wanted, pattern => {
-    var table = Table {}
-    table.sure_count(groups, lead, pattern, runs.rows.size)
-  })
+  groups = group_columns(sorted.columns, lead, wanted, runs.run(0), 10)
+  parallel.map(wanted, pattern => sure_count(sorted.columns, groups, lead, pattern, runs.run(0)))
+}
+
+fn sure_count(columns: [Column], groups: [Groups], lead: Size, pattern: [Term], run: [u32]) -> Int {
+  proved require are_grouped(columns, groups, run)
+  claim result <= count_among(columns, without_lead(pattern, lead), run)
+
+  var table = Table {}
+  table.sure_count(columns, groups, lead, pattern, run)
 }
 
 data Tally { position: Size, count: Int }
@@ -89,6 +152,9 @@ fn group_columns(
   run: [u32],
   band_count: Int,
 ) -> List<Groups> {
+  proved require is_rising(run)
+  claim are_grouped(columns, result, run)
+
   var needs_classes = List.filled(columns.size, false), needs_bands = copy needs_classes
   for pattern in wanted {
     for term in pattern {
@@ -101,24 +167,37 @@ fn group_columns(
   }
 
   parallel.filled_by(columns.size, i => {
-    if not (needs_classes[i] or needs_bands[i]) { return Groups {} }
-    codes = codes_in(columns[i], run)
-    Groups {
-      classes: if needs_classes[i] { classes_of(codes, columns[i], run.size) } else { [] },
-      bands: if needs_bands[i] { bands_of(codes, columns[i], run.size, band_count) } else { [] },
-    }
+    group_column(columns[i], run, needs_classes[i], if needs_bands[i] { band_count } else { none })
   })
 }
 
-fn classes_of(codes: Codes, column: Column, row_count: Size) -> List<RowMask> {
+fn group_column(column: Column, run: [u32], needs_classes: Bool, band_count: Int?) -> Groups {
+  claim if is_rising(run) { result.are_of(column, run) }
+
+  if not needs_classes and band_count is none { return Groups {} }
+  codes = codes_in(column, run)
+  Groups {
+    classes: if needs_classes { classes_of(codes, run.size) } else { [] },
+    bands: if band_count is some(count) { bands_of(codes, column, run.size, count) } else { [] },
+  }
+}
+
+fn classes_of(codes: Codes, row_count: Size) -> List<RowMask> {
+  claim are_classes(result, row_count, codes)
+
   var left = all_rows(row_count), classes = List<RowMask>()
-  if column.missing_count > 0 { keep_between(edit left, codes, 1, column.distinct_count) }
   for word in 0..left.size {
+    invariant are_classes(classes, row_count, codes)
+      and is_left_over(left, classes, row_count, codes)
+
     while left[word] != 0 and classes.size < max_classes {
+      invariant are_classes(classes, row_count, codes)
+        and is_left_over(left, classes, row_count, codes)
+
       var class = List.filled(left.size, u64(0))
       code = codes.at(word * 64 + first_set_bit(left[word]))
       take_equal(edit left, edit class, codes, 0, code)
-      classes.push(class)
+      if code != 0 { classes.push(class) }
     }
   }
 
@@ -126,26 +205,43 @@ fn classes_of(codes: Codes, column: Column, row_count: Size) -> List<RowMask> {
 }
 
 fn bands_of(codes: Codes, column: Column, row_count: Size, band_count: Int) -> List<RowMask> {
+  claim are_bands(result, row_count, codes)
+
   var starts = List.filled_by(min(column.distinct_count, band_count), i => i + 1)
   if column.distinct_count > band_count { starts = even_starts(codes, row_count, band_count) }
-  List.filled_by(starts.size, i => {
+  prove are_starts(starts)
+  var bands = List<RowMask>()
+  for i, start in starts {
+    invariant are_bands(bands, row_count, codes)
+    invariant every band in bands {
+      every at in 0..row_count {
+        not has_row(band, at) or i == starts.size or codes.code(at) < starts[i]
+      }
+    }
+
     var band = all_rows(row_count)
     end = starts.get(i + 1) else (column.distinct_count + 1)
-    keep_between(edit band, codes, starts[i], end - 1)
-    band
-  })
+    keep_between(edit band, codes, start, end - 1)
+    bands.push(band)
+  }
+
+  bands
 }
 
 const samples_per_band = 6
 
 // Returns the lowest code of each band, so that they have about equal shares of a sample.
 fn even_starts(codes: Codes, row_count: Size, band_count: Int) -> List<Int> {
+  claim are_starts(result)
+
   sample_size = samples_per_band * band_count
   var sample = List.filled_by(sample_size, i => codes.at(i * row_count / sample_size))
   sample.sort()
   var starts: List<Int> = [1], filled = 0
   for same in sample.chunks_by(code => code) {
-    if same[0] == 0 { continue }
+    invariant starts.size >= 1 and are_starts(starts)
+
+    if same[0] < starts[starts.size - 1] { continue }
     if filled > 0 and filled + same.size / 2 >= samples_per_band {
       starts.push(same[0])
       filled = 0
@@ -163,97 +259,232 @@ type Table { terms: List<Term> = [], sizes: List<Int> = [], partners: List<Int> 
 
 fn Table.sure_count(
   edit self,
+  columns: [Column],
   groups: [Groups],
   lead: Size,
   pattern: [Term],
-  row_count: Size,
+  run: [u32],
 ) -> Int {
+  proved require are_grouped(columns, groups, run)
+  claim result <= count_among(columns, without_lead(pattern, lead), run)
+
   @terms.clear()
   var cell_count = 1
-  for term in pattern {
-    if term.column == lead and term.relation is :equal { continue }
+  for done, term in pattern {
+    invariant @terms == without_lead(pattern[..done], lead) and have_groups(groups, @terms)
+
+    if term.is_given(lead) { continue }
     @terms.push(term)
     cell_count *= groups[term.column].for_relation(term.relation).size
 
     // With more cells than this, it's quicker to count the pattern exactly.
-    if cell_count == 0 or cell_count * (6 + row_count / 512) > 10 * row_count + 200 { return 0 }
+    if cell_count == 0 or cell_count * (6 + run.size / 512) > 10 * run.size + 200 { return 0 }
   }
 
   if @terms.size < 2 { return 0 }
-  @sizes.clear()
-  for mask in groups[@terms[0].column].for_relation(@terms[0].relation) {
-    add_sizes(mask, groups, @terms[1..], edit @sizes)
-  }
+  spec entries = entries_of(groups, @terms, run.size)
+  fill_sizes(columns, groups, @terms, run, edit @sizes)
 
   // Each cell gets the number of rows that its own rows stand in the pattern's relations to.
   @partners.clear()
   @partners.extend(@sizes)
-  var stride = 1
-  for term in reverse @terms {
-    length = groups[term.column].for_relation(term.relation).size
-    spread(edit @partners, stride, length, term.relation)
-    stride *= length
+  spread_all(edit @partners, groups, @terms, proof_only(entries))
+  var count = 0
+  for i, size in @sizes {
+    invariant count == dot(@sizes, @partners, i)
+
+    count += size * @partners[i]
   }
 
-  var count = 0
-  for i, size in @sizes { count += size * @partners[i] }
+  proof dot_counts_both_ways(@sizes, @partners, entries, dimensions(groups, @terms))
+  proof sure_pairs_match(columns, groups, @terms, run)
   if @terms.any(term => term.relation.is_order()) { return count }
   with_themselves = if @terms.any(term => term.relation is :unequal) { 0 } else { @sizes.sum() }
   (count - with_themselves) / 2
 }
 
+// Works out how many rows are in each cell.
+fn fill_sizes(
+  _columns: [Column],
+  groups: [Groups],
+  terms: [Term],
+  _run: [u32],
+  edit sizes: List<Int>,
+) {
+  proved require are_grouped(_columns, groups, _run), have_groups(groups, terms), terms.size >= 2
+  claim sizes.size == volume(dimensions(groups, terms))
+    and is_histogram(sizes, entries_of(groups, terms, _run.size))
+
+  spec all = range_list(0, _run.size)
+  sizes.clear()
+  proof groups_are_apart(_columns, groups, terms, _run)
+  for done, mask in groups[terms[0].column].for_relation(terms[0].relation) {
+    invariant sizes == cell_sizes(groups, terms, all, done * volume(dimensions(groups, terms[1..])))
+
+    add_sizes(mask, groups, terms[1..], edit sizes)
+    proof next_group(groups, terms, all, done)
+    proof range_list_join(0, _run.size, mask.size * 64)
+    prove members_of(mask) == all.filter(at => has_row(mask, at))
+  }
+
+  proof sizes_are_histogram(groups, terms, _run.size)
+}
+
 // Adds the number of rows that `within` has in each cell of the terms' groups.
 simd fn add_sizes(within: [u64], groups: [Groups], terms: [Term], edit sizes: List<Int>) {
-  for mask in groups[terms[0].column].for_relation(terms[0].relation) {
+  proved require terms.size >= 1, within.size % 8 == 0, are_apart(groups, terms, within.size)
+  claim sizes
+    == old sizes + cell_sizes(groups, terms, members_of(within), volume(dimensions(groups, terms)))
+
+  for done, mask in groups[terms[0].column].for_relation(terms[0].relation) {
+    invariant sizes
+      == old sizes + cell_sizes(
+        groups,
+        terms,
+        members_of(within),
+        done * volume(dimensions(groups, terms[1..])),
+      )
+
+    spec members = members_of(within).filter(at => has_row(mask, at))
+    spec before = sizes
+    proof next_group(groups, terms, members_of(within), done)
+    proof shared_members(within, mask)
     words = mask[..within.size]
-    if terms.size > 1 {
-      var shared = copy within
-      for k in 0..shared.size { shared[k] &= words[k] }
-      if count_rows(shared) > 0 {
-        add_sizes(shared, groups, terms[1..], edit sizes)
-      } else {
-        var cell_count = 1
-        for term in terms[1..] {
-          cell_count *= groups[term.column].for_relation(term.relation).size
-        }
-
-        sizes.grow_by(cell_count, 0)
-      }
-
+    if terms.size == 1 {
+      prove words == mask and cell_size(groups, terms[1..], members, 0) == members.size
+      prove cell_sizes(groups, terms[1..], members, 1) == [members.size]
+      sizes.push(count_shared(within, words))
+      prove sizes == before + cell_sizes(groups, terms[1..], members, 1)
       continue
     }
 
-    var lanes = [0; 8]
-    for group in 0..within.size / 8 {
-      (ones, others) = (within[group * 8..group * 8 + 8], words[group * 8..group * 8 + 8])
-      for k in 0..8 { lanes[k] += (ones[k] & others[k]).count_ones() }
+    var shared = copy within
+    for k in 0..shared.size { shared[k] &= words[k] }
+    prove shared == both_of(within, mask)
+    if count_rows(shared) > 0 {
+      add_sizes(shared, groups, terms[1..], edit sizes)
+    } else {
+      sizes.grow_by(count_cells(groups, terms[1..]), 0)
     }
 
-    var size = 0
-    for k in 0..8 { size += lanes[k] }
-    sizes.push(size)
+    prove sizes
+      == before + cell_sizes(groups, terms[1..], members, volume(dimensions(groups, terms[1..])))
   }
+}
+
+inline fn count_shared(one: [u64], other: [u64]) -> Int {
+  proved require one.size % 8 == 0, other.size == one.size
+  claim result == both_of(one, other).sum(word => word.count_ones())
+
+  var lanes = [0; 8], size = 0
+  for group in 0..one.size / 8 {
+    invariant lanes.sum() == both_of(one, other)[..group * 8].sum(word => word.count_ones())
+
+    (ones, others) = (one[group * 8..group * 8 + 8], other[group * 8..group * 8 + 8])
+    for k in 0..8 {
+      invariant lanes.sum() == both_of(one, other)[..group * 8 + k].sum(word => word.count_ones())
+
+      lanes[k] += (ones[k] & others[k]).count_ones()
+    }
+  }
+
+  for k in 0..8 { size += lanes[k] }
+  size
+}
+
+fn count_cells(groups: [Groups], terms: [Term]) -> Int {
+  proved require have_groups(groups, terms)
+  claim result == volume(dimensions(groups, terms))
+
+  var count = 1
+  for i, term in reverse terms {
+    invariant count == volume(dimensions(groups, terms[i..]))
+
+    proof one_more_dimension(groups, terms, i)
+    count *= groups[term.column].for_relation(term.relation).size
+  }
+
+  count
+}
+
+fn spread_all(edit cells: [Int], groups: [Groups], terms: [Term], entries: ProofOnly<List<Int>>) {
+  spec axes = dimensions(groups, terms)
+  proved require have_groups(groups, terms),
+    cells.size == volume(axes),
+    is_histogram(cells, entries)
+  claim is_complete(cells, entries, axes)
+
+  var stride = 1
+  proof histogram_tallies(cells, entries, axes)
+  for i, term in reverse terms {
+    invariant stride == volume(axes[..terms.size - i])
+      and tallies(cells, entries, axes[..terms.size - i])
+
+    length = groups[term.column].for_relation(term.relation).size
+    spec before = cells
+    proof volume_grows(axes, terms.size - 1 - i)
+    proof volume_splits(axes, terms.size - i)
+    spread(edit cells, stride, length, term.relation)
+    proof sums_next_axis(before, cells, entries, axes, terms.size - 1 - i)
+    stride *= length
+  }
+
+  prove axes[..terms.size] == axes
+  proof all_axes_tally(cells, entries, axes)
 }
 
 // Along one axis, replaces each cell by the sum of those that it has this relation to.
 fn spread(edit cells: [Int], stride: Int, length: Int, relation: Relation) {
-  if relation is :equal { return }
-  for slab in 0..cells.size by stride * length {
-    for first in slab..slab + stride {
-      var total = 0, below = 0
-      for i in 0..length { total += cells[first + i * stride] }
-      for i in 0..length {
-        own = cells[first + i * stride]
-        cells[first + i * stride] = match relation {
-          :greater => below
-          :smaller => total - below - own
-          :unequal => total - own
-          :equal => own
-          :known => total
-        }
+  proved require stride >= 1, length >= 1, cells.size % (stride * length) == 0
+  claim is_summed(old cells, cells, stride, dimension(length, relation))
 
-        below += own
-      }
+  if relation is :equal {
+    proof equal_changes_nothing(cells, stride, length)
+    return
+  }
+
+  for slab in 0..cells.size by stride * length {
+    invariant slab % (stride * length) == 0
+      and is_spread(old cells, cells, stride, length, relation, slab, 0)
+
+    for first in slab..slab + stride {
+      invariant is_spread(old cells, cells, stride, length, relation, slab, first - slab)
+
+      spec before = cells
+      spread_line(edit cells, first, stride, length, relation)
+      proof one_more_line(old cells, before, cells, stride, length, relation, slab, first - slab)
     }
+
+    proof in_slab(slab, stride * length, slab + stride * length)
+  }
+}
+
+inline fn spread_line(edit cells: [Int], first: Int, stride: Int, length: Int, relation: Relation) {
+  proved require stride >= 1, length >= 1, first >= 0
+  claim is_line_spread(old cells, cells, first, stride, length, relation, length)
+
+  var total = 0, below = 0
+  for i in 0..length {
+    invariant total == line_total(cells, first, stride, i)
+
+    total += cells[first + i * stride]
+  }
+
+  for i in 0..length {
+    invariant below == line_total(old cells, first, stride, i)
+    invariant is_line_spread(old cells, cells, first, stride, length, relation, i)
+
+    proof divides(i, 0, stride)
+    proof line_by_totals(old cells, stride, dimension(length, relation), first, i, length)
+    own = cells[first + i * stride]
+    cells[first + i * stride] = match relation {
+      :greater => below
+      :smaller => total - below - own
+      :unequal => total - own
+      :equal => own
+      :known => total
+    }
+
+    below += own
   }
 }

@@ -163,10 +163,7 @@ pub proof fn orders_go_one_way(columns: [Column], terms: [Term], rows: [Int]) {
 
   both_are_pairs(rows, (a, b) => holds(columns, terms, a, b))
   prove rows.count(a => holds(columns, terms, a, a)) == 0
-  prove every pair in pairs(rows) {
-    Int(matches(columns, terms, pair.0, pair.1))
-      == Int(holds(columns, terms, pair.0, pair.1)) + Int(holds(columns, terms, pair.1, pair.0))
-  }
+  ways_of_holding(columns, terms, rows)
 }
 
 // Facts about `count_among`.
@@ -237,4 +234,54 @@ pub proof fn splits_by_code(
   }
 
   prove class.size >= 2 or pairs(class).size == 0 by { number_of_pairs(class) }
+}
+
+pub proof fn fewer_pairs(
+  items: [Int],
+  rows: [Int],
+  passes: fn(Int, Int) -> Bool,
+  columns: [Column],
+  terms: [Term],
+) {
+  require items.size == rows.size
+  require every i, a in items {
+    every j, b in items { not passes(a, b) or holds(columns, terms, rows[i], rows[j]) }
+  }
+
+  claim pairs(items).count(pair => passes(pair.0, pair.1))
+    <= pairs(rows).count(pair => holds(columns, terms, pair.0, pair.1))
+  claim pairs(items).count(pair => passes(pair.1, pair.0))
+    <= pairs(rows).count(pair => holds(columns, terms, pair.1, pair.0))
+
+  if items.size == 0 { return }
+  (item, row) = (items[0], rows[0])
+  fewer_pairs(items[1..], rows[1..], passes, columns, terms)
+  fewer_pass(items[1..], rows[1..], b => passes(item, b), b => holds(columns, terms, row, b))
+  fewer_pass(items[1..], rows[1..], a => passes(a, item), a => holds(columns, terms, a, row))
+}
+
+proof fn fewer_pass(one: [Int], other: [Int], f: fn(Int) -> Bool, g: fn(Int) -> Bool) {
+  require one.size == other.size, every i, a in one { not f(a) or g(other[i]) }
+  claim one.count(f) <= other.count(g)
+
+  if one.size > 0 { fewer_pass(one[..one.size - 1], other[..one.size - 1], f, g) }
+}
+
+// A matching pair holds in one order if the pattern has an order, and otherwise in both.
+pub proof fn ways_of_holding(columns: [Column], terms: [Term], rows: [Int]) {
+  spec ways = pairs(rows).count(pair => holds(columns, terms, pair.0, pair.1))
+    + pairs(rows).count(pair => holds(columns, terms, pair.1, pair.0))
+  claim ways <= 2 * count_among(columns, terms, rows)
+  claim if terms.any(term => term.relation.is_order()) { ways == count_among(columns, terms, rows) }
+
+  prove pairs(rows).count(pair => holds(columns, terms, pair.0, pair.1))
+    <= count_among(columns, terms, rows)
+  prove pairs(rows).count(pair => holds(columns, terms, pair.1, pair.0))
+    <= count_among(columns, terms, rows)
+  if terms.any(term => term.relation.is_order()) {
+    prove every pair in pairs(rows) {
+      Int(matches(columns, terms, pair.0, pair.1))
+        == Int(holds(columns, terms, pair.0, pair.1)) + Int(holds(columns, terms, pair.1, pair.0))
+    }
+  }
 }
