@@ -1,6 +1,6 @@
 // Finds the few records that are in most of a rule's exceptions.
 import parallel
-import ./codes { Codes, rows_with }
+import ./codes { Codes, rows_with, two_rows_with }
 import ./columns { Column, block_rows }
 import ./counting
 import ./discovery { Finding }

@@ -136,6 +136,15 @@ pub proof fn more_rows_with(codes: Codes, code: Int, end: Int, later_end: Int) {
   range_list_join(0, end, later_end)
 }
 
+pub proof fn two_rows_with(codes: Codes, end: Int, one: Int, other: Int) {
+  require 0 <= one < end, 0 <= other < end, one != other, codes.code(one) == codes.code(other)
+  claim rows_with(codes, codes.code(one), end).size >= 2
+
+  rows = rows_with(codes, codes.code(one), end)
+  prove range_list(0, end)[one] == one and range_list(0, end)[other] == other
+  prove rows.has(one) and rows.has(other)
+}
+
 pub spec fn Codes.has_histogram(self, sizes: [u32]) -> Bool {
   (every row in 0..@size() { @code(row) < sizes.size })
     and every code, size in sizes { size == rows_with(self, code, @size()).size }

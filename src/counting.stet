@@ -2,8 +2,8 @@
 // its equal columns, or in the whole table if it has none, since every other pair's bit would be 0.
 import parallel
 import ./long_runs
-import ./patterns { Pattern, Term }
-import ./runs { Sorted, pairs_among }
+import ./patterns { Pattern, Term, without_lead }
+import ./runs { Sorted, pairs_among, runs_have_all_matches }
 import ./screening
 import ./short_runs
 
@@ -12,36 +12,79 @@ pub data Entry { pattern: [Term], allowance: Int }
 
 // Returns how many pairs of rows match each pattern.
 pub fn count_pairs(sorted: Sorted, wanted: [Pattern]) -> List<Int> {
-  entries = wanted.map(pattern => Entry { pattern, allowance: pairs_among(sorted.row_count) })
+  claim result.size == wanted.size
+  claim every i, pattern in wanted { result[i] == sorted.matches_of(pattern) }
+
+  all_pairs = pairs_among(sorted.row_count)
+  entries = wanted.map(pattern => Entry { pattern, allowance: all_pairs })
   count_within(sorted, entries).map(count => count else panic("there are no more pairs than that"))
 }
 
 // Returns each pattern's count, or none if that's over its allowance. This isn't an estimate: a
 // pattern is dropped only once the matches that have really been seen are too many.
 pub fn count_within(sorted: Sorted, entries: [Entry]) -> List<Int?> {
+  claim result.size == entries.size
+  claim every i, entry in entries {
+    exact = sorted.matches_of(entry.pattern)
+    if result[i] is some(count) {
+      count == exact and count <= entry.allowance
+    } else {
+      exact > entry.allowance
+    }
+  }
+
   jobs = jobs_for(sorted, entries)
-  var open = parallel.map(jobs, job => screen(sorted, job, entries)).flatten()
+  var open = List<Tally>()
+  for done, tallies in parallel.map(jobs, job => screen(sorted, job, entries)) {
+    invariant every tally in open { tally.is_for_short_runs(sorted, entries) }
+    invariant every job in jobs[..done] {
+      every position in job.positions { is_open_or_over(sorted, entries, open, position) }
+    }
+
+    open.extend(tallies)
+  }
+
+  prove every position in 0..entries.size { is_open_or_over(sorted, entries, open, position) }
 
   // Patterns with more orders take longer, so they're started first.
   open.sort_by(tally => -entries[tally.position].pattern.count(term => term.relation.is_order()))
-  open.parallel_each((_, edit tally) => {
-    entry = entries[tally.position]
-    var no_partners = List<i32>()
-    tally.count += long_runs.count(
-      sorted,
-      tally.lead,
-      entry.pattern,
-      entry.allowance - tally.count,
-      edit no_partners,
-    )
-  })
-
+  totals = parallel.map(open, tally => total_of(sorted, entries[tally.position], tally))
   var counts: List<Int?> = List.filled(entries.size, none)
-  for tally in open {
-    if tally.count <= entries[tally.position].allowance { counts[tally.position] = tally.count }
+  for done, tally in open {
+    invariant every i, count in counts {
+      count is none
+        or (count == sorted.matches_of(entries[i].pattern) and not is_over(sorted, entries, i))
+    }
+
+    invariant every each in open[..done] {
+      counts[each.position] is not none or is_over(sorted, entries, each.position)
+    }
+
+    if totals[done] <= entries[tally.position].allowance { counts[tally.position] = totals[done] }
   }
 
   counts
+}
+
+spec fn is_over(sorted: Sorted, entries: [Entry], position: Int) -> Bool {
+  entries.get(position) is some(entry) and sorted.matches_of(entry.pattern) > entry.allowance
+}
+
+spec fn is_open_or_over(sorted: Sorted, entries: [Entry], open: [Tally], position: Int) -> Bool {
+  is_over(sorted, entries, position) or any tally in open { tally.position == position }
+}
+
+// Adds the matches in long runs to those in short ones, but may stop once that's over the
+// allowance.
+fn total_of(sorted: Sorted, entry: Entry, tally: Tally) -> Int {
+  spec exact = sorted.matches_of(entry.pattern)
+  claim if tally.has_short_runs(sorted, entry.pattern) {
+    result == exact or entry.allowance < result <= exact
+  }
+
+  var no_partners = List<i32>()
+  limit = entry.allowance - tally.count
+  tally.count + long_runs.count(sorted, tally.lead, entry.pattern, limit, edit no_partners)
 }
 
 // Entries that have the same lead, and so can share masks.
@@ -52,30 +95,106 @@ const whole_table_jobs = 4
 
 // The jobs with the most pairs come first, since they take longest.
 fn jobs_for(sorted: Sorted, entries: [Entry]) -> List<Job> {
+  claim every job in result { job.is_led(sorted, entries) }
+  claim every position in 0..entries.size { has_job(result, position) }
+
   var by_lead = List.filled(sorted.runs.size, List<Size>()), jobs = List<Job>()
-  for position, entry in entries { by_lead[sorted.lead(entry.pattern)].push(position) }
-  for lead, positions in by_lead {
-    if positions.is_empty() { continue }
-    job_count = if lead == sorted.columns.size { whole_table_jobs } else { 1 }
-    for share in positions.chunks(positions.size.ceil_div(job_count)) {
-      jobs.push(Job { lead, positions: copy share })
+  for position, entry in entries {
+    invariant every lead, positions in by_lead { are_led(sorted, entries, lead, positions) }
+    invariant every earlier in 0..position {
+      any positions in by_lead { positions.has(earlier) }
     }
+
+    lead = sorted.lead(entry.pattern)
+    by_lead[lead].push(position)
+    prove by_lead[lead].has(position)
+  }
+
+  for lead, positions in by_lead {
+    invariant every job in jobs { job.is_led(sorted, entries) }
+    invariant every earlier in by_lead[..lead] {
+      every position in earlier { has_job(jobs, position) }
+    }
+
+    job_count = if lead == sorted.columns.size { whole_table_jobs } else { 1 }
+    jobs.append(shared_out(lead, positions, job_count))
   }
 
   jobs.sorted_by(job => -sorted.runs[job.lead].pair_count)
 }
 
+fn shared_out(lead: Size, positions: [Size], job_count: Int) -> List<Job> {
+  claim every job in result {
+    job.lead == lead and every position in job.positions { positions.has(position) }
+  }
+
+  claim every position in positions { has_job(result, position) }
+
+  var jobs = List<Job>(), start: Size = 0
+  while start < positions.size {
+    invariant every job in jobs {
+      job.lead == lead and every position in job.positions { positions.has(position) }
+    }
+
+    invariant every position in positions[..start] { has_job(jobs, position) }
+
+    end = min(start + positions.size.ceil_div(job_count), positions.size)
+    jobs.push(Job { lead, positions: copy positions[start..end] })
+    prove every at in start..end { jobs[jobs.size - 1].positions[at - start] == positions[at] }
+    start = end
+  }
+
+  jobs
+}
+
+spec fn are_led(sorted: Sorted, entries: [Entry], lead: Size, positions: [Size]) -> Bool {
+  every position in positions {
+    position < entries.size and sorted.can_lead(lead, entries[position].pattern)
+  }
+}
+
+spec fn Job.is_led(self, sorted: Sorted, entries: [Entry]) -> Bool {
+  are_led(sorted, entries, @lead, @positions)
+}
+
+spec fn has_job(jobs: [Job], position: Int) -> Bool {
+  any job in jobs {
+    any each in job.positions { each == position }
+  }
+}
+
 // An entry's matches so far.
 data Tally { position: Size, lead: Size, count: Int }
 
+spec fn Tally.has_short_runs(self, sorted: Sorted, pattern: [Term]) -> Bool {
+  sorted.is_split_by(@lead, pattern)
+    and @count == sorted.short_matches(@lead, without_lead(pattern, @lead))
+}
+
+spec fn Tally.is_for_short_runs(self, sorted: Sorted, entries: [Entry]) -> Bool {
+  entries.get(@position) is some(entry) and @has_short_runs(sorted, entry.pattern)
+}
+
 // Returns the job's entries that may be within their allowances, with their counts in short runs.
 fn screen(sorted: Sorted, job: Job, entries: [Entry]) -> List<Tally> {
+  proved require job.is_led(sorted, entries)
+  claim every tally in result { tally.is_for_short_runs(sorted, entries) }
+  claim every position in job.positions { is_open_or_over(sorted, entries, result, position) }
+
   wanted = job.positions.map(position => entries[position].pattern)
-  var budgets = job.positions.map(position => entries[position].allowance)
-  for i, count in screening.sure_counts(sorted, job.lead, wanted, budgets) { budgets[i] -= count }
+  allowances = job.positions.map(position => entries[position].allowance)
+  sure = screening.sure_counts(sorted, job.lead, wanted, allowances)
+  var budgets = copy allowances
+  for i, count in sure { budgets[i] -= count }
   var left = copy budgets, open = List<Tally>()
   short_runs.spend(sorted, job.lead, wanted, edit left)
   for i, position in job.positions {
+    invariant every tally in open { tally.is_for_short_runs(sorted, entries) }
+    invariant every earlier in job.positions[..i] {
+      is_open_or_over(sorted, entries, open, earlier)
+    }
+
+    proof runs_have_all_matches(sorted, job.lead, wanted[i])
     if left[i] >= 0 {
       open.push(Tally { position, lead: job.lead, count: budgets[i] - left[i] })
     }

@@ -1,9 +1,9 @@
 // Sorts the rows by each column, so that those with the same value are together in a run. A pattern
 // that needs equal values in a column can only match pairs within that column's runs.
 import parallel
-import ./codes { Codes, more_rows_with, rows_with }
+import ./codes { Codes, more_rows_with, rows_with, two_rows_with }
 import ./columns { Column, are_in_table }
-import ./double_loop { code_at, count_among, holds, matches, pairs }
+import ./double_loop { code_at, count_among, holds, matches, number_of_pairs, pairs, count_kept }
 import ./patterns { Term, without_lead }
 import ./row_masks { is_rising }
 import ./sheets { Sheet }
@@ -253,6 +253,11 @@ pub fn Sorted.new(sheet: Sheet, short_size: ShortSize = max_short_size) -> Sorte
 pub spec fn Sorted.can_lead(self, lead: Size, pattern: [Term]) -> Bool {
   pattern.all(term => term.column < @columns.size)
     and (lead == @columns.size or any term in pattern { term.is_given(lead) })
+}
+
+// How many of the table's pairs match a pattern, by the plain double loop.
+pub spec fn Sorted.matches_of(self, pattern: [Term]) -> Int {
+  count_among(@columns, pattern, range_list(0, @row_count))
 }
 
 // The pairs in the lead's short runs that match the pattern, and those in its long runs.

@@ -39,12 +39,3 @@ proof fn conflicts_are_in_run(
     }
   }
 }
-
-proof fn two_rows_with(codes: Codes, end: Int, one: Int, other: Int) {
-  require 0 <= one < end, 0 <= other < end, one != other, codes.code(one) == codes.code(other)
-  claim rows_with(codes, codes.code(one), end).size >= 2
-
-  rows = rows_with(codes, codes.code(one), end)
-  prove range_list(0, end)[one] == one and range_list(0, end)[other] == other
-  prove rows.has(one) and rows.has(other)
-}

@@ -54,17 +54,123 @@ pub proof fn lead_is_given(sorted: Sorted, lead: Size, pattern: [Term], index: I
   }
 }
 
-pub proof fn lead_is_always_given(sorted: Sorted, lead: Size, pattern: [Term]) {
-  require sorted.can_lead(lead, pattern)
-  claim sorted.short_matches(lead, without_lead(pattern, lead))
-    == sorted.short_matches(lead, pattern)
+pub spec fn Sorted.is_split_by(self, lead: Size, pattern: [Term]) -> Bool {
+  rest = without_lead(pattern, lead)
+  @matches_of(pattern) == @short_matches(lead, rest) + @long_matches(lead, rest)
+}
 
-  runs = sorted.runs[lead]
-  prove every index in runs.long_count..runs.count() {
-    count_among(sorted.columns, without_lead(pattern, lead), runs.members(index))
+// All of a pattern's matches are within the runs of its lead.
+pub proof fn runs_have_all_matches(sorted: Sorted, lead: Size, pattern: [Term]) {
+  require sorted.can_lead(lead, pattern)
+  claim sorted.is_split_by(lead, pattern)
+
+  (runs, rest) = (sorted.runs[lead], without_lead(pattern, lead))
+  prove every index in 0..runs.count() {
+    count_among(sorted.columns, rest, runs.members(index))
       == count_among(sorted.columns, pattern, runs.members(index))
   } by {
     lead_is_given(sorted, lead, pattern, index)
+  }
+
+  prove runs.matches_in(sorted.columns, rest, 0, runs.count())
+    == runs.matches_in(sorted.columns, pattern, 0, runs.count())
+  range_list_join(0, runs.long_count, runs.count())
+  if lead < sorted.columns.size { all_runs(sorted, lead, pattern) }
+}
+
+spec fn run_of(runs: Runs, column: Column, row: Int) -> Int {
+  runs.index_of.code(column.codes.code(row))
+}
+
+proof fn match_is_in_run(sorted: Sorted, lead: Size, pattern: [Term], one: Int, other: Int) {
+  require lead < sorted.columns.size,
+    sorted.can_lead(lead, pattern),
+    0 <= one < other < sorted.row_count
+  require matches(sorted.columns, pattern, one, other)
+
+  spec (runs, column) = (sorted.runs[lead], sorted.columns[lead])
+  claim column.codes.code(one) == column.codes.code(other)
+    and run_of(runs, column, one) < runs.count()
+  claim runs.code_of(column, run_of(runs, column, one)) == column.codes.code(one)
+
+  code = column.codes.code(one)
+  prove code == column.codes.code(other) and 1 <= code <= column.distinct_count
+  two_rows_with(column.codes, sorted.row_count, one, other)
+  unfold runs.groups(column)
+  prove runs.members(run_of(runs, column, one)) == rows_with(column.codes, code, sorted.row_count)
+  prove column.codes.code(rows_with(column.codes, code, sorted.row_count)[0]) == code
+}
+
+proof fn pairs_rise(from: Int, to: Int) {
+  claim every pair in pairs(range_list(from, to)) { from <= pair.0 < pair.1 < to }
+  decreases to - from
+
+  if from < to {
+    pairs_rise(from + 1, to)
+    prove range_list(from, to)[1..] == range_list(from + 1, to)
+  }
+}
+
+spec fn is_match_before(
+  sorted: Sorted,
+  runs: Runs,
+  column: Column,
+  pattern: [Term],
+  end: Int,
+  pair: (Int, Int),
+) -> Bool {
+  matches(sorted.columns, pattern, pair.0, pair.1) and run_of(runs, column, pair.0) < end
+}
+
+proof fn first_runs(sorted: Sorted, lead: Size, pattern: [Term], end: Int) {
+  require lead < sorted.columns.size,
+    sorted.can_lead(lead, pattern),
+    0 <= end <= sorted.runs[lead].count()
+  claim sorted.runs[lead].matches_in(sorted.columns, pattern, 0, end)
+    == pairs(range_list(0, sorted.row_count)).count(
+      pair => is_match_before(sorted, sorted.runs[lead], sorted.columns[lead], pattern, end, pair)
+    )
+
+  if end == 0 { return }
+  (runs, column, all) = (sorted.runs[lead], sorted.columns[lead], range_list(0, sorted.row_count))
+  (codes, code) = (column.codes, runs.code_of(column, end - 1))
+  first_runs(sorted, lead, pattern, end - 1)
+  prove runs.members(end - 1) == rows_with(codes, code, sorted.row_count)
+      and runs.index_of.code(code) == end - 1 by {
+    unfold runs.groups(column)
+  }
+
+  count_kept(sorted.columns, pattern, all, row => codes.code(row) == code)
+  pairs_rise(0, sorted.row_count)
+  prove every pair in pairs(all) {
+    Int(is_match_before(sorted, runs, column, pattern, end, pair))
+      == Int(is_match_before(sorted, runs, column, pattern, end - 1, pair)) + Int(
+        codes.code(pair.0) == code
+          and codes.code(pair.1) == code
+          and matches(sorted.columns, pattern, pair.0, pair.1)
+      )
+  } by {
+    if matches(sorted.columns, pattern, pair.0, pair.1) {
+      match_is_in_run(sorted, lead, pattern, pair.0, pair.1)
+    }
+  }
+}
+
+proof fn all_runs(sorted: Sorted, lead: Size, pattern: [Term]) {
+  require lead < sorted.columns.size, sorted.can_lead(lead, pattern)
+  claim sorted.runs[lead].matches_in(sorted.columns, pattern, 0, sorted.runs[lead].count())
+    == sorted.matches_of(pattern)
+
+  (runs, column) = (sorted.runs[lead], sorted.columns[lead])
+  first_runs(sorted, lead, pattern, runs.count())
+  pairs_rise(0, sorted.row_count)
+  prove every pair in pairs(range_list(0, sorted.row_count)) {
+    is_match_before(sorted, runs, column, pattern, runs.count(), pair)
+      == matches(sorted.columns, pattern, pair.0, pair.1)
+  } by {
+    if matches(sorted.columns, pattern, pair.0, pair.1) {
+      match_is_in_run(sorted, lead, pattern, pair.0, pair.1)
+    }
   }
 }
 
