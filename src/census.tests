@@ -29,6 +29,6 @@ test "the counts that are worked out are those that counting gives" {
     expect least <= expected[i] <= most
   }
 
-  census.add(sorted, all)
+  census.add(all)
   expect all.map(pattern => census.count(pattern)) == expected
 }

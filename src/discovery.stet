@@ -40,8 +40,8 @@ pub fn discover(sheet: Sheet, sorted: Sorted, criteria: Criteria) -> List<Findin
   for size in 1..=longest {
     simpler = found.map(finding => Ban.of(finding.rule.forbidden()))
     rules.each_batch(is_ordered, size, batch_size, batch => {
-      candidates = screen(sorted, edit counts, criteria, simpler, batch)
-      counts.add(sorted, candidates.flat_map(pattern => patterns_to_judge(pattern)))
+      candidates = screen(edit counts, criteria, simpler, batch)
+      counts.add(candidates.flat_map(pattern => patterns_to_judge(pattern)))
 
       judged = parallel.map(candidates, pattern => best_wording(sheet, counts, criteria, pattern))
       found.append(judged.filter_map(finding => finding))
@@ -72,7 +72,6 @@ fn is_implied(simpler: [Ban], pattern: Pattern) -> Bool {
 
 // Drops the candidates that are implied, or have too many exceptions to qualify.
 fn screen(
-  sorted: Sorted,
   edit counts: Census,
   criteria: Criteria,
   simpler: [Ban],
@@ -84,7 +83,7 @@ fn screen(
       for rule in rules.wordings(pattern) { conditions.push(rule.conditions) }
     }
 
-    counts.add(sorted, conditions)
+    counts.add(conditions)
   }
 
   allowances = parallel.map(batch, pattern => {
@@ -101,7 +100,7 @@ fn screen(
     }
   }
 
-  for i, count in counting.count_within(sorted, entries) {
+  for i, count in counting.count_within(counts.sorted, entries) {
     violating = count else continue
     counts.record(copy entries[i].pattern, violating)
     survivors.push(copy entries[i].pattern)

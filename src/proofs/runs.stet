@@ -180,3 +180,27 @@ pub proof fn run_rises(sorted: Sorted, lead: Int, index: Int) {
 
   if lead < sorted.columns.size { unfold sorted.runs[lead].groups(sorted.columns[lead]) }
 }
+
+pub proof fn equal_pairs_are_in_runs(sorted: Sorted, column: Size) {
+  require column < sorted.columns.size
+  claim sorted.matches_of([Term { column, relation: :equal }]) == sorted.runs[column].pair_count
+
+  (runs, pattern) = (sorted.runs[column], [Term { column, relation: :equal }])
+  prove pattern[0].is_given(column) and without_lead(pattern, column) == []
+  runs_have_all_matches(sorted, column, pattern)
+  range_list_join(0, runs.long_count, runs.count())
+  every_pair_matches(sorted.columns, runs, runs.count())
+}
+
+proof fn every_pair_matches(columns: [Column], runs: Runs, count: Int) {
+  require 0 <= count <= runs.count()
+  claim runs.matches_in(columns, [], 0, count) == pairs_within(runs.bounds, count)
+
+  if count > 0 {
+    run = runs.members(count - 1)
+    every_pair_matches(columns, runs, count - 1)
+    number_of_pairs(run)
+    prove count_among(columns, [], run) == pairs(run).size
+      and run.size == runs.bounds[count] - runs.bounds[count - 1]
+  }
+}
