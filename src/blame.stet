@@ -4,7 +4,7 @@ import ./codes { Codes, rows_with, two_rows_with }
 import ./columns { Column, block_rows }
 import ./counting
 import ./discovery { Finding }
-import ./double_loop { code_at, holds, matches, relates }
+import ./double_loop { breaks, code_at, holds, matches, pairs, relates, supports }
 import ./patterns { Pattern, Relation, Term }
 import ./row_masks {
   all_rows, codes_in, has_row, is_rising, keep_between, picks_by, select, take_equal,
@@ -27,9 +27,13 @@ pub data Quota { usual: Size = 10, extended: Size = 100 } where usual <= extende
 
 pub fn Quota.exactly(count: Size) -> Quota { Quota { usual: count, extended: count } }
 
-// All that a report says about a rule is true of this table.
+// The counts and the records that a report gives for a rule are true of this table.
 pub spec fn Explained.is_true_of(self, columns: [Column], row_count: Int) -> Bool {
-  are_guilty(columns, row_count, @finding.rule.terms(), @culprits)
+  (conditions, breach) = (@finding.rule.conditions, @finding.rule.breach)
+  all = pairs(range_list(0, row_count))
+  @finding.supporting == all.count(pair => supports(columns, conditions, breach, pair.0, pair.1))
+    and @finding.violating == all.count(pair => breaks(columns, conditions, breach, pair.0, pair.1))
+    and are_guilty(columns, row_count, @finding.rule.terms(), @culprits)
 }
 
 // Each listed row really breaks the pattern with its partner, and with just as many rows as it

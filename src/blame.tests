@@ -38,7 +38,7 @@ test "with no limit, the culprits account for every exception once, worst first"
   sheet = sheet_of(grid, 4)
   sorted = Sorted(sheet)
   criteria = Criteria { max_exceptions: 25, min_support: 1, keep_coincidences: true }
-  for explained in explain(sorted, discover(sheet, sorted, criteria), Quota.exactly(grid.size)) {
+  for explained in explain(sorted, discover(sorted, criteria), Quota.exactly(grid.size)) {
     check_culprits(grid, explained)
   }
 }

@@ -2,10 +2,12 @@
 import parallel
 import ./census { Census }
 import ./counting
-import ./patterns { Pattern, Term }
+import ./double_loop { breaks, code_at, holds, matches, pairs, supports }
+import ./patterns { Pattern, Term, all_mirrored, covers, is_rewording, rewording_matches }
 import ./rules { Rule }
 import ./runs { Sorted }
-import ./sheets { Sheet }
+
+part proofs/discovery
 
 pub type Percent = Decimal(4) where 0 <= it <= 100
 pub type Positive = Int where it >= 1
@@ -19,6 +21,8 @@ pub data Criteria {
 
 // Returns how many exceptions are allowed among this many pairs or rows.
 fn Criteria.allowance(self, total: Int) -> Int {
+  claim if total >= 0 { result == total * @max_exceptions.units / 1_000_000 }
+
   total.mul_div(@max_exceptions.units, 1_000_000, :down) else panic("it's at most the total")
 }
 
@@ -27,24 +31,93 @@ pub data Finding { rule: Rule, supporting: Int, violating: Int }
 
 pub fn Finding.applicable(self) -> Int { @supporting + @violating }
 
+pub spec fn Finding.is_exact(self, sorted: Sorted) -> Bool {
+  @supporting == sorted.supporting(@rule.conditions, @rule.breach)
+    and @violating == sorted.violating(@rule.conditions, @rule.breach)
+}
+
+// What README.md and NOTES.md ask of a rule, by the double loop's counts.
+pub spec fn deserves_report(
+  sorted: Sorted,
+  criteria: Criteria,
+  conditions: [Term],
+  breach: Term,
+) -> Bool {
+  (supporting, violating) =
+    (sorted.supporting(conditions, breach), sorted.violating(conditions, breach))
+  total = if conditions.is_empty() and breach.relation is :equal {
+    range_list(0, sorted.row_count).count(row => code_at(sorted.columns, breach.column, row) != 0)
+  } else {
+    supporting + violating
+  }
+
+  supporting >= criteria.min_support
+    and violating * 100 * 10_000 <= total * criteria.max_exceptions.units
+    and (criteria.keep_coincidences or every dropped in 0..conditions.size {
+      beats_chance(sorted, supporting + violating, violating, conditions.without(dropped), breach)
+    })
+}
+
+// The rate of exceptions to the shorter rule predicts 4 times as many as there are, plus 20.
+spec fn beats_chance(
+  sorted: Sorted,
+  applicable: Int,
+  violating: Int,
+  fewer: [Term],
+  breach: Term,
+) -> Bool {
+  (held, broken) = (sorted.supporting(fewer, breach), sorted.violating(fewer, breach))
+  ways = if breach.relation.is_order() and not has_order(fewer) { 2 } else { 1 }
+  applicable * broken >= (4 * violating + 20) * ((held + broken) * ways)
+}
+
+spec fn has_order(terms: [Term]) -> Bool {
+  any term in terms { term.relation.is_order() }
+}
+
+// The rule that concludes about this term of the pattern should be reported.
+spec fn is_worthy(sorted: Sorted, criteria: Criteria, pattern: [Term], at: Int) -> Bool {
+  0 <= at < pattern.size
+    and (pattern[at].relation is not :equal or every term in pattern { term.relation is :equal })
+    and deserves_report(sorted, criteria, pattern.without(at), pattern[at])
+}
+
+spec fn Finding.is_sound(self, sorted: Sorted, criteria: Criteria) -> Bool {
+  @is_exact(sorted) and deserves_report(sorted, criteria, @rule.conditions, @rule.breach)
+}
+
+spec fn Finding.forbids(self, pattern: [Term]) -> Bool {
+  any at in 0..pattern.size { @rule.concludes(pattern, at) }
+}
+
+// It forbids the pattern, with as much support as the rule that concludes about this term.
+spec fn Finding.stands_for(self, sorted: Sorted, pattern: [Term], at: Int) -> Bool {
+  0 <= at < pattern.size
+    and @forbids(pattern)
+    and @supporting >= sorted.supporting(pattern.without(at), pattern[at])
+}
+
 // A wide table has millions of candidates, so only this many are in memory at once.
 const batch_size = 100_000
 
 // Returns the rules that almost always hold, best supported first.
-pub fn discover(sheet: Sheet, sorted: Sorted, criteria: Criteria) -> List<Finding> {
+pub fn discover(sorted: Sorted, criteria: Criteria) -> List<Finding> {
   claim every i in 1..result.size { result[i - 1].supporting >= result[i].supporting }
+  claim every finding in result { finding.is_sound(sorted, criteria) }
 
-  is_ordered = sheet.columns.map(column => column.kind != :text)
+  is_ordered = sorted.columns.map(column => column.kind != :text)
   longest = min(criteria.max_conditions + 1, is_ordered.size)
   var counts = Census(sorted, longest), found = List<Finding>()
   for size in 1..=longest {
+    invariant identical(counts.sorted, sorted)
+      and every finding in found { finding.is_sound(sorted, criteria) }
+
     simpler = found.map(finding => Ban.of(finding.rule.forbidden()))
     rules.each_batch(is_ordered, size, batch_size, batch => {
-      candidates = screen(edit counts, criteria, simpler, batch)
-      counts.add(candidates.flat_map(pattern => patterns_to_judge(pattern)))
+      invariant identical(counts.sorted, sorted)
+        and every finding in found { finding.is_sound(sorted, criteria) }
 
-      judged = parallel.map(candidates, pattern => best_wording(sheet, counts, criteria, pattern))
-      found.append(judged.filter_map(finding => finding))
+      found.append(search(edit counts, criteria, simpler, batch))
     })
   }
 
@@ -53,21 +126,72 @@ pub fn discover(sheet: Sheet, sorted: Sorted, criteria: Criteria) -> List<Findin
 }
 
 // What a rule that's been found forbids. `column_bits` is a quick test of whether it's relevant.
-data Ban { pattern: Pattern, column_bits: u64 }
+type Ban { pattern: Pattern, column_bits: u64 }
+  claim @column_bits == bits_of(@pattern)
 
 fn Ban.of(pattern: Pattern) -> Ban { Ban { pattern, column_bits: column_bits(pattern) } }
 
 fn column_bits(pattern: [Term]) -> u64 {
+  claim result == bits_of(pattern)
+
   var bits: u64 = 0
-  for term in pattern { bits |= u64(1) << (term.column % 64) }
+  for done, term in pattern {
+    invariant bits == bits_of(pattern[..done])
+
+    prove pattern[..done + 1][..done] == pattern[..done]
+    bits |= u64(1) << (term.column % 64)
+  }
+
   bits
 }
 
 fn is_implied(simpler: [Ban], pattern: Pattern) -> Bool {
+  claim result == is_banned(simpler, pattern)
+
   other_columns = ~column_bits(pattern)
+  prove every ban in simpler {
+    not covers(ban.pattern, pattern) or ban.column_bits & other_columns == 0
+  } by {
+    if covers(ban.pattern, pattern) { has_fewer_bits(ban.pattern, pattern) }
+  }
+
   simpler.any(
     ban => ban.column_bits & other_columns == 0 and patterns.includes(ban.pattern, pattern)
   )
+}
+
+spec fn is_banned(simpler: [Ban], pattern: [Term]) -> Bool {
+  any ban in simpler { covers(ban.pattern, pattern) }
+}
+
+// Returns the best wording of each candidate that qualifies and isn't implied.
+fn search(
+  edit counts: Census,
+  criteria: Criteria,
+  simpler: [Ban],
+  batch: [Pattern],
+) -> List<Finding> {
+  spec sorted = old counts.sorted
+  claim identical(counts.sorted, sorted)
+  claim every finding in result {
+    finding.is_sound(sorted, criteria)
+      and any pattern in batch { finding.forbids(pattern) and not is_banned(simpler, pattern) }
+  }
+
+  // No rule is lost to a bound.
+  claim every pattern in batch {
+    every at in 0..pattern.size {
+      if is_worthy(sorted, criteria, pattern, at) and not is_banned(simpler, pattern) {
+        any finding in result { finding.stands_for(sorted, pattern, at) }
+      }
+    }
+  }
+
+  survivors = screen(edit counts, criteria, simpler, batch)
+  counts.add(survivors.flat_map(pattern => patterns_to_judge(pattern)))
+  judged = parallel.map(survivors, pattern => best_wording(counts, criteria, pattern))
+  prove every i, pattern in survivors { is_best(sorted, criteria, pattern, judged[i]) }
+  judged.filter_map(finding => finding)
 }
 
 // Drops the candidates that are implied, or have too many exceptions to qualify.
@@ -77,6 +201,13 @@ fn screen(
   simpler: [Ban],
   batch: [Pattern],
 ) -> List<Pattern> {
+  spec sorted = old counts.sorted
+  claim identical(counts.sorted, sorted)
+  claim every pattern in result { batch.has(pattern) and not is_banned(simpler, pattern) }
+  claim every pattern in batch {
+    not is_wanted(sorted, criteria, simpler, pattern) or result.has(pattern)
+  }
+
   if batch.all(pattern => pattern.size > 3) {
     var conditions = List<Pattern>()
     for pattern in parallel.filter(batch, pattern => not is_implied(simpler, pattern)) {
@@ -86,12 +217,26 @@ fn screen(
     counts.add(conditions)
   }
 
-  allowances = parallel.map(batch, pattern => {
-    if is_implied(simpler, pattern) { -1 } else { most_exceptions(counts, criteria, pattern) }
-  })
+  allowances = parallel.map(batch, pattern => allowance_for(counts, criteria, simpler, pattern))
+  prove every i, pattern in batch {
+    is_allowance(sorted, criteria, simpler, pattern, allowances[i])
+  }
 
   var entries = List<counting.Entry>(), survivors = List<Pattern>()
   for i, pattern in batch {
+    invariant every each in survivors { batch.has(each) and not is_banned(simpler, each) }
+    invariant every entry in entries {
+      any each in batch { each == entry.pattern } and not is_banned(simpler, entry.pattern)
+    }
+
+    invariant every each in batch[..i] {
+      not is_wanted(sorted, criteria, simpler, each)
+        or survivors.has(each)
+        or any entry in entries {
+          entry.pattern == each and sorted.matches_of(each) <= entry.allowance
+        }
+    }
+
     if allowances[i] < 0 { continue }
     if pattern.size > 2 {
       entries.push(counting.Entry { pattern, allowance: allowances[i] })
@@ -100,49 +245,148 @@ fn screen(
     }
   }
 
-  for i, count in counting.count_within(counts.sorted, entries) {
-    violating = count else continue
-    counts.record(copy entries[i].pattern, violating)
-    survivors.push(copy entries[i].pattern)
-  }
-
-  survivors
+  survivors + within_allowance(edit counts, entries)
 }
 
-// Returns a number that no qualifying rule which forbids this pattern has more exceptions than. A
-// rule can't apply to more pairs than meet its conditions, which limits its support and exceptions.
-fn most_exceptions(counts: Census, criteria: Criteria, forbidden: Pattern) -> Int {
-  if forbidden.size == 1 { return Int.max_value() }
-  var most = -1, conditions = copy forbidden[1..]
-  for i, breach in forbidden {
-    if i > 0 { conditions[i - 1] = forbidden[i - 1] }
-    if not rules.can_conclude(forbidden, breach) { continue }
-    (_, reach) =
-      counts.bounds(if conditions.size > 2 { patterns.canonical(conditions) } else { conditions })
-    if reach < criteria.min_support { continue }
-    var allowed = criteria.allowance(reach)
-    if conditions.size == 2 and not criteria.keep_coincidences {
-      for kept in conditions {
-        allowed = min(allowed, most_beyond_chance(counts, kept, breach, reach))
-      }
+// Returns the entries' patterns that have few enough matches, and notes their counts.
+fn within_allowance(edit counts: Census, entries: [counting.Entry]) -> List<Pattern> {
+  spec sorted = old counts.sorted
+  claim identical(counts.sorted, sorted)
+  claim every pattern in result {
+    any entry in entries { entry.pattern == pattern }
+  }
+
+  claim every entry in entries {
+    sorted.matches_of(entry.pattern) > entry.allowance
+      or any pattern in result { entry.pattern == pattern }
+  }
+
+  var within = List<Pattern>()
+  for i, count in counting.count_within(counts.sorted, entries) {
+    invariant identical(counts.sorted, sorted)
+    invariant every pattern in within {
+      any entry in entries { entry.pattern == pattern }
     }
 
-    most = max(most, allowed)
+    invariant every entry in entries[..i] {
+      sorted.matches_of(entry.pattern) > entry.allowance
+        or any pattern in within { entry.pattern == pattern }
+    }
+
+    violating = count else continue
+    counts.record(copy entries[i].pattern, violating)
+    within.push(copy entries[i].pattern)
+  }
+
+  within
+}
+
+// It's negative for a candidate that needn't be counted at all.
+fn allowance_for(counts: Census, criteria: Criteria, simpler: [Ban], pattern: Pattern) -> Int {
+  claim is_allowance(counts.sorted, criteria, simpler, pattern, result)
+
+  if is_implied(simpler, pattern) { return -1 }
+  if pattern.size == 1 { Int.max_value() } else { most_exceptions(counts, criteria, pattern) }
+}
+
+// Returns a number that no qualifying rule which forbids this pattern has more exceptions than.
+fn most_exceptions(counts: Census, criteria: Criteria, forbidden: Pattern) -> Int {
+  proved require forbidden.size != 1
+  claim every at in 0..forbidden.size {
+    not is_worthy(counts.sorted, criteria, forbidden, at)
+      or counts.sorted.matches_of(forbidden) <= result
+  }
+
+  var most = -1, conditions = copy forbidden[1..]
+  for i, breach in forbidden {
+    invariant conditions == forbidden.without(max(i - 1, 0))
+    invariant every at in 0..i {
+      not is_worthy(counts.sorted, criteria, forbidden, at)
+        or counts.sorted.matches_of(forbidden) <= most
+    }
+
+    if i > 0 { conditions[i - 1] = forbidden[i - 1] }
+    prove conditions == forbidden.without(i)
+    proof any_term_may_be_last(counts.sorted, forbidden, i)
+    if rules.can_conclude(forbidden, breach) {
+      most = max(most, most_for_wording(counts, criteria, conditions, breach))
+    }
   }
 
   most
+}
+
+// A rule can't apply to more pairs than meet its conditions, which limits its support and
+// exceptions.
+fn most_for_wording(counts: Census, criteria: Criteria, conditions: [Term], breach: Term) -> Int {
+  proved require not conditions.is_empty()
+  claim if deserves_report(counts.sorted, criteria, conditions, breach) {
+    counts.sorted.violating(conditions, breach) <= result
+  }
+
+  spec violating = counts.sorted.violating(conditions, breach)
+  spec applicable = counts.sorted.supporting(conditions, breach) + violating
+  reach = most_pairs(counts, conditions)
+  proof counts_by_patterns(counts.sorted, conditions, breach)
+  if reach < criteria.min_support { return -1 }
+  allowed = criteria.allowance(reach)
+  prove applicable * criteria.max_exceptions.units <= reach * criteria.max_exceptions.units
+  if criteria.keep_coincidences { return allowed }
+  [first, second] = conditions else return allowed
+  prove conditions.without(0) == [second] and conditions.without(1) == [first]
+  proof parent_applies_more(counts.sorted, first, second, breach)
+  beyond_first = most_beyond_chance(counts, first, breach, reach)
+  beyond_second = most_beyond_chance(counts, second, breach, reach)
+  min(allowed, min(beyond_first, beyond_second))
+}
+
+fn most_pairs(counts: Census, pattern: [Term]) -> Int {
+  claim counts.sorted.matches_of(pattern) <= result
+
+  if pattern.size <= 2 { return counts.bounds(pattern).1 }
+  key = patterns.canonical(pattern)
+  proof rewording_counts(counts.sorted, key, pattern)
+  counts.bounds(key).1
 }
 
 // Returns the most exceptions with which a rule that applies to `reach` pairs or fewer could
 // improve on its parent that has just this condition. It's `improves_on`, solved for the
 // exceptions.
 fn most_beyond_chance(counts: Census, condition: Term, breach: Term, reach: Int) -> Int {
-  applicable = counts.count([condition, Term { column: breach.column, relation: :known }])
-  if applicable == 0 { return -1 }
+  claim every applicable: Int, violating: Int {
+    if 0 <= violating <= applicable <= reach
+        and 1 <= applicable <= applies_to(counts.sorted, [condition], breach)
+        and beats_chance(counts.sorted, applicable, violating, [condition], breach) {
+      violating <= result
+    }
+  }
+
+  known = Term { column: breach.column, relation: :known }
+  parent_pairs = counts.count([condition, known])
+  proof counts_by_patterns(counts.sorted, [condition], breach)
+  prove [condition] + [known] == [condition, known]
+    and [condition] + [breach] == [condition, breach]
+  if parent_pairs == 0 { return -1 }
   is_undirected = breach.relation.is_order() and not condition.relation.is_order()
-  (_, violating) = counts.bounds([condition, breach])
-  expected = reach.mul_div(violating, applicable * (1 + Int(is_undirected)), :down)
-    else panic("it's at most the reach")
+  chances = parent_pairs * (1 + Int(is_undirected))
+  (_, broken) = counts.bounds([condition, breach])
+  expected = reach.mul_div(broken, chances, :down) else panic("it's at most the reach")
+  prove every applicable: Int, violating: Int {
+    if 0 <= violating <= applicable <= reach
+        and beats_chance(counts.sorted, applicable, violating, [condition], breach) {
+      4 * violating + 20 <= expected
+    }
+  } by {
+    at_most_expected(
+      applicable,
+      reach,
+      counts.sorted.violating([condition], breach),
+      broken,
+      4 * violating + 20,
+      chances,
+    )
+  }
+
   (expected - chance_margin).floor_div(chance_factor)
 }
 
@@ -150,7 +394,7 @@ fn most_beyond_chance(counts: Census, condition: Term, breach: Term, reach: Int)
 fn patterns_to_judge(forbidden: Pattern) -> List<Pattern> {
   var needed = List<Pattern>()
   for wording in rules.wordings(forbidden) {
-    for rule in wording.parents() + [wording] {
+    for rule in List.filled_by(wording.conditions.size, i => wording.parent(i)) + [wording] {
       needed.push(rule.forbidden())
       needed.push(rule.applicable())
     }
@@ -159,35 +403,91 @@ fn patterns_to_judge(forbidden: Pattern) -> List<Pattern> {
   needed
 }
 
-// The wordings of one pattern imply each other, so only the best supported is reported.
-fn best_wording(sheet: Sheet, counts: Census, criteria: Criteria, forbidden: Pattern) -> Finding? {
-  rules.wordings(forbidden)
-    .map(rule => measure(counts, rule))
-    .filter(finding => qualifies(sheet, counts, criteria, finding))
-    .sorted_by(finding => (-finding.supporting, -finding.rule.breach.column))
-    .first()
+// The wordings of one pattern imply each other, so only the best supported is reported. They come
+// in the order of their columns, and the later wins a tie.
+fn best_wording(counts: Census, criteria: Criteria, forbidden: Pattern) -> Finding? {
+  claim is_best(counts.sorted, criteria, forbidden, result)
+
+  var best: Finding? = none
+  wordings = rules.wordings(forbidden)
+  for done, rule in wordings {
+    invariant if best is some(finding) {
+      finding.is_sound(counts.sorted, criteria) and finding.forbids(forbidden)
+    }
+
+    invariant every each in wordings[..done] {
+      not deserves_report(counts.sorted, criteria, each.conditions, each.breach)
+        or (best is some(finding)
+          and finding.supporting >= counts.sorted.supporting(each.conditions, each.breach))
+    }
+
+    finding = measure(counts, rule)
+    is_as_good = finding.supporting >= (best?.supporting else 0)
+    if is_as_good and qualifies(counts, criteria, finding) { best = finding }
+  }
+
+  prove every rule in wordings {
+    every at in 0..forbidden.size {
+      not rule.concludes(forbidden, at)
+        or is_as_worthy(counts.sorted, criteria, rule, forbidden, at)
+    }
+  } by {
+    if rule.concludes(forbidden, at) {
+      wording_is_as_worthy(counts.sorted, criteria, rule, forbidden, at)
+    }
+  }
+
+  best
 }
 
 fn measure(counts: Census, rule: Rule) -> Finding {
-  violating = counts.count(rule.forbidden())
-  Finding { rule, supporting: counts.count(rule.applicable()) - violating, violating }
+  claim result.rule == rule and result.is_exact(counts.sorted)
+
+  (forbidden, applicable) = (rule.forbidden(), rule.applicable())
+  proof rewording_counts(counts.sorted, forbidden, rule.conditions + [rule.breach])
+  proof rewording_counts(
+    counts.sorted,
+    applicable,
+    rule.conditions + [Term { column: rule.breach.column, relation: :known }],
+  )
+  proof counts_by_patterns(counts.sorted, rule.conditions, rule.breach)
+  violating = counts.count(forbidden)
+  Finding { rule, supporting: counts.count(applicable) - violating, violating }
 }
 
-fn qualifies(sheet: Sheet, counts: Census, criteria: Criteria, finding: Finding) -> Bool {
-  rule = finding.rule
+fn qualifies(counts: Census, criteria: Criteria, finding: Finding) -> Bool {
+  proved require finding.is_exact(counts.sorted)
+  claim result
+    == deserves_report(counts.sorted, criteria, finding.rule.conditions, finding.rule.breach)
+
+  (rule, sorted) = (finding.rule, counts.sorted)
 
   // Few pairs share a value in any column that has many values, even if every value is repeated.
   // So for "it never repeats", the exceptions have to be few beside the rows.
   total = if rule.conditions.is_empty() and rule.breach.relation == :equal {
-    sheet.row_count() - sheet.columns[rule.breach.column].missing_count
+    sorted.row_count - sorted.columns[rule.breach.column].missing_count
   } else {
     finding.applicable()
   }
 
-  finding.supporting >= criteria.min_support
-    and finding.violating <= criteria.allowance(total)
-    and (criteria.keep_coincidences
-      or rule.parents().all(parent => improves_on(finding, measure(counts, parent))))
+  if finding.supporting < criteria.min_support { return false }
+  if finding.violating > criteria.allowance(total) { return false }
+  if criteria.keep_coincidences { return true }
+  for dropped in 0..rule.conditions.size {
+    invariant every each in 0..dropped {
+      beats_chance(
+        sorted,
+        finding.supporting + finding.violating,
+        finding.violating,
+        rule.conditions.without(each),
+        rule.breach,
+      )
+    }
+
+    if not improves_on(finding, measure(counts, rule.parent(dropped))) { return false }
+  }
+
+  true
 }
 
 const chance_factor = 4

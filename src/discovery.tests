@@ -9,8 +9,8 @@ fn findings_in(
   as_text: List<Text> = [],
 ) -> List<Finding> {
   sheet = sheet_of(grid, width, as_text)
-  found = discover(sheet, Sorted(sheet), criteria)
-  expect discover(sheet, Sorted(sheet, 4), criteria) == found  // This makes most runs long.
+  found = discover(Sorted(sheet), criteria)
+  expect discover(Sorted(sheet, 4), criteria) == found  // This makes most runs long.
   found
 }
 

@@ -52,6 +52,47 @@ pub spec fn count_among(columns: [Column], terms: [Term], rows: [Int]) -> Int {
   pairs(rows).count(pair => matches(columns, terms, pair.0, pair.1))
 }
 
+// A pair breaks a rule if it meets the conditions and has the breach, with either row taken first.
+pub spec fn breaks(
+  columns: [Column],
+  conditions: [Term],
+  breach: Term,
+  one: Int,
+  other: Int,
+) -> Bool {
+  matches(columns, conditions + [breach], one, other)
+}
+
+// It supports the rule if it meets the conditions, has both values to conclude about, and doesn't
+// break it.
+pub spec fn supports(
+  columns: [Column],
+  conditions: [Term],
+  breach: Term,
+  one: Int,
+  other: Int,
+) -> Bool {
+  matches(columns, conditions, one, other)
+    and code_at(columns, breach.column, one) != 0
+    and code_at(columns, breach.column, other) != 0
+    and not breaks(columns, conditions, breach, one, other)
+}
+
+pub proof fn missing_is_neither(
+  columns: [Column],
+  conditions: [Term],
+  breach: Term,
+  one: Int,
+  other: Int,
+) {
+  require any term in conditions + [breach] {
+    code_at(columns, term.column, one) == 0 or code_at(columns, term.column, other) == 0
+  }
+
+  claim not breaks(columns, conditions, breach, one, other)
+    and not supports(columns, conditions, breach, one, other)
+}
+
 // Takes each two items in both orders, and each item with itself.
 pub spec fn count_both_ways(items: [Int], passes: fn(Int, Int) -> Bool) -> Int {
   claim result >= 0

@@ -87,7 +87,7 @@ fn analyze(sheet: sheets.Sheet, options: Options) -> Text {
   }
 
   sorted = runs.Sorted(sheet)
-  found = discovery.discover(sheet, sorted, criteria)
+  found = discovery.discover(sorted, criteria)
   shown = found[..min(options.top else found.size, found.size)]
   quota = if options.records is some(count) { blame.Quota.exactly(count) } else { blame.Quota {} }
   explained = blame.explain(sorted, shown, quota)

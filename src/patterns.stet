@@ -37,6 +37,8 @@ pub fn is_backward(terms: [Term]) -> Bool {
   terms.first_where(term => term.relation.is_order())?.relation == :smaller
 }
 
+pub spec fn all_mirrored(terms: [Term]) -> [Term] { terms.map(term => term.mirrored()) }
+
 // The two have the same terms in any order, perhaps with the rows the other way round.
 pub spec fn is_rewording(one: [Term], other: [Term]) -> Bool {
   (every term in one { other.has(term) } and every term in other { one.has(term) })
@@ -55,12 +57,25 @@ pub fn canonical(terms: [Term]) -> Pattern {
 // Returns whether every pair that matches `narrow` also matches `wide`. If so, a rule that forbids
 // `wide` implies one that forbids `narrow`.
 pub fn includes(wide: [Term], narrow: [Term]) -> Bool {
+  claim result == covers(wide, narrow)
   claim every columns: List<Column>, one: Int, other: Int {
     if result and matches(columns, narrow, one, other) { matches(columns, wide, one, other) }
   }
 
   wide.all(term => follows_from(term, narrow))
     or wide.all(term => follows_from(term.mirrored(), narrow))
+}
+
+pub spec fn covers(wide: [Term], narrow: [Term]) -> Bool {
+  (every term in wide { is_among(term, narrow) })
+    or every term in wide { is_among(term.mirrored(), narrow) }
+}
+
+spec fn is_among(term: Term, facts: [Term]) -> Bool {
+  any fact in facts {
+    fact == term
+      or (fact.column == term.column and term.relation is :unequal and fact.relation.is_order())
+  }
 }
 
 fn follows_from(term: Term, facts: [Term]) -> Bool {

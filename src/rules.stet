@@ -3,7 +3,7 @@
 // - Equal values and one that's unequal: "rows with the same customer have the same region".
 // - Equal values and at least two orders: "in the same region, a higher quantity never has a
 //   higher price".
-import ./patterns { Pattern, Relation, Term, canonical }
+import ./patterns { Pattern, Relation, Term, all_mirrored, canonical, is_rewording }
 
 // In a pair that meets the conditions, the breach doesn't hold.
 pub data Rule { conditions: Pattern, breach: Term }
@@ -14,36 +14,77 @@ pub fn Rule.terms(self) -> Pattern { @conditions + [@breach] }
 pub fn Rule.columns(self) -> List<Size> { @terms().map(term => term.column) }
 
 // The pairs that break the rule.
-pub fn Rule.forbidden(self) -> Pattern { canonical(@terms()) }
+pub fn Rule.forbidden(self) -> Pattern {
+  claim is_rewording(result, @conditions + [@breach])
+
+  canonical(@terms())
+}
 
 // The pairs that either support the rule or break it.
 pub fn Rule.applicable(self) -> Pattern {
+  claim is_rewording(result, @conditions + [Term { column: @breach.column, relation: :known }])
+
   canonical(@conditions + [Term { column: @breach.column, relation: :known }])
 }
 
-// Returns the rules that have one condition fewer.
-pub fn Rule.parents(self) -> List<Rule> {
-  @conditions.map(dropped => {
-    Rule { conditions: @conditions.filter(term => term != dropped), breach: @breach }
-  })
+// Returns the rule without one of its conditions.
+pub fn Rule.parent(self, dropped: Size) -> Rule {
+  claim result.conditions == @conditions.without(dropped) and result.breach == @breach
+
+  var parent = copy self
+  _ = parent.conditions.remove(dropped)
+  parent
 }
 
 // Returns whether a rule that forbids the pattern may have this term of it as its breach.
-pub fn can_conclude(forbidden: Pattern, breach: Term) -> Bool {
+pub fn can_conclude(forbidden: [Term], breach: Term) -> Bool {
   breach.relation != :equal or forbidden.all(term => term.relation == :equal)
 }
 
 // Returns the rules that forbid this pattern. They're broken by the same pairs, but each draws its
 // conclusion about another column, and so has its own support.
 pub fn wordings(forbidden: Pattern) -> List<Rule> {
-  forbidden.filter(term => can_conclude(forbidden, term)).map(breach => {
-    conditions = forbidden.filter(term => term != breach)
-    is_backward = patterns.is_backward(conditions)
-    Rule {
-      conditions: canonical(conditions),
-      breach: if is_backward { breach.mirrored() } else { breach },
+  claim every rule in result {
+    any at in 0..forbidden.size { rule.concludes(forbidden, at) }
+  }
+
+  claim every at, breach in forbidden {
+    not can_conclude(forbidden, breach) or any rule in result { rule.concludes(forbidden, at) }
+  }
+
+  var found = List<Rule>()
+  for at, breach in forbidden {
+    invariant every rule in found {
+      any each in 0..at { rule.concludes(forbidden, each) }
     }
-  })
+
+    invariant every each in 0..at {
+      not can_conclude(forbidden, forbidden[each])
+        or any rule in found { rule.concludes(forbidden, each) }
+    }
+
+    if can_conclude(forbidden, breach) { found.push(wording(forbidden, at)) }
+  }
+
+  found
+}
+
+// The first order among the conditions is always `greater`.
+fn wording(forbidden: Pattern, at: Size) -> Rule {
+  claim result.concludes(forbidden, at)
+
+  var conditions = copy forbidden
+  breach = conditions.remove(at)
+  if not patterns.is_backward(conditions) { return Rule { conditions, breach } }
+  Rule { conditions: conditions.map(term => term.mirrored()), breach: breach.mirrored() }
+}
+
+// The rule's breach is this term of the pattern, and the others are its conditions.
+pub spec fn Rule.concludes(self, forbidden: [Term], at: Int) -> Bool {
+  0 <= at < forbidden.size
+    and ((@conditions == forbidden.without(at) and @breach == forbidden[at])
+      or (@conditions == all_mirrored(forbidden.without(at))
+        and @breach == forbidden[at].mirrored()))
 }
 
 // Visits each pattern of this many terms that a rule may forbid, once, in its canonical form.

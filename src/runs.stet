@@ -3,7 +3,9 @@
 import parallel
 import ./codes { Codes, more_rows_with, rows_with, two_rows_with }
 import ./columns { Column, are_in_table }
-import ./double_loop { code_at, count_among, holds, matches, number_of_pairs, pairs, count_kept }
+import ./double_loop {
+  breaks, supports, code_at, count_among, holds, matches, number_of_pairs, pairs, count_kept,
+}
 import ./patterns { Term, without_lead }
 import ./row_masks { is_rising }
 import ./sheets { Sheet }
@@ -258,6 +260,20 @@ pub spec fn Sorted.can_lead(self, lead: Size, pattern: [Term]) -> Bool {
 // How many of the table's pairs match a pattern, by the plain double loop.
 pub spec fn Sorted.matches_of(self, pattern: [Term]) -> Int {
   count_among(@columns, pattern, range_list(0, @row_count))
+}
+
+pub spec fn Sorted.supporting(self, conditions: [Term], breach: Term) -> Int {
+  claim result >= 0
+
+  pairs(range_list(0, @row_count))
+    .count(pair => supports(@columns, conditions, breach, pair.0, pair.1))
+}
+
+pub spec fn Sorted.violating(self, conditions: [Term], breach: Term) -> Int {
+  claim result >= 0
+
+  pairs(range_list(0, @row_count))
+    .count(pair => breaks(@columns, conditions, breach, pair.0, pair.1))
 }
 
 // The pairs in the lead's short runs that match the pattern, and those in its long runs.

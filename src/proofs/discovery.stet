@@ -1,0 +1,236 @@
+part of discovery
+
+spec fn is_wanted(sorted: Sorted, criteria: Criteria, simpler: [Ban], pattern: [Term]) -> Bool {
+  not is_banned(simpler, pattern)
+    and any at in 0..pattern.size { is_worthy(sorted, criteria, pattern, at) }
+}
+
+spec fn is_allowance(
+  sorted: Sorted,
+  criteria: Criteria,
+  simpler: [Ban],
+  pattern: [Term],
+  allowance: Int,
+) -> Bool {
+  (allowance < 0 or not is_banned(simpler, pattern))
+    and (not is_wanted(sorted, criteria, simpler, pattern)
+      or sorted.matches_of(pattern) <= allowance
+      or (pattern.size == 1 and allowance == Int.max_value()))
+}
+
+spec fn is_best(sorted: Sorted, criteria: Criteria, pattern: [Term], best: Finding?) -> Bool {
+  if best is some(finding) {
+    finding.is_sound(sorted, criteria)
+      and finding.forbids(pattern)
+      and every at in 0..pattern.size {
+        not is_worthy(sorted, criteria, pattern, at) or finding.stands_for(sorted, pattern, at)
+      }
+  } else {
+    every at in 0..pattern.size { not is_worthy(sorted, criteria, pattern, at) }
+  }
+}
+
+// The quick test of columns.
+
+spec fn bits_of(pattern: [Term]) -> u64 {
+  last = pattern.last() else return 0
+  bits_of(pattern[..pattern.size - 1]) | bit_of(last.column)
+}
+
+spec fn bit_of(column: Size) -> u64 { u64(1) << (column % 64) }
+
+proof fn joins_bits(a: u64, b: u64, c: u64) {
+  claim ((a | b) & ~c == 0) == (a & ~c == 0 and b & ~c == 0) by bits
+  claim b & ~(a | b) == 0 and (c & ~a != 0 or c & ~(a | b) == 0) by bits
+}
+
+proof fn has_its_bit(pattern: [Term], column: Size) {
+  require any term in pattern { term.column == column }
+  claim bit_of(column) & ~bits_of(pattern) == 0
+
+  (rest, last) = (pattern[..pattern.size - 1], pattern[pattern.size - 1])
+  joins_bits(bits_of(rest), bit_of(last.column), bit_of(column))
+  if last.column != column { has_its_bit(rest, column) }
+}
+
+proof fn has_fewer_bits(wide: [Term], narrow: [Term]) {
+  require every term in wide {
+    any fact in narrow { fact.column == term.column }
+  }
+
+  claim bits_of(wide) & ~bits_of(narrow) == 0
+
+  if wide.last() is some(last) {
+    has_fewer_bits(wide[..wide.size - 1], narrow)
+    has_its_bit(narrow, last.column)
+    joins_bits(bits_of(wide[..wide.size - 1]), bit_of(last.column), bits_of(narrow))
+  }
+}
+
+// A rule's counts, from those of patterns.
+
+spec fn all_pairs(sorted: Sorted) -> [(Int, Int)] { pairs(range_list(0, sorted.row_count)) }
+
+spec fn applies_to(sorted: Sorted, conditions: [Term], breach: Term) -> Int {
+  sorted.supporting(conditions, breach) + sorted.violating(conditions, breach)
+}
+
+proof fn rewording_counts(sorted: Sorted, one: [Term], other: [Term]) {
+  require is_rewording(one, other)
+  claim sorted.matches_of(one) == sorted.matches_of(other)
+
+  prove every pair in all_pairs(sorted) {
+    matches(sorted.columns, one, pair.0, pair.1) == matches(sorted.columns, other, pair.0, pair.1)
+  } by {
+    rewording_matches(sorted.columns, one, other, pair.0, pair.1)
+  }
+}
+
+proof fn counts_by_patterns(sorted: Sorted, conditions: [Term], breach: Term) {
+  spec applicable = conditions + [Term { column: breach.column, relation: :known }]
+  claim sorted.violating(conditions, breach) == sorted.matches_of(conditions + [breach])
+  claim applies_to(sorted, conditions, breach) == sorted.matches_of(applicable)
+  claim sorted.matches_of(applicable) <= sorted.matches_of(conditions)
+
+  prove every pair in all_pairs(sorted) {
+    Int(matches(sorted.columns, applicable, pair.0, pair.1))
+      == Int(supports(sorted.columns, conditions, breach, pair.0, pair.1))
+        + Int(breaks(sorted.columns, conditions, breach, pair.0, pair.1))
+  }
+
+  prove every pair in all_pairs(sorted) {
+    not matches(sorted.columns, applicable, pair.0, pair.1)
+      or matches(sorted.columns, conditions, pair.0, pair.1)
+  }
+}
+
+proof fn has_same_terms(pattern: [Term], at: Int) {
+  require 0 <= at < pattern.size
+
+  spec moved = pattern.without(at) + [pattern[at]]
+  claim (every term in moved { pattern.has(term) }) and every term in pattern { moved.has(term) }
+
+  prove pattern == pattern[..at] + [pattern[at]] + pattern[at + 1..]
+  prove pattern.without(at) == pattern[..at] + pattern[at + 1..]
+}
+
+proof fn any_term_may_be_last(sorted: Sorted, pattern: [Term], at: Int) {
+  require 0 <= at < pattern.size
+  claim sorted.violating(pattern.without(at), pattern[at]) == sorted.matches_of(pattern)
+
+  has_same_terms(pattern, at)
+  rewording_counts(sorted, pattern.without(at) + [pattern[at]], pattern)
+}
+
+proof fn parent_applies_more(sorted: Sorted, first: Term, second: Term, breach: Term) {
+  claim applies_to(sorted, [first, second], breach)
+    <= min(applies_to(sorted, [first], breach), applies_to(sorted, [second], breach))
+
+  known = Term { column: breach.column, relation: :known }
+  counts_by_patterns(sorted, [first, second], breach)
+  counts_by_patterns(sorted, [first], breach)
+  counts_by_patterns(sorted, [second], breach)
+  fewer_terms_match_more(sorted, [first] + [known], [first, second] + [known])
+  fewer_terms_match_more(sorted, [second] + [known], [first, second] + [known])
+}
+
+proof fn fewer_terms_match_more(sorted: Sorted, fewer: [Term], more: [Term]) {
+  require every term in fewer { more.has(term) }
+  claim sorted.matches_of(more) <= sorted.matches_of(fewer)
+
+  prove every pair in all_pairs(sorted) {
+    not matches(sorted.columns, more, pair.0, pair.1)
+      or matches(sorted.columns, fewer, pair.0, pair.1)
+  }
+}
+
+proof fn at_most_expected(
+  applicable: Int,
+  reach: Int,
+  broken: Int,
+  most_broken: Int,
+  needed: Int,
+  chances: Int,
+) {
+  require 0 <= applicable <= reach,
+    0 <= broken <= most_broken,
+    chances >= 1,
+    applicable * broken >= needed * chances
+  claim needed <= reach * most_broken / chances
+
+  prove applicable * broken <= reach * broken <= reach * most_broken
+}
+
+// It makes no difference which row is taken first.
+
+proof fn mirror_holds(sorted: Sorted, terms: [Term], a: Int, b: Int) {
+  claim holds(sorted.columns, all_mirrored(terms), a, b) == holds(sorted.columns, terms, b, a)
+
+  prove every i, term in terms { all_mirrored(terms)[i] == term.mirrored() }
+}
+
+proof fn mirror_counts(sorted: Sorted, conditions: [Term], breach: Term) {
+  spec (turned, end) = (all_mirrored(conditions), breach.mirrored())
+  claim sorted.supporting(turned, end) == sorted.supporting(conditions, breach)
+  claim sorted.violating(turned, end) == sorted.violating(conditions, breach)
+  claim has_order(turned) == has_order(conditions)
+
+  prove every i, term in conditions { turned[i] == term.mirrored() }
+  prove turned + [end] == all_mirrored(conditions + [breach])
+  prove every pair in all_pairs(sorted) {
+    breaks(sorted.columns, turned, end, pair.0, pair.1)
+        == breaks(sorted.columns, conditions, breach, pair.0, pair.1)
+      and supports(sorted.columns, turned, end, pair.0, pair.1)
+        == supports(sorted.columns, conditions, breach, pair.0, pair.1)
+  } by {
+    mirror_holds(sorted, conditions, pair.0, pair.1)
+    mirror_holds(sorted, conditions, pair.1, pair.0)
+    mirror_holds(sorted, conditions + [breach], pair.0, pair.1)
+    mirror_holds(sorted, conditions + [breach], pair.1, pair.0)
+  }
+}
+
+spec fn is_as_worthy(
+  sorted: Sorted,
+  criteria: Criteria,
+  rule: Rule,
+  pattern: [Term],
+  at: Int,
+) -> Bool {
+  0 <= at < pattern.size
+    and sorted.supporting(rule.conditions, rule.breach)
+      == sorted.supporting(pattern.without(at), pattern[at])
+    and deserves_report(sorted, criteria, rule.conditions, rule.breach)
+      == deserves_report(sorted, criteria, pattern.without(at), pattern[at])
+}
+
+proof fn mirror_deserves(sorted: Sorted, criteria: Criteria, conditions: [Term], breach: Term) {
+  spec (turned, end) = (all_mirrored(conditions), breach.mirrored())
+  claim deserves_report(sorted, criteria, turned, end)
+    == deserves_report(sorted, criteria, conditions, breach)
+
+  (applicable, violating) =
+    (applies_to(sorted, conditions, breach), sorted.violating(conditions, breach))
+  mirror_counts(sorted, conditions, breach)
+  prove every dropped in 0..conditions.size {
+    beats_chance(sorted, applicable, violating, turned.without(dropped), end)
+      == beats_chance(sorted, applicable, violating, conditions.without(dropped), breach)
+  } by {
+    prove turned.without(dropped) == all_mirrored(conditions.without(dropped))
+    mirror_counts(sorted, conditions.without(dropped), breach)
+  }
+}
+
+proof fn wording_is_as_worthy(
+  sorted: Sorted,
+  criteria: Criteria,
+  rule: Rule,
+  pattern: [Term],
+  at: Int,
+) {
+  require rule.concludes(pattern, at)
+  claim is_as_worthy(sorted, criteria, rule, pattern, at)
+
+  mirror_counts(sorted, pattern.without(at), pattern[at])
+  mirror_deserves(sorted, criteria, pattern.without(at), pattern[at])
+}
