@@ -3,8 +3,10 @@ import parallel
 import ./census { Census }
 import ./counting
 import ./double_loop { breaks, code_at, holds, matches, pairs, supports }
-import ./patterns { Pattern, Term, all_mirrored, covers, is_rewording, rewording_matches }
-import ./rules { Rule }
+import ./patterns {
+  Pattern, Term, all_mirrored, covers, is_rewording, rewording_is_covered, rewording_matches,
+}
+import ./rules { Rule, all_have_stems, columns_rise, has_stem_of, is_candidate }
 import ./runs { Sorted }
 
 part proofs/discovery
@@ -97,39 +99,134 @@ spec fn Finding.stands_for(self, sorted: Sorted, pattern: [Term], at: Int) -> Bo
     and @supporting >= sorted.supporting(pattern.without(at), pattern[at])
 }
 
-// A wide table has millions of candidates, so only this many are in memory at once.
+pub spec fn ordered_columns(sorted: Sorted) -> [Bool] {
+  sorted.columns.map(column => column.kind != :text)
+}
+
+spec fn Finding.is_simpler_than(self, pattern: [Term]) -> Bool {
+  @rule.conditions.size + 1 < pattern.size
+}
+
+spec fn Finding.implies(self, pattern: [Term]) -> Bool {
+  covers(@rule.conditions + [@rule.breach], pattern)
+}
+
+// If this wording of the pattern qualifies, then it's reported, or a wording that has as much
+// support is, or else a simpler rule that implies it.
+spec fn is_accounted_for(
+  sorted: Sorted,
+  criteria: Criteria,
+  found: [Finding],
+  pattern: [Term],
+) -> Bool {
+  every at in 0..pattern.size {
+    not is_worthy(sorted, criteria, pattern, at) or any finding in found {
+      finding.stands_for(sorted, pattern, at)
+        or (finding.is_simpler_than(pattern) and finding.implies(pattern))
+    }
+  }
+}
+
+spec fn has_no_implied_rule(found: [Finding]) -> Bool {
+  every simpler in found {
+    every longer in found {
+      terms = longer.rule.conditions + [longer.rule.breach]
+      not (simpler.is_simpler_than(terms) and simpler.implies(terms))
+    }
+  }
+}
+
+// A wide table has millions of candidates, so only about this many are in memory at once.
 const batch_size = 100_000
 
 // Returns the rules that almost always hold, best supported first.
 pub fn discover(sorted: Sorted, criteria: Criteria) -> List<Finding> {
   claim every i in 1..result.size { result[i - 1].supporting >= result[i].supporting }
-  claim every finding in result { finding.is_sound(sorted, criteria) }
+  claim every finding in result {
+    finding.is_sound(sorted, criteria) and finding.rule.conditions.size <= criteria.max_conditions
+  }
 
-  is_ordered = sorted.columns.map(column => column.kind != :text)
-  longest = min(criteria.max_conditions + 1, is_ordered.size)
+  claim has_no_implied_rule(result)
+  claim every pattern: Pattern {
+    if is_candidate(ordered_columns(sorted), pattern)
+        and pattern.size <= criteria.max_conditions + 1 {
+      is_accounted_for(sorted, criteria, result, pattern)
+    }
+  }
+
+  longest = min(criteria.max_conditions + 1, sorted.columns.size)
   var counts = Census(sorted, longest), found = List<Finding>()
-  for size in 1..=longest {
-    invariant identical(counts.sorted, sorted)
-      and every finding in found { finding.is_sound(sorted, criteria) }
+  for size in 1..longest + 1 {
+    invariant identical(counts.sorted, sorted) and is_done_below(sorted, criteria, found, size)
 
-    simpler = found.map(finding => Ban.of(finding.rule.forbidden()))
-    rules.each_batch(is_ordered, size, batch_size, batch => {
-      invariant identical(counts.sorted, sorted)
-        and every finding in found { finding.is_sound(sorted, criteria) }
+    more = search_size(edit counts, criteria, found, size)
+    proof one_more_size(sorted, criteria, found, more, size)
+    found.append(more)
+  }
 
-      found.append(search(edit counts, criteria, simpler, batch))
-    })
+  prove every pattern: Pattern {
+    not is_candidate(ordered_columns(sorted), pattern) or pattern.size <= sorted.columns.size
+  } by {
+    if is_candidate(ordered_columns(sorted), pattern) {
+      columns_rise(ordered_columns(sorted), pattern)
+      prove pattern.size - 1 <= pattern[pattern.size - 1].column
+    }
   }
 
   found.sort_by(finding => -finding.supporting)
   found
 }
 
+// Returns the rules of this many terms that those found so far don't imply.
+fn search_size(
+  edit counts: Census,
+  criteria: Criteria,
+  found: [Finding],
+  size: Positive,
+) -> List<Finding> {
+  spec sorted = old counts.sorted
+  proved require every finding in found { finding.rule.conditions.size + 1 < size }
+  claim identical(counts.sorted, sorted) and are_new(sorted, criteria, found, result, size)
+  claim every pattern: Pattern {
+    not (is_candidate(ordered_columns(sorted), pattern) and pattern.size == size)
+      or is_accounted_for(sorted, criteria, found + result, pattern)
+  }
+
+  is_ordered = counts.sorted.columns.map(column => column.kind != :text)
+  simpler = found.map(finding => Ban.of(finding.rule.terms()))
+  prove are_bans_of(simpler, found) and is_ordered == ordered_columns(sorted)
+  stems = rules.stems(is_ordered, size - 1)
+  var next: Size = 0, more = List<Finding>()
+  while next < stems.size {
+    invariant identical(counts.sorted, sorted)
+      and next <= stems.size
+      and are_new(sorted, criteria, found, more, size)
+    invariant every pattern: Pattern {
+      not (is_candidate(is_ordered, pattern) and has_stem_of(stems[..next], pattern))
+        or is_accounted_for(sorted, criteria, found + more, pattern)
+    }
+
+    spec start = next
+    batch = rules.next_batch(is_ordered, stems, edit next, batch_size)
+    latest = search(edit counts, criteria, simpler, batch)
+    proof one_more_batch(sorted, criteria, simpler, found, more, batch, latest, size)
+    prove stems[..next] == stems[..start] + stems[start..next]
+    more.append(latest)
+  }
+
+  proof all_have_stems(is_ordered, stems, size - 1)
+  more
+}
+
 // What a rule that's been found forbids. `column_bits` is a quick test of whether it's relevant.
 type Ban { pattern: Pattern, column_bits: u64 }
   claim @column_bits == bits_of(@pattern)
 
-fn Ban.of(pattern: Pattern) -> Ban { Ban { pattern, column_bits: column_bits(pattern) } }
+fn Ban.of(pattern: Pattern) -> Ban {
+  claim result.pattern == pattern
+
+  Ban { pattern, column_bits: column_bits(pattern) }
+}
 
 fn column_bits(pattern: [Term]) -> u64 {
   claim result == bits_of(pattern)

@@ -76,8 +76,8 @@ fn plain_discover(grid: Grid, is_ordered: [Bool], criteria: Criteria) -> List<Fi
   pairs = compare_all(grid)
   var found = List<Finding>()
   for size in 1..=criteria.max_conditions + 1 {
-    rules.each_candidate(is_ordered, size, pattern => {
-      if found.any(simpler => patterns.includes(simpler.rule.forbidden(), pattern)) { return }
+    for pattern in samples.candidates(is_ordered, size) {
+      if found.any(simpler => patterns.includes(simpler.rule.forbidden(), pattern)) { continue }
       var best: Finding? = none
       for rule in rules.wordings(pattern) {
         finding = plain_finding(grid, pairs, rule, criteria) else continue
@@ -85,7 +85,7 @@ fn plain_discover(grid: Grid, is_ordered: [Bool], criteria: Criteria) -> List<Fi
       }
 
       if best is some(finding) { found.push(finding) }
-    })
+    }
   }
 
   found.sorted_by(finding => -finding.supporting)

@@ -5,6 +5,8 @@
 //   higher price".
 import ./patterns { Pattern, Relation, Term, all_mirrored, canonical, is_rewording }
 
+part proofs/rules
+
 // In a pair that meets the conditions, the breach doesn't hold.
 pub data Rule { conditions: Pattern, breach: Term }
 
@@ -87,34 +89,116 @@ pub spec fn Rule.concludes(self, forbidden: [Term], at: Int) -> Bool {
         and @breach == forbidden[at].mirrored()))
 }
 
-// Visits each pattern of this many terms that a rule may forbid, once, in its canonical form.
-pub fn each_candidate(is_ordered: [Bool], size: Int, visit: fn(Pattern)) {
-  var stems: List<Pattern> = [[]]
-  for _ in 1..size { stems = stems.flat_map(stem => extensions(stem, is_ordered)) }
-  for stem in stems {
-    for pattern in extensions(stem, is_ordered) {
-      // One order alone says no more than `unequal` does, since either row may come first.
-      if pattern.count(term => term.relation.is_order()) != 1 { visit(pattern) }
-    }
-  }
+// The start of a pattern of one of the three shapes, with its columns in order and `greater` as its
+// first order. Only ordered columns have orders.
+pub spec fn is_stem(is_ordered: [Bool], terms: [Term]) -> Bool {
+  every at, term in terms { may_follow(is_ordered, terms[..at], term) }
 }
 
-// Visits the same patterns in lists of at most `batch_size`.
-pub fn each_batch(is_ordered: [Bool], size: Int, batch_size: Int, visit: fn([Pattern])) {
-  var batch = List<Pattern>()
-  each_candidate(is_ordered, size, pattern => {
-    batch.push(pattern)
-    if batch.size == batch_size {
-      visit(batch)
-      batch.clear()
+spec fn may_follow(is_ordered: [Bool], earlier: [Term], term: Term) -> Bool {
+  term.column < is_ordered.size
+    and (every each in earlier { each.column < term.column })
+    and match term.relation {
+      :equal => true
+      :unequal => every each in earlier { each.relation is :equal }
+      :greater => is_ordered[term.column]
+        and every each in earlier { each.relation is not :unequal }
+      :smaller => is_ordered[term.column]
+        and (every each in earlier { each.relation is not :unequal })
+        and any each in earlier { each.relation.is_order() }
+      :known => false
     }
-  })
+}
 
-  if not batch.is_empty() { visit(batch) }
+// The patterns that a rule may forbid. One order alone says no more than `unequal` does, since
+// either row may come first.
+pub spec fn is_candidate(is_ordered: [Bool], terms: [Term]) -> Bool {
+  terms.size >= 1
+    and is_stem(is_ordered, terms)
+    and terms.count(term => term.relation.is_order()) != 1
+}
+
+// Returns each way that a candidate can begin with this many terms.
+pub fn stems(is_ordered: [Bool], size: Size) -> List<Pattern> {
+  claim are_all_stems(is_ordered, result, size)
+
+  var found: List<Pattern> = [[]]
+  for done in 0..size {
+    invariant are_all_stems(is_ordered, found, done)
+
+    var longer = List<Pattern>()
+    for i, stem in found {
+      invariant are_extensions(is_ordered, found[..i], longer, done + 1)
+
+      more = extensions(stem, is_ordered)
+      proof adds_extensions(is_ordered, found, i, longer, more, done + 1)
+      longer.append(more)
+    }
+
+    proof all_have_stems(is_ordered, found, done)
+    found = longer
+  }
+
+  found
+}
+
+// Returns the candidates that begin with the stems from `next` on, and moves `next` past those
+// stems. It stops at the first stem that brings the batch to `least` candidates.
+pub fn next_batch(
+  is_ordered: [Bool],
+  stems: [Pattern],
+  edit next: Size,
+  least: Int,
+) -> List<Pattern> {
+  proved require next <= stems.size,
+    every stem in stems { is_stem(is_ordered, stem) and stem.size == stems[0].size }
+  claim old next <= next <= stems.size
+  claim every pattern in result {
+    is_candidate(is_ordered, pattern) and pattern.size == stems[0].size + 1
+  }
+
+  claim every pattern: Pattern {
+    not (is_candidate(is_ordered, pattern) and has_stem_of(stems[old next..next], pattern))
+      or result.has(pattern)
+  }
+
+  var batch = List<Pattern>()
+  while next < stems.size and batch.size < least {
+    invariant old next <= next <= stems.size
+    invariant every pattern in batch {
+      is_candidate(is_ordered, pattern) and pattern.size == stems[0].size + 1
+    }
+
+    invariant every pattern: Pattern {
+      not (is_candidate(is_ordered, pattern) and has_stem_of(stems[old next..next], pattern))
+        or batch.has(pattern)
+    }
+
+    var more = extensions(stems[next], is_ordered)
+    more.retain(pattern => pattern.count(term => term.relation.is_order()) != 1)
+    prove stems[old next..next + 1] == stems[old next..next] + [stems[next]]
+    batch.append(more)
+    next += 1
+  }
+
+  batch
 }
 
 // Returns the stem with each term that may come next, on a later column.
 fn extensions(stem: Pattern, is_ordered: [Bool]) -> List<Pattern> {
+  proved require is_stem(is_ordered, stem)
+  claim are_extensions(is_ordered, [stem], result, stem.size + 1)
+
+  terms = next_terms(stem, is_ordered)
+  extended = terms.map(term => stem + [term])
+  proof extends_one(is_ordered, stem, terms, extended)
+  extended
+}
+
+fn next_terms(stem: Pattern, is_ordered: [Bool]) -> List<Term> {
+  proved require is_stem(is_ordered, stem)
+  claim every term: Term { result.has(term) == may_follow(is_ordered, stem, term) }
+
   relations: List<Relation> = if stem.any(term => term.relation == :unequal) {
     [:equal]
   } else if stem.any(term => term.relation.is_order()) {
@@ -124,14 +208,42 @@ fn extensions(stem: Pattern, is_ordered: [Bool]) -> List<Pattern> {
   }
 
   start = if stem.last() is some(last) { last.column + 1 } else { 0 }
-  var extended = List<Pattern>()
+  proof columns_rise(is_ordered, stem)
+  prove every term: Term {
+    may_follow(is_ordered, stem, term)
+      == (start <= term.column < is_ordered.size
+        and relations.has(term.relation)
+        and (is_ordered[term.column] or not term.relation.is_order()))
+  }
+
+  var terms = List<Term>()
   for column in start..is_ordered.size {
-    for relation in relations {
-      if is_ordered[column] or not relation.is_order() {
-        extended.push(stem + [Term { column, relation }])
+    invariant every term: Term {
+      terms.has(term) == (term.column < column and may_follow(is_ordered, stem, term))
+    }
+
+    for done, relation in relations {
+      invariant every term: Term {
+        terms.has(term)
+          == (may_follow(is_ordered, stem, term)
+            and (term.column < column
+              or (term.column == column and relations[..done].has(term.relation))))
       }
+
+      if is_ordered[column] or not relation.is_order() { terms.push(Term { column, relation }) }
     }
   }
 
-  extended
+  terms
+}
+
+pub spec fn has_stem_of(stems: [Pattern], pattern: [Term]) -> Bool {
+  pattern.size >= 1 and any stem in stems { stem == pattern[..pattern.size - 1] }
+}
+
+pub spec fn are_all_stems(is_ordered: [Bool], stems: [Pattern], size: Int) -> Bool {
+  (every stem in stems { is_stem(is_ordered, stem) and stem.size == size })
+    and every pattern: Pattern {
+      not (is_stem(is_ordered, pattern) and pattern.size == size) or stems.has(pattern)
+    }
 }

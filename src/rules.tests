@@ -1,8 +1,4 @@
-fn candidates(is_ordered: [Bool], size: Int) -> List<Pattern> {
-  var found = List<Pattern>()
-  each_candidate(is_ordered, size, pattern => found.push(pattern))
-  found
-}
+import ./samples { candidates }
 
 fn written(terms: [Term]) -> Text {
   terms.map(term => "{term.column}{["=", ">", "<", "!", "?"][Int(term.relation)]}").join(" ")
@@ -57,11 +53,17 @@ test "one rule implies another just when a truth table says so, and never one of
 
 test "batches hold every candidate once" {
   batch_size = each(1, 4, 15, 16)
-  var joined = List<Pattern>()
-  each_batch([true; 3], 2, batch_size, batch => {
-    expect 1 <= batch.size <= batch_size
+  starts = stems([true; 3], 1)
+  var joined = List<Pattern>(), next: Size = 0
+  while next < starts.size {
+    first = next
+    batch = next_batch([true; 3], starts, edit next, batch_size)
+    expect batch.size >= batch_size or next == starts.size
+
+    // It has no stem more than it needs.
+    expect next > first and batch.count(pattern => pattern[..1] != starts[next - 1]) < batch_size
     joined.extend(batch)
-  })
+  }
 
   expect joined == candidates([true; 3], 2)
 }

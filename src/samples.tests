@@ -1,5 +1,7 @@
 // Tables for other modules' tests, with the numbers that they were made from.
 import random
+import ./patterns { Pattern }
+import ./rules
 import ./sheets { Sheet }
 
 // Each row's values, where none is a missing one.
@@ -31,4 +33,10 @@ pub fn random_grid(seed: u64, row_count: Size, spreads: [Int]) -> Grid {
   }
 
   grid
+}
+
+// Returns all the candidates of this many terms, as one batch.
+pub fn candidates(is_ordered: [Bool], size: Int) -> List<Pattern> {
+  var next: Size = 0
+  rules.next_batch(is_ordered, rules.stems(is_ordered, size - 1), edit next, Int.max_value())
 }

@@ -234,3 +234,154 @@ proof fn wording_is_as_worthy(
   mirror_counts(sorted, pattern.without(at), pattern[at])
   mirror_deserves(sorted, criteria, pattern.without(at), pattern[at])
 }
+
+// The search, a batch and a size at a time.
+
+spec fn are_bans_of(bans: [Ban], found: [Finding]) -> Bool {
+  bans.size == found.size and every i, finding in found {
+    bans[i].pattern == finding.rule.conditions + [finding.rule.breach]
+  }
+}
+
+spec fn are_new(
+  sorted: Sorted,
+  criteria: Criteria,
+  found: [Finding],
+  more: [Finding],
+  size: Int,
+) -> Bool {
+  every finding in more {
+    finding.is_sound(sorted, criteria)
+      and finding.rule.conditions.size + 1 == size
+      and every simpler in found {
+        not simpler.implies(finding.rule.conditions + [finding.rule.breach])
+      }
+  }
+}
+
+spec fn is_done_below(sorted: Sorted, criteria: Criteria, found: [Finding], size: Int) -> Bool {
+  (every finding in found {
+    finding.is_sound(sorted, criteria) and finding.rule.conditions.size + 1 < size
+  })
+    and has_no_implied_rule(found)
+    and every pattern: Pattern {
+      not (is_candidate(ordered_columns(sorted), pattern) and pattern.size < size)
+        or is_accounted_for(sorted, criteria, found, pattern)
+    }
+}
+
+proof fn stays_accounted_for(
+  sorted: Sorted,
+  criteria: Criteria,
+  found: [Finding],
+  more: [Finding],
+) {
+  claim every pattern: Pattern {
+    not is_accounted_for(sorted, criteria, found, pattern)
+      or is_accounted_for(sorted, criteria, found + more, pattern)
+  }
+}
+
+proof fn one_more_size(
+  sorted: Sorted,
+  criteria: Criteria,
+  found: [Finding],
+  more: [Finding],
+  size: Int,
+) {
+  require is_done_below(sorted, criteria, found, size), are_new(sorted, criteria, found, more, size)
+  require every pattern: Pattern {
+    not (is_candidate(ordered_columns(sorted), pattern) and pattern.size == size)
+      or is_accounted_for(sorted, criteria, found + more, pattern)
+  }
+
+  claim is_done_below(sorted, criteria, found + more, size + 1)
+
+  stays_accounted_for(sorted, criteria, found, more)
+  prove has_no_implied_rule(found + more)
+}
+
+proof fn wording_is_rewording(rule: Rule, pattern: [Term], at: Int) {
+  require rule.concludes(pattern, at)
+  claim is_rewording(rule.conditions + [rule.breach], pattern)
+    and rule.conditions.size + 1 == pattern.size
+
+  (terms, moved) = (rule.conditions + [rule.breach], pattern.without(at) + [pattern[at]])
+  has_same_terms(pattern, at)
+  if terms != moved {
+    prove every i, term in moved { terms[i] == term.mirrored() and terms[i].mirrored() == term }
+    prove every term in terms { moved.has(term.mirrored()) }
+    prove every term in moved { terms.has(term.mirrored()) }
+  }
+}
+
+proof fn one_more_batch(
+  sorted: Sorted,
+  criteria: Criteria,
+  simpler: [Ban],
+  found: [Finding],
+  more: [Finding],
+  batch: [Pattern],
+  latest: [Finding],
+  size: Int,
+) {
+  require are_bans_of(simpler, found),
+    every finding in found { finding.rule.conditions.size + 1 < size }
+  require every pattern in batch { pattern.size == size }
+  require every finding in latest {
+    finding.is_sound(sorted, criteria)
+      and any pattern in batch { finding.forbids(pattern) and not is_banned(simpler, pattern) }
+  }
+
+  require every pattern in batch {
+    every at in 0..pattern.size {
+      if is_worthy(sorted, criteria, pattern, at) and not is_banned(simpler, pattern) {
+        any finding in latest { finding.stands_for(sorted, pattern, at) }
+      }
+    }
+  }
+
+  claim are_new(sorted, criteria, found, latest, size)
+  claim every pattern: Pattern {
+    not (batch.has(pattern) or is_accounted_for(sorted, criteria, found + more, pattern))
+      or is_accounted_for(sorted, criteria, found + (more + latest), pattern)
+  }
+
+  prove every pattern in batch {
+    is_banned(simpler, pattern) == any finding in found { finding.implies(pattern) }
+  } by {
+    prove every i, ban in simpler { covers(ban.pattern, pattern) == found[i].implies(pattern) }
+  }
+
+  prove every finding in latest {
+    every pattern in batch {
+      every at in 0..pattern.size {
+        not finding.rule.concludes(pattern, at)
+          or (finding.rule.conditions.size + 1 == size and every each in found {
+            not each.implies(finding.rule.conditions + [finding.rule.breach])
+              or each.implies(pattern)
+          })
+      }
+    }
+  } by {
+    if finding.rule.concludes(pattern, at) {
+      wording_is_rewording(finding.rule, pattern, at)
+      prove every each in found {
+        not each.implies(finding.rule.conditions + [finding.rule.breach]) or each.implies(pattern)
+      } by {
+        rewording_is_covered(
+          each.rule.conditions + [each.rule.breach],
+          finding.rule.conditions + [finding.rule.breach],
+          pattern,
+        )
+      }
+    }
+  }
+
+  prove found + (more + latest) == (found + more) + latest
+
+  stays_accounted_for(sorted, criteria, found + more, latest)
+  prove every pattern in batch {
+    is_accounted_for(sorted, criteria, found + (more + latest), pattern)
+  }
+}
