@@ -4,9 +4,12 @@ import ./census { Census }
 import ./counting
 import ./double_loop { breaks, code_at, holds, matches, pairs, supports }
 import ./patterns {
-  Pattern, Term, all_mirrored, covers, is_rewording, rewording_is_covered, rewording_matches,
+  Pattern, Term, all_mirrored, covers, has_shape, rewording_has_shape, is_rewording,
+  rewording_is_covered, rewording_matches,
 }
-import ./rules { Rule, all_have_stems, columns_rise, has_stem_of, is_candidate }
+import ./rules {
+  Rule, all_have_stems, candidate_has_shape, columns_rise, has_stem_of, is_candidate,
+}
 import ./runs { Sorted }
 
 part proofs/discovery
@@ -103,6 +106,8 @@ pub spec fn ordered_columns(sorted: Sorted) -> [Bool] {
   sorted.columns.map(column => column.kind != :text)
 }
 
+spec fn Finding.has_a_shape(self) -> Bool { has_shape(@rule.conditions + [@rule.breach]) }
+
 spec fn Finding.is_simpler_than(self, pattern: [Term]) -> Bool {
   @rule.conditions.size + 1 < pattern.size
 }
@@ -146,7 +151,7 @@ pub fn discover(sorted: Sorted, criteria: Criteria) -> List<Finding> {
     finding.is_sound(sorted, criteria) and finding.rule.conditions.size <= criteria.max_conditions
   }
 
-  claim has_no_implied_rule(result)
+  claim has_no_implied_rule(result) and every finding in result { finding.has_a_shape() }
   claim every pattern: Pattern {
     if is_candidate(ordered_columns(sorted), pattern)
         and pattern.size <= criteria.max_conditions + 1 {
@@ -209,6 +214,10 @@ fn search_size(
     spec start = next
     batch = rules.next_batch(is_ordered, stems, edit next, batch_size)
     latest = search(edit counts, criteria, simpler, batch)
+    prove every pattern in batch { has_shape(pattern) } by {
+      candidate_has_shape(is_ordered, pattern)
+    }
+
     proof one_more_batch(sorted, criteria, simpler, found, more, batch, latest, size)
     prove stems[..next] == stems[..start] + stems[start..next]
     more.append(latest)

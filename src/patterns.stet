@@ -1,6 +1,6 @@
 // A pattern describes a pair of rows, such as "the same region, and a greater quantity".
 import ./columns { Column }
-import ./double_loop { holds, matches, term_holds }
+import ./double_loop { holds, matches, relates, term_holds }
 
 part proofs/patterns
 
@@ -84,4 +84,61 @@ fn follows_from(term: Term, facts: [Term]) -> Bool {
       and (fact.relation == term.relation
         or (term.relation == :unequal and fact.relation.is_order()))
   })
+}
+
+// The three shapes in rules.stet, with the terms in any order.
+pub spec fn has_shape(terms: [Term]) -> Bool {
+  every term in terms {
+    term.relation is not :known
+      and (not term.relation.is_order()
+        or any other in terms { other.relation.is_order() and other.column != term.column })
+      and every other in terms {
+        other == term
+          or (other.column != term.column
+            and (term.relation is not :unequal or other.relation is :equal))
+      }
+  }
+}
+
+// Two rows that match a pattern, as their codes in one column. They have no other values.
+spec fn example(terms: [Term], column: Size) -> (Int, Int) {
+  term = terms.first_where(each => each.column == column) else return (0, 0)
+  match term.relation {
+    :equal | :known => (1, 1)
+    :greater | :unequal => (2, 1)
+    :smaller => (1, 2)
+  }
+}
+
+spec fn holds_in_example(term: Term, terms: [Term]) -> Bool {
+  (first, second) = example(terms, term.column)
+  relates(term.relation, first, second)
+}
+
+// `covers` misses nothing: if it's false, there are two rows that match `narrow` and not `wide`.
+pub proof fn uncovered_is_not_implied(wide: [Term], narrow: [Term]) {
+  require has_shape(wide), has_shape(narrow), not covers(wide, narrow)
+  claim every term in narrow { holds_in_example(term, narrow) }
+  claim not every term in wide { holds_in_example(term, narrow) }
+  claim not every term in wide { holds_in_example(term.mirrored(), narrow) }
+
+  prove every term in wide {
+    is_among(term, narrow)
+      or not holds_in_example(term, narrow)
+      or is_order_of_unequal(term, narrow)
+  }
+
+  prove every term in wide {
+    is_among(term.mirrored(), narrow)
+      or not holds_in_example(term.mirrored(), narrow)
+      or is_order_of_unequal(term, narrow)
+  }
+
+  if wide.first_where(term => is_order_of_unequal(term, narrow)) is some(term) {
+    prove every other in wide {
+      other.column == term.column
+        or not other.relation.is_order()
+        or not (holds_in_example(other, narrow) or holds_in_example(other.mirrored(), narrow))
+    }
+  }
 }

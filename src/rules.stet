@@ -3,7 +3,7 @@
 // - Equal values and one that's unequal: "rows with the same customer have the same region".
 // - Equal values and at least two orders: "in the same region, a higher quantity never has a
 //   higher price".
-import ./patterns { Pattern, Relation, Term, all_mirrored, canonical, is_rewording }
+import ./patterns { Pattern, Relation, Term, all_mirrored, canonical, has_shape, is_rewording }
 
 part proofs/rules
 

@@ -252,6 +252,7 @@ spec fn are_new(
 ) -> Bool {
   every finding in more {
     finding.is_sound(sorted, criteria)
+      and finding.has_a_shape()
       and finding.rule.conditions.size + 1 == size
       and every simpler in found {
         not simpler.implies(finding.rule.conditions + [finding.rule.breach])
@@ -264,6 +265,7 @@ spec fn is_done_below(sorted: Sorted, criteria: Criteria, found: [Finding], size
     finding.is_sound(sorted, criteria) and finding.rule.conditions.size + 1 < size
   })
     and has_no_implied_rule(found)
+    and (every finding in found { finding.has_a_shape() })
     and every pattern: Pattern {
       not (is_candidate(ordered_columns(sorted), pattern) and pattern.size < size)
         or is_accounted_for(sorted, criteria, found, pattern)
@@ -327,7 +329,7 @@ proof fn one_more_batch(
 ) {
   require are_bans_of(simpler, found),
     every finding in found { finding.rule.conditions.size + 1 < size }
-  require every pattern in batch { pattern.size == size }
+  require every pattern in batch { pattern.size == size and has_shape(pattern) }
   require every finding in latest {
     finding.is_sound(sorted, criteria)
       and any pattern in batch { finding.forbids(pattern) and not is_banned(simpler, pattern) }
@@ -357,15 +359,18 @@ proof fn one_more_batch(
     every pattern in batch {
       every at in 0..pattern.size {
         not finding.rule.concludes(pattern, at)
-          or (finding.rule.conditions.size + 1 == size and every each in found {
-            not each.implies(finding.rule.conditions + [finding.rule.breach])
-              or each.implies(pattern)
-          })
+          or (finding.rule.conditions.size + 1 == size
+            and finding.has_a_shape()
+            and every each in found {
+              not each.implies(finding.rule.conditions + [finding.rule.breach])
+                or each.implies(pattern)
+            })
       }
     }
   } by {
     if finding.rule.concludes(pattern, at) {
       wording_is_rewording(finding.rule, pattern, at)
+      rewording_has_shape(finding.rule.conditions + [finding.rule.breach], pattern)
       prove every each in found {
         not each.implies(finding.rule.conditions + [finding.rule.breach]) or each.implies(pattern)
       } by {

@@ -21,3 +21,13 @@ pub proof fn rewording_is_covered(wide: [Term], one: [Term], other: [Term]) {
     }
   }
 }
+
+spec fn is_order_of_unequal(term: Term, facts: [Term]) -> Bool {
+  term.relation.is_order()
+    and any fact in facts { fact.column == term.column and fact.relation is :unequal }
+}
+
+pub proof fn rewording_has_shape(one: [Term], other: [Term]) {
+  require is_rewording(one, other), has_shape(other)
+  claim has_shape(one)
+}

@@ -87,3 +87,21 @@ pub proof fn all_have_stems(is_ordered: [Bool], stems: [Pattern], size: Int) {
     }
   }
 }
+
+pub proof fn candidate_has_shape(is_ordered: [Bool], terms: [Term]) {
+  require is_candidate(is_ordered, terms)
+  claim has_shape(terms)
+
+  columns_rise(is_ordered, terms)
+  prove every at, term in terms {
+    not term.relation.is_order()
+      or any other in terms { other.relation.is_order() and other.column != term.column }
+  } by {
+    count_differs_at(
+      terms,
+      at,
+      each => each.relation.is_order(),
+      each => each.relation.is_order() and each.column != term.column,
+    )
+  }
+}
