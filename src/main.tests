@@ -112,6 +112,31 @@ test "the options narrow the list" with scenarios {
   })
 }
 
+test "--records cuts the list, and the report says how much is left out" with scenarios {
+  with_tool(() => {
+    // Rows 2 and 5 each differ from the 300 others, and from each other.
+    input = "a\nodd\nx\n\nstray\n" + "x\n".repeat(299)
+    counts = "   Supported by 44,850 pairs, and broken by 601 (1.32%).\n"
+    first = "     pairs  row  a\n       301    2  odd\n        vs    3  x\n"
+    second = "       300    5  stray\n        vs    3  x\n"
+    for (records, ending) in [
+      (0, counts),
+      (1, "{counts}   1 record accounts for 50.08% of those:\n{first}"),
+      (2, "{counts}   2 records account for all of those:\n{first}{second}"),
+      (3, "{counts}   2 records account for all of those:\n{first}{second}"),
+    ] {
+      expect run_command("--records {records}", input: input).stdout.ends_with(ending)
+    }
+  })
+}
+
+test "JSON counts the rules that --top leaves out" with scenarios {
+  with_tool(() => {
+    output = run_command("--json --top 1", input: orders()).stdout
+    expect output.contains(`"rules_found":4,`) and output.count("supporting_pairs") == 1
+  })
+}
+
 test "a cell can't send commands to the terminal" with scenarios {
   with_tool(() => {
     input = "\"a\u{1b}[2J\"\n" + "x\n".repeat(200) + "\"y\u{1b}[2J\nz\"\n"

@@ -8,6 +8,7 @@ import io
 import json
 import os
 import random
+import re
 import subprocess
 import sys
 
@@ -35,13 +36,36 @@ def term_of(comparison):
     return int(comparison["column"][1:]), comparison["relation"]
 
 
+def check_text(report, rules):
+    """The report for people has the same rules, counts, rows and cells as the JSON."""
+    sections = re.split(r"\n\d+\. ", report)[1:]
+    assert len(sections) == len(rules), report
+    for section, rule in zip(sections, rules):
+        sentence, counts, *rest = section.splitlines()
+        numbers = [int(n.replace(",", "")) for n in re.findall(r"by ([\d,]*\d)", counts)]
+        assert sentence == rule["text"], section
+        assert (numbers + [0])[:2] == [rule["supporting_pairs"], rule["violating_pairs"]], section
+
+        # The table's first column may be there too, and may be blank.
+        assert len(rest[2:]) == 2 * len(rule["exceptions"]), section
+        for i, exception in enumerate(rule["exceptions"]):
+            shown = [(f"{exception['pairs']:,}", "record"), ("vs", "conflicts_with")]
+            for line, (label, key) in zip(rest[2 + 2 * i :], shown):
+                cells, values = re.split(" {2,}", line.strip()), exception[key]["values"]
+                assert cells[:2] == [label, str(exception[key]["row"])], section
+                assert rest[1].split()[-len(values) :] == list(values), section
+                assert cells[-len(values) :] == list(values.values()), section
+
+
 def check(title, rows, cells, is_ordered, **changes):
     """Returns how many rules there are."""
     options = DEFAULTS | {name.replace("_", "-"): value for name, value in changes.items()}
     flags = [f"--{k}" if v is True else f"--{k}={v}" for k, v in options.items() if v is not False]
     text, numbers = write(random.Random(title), cells)
-    output = subprocess.check_output([os.environ["PROGRAM"], "--json", *flags], input=text.encode())
+    command = [os.environ["PROGRAM"], *flags]
+    output = subprocess.check_output([*command, "--json"], input=text, text=True)
     reported = json.loads(output)["rules"]
+    check_text(subprocess.check_output(command, input=text, text=True), reported)
     found = [
         (
             tuple(map(term_of, rule["conditions"])),
