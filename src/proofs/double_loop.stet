@@ -83,15 +83,22 @@ pub proof fn both_within(
   prove every a in items {
     items.count(b => both(a, b)) == if keeps(a) { kept.count(b => passes(a, b)) } else { 0 }
   } by {
-    filter_sum(items, keeps, b => Int(passes(a, b)))
     if keeps(a) {
-      prove every b in items {
-        Int(both(a, b)) == if keeps(b) { Int(passes(a, b)) } else { 0 }
-      }
-    } else {
-      prove every b in items { not both(a, b) }
+      count_within(items, keeps, b => passes(a, b), b => both(a, b))
     }
   }
+}
+
+proof fn count_within(
+  items: [Int],
+  keeps: fn(Int) -> Bool,
+  passes: fn(Int) -> Bool,
+  both: fn(Int) -> Bool,
+) {
+  require every item in items { both(item) == (keeps(item) and passes(item)) }
+  claim items.filter(keeps).count(passes) == items.count(both)
+
+  if items.size > 0 { count_within(items[..items.size - 1], keeps, passes, both) }
 }
 
 pub proof fn both_permuted(one: [Int], other: [Int], passes: fn(Int, Int) -> Bool) {
