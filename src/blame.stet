@@ -188,11 +188,7 @@ simd fn Tally.set_aside(edit self, row: Size, partners: [u32]) -> Culprit {
   (counts[row], @is_set_aside[row]) = (0, true)
   is_aside = @is_set_aside[..]
   var best: Size? = none, fewest = i32.max_value(), pairs = 0
-  for done, other in partners {
-    invariant every i, count in counts { count == 0 or not is_aside[i] }
-    invariant pairs == partners[..done].count(each => is_aside.get(each) == false)
-    invariant best is none or any each in partners { best == each and is_aside.get(each) == false }
-
+  for other in partners {
     if is_aside[other] { continue }
     count = counts[other]
     if count < fewest { (best, fewest) = (Size(other), count) }

@@ -4,7 +4,7 @@ import ./counting
 import ./double_loop {
   code_at, count_among, count_kept, holds, matches, number_of_pairs, pairs, relates,
 }
-import ./patterns { Pattern, Relation, Term, without_lead }
+import ./patterns { Pattern, Relation, Term }
 import ./runs { Sorted, equal_pairs_are_in_runs, pairs_among }
 import ./screening
 
@@ -70,8 +70,6 @@ fn Census.count_joints(edit self) {
   var wanted = List<Pattern>()
   @joints.clear()
   for a in 0..width {
-    invariant @joints.size == a
-
     var row = List<Joint>()
     for b in 0..width {
       invariant row.size == b and every i, joint in row { joint.is_right(@sorted, a, i) }
@@ -94,9 +92,7 @@ fn Census.first_joint(self, a: Size, b: Size) -> Joint {
   proved require a < @known.size, b < @known.size
   claim result.is_right(@sorted, a, b)
 
-  proof known_always_holds(@sorted, a, :known, b)
   proof known_always_holds(@sorted, b, :known, a)
-  proof known_always_holds(@sorted, a, :equal, b)
   proof either_column_first(@sorted, a, :known, b, :known)
   proof no_more_than_known(@sorted, a, :greater, b, :greater)
   Joint {
@@ -166,7 +162,6 @@ fn sure_orders(sorted: Sorted, columns: [(Size, Size)]) -> List<(Int, Int)> {
       if i % 2 == 0 { :greater } else { :smaller },
     )
   } by {
-    prove without_lead(pattern, sorted.columns.size) == pattern
     is_two(sorted, pattern)
   }
 

@@ -23,7 +23,6 @@ pub fn known_rows(columns: [Column], known: [Size], rows: [u32]) -> RowMask {
 
   var mask = all_rows(rows.size)
   for done, index in known {
-    invariant is_mask_for(mask, rows.size)
     invariant every at, row in rows {
       has_row(mask, at) == is_known_in(columns, known[..done], row)
     }
@@ -109,7 +108,6 @@ pub fn Splitter.advance(edit self) -> Bool {
   word = @skipped
   code = @codes.at(word * 64 + first_set_bit(@left[word]))
   spec was_left = @left
-  prove has_row(was_left, word * 64 + first_set_bit(@left[word]))
   take_equal(edit @left[word..], edit @taken[word..], @codes, word, code)
   @code = code
   spec mask = @taken[word..]

@@ -132,17 +132,13 @@ pub spec fn rows_with(codes: Codes, code: Int, end: Int) -> [Int] {
 pub proof fn more_rows_with(codes: Codes, code: Int, end: Int, later_end: Int) {
   require 0 <= end <= later_end
   claim rows_with(codes, code, end).size <= rows_with(codes, code, later_end).size
-
-  range_list_join(0, end, later_end)
 }
 
 pub proof fn two_rows_with(codes: Codes, end: Int, one: Int, other: Int) {
   require 0 <= one < end, 0 <= other < end, one != other, codes.code(one) == codes.code(other)
   claim rows_with(codes, codes.code(one), end).size >= 2
 
-  rows = rows_with(codes, codes.code(one), end)
   prove range_list(0, end)[one] == one and range_list(0, end)[other] == other
-  prove rows.has(one) and rows.has(other)
 }
 
 pub spec fn Codes.has_histogram(self, sizes: [u32]) -> Bool {

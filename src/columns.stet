@@ -373,7 +373,6 @@ fn codes_by_brief_key(read: [Brief?]) -> List<u32>? {
   keyed.sort_by_int(((key, _)) => key)
   var codes = List.filled(read.size, u32(0)), code: u32 = 0
   for i, (key, spelling) in keyed {
-    invariant are_ranks(codes, number => key_at(read, number))
     invariant every j in 0..i { codes[keyed[j].1] != 0 }
     invariant (code == 0) == (i == 0)
     invariant every number, given in codes {

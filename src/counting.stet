@@ -111,7 +111,6 @@ fn jobs_for(sorted: Sorted, entries: [Entry]) -> List<Job> {
   }
 
   for lead, positions in by_lead {
-    invariant every job in jobs { job.is_led(sorted, entries) }
     invariant every earlier in by_lead[..lead] {
       every position in earlier { has_job(jobs, position) }
     }
@@ -132,15 +131,8 @@ fn shared_out(lead: Size, positions: [Size], job_count: Int) -> List<Job> {
 
   var jobs = List<Job>(), start: Size = 0
   while start < positions.size {
-    invariant every job in jobs {
-      job.lead == lead and every position in job.positions { positions.has(position) }
-    }
-
-    invariant every position in positions[..start] { has_job(jobs, position) }
-
     end = min(start + positions.size.ceil_div(job_count), positions.size)
     jobs.push(Job { lead, positions: copy positions[start..end] })
-    prove every at in start..end { jobs[jobs.size - 1].positions[at - start] == positions[at] }
     start = end
   }
 
@@ -189,7 +181,6 @@ fn screen(sorted: Sorted, job: Job, entries: [Entry]) -> List<Tally> {
   var left = copy budgets, open = List<Tally>()
   short_runs.spend(sorted, job.lead, wanted, edit left)
   for i, position in job.positions {
-    invariant every tally in open { tally.is_for_short_runs(sorted, entries) }
     invariant every earlier in job.positions[..i] {
       is_open_or_over(sorted, entries, open, earlier)
     }

@@ -4,7 +4,7 @@ import ./census { Census }
 import ./counting
 import ./double_loop { breaks, code_at, holds, matches, pairs, supports }
 import ./patterns {
-  Pattern, Term, all_mirrored, covers, has_shape, rewording_has_shape, is_rewording,
+  Pattern, Term, all_mirrored, covers, has_shape, is_rewording, rewording_has_shape,
   rewording_is_covered, rewording_matches,
 }
 import ./rules {
@@ -199,19 +199,14 @@ fn search_size(
 
   is_ordered = counts.sorted.columns.map(column => column.kind != :text)
   simpler = found.map(finding => Ban.of(finding.rule.terms()))
-  prove are_bans_of(simpler, found) and is_ordered == ordered_columns(sorted)
   stems = rules.stems(is_ordered, size - 1)
   var next: Size = 0, more = List<Finding>()
   while next < stems.size {
-    invariant identical(counts.sorted, sorted)
-      and next <= stems.size
-      and are_new(sorted, criteria, found, more, size)
     invariant every pattern: Pattern {
       not (is_candidate(is_ordered, pattern) and has_stem_of(stems[..next], pattern))
         or is_accounted_for(sorted, criteria, found + more, pattern)
     }
 
-    spec start = next
     batch = rules.next_batch(is_ordered, stems, edit next, batch_size)
     latest = search(edit counts, criteria, simpler, batch)
     prove every pattern in batch { has_shape(pattern) } by {
@@ -219,7 +214,6 @@ fn search_size(
     }
 
     proof one_more_batch(sorted, criteria, simpler, found, more, batch, latest, size)
-    prove stems[..next] == stems[..start] + stems[start..next]
     more.append(latest)
   }
 
@@ -241,12 +235,7 @@ fn column_bits(pattern: [Term]) -> u64 {
   claim result == bits_of(pattern)
 
   var bits: u64 = 0
-  for done, term in pattern {
-    invariant bits == bits_of(pattern[..done])
-
-    prove pattern[..done + 1][..done] == pattern[..done]
-    bits |= u64(1) << (term.column % 64)
-  }
+  for term in pattern { bits |= u64(1) << (term.column % 64) }
 
   bits
 }
@@ -296,7 +285,6 @@ fn search(
   survivors = screen(edit counts, criteria, simpler, batch)
   counts.add(survivors.flat_map(pattern => patterns_to_judge(pattern)))
   judged = parallel.map(survivors, pattern => best_wording(counts, criteria, pattern))
-  prove every i, pattern in survivors { is_best(sorted, criteria, pattern, judged[i]) }
   judged.filter_map(finding => finding)
 }
 
@@ -369,16 +357,6 @@ fn within_allowance(edit counts: Census, entries: [counting.Entry]) -> List<Patt
 
   var within = List<Pattern>()
   for i, count in counting.count_within(counts.sorted, entries) {
-    invariant identical(counts.sorted, sorted)
-    invariant every pattern in within {
-      any entry in entries { entry.pattern == pattern }
-    }
-
-    invariant every entry in entries[..i] {
-      sorted.matches_of(entry.pattern) > entry.allowance
-        or any pattern in within { entry.pattern == pattern }
-    }
-
     violating = count else continue
     counts.record(copy entries[i].pattern, violating)
     within.push(copy entries[i].pattern)
@@ -412,7 +390,6 @@ fn most_exceptions(counts: Census, criteria: Criteria, forbidden: Pattern) -> In
     }
 
     if i > 0 { conditions[i - 1] = forbidden[i - 1] }
-    prove conditions == forbidden.without(i)
     proof any_term_may_be_last(counts.sorted, forbidden, i)
     if rules.can_conclude(forbidden, breach) {
       most = max(most, most_for_wording(counts, criteria, conditions, breach))
@@ -470,8 +447,6 @@ fn most_beyond_chance(counts: Census, condition: Term, breach: Term, reach: Int)
   known = Term { column: breach.column, relation: :known }
   parent_pairs = counts.count([condition, known])
   proof counts_by_patterns(counts.sorted, [condition], breach)
-  prove [condition] + [known] == [condition, known]
-    and [condition] + [breach] == [condition, breach]
   if parent_pairs == 0 { return -1 }
   is_undirected = breach.relation.is_order() and not condition.relation.is_order()
   chances = parent_pairs * (1 + Int(is_undirected))
@@ -551,11 +526,6 @@ fn measure(counts: Census, rule: Rule) -> Finding {
 
   (forbidden, applicable) = (rule.forbidden(), rule.applicable())
   proof rewording_counts(counts.sorted, forbidden, rule.conditions + [rule.breach])
-  proof rewording_counts(
-    counts.sorted,
-    applicable,
-    rule.conditions + [Term { column: rule.breach.column, relation: :known }],
-  )
   proof counts_by_patterns(counts.sorted, rule.conditions, rule.breach)
   violating = counts.count(forbidden)
   Finding { rule, supporting: counts.count(applicable) - violating, violating }

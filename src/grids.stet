@@ -5,14 +5,13 @@
 import ./codes { Codes, more_rows_with, rows_with }
 import ./columns { Column }
 import ./double_loop {
-  both_within, both_none, both_permuted, both_replaced, both_same, both_split, both_swapped,
+  both_none, both_permuted, both_replaced, both_same, both_split, both_swapped, both_within,
   code_at, count_among, count_both_ways, holds, orders_go_one_way, term_holds,
 }
 import ./patterns { Term }
 import ./proofs/lattice {
-  Dimension, all_axes_tally, cell_sum, divides, divides_twice, histogram_tallies, in_slab,
-  is_complete, is_histogram, is_summed, item, line_sum, place_of, reaches, reaches_last, slab_fits,
-  sums_next_axis, tallies, volume, volume_grows, volume_splits,
+  Dimension, cell_sum, histogram_tallies, is_complete, is_histogram, is_summed, item, line_sum,
+  place_of, reaches, reaches_last, sums_next_axis, tallies, volume, volume_grows,
 }
 import ./strips { Ordering }
 
@@ -149,10 +148,6 @@ fn Axis.new(column: Column, term: Term, rows: [u32], height: Int) -> Axis {
   var keys = column.codes.gathered(rows, rows.size), key_count = column.distinct_count + 1
   is_greater = term.relation == :greater
   if has_few_values(column, rows.size, height) {
-    prove every at in 0..keys.size() {
-      keys.code(at) == column.codes.code(rows[at]) and keys.code(at) < key_count
-    }
-
     return Axis { keys, is_greater, band_count: key_count, banding: none }
   }
 
@@ -178,12 +173,7 @@ fn renumbered(keys: Codes) -> Codes {
   }
 
   var order = List.filled_by(keys.size(), i => (keys.at(i), u32(i)))
-  prove every at in 0..keys.size() { order[at].1 == at }
   order.sort_by_int(((key, _)) => key)
-  prove every entry in order { entry.1 < order.size and entry.0 == keys.code(entry.1) }
-  prove every at in 0..keys.size() {
-    any entry in order { entry.1 == at }
-  }
 
   var numbers = List.filled(order.size, u32(0)), number: u32 = 0, out = Codes(0, 0)
   for i, (key, at) in order {
@@ -283,7 +273,6 @@ fn axes_for(columns: [Column], orders: [Term], rows: [u32], height: Int) -> List
   var axes = List<Axis>()
   for term in terms { axes.push(Axis(columns[term.column], term, rows, height)) }
   proof if not orders.is_empty() and are_known_orders(columns, orders, rows) {
-    prove every i, axis in axes { axis.stands_for(columns, terms[i], rows) }
     axes_stand_for_terms(columns, orders, terms, rows, axes)
   }
 
@@ -330,8 +319,6 @@ fn orderings(axes: [Axis], index: Size, order: [u32], padded_size: Size) -> List
 
   var others = List<Ordering>()
   for i, axis in axes {
-    invariant are_orderings(axes, index, order, others, i)
-
     if i == index { continue }
     codes = if i < index {
       axis.bands().gathered(order, padded_size)
@@ -402,13 +389,11 @@ inline fn place_in_cells(axes: [Axis], row_count: Size) -> (List<u32>, List<Size
 
   var cells = List.filled(row_count, u32(0)), strides: List<Size> = [1]
   for done, axis in axes {
-    invariant every row, cell in cells { cell == cell_of(axes, done, row) }
     invariant are_strides(strides, dimensions(axes), done)
       and strides.sum() == one_step(axes, done) + strides[done]
 
     stride = strides[strides.size - 1]
     strides.push(stride * (axis.band_count + 1))
-    proof volume_grows(dimensions(axes), done)
     axis.add_places(u32(stride), edit cells)
   }
 
@@ -440,11 +425,12 @@ simd fn accumulate(
 
   proof if is_histogram(table, entries) { histogram_tallies(table, entries, axes) }
   for axis in 0..strides.size - 1 {
+    // A cell has the rows that are at or below it on the axes so far, and level with it on the
+    // rest.
     invariant not is_histogram(old table, entries) or tallies(table, entries, axes[..axis])
 
     spec before = table
     proof volume_grows(axes, axis)
-    proof volume_splits(axes, axis + 1)
     if axis == 0 {
       add_along_lines(edit table, strides[1])
     } else {
@@ -454,9 +440,6 @@ simd fn accumulate(
     proof running_is_summed(before, table, strides[axis], axes[axis].length)
     proof if is_histogram(old table, entries) { sums_next_axis(before, table, entries, axes, axis) }
   }
-
-  prove axes[..axes.size] == axes
-  proof if is_histogram(old table, entries) { all_axes_tally(table, entries, axes) }
 }
 
 inline fn add_along_lines(edit table: [u32], length: Size) {
@@ -471,12 +454,9 @@ inline fn add_along_lines(edit table: [u32], length: Size) {
       invariant is_running(old table, table, 1, length, start + k)
       invariant running == if k == 0 { 0 } else { table[start + k - 1] }
 
-      proof in_slab(start, length, start + k)
       running += cell
       cell = u32(running)
     }
-
-    proof in_slab(start, length, start + length)
   }
 }
 
@@ -487,21 +467,15 @@ inline fn add_across_lines(edit table: [u32], stride: Size, span: Size) {
   for slab in 0..table.size by span {
     invariant slab % span == 0 and is_running(old table, table, stride, span, slab)
 
-    prove every cell in slab..slab + span { cell % span == cell - slab } by {
-      in_slab(slab, span, cell)
-    }
+    prove every cell in slab..slab + span { cell % span == cell - slab }
 
     for start in slab + stride..slab + span by stride {
       invariant (start - slab) % stride == 0
         and start <= slab + span
         and is_running(old table, table, stride, span, start)
 
-      proof slab_fits(start - slab, stride, span)
-      proof in_slab(start - slab, stride, start - slab + stride)
       add_to(table[start - stride..start], edit table[start..start + stride])
     }
-
-    proof in_slab(slab, span, slab + span)
   }
 }
 

@@ -37,7 +37,6 @@ fn signed_parts(_columns: [Column], pattern: [Term], lead: Size) -> List<Parts> 
   for done, term in pattern {
     invariant is_sum_for(_columns, sum, without_lead(pattern[..done], lead))
 
-    prove pattern[..done + 1] == pattern[..done] + [term]
     if term.is_given(lead) { continue }
     spec terms = without_lead(pattern[..done], lead)
     var longer = List<Parts>()
@@ -46,11 +45,9 @@ fn signed_parts(_columns: [Column], pattern: [Term], lead: Size) -> List<Parts> 
 
       more = parts.with_term(term)
       proof extends(_columns, sum[..i], longer, terms, term, parts, more)
-      prove sum[..i + 1] == sum[..i] + [parts]
       longer.append(more)
     }
 
-    proof one_more_term(_columns, sum, longer, terms, term)
     sum = longer
   }
 
@@ -87,7 +84,6 @@ pub fn count(sorted: Sorted, lead: Size, pattern: [Term], limit: Int, edit partn
     run = runs.run(index)
     proof run_rises(sorted, lead, index)
     proof parts_add_up(sorted.columns, sum, terms, run)
-    proof range_list_join(0, index + 1, runs.long_count)
     total += count_signed(sorted.columns, sum, run, limit - total, edit partners)
     if total > limit { break }
   }

@@ -1,6 +1,6 @@
 // A pattern describes a pair of rows, such as "the same region, and a greater quantity".
 import ./columns { Column }
-import ./double_loop { holds, matches, relates, term_holds }
+import ./double_loop { matches, relates }
 
 part proofs/patterns
 
@@ -123,22 +123,8 @@ pub proof fn uncovered_is_not_implied(wide: [Term], narrow: [Term]) {
   claim not every term in wide { holds_in_example(term.mirrored(), narrow) }
 
   prove every term in wide {
-    is_among(term, narrow)
-      or not holds_in_example(term, narrow)
-      or is_order_of_unequal(term, narrow)
-  }
-
-  prove every term in wide {
     is_among(term.mirrored(), narrow)
       or not holds_in_example(term.mirrored(), narrow)
       or is_order_of_unequal(term, narrow)
-  }
-
-  if wide.first_where(term => is_order_of_unequal(term, narrow)) is some(term) {
-    prove every other in wide {
-      other.column == term.column
-        or not other.relation.is_order()
-        or not (holds_in_example(other, narrow) or holds_in_example(other.mirrored(), narrow))
-    }
   }
 }

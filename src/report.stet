@@ -71,10 +71,6 @@ fn culprit_table(sheet: Sheet, explained: Explained) -> List<List<Text>> {
   var lines: List<List<Text>> = [header]
   for done, culprit in explained.culprits {
     invariant lines.size == 1 + 2 * done and lines[0][2..] == shown.map(i => sheet.columns[i].name)
-    invariant every i, above in explained.culprits[..done] {
-      is_line(lines[1 + 2 * i], sheet, shown, above.pairs.with_commas(), above.row)
-        and is_line(lines[2 + 2 * i], sheet, shown, "vs", above.partner)
-    }
 
     lines.push(table_line(sheet, shown, culprit.pairs.with_commas(), culprit.row))
     lines.push(table_line(sheet, shown, "vs", culprit.partner))

@@ -1,6 +1,6 @@
 // Compares one value with many rows by SIMD, into a mask that has a bit for each of those rows.
 import masks { bitmask_x64, clear_first_set_bit, first_set_bit }
-import ./codes { Codes, Lane }
+import ./codes { Codes }
 import ./columns { Column, block_rows }
 
 part proofs/row_masks
@@ -44,10 +44,7 @@ pub fn codes_in(column: Column, rows: [u32]) -> Codes {
     prove if is_rising(rows) {
       every i, row in rows { row == i }
     } by {
-      prove every i in 0..rows.size { rows[i] == i } by {
-        rises_by_one_or_more(rows, 0, i)
-        rises_by_one_or_more(rows, i, rows.size - 1)
-      }
+      prove every i in 0..rows.size { rows[i] == i } by { rises_by_one_or_more(rows, 0, i) }
     }
 
     return copy column.codes
@@ -192,7 +189,6 @@ inline fn add_each_set(rows: [u32], mask: [u64], edit selected: List<u32>) {
     var bits = all_bits
     while bits != 0 {
       invariant 0 <= from <= min(word * 64 + 64, rows.size) and selected == picked(rows, mask, from)
-      invariant every at in from..word * 64 { not has_row(mask, at) }
       invariant every k in 0..64 {
         has_bit(bits, k) == (has_bit(all_bits, k) and word * 64 + k >= from)
       }

@@ -56,15 +56,6 @@ pub fn wordings(forbidden: Pattern) -> List<Rule> {
 
   var found = List<Rule>()
   for at, breach in forbidden {
-    invariant every rule in found {
-      any each in 0..at { rule.concludes(forbidden, each) }
-    }
-
-    invariant every each in 0..at {
-      not can_conclude(forbidden, forbidden[each])
-        or any rule in found { rule.concludes(forbidden, each) }
-    }
-
     if can_conclude(forbidden, breach) { found.push(wording(forbidden, at)) }
   }
 
@@ -135,7 +126,6 @@ pub fn stems(is_ordered: [Bool], size: Size) -> List<Pattern> {
       longer.append(more)
     }
 
-    proof all_have_stems(is_ordered, found, done)
     found = longer
   }
 
@@ -164,19 +154,8 @@ pub fn next_batch(
 
   var batch = List<Pattern>()
   while next < stems.size and batch.size < least {
-    invariant old next <= next <= stems.size
-    invariant every pattern in batch {
-      is_candidate(is_ordered, pattern) and pattern.size == stems[0].size + 1
-    }
-
-    invariant every pattern: Pattern {
-      not (is_candidate(is_ordered, pattern) and has_stem_of(stems[old next..next], pattern))
-        or batch.has(pattern)
-    }
-
     var more = extensions(stems[next], is_ordered)
     more.retain(pattern => pattern.count(term => term.relation.is_order()) != 1)
-    prove stems[old next..next + 1] == stems[old next..next] + [stems[next]]
     batch.append(more)
     next += 1
   }
@@ -191,7 +170,6 @@ fn extensions(stem: Pattern, is_ordered: [Bool]) -> List<Pattern> {
 
   terms = next_terms(stem, is_ordered)
   extended = terms.map(term => stem + [term])
-  proof extends_one(is_ordered, stem, terms, extended)
   extended
 }
 
@@ -208,20 +186,9 @@ fn next_terms(stem: Pattern, is_ordered: [Bool]) -> List<Term> {
   }
 
   start = if stem.last() is some(last) { last.column + 1 } else { 0 }
-  proof columns_rise(is_ordered, stem)
-  prove every term: Term {
-    may_follow(is_ordered, stem, term)
-      == (start <= term.column < is_ordered.size
-        and relations.has(term.relation)
-        and (is_ordered[term.column] or not term.relation.is_order()))
-  }
 
   var terms = List<Term>()
   for column in start..is_ordered.size {
-    invariant every term: Term {
-      terms.has(term) == (term.column < column and may_follow(is_ordered, stem, term))
-    }
-
     for done, relation in relations {
       invariant every term: Term {
         terms.has(term)

@@ -4,7 +4,7 @@ import parallel
 import ./codes { Codes, more_rows_with, rows_with, two_rows_with }
 import ./columns { Column, are_in_table }
 import ./double_loop {
-  breaks, supports, code_at, count_among, holds, matches, number_of_pairs, pairs, count_kept,
+  breaks, code_at, count_among, count_kept, holds, matches, number_of_pairs, pairs, supports,
 }
 import ./patterns { Term, without_lead }
 import ./row_masks { is_rising }
@@ -75,9 +75,6 @@ fn runs_of(take rows: List<u32>, take bounds: List<u32>, short_size: ShortSize) 
 
   var long_count: Size = 0, pair_count = 0
   for i in 1..bounds.size {
-    invariant long_count < i and pair_count == pairs_within(bounds, i - 1)
-    invariant every j in 0..i - 1 { (bounds[j + 1] - bounds[j] > short_size) == (j < long_count) }
-
     size = Int(bounds[i] - bounds[i - 1])
     long_count += Int(size > short_size)
     pair_count += pairs_among(size)
@@ -107,11 +104,8 @@ fn sort_column(column: Column, short_size: ShortSize) -> Runs {
   prove every code in 1..=column.distinct_count {
     rows = rows_with(column.codes, code, column.row_count)
     rows.size < 2 or any listed in repeated { listed == code }
-  } by {
-    padding_has_no_rows(column, code)
   }
 
-  proof unfold runs.groups(column)
   runs
 }
 
@@ -216,11 +210,7 @@ fn index_of(repeated: [u32], take places: List<u32>) -> Codes {
   claim every i, code in repeated { result.code(code) == i }
 
   places.fill(0)
-  for i, code in repeated {
-    invariant every j in 0..i { repeated[j] < places.size and places[repeated[j]] == j }
-
-    places[code] = u32(i)
-  }
+  for i, code in repeated { places[code] = u32(i) }
 
   var index = Codes(0, 0)
   index.extend(places, repeated.size)

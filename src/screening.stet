@@ -6,14 +6,14 @@ import parallel
 import ./codes { Codes }
 import ./columns { Column }
 import ./double_loop {
-  both_are_pairs, both_within, code_at, count_among, count_both_ways, fewer_pairs, holds,
-  term_holds, ways_of_holding,
+  both_are_pairs, both_within, count_among, count_both_ways, fewer_pairs, holds, term_holds,
+  ways_of_holding,
 }
 import ./patterns { Relation, Term, without_lead }
 import ./proofs/lattice {
-  Dimension, all_axes_tally, cell_sum, divides, divides_twice, histogram_tallies, in_slab,
-  is_complete, is_histogram, is_summed, item, line_sum, place_of, reaches, reaches_last,
-  sums_next_axis, tallies, volume, volume_grows, volume_splits,
+  Dimension, cell_sum, divides, divides_twice, histogram_tallies, is_complete, is_histogram,
+  is_summed, item, line_sum, place_of, reaches, reaches_last, sums_next_axis, tallies, volume,
+  volume_splits,
 }
 import ./row_masks {
   RowMask, all_rows, codes_in, count_rows, has_row, is_mask_for, is_rising, keep_between,
@@ -40,8 +40,6 @@ pub fn sure_counts(sorted: Sorted, lead: Size, wanted: [[Term]], budgets: [Int])
 
   var best = List.filled(wanted.size, 0)
   for band_count in band_counts(sorted, lead) {
-    invariant are_sure(sorted, lead, wanted, best)
-
     look(sorted, lead, wanted, budgets, band_count, edit best)
   }
 
@@ -191,9 +189,6 @@ fn classes_of(codes: Codes, row_count: Size) -> List<RowMask> {
       and is_left_over(left, classes, row_count, codes)
 
     while left[word] != 0 and classes.size < max_classes {
-      invariant are_classes(classes, row_count, codes)
-        and is_left_over(left, classes, row_count, codes)
-
       var class = List.filled(left.size, u64(0))
       code = codes.at(word * 64 + first_set_bit(left[word]))
       take_equal(edit left, edit class, codes, 0, code)
@@ -209,10 +204,8 @@ fn bands_of(codes: Codes, column: Column, row_count: Size, band_count: Int) -> L
 
   var starts = List.filled_by(min(column.distinct_count, band_count), i => i + 1)
   if column.distinct_count > band_count { starts = even_starts(codes, row_count, band_count) }
-  prove are_starts(starts)
   var bands = List<RowMask>()
   for i, start in starts {
-    invariant are_bands(bands, row_count, codes)
     invariant every band in bands {
       every at in 0..row_count {
         not has_row(band, at) or i == starts.size or codes.code(at) < starts[i]
@@ -239,8 +232,6 @@ fn even_starts(codes: Codes, row_count: Size, band_count: Int) -> List<Int> {
   sample.sort()
   var starts: List<Int> = [1], filled = 0
   for same in sample.chunks_by(code => code) {
-    invariant starts.size >= 1 and are_starts(starts)
-
     if same[0] < starts[starts.size - 1] { continue }
     if filled > 0 and filled + same.size / 2 >= samples_per_band {
       starts.push(same[0])
@@ -346,15 +337,12 @@ simd fn add_sizes(within: [u64], groups: [Groups], terms: [Term], edit sizes: Li
       )
 
     spec members = members_of(within).filter(at => has_row(mask, at))
-    spec before = sizes
     proof next_group(groups, terms, members_of(within), done)
     proof shared_members(within, mask)
     words = mask[..within.size]
     if terms.size == 1 {
       prove words == mask and cell_size(groups, terms[1..], members, 0) == members.size
-      prove cell_sizes(groups, terms[1..], members, 1) == [members.size]
       sizes.push(count_shared(within, words))
-      prove sizes == before + cell_sizes(groups, terms[1..], members, 1)
       continue
     }
 
@@ -366,9 +354,6 @@ simd fn add_sizes(within: [u64], groups: [Groups], terms: [Term], edit sizes: Li
     } else {
       sizes.grow_by(count_cells(groups, terms[1..]), 0)
     }
-
-    prove sizes
-      == before + cell_sizes(groups, terms[1..], members, volume(dimensions(groups, terms[1..])))
   }
 }
 
@@ -400,7 +385,6 @@ fn count_cells(groups: [Groups], terms: [Term]) -> Int {
   for i, term in reverse terms {
     invariant count == volume(dimensions(groups, terms[i..]))
 
-    proof one_more_dimension(groups, terms, i)
     count *= groups[term.column].for_relation(term.relation).size
   }
 
@@ -422,15 +406,11 @@ fn spread_all(edit cells: [Int], groups: [Groups], terms: [Term], entries: Proof
 
     length = groups[term.column].for_relation(term.relation).size
     spec before = cells
-    proof volume_grows(axes, terms.size - 1 - i)
     proof volume_splits(axes, terms.size - i)
     spread(edit cells, stride, length, term.relation)
     proof sums_next_axis(before, cells, entries, axes, terms.size - 1 - i)
     stride *= length
   }
-
-  prove axes[..terms.size] == axes
-  proof all_axes_tally(cells, entries, axes)
 }
 
 // Along one axis, replaces each cell by the sum of those that it has this relation to.
@@ -448,14 +428,10 @@ fn spread(edit cells: [Int], stride: Int, length: Int, relation: Relation) {
       and is_spread(old cells, cells, stride, length, relation, slab, 0)
 
     for first in slab..slab + stride {
-      invariant is_spread(old cells, cells, stride, length, relation, slab, first - slab)
-
       spec before = cells
       spread_line(edit cells, first, stride, length, relation)
       proof one_more_line(old cells, before, cells, stride, length, relation, slab, first - slab)
     }
-
-    proof in_slab(slab, stride * length, slab + stride * length)
   }
 }
 

@@ -1,6 +1,6 @@
 // Counts the pairs in short runs that match patterns, by combining the masks of each tile.
 import ./bit_count { count_bits }
-import ./double_loop { holds, term_holds }
+import ./double_loop { term_holds }
 import ./patterns { Term, without_lead }
 import ./row_masks { each_row, ones_from }
 import ./runs { Sorted }
@@ -61,9 +61,6 @@ fn probes_for(wanted: [[Term]], budgets: [Int], lead: Size) -> (List<Probe>, Lis
 
   var probes = List<Probe>(), terms = List<Term>()
   for position, pattern in wanted {
-    invariant every i in 0..position { budgets[i] < 0 or has_probe(probes, i) }
-    invariant every probe in probes { probe.is_new_for(wanted, budgets, lead, terms) }
-
     if budgets[position] < 0 { continue }
     start = terms.size
     spec earlier = terms
@@ -96,15 +93,7 @@ fn drop_spent(edit probes: List<Probe>, edit budgets: [Int]) {
     probe.budget >= 0 or (probe.position < budgets.size and budgets[probe.position] < 0)
   }
 
-  for done, probe in probes {
-    invariant every i, budget in budgets {
-      budget == (old budgets)[i] or (budget < 0 and is_budget_of(probes, i, budget))
-    }
-
-    invariant every each in probes[..done] {
-      each.budget >= 0 or (each.position < budgets.size and budgets[each.position] < 0)
-    }
-
+  for probe in probes {
     if probe.budget < 0 { budgets[probe.position] = probe.budget }
   }
 
@@ -116,28 +105,14 @@ fn write_budgets(probes: [Probe], edit budgets: [Int]) {
     if has_probe(probes, i) { is_budget_of(probes, i, budget) } else { budget == (old budgets)[i] }
   }
 
-  for done, probe in probes {
-    invariant every i, budget in budgets {
-      if has_probe(probes[..done], i) {
-        is_budget_of(probes, i, budget)
-      } else {
-        budget == (old budgets)[i]
-      }
-    }
-
-    budgets[probe.position] = probe.budget
-  }
+  for probe in probes { budgets[probe.position] = probe.budget }
 }
 
 fn needs_of(sorted: Sorted, probes: [Probe], terms: [Term]) -> List<Need> {
   claim are_met(result, probes, terms)
 
   var needs = List.filled(sorted.columns.size, Need.nothing)
-  for done, probe in probes {
-    invariant are_met(needs, probes[..done], terms)
-
-    add_needs(edit needs, terms[probe.start..probe.end])
-  }
+  for probe in probes { add_needs(edit needs, terms[probe.start..probe.end]) }
 
   needs
 }
@@ -146,9 +121,7 @@ fn add_needs(edit needs: [Need], terms: [Term]) {
   claim every term in terms { is_needed(needs, term) }
   claim every i, need in needs { Int(need) >= Int((old needs)[i]) }
 
-  for done, term in terms {
-    invariant every each in terms[..done] { is_needed(needs, each) }
-
+  for term in terms {
     need = Need.of(term.relation)
     if Int(need) > Int(needs[term.column]) { needs[term.column] = need }
   }
@@ -203,10 +176,7 @@ simd fn count_tile(tile: Tile, slots: [Slots], edit probes: [Probe], _terms: [Te
   claim every i, probe in probes { probe.is_after((old probes)[i], tile, _terms) }
 
   var is_any_spent = false
-  for done, edit probe in probes {
-    invariant every i in 0..done { probes[i].is_after((old probes)[i], tile, _terms) }
-    invariant every i in done..probes.size { probes[i] == (old probes)[i] }
-
+  for edit probe in probes {
     matched = combine(tile, slots[probe.start..probe.end], probe.has_order)
     proof counts_matches(
       tile,

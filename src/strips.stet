@@ -214,8 +214,6 @@ inline fn compare_lanes<T: Ordered + Plain>(
   claim are_compared(own, block, is_greater, found, found.size)
 
   for group in 0..own.size / group_size {
-    invariant are_compared(own, block, is_greater, found, group * group_size)
-
     codes = own[group * group_size..group * group_size + group_size]
     edit out = found[group * group_size..group * group_size + group_size]
     if is_greater {

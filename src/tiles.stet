@@ -1,11 +1,9 @@
 // Compares all the pairs of rows in short runs by SIMD, a tile at a time. A tile has 4,096 pairs,
 // and records each relation in each column as a mask with one bit for each of them.
-import masks { bitmask_x64, first_set_bit }
+import masks { bitmask_x64 }
 import ./codes { Codes, Lane }
 import ./columns { Column, are_in_table, has_no_gaps }
-import ./double_loop {
-  code_at, count_among, first_and_rest, matches, relates, same_sums, term_holds,
-}
+import ./double_loop { code_at, count_among, matches, relates, same_sums, term_holds }
 import ./patterns { Pattern, Relation, Term }
 import ./runs { Runs, max_short_size }
 
@@ -194,10 +192,6 @@ pub fn Tile.advance(edit self, needs: [Need]) -> Bool {
 
   @lay_out()
   for index, need in needs {
-    invariant every term: Term {
-      term.column >= index or not is_needed(needs, term) or @records(term)
-    }
-
     if need is not :nothing { @fill_column(index, need) }
   }
 
@@ -312,7 +306,6 @@ simd fn Tile.lay_out(edit self) {
   @layout.sweeps.clear()
   @layout.pairs = [0; mask_words]
   while @layout.sweeps.size < mask_words / row_words and @position < @stretch.rows.size {
-    invariant @layout.fits(@stretch.rows.size) and @layout.marks(@stretch)
     invariant every terms: Pattern {
       @matches_swept(terms) + @matches_left(terms) == (old self).matches_left(terms)
     }
@@ -377,18 +370,8 @@ inline fn mark_pairs(later_rows: [u8], distance: Size, edit pairs: [u64]) {
   claim pairs[0] != 0 or every bits in pairs { bits == 0 }
 
   for word in 0..row_words {
-    invariant every w in 0..word {
-      every k, later in later_rows { has_bit(pairs[w], k) == (later >= distance + w) }
-    }
-
     reached = u8(distance + word - 1)
     pairs[word] = bitmask_x64(k => later_rows[k] > reached)
-  }
-
-  prove every bits in pairs {
-    bits == 0 or any k in 0..64 { has_bit(bits, k) }
-  } by {
-    has_a_bit(bits)
   }
 }
 
@@ -448,8 +431,6 @@ inline fn fill<T: Plain>(lanes: [T], layout: Layout, edit out: Mask, holds: fn(T
   claim is_filled(lanes, layout, out, layout.sweeps.size * row_words, holds)
 
   for i, sweep in layout.sweeps {
-    invariant is_filled(lanes, layout, out, i * row_words, holds)
-
     ones = lanes[sweep.first..sweep.first + 64]
     others = lanes[sweep.second..sweep.second + 64 + row_words]
     edit words = out[i * row_words..(i + 1) * row_words]

@@ -153,15 +153,10 @@ proof fn four_counts_suffice(sorted: Sorted, a: Int, b: Int) {
             + count_two(sorted, a, :unequal, b, relation))
   } by {
     if not relation.is_order() {
-      splits_known(sorted, a, relation, b)
       splits_known(sorted, b, relation, a)
       either_column_first(sorted, a, :known, b, relation)
-      either_column_first(sorted, a, :equal, b, relation)
-      either_column_first(sorted, a, :unequal, b, relation)
     }
   }
-
-  either_column_first(sorted, a, :known, b, :equal)
 }
 
 // A pair that differs in both columns goes the same way in them, or else opposite ways.

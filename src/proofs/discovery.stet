@@ -39,17 +39,11 @@ spec fn bits_of(pattern: [Term]) -> u64 {
 
 spec fn bit_of(column: Size) -> u64 { u64(1) << (column % 64) }
 
-proof fn joins_bits(a: u64, b: u64, c: u64) {
-  claim ((a | b) & ~c == 0) == (a & ~c == 0 and b & ~c == 0) by bits
-  claim b & ~(a | b) == 0 and (c & ~a != 0 or c & ~(a | b) == 0) by bits
-}
-
 proof fn has_its_bit(pattern: [Term], column: Size) {
   require any term in pattern { term.column == column }
   claim bit_of(column) & ~bits_of(pattern) == 0
 
   (rest, last) = (pattern[..pattern.size - 1], pattern[pattern.size - 1])
-  joins_bits(bits_of(rest), bit_of(last.column), bit_of(column))
   if last.column != column { has_its_bit(rest, column) }
 }
 
@@ -63,7 +57,6 @@ proof fn has_fewer_bits(wide: [Term], narrow: [Term]) {
   if wide.last() is some(last) {
     has_fewer_bits(wide[..wide.size - 1], narrow)
     has_its_bit(narrow, last.column)
-    joins_bits(bits_of(wide[..wide.size - 1]), bit_of(last.column), bits_of(narrow))
   }
 }
 
@@ -104,21 +97,10 @@ proof fn counts_by_patterns(sorted: Sorted, conditions: [Term], breach: Term) {
   }
 }
 
-proof fn has_same_terms(pattern: [Term], at: Int) {
-  require 0 <= at < pattern.size
-
-  spec moved = pattern.without(at) + [pattern[at]]
-  claim (every term in moved { pattern.has(term) }) and every term in pattern { moved.has(term) }
-
-  prove pattern == pattern[..at] + [pattern[at]] + pattern[at + 1..]
-  prove pattern.without(at) == pattern[..at] + pattern[at + 1..]
-}
-
 proof fn any_term_may_be_last(sorted: Sorted, pattern: [Term], at: Int) {
   require 0 <= at < pattern.size
   claim sorted.violating(pattern.without(at), pattern[at]) == sorted.matches_of(pattern)
 
-  has_same_terms(pattern, at)
   rewording_counts(sorted, pattern.without(at) + [pattern[at]], pattern)
 }
 
@@ -157,16 +139,12 @@ proof fn at_most_expected(
     chances >= 1,
     applicable * broken >= needed * chances
   claim needed <= reach * most_broken / chances
-
-  prove applicable * broken <= reach * broken <= reach * most_broken
 }
 
 // It makes no difference which row is taken first.
 
 proof fn mirror_holds(sorted: Sorted, terms: [Term], a: Int, b: Int) {
   claim holds(sorted.columns, all_mirrored(terms), a, b) == holds(sorted.columns, terms, b, a)
-
-  prove every i, term in terms { all_mirrored(terms)[i] == term.mirrored() }
 }
 
 proof fn mirror_counts(sorted: Sorted, conditions: [Term], breach: Term) {
@@ -175,7 +153,6 @@ proof fn mirror_counts(sorted: Sorted, conditions: [Term], breach: Term) {
   claim sorted.violating(turned, end) == sorted.violating(conditions, breach)
   claim has_order(turned) == has_order(conditions)
 
-  prove every i, term in conditions { turned[i] == term.mirrored() }
   prove turned + [end] == all_mirrored(conditions + [breach])
   prove every pair in all_pairs(sorted) {
     breaks(sorted.columns, turned, end, pair.0, pair.1)
@@ -184,9 +161,6 @@ proof fn mirror_counts(sorted: Sorted, conditions: [Term], breach: Term) {
         == supports(sorted.columns, conditions, breach, pair.0, pair.1)
   } by {
     mirror_holds(sorted, conditions, pair.0, pair.1)
-    mirror_holds(sorted, conditions, pair.1, pair.0)
-    mirror_holds(sorted, conditions + [breach], pair.0, pair.1)
-    mirror_holds(sorted, conditions + [breach], pair.1, pair.0)
   }
 }
 
@@ -272,18 +246,6 @@ spec fn is_done_below(sorted: Sorted, criteria: Criteria, found: [Finding], size
     }
 }
 
-proof fn stays_accounted_for(
-  sorted: Sorted,
-  criteria: Criteria,
-  found: [Finding],
-  more: [Finding],
-) {
-  claim every pattern: Pattern {
-    not is_accounted_for(sorted, criteria, found, pattern)
-      or is_accounted_for(sorted, criteria, found + more, pattern)
-  }
-}
-
 proof fn one_more_size(
   sorted: Sorted,
   criteria: Criteria,
@@ -298,23 +260,12 @@ proof fn one_more_size(
   }
 
   claim is_done_below(sorted, criteria, found + more, size + 1)
-
-  stays_accounted_for(sorted, criteria, found, more)
-  prove has_no_implied_rule(found + more)
 }
 
 proof fn wording_is_rewording(rule: Rule, pattern: [Term], at: Int) {
   require rule.concludes(pattern, at)
   claim is_rewording(rule.conditions + [rule.breach], pattern)
     and rule.conditions.size + 1 == pattern.size
-
-  (terms, moved) = (rule.conditions + [rule.breach], pattern.without(at) + [pattern[at]])
-  has_same_terms(pattern, at)
-  if terms != moved {
-    prove every i, term in moved { terms[i] == term.mirrored() and terms[i].mirrored() == term }
-    prove every term in terms { moved.has(term.mirrored()) }
-    prove every term in moved { terms.has(term.mirrored()) }
-  }
 }
 
 proof fn one_more_batch(
@@ -351,8 +302,6 @@ proof fn one_more_batch(
 
   prove every pattern in batch {
     is_banned(simpler, pattern) == any finding in found { finding.implies(pattern) }
-  } by {
-    prove every i, ban in simpler { covers(ban.pattern, pattern) == found[i].implies(pattern) }
   }
 
   prove every finding in latest {
@@ -383,9 +332,6 @@ proof fn one_more_batch(
     }
   }
 
-  prove found + (more + latest) == (found + more) + latest
-
-  stays_accounted_for(sorted, criteria, found + more, latest)
   prove every pattern in batch {
     is_accounted_for(sorted, criteria, found + (more + latest), pattern)
   }

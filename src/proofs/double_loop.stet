@@ -1,12 +1,5 @@
 part of double_loop
 
-pub proof fn first_and_rest(columns: [Column], terms: [Term], rows: [Int]) {
-  require rows.size > 0
-  claim count_among(columns, terms, rows)
-    == rows[1..].count(other => matches(columns, terms, rows[0], other))
-      + count_among(columns, terms, rows[1..])
-}
-
 pub proof fn same_sums(one: Int, other: Int, size: Int, f: fn(Int) -> Int, g: fn(Int) -> Int) {
   require every k in 0..size { f(one + k) == g(other + k) }
   claim range_list(one, one + size).sum(f) == range_list(other, other + size).sum(g)
@@ -28,10 +21,6 @@ pub proof fn both_split(
   }
 
   claim count_both_ways(items, whole) == count_both_ways(items, one) + count_both_ways(items, other)
-
-  prove every a in items {
-    items.count(b => whole(a, b)) == items.count(b => one(a, b)) + items.count(b => other(a, b))
-  }
 }
 
 pub proof fn both_same(items: [Int], one: fn(Int, Int) -> Bool, other: fn(Int, Int) -> Bool) {
@@ -40,8 +29,6 @@ pub proof fn both_same(items: [Int], one: fn(Int, Int) -> Bool, other: fn(Int, I
   }
 
   claim count_both_ways(items, one) == count_both_ways(items, other)
-
-  prove every a in items { items.count(b => one(a, b)) == items.count(b => other(a, b)) }
 }
 
 pub proof fn both_none(items: [Int], passes: fn(Int, Int) -> Bool) {
@@ -50,8 +37,6 @@ pub proof fn both_none(items: [Int], passes: fn(Int, Int) -> Bool) {
   }
 
   claim count_both_ways(items, passes) == 0
-
-  prove every a in items { items.count(b => passes(a, b)) == 0 }
 }
 
 pub proof fn both_swapped(items: [Int], passes: fn(Int, Int) -> Bool) {
@@ -79,7 +64,6 @@ pub proof fn both_within(
   claim count_both_ways(items.filter(keeps), passes) == count_both_ways(items, both)
 
   kept = items.filter(keeps)
-  filter_sum(items, keeps, a => kept.count(b => passes(a, b)))
   prove every a in items {
     items.count(b => both(a, b)) == if keeps(a) { kept.count(b => passes(a, b)) } else { 0 }
   } by {
@@ -104,11 +88,6 @@ proof fn count_within(
 pub proof fn both_permuted(one: [Int], other: [Int], passes: fn(Int, Int) -> Bool) {
   require is_permutation(one, other)
   claim count_both_ways(one, passes) == count_both_ways(other, passes)
-
-  permutation_sum(one, other, a => one.count(b => passes(a, b)))
-  prove every a in other {
-    one.count(b => passes(a, b)) == other.count(b => passes(a, b))
-  }
 }
 
 // The items may be replaced by others, one for one, that pass together just when they do.
@@ -124,13 +103,6 @@ pub proof fn both_replaced(
   }
 
   claim count_both_ways(one, f) == count_both_ways(other, g)
-
-  prove every i, a in one { one.count(b => f(a, b)) == other.count(b => g(other[i], b)) } by {
-    twin = other[i]
-    same_terms(one, other, b => Int(f(a, b)), b => Int(g(twin, b)))
-  }
-
-  same_terms(one, other, a => one.count(b => f(a, b)), a => other.count(b => g(a, b)))
 }
 
 pub proof fn same_terms(one: [Int], other: [Int], f: fn(Int) -> Int, g: fn(Int) -> Int) {
@@ -149,7 +121,6 @@ pub proof fn both_are_pairs(items: [Int], passes: fn(Int, Int) -> Bool) {
   if items.size == 0 { return }
   (first, rest) = (items[0], items[1..])
   both_are_pairs(rest, passes)
-  prove items == [first] + rest
   prove every a in items {
     items.count(b => passes(a, b)) == Int(passes(a, first)) + rest.count(b => passes(a, b))
   }
@@ -182,7 +153,6 @@ proof fn partners_kept(first: Int, rest: [Int], keeps: fn(Int) -> Bool) {
   if rest.size > 0 {
     (most, last) = (rest[..rest.size - 1], rest[rest.size - 1])
     partners_kept(first, most, keeps)
-    prove rest == most + [last]
     prove rest.map(other => (first, other)) == most.map(other => (first, other)) + [(first, last)]
   }
 }
@@ -193,10 +163,7 @@ proof fn pairs_kept(rows: [Int], keeps: fn(Int) -> Bool) {
   if rows.size == 0 { return }
   (first, rest) = (rows[0], rows[1..])
   pairs_kept(rest, keeps)
-  prove rows == [first] + rest
-  prove rows.filter(keeps) == (if keeps(first) { [first] } else { [] }) + rest.filter(keeps)
   partners_kept(first, rest, keeps)
-  prove not keeps(first) or rows.filter(keeps)[1..] == rest.filter(keeps)
 }
 
 pub proof fn count_kept(columns: [Column], terms: [Term], rows: [Int], keeps: fn(Int) -> Bool) {
@@ -285,10 +252,4 @@ pub proof fn ways_of_holding(columns: [Column], terms: [Term], rows: [Int]) {
     <= count_among(columns, terms, rows)
   prove pairs(rows).count(pair => holds(columns, terms, pair.1, pair.0))
     <= count_among(columns, terms, rows)
-  if terms.any(term => term.relation.is_order()) {
-    prove every pair in pairs(rows) {
-      Int(matches(columns, terms, pair.0, pair.1))
-        == Int(holds(columns, terms, pair.0, pair.1)) + Int(holds(columns, terms, pair.1, pair.0))
-    }
-  }
 }

@@ -47,7 +47,6 @@ proof fn reaches_lower_bands(axes: [Axis], count: Int, first: Int, second: Int) 
   if count == 0 { return }
   (axis, all) = (axes[count - 1], dimensions(axes))
   reaches_lower_bands(axes, count - 1, first, second)
-  volume_grows(all, count - 1)
   reaches_last(
     all[..count - 1],
     all[count - 1],
@@ -65,7 +64,6 @@ proof fn counts_lower_bands(axes: [Axis], row_count: Int, below: [Int], first: I
     == range_list(0, row_count).count(second => is_ahead(axes, axes.size, first, second))
 
   cell = cell_of(axes, axes.size, first)
-  prove dimensions(axes)[..axes.size] == dimensions(axes)
   reaches_lower_bands(axes, axes.size, first, 0)
   prove every second in 0..row_count {
     reaches(dimensions(axes), cell, cell_of(axes, axes.size, second) + one_step(axes, axes.size))
@@ -108,16 +106,6 @@ proof fn line_runs(
   if count > 1 {
     line_runs(before, after, stride, length, slab, offset, own, count - 1)
   }
-
-  if count - 1 <= own {
-    cell = slab + offset + (count - 1) * stride
-    prove 0 <= (count - 1) * stride <= own * stride <= (length - 1) * stride
-    in_slab(slab, stride * length, cell)
-    prove (cell % (stride * length) >= stride) == (count > 1)
-    prove after[cell]
-      == before[cell]
-        + if count > 1 { item(after, slab + offset + (count - 2) * stride) } else { 0 }
-  }
 }
 
 proof fn running_is_summed(before: [u32], after: [u32], stride: Int, length: Int) {
@@ -128,9 +116,6 @@ proof fn running_is_summed(before: [u32], after: [u32], stride: Int, length: Int
     after[cell] == cell_sum(before, stride, running_sum(length), cell)
   } by {
     (span, own) = (stride * length, place_of(cell, stride, length))
-    divides_twice(cell, stride, length)
-    divides(cell / span, 0, span)
-    prove cell == cell / span * span + cell % stride + own * stride
     line_runs(before, after, stride, length, cell / span * span, cell % stride, own, length)
   }
 }
@@ -208,17 +193,6 @@ spec fn rows_between(keys: Codes, low: Int, high: Int) -> [Int] {
   range_list(0, keys.size()).filter(row => low <= keys.code(row) < high)
 }
 
-proof fn one_more_key(keys: Codes, low: Int, high: Int, end: Int) {
-  require low <= high
-  claim is_permutation(
-    range_list(0, end).filter(row => low <= keys.code(row) < high) + rows_with(keys, high, end),
-    range_list(0, end).filter(row => low <= keys.code(row) < high + 1),
-  )
-  decreases end
-
-  if end > 0 { one_more_key(keys, low, high, end - 1) }
-}
-
 // A stretch of the order has the rows of some keys, sorted.
 proof fn stretch_of_keys(keys: Codes, sizes: [u32], order: [u32], low: Int, high: Int) {
   require is_sorted_order(keys, sizes, order), 0 <= low <= high <= sizes.size
@@ -233,15 +207,9 @@ proof fn stretch_of_keys(keys: Codes, sizes: [u32], order: [u32], low: Int, high
 
   decreases high - low
 
-  offsets_rise(sizes)
   if low == high { return }
   stretch_of_keys(keys, sizes, order, low, high - 1)
-  one_more_key(keys, low, high - 1, keys.size())
   (middle, last) = (offset(sizes, high - 1), rows_with(keys, high - 1, keys.size()))
-  prove order[middle..end] == last
-  prove every at in middle..end {
-    order[at] == last[at - middle] and order[at] < keys.size() and keys.code(order[at]) == high - 1
-  }
 
   prove as_ints(order[start..end]) == as_ints(order[start..middle]) + last
 }
@@ -260,8 +228,6 @@ proof fn bands_follow_keys(axis: Axis, first: Int, second: Int) {
     (one, other) = (axis.keys.code(first), axis.keys.code(second))
     prove range_list(0, axis.keys.size())[first] == first
       and range_list(0, axis.keys.size())[second] == second
-    prove rows_with(axis.keys, one, axis.keys.size()).has(first)
-      and rows_with(axis.keys, other, axis.keys.size()).has(second)
     if axis.band_of(first) == axis.band_of(second) {
       (low, high) = banding.cuts[axis.band_of(first)].keys
       two_are_used(banding.sizes, low, high, min(one, other), max(one, other))
@@ -295,11 +261,6 @@ spec fn count_in_strips(axes: [Axis], index: Int, count: Int) -> Int {
 proof fn no_strips_yet(axes: [Axis], index: Int) {
   require 0 <= index < axes.size
   claim count_in_strips(axes, index, 0) == 0
-
-  both_none(
-    range_list(0, axes[index].keys.size()),
-    (first, second) => is_in_strips(axes, index, 0, 0, first, second),
-  )
 }
 
 proof fn strips_are_the_difference(axes: [Axis], index: Int) {
@@ -323,12 +284,6 @@ proof fn strips_are_the_difference(axes: [Axis], index: Int) {
     bands_follow_keys(own, first, second)
   }
 
-  both_split(
-    range_list(0, size),
-    (a, b) => is_ahead(axes, index, a, b),
-    (a, b) => is_ahead(axes, index + 1, a, b),
-    (a, b) => is_in_strips(axes, index, 0, band_count, a, b),
-  )
   if not (own.banding is some(banding) and banding.cuts.any(band => band.is_mixed)) {
     both_none(range_list(0, size), (a, b) => is_in_strips(axes, index, 0, band_count, a, b))
   }
@@ -399,16 +354,8 @@ proof fn match_is_ahead(
     (order[earlier], order[later])
   }
 
-  prove every i in 0..index {
-    others[i].holds(earlier, later) == axes[i].is_band_ahead(first, second)
-  }
-
   prove every i in index + 1..axes.size {
     others[i - 1].holds(earlier, later) == axes[i].is_key_ahead(first, second)
-  }
-
-  prove every i in index..others.size {
-    others[i].holds(earlier, later) == axes[i + 1].is_key_ahead(first, second)
   }
 }
 
@@ -568,8 +515,6 @@ proof fn unmixed_has_no_pairs(axes: [Axis], index: Int, band: Int) {
   } by {
     bands_follow_keys(axes[index], a, b)
   }
-
-  both_none(all, (a, b) => is_in_strips(axes, index, band, band + 1, a, b))
 }
 
 spec fn Axis.stands_for(self, columns: [Column], term: Term, rows: [u32]) -> Bool {
@@ -593,14 +538,6 @@ proof fn axes_stand_for_terms(
     axes.size == terms.size
   require every i, axis in axes { axis.stands_for(columns, terms[i], rows) }
   claim count_ahead(axes, 0, rows.size) == count_among(columns, orders, rows)
-
-  prove every a, first in rows {
-    every b, second in rows {
-      is_ahead(axes, 0, a, b) == holds(columns, orders, first, second)
-    }
-  } by {
-    prove is_ahead(axes, 0, a, b) == holds(columns, terms, first, second)
-  }
 
   both_replaced(
     range_list(0, rows.size),

@@ -74,38 +74,12 @@ pub proof fn divides_twice(cell: Int, stride: Int, length: Int) {
   claim cell % (stride * length) / stride == cell / stride % length
   claim cell % (stride * length) % stride == cell % stride
   claim cell % (stride * length) == cell / stride % length * stride + cell % stride
-
-  (slab, place, offset) = (cell / stride / length, cell / stride % length, cell % stride)
-  prove cell == slab * (stride * length) + (place * stride + offset)
-  prove place * stride <= (length - 1) * stride
-  divides(slab, place * stride + offset, stride * length)
-  divides(place, offset, stride)
-}
-
-pub proof fn in_slab(slab: Int, span: Int, cell: Int) {
-  require slab >= 0, span >= 1, slab % span == 0, slab <= cell <= slab + span
-  claim cell % span == if cell == slab + span { 0 } else { cell - slab }
-
-  if cell < slab + span {
-    divides(slab / span, cell - slab, span)
-  } else {
-    divides(slab / span + 1, 0, span)
-  }
-}
-
-pub proof fn slab_fits(slab: Int, span: Int, size: Int) {
-  require 0 <= slab < size, span >= 1, slab % span == 0, size % span == 0
-  claim slab + span <= size
-
-  if size < slab + span { in_slab(slab, span, size) }
 }
 
 pub proof fn volume_grows(axes: [Dimension], count: Int) {
   require 0 <= count < axes.size
   claim volume(axes[..count + 1]) == volume(axes[..count]) * max(axes[count].length, 1)
   claim axes[..count + 1] == axes[..count] + [axes[count]]
-
-  prove axes[..count + 1][..count] == axes[..count]
 }
 
 pub proof fn volume_splits(axes: [Dimension], count: Int) {
@@ -117,12 +91,7 @@ pub proof fn volume_splits(axes: [Dimension], count: Int) {
   if count < axes.size {
     rest = axes[..axes.size - 1]
     volume_splits(rest, count)
-    prove rest[..count] == axes[..count] and axes[count..][..axes.size - count - 1] == rest[count..]
-    prove volume(axes[count..]) == volume(rest[count..]) * max(axes[axes.size - 1].length, 1)
   }
-
-  prove volume(axes) == volume(axes[..count]) * volume(axes[count..])
-  divides(volume(axes[count..]), 0, volume(axes[..count]))
 }
 
 spec fn is_on_line(
@@ -157,10 +126,6 @@ proof fn line_tallies(
   if count == 0 { return }
   line_tallies(table, entries, axes, axis, start, offset, own, count - 1)
   cell = (start + count - 1) * volume(axes) + offset
-  divides(start + count - 1, offset, volume(axes))
-  prove 0 <= cell < table.size
-    and cell == start * volume(axes) + offset + (count - 1) * volume(axes)
-  prove item(table, cell) == entries.count(entry => is_near(axes, cell, entry))
   prove every entry in entries {
     Int(is_on_line(axes, axis, start, own, count, offset, entry))
       == Int(is_on_line(axes, axis, start, own, count - 1, offset, entry))
@@ -178,8 +143,6 @@ proof fn near_is_on_line(axes: [Dimension], axis: Dimension, cell: Int, entry: I
   prove (axes + [axis])[..axes.size] == axes and volume(axes + [axis]) == stride * axis.length
   divides_twice(cell, stride, axis.length)
   divides_twice(entry, stride, axis.length)
-  place = entry / stride - (cell / stride - own)
-  if 0 <= place < axis.length { divides(cell / stride / axis.length, place, axis.length) }
 }
 
 proof fn cell_tallies(table: [Int], entries: [Int], axes: [Dimension], axis: Dimension, cell: Int) {
@@ -192,10 +155,7 @@ proof fn cell_tallies(table: [Int], entries: [Int], axes: [Dimension], axis: Dim
   (start, span) = (cell / stride - own, stride * axis.length)
   divides_twice(cell, stride, axis.length)
   prove start >= 0 and start * stride == cell / span * span
-  divides(cell / span, 0, span)
-  slab_fits(start * stride, span, table.size)
   line_tallies(table, entries, axes, axis, start, cell % stride, own, axis.length)
-  prove cell - own * stride == start * stride + cell % stride
   prove every entry in entries {
     is_near(axes + [axis], cell, entry)
       == is_on_line(axes, axis, start, own, axis.length, cell % stride, entry)
@@ -218,7 +178,6 @@ pub proof fn sums_next_axis(
     is_summed(before, after, volume(axes[..done]), axes[done])
   claim tallies(after, entries, axes[..done + 1])
 
-  volume_grows(axes, done)
   volume_splits(axes, done + 1)
   prove every cell in 0..after.size {
     after[cell] == entries.count(entry => is_near(axes[..done + 1], cell, entry))
@@ -235,32 +194,10 @@ pub spec fn is_histogram(table: [Int], entries: [Int]) -> Bool {
 pub proof fn histogram_tallies(table: [Int], entries: [Int], axes: [Dimension]) {
   require is_histogram(table, entries)
   claim tallies(table, entries, axes[..0])
-
-  prove every cell in 0..table.size {
-    table[cell] == entries.count(entry => is_near(axes[..0], cell, entry))
-  } by {
-    prove every entry in entries { is_near(axes[..0], cell, entry) == (entry == cell) }
-  }
 }
 
 pub spec fn is_complete(table: [Int], entries: [Int], axes: [Dimension]) -> Bool {
   every cell, count in table { count == entries.count(entry => reaches(axes, cell, entry)) }
-}
-
-pub proof fn all_axes_tally(table: [Int], entries: [Int], axes: [Dimension]) {
-  require tallies(table, entries, axes),
-    table.size == volume(axes),
-    every entry in entries { 0 <= entry < table.size }
-  claim is_complete(table, entries, axes)
-
-  prove every cell in 0..table.size {
-    table[cell] == entries.count(entry => reaches(axes, cell, entry))
-  } by {
-    divides(0, cell, table.size)
-    prove every entry in entries { is_near(axes, cell, entry) == reaches(axes, cell, entry) } by {
-      divides(0, entry, table.size)
-    }
-  }
 }
 
 // A cell's number is its place on the last axis, followed by its number on the others.
@@ -280,9 +217,4 @@ pub proof fn reaches_last(
     == (axis.reaches(own, place) and reaches(axes, cell, other))
   claim 0 <= own * size + cell < volume(axes + [axis])
     and 0 <= place * size + other < volume(axes + [axis])
-
-  prove (axes + [axis])[..axes.size] == axes and volume(axes + [axis]) == size * axis.length
-  divides(own, cell, size)
-  divides(place, other, size)
-  prove own * size <= (axis.length - 1) * size and place * size <= (axis.length - 1) * size
 }

@@ -144,10 +144,6 @@ proof fn holds_by_kind(columns: [Column], parts: Parts, first: Int, second: Int)
     == (holds(columns, parts.orders, first, second) and every column in parts.equal {
       term_holds(columns, Term { column, relation: :equal }, first, second)
     })
-
-  terms = terms_of(parts.equal, parts.orders)
-  prove every i, column in parts.equal { terms[i] == Term { column, relation: :equal } }
-  prove every i, term in parts.orders { terms[parts.equal.size + i] == term }
 }
 
 proof fn weighs_term(
@@ -167,9 +163,7 @@ proof fn weighs_term(
     }
 
   holds_by_kind(columns, parts, first, second)
-  holds_by_kind(columns, more[0], first, second)
   if term.relation is :unequal {
-    holds_by_kind(columns, more[1], first, second)
     prove more == [more[0], more[1]]
     prove more[0].holds(columns, first, second)
       == (parts.holds(columns, first, second)
@@ -178,11 +172,8 @@ proof fn weighs_term(
       == (parts.holds(columns, first, second)
         and term_holds(columns, Term { column: term.column, relation: :equal }, first, second))
   } else {
-    prove more == [more[0]]
     prove more[0].holds(columns, first, second)
-        == (parts.holds(columns, first, second) and term_holds(columns, term, first, second)) by {
-      cases term.relation
-    }
+      == (parts.holds(columns, first, second) and term_holds(columns, term, first, second))
   }
 }
 
@@ -199,7 +190,6 @@ proof fn extends(
   require parts.is_well_formed(), parts.orders.is_empty() != has_order(terms)
   claim is_extended(columns, sum + [parts], longer + more, terms, term)
 
-  prove have_shape(more, has_order(terms) or term.relation.is_order())
   prove every first: u32, second: u32 {
     weight(columns, longer + more, first, second)
       == if term_holds(columns, term, first, second) {
@@ -212,17 +202,6 @@ proof fn extends(
   }
 }
 
-proof fn one_more_term(
-  columns: [Column],
-  sum: [Parts],
-  longer: [Parts],
-  terms: [Term],
-  term: Term,
-) {
-  require is_sum_for(columns, sum, terms), is_extended(columns, sum, longer, terms, term)
-  claim is_sum_for(columns, longer, terms + [term])
-}
-
 spec fn Parts.pair_weight(self, columns: [Column], pair: (Int, Int)) -> Int {
   if not (@holds(columns, pair.0, pair.1) or @holds(columns, pair.1, pair.0)) {
     0
@@ -231,12 +210,6 @@ spec fn Parts.pair_weight(self, columns: [Column], pair: (Int, Int)) -> Int {
   } else {
     1
   }
-}
-
-proof fn weights_add(columns: [Column], sum: [Parts], first: Int, second: Int) {
-  claim sum.sum(
-    parts => parts.weight(columns, first, second) + parts.weight(columns, second, first)
-  ) == weight(columns, sum, first, second) + weight(columns, sum, second, first)
 }
 
 proof fn weighs_pair(columns: [Column], sum: [Parts], terms: [Term], first: u32, second: u32) {
@@ -248,10 +221,6 @@ proof fn weighs_pair(columns: [Column], sum: [Parts], terms: [Term], first: u32,
     parts.pair_weight(columns, (first, second))
       == parts.weight(columns, first, second)
         + if has_order(terms) { parts.weight(columns, second, first) } else { 0 }
-  } by {
-    holds_by_kind(columns, parts, first, second)
-    holds_by_kind(columns, parts, second, first)
-    if has_order(terms) { prove parts.orders[0].relation.is_order() }
   }
 
   prove weight(columns, sum, first, second) == Int(holds(columns, terms, first, second))
@@ -261,10 +230,6 @@ proof fn weighs_pair(columns: [Column], sum: [Parts], terms: [Term], first: u32,
     prove sum.sum(parts => parts.pair_weight(columns, (first, second))) == sum.sum(
       parts => parts.weight(columns, first, second) + parts.weight(columns, second, first)
     )
-    weights_add(columns, sum, first, second)
-    prove not (holds(columns, terms, first, second) and holds(columns, terms, second, first))
-  } else {
-    prove holds(columns, terms, first, second) == holds(columns, terms, second, first)
   }
 }
 

@@ -8,18 +8,6 @@ pub proof fn rewording_matches(columns: [Column], one: [Term], other: [Term], a:
 pub proof fn rewording_is_covered(wide: [Term], one: [Term], other: [Term]) {
   require is_rewording(one, other)
   claim not covers(wide, one) or covers(wide, other)
-
-  if every term in one { other.has(term) } {
-    prove every term in wide {
-      (not is_among(term, one) or is_among(term, other))
-        and (not is_among(term.mirrored(), one) or is_among(term.mirrored(), other))
-    }
-  } else {
-    prove every term in wide {
-      (not is_among(term, one) or is_among(term.mirrored(), other))
-        and (not is_among(term.mirrored(), one) or is_among(term, other))
-    }
-  }
 }
 
 spec fn is_order_of_unequal(term: Term, facts: [Term]) -> Bool {

@@ -14,18 +14,7 @@ pub proof fn ones_from(word: u64, from: Int) {
   claim (word >> from).count_ones() == range_list(from, 64).count(k => has_bit(word, k))
   decreases 64 - from
 
-  range_list_join(from, from + 1, 64)
-  if from < 63 {
-    ones_from(word, from + 1)
-    lowest_one(word >> from)
-    prove (word >> from) >> 1 == word >> (from + 1) by bits
-  } else {
-    prove (word >> 63).count_ones() == Int(has_bit(word, 63)) by bits
-  }
-}
-
-proof fn lowest_one(word: u64) {
-  claim word.count_ones() == (word >> 1).count_ones() + Int(word & 1 == 1) by bits
+  if from < 63 { ones_from(word, from + 1) }
 }
 
 // A mask has as many rows as its words have ones.
@@ -35,10 +24,8 @@ pub proof fn ones_are_rows(mask: [u64], words: Int) {
     == range_list(0, words * 64).count(row => has_row(mask, row))
 
   if words > 0 {
-    start = (words - 1) * 64
     ones_are_rows(mask, words - 1)
     ones_from(mask[words - 1], 0)
-    range_list_join(0, start, start + 64)
     rows_in_word(mask, words - 1, 64)
   }
 }

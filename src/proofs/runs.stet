@@ -43,8 +43,6 @@ pub proof fn lead_is_given(sorted: Sorted, lead: Size, pattern: [Term], index: I
   if lead < sorted.columns.size and not run.is_empty() {
     column = sorted.columns[lead]
     unfold sorted.runs[lead].groups(column)
-    code = sorted.runs[lead].code_of(column, index)
-    prove every row in run { code != 0 and code_at(sorted.columns, lead, row) == code }
   }
 
   prove every a in run {
@@ -72,9 +70,6 @@ pub proof fn runs_have_all_matches(sorted: Sorted, lead: Size, pattern: [Term]) 
     lead_is_given(sorted, lead, pattern, index)
   }
 
-  prove runs.matches_in(sorted.columns, rest, 0, runs.count())
-    == runs.matches_in(sorted.columns, pattern, 0, runs.count())
-  range_list_join(0, runs.long_count, runs.count())
   if lead < sorted.columns.size { all_runs(sorted, lead, pattern) }
 }
 
@@ -97,18 +92,13 @@ proof fn match_is_in_run(sorted: Sorted, lead: Size, pattern: [Term], one: Int, 
   prove code == column.codes.code(other) and 1 <= code <= column.distinct_count
   two_rows_with(column.codes, sorted.row_count, one, other)
   unfold runs.groups(column)
-  prove runs.members(run_of(runs, column, one)) == rows_with(column.codes, code, sorted.row_count)
-  prove column.codes.code(rows_with(column.codes, code, sorted.row_count)[0]) == code
 }
 
 proof fn pairs_rise(from: Int, to: Int) {
   claim every pair in pairs(range_list(from, to)) { from <= pair.0 < pair.1 < to }
   decreases to - from
 
-  if from < to {
-    pairs_rise(from + 1, to)
-    prove range_list(from, to)[1..] == range_list(from + 1, to)
-  }
+  if from < to { pairs_rise(from + 1, to) }
 }
 
 spec fn is_match_before(
@@ -136,9 +126,7 @@ proof fn first_runs(sorted: Sorted, lead: Size, pattern: [Term], end: Int) {
   (codes, code) = (column.codes, runs.code_of(column, end - 1))
   first_runs(sorted, lead, pattern, end - 1)
   prove runs.members(end - 1) == rows_with(codes, code, sorted.row_count)
-      and runs.index_of.code(code) == end - 1 by {
-    unfold runs.groups(column)
-  }
+    and runs.index_of.code(code) == end - 1
 
   count_kept(sorted.columns, pattern, all, row => codes.code(row) == code)
   pairs_rise(0, sorted.row_count)
@@ -186,9 +174,7 @@ pub proof fn equal_pairs_are_in_runs(sorted: Sorted, column: Size) {
   claim sorted.matches_of([Term { column, relation: :equal }]) == sorted.runs[column].pair_count
 
   (runs, pattern) = (sorted.runs[column], [Term { column, relation: :equal }])
-  prove pattern[0].is_given(column) and without_lead(pattern, column) == []
   runs_have_all_matches(sorted, column, pattern)
-  range_list_join(0, runs.long_count, runs.count())
   every_pair_matches(sorted.columns, runs, runs.count())
 }
 

@@ -142,16 +142,6 @@ spec fn dimensions(groups: [Groups], terms: [Term]) -> [Dimension] {
   dimensions(groups, terms[1..]) + [dimension_of(groups, first)]
 }
 
-proof fn one_more_dimension(groups: [Groups], terms: [Term], at: Int) {
-  require have_groups(groups, terms), 0 <= at < terms.size
-  claim volume(dimensions(groups, terms[at..]))
-    == volume(dimensions(groups, terms[at + 1..])) * masks_for(groups, terms[at]).size
-
-  prove terms[at..][1..] == terms[at + 1..]
-  prove dimensions(groups, terms[at..])[..terms.size - at - 1]
-    == dimensions(groups, terms[at + 1..])
-}
-
 // It's -1 for a row that some term's groups leave out.
 spec fn cell_of(groups: [Groups], terms: [Term], at: Int) -> Int {
   claim result >= -1
@@ -173,18 +163,7 @@ proof fn cell_is_inside(groups: [Groups], terms: [Term], at: Int) {
   claim cell_of(groups, terms, at) < volume(dimensions(groups, terms))
 
   if terms.size == 0 { return }
-  (group, rest) = (group_of(masks_for(groups, terms[0]), at), cell_of(groups, terms[1..], at))
   cell_is_inside(groups, terms[1..], at)
-  if group >= 0 and rest >= 0 {
-    reaches_last(
-      dimensions(groups, terms[1..]),
-      dimension_of(groups, terms[0]),
-      group,
-      rest,
-      group,
-      rest,
-    )
-  }
 }
 
 proof fn group_is_sure(
@@ -204,7 +183,6 @@ proof fn group_is_sure(
   claim term_holds(columns, term, run[a], run[b])
 
   (column, is_class) = (columns[term.column], term.relation is :equal)
-  prove groups[term.column].are_of(column, run)
   prove are_sorted_out(is_class, own, other, code_in(column, run, a), code_in(column, run, b))
   prove are_sorted_out(is_class, other, own, code_in(column, run, b), code_in(column, run, a))
 }
@@ -239,7 +217,6 @@ proof fn cell_is_sure(
   (masks, rest) = (masks_for(groups, terms[0]), terms[1..])
   cell_is_sure(columns, groups, rest, run, a, b)
   cell_is_inside(groups, rest, a)
-  cell_is_inside(groups, rest, b)
   reaches_last(
     dimensions(groups, rest),
     dimension_of(groups, terms[0]),
@@ -249,7 +226,6 @@ proof fn cell_is_sure(
     cell_of(groups, rest, b),
   )
   group_is_sure(columns, groups, terms[0], run, a, b)
-  prove terms == [terms[0]] + rest
 }
 
 spec fn is_sure_pair(axes: [Dimension], cell: Int, other: Int) -> Bool {
@@ -345,10 +321,7 @@ proof fn cell_in_group(groups: [Groups], terms: [Term], group: Int, cell: Int, a
     == (group_of(masks_for(groups, terms[0]), at) == group
       and cell_of(groups, terms[1..], at) == cell)
 
-  (own, rest) = (group_of(masks_for(groups, terms[0]), at), cell_of(groups, terms[1..], at))
   cell_is_inside(groups, terms[1..], at)
-  divides(group, cell, size)
-  if own >= 0 and rest >= 0 { divides(own, rest, size) }
 }
 
 proof fn next_group(groups: [Groups], terms: [Term], members: [Int], group: Int) {
@@ -364,9 +337,7 @@ proof fn next_group(groups: [Groups], terms: [Term], members: [Int], group: Int)
       + cell_sizes(groups, terms[1..], members.filter(at => has_row(mask, at)), size)
   claim volume(dimensions(groups, terms)) == masks.size * size
 
-  one_more_dimension(groups, terms, 0)
   start = group * size
-  prove start >= 0 and (group + 1) * size == start + size
   prove every cell in 0..size {
     cell_size(groups, terms, members, start + cell)
       == cell_size(groups, terms[1..], members.filter(at => has_row(mask, at)), cell)
@@ -377,11 +348,6 @@ proof fn next_group(groups: [Groups], terms: [Term], members: [Int], group: Int)
     } by {
       cell_in_group(groups, terms, group, cell, at)
     }
-  }
-
-  prove every cell in start..start + size {
-    cell_size(groups, terms, members, cell)
-      == cell_size(groups, terms[1..], members.filter(at => has_row(mask, at)), cell - start)
   }
 }
 
@@ -395,7 +361,6 @@ proof fn sizes_are_histogram(groups: [Groups], terms: [Term], row_count: Int) {
   )
   claim count == masks_for(groups, terms[0]).size * volume(dimensions(groups, terms[1..]))
 
-  one_more_dimension(groups, terms, 0)
   prove every at in 0..row_count { cell_of(groups, terms, at) < count } by {
     cell_is_inside(groups, terms, at)
   }
@@ -437,9 +402,6 @@ proof fn dot_by_entries(sizes: [Int], partners: [Int], entries: [Int], count: In
   (cell, amount) = (count - 1, item(partners, count - 1))
   dot_by_entries(sizes, partners, entries, cell)
   sum_of_equal(entries, cell, amount)
-  prove entries.sum(entry => if entry < count { item(partners, entry) } else { 0 })
-    == entries.sum(entry => if entry < cell { item(partners, entry) } else { 0 })
-      + entries.sum(entry => if entry == cell { amount } else { 0 })
 }
 
 proof fn dot_counts_both_ways(sizes: [Int], partners: [Int], entries: [Int], axes: [Dimension]) {
@@ -450,9 +412,6 @@ proof fn dot_counts_both_ways(sizes: [Int], partners: [Int], entries: [Int], axe
     and sizes.sum() == entries.size
 
   dot_by_entries(sizes, partners, entries, sizes.size)
-  prove every a in entries {
-    a < sizes.size and item(partners, a) == entries.count(b => reaches(axes, a, b))
-  }
 }
 
 // Summing along one axis.
@@ -587,15 +546,8 @@ proof fn line_of_cell(cell: Int, stride: Int, length: Int, slab: Int, line: Int)
 
   if cell < slab { return }
   if is_on_line(cell, slab + line, stride, length) {
-    place = (cell - slab - line) / stride
-    prove place * stride <= (length - 1) * stride
-    divides(place, line, stride)
-    in_slab(slab, stride * length, cell)
     divides_twice(cell, stride, length)
-  } else if (cell - slab) % stride == line and cell < slab + stride * length {
-    divides((cell - slab) / stride, 0, stride)
-    prove (cell - slab) / stride < length
-  }
+  } else if (cell - slab) % stride == line and cell < slab + stride * length {}
 }
 
 proof fn one_more_line(
@@ -614,11 +566,6 @@ proof fn one_more_line(
   claim is_spread(first, after, stride, length, relation, slab, line + 1)
 
   axis = dimension(length, relation)
-  prove every i in 0..length {
-    item(first, slab + line + i * stride) == item(before, slab + line + i * stride)
-  } by {
-    divides(i, line, stride)
-  }
 
   prove every cell in 0..after.size {
     after[cell]

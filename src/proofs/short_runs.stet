@@ -85,9 +85,6 @@ proof fn bit_is_match(
       and slot_has_bit(tile, slots[i].backward, word, k)
         == (is_pair and term_holds(tile.columns, term, second, first))
   }
-
-  prove has_order
-    or holds(tile.columns, terms, first, second) == holds(tile.columns, terms, second, first)
 }
 
 proof fn counts_matches(tile: Tile, terms: [Term], slots: [Slots], has_order: Bool, matched: Mask) {

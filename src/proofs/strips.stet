@@ -112,5 +112,4 @@ proof fn counts_block(
     k => row_matches(keys, others, start, end, block + k),
     earlier => row_matches(keys, others, start, end, earlier),
   )
-  range_list_join(start, block, block + size)
 }

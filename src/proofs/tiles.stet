@@ -5,12 +5,6 @@ proof fn counts_down() {
   claim every i in 0..max_short_size { countdown[i] == max_short_size - 1 - i }
 }
 
-proof fn has_a_bit(word: u64) {
-  claim word == 0 or any k in 0..64 { has_bit(word, k) }
-
-  prove word == 0 or has_bit(word, first_set_bit(word))
-}
-
 // The row at a place matches the one that's `distance` later in its run.
 spec fn is_match(
   rows: [u32],
@@ -141,9 +135,7 @@ proof fn sweep_moves_on(
   }
 
   end = distance + row_words
-  if end <= max_short_size {
-    range_list_join(distance, end, max_short_size)
-  } else {
+  if end <= max_short_size {} else {
     range_list_join(distance, max(distance, max_short_size), end)
     none_so_far_apart(rows, later, columns, terms, at, max(distance, max_short_size), end)
   }
@@ -180,9 +172,7 @@ proof fn by_rows(rows: [u32], later: [u8], columns: [Column], terms: [Term], at:
     k => row_matches(rows, later, columns, terms, at + k),
     each => row_matches(rows, later, columns, terms, each),
   )
-  if at + 64 <= rows.size {
-    range_list_join(at, at + 64, rows.size)
-  } else {
+  if at + 64 <= rows.size {} else {
     range_list_join(at, rows.size, at + 64)
     prove every each in rows.size..at + 64 { row_matches(rows, later, columns, terms, each) == 0 }
   }
@@ -207,10 +197,7 @@ proof fn one_run(rows: [u32], later: [u8], columns: [Column], terms: [Term], fro
   if from == to { return }
   one_run(rows, later, columns, terms, from + 1, to)
   one_row(rows, later, columns, terms, from, to - 1 - from)
-  range_list_join(from, from + 1, to)
   range_list_join(1, to - from, max_short_size)
-  first_and_rest(columns, terms, rows[from..to])
-  prove rows[from..to][1..] == rows[from + 1..to]
   prove row_matches(rows, later, columns, terms, from)
     == rows[from + 1..to].count(other => matches(columns, terms, rows[from], other))
 }
@@ -237,7 +224,6 @@ proof fn each_run(
   (from, to) = (runs.bounds[stop - 1] - runs.bounds[start], runs.bounds[stop] - runs.bounds[start])
   each_run(rows, later, columns, terms, runs, start, end, stop - 1)
   one_run(rows, later, columns, terms, from, to)
-  range_list_join(0, from, to)
   prove rows[from..to] == runs.members(stop - 1)
 }
 
@@ -279,15 +265,6 @@ proof fn first_sweeps(tile: Tile, terms: [Term], count: Int) {
   first_sweeps(tile, terms, count - 1)
   (start, sweep) = ((count - 1) * row_words, tile.layout.sweeps[count - 1])
   distance = sweep.second - sweep.first
-  prove every w in 0..row_words {
-    tile.matches_in_word(terms, start + w)
-      == word_matches(rows, later, tile.columns, terms, sweep.first, distance + w)
-  } by {
-    prove every k in 0..64 {
-      tile.has_match(terms, start + w, k)
-        == is_match(rows, later, tile.columns, terms, sweep.first + k, distance + w)
-    }
-  }
 
   same_sums(
     start,
@@ -296,7 +273,6 @@ proof fn first_sweeps(tile: Tile, terms: [Term], count: Int) {
     word => tile.matches_in_word(terms, word),
     each => word_matches(rows, later, tile.columns, terms, sweep.first, each),
   )
-  range_list_join(0, start, start + row_words)
 }
 
 proof fn bits_are_sweeps(tile: Tile, terms: [Term]) {
