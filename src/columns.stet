@@ -392,7 +392,10 @@ fn codes_by_brief_key(read: [Brief?]) -> List<u32>? {
 
 // The same for any values, which it reads again in full.
 fn codes_by_key(texts: Spellings, read: [Brief?], notation: Notation) -> List<u32> {
-  claim are_ranks(result, number => full_key(texts, number, notation))
+  claim result.size == read.size and are_ranks(result, number => full_key(texts, number, notation))
+  claim every number, code in result {
+    (code == 0) == (read[number] is none or full_key(texts, number, notation) is none)
+  }
 
   keys: List<values.Key?> = parallel.filled_by(read.size, i => {
     if read[i] is none { none } else { values.read(texts.text(i), notation)?.key }
