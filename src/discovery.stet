@@ -12,7 +12,7 @@ import ./rules {
 }
 import ./runs { Sorted }
 
-part proofs/discovery
+part promises, proofs/discovery
 
 pub type Percent = Decimal(4) where 0 <= it <= 100
 pub type Positive = Int where it >= 1
@@ -35,111 +35,6 @@ fn Criteria.allowance(self, total: Int) -> Int {
 pub data Finding { rule: Rule, supporting: Int, violating: Int }
 
 pub fn Finding.applicable(self) -> Int { @supporting + @violating }
-
-pub spec fn Finding.is_exact(self, sorted: Sorted) -> Bool {
-  @supporting == sorted.supporting(@rule.conditions, @rule.breach)
-    and @violating == sorted.violating(@rule.conditions, @rule.breach)
-}
-
-// What README.md and NOTES.md ask of a rule, by the double loop's counts.
-pub spec fn deserves_report(
-  sorted: Sorted,
-  criteria: Criteria,
-  conditions: [Term],
-  breach: Term,
-) -> Bool {
-  (supporting, violating) =
-    (sorted.supporting(conditions, breach), sorted.violating(conditions, breach))
-  total = if conditions.is_empty() and breach.relation is :equal {
-    range_list(0, sorted.row_count).count(row => code_at(sorted.columns, breach.column, row) != 0)
-  } else {
-    supporting + violating
-  }
-
-  supporting >= criteria.min_support
-    and violating * 100 * 10_000 <= total * criteria.max_exceptions.units
-    and (criteria.keep_coincidences or every dropped in 0..conditions.size {
-      beats_chance(sorted, supporting + violating, violating, conditions.without(dropped), breach)
-    })
-}
-
-// The rate of exceptions to the shorter rule predicts 4 times as many as there are, plus 20.
-spec fn beats_chance(
-  sorted: Sorted,
-  applicable: Int,
-  violating: Int,
-  fewer: [Term],
-  breach: Term,
-) -> Bool {
-  (held, broken) = (sorted.supporting(fewer, breach), sorted.violating(fewer, breach))
-  ways = if breach.relation.is_order() and not has_order(fewer) { 2 } else { 1 }
-  applicable * broken >= (4 * violating + 20) * ((held + broken) * ways)
-}
-
-spec fn has_order(terms: [Term]) -> Bool {
-  any term in terms { term.relation.is_order() }
-}
-
-// The rule that concludes about this term of the pattern should be reported.
-spec fn is_worthy(sorted: Sorted, criteria: Criteria, pattern: [Term], at: Int) -> Bool {
-  0 <= at < pattern.size
-    and (pattern[at].relation is not :equal or every term in pattern { term.relation is :equal })
-    and deserves_report(sorted, criteria, pattern.without(at), pattern[at])
-}
-
-spec fn Finding.is_sound(self, sorted: Sorted, criteria: Criteria) -> Bool {
-  @is_exact(sorted) and deserves_report(sorted, criteria, @rule.conditions, @rule.breach)
-}
-
-spec fn Finding.forbids(self, pattern: [Term]) -> Bool {
-  any at in 0..pattern.size { @rule.concludes(pattern, at) }
-}
-
-// It forbids the pattern, with as much support as the rule that concludes about this term.
-spec fn Finding.stands_for(self, sorted: Sorted, pattern: [Term], at: Int) -> Bool {
-  0 <= at < pattern.size
-    and @forbids(pattern)
-    and @supporting >= sorted.supporting(pattern.without(at), pattern[at])
-}
-
-pub spec fn ordered_columns(sorted: Sorted) -> [Bool] {
-  sorted.columns.map(column => column.kind != :text)
-}
-
-spec fn Finding.has_a_shape(self) -> Bool { has_shape(@rule.conditions + [@rule.breach]) }
-
-spec fn Finding.is_simpler_than(self, pattern: [Term]) -> Bool {
-  @rule.conditions.size + 1 < pattern.size
-}
-
-spec fn Finding.implies(self, pattern: [Term]) -> Bool {
-  covers(@rule.conditions + [@rule.breach], pattern)
-}
-
-// If this wording of the pattern qualifies, then it's reported, or a wording that has as much
-// support is, or else a simpler rule that implies it.
-spec fn is_accounted_for(
-  sorted: Sorted,
-  criteria: Criteria,
-  found: [Finding],
-  pattern: [Term],
-) -> Bool {
-  every at in 0..pattern.size {
-    not is_worthy(sorted, criteria, pattern, at) or any finding in found {
-      finding.stands_for(sorted, pattern, at)
-        or (finding.is_simpler_than(pattern) and finding.implies(pattern))
-    }
-  }
-}
-
-spec fn has_no_implied_rule(found: [Finding]) -> Bool {
-  every simpler in found {
-    every longer in found {
-      terms = longer.rule.conditions + [longer.rule.breach]
-      not (simpler.is_simpler_than(terms) and simpler.implies(terms))
-    }
-  }
-}
 
 // A wide table has millions of candidates, so only about this many are in memory at once.
 const batch_size = 100_000
