@@ -69,23 +69,49 @@ megabyte or more is read on all cores. A pipe is read on one, and so is a file w
 cut inside a cell of several lines.
 
 ## What's proved
-- When the program decides that one rule implies another, any two rows that break the second do
-  break the first. That it notices every such case, and leaves the rule out, is only tested.
-- Each record that's picked for a rule, and the row that's picked to go with it, are two different
-  rows of the table whose ranks break that rule. That's checked on every call, and the program stops
-  if it isn't so. Finding those rows, ranking the values, and printing the right rows and cells under
-  the right rule are only tested.
-- The list of rules that the search returns is in order of support.
-- The quicker way of counting a short run's bits, for processors without AVX-512, gives the same count as
-  the plain way.
+The proofs cover every table and every option, for runs that reach a report. They start from each
+cell's rank, and compare the program with the plain double loop in src/double_loop.stet.
+
+- **The counts.** Each rule's supporting and breaking pairs are exactly the double loop's, and a pair
+  with a missing value in one of its columns is in neither. That takes in the sorting, the bits of
+  every mask, the tiles that are counted by size, and the counts that follow from others.
+- **The rules.** Each one that's found meets the limits on conditions, support, exceptions and chance,
+  as src/promises.stet states them. Each rule of the shapes in src/rules.stet that meets those limits
+  is found, or another wording of it with as much support is, or a simpler rule that implies it. So no
+  bound or shortcut loses a rule. The list is in order of support.
+- **Implied rules.** No rule in the list is implied by one with fewer conditions. The test for that
+  is exact: if it says yes, every pair that breaks the longer rule breaks the shorter, and if it says
+  no, some two rows could break only the longer.
+- **The records.** Each listed record and the row under it are two different rows of the table that
+  break that rule. The number beside it is exactly how many rows it breaks the rule with, leaving out
+  the records above it. No record is listed twice. Which records are picked is only tested.
+- **What's shown.** Both reports are only ever given such counts and records. Each line of a rule's
+  table, and each exception in the JSON, has that row's own number and that row's own cells in the
+  rule's columns. The proof stops before the table is laid out or the JSON is encoded, and takes the
+  numbering of rows from the reader.
+- **The ranks.** In a column of numbers or dates, the ranks of two rows are in the order of the keys
+  that their shown cells are read as. In text, they're equal just when the rows have the same stored
+  spelling.
+
+The claims are at the top of each function, and the lemmas behind them are in src/proofs/. Start with
+`discover` in src/discovery.stet and `explain` in src/blame.stet.
 
 ## What's only tested
-- The counts equal a plain double loop's, with missing values in neither. That's tested on generated
-  tables, in short and long runs, at the edges of the SIMD blocks, and by a separate double loop
-  against the built program. One table of 100,000 rows is checked against counts that are known.
-- The search, with its shortcuts, reports just the rules that a slow model does.
-- The records are picked worst first, and no pair is counted for two of them.
-- Numbers and dates are read and ordered exactly, and the quick reader agrees with the plain one.
-- Reading in batches or in parts gives the rows and the errors that the csv library gives.
+- **Reading.** Splitting the file into rows and cells, whole, in batches or in parts, gives what the
+  csv library gives. So tests also cover the numbering of rows, that each spelling is stored once,
+  which cells are missing, each column's kind, and that a key sorts as its number or date does.
+- **The choice of records.** They're picked worst first, with the likeliest good row under each, and
+  as many are listed as `--records` says. The counts for each row that guide this aren't proved.
+- **Ties and repeats.** A rule is listed in just one wording, and ties are settled as NOTES.md says.
+- **The words.** A rule's sentence and its terms in the JSON, the lines of counts and percentages, the
+  layout, and that each option reaches the search and `--top` cuts the list.
+- **Finishing.** That a run ends with a report, and how long it takes.
 
-Indexes and arithmetic that the compiler can't prove safe are checked at run time.
+The tests also check the proved parts against plain versions. test/whole_search.py compares the built
+program's rules, counts, records, row numbers and cells with a separate model's, on tables of up to
+2,100 rows and up to 131 columns. One table of 100,000 rows is checked against counts that are known.
+
+## What's checked at run time
+Indexes and arithmetic that the compiler can't prove safe are checked, and so is that every column
+has the table's number of rows, and that a count has been made before it's looked up. If one of those
+failed, the program would stop without a report.
