@@ -48,6 +48,11 @@ test "one cell that doesn't fit makes a column text, and is named" {
   expect column_of(["1", "red", "blue"]).doubt is none
 }
 
+test "a stray symbol is named too, even if it's the column's first" {
+  expect column_of(["€4", "$1", "$2", "$3"]).doubt == :misfit(0)
+  expect column_of(["1", "2", "3%", "4"]).doubt == :misfit(2)
+}
+
 test "the order of day and month is never guessed" {
   expect column_of(["1/2/2026", "2/1/2026", "1/13/2026"]).ranks() == [0, 2, 1]
   expect column_of(["1/2/2026", "2/1/2026", "13/1/2026"]).ranks() == [2, 0, 1]
