@@ -134,3 +134,57 @@ test "a column is read as the plain version reads it" (seed: u64) {
       == ordered.map(key => key.map(own => Size(known.count(other => other < own))))
   }
 }
+
+// Each of these is read by itself as numbers or dates.
+const families: List<Text> = [
+  "0|7|-2|1,500|12,000|950",
+  "1.5|2.250|0.25|3",
+  "1,5|2,250|0,25|3",
+  "$3|$4.50|$1,200|8",
+  "€3|4 €|€0.50",
+  "4%|7.5%|100%|0",
+  "2026-01-31|2026-02-01|2026-02-01 10:00",
+  "1/13/2026|2/1/2026|1/2/2026|12/31/2026",
+  "13/1/2026|2/1/2026|1/2/2026|31/12/2026",
+]
+
+const strays: List<Text> = ["tbd", "3O", "007", "1.2.3", "2026-02-30"]
+
+fn any_cell(edit rng: random.Rng) -> Text {
+  if rng.below(5) == 0 { return strays[rng.below(strays.size)] }
+  family = families[rng.below(families.size)].split('|').list()
+  family[rng.below(family.size)]
+}
+
+fn is_value(cell: Str) -> Bool {
+  Notation.all.any(notation => values.read(cell, notation) is not none)
+}
+
+test "a text column has a note just when most of its values are numbers or dates" (seed: u64) {
+  var rng = random.new(seed)
+  for _ in 0..30 {
+    var cells = List<Text>()
+    for _ in 0..rng.below(8) { cells.push_unique(any_cell(edit rng)) }
+    column = column_of(cells.map(cell => cell[..]))
+    if column.kind != :text { continue }
+    trace(cells)
+    expect (column.doubt is not none) == (2 * cells.count(cell => is_value(cell)) > cells.size)
+  }
+}
+
+test "the note names the one cell that doesn't belong, wherever it is" (seed: u64) {
+  var rng = random.new(seed)
+  for family in families {
+    var cells = family.split('|').list()
+    (at, added) = (rng.below(cells.size + 1), any_cell(edit rng))
+    cells.insert(at, added)
+    trace(cells)
+    :misfit(row) = column_of(cells).doubt else {
+      expect column_of(cells).kind != :text
+      continue
+    }
+
+    _ = cells.remove(row)
+    expect column_of(cells).kind != :text or column_of(cells).doubt == :day_or_month_first
+  }
+}
