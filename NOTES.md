@@ -51,3 +51,4 @@ Tables:
 - Dates are 2026-01-31, with an optional time and zone, or 1/31/2026 or 31.1.2026. A time with no
   zone is in UTC, and a date alone is midnight.
 - The report notes a column that's text although most of its distinct values are numbers or dates.
+  It names the first cell that doesn't fit the column's commonest notation and symbol.

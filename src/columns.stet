@@ -294,7 +294,7 @@ type Interpretation =
   | ordered(Notation, List<Brief?>)
   | text
   | ambiguous_dates
-  | misfit(spelling: Size)  // Most spellings are numbers or dates, and this one isn't.
+  | misfit(spelling: Size)  // Most spellings are numbers or dates, and this one is out of step.
 
 // Looks for a notation that fits every spelling that isn't missing.
 fn interpret(texts: Spellings, looks: [Look], hints: Hints) -> Interpretation {
@@ -302,7 +302,7 @@ fn interpret(texts: Spellings, looks: [Look], hints: Hints) -> Interpretation {
 
   is_mostly_words = looks.count(look => look is :word) >= looks.count(look => look is :maybe_value)
   if hints.is_text or is_mostly_words { return :text }
-  var notations = copy Notation.all[..], outcome = Interpretation.text, best_fit = 0
+  var notations = copy Notation.all[..], best_fit = 0, fewest_misfits = List<Size>()
   if hints.prefers_decimal_comma { notations.sort_by(notation => notation != :decimal_comma) }
   for notation in notations {
     reading = read_all(texts, looks, notation)
@@ -319,12 +319,17 @@ fn interpret(texts: Spellings, looks: [Look], hints: Hints) -> Interpretation {
       }
     }
 
-    if fit > reading.misfits.size and fit > best_fit {
-      (outcome, best_fit) = (:misfit(reading.misfits[0]), fit)
-    }
+    if fit > best_fit { (best_fit, fewest_misfits) = (fit, reading.misfits) }
   }
 
-  outcome
+  if best_fit == 0 { return :text }
+
+  // A misfit may still be a value, in another notation or with another unit.
+  word_count = fewest_misfits.count(i => {
+    Notation.all.all(notation => brief_values.read(texts.bytes_of(i), notation) is none)
+  })
+
+  if 2 * word_count < best_fit + fewest_misfits.size { :misfit(fewest_misfits[0]) } else { :text }
 }
 
 type Reading { values: List<Brief?>, misfits: List<Size> }
@@ -336,8 +341,7 @@ fn read_all(texts: Spellings, looks: [Look], notation: Notation) -> Reading {
     if looks[i] is :maybe_value { brief_values.read(texts.bytes_of(i), notation) } else { none }
   })
 
-  unit =
-    read.first_where(value => (value?.unit else 0) != 0).map(value => value?.unit else 0) else 0
+  unit = commonest_unit(read)
   var misfits = List<Size>()
   for i, look in looks {
     if read[i] is some(value) and has_unit(value, unit) { continue }
@@ -346,6 +350,14 @@ fn read_all(texts: Spellings, looks: [Look], notation: Notation) -> Reading {
   }
 
   Reading { values: read, misfits }
+}
+
+// Returns the unit that the most values fit, where 0 is no unit.
+fn commonest_unit(read: [Brief?]) -> u8 {
+  var units: List<u8> = [0]
+  for value in read { units.push_unique(value?.unit else 0) }
+  units.max_by(unit => read.count(value => value is some(brief) and has_unit(brief, unit)))
+    else panic("there's always one")
 }
 
 // A currency symbol may be left out. A percent sign may not, since 0.1 could mean 10% or 0.1%.

@@ -80,8 +80,17 @@ test "numbers that are too long for a brief key are ranked exactly too" {
 
 // Reads every cell in full. Returns each cell's key, and the rows that don't fit.
 fn plain_reading(cells: [Str], notation: Notation) -> (List<values.Key?>, List<Int>) {
+  units = [""] + cells.filter_map(cell => values.read(cell, notation)?.unit)
+  readings = units.map(unit => reading_with_unit(cells, notation, unit))
+  readings.min_by(reading => reading.1.size) else panic("there's always one")
+}
+
+fn reading_with_unit(
+  cells: [Str],
+  notation: Notation,
+  unit: Str,
+) -> (List<values.Key?>, List<Int>) {
   read = cells.map(cell => values.read(cell, notation))
-  unit = read.filter_map(value => value?.unit).first_where(symbol => not symbol.is_empty()) else ""
   var keys = List<values.Key?>(), misfits = List<Int>()
   for row, cell in cells {
     if read[row] is some(value)
@@ -108,10 +117,11 @@ fn plain_interpret(cells: [Str]) -> (List<values.Key?>?, Doubt?) {
       return if is_ambiguous { (none, :day_or_month_first) } else { (keys, none) }
     }
 
-    if fit > misfits.size and fit > best_fit { (doubt, best_fit) = (:misfit(misfits[0]), fit) }
+    if fit > best_fit { (doubt, best_fit) = (:misfit(misfits[0]), fit) }
   }
 
-  (none, doubt)
+  present = cells.filter(cell => not is_one_of(cell, missing_words + placeholders))
+  (none, if 2 * present.count(cell => is_value(cell)) > present.size { doubt } else { none })
 }
 
 test "a column is read as the plain version reads it" (seed: u64) {
