@@ -34,6 +34,24 @@ test "the report says how each column is compared" with scenarios {
   })
 }
 
+test "the report says when a cell changes how the others are read" with scenarios {
+  with_tool(() => {
+    totals = "total\tdue\n950\t1/2/2026\n1,200\t1/13/2026\n12,50\t2/1/2026\n"
+    expect run_command("--dates day-first", input: totals).stdout.starts_with("""
+      Compared 3 rows in 3 pairs.
+        As numbers: total
+        As dates: due
+        Note: total is read with a decimal comma, because row 4 has "12,50".
+        Note: due is read with the month first, because row 3 has "1/13/2026".
+      """)
+    totals_in_euros = "total;due\n950;1.2.2026\n1.200;13.1.2026\n12.50;2.1.2026\n"
+    expect run_command("--dates month-first", input: totals_in_euros).stdout.contains("""
+        Note: total is read with a decimal point, because row 4 has "12.50".
+        Note: due is read with the day first, because row 3 has "13.1.2026".
+      """)
+  })
+}
+
 // In each region, larger orders cost less. C07 is too cheap, and C20 has no price.
 fn orders() -> Text {
   var text = "id,region,quantity,price\n"
