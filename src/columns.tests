@@ -198,3 +198,31 @@ test "the note names the one cell that doesn't belong, wherever it is" (seed: u6
     expect column_of(cells).kind != :text or column_of(cells).doubt == :day_or_month_first
   }
 }
+
+// For each two of the first rows, whether the one is above the other.
+fn Column.order(self, row_count: Size) -> List<List<Bool>> {
+  List.filled_by(row_count, a => List.filled_by(row_count, b => @codes.at(a) > @codes.at(b)))
+}
+
+test "no cell changes how the others compare without a note" (
+  seed: u64,
+  prefers_decimal_comma: Bool,
+  date_order: DateOrder?,
+) {
+  var rng = random.new(seed)
+  hints = Hints { prefers_decimal_comma, date_order }
+  for family in families {
+    var cells = family.split('|').list()
+    rng.shuffle(edit cells)
+    cells.truncate(2 + rng.below(2))
+    before = column_of(cells, hints)
+    if before.kind == :text { continue }
+    for added in families.join("|").split('|') {
+      after = column_of(cells + [added], hints)
+      is_unchanged =
+        after.kind == before.kind and after.order(cells.size) == before.order(cells.size)
+      if not is_unchanged and after.doubt is none { trace((cells, added)) }
+      expect is_unchanged or after.doubt is not none
+    }
+  }
+}
