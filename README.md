@@ -22,7 +22,8 @@ spreadsheet, so the header is row 1. Rules are ranked by how many pairs support 
 say that rows which agree in some columns agree in another, or that values never repeat.
 
 The top of the report says which columns were compared as numbers, dates or text. Check it, since
-text has no order, and one stray word makes a column text.
+text has no order, and one stray word makes a column text. Read its notes too, since one cell such as
+12,50 can make 1,200 mean 1.2.
 
 | Option | What it does |
 |-|-|

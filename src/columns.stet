@@ -12,8 +12,11 @@ import ./values { Notation }
 // Text is only compared for equality, since its alphabetical order means nothing.
 pub type Kind = numbers | dates | text
 
-// Why a column that looks like numbers or dates is compared as text.
-pub type Doubt = misfit(row: Size) | day_or_month_first
+// Why a column may not be compared as its reader expects.
+pub type Doubt =
+  | misfit(row: Size)               // It's text, since this row doesn't fit the rest.
+  | day_or_month_first              // It's text, since its dates fit both orders.
+  | overruled(row: Size, Notation)  // This row changes how others are read, to this notation.
 
 // A column's codes are padded with missing values to a multiple of this, which is one vector's
 // bits.
@@ -159,6 +162,20 @@ pub data Hints {
   date_order: DateOrder? = none,        // This decides, if the dates fit both orders.
 }
 
+// Returns the notation that's taken if a column fits both this one and its rival.
+fn Hints.preferred(self, notation: Notation) -> Notation {
+  match (notation, @date_order) {
+    (:decimal_point | :decimal_comma, _) => if @prefers_decimal_comma {
+      :decimal_comma
+    } else {
+      :decimal_point
+    }
+    (:month_first, some(:day_first)) => :day_first
+    (:day_first, some(:month_first)) => :month_first
+    else => notation
+  }
+}
+
 const missing_words: List<Text> = ["", "n/a", "#n/a", "null"]
 
 // These only mean a missing value among numbers or dates. In text, NA may be North America.
@@ -206,6 +223,10 @@ pub fn Builder.finish(take self, name: Str, hints: Hints) -> Column {
     :ordered(notation, read) => {
       kind = if notation is :decimal_point | :decimal_comma { :numbers } else { :dates }
       spec chosen = notation
+      if overruling_spelling(texts, looks, read, notation, hints) is some(spelling) {
+        doubt = :overruled(first_row_with(cells, spelling), notation)
+      }
+
       codes_by_brief_key(read) else codes_by_key(texts, read, notation)
     }
     :text => codes_by_appearance(looks)
@@ -330,6 +351,24 @@ fn interpret(texts: Spellings, looks: [Look], hints: Hints) -> Interpretation {
   })
 
   if 2 * word_count < best_fit + fewest_misfits.size { :misfit(fewest_misfits[0]) } else { :text }
+}
+
+// Returns the first spelling that rules out the preferred notation, if that would have given some
+// other spelling a different value. It may be a slip, such as 12,50 among thousands.
+fn overruling_spelling(
+  texts: Spellings,
+  looks: [Look],
+  read: [Brief?],
+  notation: Notation,
+  hints: Hints,
+) -> Size? {
+  if hints.preferred(notation) == notation { return none }
+  preferred = read_all(texts, looks, hints.preferred(notation))
+  for i, value in preferred.values {
+    if value is not none and value != read[i] { return preferred.misfits[0] }
+  }
+
+  none
 }
 
 type Reading { values: List<Brief?>, misfits: List<Size> }

@@ -39,6 +39,13 @@ test "a comma is a decimal mark if nothing else fits, or if that's preferred" {
   expect column_of(["1,500", "2"], Hints { prefers_decimal_comma: true }).ranks() == [0, 1]
 }
 
+test "another notation needs no note if no cell would have been read differently" {
+  expect column_of(["1,5", "2", "1.200,25"]).doubt is none
+  expect column_of(["19.99", "2"], Hints { prefers_decimal_comma: true }).doubt is none
+  expect column_of(["1/1/2026", "1/13/2026"], Hints { date_order: :day_first }).doubt is none
+  expect column_of(["1/2/2026", "13/1/2026"]).doubt is none
+}
+
 test "one cell that doesn't fit makes a column text, and is named" {
   for cells in [["1", "1", "2", "3O"], ["$1", "2", "$3", "€4"], ["5%", "0", "7%", "0.1"]] {
     column = column_of(cells)

@@ -3,6 +3,7 @@ import ./columns { Column }
 import ./patterns { Term }
 import ./rules { Rule }
 import ./sheets { Sheet }
+import ./values { Notation }
 
 pub fn sentence(sheet: Sheet, rule: Rule) -> Text {
   same = listed(
@@ -39,10 +40,24 @@ fn listed(items: [Text]) -> Text {
 }
 
 pub fn doubt(sheet: Sheet, column: Column) -> Text? {
-  reason = match try column.doubt {
-    :misfit(row) => "row {sheet.row_number(row)} has \"{column.text(row)}\""
-    :day_or_month_first => "its dates could begin with the day or the month (see --dates)"
+  (outcome, reason) = match try column.doubt {
+    :misfit(row) => ("compared as text", cite(sheet, column, row))
+    :day_or_month_first =>
+      ("compared as text", "its dates could begin with the day or the month (see --dates)")
+    :overruled(row, notation) => ("read with {describe(notation)}", cite(sheet, column, row))
   }
 
-  "{column.name} is compared as text, because {reason}."
+  "{column.name} is {outcome}, because {reason}."
+}
+
+fn cite(sheet: Sheet, column: Column, row: Size) -> Text {
+  "row {sheet.row_number(row)} has \"{column.text(row)}\""
+}
+
+table describe(notation: Notation) -> Str {
+  :decimal_point => "a decimal point"
+  :decimal_comma => "a decimal comma"
+  :year_first    => "the year first"
+  :month_first   => "the month first"
+  :day_first     => "the day first"
 }
