@@ -13,6 +13,26 @@ def mostly_zero(rng, size):
     return [rng.randrange(10**9) if rng.random() < 0.4 else 0 for _ in range(size)]
 
 
+def zeros_and_repeats(rng, size):
+    return [rng.randrange(size // 4) if rng.random() < 0.4 else 0 for _ in range(size)]
+
+
+def mostly_missing(rng, size):
+    return [rng.randrange(10**9) if rng.random() < 0.4 else "" for _ in range(size)]
+
+
+def few_values(rng, size):
+    return [rng.randrange(3) for _ in range(size)]
+
+
+def long_tail(rng, size):
+    return [f"name {int(size ** rng.random())}" for _ in range(size)]
+
+
+def rising(_, size):
+    return range(size)
+
+
 def seconds(shapes, size):
     """Returns the least processor time of a few runs on one core, which other work barely changes."""
     rng = random.Random(size)
@@ -33,9 +53,11 @@ def seconds(shapes, size):
 
 def check(*shapes):
     growth = seconds(shapes, LARGE) / seconds(shapes, SMALL)
-    title = ", ".join(shape.__name__ for shape in shapes)
-    print(f"{title}: {growth:.0f} times as long")
-    assert growth < MOST_GROWTH, title
+    print(", ".join(shape.__name__ for shape in shapes), f"took {growth:.0f} times as long")
+    return growth < MOST_GROWTH
 
 
-check(mostly_zero, mostly_zero)
+# Every two shapes meet in a rule, and each meets another column like itself.
+SHAPES = [mostly_zero, zeros_and_repeats, mostly_missing, few_values, long_tail, rising]
+results = [check(shape, shape) for shape in SHAPES] + [check(*SHAPES)]
+assert all(results)
