@@ -49,9 +49,10 @@ share. Every pair is accounted for and nothing is sampled, but masks that are kn
 - Rows are sorted into runs of equal values (src/runs.stet). A rule about the same region is only
   looked for within each region, since every other pair's bit would be 0.
 - In a run of up to 256 rows, every pair is compared, for all rules at once (src/tiles.stet).
-- In a longer run, rows with the same values share one mask (src/classes.stet). For orders, the
-  values are cut into bands. Rows that share a band are compared (src/strips.stet), and the tiles
-  between bands, whose bits are all alike, are counted by their size (src/grids.stet).
+- In a longer run, rows with the same values share one mask (src/classes.stet). If there are many
+  values, the rows are first dealt into piles by value. For orders, the values are cut into bands.
+  Rows that share a band are compared (src/strips.stet), and the tiles between bands, whose bits are
+  all alike, are counted by their size (src/grids.stet).
 - Some counts follow from others, as unequal is known less equal (src/census.stet).
 - A candidate is dropped early only when it's sure to have too many exceptions (src/screening.stet).
 

@@ -37,6 +37,31 @@ pub fn known_rows(columns: [Column], known: [Size], rows: [u32]) -> RowMask {
   mask
 }
 
+pub spec fn pile_of(column: Column, row: Int, pile_count: Int) -> Int {
+  if pile_count > 0 { column.codes.code(row) % pile_count } else { 0 }
+}
+
+// Deals the rows into piles, so that those with the same code are in the same pile.
+pub fn deal(column: Column, rows: [u32], pile_count: Int) -> List<List<u32>> {
+  proved require pile_count > 0, is_rising(rows)
+  claim result.size == pile_count
+  claim every i, pile in result {
+    is_rising(pile) and pile == rows.filter(row => pile_of(column, row, pile_count) == i)
+  }
+
+  var piles = List.filled(pile_count, List<u32>())
+  for done, row in rows {
+    invariant piles.size == pile_count
+    invariant every i, pile in piles {
+      pile == rows[..done].filter(each => pile_of(column, each, pile_count) == i)
+    }
+
+    piles[column.codes.at(row) % pile_count].push(row)
+  }
+
+  piles
+}
+
 // Takes some rows apart into the classes that have the same code in a column, one class at a time.
 // No row before the word `skipped` is left, so a class's mask begins there.
 pub type Splitter {

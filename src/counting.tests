@@ -26,6 +26,19 @@ fn plain_count(grid: Grid, pattern: Pattern) -> Int {
   count
 }
 
+fn plain_partners(grid: Grid, pattern: Pattern) -> List<i32> {
+  var partners = List.filled(grid.size, i32(0))
+  for i in 0..grid.size {
+    for j in 0..i {
+      if plain_holds(pattern, grid[i], grid[j]) or plain_holds(pattern, grid[j], grid[i]) {
+        (partners[i], partners[j]) = (partners[i] + 1, partners[j] + 1)
+      }
+    }
+  }
+
+  partners
+}
+
 // These make all runs long, or some, or as few as the program does.
 const short_sizes: List<runs.ShortSize> = [1, 3, runs.max_short_size]
 
@@ -71,15 +84,29 @@ test "each row's partners are a plain loop's, and never itself" {
 
   sheet = sheet_of(grid, 3)
   for pattern in wanted {
-    counts = short_sizes.map(short_size => count_partners(Sorted(sheet, short_size), pattern))
-    for row, own in grid {
-      partners = List.filled_by(grid.size, other => {
-        other != row
-          and (plain_holds(pattern, own, grid[other]) or plain_holds(pattern, grid[other], own))
-      })
-
-      expect counts.all(found => found[row] == partners.count(is_partner => is_partner))
+    expected = plain_partners(grid, pattern)
+    for short_size in short_sizes {
+      expect count_partners(Sorted(sheet, short_size), pattern) == expected
     }
+  }
+}
+
+test "so are counts and partners where a long run has so many classes that it's dealt into piles" {
+  // In the first two columns, about half the values are 0.
+  var grid = random_grid(6, 1600, [1500, 4000, 9, 9])
+  for edit row in grid {
+    row[0] = row[0].map(value => max(value - 750, 0))
+    row[1] = row[1].map(value => max(value - 2000, 0))
+  }
+
+  sheet = sheet_of(grid, 4)
+  expect sheet.columns[1].distinct_count >= 512
+  both = pattern_of([(0, :equal), (1, :equal)])
+  orders = [Term { column: 2, relation: :greater }, Term { column: 3, relation: :smaller }]
+  for pattern in [copy both, pattern_of([(0, :equal), (1, :unequal)]), both + orders] {
+    expected = plain_partners(grid, pattern)
+    expect count_partners(Sorted(sheet), pattern) == expected
+    expect count_pairs(Sorted(sheet), [pattern]) == [expected.sum(count => Int(count)) / 2]
   }
 }
 

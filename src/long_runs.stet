@@ -1,10 +1,10 @@
 // Counts the pairs in long runs that match a pattern, by splitting each run into the classes that
 // agree in its equal columns, and then making a grid of each class for its orders.
-import ./classes { Class, Splitter, is_known_in, known_rows }
+import ./classes { Class, Splitter, is_known_in, known_rows, pile_of }
 import ./columns { Column, are_in_table }
 import ./double_loop {
-  code_at, count_among, count_kept, holds, matches, number_of_pairs, pairs, splits_by_code,
-  term_holds,
+  code_at, count_among, count_kept, count_splits, holds, matches, number_of_pairs, pairs,
+  splits_by_code, term_holds,
 }
 import ./grids { are_known_orders }
 import ./patterns { Term, without_lead }
@@ -137,6 +137,10 @@ fn count_run(columns: [Column], parts: Parts, run: [u32], limit: Int, edit partn
   )
 }
 
+// Each class takes a pass over all the rows that are being split. So where there may be many
+// classes, the rows are first dealt into piles that have about this many.
+const classes_per_pile = 256
+
 // Among the rows in `left`, counts the pairs that agree in the `equal` columns and have the orders.
 fn count_classes(
   columns: [Column],
@@ -161,6 +165,51 @@ fn count_classes(
     return count_class(columns, parts, whole, limit, edit partners)
   }
 
+  pile_count = min(rows.size, columns[first].distinct_count) / classes_per_pile
+  if pile_count < 2 {
+    return count_by_splitting(columns, parts, equal, rows, left, limit, edit partners)
+  }
+
+  piles = classes.deal(columns[first], select(rows, left), pile_count)
+  var total = 0
+  for done, pile in piles {
+    invariant total
+        + count_among(columns, terms, from_pile(columns[first], members, pile_count, done))
+      == exact
+
+    if total > limit { return total }
+    whole = all_rows(pile.size)
+    proof all_picked(pile, whole, 0, pile.size)
+    proof next_pile(columns, terms, columns[first], members, pile_count, done)
+    count = count_by_splitting(columns, parts, equal, pile, whole, limit - total, edit partners)
+    if count > limit - total { return total + count }
+    total += count
+  }
+
+  proof no_pile_is_left(columns[first], members, pile_count)
+  total
+}
+
+// Does the same, by taking out one class of the first column at a time.
+fn count_by_splitting(
+  columns: [Column],
+  parts: Parts,
+  equal: [Size],
+  rows: [u32],
+  take left: RowMask,
+  limit: Int,
+  edit partners: [i32],
+) -> Int {
+  spec members = picked(rows, old left, rows.size)
+  spec terms = terms_of(equal, parts.orders)
+  proved require not equal.is_empty(),
+    is_rising(rows),
+    is_mask_for(left, rows.size),
+    are_known_orders(columns, parts.orders, members)
+  spec exact = count_among(columns, terms, members)
+  claim result == exact or limit < result <= exact
+
+  first = equal[0]
   var splitter = Splitter(columns[first], rows, left), total = 0
   loop {
     invariant identical(splitter.column, columns[first])

@@ -178,6 +178,30 @@ pub proof fn count_kept(columns: [Column], terms: [Term], rows: [Int], keeps: fn
   )
 }
 
+// If no matching pair lies across two parts of the rows, their counts add up to the whole's.
+pub proof fn count_splits(
+  columns: [Column],
+  terms: [Term],
+  rows: [Int],
+  whole: fn(Int) -> Bool,
+  one: fn(Int) -> Bool,
+  other: fn(Int) -> Bool,
+) {
+  require every pair in pairs(rows) {
+    not matches(columns, terms, pair.0, pair.1)
+      or Int(whole(pair.0) and whole(pair.1))
+        == Int(one(pair.0) and one(pair.1)) + Int(other(pair.0) and other(pair.1))
+  }
+
+  claim count_among(columns, terms, rows.filter(whole))
+    == count_among(columns, terms, rows.filter(one))
+      + count_among(columns, terms, rows.filter(other))
+
+  count_kept(columns, terms, rows, whole)
+  count_kept(columns, terms, rows, one)
+  count_kept(columns, terms, rows, other)
+}
+
 pub proof fn number_of_pairs(rows: [Int]) {
   claim 2 * pairs(rows).size == rows.size * (rows.size - 1)
 

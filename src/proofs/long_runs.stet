@@ -73,6 +73,46 @@ proof fn next_class(columns: [Column], equal: [Size], orders: [Term], rows: [u32
   }
 }
 
+// The rows in this pile and those after it.
+spec fn from_pile(column: Column, rows: [u32], pile_count: Int, pile: Int) -> [u32] {
+  rows.filter(row => pile_of(column, row, pile_count) >= pile)
+}
+
+// No pair that matches has its rows in different piles.
+proof fn next_pile(
+  columns: [Column],
+  terms: [Term],
+  column: Column,
+  rows: [u32],
+  pile_count: Int,
+  pile: Int,
+) {
+  require terms.size > 0, terms[0].relation is :equal
+  require terms[0].column < columns.size, identical(column, columns[terms[0].column])
+  claim count_among(columns, terms, from_pile(column, rows, pile_count, pile))
+    == count_among(columns, terms, rows.filter(row => pile_of(column, row, pile_count) == pile))
+      + count_among(columns, terms, from_pile(column, rows, pile_count, pile + 1))
+
+  prove every pair in pairs(rows) {
+    not matches(columns, terms, pair.0, pair.1)
+      or pile_of(column, pair.0, pile_count) == pile_of(column, pair.1, pile_count)
+  }
+
+  count_splits(
+    columns,
+    terms,
+    rows,
+    row => pile_of(column, row, pile_count) >= pile,
+    row => pile_of(column, row, pile_count) == pile,
+    row => pile_of(column, row, pile_count) >= pile + 1,
+  )
+}
+
+proof fn no_pile_is_left(column: Column, rows: [u32], pile_count: Int) {
+  require pile_count > 0
+  claim from_pile(column, rows, pile_count, pile_count).is_empty()
+}
+
 // The rest shows that the signed parts add up to the pattern, for every pair.
 
 spec fn Parts.weight(self, columns: [Column], first: Int, second: Int) -> Int {
