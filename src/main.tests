@@ -148,6 +148,14 @@ test "--records cuts the list, and the report says how much is left out" with sc
   })
 }
 
+test "a huge --records lists them all" with scenarios {
+  with_tool(() => {
+    input = "a\nodd\n" + "x\n".repeat(999)
+    output = run_command("--records 9999999999999999", input: input).stdout
+    expect output.contains("1 record accounts for all of those")
+  })
+}
+
 test "JSON counts the rules that --top leaves out" with scenarios {
   with_tool(() => {
     output = run_command("--json --top 1", input: orders()).stdout
