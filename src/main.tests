@@ -156,6 +156,19 @@ test "a huge --records lists them all" with scenarios {
   })
 }
 
+test "any limit that's beyond the table gives the same report" with scenarios {
+  with_tool(() => {
+    input = "a,b\nodd,1\n" + "x,2\n".repeat(999)
+    for option in ["--records", "--top", "--max-conditions", "--min-support"] {
+      expected = run_command("{option} 1000000", input: input)
+      expect expected.exit_code == 0
+      for limit in [1 << 31, 1 << 32, 1 << 48, 1 << 56] {
+        expect run_command("{option} {limit}", input: input) == expected
+      }
+    }
+  })
+}
+
 test "JSON counts the rules that --top leaves out" with scenarios {
   with_tool(() => {
     output = run_command("--json --top 1", input: orders()).stdout
