@@ -110,7 +110,8 @@ fn culprits(sorted: Sorted, forbidden: Pattern, quota: Quota) -> List<Culprit> {
     if most == 0 { break }
 
     // No later row will be in more exceptions than this one.
-    is_spread_out = covered + most * (quota.extended - chosen.size) <= half
+    room = min(quota.extended, sorted.row_count) - chosen.size
+    is_spread_out = covered + most * room <= half
     if is_spread_out and chosen.size >= quota.usual { break }
     culprit = left.accuse(sorted, forbidden, row, chosen)
     chosen.push(culprit)
