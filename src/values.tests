@@ -58,4 +58,9 @@ test "dates sort by time" {
   expect read("31/1/2026", :month_first) is none
 }
 
+test "a time with no seconds may have a zone, and a symbol may be outside parentheses" {
+  expect read("2026-01-31T10:00+02:00", :year_first)?.key == key("2026-01-31 08:00", :year_first)
+  expect read("$(5.00)", :decimal_point)?.key == key("-5")
+}
+
 test "no text makes a reader panic" (text: Text, notation: Notation) { _ = read(text, notation) }
