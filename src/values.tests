@@ -63,4 +63,26 @@ test "a time with no seconds may have a zone, and a symbol may be outside parent
   expect read("$(5.00)", :decimal_point)?.key == key("-5")
 }
 
+test "any way of writing a time goes with any way of writing a zone" {
+  (zone, utc_hour) = each(("", 10), ("Z", 10), ("z", 10), ("+02:00", 8), ("-0500", 15), ("+01", 9))
+  clock = each("10:30", "10:30:00", "10:30:00.000")
+  text = "2026-01-31{each("T", " ")}{clock}{each("", " ")}{zone}"
+  expect read(text.trim(), :year_first)?.key
+    == key("2026-01-31T{utc_hour.zero_pad(2)}:30:00Z", :year_first)
+}
+
+test "any way of writing a sign goes with any symbol, on either side of it" {
+  (open, close, expected) =
+    each(("", "", "1200"), ("+", "", "1200"), ("-", "", "-1200"), ("(", ")", "-1200"))
+  (unit, gap, digits) = (units[each(0..units.size)], each("", " "), each("1,200.00", "1.2e3"))
+  for text in [
+    "{open}{unit}{gap}{digits}{close}",
+    "{unit}{gap}{open}{digits}{close}",
+    "{open}{digits}{gap}{unit}{close}",
+    "{open}{digits}{close}{gap}{unit}",
+  ] {
+    expect read(text, :decimal_point) == Value { key: key(expected), unit }
+  }
+}
+
 test "no text makes a reader panic" (text: Text, notation: Notation) { _ = read(text, notation) }
