@@ -44,13 +44,14 @@ Tables:
   Blank lines are skipped, and spaces around a cell are ignored. Text is compared case and all.
 - `N/A`, `#N/A` and `NULL` are missing in any case of letters. So are `NA`, `NaN`, `none`, `-` and
   `?`, but only among numbers or dates.
-- A number may have thousands marks, an exponent, parentheses for a negative, and one of $ € £ ¥ %.
-  A column is text if it mixes those symbols, mixes percentages with plain numbers other than 0, or
-  has a leading zero, as in 007.
+- A number may have commas or periods between thousands, an exponent, parentheses for a negative, and
+  one of $ € £ ¥ %. A column is text if it mixes those symbols, mixes percentages with plain numbers
+  other than 0, or has a leading zero, as in 007.
 - If a column fits both, 1,500 is fifteen hundred, except between semicolons, where it's 1.5.
   A cell that only fits the other reading, such as 12,50, decides for its whole column, and so does a
   date that only fits the other order than `--dates`. If that changes any value, a note names the cell.
-- Dates are 2026-01-31, with an optional time and zone, or 1/31/2026 or 31.1.2026. A time with no
-  zone is in UTC, and a date alone is midnight.
+- Dates are 2026-01-31, with an optional time and zone, or 1/31/2026 or 31.1.2026. A zone is Z or an
+  offset, and needs a time. A time with no zone is in UTC, a date alone is midnight, and times are
+  read to the nanosecond.
 - The report notes a column that's text although most of its distinct values are numbers or dates.
   It names the first cell that doesn't fit the column's commonest notation and symbol.

@@ -35,16 +35,15 @@ pub fn read(text: Str, notation: Notation) -> Value? {
 
 pub const units: List<Text> = ["$", "€", "£", "¥", "%"]
 
-// Reads forms such as -$5, $-5, ($5), 5 € and 5%.
+// Reads forms such as -$5, $-5, ($5), $(5), 5 € and 5%.
 fn read_number(text: Str, point: u8, group_mark: u8) -> Value? {
   var rest = text, signs = 0, is_negative = false, unit = ""
-  if rest.strip_prefix("(")?.strip_suffix(")") is some(inside) {
-    (rest, signs, is_negative) = (inside, 1, true)
-  }
 
-  // A sign may come on either side of the unit.
+  // A sign or parentheses may come on either side of the unit.
   for is_before_unit in [true, false] {
-    if rest.starts_with("-") or rest.starts_with("+") {
+    if rest.strip_prefix("(")?.strip_suffix(")") is some(inside) {
+      (rest, signs, is_negative) = (inside, signs + 1, true)
+    } else if rest.starts_with("-") or rest.starts_with("+") {
       (rest, signs, is_negative) = (rest[1..], signs + 1, rest.starts_with("-"))
     }
 
@@ -101,16 +100,27 @@ fn number_key(is_negative: Bool, digits: [u8], power: Int) -> Key {
   (-1, first - power, inverted)
 }
 
+const date_size = "2026-01-31".size
+const minute_size = "2026-01-31 10:00".size
+const zone_marks = ascii_set("Zz+-")
+
 // A date alone means midnight, and a time with no zone is in UTC.
 fn read_timestamp(text: Str) -> Value? {
-  if text.get(4) != '-' { return none }
-  for ending in ["", "T00:00:00Z", "Z", ":00Z"] {
-    timestamp = time.Timestamp.parse("{text}{ending}") catch _ { continue }
-    (seconds, nanoseconds) = timestamp.to_parts()
-    return Value { key: (seconds, nanoseconds, []) }
+  if text.get(4) != '-' or text.size < date_size { return none }
+  zone_start = text.bytes[date_size..].find_in(zone_marks).map(at => date_size + at) else text.size
+  (local, zone) = (text[..zone_start].trim_end(), text[zone_start..])
+  left_out = if text.size == date_size {
+    "T00:00:00"
+  } else if local.size == minute_size {
+    ":00"
+  } else {
+    ""
   }
 
-  none
+  in_full = "{local}{left_out}{if zone.is_empty() { "Z" } else { zone }}"
+  timestamp = time.Timestamp.parse(in_full) catch _ { return none }
+  (seconds, nanoseconds) = timestamp.to_parts()
+  Value { key: (seconds, nanoseconds, []) }
 }
 
 // Reads three numbers with slashes, periods or hyphens between them, of which the last is a year.

@@ -31,6 +31,18 @@ test "other text isn't a number" {
   }
 }
 
+test "other text isn't a date" {
+  for text in ["2026-01-31-01", "2026-01-31Z", "2026-01-31 10", "2026-01-31 10:00+", "2026-01-3é"] {
+    expect read(text, :year_first) is none
+  }
+}
+
+test "a number has one sign at most" {
+  for text in ["-(5)", "((5))", "($(5))", "($-5)", "-$(5)", "$(5", "(+5)"] {
+    expect read(text, :decimal_point) is none
+  }
+}
+
 fn scaled(units: i16, places: Int) -> Text {
   digits = Int(units).abs().zero_pad(places + 1)
   point = digits.size - places
