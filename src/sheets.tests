@@ -20,6 +20,11 @@ test "a column is named by its header or else by its position" {
   expect read(",a , b\n1,2,3\n").columns.map(column => column.name) == ["column 1", "a", "b"]
 }
 
+test "the spaces that are ignored around a cell are ignored around a name too" {
+  sheet = read("price\u{a0},\u{a0}\n1,2\n")
+  expect sheet.columns.map(column => column.name) == ["price", "column 2"]
+}
+
 test "an ignored column is left out" {
   expect read("a,b\n1,2\n", Layout { ignored: ["a"] }).columns.map(column => column.name) == ["b"]
   expect read("a,b\n1,2\n", Layout { ignored: ["c"] }) fails Problem.no_such_column("c")
