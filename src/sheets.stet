@@ -3,6 +3,7 @@ import cores
 import csv
 import io
 import parallel
+import unicode
 import ./batches { Batch }
 import ./columns { Builder, Column }
 
@@ -292,5 +293,6 @@ fn finish(take parts: List<Loader>, layout: Layout) -> Sheet {
 }
 
 fn column_name(header: Str, index: Size) -> Text {
-  if header.is_blank() { "column {index + 1}" } else { header.trim() }
+  name = unicode.trim(header)
+  if name.is_empty() { "column {index + 1}" } else { name }
 }
