@@ -64,6 +64,8 @@ spec fn Column.spelling_at(self, row: Int) -> Int {
 
 // Returns the row's cell as it's written in the file, apart from spaces around it.
 pub fn Column.text(self, row: Int) -> Str {
+  claim result == @spellings.text(@spelling_at(row))
+
   @spellings.text(match @lookup {
     :by_code(numbers) => numbers.at(@codes.at(row))
     :by_row(numbers) => numbers.at(row)
