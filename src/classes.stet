@@ -51,6 +51,7 @@ pub fn deal(column: Column, rows: [u32], pile_count: Int) -> List<List<u32>> {
 
   var piles = List.filled(pile_count, List<u32>())
   for done, row in rows {
+    // Each pile has its share of the rows so far, in their order.
     invariant piles.size == pile_count
     invariant every i, pile in piles {
       pile == rows[..done].filter(each => pile_of(column, each, pile_count) == i)

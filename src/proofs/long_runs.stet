@@ -93,6 +93,7 @@ proof fn next_pile(
     == count_among(columns, terms, rows.filter(row => pile_of(column, row, pile_count) == pile))
       + count_among(columns, terms, from_pile(column, rows, pile_count, pile + 1))
 
+  // The first term needs equal codes, and those share a pile.
   prove every pair in pairs(rows) {
     not matches(columns, terms, pair.0, pair.1)
       or pile_of(column, pair.0, pile_count) == pile_of(column, pair.1, pile_count)
