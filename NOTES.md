@@ -12,6 +12,17 @@
   4 times as many as there are, plus 20.
 - Does a rule that follows only from two others count as implied? We say no. If a customer fixes the
   region and the region fixes the manager, "a customer fixes the manager" is reported too.
+- Should one cell be able to change how its column is read? Today 12,50 makes 1,200 mean 1.2, with a
+  note. The column could become text instead, but then so would real weights such as 1,5 and 1,250.
+- Should there be an option for the decimal mark? A column that fits both goes by the separator
+  alone, with no note. So between semicolons 1.250 is 1250, even if the next column has 19.99.
+- Should `--missing -999` take in -999.0? We say no, since it names a word.
+- Are more spellings wanted? 1/31/2026 10:00, 2026/01/31, a time that ends in UTC and 1 234,50 are
+  text. A column of nothing else gets no note, and is only listed under "As text".
+- Should untidy CSV be repaired? We refuse a line of only spaces, a space before an opening quote and
+  lines that end in CR alone, and name the line.
+- Do tables with dozens of numbers that rise together, such as revenue by month, have to be quick?
+  They're exact but slow (README.md has times). `--max-conditions 1` or `--ignore` avoids that.
 
 ## Rules that must always hold
 1. The counts of supporting and breaking pairs are exactly what a plain double loop gives.

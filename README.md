@@ -34,7 +34,7 @@ text has no order, and one stray word makes a column text. Read its notes too, s
 | `--top N` | Shows only the N best supported rules. |
 | `--records N` | Lists up to N records for each rule. By default it lists 10, or up to 100 if those account for most of the exceptions. |
 | `--json` | Writes the report as JSON. |
-| `--ignore COLUMN`, `--text COLUMN` | Leaves a column out, or compares it only for equality. |
+| `--ignore COLUMN`, `--text COLUMN` | Leaves a column out, or compares it as text, where 1.1 and 1.10 differ and have no order. |
 | `--missing WORD` | Takes a word as a missing value, like an empty cell, `N/A` or `NULL`. |
 | `--dates month-first`, `--dates day-first` | Says how to read a column whose dates fit both orders. |
 | `--separator NAME` | Is `comma`, `semicolon`, `tab` or `bar`. By default it's guessed. |
@@ -66,9 +66,13 @@ AVX-512:
 | 20,000 | 50 | 45 ms | 32 MB |
 | 2,000 | 150 | 0.3 s | 45 MB |
 
-`python3 test/contracts.py ROWS` makes the first two tables, and the others are random. A file of a
-megabyte or more is read on all cores. A pipe is read on one, and so is a file whose parts would be
-cut inside a cell of several lines.
+`python3 test/contracts.py ROWS` makes the first two tables, and the others are random. Some tables
+of the same size take far longer, since fewer candidates can be dropped early. 20,000 rows take 25 s
+with 60 columns of numbers that all rise nearly together, and 8 s with 100 columns that are mostly
+empty. On the first table, each further condition takes about 13 times as long.
+
+A file of a megabyte or more is read on all cores. A pipe is read on one, and so is a file whose
+parts would be cut inside a cell of several lines.
 
 ## What's proved
 The proofs cover every table and every option, for runs that reach a report. They start from each
@@ -92,8 +96,8 @@ cell's rank, and compare the program with the plain double loop in src/double_lo
   rule's columns. The proof stops before the table is laid out or the JSON is encoded, and takes the
   numbering of rows from the reader.
 - **The ranks.** In a column of numbers or dates, the ranks of two rows are in the order of the keys
-  that their shown cells are read as. In text, they're equal just when the rows have the same stored
-  spelling.
+  that their shown cells are read as, in one notation for the whole column. In text, they're equal
+  just when the rows have the same stored spelling. Choosing the notation is only tested.
 
 The claims are at the top of each function, and the lemmas behind them are in src/proofs/. Start with
 `discover` in src/discovery.stet and `explain` in src/blame.stet.
@@ -101,13 +105,15 @@ The claims are at the top of each function, and the lemmas behind them are in sr
 ## What's only tested
 - **Reading.** Splitting the file into rows and cells, whole, in batches or in parts, gives what the
   csv library gives. So tests also cover the numbering of rows, that each spelling is stored once,
-  which cells are missing, each column's kind, and that a key sorts as its number or date does.
+  which cells are missing, each column's kind, notation and note, and that a key sorts as its number
+  or date does.
 - **The choice of records.** They're picked worst first, with the likeliest good row under each, and
   as many are listed as `--records` says. The counts for each row that guide this aren't proved.
 - **Ties and repeats.** A rule is listed in just one wording, and ties are settled as NOTES.md says.
 - **The words.** A rule's sentence and its terms in the JSON, the lines of counts and percentages, the
-  layout, and that each option reaches the search and `--top` cuts the list.
-- **Finishing.** That a run ends with a report, and how long it takes.
+  layout, that each option reaches the search, and that a report has every rule that was found, in
+  order, unless `--top` cuts the list.
+- **Finishing.** That a run ends with a report, and that its time grows about as the rows do.
 
 The tests also check the proved parts against plain versions. test/whole_search.py compares the built
 program's rules, counts, records, row numbers and cells with a separate model's, on tables of up to
