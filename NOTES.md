@@ -14,8 +14,6 @@
   region and the region fixes the manager, "a customer fixes the manager" is reported too.
 - Should one cell be able to change how its column is read? Today 12,50 makes 1,200 mean 1.2, with a
   note. The column could become text instead, but then so would real weights such as 1,5 and 1,250.
-- Should there be an option for the decimal mark? A column that fits both goes by the separator
-  alone, with no note. So between semicolons 1.250 is 1250, even if the next column has 19.99.
 - Should `--missing -999` take in -999.0? We say no, since it names a word.
 - Are more spellings wanted? 1/31/2026 10:00, 2026/01/31, a time that ends in UTC and 1 234,50 are
   text. A column of nothing else gets no note, and is only listed under "As text".
@@ -58,8 +56,9 @@ Tables:
 - A number may have commas or periods between thousands, an exponent, parentheses for a negative, and
   one of $ € £ ¥ %. A column is text if it mixes those symbols, mixes percentages with plain numbers
   other than 0, or has a leading zero, as in 007.
-- If a column fits both, 1,500 is fifteen hundred, except between semicolons, where it's 1.5.
-  A cell that only fits the other reading, such as 12,50, decides for its whole column, and so does a
+- A column that fits both decimal marks goes by `--decimal`, or else by the separator alone. So
+  between semicolons 1.250 is 1250, even if the next column has 19.99.
+- A cell that only fits the other mark, such as 12,50, decides for its whole column, and so does a
   date that only fits the other order than `--dates`. If that changes any value, a note names the cell.
 - Dates are 2026-01-31, with an optional time and zone, or 1/31/2026 or 31.1.2026. A zone is Z or an
   offset, and needs a time. A time with no zone is in UTC, a date alone is midnight, and times are

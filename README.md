@@ -37,6 +37,7 @@ text has no order, and one stray word makes a column text. Read its notes too, s
 | `--ignore COLUMN`, `--text COLUMN` | Leaves a column out, or compares it as text, where 1.1 and 1.10 differ and have no order. |
 | `--missing WORD` | Takes a word as a missing value, like an empty cell, `N/A` or `NULL`. |
 | `--dates month-first`, `--dates day-first` | Says how to read a column whose dates fit both orders. |
+| `--decimal point`, `--decimal comma` | Says how to read a column whose numbers fit both marks, as 1.250 does. By default it's a comma between semicolons, and otherwise a point. |
 | `--separator NAME` | Is `comma`, `semicolon`, `tab` or `bar`. By default it's guessed. |
 
 With no file, it reads standard input. It exits with 0 after a report, 1 for a damaged table, 2 for a

@@ -29,6 +29,7 @@ data Options {
   text: List<Text>,              // compare this column only for equality, as for zip codes
   missing: List<Text>,           // take this word as a missing value
   dates: DateOrder?,             // how to read dates such as 1/2/2026
+  decimal: sheets.DecimalMark?,  // how to read numbers such as 1.250
   separator: sheets.Separator?,  // what's between cells, if the guess is wrong
 }
 
@@ -39,6 +40,7 @@ Options is cli.Cli {
   text as "--text COLUMN"
   missing as "--missing WORD"
   dates as "--dates"
+  decimal as "--decimal"
   separator as "--separator"
 }
 
@@ -60,6 +62,7 @@ fn load(options: Options) -> sheets.Sheet {
     ignored: options.ignore,
     as_text: options.text,
     date_order: options.dates,
+    decimal_mark: options.decimal,
   }
 
   path = options.file?.path()

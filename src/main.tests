@@ -52,6 +52,53 @@ test "the report says when a cell changes how the others are read" with scenario
   })
 }
 
+// The report on six rows, whose rules all hold for every pair. `heading` says how they were read.
+fn report_on_six(heading: [Str], rules: [Str]) -> CommandResult {
+  var stdout = "Compared 6 rows in 15 pairs.\n"
+  for line in heading { stdout.add("  {line}\n") }
+  stdout.add("\nFound {rules.size} rules, ranked by support.\n")
+  for i, rule in rules {
+    stdout.add("\n{i + 1}. {rule}\n   Supported by 15 pairs, and never broken.\n")
+  }
+
+  CommandResult { stdout }
+}
+
+const weights = "weight;price\n1;9.99\n1.125;11.24\n1.250;12.49\n2;19.99\n2.500;24.99\n3;29.99\n"
+
+test "--decimal decides in place of the separator" with scenarios {
+  with_tool(() => {
+    expect run_command("--keep-coincidences --decimal point", input: weights) == report_on_six(
+      ["As numbers: weight, price"],
+      [
+        "No two rows have the same weight.",
+        "No two rows have the same price.",
+        "Of two rows, the one with the higher weight never has the lower price.",
+      ],
+    )
+    refused = run_command("--decimal dot", input: weights)
+    expect refused.exit_code == 2 and refused.stdout == "" and refused.stderr.contains("--decimal")
+  })
+}
+
+test "a cell that fits only the other mark overrules --decimal, with a note" with scenarios {
+  with_tool(() => {
+    input =
+      "quantity\trate\n800\t2.500\n950\t2.25\n1.000\t2\n1.250\t1.875\n2.000\t1.750\n12.000\t1.500\n"
+    expect run_command("--keep-coincidences --decimal comma", input: input) == report_on_six(
+      [
+        "As numbers: quantity, rate",
+        `Note: rate is read with a decimal point, because row 3 has "2.25".`,
+      ],
+      [
+        "No two rows have the same quantity.",
+        "No two rows have the same rate.",
+        "Of two rows, the one with the higher quantity never has the higher rate.",
+      ],
+    )
+  })
+}
+
 // In each region, larger orders cost less. C07 is too cheap, and C20 has no price.
 fn orders() -> Text {
   var text = "id,region,quantity,price\n"

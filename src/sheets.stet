@@ -42,12 +42,15 @@ pub table Separator | character: csv.Separator {
   bar               | '|'
 }
 
+pub type DecimalMark = point | comma
+
 pub data Layout {
   separator: Separator? = none,  // It's guessed if this is none.
   missing: List<Text> = [],      // These words mean a missing value, as an empty cell does.
   ignored: List<Text> = [],      // These columns are left out.
   as_text: List<Text> = [],      // These columns are text, even if they look like numbers.
   date_order: columns.DateOrder? = none,
+  decimal_mark: DecimalMark? = none,  // It's guessed from the separator if this is none.
 }
 
 pub type Problem = not_utf8 | no_header | repeated_name(Text) | no_such_column(Text)
@@ -271,13 +274,14 @@ fn finish(take parts: List<Loader>, layout: Layout) -> Sheet {
     }
   }
 
+  guessed_mark: DecimalMark = if separator == ';' { :comma } else { :point }
   var finished: List<Column?> = List.filled(names.size, none)
   parallel.each_index(names.size, i => {
     if builders[i].is_empty() { return }
     hints = columns.Hints {
       missing: copy layout.missing,
       is_text: layout.as_text.has(names[i]),
-      prefers_decimal_comma: separator == ';',
+      prefers_decimal_comma: (layout.decimal_mark else guessed_mark) == :comma,
       date_order: layout.date_order,
     }
 
