@@ -66,6 +66,31 @@ fn report_on_six(heading: [Str], rules: [Str]) -> CommandResult {
 
 const weights = "weight;price\n1;9.99\n1.125;11.24\n1.250;12.49\n2;19.99\n2.500;24.99\n3;29.99\n"
 
+test "both reports say when the guess at the decimal mark matters" with scenarios {
+  with_tool(() => {
+    note = "weight is read with a decimal comma, but a decimal point would compare its rows differently (see --decimal)."
+    expect run_command("--keep-coincidences", input: weights) == report_on_six(
+      ["As numbers: weight, price", "Note: {note}"],
+      ["No two rows have the same weight.", "No two rows have the same price."],
+    )
+    expect run_command("--json", input: weights).stdout.contains("\"note\":\"{note}\"")
+    expect not run_command("--decimal comma", input: weights).stdout.contains("Note")
+
+    // The fees are in the same order under either mark.
+    fees = "fee,quantity\n\"1,100\",950\n\"1,200\",\"1,000\"\n\"1,300\",\"1,250\"\n"
+    expect run_command("", input: fees) == CommandResult {
+      stdout: """
+        Compared 3 rows in 3 pairs.
+          As numbers: fee, quantity
+          Note: quantity is read with a decimal point, but a decimal comma would compare its rows differently (see --decimal).
+
+        Found no rules. Try a higher --max-exceptions, or for a small table, --keep-coincidences.
+
+        """,
+    }
+  })
+}
+
 test "--decimal decides in place of the separator" with scenarios {
   with_tool(() => {
     expect run_command("--keep-coincidences --decimal point", input: weights) == report_on_six(
