@@ -233,3 +233,50 @@ test "no cell changes how the others compare without a note" (
     }
   }
 }
+
+// Each cell has its value in thousandths with a decimal point, and then with a decimal comma.
+const two_way_cells: List<(Text, Int?, Int?)> = [
+  ("0", 0, 0),
+  ("1", 1000, 1000),
+  ("3", 3000, 3000),
+  ("950", 950_000, 950_000),
+  ("1250", 1_250_000, 1_250_000),
+  ("1.000", 1000, 1_000_000),
+  ("1.250", 1250, 1_250_000),
+  ("2.500 €", 2500, 2_500_000),
+  ("1,000", 1_000_000, 1000),
+  ("1,250", 1_250_000, 1250),
+  ("(1,250)", -1_250_000, -1250),
+  ("-2", -2000, -2000),
+  ("1.250e1", 12_500, 12_500_000),
+  ("1234567890123456", 1_234_567_890_123_456_000, 1_234_567_890_123_456_000),
+  ("2.25", 2250, none),
+  ("2,25", none, 2250),
+]
+
+// Returns how many of the numbers are below each, which says how any two compare.
+fn standings(numbers: [Int]) -> List<Int> {
+  numbers.map(own => numbers.count(other => other < own))
+}
+
+test "a column that fits both marks has a note just when they compare it differently" (
+  seed: u64,
+  prefers_decimal_comma: Bool,
+) {
+  var rng = random.new(seed)
+  for _ in 0..50 {
+    drawn = List.filled_by(1 + rng.below(4), _ => copy two_way_cells[rng.below(two_way_cells.size)])
+    (by_point, by_comma) = (drawn.filter_map(cell => cell.1), drawn.filter_map(cell => cell.2))
+    cells = drawn.map(cell => cell.0[..]) + ["", "NA", "-"][..rng.below(4)]
+    trace(cells)
+    column = column_of(cells, Hints { prefers_decimal_comma })
+    if by_point.size < drawn.size or by_comma.size < drawn.size {
+      expect column.doubt is none | some(:misfit(_)) | some(:overruled(_, _))
+      continue
+    }
+
+    expect standings(column.ranks().filter_map(rank => rank))
+      == standings(if prefers_decimal_comma { by_comma } else { by_point })
+    expect (column.doubt is not none) == (standings(by_point) != standings(by_comma))
+  }
+}
