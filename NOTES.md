@@ -29,7 +29,9 @@
    it really is.
 4. Every exception names two real rows, and shows their own values, which do break the rule.
 5. Rules are ranked by support, and no rule that qualifies is lost to a shortcut.
-6. Numbers and dates are compared by their exact values, and not by how they're spelled.
+6. Numbers and dates are compared by their exact values, and not by how they're spelled. They're shown
+   as the table has them.
+7. If a guess at the decimal mark changes how any two rows compare, the report says so.
 
 ## Other rules
 Rules:
@@ -57,7 +59,8 @@ Tables:
   one of $ € £ ¥ %. A column is text if it mixes those symbols, mixes percentages with plain numbers
   other than 0, or has a leading zero, as in 007.
 - A column that fits both decimal marks goes by `--decimal`, or else by the separator alone. So
-  between semicolons 1.250 is 1250, even if the next column has 19.99.
+  between semicolons 1.250 is 1250, even if the next column has 19.99. Without `--decimal`, it has a
+  note just when the other mark would compare some two of its rows differently, if only in a tie.
 - A cell that only fits the other mark, such as 12,50, decides for its whole column, and so does a
   date that only fits the other order than `--dates`. If that changes any value, a note names the cell.
 - Dates are 2026-01-31, with an optional time and zone, or 1/31/2026 or 31.1.2026. A zone is Z or an

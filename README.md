@@ -23,7 +23,8 @@ say that rows which agree in some columns agree in another, or that values never
 
 The top of the report says which columns were compared as numbers, dates or text. Check it, since
 text has no order, and one stray word makes a column text. Read its notes too, since one cell such as
-12,50 can make 1,200 mean 1.2.
+12,50 can make 1,200 mean 1.2. A note also says when the decimal mark was guessed and the other one
+would compare some rows differently, which `--decimal` settles.
 
 | Option | What it does |
 |-|-|

@@ -14,9 +14,10 @@ pub type Kind = numbers | dates | text
 
 // Why a column may not be compared as its reader expects.
 pub type Doubt =
-  | misfit(row: Size)               // It's text, since this row doesn't fit the rest.
-  | day_or_month_first              // It's text, since its dates fit both orders.
+  | misfit(row: Size)  // It's text, since this row doesn't fit the rest.
+  | day_or_month_first  // It's text, since its dates fit both orders.
   | overruled(row: Size, Notation)  // This row changes how others are read, to this notation.
+  | guessed_mark(Notation)  // It fits both decimal marks, and the other would change its order.
 
 // A column's codes are padded with missing values to a multiple of this, which is one vector's
 // bits.
@@ -161,6 +162,7 @@ pub data Hints {
   missing: List<Text> = [],  // These words mean a missing value too.
   is_text: Bool = false,
   prefers_decimal_comma: Bool = false,  // This decides whether 1,500 is one and a half.
+  is_mark_given: Bool = false,          // The user chose that, so it isn't a guess.
   date_order: DateOrder? = none,        // This decides, if the dates fit both orders.
 }
 
@@ -225,11 +227,14 @@ pub fn Builder.finish(take self, name: Str, hints: Hints) -> Column {
     :ordered(notation, read) => {
       kind = if notation is :decimal_point | :decimal_comma { :numbers } else { :dates }
       spec chosen = notation
+      codes = codes_by_value(texts, read, notation)
       if overruling_spelling(texts, looks, read, notation, hints) is some(spelling) {
         doubt = :overruled(first_row_with(cells, spelling), notation)
+      } else if kind == :numbers and not hints.is_mark_given {
+        if other_mark_reorders(texts, looks, notation, codes) { doubt = :guessed_mark(notation) }
       }
 
-      codes_by_brief_key(read) else codes_by_key(texts, read, notation)
+      codes
     }
     :text => codes_by_appearance(looks)
     :ambiguous_dates => {
@@ -373,6 +378,25 @@ fn overruling_spelling(
   none
 }
 
+// Whether every spelling fits the other decimal mark too, and some two then compare differently.
+fn other_mark_reorders(texts: Spellings, looks: [Look], notation: Notation, codes: [u32]) -> Bool {
+  if not texts.has_byte('.') and not texts.has_byte(',') { return false }
+
+  // This isn't `read_all`, since most columns can stop at their first cell, such as 19.99.
+  var read = List<Brief?>()
+  for i, look in looks {
+    if look is not :maybe_value {
+      read.push(none)
+      continue
+    }
+
+    read.push(brief_values.read(texts.bytes_of(i), notation.rival()) else return false)
+  }
+
+  // Codes have no gaps, so the same order gives the same codes.
+  codes_by_value(texts, read, notation.rival()) != codes
+}
+
 type Reading { values: List<Brief?>, misfits: List<Size> }
 
 fn read_all(texts: Spellings, looks: [Look], notation: Notation) -> Reading {
@@ -407,6 +431,10 @@ fn has_unit(value: Brief, unit: u8) -> Bool {
 }
 
 // Returns each value's position among the distinct values in order, counting from 1, or 0 for none.
+fn codes_by_value(texts: Spellings, read: [Brief?], notation: Notation) -> List<u32> {
+  codes_by_brief_key(read) else codes_by_key(texts, read, notation)
+}
+
 // It's none unless every value has a brief key.
 fn codes_by_brief_key(read: [Brief?]) -> List<u32>? {
   claim if result is some(codes) {
@@ -443,7 +471,7 @@ fn codes_by_brief_key(read: [Brief?]) -> List<u32>? {
   codes
 }
 
-// The same for any values, which it reads again in full.
+// This takes any values, which it reads again in full.
 fn codes_by_key(texts: Spellings, read: [Brief?], notation: Notation) -> List<u32> {
   claim result.size == read.size and are_ranks(result, number => full_key(texts, number, notation))
   claim every number, code in result {

@@ -113,13 +113,31 @@ fn reading_with_unit(
   (keys, misfits)
 }
 
-// For cells that are all different, returns their keys, or else why they're text.
+// Whether the cells fit a decimal comma, and some two then compare otherwise than by these keys.
+fn comma_reorders(cells: [Str], keys: [values.Key?]) -> Bool {
+  (others, misfits) = plain_reading(cells, :decimal_comma)
+  if not misfits.is_empty() { return false }
+  (before, after) = (keys.filter_map(key => key), others.filter_map(key => key))
+  for a in 0..before.size {
+    for b in 0..before.size {
+      if (before[a] < before[b]) != (after[a] < after[b]) { return true }
+    }
+  }
+
+  false
+}
+
+// For cells that are all different, returns their keys unless they're text, and any doubt.
 fn plain_interpret(cells: [Str]) -> (List<values.Key?>?, Doubt?) {
   var doubt: Doubt? = none, best_fit = 0
   for notation in Notation.all {
     (keys, misfits) = plain_reading(cells, notation)
     fit = keys.count(key => key is not none)
     if fit > 0 and misfits.is_empty() {
+      if notation == :decimal_point and comma_reorders(cells, keys) {
+        return (keys, :guessed_mark(notation))
+      }
+
       is_ambiguous = notation == :month_first and plain_reading(cells, :day_first).1.is_empty()
       return if is_ambiguous { (none, :day_or_month_first) } else { (keys, none) }
     }
@@ -278,5 +296,6 @@ test "a column that fits both marks has a note just when they compare it differe
     expect standings(column.ranks().filter_map(rank => rank))
       == standings(if prefers_decimal_comma { by_comma } else { by_point })
     expect (column.doubt is not none) == (standings(by_point) != standings(by_comma))
+    expect column_of(cells, Hints { prefers_decimal_comma, is_mark_given: true }).doubt is none
   }
 }

@@ -40,18 +40,22 @@ fn listed(items: [Text]) -> Text {
 }
 
 pub fn doubt(sheet: Sheet, column: Column) -> Text? {
-  (outcome, reason) = match try column.doubt {
+  (outcome, remark) = match try column.doubt {
     :misfit(row) => ("compared as text", cite(sheet, column, row))
     :day_or_month_first =>
-      ("compared as text", "its dates could begin with the day or the month (see --dates)")
+      ("compared as text", "because its dates could begin with the day or the month (see --dates)")
     :overruled(row, notation) => ("read with {describe(notation)}", cite(sheet, column, row))
+    :guessed_mark(notation) => (
+      "read with {describe(notation)}",
+      "but {describe(notation.rival())} would compare its rows differently (see --decimal)",
+    )
   }
 
-  "{column.name} is {outcome}, because {reason}."
+  "{column.name} is {outcome}, {remark}."
 }
 
 fn cite(sheet: Sheet, column: Column, row: Size) -> Text {
-  "row {sheet.row_number(row)} has \"{column.text(row)}\""
+  "because row {sheet.row_number(row)} has \"{column.text(row)}\""
 }
 
 table describe(notation: Notation) -> Str {

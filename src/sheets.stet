@@ -282,6 +282,7 @@ fn finish(take parts: List<Loader>, layout: Layout) -> Sheet {
       missing: copy layout.missing,
       is_text: layout.as_text.has(names[i]),
       prefers_decimal_comma: (layout.decimal_mark else guessed_mark) == :comma,
+      is_mark_given: layout.decimal_mark is not none,
       date_order: layout.date_order,
     }
 

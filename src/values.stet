@@ -10,6 +10,17 @@ pub type Notation =
   | month_first    // 1/31/2026
   | day_first      // 31/1/2026
 
+// The notation that may read the same text as another value. Year first has none but itself.
+pub fn Notation.rival(self) -> Notation {
+  match self {
+    :decimal_point => :decimal_comma
+    :decimal_comma => :decimal_point
+    :year_first => :year_first
+    :month_first => :day_first
+    :day_first => :month_first
+  }
+}
+
 // For a number, this is its sign, its power of ten and its digits. For a date, it's the seconds and
 // nanoseconds since 1970.
 pub type Key = (Int, Int, List<u8>)
