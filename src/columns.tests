@@ -46,6 +46,12 @@ test "another notation needs no note if no cell would have been read differently
   expect column_of(["1/2/2026", "13/1/2026"]).doubt is none
 }
 
+test "a cell that changes another's value is named, however large or small that value is" {
+  exponent = each("", "e1", "e1990", "e3000", "e-3000")
+  expect column_of(["1,500{exponent}", "2,5"]).doubt == :overruled(1, :decimal_comma)
+  expect column_of(["1500{exponent}", "2,5"]).doubt is none
+}
+
 test "one cell that doesn't fit makes a column text, and is named" {
   for cells in [["1", "1", "2", "3O"], ["$1", "2", "$3", "€4"], ["5%", "0", "7%", "0.1"]] {
     column = column_of(cells)
