@@ -372,7 +372,14 @@ fn overruling_spelling(
   if hints.preferred(notation) == notation { return none }
   preferred = read_all(texts, looks, hints.preferred(notation))
   for i, value in preferred.values {
-    if value is not none and value != read[i] { return preferred.misfits[0] }
+    if value is none { continue }
+    is_changed = if value?.key is none {
+      values.read(texts.text(i), hints.preferred(notation)) != values.read(texts.text(i), notation)
+    } else {
+      value != read[i]
+    }
+
+    if is_changed { return preferred.misfits[0] }
   }
 
   none
