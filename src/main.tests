@@ -124,6 +124,48 @@ test "a cell that fits only the other mark overrules --decimal, with a note" wit
   })
 }
 
+test "times as a spreadsheet exports them have an order" with scenarios {
+  with_tool(() => {
+    input = """
+      signed,number
+      12/31/2025 11:59:59 PM,1
+      1/1/2026 12:30 AM,2
+      1/1/2026 9:05,3
+      1/1/2026 12:00 pm,4
+      1/1/2026 13:00:00.5,5
+      1/2/2026,6
+
+      """
+    expect run_command("--keep-coincidences", input: input) == report_on_six(
+      ["As numbers: number", "As dates: signed"],
+      [
+        "No two rows have the same signed.",
+        "No two rows have the same number.",
+        "Of two rows, the one with the later signed never has the lower number.",
+      ],
+    )
+  })
+}
+
+test "one time is one value, however each row spells it" with scenarios {
+  with_tool(() => {
+    input = """
+      booked,paid
+      2026/01/31,31.1.2026 10:00
+      2026-01-31,31.01.2026 10:00:00
+      2026-01-31 00:00:00 UTC,31.1.2026 10:00 UTC
+      2026/01/31 12:00 AM,31/1/2026 10:00 AM
+      2026-01-31T02:00+02:00,31-1-2026 10:00
+      2026/01/31 0:00,31.1.2026 10:00
+
+      """
+    expect run_command("", input: input) == report_on_six(
+      ["As dates: booked, paid"],
+      ["All rows have the same booked.", "All rows have the same paid."],
+    )
+  })
+}
+
 // In each region, larger orders cost less. C07 is too cheap, and C20 has no price.
 fn orders() -> Text {
   var text = "id,region,quantity,price\n"
