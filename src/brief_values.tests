@@ -45,6 +45,15 @@ test "so are the usual forms, and those that only look like them" {
   }
 }
 
+test "so is a date with any time after it" {
+  date = each("2026-01-31", "2026/01/31", "1/31/2026", "31.1.2026")
+  for clock in ["", " 9:05", " 10:00:00.5", "T10:00", " 13:00"] {
+    for half in ["", " AM", " pm", " Pm", "AM"] {
+      for zone in ["", " UTC", " utc", "Z", "+02:00"] { check_reading("{date}{clock}{half}{zone}") }
+    }
+  }
+}
+
 test "keys sort as the plain ones do" {
   numbers = "-1e1999 (1,200) -9.5 -0.12 -0.1 -1e-2001 0 1e-2001 .05 0.5 9 10 10.0 999999999999999 1e15 1e1999"
   dates = "0000-01-01 1969-12-31T23:59:59.5Z 1970-01-01 1970-01-01T00:00:00.000001Z 9999-12-31"

@@ -73,6 +73,17 @@ test "the order of day and month is never guessed" {
   expect (column.kind, column.doubt) == (:text, :day_or_month_first)
 }
 
+test "a date with a time counts toward that order as any other does" {
+  expect column_of(["1/2/2026", "2/1/2026 9:00", "1/13/2026 1:00 PM"]).ranks() == [0, 2, 1]
+  expect column_of(["1/2/2026", "2/1/2026 9:00", "13/1/2026 1:00 PM"]).ranks() == [2, 0, 1]
+  expect column_of(["1/2/2026 10:00", "2/1/2026"]).doubt == :day_or_month_first
+  expect column_of(["1/2/2026 10:00", "13/1/2026 9:00 UTC"], Hints {
+    date_order: :month_first,
+  }).doubt == :overruled(1, :day_first)
+
+  expect column_of(["1/13/2026 1:00 PM", "1/13/2026 13:00 PM", "1/14/2026"]).doubt == :misfit(1)
+}
+
 test "dates that fit both orders are read in the one that's given" {
   cells = ["1/2/2026", "2/1/2026"]
   expect column_of(cells, Hints { date_order: :month_first }).ranks() == [0, 1]

@@ -83,6 +83,72 @@ test "any way of writing a time goes with any way of writing a zone" {
     == key("2026-01-31T{utc_hour.zero_pad(2)}:30:00Z", :year_first)
 }
 
+test "any way of writing a date goes with any time of day, on either clock" {
+  (date, notation) = each(
+    ("2026-01-31", Notation.year_first),
+    ("2026/01/31", Notation.year_first),
+    ("1/31/2026", Notation.month_first),
+    ("01-31-2026", Notation.month_first),
+    ("31.1.2026", Notation.day_first),
+  )
+  midnight = 1_769_817_600
+  expect read(date, notation)?.key == (midnight, 0, [])
+
+  (ending, seconds, nanoseconds) = each(("", 0, 0), (":59", 59, 0), (":07.25", 7, 250_000_000))
+  (width, zone) = (each(1, 2), each("", " UTC"))
+  for hour in 0..24 {
+    dial = [12, 1, 2, 3, 4, 5, 6, 7, 8, 9, 10, 11][hour % 12]
+    halves = if hour < 12 { ["AM", "am", "aM"] } else { ["PM", "pm", "Pm"] }
+    clocks = halves.map(half => "{dial.zero_pad(width)}:05{ending} {half}")
+    for clock in clocks + ["{hour.zero_pad(width)}:05{ending}"] {
+      expect read("{date} {clock}{zone}", notation)?.key
+        == (midnight + 3600 * hour + 300 + seconds, nanoseconds, [])
+    }
+  }
+}
+
+test "an impossible or misspelled time isn't a date" {
+  date = each("2026-01-31", "2026/01/31", "1/2/2026")
+  for clocks in [
+    "13:00 PM|13:00 AM|0:30 AM|00:00 PM|24:00|10:60|10:00:60|010:00|:00|+1:00|10:0|10:00:0|10:0é",
+    "10|10 AM|10:00.5|10:00:00.|10:00AM|10:00 A|10:00  AM|10:00 AM PM|AM| 10:00|10:00\t AM",
+    "UTC|10:00UTC|10:00  UTC|10:00 UTC AM|10:00 UTC UTC|10:00Z UTC|10:00+02:00 UTC|10:00 UTC+2",
+  ] {
+    for clock in clocks.split('|') {
+      expect Notation.all.all(notation => read("{date} {clock}", notation) is none)
+    }
+  }
+}
+
+test "a T, a Z or an offset only goes with a date such as 2026-01-31 and a time such as 09:00" {
+  zone = each("Z", "+02:00", " -0500")
+  for text in [
+    "2026/01/31 10:00{zone}",
+    "1/31/2026 10:00{zone}",
+    "31.1.2026 10:00:00{zone}",
+    "2026-01-31 9:00{zone}",
+    "2026-01-31 10:00 AM{zone}",
+    "2026-01-31 10:00{zone} AM",
+    "2026/01/31T10:00",
+    "1/31/2026T10:00",
+    "2026-01-31T9:00",
+    "2026-01-31T10:00 AM",
+  ] {
+    expect Notation.all.all(notation => read(text, notation) is none)
+  }
+
+  expect read("2026-01-31T10:00 UTC", :year_first)?.key == key("2026-01-31T10:00Z", :year_first)
+  expect key("2026-01-31 08:00-12:00", :year_first) == key("2026-01-31 20:00", :year_first)
+}
+
+test "a date has a year of four digits, and a month's number" {
+  for text in "1/31/26|1/31/26 10:00|31 Jan 2026|2026/1/31|2026/01-31|2026.01.31|2026/02/30".split(
+    '|'
+  ) {
+    expect Notation.all.all(notation => read(text, notation) is none)
+  }
+}
+
 test "any way of writing a sign goes with any symbol, on either side of it" {
   (open, close, expected) =
     each(("", "", "1200"), ("+", "", "1200"), ("-", "", "-1200"), ("(", ")", "-1200"))
