@@ -15,8 +15,8 @@
 - Should one cell be able to change how its column is read? Today 12,50 makes 1,200 mean 1.2, with a
   note. The column could become text instead, but then so would real weights such as 1,5 and 1,250.
 - Should `--missing -999` take in -999.0? We say no, since it names a word.
-- Are more spellings wanted? 1/31/2026 10:00, 2026/01/31, a time that ends in UTC and 1 234,50 are
-  text. A column of nothing else gets no note, and is only listed under "As text".
+- Are more spellings wanted? 1 234,50 is text. A column of nothing else gets no note, and is only
+  listed under "As text".
 - Should untidy CSV be repaired? We refuse a line of only spaces, a space before an opening quote and
   lines that end in CR alone, and name the line.
 - Do tables with dozens of numbers that rise together, such as revenue by month, have to be quick?
@@ -63,8 +63,15 @@ Tables:
   note just when the other mark would compare some two of its rows differently, if only in a tie.
 - A cell that only fits the other mark, such as 12,50, decides for its whole column, and so does a
   date that only fits the other order than `--dates`. If that changes any value, a note names the cell.
-- Dates are 2026-01-31, with an optional time and zone, or 1/31/2026 or 31.1.2026. A zone is Z or an
-  offset, and needs a time. A time with no zone is in UTC, a date alone is midnight, and times are
-  read to the nanosecond.
+- Dates are 2026-01-31 and 2026/01/31, which may share a column, or 1/31/2026, or 31.1.2026. With the
+  year first, the month and the day have two digits. Day or month first is chosen from all of a
+  column's cells, with or without times.
+- Any date may be followed by a space and a time: an hour of one or two digits, minutes, and optionally
+  seconds, which may have a fraction after a period. A space and AM or PM may follow, in any case of
+  letters. The hour is then 1 to 12, and 12:00 AM is midnight. An impossible time isn't a date.
+- A T before the time, and a Z or an offset after it, are only read with a date such as 2026-01-31, an
+  hour of two digits and no AM or PM. Any time with no other zone may end in a space and UTC, in
+  capitals. A time with no zone is in UTC, a date alone is midnight, and times are read to the
+  nanosecond.
 - The report notes a column that's text although most of its distinct values are numbers or dates.
   It names the first cell that doesn't fit the column's commonest notation and symbol.

@@ -16,11 +16,14 @@ fn unit_number(unit: Str) -> u8 {
 
 const first_bytes = ascii_set("0123456789+-(.,$%")
 const other_letters = ascii_set_where(c => c.is_letter() and c.lower_ascii() is not 'e' | 't' | 'z')
+const time_endings: List<Text> = ["am", "pm", "utc", "am utc", "pm utc"]
 
 // This is false for most text, and never for a value that has no spaces around it.
 pub fn may_be_value(text: [u8]) -> Bool {
   first = text.first() else return false
-  (first_bytes.has(first) or first >= 0x80) and text.find_in(other_letters) is none
+  if first < 0x80 and not first_bytes.has(first) { return false }
+  at = text.find_in(other_letters) else return true
+  text[..at].ends_with(" ") and time_endings.any(ending => text[at..].equals_no_case_ascii(ending))
 }
 
 pub fn read(text: [u8], notation: Notation) -> Brief? {

@@ -2,11 +2,11 @@
 import time
 import unicode
 
-// The ways that a column may write its values.
+// The ways that a column may write its values. Any date may have a time after it.
 pub type Notation =
   | decimal_point  // 1,234.50
   | decimal_comma  // 1.234,50
-  | year_first     // 2026-01-31, with or without a time
+  | year_first     // 2026-01-31 or 2026/01/31
   | month_first    // 1/31/2026
   | day_first      // 31/1/2026
 
@@ -32,15 +32,8 @@ pub fn read(text: Str, notation: Notation) -> Value? {
   match notation {
     :decimal_point => read_number(text, '.', ',')
     :decimal_comma => read_number(text, ',', '.')
-    :year_first => read_timestamp(text)
-    :month_first => {
-      (month, day, year) = try date_parts(text)
-      date_value(year, month, day)
-    }
-    :day_first => {
-      (day, month, year) = try date_parts(text)
-      date_value(year, month, day)
-    }
+    :year_first => read_timestamp(text) else read_date_and_time(text, notation)
+    :month_first | :day_first => read_date_and_time(text, notation)
   }
 }
 
@@ -115,11 +108,11 @@ const date_size = "2026-01-31".size
 const minute_size = "2026-01-31 10:00".size
 const zone_marks = ascii_set("Zz+-")
 
-// A date alone means midnight, and a time with no zone is in UTC.
+// Reads forms such as 2026-01-31T10:00+02:00. A date alone means midnight, and a time with no zone
+// is in UTC.
 fn read_timestamp(text: Str) -> Value? {
   if text.get(4) != '-' or text.size < date_size { return none }
-  zone_start = text.bytes[date_size..].find_in(zone_marks).map(at => date_size + at) else text.size
-  (local, zone) = (text[..zone_start].trim_end(), text[zone_start..])
+  (local, zone) = split_zone(text)
   left_out = if text.size == date_size {
     "T00:00:00"
   } else if local.size == minute_size {
@@ -128,22 +121,54 @@ fn read_timestamp(text: Str) -> Value? {
     ""
   }
 
-  in_full = "{local}{left_out}{if zone.is_empty() { "Z" } else { zone }}"
-  timestamp = time.Timestamp.parse(in_full) catch _ { return none }
+  timestamp = time.Timestamp.parse("{local}{left_out}{zone}") catch _ { return none }
   (seconds, nanoseconds) = timestamp.to_parts()
   Value { key: (seconds, nanoseconds, []) }
 }
 
-// Reads three numbers with slashes, periods or hyphens between them, of which the last is a year.
-fn date_parts(text: Str) -> (Int, Int, Int)? {
-  [first, second, year] = text.split_in(date_marks).list() else return none
-  if year.size != 4 { return none }
-  (try first.parse_digits(10), try second.parse_digits(10), try year.parse_digits(10))
+// The zone is Z unless the timestamp has another.
+fn split_zone(text: Str) -> (Str, Str) {
+  from text
+
+  if text.strip_suffix(" UTC") is some(local) { return (local, "Z") }
+  offset = text.bytes[date_size..].find_in(zone_marks) else return (text, "Z")
+  (text[..date_size + offset].trim_end(), text[date_size + offset..])
+}
+
+// Reads forms such as 2026/01/31 and 1/31/2026 9:05 PM, by writing them as timestamps. Those end in
+// UTC, so a time that has a Z or an offset is refused.
+fn read_date_and_time(text: Str, notation: Notation) -> Value? {
+  (day, clock) = text.cut(' ')
+  date = try read_date(day, notation)
+  local = clock?.trim_suffix(" UTC") else "0:00"
+  read_timestamp("{date} {try on_24_hour_clock(local)} UTC")
 }
 
 const date_marks = ascii_set("/.-")
 
-fn date_value(year: Int, month: Int, day: Int) -> Value? {
-  date = try time.Date.of(year, month, day)
-  read_timestamp("{date}")
+fn read_date(text: Str, notation: Notation) -> time.Date? {
+  if notation == :year_first {
+    return time.Date.parse(if text.has('-') { text } else { text.replace("/", "-") })
+  }
+
+  [first, second, year] = text.split_in(date_marks).list() else return none
+  if year.size != 4 { return none }
+  (month, day) = if notation == :month_first { (first, second) } else { (second, first) }
+  time.Date.of(try year.parse_digits(10), try month.parse_digits(10), try day.parse_digits(10))
+}
+
+// Writes 9:05 as 09:05, and 9:05 PM as 21:05. What follows the hour is left for the caller to
+// check.
+fn on_24_hour_clock(clock: Str) -> Text? {
+  (digits, half) = clock.cut(' ')
+  (hour_digits, some(rest)) = digits.cut(':') else return none
+  if hour_digits.size > 2 { return none }
+  var hour = try hour_digits.parse_digits(10)
+  if half is some(word) {
+    is_pm = word.equals_no_case_ascii("pm")
+    if hour is not 1..=12 or not (is_pm or word.equals_no_case_ascii("am")) { return none }
+    hour = hour % 12 + if is_pm { 12 } else { 0 }
+  }
+
+  "{hour.zero_pad(2)}:{rest}"
 }
