@@ -166,6 +166,30 @@ test "one time is one value, however each row spells it" with scenarios {
   })
 }
 
+test "amounts with spaces between their thousands have an order" with scenarios {
+  with_tool(() => {
+    input = """
+      total;tier;code
+      950,00 €;1;12 34
+      1 234,50 €;2;12 34
+      2\u{a0}000 €;3;12 34
+      12\u{202f}500,75 €;4;12 34
+      13.000,00 €;5;12 34
+      1 000 000 €;6;12 34
+
+      """
+    expect run_command("--keep-coincidences", input: input) == report_on_six(
+      ["As numbers: total, tier", "As text: code"],
+      [
+        "No two rows have the same total.",
+        "No two rows have the same tier.",
+        "All rows have the same code.",
+        "Of two rows, the one with the higher total never has the lower tier.",
+      ],
+    )
+  })
+}
+
 // In each region, larger orders cost less. C07 is too cheap, and C20 has no price.
 fn orders() -> Text {
   var text = "id,region,quantity,price\n"
