@@ -28,6 +28,8 @@ test "so are the usual forms, and those that only look like them" {
     check_reading(text)
   }
 
+  for text in ["1 234", "1\u{a0}234,5", "-$1\u{202f}234.5", "12 34"] { check_reading(text) }
+
   for year in ["0000", "0001", "1969", "2024", "2100", "9999", "24"] {
     for (month, day) in [
       ("02", "29"),

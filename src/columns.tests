@@ -285,6 +285,9 @@ const two_way_cells: List<(Text, Int?, Int?)> = [
   ("-2", -2000, -2000),
   ("1.250e1", 12_500, 12_500_000),
   ("1234567890123456", 1_234_567_890_123_456_000, 1_234_567_890_123_456_000),
+  ("1 250", 1_250_000, 1_250_000),
+  ("1 250.500", 1_250_500, none),
+  ("1 250,500", none, 1_250_500),
   ("2.25", 2250, none),
   ("2,25", none, 2250),
 ]

@@ -163,4 +163,34 @@ test "any way of writing a sign goes with any symbol, on either side of it" {
   }
 }
 
+const spaces: List<Text> = [" ", "\u{a0}", "\u{202f}"]
+
+test "no way of marking thousands changes a number" (whole: u32) {
+  (notation, point, mark) =
+    each((Notation.decimal_point, ".", ","), (Notation.decimal_comma, ",", "."))
+  for number in [Int(whole), 1000 + Int(whole), 1_000_000 * Int(whole)] {
+    for between in spaces + [mark] {
+      digits = number.with_commas().replace(",", between)
+      expect read(digits, notation)?.key == key("{number}")
+      expect read("-{digits}{point}50{between.trim_prefix(mark)}€", notation)
+        == Value { key: key("-{number}.5"), unit: "€" }
+    }
+  }
+}
+
+test "spaces only go between thousands, and not beside another mark" {
+  (space, notation) =
+    (spaces[each(0..spaces.size)], each(Notation.decimal_point, Notation.decimal_comma))
+  for texts in [
+    "12 34|1 2345|1234 567|1 23 456|1  234|0 123|- 123|1 234 .5|1 234 ,5|0.123 456|0,123 456",
+    "1 234,567.5|1 234.567,5|1,234 567|1.234 567|1 234,567,890|1 234.567.890|1e1 000|1\t234",
+  ] {
+    for text in texts.split('|') { expect read(text.replace(" ", space), notation) is none }
+  }
+
+  expect read("1 234{space}567", notation)?.key == key("1234567")
+  expect read("1{space}234,567", :decimal_point) is none
+  expect read("1{space}234.567", :decimal_comma) is none
+}
+
 test "no text makes a reader panic" (text: Text, notation: Notation) { _ = read(text, notation) }
