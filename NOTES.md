@@ -15,8 +15,6 @@
 - Should one cell be able to change how its column is read? Today 12,50 makes 1,200 mean 1.2, with a
   note. The column could become text instead, but then so would real weights such as 1,5 and 1,250.
 - Should `--missing -999` take in -999.0? We say no, since it names a word.
-- Are more spellings wanted? 1 234,50 is text. A column of nothing else gets no note, and is only
-  listed under "As text".
 - Should untidy CSV be repaired? We refuse a line of only spaces, a space before an opening quote and
   lines that end in CR alone, and name the line.
 - Do tables with dozens of numbers that rise together, such as revenue by month, have to be quick?
@@ -58,6 +56,9 @@ Tables:
 - A number may have commas or periods between thousands, an exponent, parentheses for a negative, and
   one of $ € £ ¥ %. A column is text if it mixes those symbols, mixes percentages with plain numbers
   other than 0, or has a leading zero, as in 007.
+- Thousands may instead have any mix of spaces, no-break spaces and narrow no-break spaces between
+  them, with either decimal mark, but not spaces and another mark in one cell. With any mark, the first
+  group has up to three digits, and the rest have three.
 - A column that fits both decimal marks goes by `--decimal`, or else by the separator alone. So
   between semicolons 1.250 is 1250, even if the next column has 19.99. Without `--decimal`, it has a
   note just when the other mark would compare some two of its rows differently, if only in a tie.

@@ -26,9 +26,10 @@ text has no order, and one stray word makes a column text. Read its notes too, s
 12,50 can make 1,200 mean 1.2. A note also says when the decimal mark was guessed and the other one
 would compare some rows differently, which `--decimal` settles.
 
-Dates may be written as 2026-01-31, 2026/01/31, 1/31/2026 or 31.1.2026, with or without a time such
-as 9:05 PM. A date with a year of two digits or a month's name is text. A slot such as
-2026-01-31 08:00-12:00 is read as a time with an offset, unless `--text` names its column.
+Numbers may be written as 1,234.50, 1.234,50 or 1 234,50. Dates may be written as 2026-01-31,
+2026/01/31, 1/31/2026 or 31.1.2026, with or without a time such as 9:05 PM. A date with a year of two
+digits or a month's name is text. A slot such as 2026-01-31 08:00-12:00 is read as a time with an
+offset, unless `--text` names its column.
 
 | Option | What it does |
 |-|-|

@@ -4,8 +4,8 @@ import unicode
 
 // The ways that a column may write its values. Any date may have a time after it.
 pub type Notation =
-  | decimal_point  // 1,234.50
-  | decimal_comma  // 1.234,50
+  | decimal_point  // 1,234.50 or 1 234.50
+  | decimal_comma  // 1.234,50 or 1 234,50
   | year_first     // 2026-01-31 or 2026/01/31
   | month_first    // 1/31/2026
   | day_first      // 31/1/2026
@@ -85,7 +85,14 @@ fn read_digits(text: [u8], point: u8, group_mark: u8) -> (List<u8>, Int)? {
   (digits, whole.size + Int(exponent))
 }
 
+// Spaces may take the mark's place. If there are both, the spaces are left in, and aren't digits.
 fn without_group_marks(text: [u8], mark: u8) -> List<u8>? {
+  if text.has(mark) { return joined_groups(text, mark) }
+  if text.is_ascii() { return joined_groups(text, ' ') }
+  joined_groups(text.replace("\u{a0}", " ").replace("\u{202f}", " "), ' ')
+}
+
+fn joined_groups(text: [u8], mark: u8) -> List<u8>? {
   groups = text.split(mark).list()
   is_well_grouped =
     groups.size <= 1 or (1 <= groups[0].size <= 3 and groups[1..].all(group => group.size == 3))
