@@ -102,6 +102,18 @@ test "numbers that are too long for a brief key are ranked exactly too" {
   expect column.ranks() == [2, 0, none, 1, 0]
 }
 
+test "times are ranked exactly, however many digits their fractions have" {
+  (start, end) = each(
+    ("2026-01-31T10:00:00", "+02:00"),
+    ("1969-12-31 23:59:59", ""),
+    ("1/31/2026 9:00:00", " PM UTC"),
+  )
+  for places in 0..14 {
+    cells = ["2", "15", "0", "1", "1000"].map(last => "{start}.{"0".repeat(places)}{last}{end}")
+    expect column_of((cells + ["{start}{end}"]).map(cell => cell[..])).ranks() == [3, 2, 0, 1, 1, 0]
+  }
+}
+
 // Reads every cell in full. Returns each cell's key, and the rows that don't fit.
 fn plain_reading(cells: [Str], notation: Notation) -> (List<values.Key?>, List<Int>) {
   units = [""] + cells.filter_map(cell => values.read(cell, notation)?.unit)
