@@ -72,7 +72,6 @@ Tables:
   letters. The hour is then 1 to 12, and 12:00 AM is midnight. An impossible time isn't a date.
 - A T before the time, and a Z or an offset after it, are only read with a date such as 2026-01-31, an
   hour of two digits and no AM or PM. Any time with no other zone may end in a space and UTC, in
-  capitals. A time with no zone is in UTC, a date alone is midnight, and times are read to the
-  nanosecond.
+  capitals. A time with no zone is in UTC, and a date alone is midnight.
 - The report notes a column that's text although most of its distinct values are numbers or dates.
   It names the first cell that doesn't fit the column's commonest notation and symbol.

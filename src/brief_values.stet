@@ -52,10 +52,9 @@ fn number_key(sign: Int, digits: Int, digit_count: Int, power: Int) -> Int {
 fn shorten(value: Value, notation: Notation) -> Brief {
   unit = unit_number(value.unit)
   if notation is not :decimal_point | :decimal_comma {
-    (seconds, nanoseconds, _) = value.key
-    return Brief {
-      key: if nanoseconds % 1000 == 0 { seconds * 1_000_000 + nanoseconds / 1000 } else { none },
-    }
+    (seconds, nanoseconds, finer) = value.key
+    if nanoseconds % 1000 != 0 or not finer.is_empty() { return Brief { key: none } }
+    return Brief { key: seconds * 1_000_000 + nanoseconds / 1000 }
   }
 
   (sign, signed_power, bytes) = value.key

@@ -22,7 +22,7 @@ pub fn Notation.rival(self) -> Notation {
 }
 
 // For a number, this is its sign, its power of ten and its digits. For a date, it's the seconds and
-// nanoseconds since 1970.
+// nanoseconds since 1970, and any digits that are finer than those.
 pub type Key = (Int, Int, List<u8>)
 
 // The unit is a currency symbol or a percent sign, or else it's empty.
@@ -113,6 +113,7 @@ fn number_key(is_negative: Bool, digits: [u8], power: Int) -> Key {
 
 const date_size = "2026-01-31".size
 const minute_size = "2026-01-31 10:00".size
+const nanosecond_size = "2026-01-31 10:00:00.123456789".size
 const zone_marks = ascii_set("Zz+-")
 
 // Reads forms such as 2026-01-31T10:00+02:00. A date alone means midnight, and a time with no zone
@@ -130,7 +131,8 @@ fn read_timestamp(text: Str) -> Value? {
 
   timestamp = time.Timestamp.parse("{local}{left_out}{zone}") catch _ { return none }
   (seconds, nanoseconds) = timestamp.to_parts()
-  Value { key: (seconds, nanoseconds, []) }
+  finer = local.bytes[min(nanosecond_size, local.size)..].trim_end_chars("0")
+  Value { key: (seconds, nanoseconds, copy finer) }
 }
 
 // The zone is Z unless the timestamp has another.
