@@ -105,6 +105,10 @@ cell's rank, and compare the program with the plain double loop in src/double_lo
 - **The ranks.** In a column of numbers or dates, the ranks of two rows are in the order of the keys
   that their shown cells are read as, in one notation for the whole column. In text, they're equal
   just when the rows have the same stored spelling. Choosing the notation is only tested.
+- **A guessed decimal mark.** Without `--decimal`, a column of numbers that has no note is ranked just
+  as it would be with the other mark, if that fits it too. It's only tested that the marks agree on a
+  column with no period or comma at all, that the note isn't given needlessly, and that the reports
+  print it.
 
 The claims are at the top of each function, and the lemmas behind them are in src/proofs/. Start with
 `discover` in src/discovery.stet and `explain` in src/blame.stet.

@@ -9,6 +9,8 @@ import ./recent_cells { RecentCells }
 import ./spellings { Cell, Dictionary, Spellings, group_size }
 import ./values { Notation }
 
+part proofs/columns
+
 // Text is only compared for equality, since its alphabetical order means nothing.
 pub type Kind = numbers | dates | text
 
@@ -205,6 +207,10 @@ fn look_of(text: [u8], hints: Hints) -> Look {
   if brief_values.may_be_value(text) { :maybe_value } else { :word }
 }
 
+fn looks_of(texts: Spellings, hints: Hints) -> List<Look> {
+  List.filled_by(texts.count(), i => look_of(texts.bytes_of(i), hints))
+}
+
 pub fn Builder.finish(take self, name: Str, hints: Hints) -> Column {
   // Rows that have ranks compare as the cells that are shown for them do. Only tests cover which
   // cells are missing, that each text is stored once, and that a key sorts as its value does.
@@ -219,8 +225,16 @@ pub fn Builder.finish(take self, name: Str, hints: Hints) -> Column {
     any notation: Notation { result.is_ranked_as(notation) }
   }
 
+  // No guess is silent: without a note, numbers compare as they would with any mark that fits them.
+  claim if result.kind == :numbers and result.doubt is none and not hints.is_mark_given {
+    every notation: Notation {
+      not fits_mark(result.spellings, looks_of(result.spellings, hints), notation)
+        or result.is_ranked_as(notation)
+    }
+  }
+
   (texts, cells) = @tidied()
-  looks = List.filled_by(texts.count(), i => look_of(texts.bytes_of(i), hints))
+  looks = looks_of(texts, hints)
   var kind = Kind.text, doubt: Doubt? = none
   spec var chosen = Notation.decimal_point
   code_of = match interpret(texts, looks, hints) {
@@ -247,11 +261,10 @@ pub fn Builder.finish(take self, name: Str, hints: Hints) -> Column {
     }
   }
 
-  spec spelled = texts
+  spec numbers = cells
   column = assemble(name, kind, doubt, texts, cells, code_of)
-  prove kind == :text
-    or are_ranks(code_of, number => brief_key(spelled, number, chosen))
-    or are_ranks(code_of, number => full_key(spelled, number, chosen))
+  proof ranks_rows(column, numbers, code_of, chosen)
+  proof ranks_rows(column, numbers, code_of, chosen.rival())
   prove kind == :text or column.is_ranked_as(chosen)
   column
 }
@@ -266,7 +279,8 @@ fn assemble(
   code_of: [u32],
 ) -> Column {
   // A row is shown as its own cell, and is compared by that cell's code.
-  claim result.row_count == cells.size() and result.spellings == texts and result.kind == kind
+  claim result.row_count == cells.size() and result.spellings == texts
+  claim result.kind == kind and result.doubt == doubt
   claim every row in 0..cells.size() {
     result.spelling_at(row) == cells.code(row)
       and result.codes.code(row) == code_of[cells.code(row)]
@@ -387,11 +401,17 @@ fn overruling_spelling(
 
 // Whether every spelling fits the other decimal mark too, and some two then compare differently.
 fn other_mark_reorders(texts: Spellings, looks: [Look], notation: Notation, codes: [u32]) -> Bool {
+  claim if not result and fits_mark(texts, looks, notation.rival()) {
+    are_ranks_as(codes, texts, notation.rival())
+  }
+
   if not texts.has_byte('.') and not texts.has_byte(',') { return false }
 
   // This isn't `read_all`, since most columns can stop at their first cell, such as 19.99.
   var read = List<Brief?>()
   for i, look in looks {
+    invariant read.size == i and is_reading(texts, notation.rival(), read)
+
     if look is not :maybe_value {
       read.push(none)
       continue
@@ -439,6 +459,8 @@ fn has_unit(value: Brief, unit: u8) -> Bool {
 
 // Returns each value's position among the distinct values in order, counting from 1, or 0 for none.
 fn codes_by_value(texts: Spellings, read: [Brief?], notation: Notation) -> List<u32> {
+  claim if is_reading(texts, notation, read) { are_ranks_as(result, texts, notation) }
+
   codes_by_brief_key(read) else codes_by_key(texts, read, notation)
 }
 
@@ -556,6 +578,11 @@ spec fn are_ranks<K: Exact + Ordered>(codes: [u32], key: fn(Int) -> K?) -> Bool 
   }
 }
 
+spec fn are_ranks_as(codes: [u32], texts: Spellings, notation: Notation) -> Bool {
+  are_ranks(codes, number => brief_key(texts, number, notation))
+    or are_ranks(codes, number => full_key(texts, number, notation))
+}
+
 spec fn Column.is_ranked_by<K: Exact + Ordered>(self, key: fn(Int) -> K?) -> Bool {
   every a in 0..@row_count {
     every b in 0..@row_count {
@@ -568,6 +595,17 @@ spec fn Column.is_ranked_by<K: Exact + Ordered>(self, key: fn(Int) -> K?) -> Boo
 spec fn Column.is_ranked_as(self, notation: Notation) -> Bool {
   @is_ranked_by(number => brief_key(@spellings, number, notation))
     or @is_ranked_by(number => full_key(@spellings, number, notation))
+}
+
+// Some spelling has a period or a comma, and each that may be a value is a number with this mark.
+spec fn fits_mark(texts: Spellings, looks: [Look], notation: Notation) -> Bool {
+  notation is :decimal_point | :decimal_comma
+    and (texts.has_byte('.') or texts.has_byte(','))
+    and every number, look in looks {
+      look is not :maybe_value
+        or (number < texts.count()
+          and brief_values.read(texts.bytes_of(number), notation) is not none)
+    }
 }
 
 spec fn are_given(codes: [u32], read: [Brief?]) -> Bool {
