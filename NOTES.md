@@ -1,24 +1,7 @@
 # Notes
 
 ## Open questions about the spec
-- Does "compares all pairs of rows with SIMD" need a bit to be computed for every pair? We say no.
-  Every pair is counted exactly, but where sorting shows that a block of a mask is all zeros or all
-  ones, or the same as another row's, it isn't built. README.md says which pairs are compared.
-- How often is "almost always"? We take it as all but 2% of the pairs that a rule applies to.
-- How long is a "short" rule? We take it as up to two conditions and a conclusion.
-- Is a pair ordered? We count two rows as one pair, whichever comes first.
-- Should rules that hold by chance be reported? We leave them out, unless asked. A rule is kept only
-  if, for each condition, the rule without it has a rate of exceptions that would predict at least
-  4 times as many as there are, plus 20.
-- Does a rule that follows only from two others count as implied? We say no. If a customer fixes the
-  region and the region fixes the manager, "a customer fixes the manager" is reported too.
-- Should one cell be able to change how its column is read? Today 12,50 makes 1,200 mean 1.2, with a
-  note. The column could become text instead, but then so would real weights such as 1,5 and 1,250.
-- Should `--missing -999` take in -999.0? We say no, since it names a word.
-- Should untidy CSV be repaired? We refuse a line of only spaces, a space before an opening quote and
-  lines that end in CR alone, and name the line.
-- Do tables with dozens of numbers that rise together, such as revenue by month, have to be quick?
-  They're exact but slow (README.md has times). `--max-conditions 1` or `--ignore` avoids that.
+None.
 
 ## Rules that must always hold
 1. The counts of supporting and breaking pairs are exactly what a plain double loop gives.
@@ -33,6 +16,14 @@
 
 ## Other rules
 Rules:
+- Two rows are one pair, whichever comes first.
+- "Almost always" means all but 2% of the pairs that a rule applies to, and a "short" rule has up to
+  two conditions and a conclusion.
+- A rule that holds by chance is left out, unless it's asked for. A rule is kept only if, for each
+  condition, the rule without it has a rate of exceptions that would predict at least 4 times as many
+  as there are, plus 20.
+- A rule that follows only from two others isn't implied. If a customer fixes the region and the
+  region fixes the manager, "a customer fixes the manager" is reported too.
 - A rule only compares a column with itself in another row, and never with a constant.
 - "Never higher" allows a tie, so a tie supports it.
 - Wordings that the same pairs break, such as "a higher quantity never has a higher price" and "a
@@ -43,6 +34,12 @@ Rules:
   and not of the pairs.
 - `--top` only cuts the finished list. A rule below the cut still hides those that it implies.
 
+Speed:
+- Every pair is counted exactly, but a bit needn't be computed for each. Where sorting shows that a
+  block of a mask is all zeros or all ones, or the same as another row's, it isn't built.
+- Tables with dozens of numbers that rise together, such as revenue by month, are exact but needn't be
+  quick. `--max-conditions 1` or `--ignore` avoids the wait.
+
 Exceptions:
 - A record's pairs leave out those with the records above it. On a tie, the earlier row is listed.
 - The row under a record is the one of its conflicts that has the fewest exceptions left.
@@ -51,6 +48,9 @@ Exceptions:
 Tables:
 - A table is UTF-8, with a header of distinct names, and the same number of cells in every row.
   Blank lines are skipped, and spaces around a cell are ignored. Text is compared case and all.
+- Untidy CSV isn't repaired. A line of only spaces, a space before an opening quote and lines that end
+  in CR alone are refused, and the line is named.
+- `--missing` names a word, so `--missing -999` doesn't take in -999.0.
 - `N/A`, `#N/A` and `NULL` are missing in any case of letters. So are `NA`, `NaN`, `none`, `-` and
   `?`, but only among numbers or dates.
 - A number may have commas or periods between thousands, an exponent, parentheses for a negative, and
@@ -62,8 +62,9 @@ Tables:
 - A column that fits both decimal marks goes by `--decimal`, or else by the separator alone. So
   between semicolons 1.250 is 1250, even if the next column has 19.99. Without `--decimal`, it has a
   note just when the other mark would compare some two of its rows differently, if only in a tie.
-- A cell that only fits the other mark, such as 12,50, decides for its whole column, and so does a
-  date that only fits the other order than `--dates`. If that changes any value, a note names the cell.
+- A cell that only fits the other mark decides for its whole column, so 12,50 makes 1,200 mean 1.2.
+  So does a date that only fits the other order than `--dates`. If that changes any value, a note
+  names the cell.
 - Dates are 2026-01-31 and 2026/01/31, which may share a column, or 1/31/2026, or 31.1.2026. With the
   year first, the month and the day have two digits. Day or month first is chosen from all of a
   column's cells, with or without times.
