@@ -85,17 +85,21 @@ fn read_digits(text: [u8], point: u8, group_mark: u8) -> (List<u8>, Int)? {
   (digits, whole.size + Int(exponent))
 }
 
-// Spaces may take the mark's place. If there are both, the spaces are left in, and aren't digits.
+// Spaces may take the mark's place. If there are both, the later kind is left in, and isn't a
+// digit.
 fn without_group_marks(text: [u8], mark: u8) -> List<u8>? {
-  if text.has(mark) { return joined_groups(text, mark) }
-  if text.is_ascii() { return joined_groups(text, ' ') }
+  first = text.first_where(byte => not byte.is_digit()) else return copy text
+  if first == mark { return joined_groups(text, mark) }
+  if text.is_ascii() {
+    return if first == ' ' { joined_groups(text, ' ') } else { none }
+  }
+
   joined_groups(text.replace("\u{a0}", " ").replace("\u{202f}", " "), ' ')
 }
 
 fn joined_groups(text: [u8], mark: u8) -> List<u8>? {
   groups = text.split(mark).list()
-  is_well_grouped =
-    groups.size <= 1 or (1 <= groups[0].size <= 3 and groups[1..].all(group => group.size == 3))
+  is_well_grouped = 1 <= groups[0].size <= 3 and groups[1..].all(group => group.size == 3)
   if is_well_grouped { text.filter(byte => byte != mark) } else { none }
 }
 
@@ -157,7 +161,8 @@ const date_marks = ascii_set("/.-")
 
 fn read_date(text: Str, notation: Notation) -> time.Date? {
   if notation == :year_first {
-    return time.Date.parse(if text.has('-') { text } else { text.replace("/", "-") })
+    if text.has('-') { return time.Date.parse(text) }
+    return time.Date.parse(text.replace("/", "-"))
   }
 
   [first, second, year] = text.split_in(date_marks).list() else return none
