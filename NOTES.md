@@ -13,6 +13,10 @@ None.
 6. Numbers and dates are compared by their exact values, and not by how they're spelled. They're shown
    as the table has them.
 7. If a guess at the decimal mark changes how any two rows compare, the report says so.
+8. In a worklist, every pair that breaks a rule in use includes a listed or a cleared record, unless
+   that rule is named as left out.
+9. A worklist has no record twice, and no cleared record.
+10. Each worklist line's two rows really break its rule, and the cells shown are their own.
 
 ## Other rules
 Rules:
@@ -41,9 +45,30 @@ Speed:
   quick. `--max-conditions 1` or `--ignore` avoids the wait.
 
 Exceptions:
-- A record's pairs leave out those with the records above it. On a tie, the earlier row is listed.
-- The row under a record is the one of its conflicts that has the fewest exceptions left.
+- A record's pairs leave out those with the records picked before it. On a tie, a row that isn't
+  cleared is picked first, and then the earlier row.
+- The row under a record is the one of its conflicts that has the fewest exceptions left, whether
+  or not that's cleared.
 - The text report also shows the table's first column, as a likely id. Percentages are rounded down.
+
+Worklists:
+- A rule's picks go on until they account for all of its exceptions. If that takes more than the
+  limit, it's left out, and is in no line's `#rule` or `#also`. So `--records 0` leaves out every rule
+  that's ever broken.
+- A pick's share is its pairs divided by the rule's exceptions, and shares are compared exactly. A
+  record's chief rule is the one where its share is highest, or on a tie the lowest numbered. Lines go
+  by that share, highest first, and then by row.
+- Numbers in the first eight columns are plain digits. Counts on standard error have commas.
+- A worklist has the table's separator, and lines end in a line feed. A cell is quoted just when it
+  holds the separator, a quote, a line feed or a carriage return. Nothing else in it is escaped.
+- A table's own column with the name of one of those eight is refused, unless it's ignored.
+- Cleared rows count in every rule, and are picked and counted against the limit like any other.
+- The `--cleared` file is read as a table is, with the table's separator. So spaces around its cells
+  are ignored, and a line whose only cell is empty has to be written as `""`.
+- Each of its columns is one of the table's that isn't ignored, or else begins with `#` and is skipped.
+  At least one is the table's. A table's own column is matched even if its name begins with `#`.
+- One of its lines clears every row that has its cells. Each line that matches no row is counted, even
+  if it's a repeat.
 
 Tables:
 - A table is UTF-8, with a header of distinct names, and the same number of cells in every row.
