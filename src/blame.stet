@@ -22,10 +22,16 @@ pub data Explained { finding: Finding, culprits: List<Culprit> }
 pub fn Explained.covered(self) -> Int { @culprits.sum(culprit => culprit.pairs) }
 
 // How many records to list: the usual number, or up to `extended` if that's enough for them to
-// account for most of the exceptions.
-pub data Quota { usual: Size = 10, extended: Size = 100 } where usual <= extended
+// meet the goal.
+pub data Quota { usual: Size = 10, extended: Size = 100, goal: Goal = :most }
+  where usual <= extended
+
+// How many of a rule's exceptions the records should account for.
+pub type Goal = most | all
 
 pub fn Quota.exactly(count: Size) -> Quota { Quota { usual: count, extended: count } }
+
+pub fn Quota.all_or_none(limit: Size) -> Quota { Quota { usual: 0, extended: limit, goal: :all } }
 
 // The counts and the records that a report gives for a rule are true of this table.
 pub spec fn Explained.is_true_of(self, columns: [Column], row_count: Int) -> Bool {
@@ -99,9 +105,10 @@ fn culprits(sorted: Sorted, forbidden: Pattern, quota: Quota) -> List<Culprit> {
   claim are_guilty(sorted.columns, sorted.row_count, forbidden, result)
 
   counts = counting.count_partners(sorted, forbidden)
-  half = total(counts) / 4  // Each exception is in the counts of two rows.
+  exceptions = total(counts) / 2  // Each is in the counts of two rows.
+  needed = if quota.goal is :all { exceptions } else { exceptions / 2 + 1 }
   var left = Tally(counts), chosen = List<Culprit>(), covered = 0
-  while chosen.size < quota.usual or (chosen.size < quota.extended and covered <= half) {
+  while chosen.size < quota.usual or (chosen.size < quota.extended and covered < needed) {
     invariant left.lists(sorted, chosen)
       and are_guilty(sorted.columns, sorted.row_count, forbidden, chosen)
 
@@ -111,14 +118,14 @@ fn culprits(sorted: Sorted, forbidden: Pattern, quota: Quota) -> List<Culprit> {
 
     // No later row will be in more exceptions than this one.
     room = min(quota.extended, sorted.row_count) - chosen.size
-    is_spread_out = covered + most * room <= half
+    is_spread_out = covered + most * room < needed
     if is_spread_out and chosen.size >= quota.usual { break }
     culprit = left.accuse(sorted, forbidden, row, chosen)
     chosen.push(culprit)
     covered += culprit.pairs
   }
 
-  if covered <= half { chosen.truncate(quota.usual) }
+  if covered < needed { chosen.truncate(quota.usual) }
   chosen
 }
 

@@ -72,6 +72,21 @@ test "the list grows if that lets it account for most exceptions" {
   }
 }
 
+test "all or none gives every culprit if the limit allows, and otherwise none" (seed: u64) {
+  grid = random_grid(seed, 14, [2, 3, 5, 9])
+  sheet = sheet_of(grid, 4)
+  sorted = Sorted(sheet)
+  criteria = Criteria { max_exceptions: 25, min_support: 1, keep_coincidences: true }
+  findings = discover(sorted, criteria)
+  unlimited = explain(sorted, findings, Quota.exactly(grid.size))
+  for limit in 0..grid.size {
+    for i, explained in explain(sorted, findings, Quota.all_or_none(limit)) {
+      whole = unlimited[i].culprits
+      expect explained.culprits == whole[..if whole.size <= limit { whole.size } else { 0 }]
+    }
+  }
+}
+
 // Scans every row for each culprit, and shares no code with the program.
 fn plain_culprits(grid: Grid, rule: Rule, quota: Quota) -> List<Culprit> {
   var others = List.filled(grid.size, List<Size>())
