@@ -8,11 +8,13 @@ import io
 import system
 import ./blame
 import ./columns { DateOrder }
+import ./csv_worklist
 import ./discovery { Percent, Positive }
 import ./json_report
 import ./report
 import ./runs
 import ./sheets
+import ./worklist { Worklist }
 
 // Finds the rules that almost always hold between the rows of a CSV table, and the records that
 // break them. Reads standard input if there's no FILE.
@@ -25,13 +27,14 @@ data Options {
   top: Positive?,                // show only the N best supported rules
   records: Size?,                // list at most N records for each rule
   json: Bool,                    // write the report as JSON
+  worklist: Bool,                // write CSV instead, with a line for each record to check
   ignore: List<Text>,            // leave this column out
   text: List<Text>,              // compare this column only for equality, as for zip codes
   missing: List<Text>,           // take this word as a missing value
   dates: DateOrder?,             // how to read dates such as 1/2/2026
   decimal: sheets.DecimalMark?,  // how to read numbers such as 1.250
   separator: sheets.Separator?,  // what's between cells, if the guess is wrong
-}
+} where not (worklist and json), "--worklist can't be used with --json"
 
 Options is cli.Cli {
   file as "FILE"
@@ -92,6 +95,14 @@ fn analyze(sheet: sheets.Sheet, options: Options) -> Text {
   sorted = runs.Sorted(sheet)
   found = discovery.discover(sorted, criteria)
   shown = found[..min(options.top else found.size, found.size)]
+  if options.worklist {
+    limit = options.records else worklist.usual_limit(sheet.row_count())
+    picked = blame.explain(sorted, shown, blame.Quota.all_or_none(limit))
+    list = Worklist(picked)
+    for message in csv_worklist.messages(sheet, list, limit) { io.print_error(message) }
+    return csv_worklist.write(sheet, picked, list)
+  }
+
   quota = if options.records is some(count) { blame.Quota.exactly(count) } else { blame.Quota {} }
   explained = blame.explain(sorted, shown, quota)
   if options.json { return json_report.write(sheet, explained, found.size) }
@@ -114,6 +125,13 @@ fn main() -> u8 {
       sheets.Problem(:repeated_name(name)) => report_error(1, "two columns are called \"{name}\"")
       sheets.Problem(:no_such_column(name)) => report_error(2, "no column is called \"{name}\"")
     }
+  }
+
+  if options.worklist and csv_worklist.clashing_name(sheet) is some(name) {
+    return report_error(
+      2,
+      "the table and the worklist both have a column \"{name}\" (see --ignore)",
+    )
   }
 
   output = analyze(sheet, options)

@@ -339,3 +339,118 @@ test "a reader that goes away ends the tool with 141" with scenarios {
     expect process.wait_for_exit(1m) == 141
   })
 }
+
+const contracts = """
+  contract,customer,region,currency
+  C-1,Acme,North,USD
+  C-2,Acme,North,USD
+  C-3,Acme,South,EUR
+  C-4,Acme,North,USD
+  C-5,Acme,North,USD
+  C-6,"Bolt, Inc",South,EUR
+  C-7,"Bolt, Inc",South,EUR
+  C-8,"Bolt, Inc",West,EUR
+  C-9,"Bolt, Inc",South,EUR
+  C-10,Core,West,EUR
+  C-11,Core,N/A,EUR
+  C-2,Core,West,EUR
+
+  """
+
+// A table that small has rules only with looser limits.
+fn work_on_contracts(options: Str) -> CommandResult {
+  limits = "--max-exceptions 42 --keep-coincidences --max-conditions 1 --min-support 8"
+  run_command("--worklist {limits} {options}", input: contracts)
+}
+
+const added_header = "#row,#rule,#says,#pairs,#out_of,#versus,#conflict,#also"
+const contracts_header = "{added_header},contract,customer,region,currency\n"
+
+const row_3 =
+  "3,1,No two rows have the same contract.,1,1,13,contract: C-2 vs C-2,,C-2,Acme,North,USD\n"
+
+const row_4 = "4,2,Rows with the same customer have the same currency.,4,4,2,customer: Acme vs Acme; currency: EUR vs USD,4 5,C-3,Acme,South,EUR\n"
+const row_9 = "9,4,Rows with the same customer have the same region.,3,7,7,\"customer: Bolt, Inc vs Bolt, Inc; region: West vs South\",5,C-8,\"Bolt, Inc\",West,EUR\n"
+
+test "a worklist has a line for each record to check" with scenarios {
+  with_tool(() => {
+    expect work_on_contracts("")
+      == CommandResult { stdout: "{contracts_header}{row_3}{row_4}{row_9}" }
+    expect work_on_contracts("--records {1 << 56}") == work_on_contracts("")
+    expect run_command("--worklist in") == CommandResult { stdout: "{added_header},a,b\n" }
+    expect run_command("--worklist", input: "a,b\n") == run_command("--worklist in")
+  })
+}
+
+test "a rule that needs too many records is left out of a worklist, and named" with scenarios {
+  with_tool(() => {
+    expect work_on_contracts("--records 1") == CommandResult {
+      stdout: "{contracts_header}{row_3}{row_4.replace(",4 5,", ",,")}",
+      stderr: """
+        Rule 4 is left out, since it needs more records than 1 (see --records).
+        Rule 5 is left out, since it needs more records than 1 (see --records).
+
+        """,
+    }
+
+    // Rule 3 is never broken, so it needs no records.
+    none_allowed = work_on_contracts("--records 0")
+    expect none_allowed.stdout == contracts_header
+    expect none_allowed.stderr.lines().map(line => line[..6])
+      == ["Rule 1", "Rule 2", "Rule 4", "Rule 5"]
+  })
+}
+
+test "a worklist keeps to --ignore and --top" with scenarios {
+  with_tool(() => {
+    expect work_on_contracts("--ignore contract --top 3") == CommandResult {
+      stdout: """
+        {added_header},customer,region,currency
+        4,1,Rows with the same customer have the same currency.,4,4,2,customer: Acme vs Acme; currency: EUR vs USD,3,Acme,South,EUR
+        9,3,Rows with the same customer have the same region.,3,7,7,"customer: Bolt, Inc vs Bolt, Inc; region: West vs South",,"Bolt, Inc",West,EUR
+
+        """,
+    }
+  })
+}
+
+test "a worklist has the table's separator, and the notes go to standard error" with scenarios {
+  with_tool(() => {
+    input = """
+      order;note;weight;price
+      A;"5"" pipe";950;9,50
+      B;;1.000;10,00
+      C;;1.250;12,50
+      D;;1.500;15,00
+      E;"5"" pipe";2.000;2,00
+      F;;2.500;25,00
+      G;;3.000;30,00
+
+      """
+    options = "--worklist --max-exceptions 20 --keep-coincidences --max-conditions 1"
+    expect run_command(options, input: input) == CommandResult {
+      stdout: """
+        #row;#rule;#says;#pairs;#out_of;#versus;#conflict;#also;order;note;weight;price
+        6;4;Of two rows, the one with the higher weight never has the lower price.;4;4;2;"weight: 2.000 vs 950; price: 2,00 vs 9,50";;E;"5"" pipe";2.000;2,00
+
+        """,
+      stderr: "Note: weight is read with a decimal comma, but a decimal point would compare its rows differently (see --decimal).\n",
+    }
+  })
+}
+
+test "a worklist can't be JSON, or repeat a column's name" with scenarios {
+  with_tool(() => {
+    refused = run_command("--worklist --json", input: contracts)
+    expect refused.exit_code == 2 and refused.stdout == ""
+    expect refused.stderr.contains("--worklist can't be used with --json")
+    for name in added_header.split(',') {
+      input = "#id,{name}\n1,2\n"
+      expect run_command("--worklist", input: input)
+        == refusal(2, "the table and the worklist both have a column \"{name}\" (see --ignore)")
+      expect run_command("--worklist --ignore '{name}'", input: input).stdout
+        == "{added_header},#id\n"
+      expect run_command("", input: input).exit_code == 0
+    }
+  })
+}

@@ -7,7 +7,11 @@ import unicode
 import ./batches { Batch }
 import ./columns { Builder, Column }
 
-pub type Sheet { pub readonly columns: List<Column>, numbering: Numbering }
+pub type Sheet {
+  pub readonly columns: List<Column>,
+  pub readonly separator: Separator,
+  numbering: Numbering,
+}
 
 pub fn Sheet.row_count(self) -> Size { @numbering.row_count }
 
@@ -294,7 +298,9 @@ fn finish(take parts: List<Loader>, layout: Layout) -> Sheet {
     if take column is some(whole) { kept.push(whole) }
   }
 
-  Sheet { columns: kept, numbering }
+  named = Separator.all.first_where(known => known.character == separator)
+    else panic("only these are guessed")
+  Sheet { columns: kept, separator: named, numbering }
 }
 
 fn column_name(header: Str, index: Size) -> Text {
