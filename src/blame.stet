@@ -76,7 +76,13 @@ pub spec fn is_listed(culprits: [Culprit], row: Int) -> Bool {
   any culprit in culprits { culprit.row == row }
 }
 
-pub fn explain(sorted: Sorted, findings: [Finding], quota: Quota) -> List<Explained> {
+// `is_cleared` says, for each row, whether a reviewer has found it right. That only settles ties.
+pub fn explain(
+  sorted: Sorted,
+  findings: [Finding],
+  quota: Quota,
+  is_cleared: [Bool],
+) -> List<Explained> {
   claim result.size == findings.size
   claim every i, explained in result {
     explained.finding == findings[i]
@@ -88,20 +94,20 @@ pub fn explain(sorted: Sorted, findings: [Finding], quota: Quota) -> List<Explai
       )
   }
 
-  parallel.map(findings, finding => explain_one(sorted, finding, quota))
+  parallel.map(findings, finding => explain_one(sorted, finding, quota, is_cleared))
 }
 
-fn explain_one(sorted: Sorted, finding: Finding, quota: Quota) -> Explained {
+fn explain_one(sorted: Sorted, finding: Finding, quota: Quota, is_cleared: [Bool]) -> Explained {
   claim result.finding == finding
     and are_guilty(sorted.columns, sorted.row_count, finding.rule.terms(), result.culprits)
 
   if finding.violating == 0 or quota.extended == 0 { return Explained { finding, culprits: [] } }
-  Explained { finding, culprits: culprits(sorted, finding.rule.terms(), quota) }
+  Explained { finding, culprits: culprits(sorted, finding.rule.terms(), quota, is_cleared) }
 }
 
 // Takes the row that's in the most exceptions, sets those aside, and repeats. So a good row isn't
 // blamed for the pairs that it makes with bad ones.
-fn culprits(sorted: Sorted, forbidden: Pattern, quota: Quota) -> List<Culprit> {
+fn culprits(sorted: Sorted, forbidden: Pattern, quota: Quota, is_cleared: [Bool]) -> List<Culprit> {
   claim are_guilty(sorted.columns, sorted.row_count, forbidden, result)
 
   counts = counting.count_partners(sorted, forbidden)
@@ -112,7 +118,7 @@ fn culprits(sorted: Sorted, forbidden: Pattern, quota: Quota) -> List<Culprit> {
     invariant left.lists(sorted, chosen)
       and are_guilty(sorted.columns, sorted.row_count, forbidden, chosen)
 
-    row = left.worst_row()
+    row = left.worst_row(is_cleared)
     most = Int(left.counts[row])
     if most == 0 { break }
 
@@ -129,14 +135,15 @@ fn culprits(sorted: Sorted, forbidden: Pattern, quota: Quota) -> List<Culprit> {
   chosen
 }
 
-// How many exceptions each row has left. No count in a block of rows is above the block's ceiling.
+// How many exceptions each row has left. Each block of rows has a ceiling on the counts of those
+// that aren't cleared, and after all those ceilings, each has another for the rows that are.
 type Tally { counts: List<i32>, ceilings: List<i32>, is_set_aside: List<Bool> }
   claim @is_set_aside.size == @counts.size
   claim every row, count in @counts { count == 0 or not @is_set_aside[row] }
 
 fn Tally.new(take counts: List<i32>) -> Tally {
   ceilings = counts.chunks(block_rows).map(block => highest(block))
-  Tally { is_set_aside: List.filled(counts.size, false), counts, ceilings }
+  Tally { is_set_aside: List.filled(counts.size, false), counts, ceilings: ceilings + ceilings }
 }
 
 spec fn Tally.lists(self, sorted: Sorted, culprits: [Culprit]) -> Bool {
@@ -144,17 +151,35 @@ spec fn Tally.lists(self, sorted: Sorted, culprits: [Culprit]) -> Bool {
     and every row, is_aside in @is_set_aside { is_aside == is_listed(culprits, row) }
 }
 
-// Returns the first of the rows that have the most. Counts only fall, so a ceiling is brought down
-// only when it's the highest.
-fn Tally.worst_row(edit self) -> Size {
+// Of the rows that have the most, returns the first that isn't cleared, or else the first. Counts
+// only fall, so a ceiling is brought down only when it's the highest.
+fn Tally.worst_row(edit self, is_cleared: [Bool]) -> Size {
+  block_count = @ceilings.size / 2
   loop {
     ceiling = highest(@ceilings)
-    block = @ceilings.find(ceiling) else panic("a table with exceptions has rows")
-    counts = @counts.chunk_up_to(block, block_rows)
-    @ceilings[block] = highest(counts)
-    if @ceilings[block] < ceiling { continue }
+    at = @ceilings.find(ceiling) else panic("a table with exceptions has rows")
+    block = at % block_count
+    counts = counts_where(
+      @counts.chunk_up_to(block, block_rows),
+      is_cleared.chunk_up_to(block, block_rows),
+      at >= block_count,
+    )
+    @ceilings[at] = highest(counts)
+    if @ceilings[at] < ceiling { continue }
     return block * block_rows + (counts.find(ceiling) else panic("it's one of them"))
   }
+}
+
+// Returns a block's counts, with 0 for each row whose flag isn't the wanted one.
+simd fn counts_where(counts: [i32], flags: [Bool], wanted: Bool) -> [i32; block_rows] {
+  require flags.size == counts.size <= block_rows
+
+  var kept = [i32(0); block_rows]
+  for i, count in counts {
+    kept[i] = if flags[i] == wanted { count } else { 0 }
+  }
+
+  kept
 }
 
 // Finds the row's partners in its own run, which is where they all are, and sets it aside.

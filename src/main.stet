@@ -95,16 +95,17 @@ fn analyze(sheet: sheets.Sheet, options: Options) -> Text {
   sorted = runs.Sorted(sheet)
   found = discovery.discover(sorted, criteria)
   shown = found[..min(options.top else found.size, found.size)]
+  is_cleared = List.filled(sheet.row_count(), false)
   if options.worklist {
     limit = options.records else worklist.usual_limit(sheet.row_count())
-    picked = blame.explain(sorted, shown, blame.Quota.all_or_none(limit))
+    picked = blame.explain(sorted, shown, blame.Quota.all_or_none(limit), is_cleared)
     list = Worklist(picked)
     for message in csv_worklist.messages(sheet, list, limit) { io.print_error(message) }
     return csv_worklist.write(sheet, picked, list)
   }
 
   quota = if options.records is some(count) { blame.Quota.exactly(count) } else { blame.Quota {} }
-  explained = blame.explain(sorted, shown, quota)
+  explained = blame.explain(sorted, shown, quota, is_cleared)
   if options.json { return json_report.write(sheet, explained, found.size) }
   report.write(sheet, explained, found.size)
 }
