@@ -55,13 +55,17 @@ fn csv_line(cells: [Text], separator: u8) -> Text {
 }
 
 // Returns the lines for standard error. `limit` is how many records a rule could pick.
-pub fn messages(sheet: Sheet, list: Worklist, limit: Size) -> List<Text> {
+pub fn messages(sheet: Sheet, list: Worklist, limit: Size, unmatched_lines: Size) -> List<Text> {
   notes = sheet.columns.filter_map(column => sentences.doubt(sheet, column))
   var lines = notes.map(note => "Note: {replace_control_chars(note)}")
   for rule in list.left_out {
     lines.push(
       "Rule {rule + 1} is left out, since it needs more records than {limit.with_commas()} (see --records)."
     )
+  }
+
+  if unmatched_lines > 0 {
+    lines.push("Cleared lines that match no row: {unmatched_lines.with_commas()}.")
   }
 
   lines

@@ -12,8 +12,9 @@ test "the csv library reads any cells back" (cells: List<Text>, separator: sheet
 
 test "each message is one line, whatever a cell holds" {
   sheet = sheets.read("size\n1\n2\n3\n\"to\nbe\u{1b}[31m\"\n")
-  expect messages(sheet, Worklist { lines: [], left_out: [2] }, 2000) == [
+  expect messages(sheet, Worklist { lines: [], left_out: [2] }, 2000, 1500) == [
     "Note: size is compared as text, because row 5 has \"to\u{fffd}be\u{fffd}[31m\".",
     "Rule 3 is left out, since it needs more records than 2,000 (see --records).",
+    "Cleared lines that match no row: 1,500.",
   ]
 }

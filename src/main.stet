@@ -7,6 +7,7 @@ import csv
 import io
 import system
 import ./blame
+import ./clearing { Cleared }
 import ./columns { DateOrder }
 import ./csv_worklist
 import ./discovery { Percent, Positive }
@@ -28,17 +29,21 @@ data Options {
   records: Size?,                // list at most N records for each rule
   json: Bool,                    // write the report as JSON
   worklist: Bool,                // write CSV instead, with a line for each record to check
+  cleared: cli.File?,            // keep the records that FILE names off the worklist
   ignore: List<Text>,            // leave this column out
   text: List<Text>,              // compare this column only for equality, as for zip codes
   missing: List<Text>,           // take this word as a missing value
   dates: DateOrder?,             // how to read dates such as 1/2/2026
   decimal: sheets.DecimalMark?,  // how to read numbers such as 1.250
   separator: sheets.Separator?,  // what's between cells, if the guess is wrong
-} where not (worklist and json), "--worklist can't be used with --json"
+}
+  where not (worklist and json), "--worklist can't be used with --json",
+    worklist or cleared is none, "--cleared needs --worklist"
 
 Options is cli.Cli {
   file as "FILE"
   max_exceptions as "--max-exceptions PERCENT"
+  cleared as "--cleared FILE"
   ignore as "--ignore COLUMN"
   text as "--text COLUMN"
   missing as "--missing WORD"
@@ -58,17 +63,7 @@ fn open_plain_file(path: Path?) -> io.File? {
   (if io.stat(named)?.kind == :file { some(io.open(named)) } else { none }) catch _ { none }
 }
 
-fn load(options: Options) -> sheets.Sheet {
-  layout = sheets.Layout {
-    separator: options.separator,
-    missing: options.missing,
-    ignored: options.ignore,
-    as_text: options.text,
-    date_order: options.dates,
-    decimal_mark: options.decimal,
-  }
-
-  path = options.file?.path()
+fn load(path: Path?, layout: sheets.Layout) -> sheets.Sheet {
   opened = open_plain_file(path)
   if opened is some(file) and file.size() >= large_size {
     in_parts = sheets.read_in_parts(file, layout, sheets.usual_batch_size, cores.count())
@@ -84,7 +79,63 @@ fn load(options: Options) -> sheets.Sheet {
   })
 }
 
-fn analyze(sheet: sheets.Sheet, options: Options) -> Text {
+type Refusal { exit_code: u8, message: Text }
+
+fn load_table(options: Options) -> sheets.Sheet {
+  layout = sheets.Layout {
+    separator: options.separator,
+    missing: options.missing,
+    ignored: options.ignore,
+    as_text: options.text,
+    date_order: options.dates,
+    decimal_mark: options.decimal,
+  }
+
+  sheet = load(options.file?.path(), layout) catch e {
+    match e {
+      io.Error(cause) => fail Refusal { exit_code: 2, message: "{cause}" }
+      csv.ParseError(cause) => fail Refusal { exit_code: 1, message: "{cause}" }
+      sheets.Problem(problem) => fail Refusal {
+        exit_code: if problem is :no_such_column(_) { 2 } else { 1 },
+        message: describe(problem, "the table"),
+      }
+    }
+  }
+
+  if options.worklist and csv_worklist.clashing_name(sheet) is some(name) {
+    message = "the table and the worklist both have a column \"{name}\" (see --ignore)"
+    fail Refusal { exit_code: 2, message }
+  }
+
+  sheet
+}
+
+fn load_cleared(options: Options, sheet: sheets.Sheet) -> Cleared {
+  file = options.cleared else return clearing.nothing(sheet)
+  clearing.find(sheet, load(file.path(), sheets.Layout { separator: sheet.separator })) catch e {
+    reason: Text = match e {
+      io.Error(cause) => "{cause}"
+      csv.ParseError(cause) => "{cause}"
+      sheets.Problem(problem) => describe(problem, "the file")
+      clearing.Problem(:unknown_column(name)) =>
+        "the table has no column \"{name}\", or it's ignored"
+      clearing.Problem(:no_shared_column) => "the file has none of the table's columns"
+    }
+
+    fail Refusal { exit_code: 2, message: "--cleared: {reason}" }
+  }
+}
+
+fn describe(problem: sheets.Problem, subject: Str) -> Text {
+  match problem {
+    :not_utf8 => "{subject} isn't UTF-8 text"
+    :no_header => "{subject} has no header row"
+    :repeated_name(name) => "two columns are called \"{name}\""
+    :no_such_column(name) => "no column is called \"{name}\""
+  }
+}
+
+fn analyze(sheet: sheets.Sheet, cleared: Cleared, options: Options) -> Text {
   criteria = discovery.Criteria {
     max_conditions: options.max_conditions,
     max_exceptions: options.max_exceptions,
@@ -95,17 +146,19 @@ fn analyze(sheet: sheets.Sheet, options: Options) -> Text {
   sorted = runs.Sorted(sheet)
   found = discovery.discover(sorted, criteria)
   shown = found[..min(options.top else found.size, found.size)]
-  is_cleared = List.filled(sheet.row_count(), false)
   if options.worklist {
     limit = options.records else worklist.usual_limit(sheet.row_count())
-    picked = blame.explain(sorted, shown, blame.Quota.all_or_none(limit), is_cleared)
-    list = Worklist(picked)
-    for message in csv_worklist.messages(sheet, list, limit) { io.print_error(message) }
+    picked = blame.explain(sorted, shown, blame.Quota.all_or_none(limit), cleared.rows)
+    list = Worklist(picked, cleared.rows)
+    for message in csv_worklist.messages(sheet, list, limit, cleared.unmatched_lines) {
+      io.print_error(message)
+    }
+
     return csv_worklist.write(sheet, picked, list)
   }
 
   quota = if options.records is some(count) { blame.Quota.exactly(count) } else { blame.Quota {} }
-  explained = blame.explain(sorted, shown, quota, is_cleared)
+  explained = blame.explain(sorted, shown, quota, cleared.rows)
   if options.json { return json_report.write(sheet, explained, found.size) }
   report.write(sheet, explained, found.size)
 }
@@ -117,25 +170,9 @@ fn report_error(exit_code: u8, message: Str) -> u8 {
 
 fn main() -> u8 {
   options = cli.read<Options>("hidden-rules") catch e { return cli.report(e) }
-  sheet = load(options) catch e {
-    return match e {
-      io.Error(cause) => report_error(2, "{cause}")
-      csv.ParseError(cause) => report_error(1, "{cause}")
-      sheets.Problem(:not_utf8) => report_error(1, "the table isn't UTF-8 text")
-      sheets.Problem(:no_header) => report_error(1, "the table has no header row")
-      sheets.Problem(:repeated_name(name)) => report_error(1, "two columns are called \"{name}\"")
-      sheets.Problem(:no_such_column(name)) => report_error(2, "no column is called \"{name}\"")
-    }
-  }
-
-  if options.worklist and csv_worklist.clashing_name(sheet) is some(name) {
-    return report_error(
-      2,
-      "the table and the worklist both have a column \"{name}\" (see --ignore)",
-    )
-  }
-
-  output = analyze(sheet, options)
+  sheet = load_table(options) catch e { return report_error(e.exit_code, e.message) }
+  cleared = load_cleared(options, sheet) catch e { return report_error(e.exit_code, e.message) }
+  output = analyze(sheet, cleared, options)
   io.with_stdout(add => add(output)) catch e {
     return report_error(3, "the output is incomplete: {e.text()}")
   }

@@ -1,5 +1,5 @@
 // These tests run the real main on a simulated machine.
-import server/scenarios { CommandResult, run_command, start_command }
+import server/scenarios { CommandResult, run_command, start_command, write_file }
 
 fn with_tool(scene: fn()) {
   scenarios.run(main, autostart: false, files: [("in", "a,b\nx,y\nz,y\n")], scene)
@@ -452,5 +452,69 @@ test "a worklist can't be JSON, or repeat a column's name" with scenarios {
         == "{added_header},#id\n"
       expect run_command("", input: input).exit_code == 0
     }
+  })
+}
+
+fn work_with_cleared(file: [u8], options: Str = "") -> CommandResult {
+  write_file("cleared.csv", file)
+  work_on_contracts("--cleared cleared.csv {options}")
+}
+
+test "an earlier worklist clears its records, unless they've changed" with scenarios {
+  with_tool(() => {
+    checked = "{row_3}{row_4}{row_9.replace("West,EUR", "East,EUR")}".replace("\n", ",checked\n")
+    row_13 =
+      "13,1,No two rows have the same contract.,1,1,3,contract: C-2 vs C-2,,C-2,Core,West,EUR\n"
+    expect work_with_cleared("{contracts_header.trim()},#comment\n{checked}") == CommandResult {
+      stdout: "{contracts_header}{row_13}{row_9}",
+      stderr: "Cleared lines that match no row: 1.\n",
+    }
+  })
+}
+
+test "a list of ids clears every row that has one" with scenarios {
+  with_tool(() => {
+    expect work_with_cleared("contract\nC-2\nC-3\n")
+      == CommandResult { stdout: "{contracts_header}{row_9}" }
+
+    // Cleared records still count against the limit.
+    expect work_with_cleared("contract\nC-3\nC-8\n", "--records 1").stderr
+      == work_on_contracts("--records 1").stderr
+  })
+}
+
+test "the cleared file has the table's separator, and none of its other options" with scenarios {
+  with_tool(() => {
+    write_file("cleared.csv", "name, full\nBolt, Inc\n")
+    input = "name, full;n\nBolt, Inc;1\n" + "Acme;2\n".repeat(200)
+    command = "--worklist --separator semicolon --text n"
+    expect run_command(command, input: input).stdout.ends_with(";Bolt, Inc;1\n")
+    expect run_command("{command} --cleared cleared.csv", input: input)
+      == CommandResult { stdout: "{added_header.replace(",", ";")};name, full;n\n" }
+  })
+}
+
+test "each mistake with --cleared exits 2, and says what's wrong" with scenarios {
+  with_tool(() => {
+    for (file, reason) in [
+      ("contrakt,region\nC-3,South\n", "the table has no column \"contrakt\", or it's ignored"),
+      ("currency\nUSD\n", "the table has no column \"currency\", or it's ignored"),
+      ("#row\n3\n", "the file has none of the table's columns"),
+      ("region, region\n", "two columns are called \"region\""),
+      ("contract\n\"C-3\n", "a quote isn't closed, on line 2"),
+      ("", "the file has no header row"),
+    ] {
+      expect work_with_cleared(file, "--ignore currency") == refusal(2, "--cleared: {reason}")
+    }
+
+    expect work_with_cleared([0xff]) == refusal(2, "--cleared: the file isn't UTF-8 text")
+    expect work_on_contracts("--cleared x")
+      == refusal(2, "--cleared: \"x\": no such file or folder")
+    alone = run_command("in --cleared in")
+    expect alone.exit_code == 2
+      and alone.stdout == ""
+      and alone.stderr.contains("--cleared needs --worklist")
+    expect run_command("--worklist --cleared in", input: "")
+      == refusal(1, "the table has no header row")
   })
 }

@@ -12,7 +12,7 @@ pub data Line { rule: Size, pick: Culprit, out_of: Int, picked_by: List<Size> }
 pub fn usual_limit(row_count: Size) -> Size { max(row_count * 2 / 100, 10) }
 
 // A rule is left out if its records don't account for all of its exceptions.
-pub fn Worklist.new(rules: [Explained]) -> Worklist {
+pub fn Worklist.new(rules: [Explained], is_cleared: [Bool]) -> Worklist {
   var by_row = Map<Size, Line>(), left_out = List<Size>()
   for rule, explained in rules {
     out_of = explained.finding.violating
@@ -21,7 +21,9 @@ pub fn Worklist.new(rules: [Explained]) -> Worklist {
       continue
     }
 
-    for pick in explained.culprits { add(edit by_row, Line { rule, pick, out_of, picked_by: [] }) }
+    for pick in explained.culprits {
+      if not is_cleared[pick.row] { add(edit by_row, Line { rule, pick, out_of, picked_by: [] }) }
+    }
   }
 
   var lines = by_row.values()
