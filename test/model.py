@@ -136,7 +136,7 @@ def discover(table, is_ordered, options):
     return found
 
 
-def culprits(table, terms, usual=10, extended=100):
+def culprits(table, terms, usual=10, extended=100, cleared=()):
     """Returns each listed row with its number of pairs, and the row that's shown under it."""
     size, step = len(table.rows), table.row_bytes
     packed = (table.pairs(terms) | table.pairs(mirrored(terms))).to_bytes(size * step, "little")
@@ -144,10 +144,30 @@ def culprits(table, terms, usual=10, extended=100):
     left = [line.bit_count() for line in lines]
     violating, covered, listed = sum(left) // 2, 0, {}
     while max(left) > 0 and len(listed) < (usual if 2 * covered > violating else extended):
-        row = left.index(max(left))
+        row = max(range(size), key=lambda i: (left[i], i not in cleared))
         partners = [i for i in range(size) if lines[row] >> i & 1 and i not in listed]
         listed[row] = (row, len(partners), min(partners, key=left.__getitem__))
         covered, left[row] = covered + len(partners), 0
         for i in partners:
             left[i] -= 1
     return list(listed.values())[: None if 2 * covered > violating else usual]
+
+
+def worklist(table, rules, limit, cleared):
+    """Takes each rule's terms. Returns the lines, and the rules that are left out."""
+    size, picks, left_out = len(table.rows), {}, []
+    for number, terms in enumerate(rules, 1):
+        picked = culprits(table, terms, size, size, cleared)
+        out_of = sum(pairs for _, pairs, _ in picked)
+        if len(picked) > limit:
+            left_out.append(number)
+            continue
+        for row, pairs, partner in picked:
+            pick = (-Fraction(pairs, out_of), row, number, pairs, out_of, partner)
+            picks.setdefault(row, []).append(pick)
+
+    lines = []
+    for row in picks.keys() - cleared:
+        chief = min(picks[row])
+        lines.append((*chief, [pick[2] for pick in picks[row] if pick != chief]))
+    return [line[1:] for line in sorted(lines)], left_out
