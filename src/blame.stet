@@ -39,7 +39,7 @@ pub spec fn Explained.is_true_of(self, columns: [Column], row_count: Int) -> Boo
   all = pairs(range_list(0, row_count))
   @finding.supporting == all.count(pair => supports(columns, conditions, breach, pair.0, pair.1))
     and @finding.violating == all.count(pair => breaks(columns, conditions, breach, pair.0, pair.1))
-    and are_guilty(columns, row_count, @finding.rule.terms(), @culprits)
+    and are_guilty(columns, row_count, conditions + [breach], @culprits)
 }
 
 // Each listed row really breaks the pattern with its partner, and with just as many rows as it
@@ -89,7 +89,7 @@ pub fn explain(
       and are_guilty(
         sorted.columns,
         sorted.row_count,
-        explained.finding.rule.terms(),
+        explained.finding.rule.conditions + [explained.finding.rule.breach],
         explained.culprits,
       )
   }
@@ -99,7 +99,12 @@ pub fn explain(
 
 fn explain_one(sorted: Sorted, finding: Finding, quota: Quota, is_cleared: [Bool]) -> Explained {
   claim result.finding == finding
-    and are_guilty(sorted.columns, sorted.row_count, finding.rule.terms(), result.culprits)
+    and are_guilty(
+      sorted.columns,
+      sorted.row_count,
+      finding.rule.conditions + [finding.rule.breach],
+      result.culprits,
+    )
 
   if finding.violating == 0 or quota.extended == 0 { return Explained { finding, culprits: [] } }
   Explained { finding, culprits: culprits(sorted, finding.rule.terms(), quota, is_cleared) }

@@ -15,7 +15,9 @@ pub fn clashing_name(sheet: Sheet) -> Str? {
   sheet.columns.first_where(column => added_names.has(column.name))?.name
 }
 
-pub fn write(sheet: Sheet, rules: [Explained], list: Worklist) -> Text {
+pub fn write(sheet: Sheet, rules: [Explained], list: Worklist, _is_cleared: [Bool]) -> Text {
+  proved require list.is_true_of(sheet.columns, sheet.row_count(), rules, _is_cleared)
+
   separator = sheet.separator.character
   var out = csv_line(added_names + sheet.columns.map(column => column.name), separator)
   for line in list.lines { out.add(csv_line(cells_of(sheet, rules, line), separator)) }

@@ -154,7 +154,8 @@ fn analyze(sheet: sheets.Sheet, cleared: Cleared, options: Options) -> Text {
       io.print_error(message)
     }
 
-    return csv_worklist.write(sheet, picked, list)
+    proof worklist.merged_is_true(list, sheet.columns, sheet.row_count(), picked, cleared.rows)
+    return csv_worklist.write(sheet, picked, list, cleared.rows)
   }
 
   quota = if options.records is some(count) { blame.Quota.exactly(count) } else { blame.Quota {} }
