@@ -13,9 +13,23 @@ pub fn nothing(sheet: Sheet) -> Cleared {
 
 // A row is cleared if some line of the file has its cells, as spelled, in the columns they share.
 pub fn find(sheet: Sheet, file: Sheet) -> Cleared {
+  claim if succeeds {
+    result.rows.size == sheet.row_count() and every row, is_cleared in result.rows {
+      is_cleared == any line in 0..file.row_count() { has_cells(sheet, row, file, line) }
+    }
+  }
+
   (in_sheet, in_file) = shared_columns(sheet, file)
   var line_counts = Map<List<Text>, Int>()
-  for line in 0..file.row_count() { line_counts.increment(cells_at(file, in_file, line)) }
+  for line in 0..file.row_count() {
+    invariant every cells: List<Text> {
+      line_counts.has(cells)
+        == any earlier in 0..line { are_cells_at(cells, file, in_file, earlier) }
+    }
+
+    line_counts.increment(cells_at(file, in_file, line))
+  }
+
   rows =
     parallel.filled_by(sheet.row_count(), row => line_counts.has(cells_at(sheet, in_sheet, row)))
   for row, is_cleared in rows {
@@ -27,8 +41,14 @@ pub fn find(sheet: Sheet, file: Sheet) -> Cleared {
 
 // Returns where each column that the two share is in the table, and where it is in the file.
 fn shared_columns(sheet: Sheet, file: Sheet) -> (List<Size>, List<Size>) {
+  claim if succeeds {
+    are_shared(sheet, file, result.0, result.1, file.columns.size)
+  }
+
   var in_sheet = List<Size>(), in_file = List<Size>()
   for i, column in file.columns {
+    invariant are_shared(sheet, file, in_sheet, in_file, i)
+
     if sheet.columns.find_where(own => own.name == column.name) is some(place) {
       in_sheet.push(place)
       in_file.push(i)
@@ -42,5 +62,37 @@ fn shared_columns(sheet: Sheet, file: Sheet) -> (List<Size>, List<Size>) {
 }
 
 fn cells_at(sheet: Sheet, places: [Size], row: Size) -> List<Text> {
+  claim are_cells_at(result, sheet, places, row)
+
   places.map(i => "{sheet.columns[i].text(row)}")
+}
+
+// The rest defines the terms of the claims above.
+
+spec fn has_cells(sheet: Sheet, row: Int, file: Sheet, line: Int) -> Bool {
+  every column in file.columns {
+    if place_of(sheet, column.name) is some(place) {
+      sheet.columns[place].text(row) == column.text(line)
+    }
+  }
+}
+
+spec fn place_of(sheet: Sheet, name: [u8]) -> Int? {
+  sheet.columns.find_where(own => own.name == name)
+}
+
+spec fn are_shared(sheet: Sheet, file: Sheet, in_sheet: [Size], in_file: [Size], end: Int) -> Bool {
+  in_sheet.size == in_file.size
+    and (every k, i in in_file {
+      i < file.columns.size and place_of(sheet, file.columns[i].name) == in_sheet[k]
+    })
+    and every i, column in file.columns {
+      i >= end or place_of(sheet, column.name) is none or in_file.has(i)
+    }
+}
+
+spec fn are_cells_at(cells: [Text], sheet: Sheet, places: [Size], row: Int) -> Bool {
+  cells.size == places.size and every k, i in places {
+    i < sheet.columns.size and cells[k] == sheet.columns[i].text(row)
+  }
 }

@@ -25,6 +25,16 @@ pub fn write(sheet: Sheet, rules: [Explained], list: Worklist, _is_cleared: [Boo
 }
 
 fn cells_of(sheet: Sheet, rules: [Explained], line: Line) -> List<Text> {
+  claim result.size == added_names.size + sheet.columns.size
+  claim result[0] == signed_decimal(sheet.row_number(line.pick.row))
+    and result[1] == signed_decimal(line.rule + 1)
+    and result[3] == signed_decimal(line.pick.pairs)
+    and result[4] == signed_decimal(line.out_of)
+    and result[5] == signed_decimal(sheet.row_number(line.pick.partner))
+  claim every i, column in sheet.columns {
+    result[added_names.size + i] == column.text(line.pick.row)
+  }
+
   (rule, pick) = (rules[line.rule].finding.rule, line.pick)
   conflicts = rule.columns().map(i => {
     column = sheet.columns[i]
