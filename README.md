@@ -38,16 +38,52 @@ offset, unless `--text` names its column.
 | `--max-conditions N` | How many conditions a rule may have. It's 2 by default. |
 | `--keep-coincidences` | Keeps rules that chance could explain, as a very small table needs. |
 | `--top N` | Shows only the N best supported rules. |
-| `--records N` | Lists up to N records for each rule. By default it lists 10, or up to 100 if those account for most of the exceptions. |
+| `--records N` | Lists up to N records for each rule. By default it lists 10, or up to 100 if those account for most of the exceptions. With `--worklist`, it's how many a rule may need. |
 | `--json` | Writes the report as JSON. |
+| `--worklist` | Writes CSV in place of the report, with a line for each record to check. |
+| `--cleared FILE` | Keeps the records that FILE names off the worklist. |
 | `--ignore COLUMN`, `--text COLUMN` | Leaves a column out, or compares it as text, where 1.1 and 1.10 differ and have no order. |
 | `--missing WORD` | Takes a word as a missing value, like an empty cell, `N/A` or `NULL`. |
 | `--dates month-first`, `--dates day-first` | Says how to read a column whose dates fit both orders. |
 | `--decimal point`, `--decimal comma` | Says how to read a column whose numbers fit both marks, as 1.250 does. By default it's a comma between semicolons, and otherwise a point. |
 | `--separator NAME` | Is `comma`, `semicolon`, `tab` or `bar`. By default it's guessed. |
 
-With no file, it reads standard input. It exits with 0 after a report, 1 for a damaged table, 2 for a
-wrong option or a file that can't be read, and 3 if output was lost. NOTES.md has the finer rules.
+With no file, it reads standard input. It exits with 0 after a report or a worklist, 1 for a damaged
+table, 2 for a wrong option, a file that can't be read or anything wrong with a `--cleared` file, and
+3 if output was lost. NOTES.md has the finer rules.
+
+## Worklists
+    tmp/hidden-rules demo/contracts.csv --worklist > checked.csv
+    tmp/hidden-rules demo/contracts.csv --worklist --cleared checked.csv > next.csv
+
+A worklist goes by record. Each rule picks records until they account for all of its exceptions, and
+each record gets one line, however many rules picked it. Its chief rule is the one where it has the
+highest share of the exceptions, and the highest shares come first. The rules and their numbers are
+the report's, and `--top N` uses only the first N.
+
+| Column | What it holds |
+|-|-|
+| `#row` | The record's row number. |
+| `#rule`, `#says` | Its chief rule's number and sentence. |
+| `#pairs`, `#out_of` | Its pairs there, and that rule's exceptions. |
+| `#versus` | A row that it breaks the rule with. |
+| `#conflict` | Both rows' cells in the rule's columns, as in `region: West vs North`. |
+| `#also` | The other rules that picked it. |
+| The rest | The record's own cells, in the columns that aren't ignored. |
+
+A rule that needs more records than 2% of the rows, or than 10 if that's more, is left out whole.
+`--records N` changes that limit. Read standard error, which names each such rule, has the report's
+notes, and counts the cleared lines that match no row.
+
+The `--cleared` file names the records that were found right, and has the table's separator. It may
+be a list of ids under their column's name, or lines of earlier worklists under one header. Columns
+of your own have to begin with `#`, as `#comment` does. A row is cleared if some line has its cells in
+all of the table's columns that the file has, so it comes back if one of those changes. Cleared rows still
+count in every rule. If one of two conflicting rows is cleared, the other may be listed next time.
+
+**Cells match as they're spelled, and a spreadsheet may respell them.** If it saves 1.50 as 1.5, 007
+as 7 or a date in another form, that record comes back. Import every column as text, which also keeps
+a cell that begins with = from being run as a formula, or clear records by their ids.
 
 ## How it works
 Each value is replaced by its rank in its column (src/columns.stet). SIMD comparisons of the ranks
@@ -78,12 +114,17 @@ of the same size take far longer, since fewer candidates can be dropped early. 2
 with 60 columns of numbers that all rise nearly together, and 8 s with 100 columns that are mostly
 empty. On the first table, each further condition takes about 13 times as long.
 
+A worklist for the first two tables takes up to half as long again as their reports. But each pick
+looks at every row that it could conflict with, so time grows with the picks times the rows. A million
+rows take a minute if 1.5% of them break an order that spans the whole table, and so do the 350,000
+contracts if `--records` lets every rule finish.
+
 A file of a megabyte or more is read on all cores. A pipe is read on one, and so is a file whose
 parts would be cut inside a cell of several lines.
 
 ## What's proved
-The proofs cover every table and every option, for runs that reach a report. They start from each
-cell's rank, and compare the program with the plain double loop in src/double_loop.stet.
+The proofs cover every table and every option, for runs that reach a report or a worklist. They start
+from each cell's rank, and compare the program with the plain double loop in src/double_loop.stet.
 
 - **The counts.** Each rule's supporting and breaking pairs are exactly the double loop's, and a pair
   with a missing value in one of its columns is in neither. That takes in the sorting, the bits of
@@ -102,6 +143,13 @@ cell's rank, and compare the program with the plain double loop in src/double_lo
   table, and each exception in the JSON, has that row's own number and that row's own cells in the
   rule's columns. The proof stops before the table is laid out or the JSON is encoded, and takes the
   numbering of rows from the reader.
+- **The worklist.** Every pair that breaks a rule in use has a listed or a cleared record in it,
+  unless that rule is left out, which it is just when its picks don't account for all its exceptions.
+  No record is listed twice, and none that's cleared. Each line's two rows really break its rule. The
+  line has their own numbers, that rule's counts, and the record's own cells in the table's columns.
+  The proof stops before the cells are quoted and joined, and doesn't cover `#conflict`.
+- **Cleared rows.** If the file is accepted, a row is cleared just when some line has its cells, as
+  spelled, in every column that the two share.
 - **The ranks.** In a column of numbers or dates, the ranks of two rows are in the order of the keys
   that their shown cells are read as, in one notation for the whole column. In text, they're equal
   just when the rows have the same stored spelling. Choosing the notation is only tested.
@@ -120,6 +168,10 @@ The claims are at the top of each function, and the lemmas behind them are in sr
   or date does.
 - **The choice of records.** They're picked worst first, with the likeliest good row under each, and
   as many are listed as `--records` says. The counts for each row that guide this aren't proved.
+- **The rest of a worklist.** That a rule is left out only if it needs more picks than the limit, that
+  a tie goes to a row that isn't cleared, each record's chief rule, the order of the lines, `#says`,
+  `#conflict`, `#also` and the quoting. So are the messages, including those that name the rules left
+  out, and which `--cleared` files are refused.
 - **Ties and repeats.** A rule is listed in just one wording, and ties are settled as NOTES.md says.
 - **The words.** A rule's sentence and its terms in the JSON, the lines of counts and percentages, the
   layout, that each option reaches the search, and that a report has every rule that was found, in
@@ -129,6 +181,7 @@ The claims are at the top of each function, and the lemmas behind them are in sr
 The tests also check the proved parts against plain versions. test/whole_search.py compares the built
 program's rules, counts, records, row numbers and cells with a separate model's, on tables of up to
 2,100 rows and up to 131 columns. One table of 100,000 rows is checked against counts that are known.
+test/worklist.py compares whole worklists with the model's, and clears one of 100,000 contracts.
 
 ## What's checked at run time
 Indexes and arithmetic that the compiler can't prove safe are checked, and so is that every column
