@@ -1,14 +1,20 @@
 # Notes
 
 ## Open questions about the spec
-None.
+The ticket for `--cell-width` cuts every wider cell, and doesn't name rules 4 and 6 below. Where they
+clash, the rules are kept, so some cells are wider than N. Should either give way?
+- Should two conflicting cells be cut even if both become `Northwind T…`? They'd no longer show a
+  conflict (rule 4), so both are shown whole.
+- Should numbers and dates be cut? `1,250…` and `980,0…` aren't as the table has them (rule 6), and
+  don't show which is higher, so they're shown whole.
 
 ## Rules that must always hold
 1. The counts of supporting and breaking pairs are exactly what a plain double loop gives.
 2. A pair with a missing value in one of a rule's columns neither supports it nor breaks it.
 3. No rule is reported if a simpler reported rule implies it, and none is dropped as implied unless
    it really is.
-4. Every exception names two real rows, and shows their own values, which do break the rule.
+4. Every exception names two real rows, and shows their own values, which do break the rule. With
+   `--cell-width`, text may be shown by its beginning.
 5. Rules are ranked by support, and no rule that qualifies is lost to a shortcut.
 6. Numbers and dates are compared by their exact values, and not by how they're spelled. They're shown
    as the table has them.
@@ -17,6 +23,8 @@ None.
    that rule is named as left out.
 9. A worklist has no record twice, and no cleared record.
 10. Each worklist line's two rows really break its rule, and the cells shown are their own.
+11. The rules that are found, their counts and the records listed are the same at any `--cell-width`,
+    and without it no cell is shortened.
 
 ## Other rules
 Rules:
@@ -50,6 +58,15 @@ Exceptions:
 - The row under a record is the one of its conflicts that has the fewest exceptions left, whether
   or not that's cleared.
 - The text report also shows the table's first column, as a likely id. Percentages are rounded down.
+
+Shortened cells:
+- A cell is measured and cut as it's shown, so a tab or a line break, which is shown as �, takes one
+  column.
+- A character is what a person sees as one, such as a letter with its accents, a flag or a joined emoji.
+- Cells that would be cut alike are kept whole only in the rule's columns, and only for that record and
+  the row under it. Likely ids may be cut alike, since the row numbers tell them apart.
+- A number or a date is a value in a column that's compared as numbers or dates, even the likely id.
+  A word for a missing value is cut like text, and so are digits in a column that's compared as text.
 
 Worklists:
 - A rule's picks go on until they account for all of its exceptions. If that takes more than the
