@@ -1,0 +1,72 @@
+test "wider text is cut to its beginning and an ellipsis" {
+  expect shorten("Northwind Trading Limited", 12) == "Northwind T…"
+  expect shorten("Northwind Trading Limited", 11) == "Northwind …"
+  expect shorten("Bolt Freight", 12) == "Bolt Freight"
+  expect shorten("Bolt Freight", Int.max_value()) == "Bolt Freight"
+  expect shorten("Bolt", 2) == "B…"
+  expect shorten("", 2) == ""
+}
+
+test "width is in terminal columns, and a character is never split" {
+  expect shorten("Société", 7) == "Société"
+  expect shorten("Socie\u{301}te\u{301}", 6) == "Socie\u{301}…"
+  expect shorten("東京海上", 8) == "東京海上"
+  expect shorten("東京海上", 6) == "東京…"
+  expect shorten("東京海上", 2) == "…"
+  expect shorten("🇩🇪🇫🇷🇮🇹", 4) == "🇩🇪…"
+  expect shorten("👨\u{200d}👩\u{200d}👧 Ltd", 3) == "👨\u{200d}👩\u{200d}👧…"
+}
+
+test "control characters take the room that the table gives them" {
+  expect shorten("a\tb\r\nc", 5) == "a\u{fffd}b\u{fffd}…"
+  expect shorten("\u{200f}abcde\u{200e}", 5) == "abcde"
+}
+
+// These join, change or hide each other in many ways.
+const pieces: List<Text> = [
+  "a",
+  " ",
+  "…",
+  "é",
+  "東",
+  "\u{301}",
+  "\t",
+  "\r",
+  "\n",
+  "\u{202e}",
+  "\u{200e}",
+  "\u{200d}",
+  "\u{fe0f}",
+  "❤",
+  "👩",
+  "🏽",
+  "🇩",
+  "क",
+  "\u{93f}",
+  "\u{94d}",
+  "\u{600}",
+]
+
+type Piece = Size where it < pieces.size
+type NarrowWidth = Int where 2 <= it <= 12
+
+// What a table shows for a cell that has another after it.
+fn in_table(cell: Str) -> Text { unicode.format_table([[cell, "|"]], []).trim_suffix("  |\n") }
+
+// Tries each beginning, from the longest down.
+fn shorten_plainly(text: Str, width: Int) -> Text {
+  if unicode.display_width(text) <= width { return text }
+  for count in reverse 1..unicode.grapheme_count(text) {
+    beginning = unicode.first_graphemes(text, count)
+    if unicode.display_width(beginning) <= width - 1 { return "{beginning}…" }
+  }
+
+  "…"
+}
+
+test "a table shows as much of any text as fits" (chosen: List<Piece>, width: NarrowWidth) {
+  text = chosen.map(i => pieces[i]).join("")
+  shown = in_table(shorten(text, width))
+  expect shown == shorten_plainly(in_table(text), width)
+  expect unicode.display_width(shown) <= width
+}
