@@ -1,3 +1,5 @@
+import ./sheets
+
 test "wider text is cut to its beginning and an ellipsis" {
   expect shorten("Northwind Trading Limited", 12) == "Northwind T…"
   expect shorten("Northwind Trading Limited", 11) == "Northwind …"
@@ -69,4 +71,22 @@ test "a table shows as much of any text as fits" (chosen: List<Piece>, width: Na
   shown = in_table(shorten(text, width))
   expect shown == shorten_plainly(in_table(text), width)
   expect unicode.display_width(shown) <= width
+}
+
+test "cells that differ are shown whole if cutting would hide that" {
+  names =
+    "name\nNorthwind Trading Limited\nNorthwind Trading Ltd\nNorthwind T…\nNorthern Rail Ltd\n"
+  sheet = sheets.read(names + "Northwind Trading Limited\n")
+  column = sheet.columns[0]
+  expect cell(column, 0, 1, 12) == "Northwind Trading Limited"
+  expect cell(column, 1, 0, 12) == "Northwind Trading Ltd"
+  expect cell(column, 0, 2, 12) == "Northwind Trading Limited"
+  expect cell(column, 0, 1, 21) == "Northwind Trading Li…"
+  expect cell(column, 0, each(some(3), some(4), none), 12) == "Northwind T…"
+}
+
+test "numbers and dates are shown whole, but a word for a missing one isn't" {
+  sheet = sheets.read("fee,due,zip\n1250000,2026-01-31,01234\n#N/A,2026-02-01,56789\n")
+  expect sheet.columns.map(column => cell(column, 0, none, 3)) == ["1250000", "2026-01-31", "01…"]
+  expect cell(sheet.columns[0], 1, none, 3) == "#N…"
 }
