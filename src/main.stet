@@ -15,6 +15,7 @@ import ./json_report
 import ./report
 import ./runs
 import ./sheets
+import ./shortening { Width }
 import ./worklist { Worklist }
 
 // Finds the rules that almost always hold between the rows of a CSV table, and the records that
@@ -27,6 +28,7 @@ data Options {
   keep_coincidences: Bool,       // keep rules that chance could explain
   top: Positive?,                // show only the N best supported rules
   records: Size?,                // list at most N records for each rule
+  cell_width: Width?,            // shorten text in the tables of records to N columns
   json: Bool,                    // write the report as JSON
   worklist: Bool,                // write CSV instead, with a line for each record to check
   cleared: cli.File?,            // keep the records that FILE names off the worklist
@@ -38,7 +40,9 @@ data Options {
   separator: sheets.Separator?,  // what's between cells, if the guess is wrong
 }
   where not (worklist and json), "--worklist can't be used with --json",
-    worklist or cleared is none, "--cleared needs --worklist"
+    worklist or cleared is none, "--cleared needs --worklist",
+    not json or cell_width is none, "--cell-width can't be used with --json",
+    not worklist or cell_width is none, "--cell-width can't be used with --worklist"
 
 Options is cli.Cli {
   file as "FILE"
@@ -161,7 +165,7 @@ fn analyze(sheet: sheets.Sheet, cleared: Cleared, options: Options) -> Text {
   quota = if options.records is some(count) { blame.Quota.exactly(count) } else { blame.Quota {} }
   explained = blame.explain(sorted, shown, quota, cleared.rows)
   if options.json { return json_report.write(sheet, explained, found.size) }
-  report.write(sheet, explained, found.size)
+  report.write(sheet, explained, found.size, options.cell_width)
 }
 
 // Prints the message on standard error, with any control characters escaped, and returns the code.

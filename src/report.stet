@@ -8,18 +8,19 @@ import ./discovery { Finding }
 import ./rules { Rule }
 import ./sentences { sentence }
 import ./sheets { Sheet }
+import ./shortening { Width }
 
 // `shown` is the top of a list of `found_count` findings.
-pub fn write(sheet: Sheet, shown: [Explained], found_count: Size) -> Text {
+pub fn write(sheet: Sheet, shown: [Explained], found_count: Size, width: Width?) -> Text {
   proved require every explained in shown { explained.is_true_of(sheet.columns, sheet.row_count()) }
 
   var out = "{describe_sheet(sheet)}\n{describe_total(shown.size, found_count)}\n"
-  sections = parallel.filled_by(shown.size, i => describe_rule(sheet, i + 1, shown[i]))
+  sections = parallel.filled_by(shown.size, i => describe_rule(sheet, i + 1, shown[i], width))
   for section in sections { out.add(section) }
   out
 }
 
-fn describe_rule(sheet: Sheet, number: Int, explained: Explained) -> Text {
+fn describe_rule(sheet: Sheet, number: Int, explained: Explained, width: Width?) -> Text {
   proved require explained.is_true_of(sheet.columns, sheet.row_count())
 
   finding = explained.finding
@@ -27,7 +28,7 @@ fn describe_rule(sheet: Sheet, number: Int, explained: Explained) -> Text {
   out.add("   {describe_counts(finding)}\n")
   if explained.culprits.is_empty() { return out }
   out.add("   {describe_coverage(explained)}\n")
-  table = unicode.format_table(culprit_table(sheet, explained), [:right, :right])
+  table = unicode.format_table(culprit_table(sheet, explained, width), [:right, :right])
   for line in table.lines() { out.add("     {line}\n") }
   out
 }
@@ -55,25 +56,28 @@ fn describe_coverage(explained: Explained) -> Text {
 }
 
 // Each culprit has a line, and under it is one of the rows that it conflicts with.
-fn culprit_table(sheet: Sheet, explained: Explained) -> List<List<Text>> {
+fn culprit_table(sheet: Sheet, explained: Explained, width: Width?) -> List<List<Text>> {
   proved require explained.is_true_of(sheet.columns, sheet.row_count())
   spec columns = shown_columns(explained.finding.rule)
   claim result.size == 1 + 2 * explained.culprits.size
   claim result[0][2..] == columns.map(i => sheet.columns[i].name)
   claim every i, culprit in explained.culprits {
-    is_line(result[1 + 2 * i], sheet, columns, culprit.pairs.with_commas(), culprit.row)
-      and is_line(result[2 + 2 * i], sheet, columns, "vs", culprit.partner)
+    is_line(result[1 + 2 * i], sheet, columns, culprit.pairs.with_commas(), culprit.row, width)
+      and is_line(result[2 + 2 * i], sheet, columns, "vs", culprit.partner, width)
   }
 
-  shown = shown_columns(explained.finding.rule)
+  rule = explained.finding.rule
+  shown = shown_columns(rule)
   var header: List<Text> = ["pairs", "row"]
   for i in shown { header.push(sheet.columns[i].name) }
   var lines: List<List<Text>> = [header]
   for done, culprit in explained.culprits {
     invariant lines.size == 1 + 2 * done and lines[0][2..] == shown.map(i => sheet.columns[i].name)
 
-    lines.push(table_line(sheet, shown, culprit.pairs.with_commas(), culprit.row))
-    lines.push(table_line(sheet, shown, "vs", culprit.partner))
+    lines.push(
+      table_line(sheet, rule, culprit.pairs.with_commas(), culprit.row, culprit.partner, width)
+    )
+    lines.push(table_line(sheet, rule, "vs", culprit.partner, culprit.row, width))
   }
 
   lines
@@ -89,20 +93,39 @@ fn shown_columns(rule: Rule) -> List<Size> {
 }
 
 // After its label, the line has the row's own number and cells.
-spec fn is_line(line: [Text], sheet: Sheet, shown: [Size], label: [u8], row: Int) -> Bool {
+spec fn is_line(
+  line: [Text],
+  sheet: Sheet,
+  shown: [Size],
+  label: [u8],
+  row: Int,
+  width: Width?,
+) -> Bool {
   line.size == 2 + shown.size
     and line[0] == label
     and line[1] == signed_decimal(sheet.row_number(row))
     and every k, i in shown {
-      i < sheet.columns.size and line[2 + k] == sheet.columns[i].text(row)
+      i < sheet.columns.size and shortening.stands_for(line[2 + k], sheet.columns[i], row, width)
     }
 }
 
-fn table_line(sheet: Sheet, shown: [Size], label: Str, row: Size) -> List<Text> {
-  claim is_line(result, sheet, shown, label, row)
+// `row` breaks the rule with `other`.
+fn table_line(
+  sheet: Sheet,
+  rule: Rule,
+  label: Str,
+  row: Size,
+  other: Size,
+  width: Width?,
+) -> List<Text> {
+  claim is_line(result, sheet, shown_columns(rule), label, row, width)
 
   var cells: List<Text> = [label, "{sheet.row_number(row)}"]
-  for i in shown { cells.push(sheet.columns[i].text(row)) }
+  for i in shown_columns(rule) {
+    versus = if rule.columns().has(i) { some(other) } else { none }
+    cells.push(shortening.cell(sheet.columns[i], row, versus, width))
+  }
+
   cells
 }
 

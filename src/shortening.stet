@@ -5,9 +5,20 @@ import ./columns { Column }
 // In terminal columns. It leaves room for a character and the ellipsis.
 pub type Width = Int where it >= 2
 
+// `shown` is the row's own cell, or with a width it may be that cell shortened, unless it's a
+// number or a date.
+pub spec fn stands_for(shown: Str, column: Column, row: Int, width: Width?) -> Bool {
+  shown == column.text(row)
+    or (width is some(limit)
+      and (column.kind == :text or column.codes.code(row) == 0)
+      and shown == shorten(column.text(row), limit))
+}
+
 // Returns what to show for a row's cell. In one of a rule's columns, `versus` is the row that it
 // breaks the rule with, and if the two differ, a reader has to be able to see that.
 pub fn cell(column: Column, row: Size, versus: Size?, width: Width?) -> Text {
+  claim stands_for(result, column, row, width)
+
   text = column.text(row)
   limit = width else return text
   if is_number_or_date(column, row) { return text }
