@@ -2,7 +2,7 @@
 import parallel
 import printf { replace_control_chars }
 import unicode
-import ./blame { Explained }
+import ./blame { Culprit, Explained }
 import ./columns
 import ./discovery { Finding }
 import ./rules { Rule }
@@ -66,6 +66,17 @@ fn culprit_table(sheet: Sheet, explained: Explained, width: Width?) -> List<List
       and is_line(result[2 + 2 * i], sheet, columns, "vs", culprit.partner, width)
   }
 
+  claim every i, culprit in explained.culprits {
+    shows_conflict(
+      result[1 + 2 * i],
+      result[2 + 2 * i],
+      sheet,
+      columns,
+      explained.finding.rule.columns(),
+      culprit,
+    )
+  }
+
   rule = explained.finding.rule
   shown = shown_columns(rule)
   var header: List<Text> = ["pairs", "row"]
@@ -74,10 +85,9 @@ fn culprit_table(sheet: Sheet, explained: Explained, width: Width?) -> List<List
   for done, culprit in explained.culprits {
     invariant lines.size == 1 + 2 * done and lines[0][2..] == shown.map(i => sheet.columns[i].name)
 
-    lines.push(
-      table_line(sheet, rule, culprit.pairs.with_commas(), culprit.row, culprit.partner, width)
-    )
-    lines.push(table_line(sheet, rule, "vs", culprit.partner, culprit.row, width))
+    (upper, lower) = culprit_lines(sheet, shown, rule.columns(), culprit, width)
+    lines.push(upper)
+    lines.push(lower)
   }
 
   lines
@@ -109,24 +119,45 @@ spec fn is_line(
     }
 }
 
-// `row` breaks the rule with `other`.
-fn table_line(
+// Wherever the two rows differ in one of the rule's columns, so do their lines.
+spec fn shows_conflict(
+  upper: [Text],
+  lower: [Text],
   sheet: Sheet,
-  rule: Rule,
-  label: Str,
-  row: Size,
-  other: Size,
-  width: Width?,
-) -> List<Text> {
-  claim is_line(result, sheet, shown_columns(rule), label, row, width)
+  shown: [Size],
+  in_rule: [Size],
+  culprit: Culprit,
+) -> Bool {
+  upper.size == lower.size == 2 + shown.size and every k, i in shown {
+    i < sheet.columns.size
+      and if in_rule.has(i)
+          and sheet.columns[i].text(culprit.row) != sheet.columns[i].text(culprit.partner) {
+            upper[2 + k] != lower[2 + k]
+          }
+  }
+}
 
-  var cells: List<Text> = [label, "{sheet.row_number(row)}"]
-  for i in shown_columns(rule) {
-    versus = if rule.columns().has(i) { some(other) } else { none }
-    cells.push(shortening.cell(sheet.columns[i], row, versus, width))
+fn culprit_lines(
+  sheet: Sheet,
+  shown: [Size],
+  in_rule: [Size],
+  culprit: Culprit,
+  width: Width?,
+) -> (List<Text>, List<Text>) {
+  claim is_line(result.0, sheet, shown, culprit.pairs.with_commas(), culprit.row, width)
+  claim is_line(result.1, sheet, shown, "vs", culprit.partner, width)
+  claim shows_conflict(result.0, result.1, sheet, shown, in_rule, culprit)
+
+  var upper: List<Text> = [culprit.pairs.with_commas(), "{sheet.row_number(culprit.row)}"]
+  var lower: List<Text> = ["vs", "{sheet.row_number(culprit.partner)}"]
+  for i in shown {
+    (own, partners) =
+      shortening.cells(sheet.columns[i], culprit.row, culprit.partner, in_rule.has(i), width)
+    upper.push(own)
+    lower.push(partners)
   }
 
-  cells
+  (upper, lower)
 }
 
 // This rounds down, so that only the whole is called 100%.

@@ -14,22 +14,28 @@ pub spec fn stands_for(shown: Str, column: Column, row: Int, width: Width?) -> B
       and shown == shorten(column.text(row), limit))
 }
 
-// Returns what to show for a row's cell. In one of a rule's columns, `versus` is the row that it
-// breaks the rule with, and if the two differ, a reader has to be able to see that.
-pub fn cell(column: Column, row: Size, versus: Size?, width: Width?) -> Text {
-  claim stands_for(result, column, row, width)
+// Returns what to show for the cells of two rows that break a rule. If they differ in one of the
+// rule's columns, a reader has to be able to see that.
+pub fn cells(
+  column: Column,
+  row: Size,
+  other: Size,
+  is_in_rule: Bool,
+  width: Width?,
+) -> (Text, Text) {
+  claim stands_for(result.0, column, row, width) and stands_for(result.1, column, other, width)
+  claim if is_in_rule and column.text(row) != column.text(other) { result.0 != result.1 }
 
-  text = column.text(row)
-  limit = width else return text
-  if is_number_or_date(column, row) { return text }
-
-  short = shorten(text, limit)
-  other = column.text(versus else return short)
-  if other != text and shorten(other, limit) == short { text } else { short }
+  whole: (Text, Text) = (column.text(row), column.text(other))
+  limit = width else return whole
+  short = (cell(column, row, limit), cell(column, other, limit))
+  hides_conflict = is_in_rule and whole.0 != whole.1 and short.0 == short.1
+  if hides_conflict { whole } else { short }
 }
 
-fn is_number_or_date(column: Column, row: Size) -> Bool {
-  column.kind != :text and column.codes.at(row) != 0
+fn cell(column: Column, row: Size, width: Width) -> Text {
+  is_number_or_date = column.kind != :text and column.codes.at(row) != 0
+  if is_number_or_date { column.text(row) } else { shorten(column.text(row), width) }
 }
 
 // Returns what a table shows for this text, cut to the width. A table replaces or drops control

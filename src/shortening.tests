@@ -78,15 +78,18 @@ test "cells that differ are shown whole if cutting would hide that" {
     "name\nNorthwind Trading Limited\nNorthwind Trading Ltd\nNorthwind T…\nNorthern Rail Ltd\n"
   sheet = sheets.read(names + "Northwind Trading Limited\n")
   column = sheet.columns[0]
-  expect cell(column, 0, 1, 12) == "Northwind Trading Limited"
-  expect cell(column, 1, 0, 12) == "Northwind Trading Ltd"
-  expect cell(column, 0, 2, 12) == "Northwind Trading Limited"
-  expect cell(column, 0, 1, 21) == "Northwind Trading Li…"
-  expect cell(column, 0, each(some(3), some(4), none), 12) == "Northwind T…"
+  (limited, ltd, cut) = ("Northwind Trading Limited", "Northwind Trading Ltd", "Northwind T…")
+  expect cells(column, 0, 1, true, 12) == (limited, ltd)
+  expect cells(column, 1, 0, true, 12) == (ltd, limited)
+  expect cells(column, 0, 2, true, 12) == (limited, cut)
+  expect cells(column, 0, 1, true, 21) == ("Northwind Trading Li…", ltd)
+  expect cells(column, 0, 3, true, 12) == (cut, "Northern Ra…")
+  expect cells(column, 0, 4, true, 12) == (cut, cut)
+  expect cells(column, 0, 1, false, 12) == (cut, cut)
 }
 
 test "numbers and dates are shown whole, but a word for a missing one isn't" {
   sheet = sheets.read("fee,due,zip\n1250000,2026-01-31,01234\n#N/A,2026-02-01,56789\n")
-  expect sheet.columns.map(column => cell(column, 0, none, 3)) == ["1250000", "2026-01-31", "01…"]
-  expect cell(sheet.columns[0], 1, none, 3) == "#N…"
+  expect sheet.columns.map(column => cell(column, 0, 3)) == ["1250000", "2026-01-31", "01…"]
+  expect cell(sheet.columns[0], 1, 3) == "#N…"
 }
