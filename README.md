@@ -39,6 +39,7 @@ offset, unless `--text` names its column.
 | `--keep-coincidences` | Keeps rules that chance could explain, as a very small table needs. |
 | `--top N` | Shows only the N best supported rules. |
 | `--records N` | Lists up to N records for each rule. By default it lists 10, or up to 100 if those account for most of the exceptions. With `--worklist`, it's how many a rule may need. |
+| `--cell-width N` | Shortens text in the tables of records to N terminal columns. N is 2 or more. It can't be used with `--json` or `--worklist`. |
 | `--json` | Writes the report as JSON. |
 | `--worklist` | Writes CSV in place of the report, with a line for each record to check. |
 | `--cleared FILE` | Keeps the records that FILE names off the worklist. |
@@ -51,6 +52,16 @@ offset, unless `--text` names its column.
 With no file, it reads standard input. It exits with 0 after a report or a worklist, 1 for a damaged
 table, 2 for a wrong option, a file that can't be read or anything wrong with a `--cleared` file, and
 3 if output was lost. NOTES.md has the finer rules.
+
+## Long cells
+With `--cell-width 12`, `Northwind Trading Limited` is shown as `Northwind T…`. The rules, their counts
+and the records listed are the same at any width. The `pairs` and `row` columns, the columns' names,
+the sentences and the notes aren't shortened.
+
+Two kinds of cell stay whole, however wide, so that each exception still shows its conflict:
+- Numbers and dates. A column of long numeric ids is shortened if `--text` names it.
+- Two cells that differ in one of the rule's columns, but would be cut alike, as `Northwind Trading
+  Limited` and `Northwind Trading Ltd` would.
 
 ## Worklists
     tmp/hidden-rules demo/contracts.csv --worklist > checked.csv
@@ -141,8 +152,10 @@ from each cell's rank, and compare the program with the plain double loop in src
   the records above it. No record is listed twice. Which records are picked is only tested.
 - **What's shown.** Both reports are only ever given such counts and records. Each line of a rule's
   table, and each exception in the JSON, has that row's own number and that row's own cells in the
-  rule's columns. The proof stops before the table is laid out or the JSON is encoded, and takes the
-  numbering of rows from the reader.
+  rule's columns. With `--cell-width`, a cell may be its own text shortened, but never a number or a
+  date, and two cells that differ in a rule's column are never shortened to the same text. The proof
+  stops before the table is laid out or the JSON is encoded, and takes the numbering of rows from the
+  reader. The shortening itself is only tested.
 - **The worklist.** Every pair that breaks a rule in use has a listed or a cleared record in it,
   unless that rule is left out, which it is just when its picks don't account for all its exceptions.
   No record is listed twice, and none that's cleared. Each line's two rows really break its rule. The
@@ -172,6 +185,8 @@ The claims are at the top of each function, and the lemmas behind them are in sr
   a tie goes to a row that isn't cleared, each record's chief rule, the order of the lines, `#says`,
   `#conflict`, `#also` and the quoting. So are the messages, including those that name the rules left
   out, and which `--cleared` files are refused.
+- **Shortening.** That a wider cell is cut wherever it may be, to as many whole characters as fit, that
+  a narrower one is shown as before, and that nothing else in the report depends on the width.
 - **Ties and repeats.** A rule is listed in just one wording, and ties are settled as NOTES.md says.
 - **The words.** A rule's sentence and its terms in the JSON, the lines of counts and percentages, the
   layout, that each option reaches the search, and that a report has every rule that was found, in
@@ -182,6 +197,7 @@ The tests also check the proved parts against plain versions. test/whole_search.
 program's rules, counts, records, row numbers and cells with a separate model's, on tables of up to
 2,100 rows and up to 131 columns. One table of 100,000 rows is checked against counts that are known.
 test/worklist.py compares whole worklists with the model's, and clears one of 100,000 contracts.
+test/cell_width.py works out whole reports at several widths from the one without the option.
 
 ## What's checked at run time
 Indexes and arithmetic that the compiler can't prove safe are checked, and so is that every column
