@@ -153,9 +153,9 @@ from each cell's rank, and compare the program with the plain double loop in src
 - **What's shown.** Both reports are only ever given such counts and records. Each line of a rule's
   table, and each exception in the JSON, has that row's own number and that row's own cells in the
   rule's columns. With `--cell-width`, a cell may be its own text shortened, but never a number or a
-  date, and two cells that differ in a rule's column are never shortened to the same text. The proof
-  stops before the table is laid out or the JSON is encoded, and takes the numbering of rows from the
-  reader. The shortening itself is only tested.
+  date. Where a record and the row under it differ in one of the rule's columns, the two are never
+  shortened to the same text. The proof stops before the table is laid out or the JSON is encoded, and
+  takes the numbering of rows from the reader. The shortening itself is only tested.
 - **The worklist.** Every pair that breaks a rule in use has a listed or a cleared record in it,
   unless that rule is left out, which it is just when its picks don't account for all its exceptions.
   No record is listed twice, and none that's cleared. Each line's two rows really break its rule. The
