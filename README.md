@@ -59,7 +59,8 @@ and the records listed are the same at any width. The `pairs` and `row` columns,
 the sentences and the notes aren't shortened.
 
 Two kinds of cell stay whole, however wide, so that each exception still shows its conflict:
-- Numbers and dates. A column of long numeric ids is shortened if `--text` names it.
+- Numbers and dates, unless their column is compared as text. So long numeric ids are shortened if
+  `--text` names their column, and so are amounts if a stray word makes theirs text.
 - Two cells that differ in one of the rule's columns, but would be cut alike, as `Northwind Trading
   Limited` and `Northwind Trading Ltd` would.
 
@@ -134,51 +135,54 @@ A file of a megabyte or more is read on all cores. A pipe is read on one, and so
 parts would be cut inside a cell of several lines.
 
 ## What's proved
-The proofs cover every table and every option, for runs that reach a report or a worklist. They start
-from each cell's rank, and compare the program with the plain double loop in src/double_loop.stet.
+The proofs hold for any table and any options, in runs that reach a report or a worklist. They compare
+the program with the plain double loop in src/double_loop.stet. They begin after the file is read and
+its rows are numbered, and end before the output is laid out as text, JSON or CSV.
 
-- **The counts.** Each rule's supporting and breaking pairs are exactly the double loop's, and a pair
-  with a missing value in one of its columns is in neither. That takes in the sorting, the bits of
-  every mask, the tiles that are counted by size, and the counts that follow from others.
-- **The rules.** Each one that's found meets the limits on conditions, support, exceptions and chance,
-  as src/promises.stet states them. Each rule of the shapes in src/rules.stet that meets those limits
-  is found, or another wording of it with as much support is, or a simpler rule that implies it. So no
-  bound or shortcut loses a rule. The list is in order of support.
-- **Implied rules.** No rule in the list is implied by one with fewer conditions. The test for that
-  is exact: if it says yes, every pair that breaks the longer rule breaks the shorter, and if it says
-  no, some two rows could break only the longer.
+- **The counts.** Each rule's supporting and breaking pairs are exactly the double loop's. A pair with
+  a missing value in one of the rule's columns is in neither count.
+- **The rules.** Each rule that's found meets the limits on conditions, support and exceptions, and
+  the list is in order of support. Unless coincidences are kept, it also passes NOTES.md's rule of
+  thumb for chance. That doesn't prove that it's no coincidence: random columns that are mostly 0 can
+  give dozens of rules that pass.
+- **No rule is missed.** Each rule that meets those limits is found, or another wording of it with as
+  much support is, or a simpler rule that implies it. That's for the three shapes of rule that are
+  looked for, which src/rules.stet lists.
+- **Implied rules.** No rule in the list is implied by one with fewer conditions. A rule counts as
+  implied just when any two rows that broke it would break the shorter one too.
 - **The records.** Each listed record and the row under it are two different rows of the table that
   break that rule. The number beside it is exactly how many rows it breaks the rule with, leaving out
-  the records above it. No record is listed twice. Which records are picked is only tested.
-- **What's shown.** Both reports are only ever given such counts and records. Each line of a rule's
-  table, and each exception in the JSON, has that row's own number and that row's own cells in the
-  rule's columns. With `--cell-width`, a cell may be its own text shortened, but never a number or a
-  date. Where a record and the row under it differ in one of the rule's columns, the two are never
-  shortened to the same text. The proof stops before the table is laid out or the JSON is encoded, and
-  takes the numbering of rows from the reader. The shortening itself is only tested.
-- **The worklist.** Every pair that breaks a rule in use has a listed or a cleared record in it,
-  unless that rule is left out, which it is just when its picks don't account for all its exceptions.
-  No record is listed twice, and none that's cleared. Each line's two rows really break its rule. The
-  line has their own numbers, that rule's counts, and the record's own cells in the table's columns.
-  The proof stops before the cells are quoted and joined, and doesn't cover `#conflict`.
+  the records above it. No rule lists a record twice. Which records are picked is only tested.
+- **What's shown.** In the text and in the JSON, each of those rows has its own number, and its own
+  cells in the rule's columns.
+- **Shortened cells.** `--cell-width` never shortens a value that's compared as a number or a date. If
+  a record and the row under it differ in one of the rule's columns, those two cells never become the
+  same text. They can still look the same, as when one has a no-break space. That a shortened cell is
+  the beginning of the whole one is only tested.
+- **The worklist.** Every pair that breaks a rule has a listed or a cleared record in it, unless `--top`
+  cuts that rule or it's left out. A rule is left out just when its picks don't account for all its
+  exceptions. No record is listed twice, and none that's cleared. Each line's two rows really break
+  its rule. The line has their own numbers, that rule's counts, and the record's own cells in the
+  table's columns. `#conflict` is only tested.
 - **Cleared rows.** If the file is accepted, a row is cleared just when some line has its cells, as
-  spelled, in every column that the two share.
-- **The ranks.** In a column of numbers or dates, the ranks of two rows are in the order of the keys
-  that their shown cells are read as, in one notation for the whole column. In text, they're equal
-  just when the rows have the same stored spelling. Choosing the notation is only tested.
-- **A guessed decimal mark.** Without `--decimal`, a column of numbers that has no note is ranked just
-  as it would be with the other mark, if that fits it too. It's only tested that the marks agree on a
+  spelled, in every column that the two share. An empty cell matches an empty cell, so in a list of
+  ids, a line with no id clears every row with no id.
+- **Comparing cells.** Numbers and dates are compared by what their cells were read as, in one notation
+  for the whole column. That each is read as the right value, that the right notation is chosen, and
+  that equal text always compares as equal are only tested.
+- **A guessed decimal mark.** Without `--decimal`, a column of numbers that has no note compares just
+  as it would with the other mark, if that fits it too. It's only tested that the marks agree on a
   column with no period or comma at all, that the note isn't given needlessly, and that the reports
   print it.
 
 The claims are at the top of each function, and the lemmas behind them are in src/proofs/. Start with
-`discover` in src/discovery.stet and `explain` in src/blame.stet.
+`discover` in src/discovery.stet, whose terms are in src/promises.stet, and `explain` in src/blame.stet.
 
 ## What's only tested
 - **Reading.** Splitting the file into rows and cells, whole, in batches or in parts, gives what the
   csv library gives. So tests also cover the numbering of rows, that each spelling is stored once,
-  which cells are missing, each column's kind, notation and note, and that a key sorts as its number
-  or date does.
+  which cells are missing, each column's kind, notation and note, and that each number or date is
+  read as the right value.
 - **The choice of records.** They're picked worst first, with the likeliest good row under each, and
   as many are listed as `--records` says. The counts for each row that guide this aren't proved.
 - **The rest of a worklist.** That a rule is left out only if it needs more picks than the limit, that
