@@ -67,3 +67,59 @@ Each of these was seen, and follows README.md or NOTES.md, or isn't ruled out by
 - **Some tables are slow,** as README.md says. A worklist took 33 s for a million rows where 1.5% break
   an order, and the report 0.4 s. 20,000 rows of 60 rising columns took 21 s, and 1,000 rows of 400
   random columns 26 s.
+
+## 2027-01-09, of 47ed44f
+A second review, of the same code. Tried, with nothing wrong:
+- 609 random tables of 3,000 to 70,000 rows, with up to 5 conditions and on 1 to 16 cores. For about
+  1,800 of their rules, the counts, up to 400 picks and the row under each matched a double loop in C.
+- Six shapes of table at a million rows, with up to 3 conditions (11 s at worst), and 20 million rows.
+- The line that's named for damage deep in 250 large tables, from a file and from a pipe.
+- Zones, leap seconds, the years 0 and 9999, accounting formats, escape codes in names, tables with
+  no rows or no columns left, and standard input that's closed or partly read.
+
+### Bugs
+**1. A line of only spaces in a `--cleared` list of ids clears every record that has no id.** Here two
+of the demo's three wrong records have no id, and the list ends in a stray space:
+
+    sed 's/^C-1038//; s/^C-1065//' demo/contracts.csv > /tmp/table.csv
+    printf 'contract\nC-1102\n \n' > /tmp/checked.csv
+    tmp/main /tmp/table.csv --worklist --cleared /tmp/checked.csv
+
+It should exit with 2 and name line 3, as it does when the file also has a `#comment` column. NOTES.md
+says that the file is read as a table is, that a line of only spaces is refused, and that a line whose
+only cell is empty has to be written as `""`. It exits with 0 and no message, and the worklist is empty.
+Rows 39 and 66, which nobody checked, are gone from it. Without the space, both are listed.
+
+A line with only a tab does the same. A table of one column accepts such a line too, as a row or as its
+header. The first review's line of just `,` does the same harm, but NOTES.md allows that one.
+
+### For the owner to decide
+Each of these was seen, and follows SPEC.md, README.md or NOTES.md, or isn't ruled out by them.
+- **A rule that's left out of a worklist still hides the rules that it implies.** In this table, each
+  region has its own prices, and only row 702 is wrong:
+
+      python3 -c 'import random as r; r.seed(1); print("region,quantity,price")
+      for i in range(2000):
+          g, q = r.randrange(4), r.randrange(5000)
+          print("NESW"[g], q, 20000 - 2*q + 60*g + 150*(i == 700), sep=",")' | tmp/main --worklist
+
+  The worklist is empty. The rule without the region holds for all but 0.72% of pairs, so it hides the
+  one with the region, and is then left out. The message points to `--records`, which gives 1,301
+  records, while `--max-exceptions 0.1` gives just row 702. Should a left-out rule stop hiding others?
+- **A column that seldom varies lists the right records and hides the wrong one.** Of 2,000 contracts,
+  16 were German and in euros, apart from one of those that was wrongly in dollars like all the rest.
+  "All rows have the same currency" put the 15 right ones on the worklist. It implies "the same country
+  has the same currency", so the wrong one was neither in the worklist nor among the report's records.
+- **Clearing a record can bury the ones that it conflicts with.** Acme has one row in the West and two
+  in the North, so the West one is listed. Once it's found right and cleared, the worklist is empty,
+  with no message, though the other two must then be wrong. Should their conflict be listed?
+- **Amounts that match by chance are exceptions.** 100,000 amounts drawn at random from 100.00 to
+  200,000.00 give "No two rows have the same amount", and put 250 records on the worklist. A rule with
+  no conditions has no test for chance. Should it have one?
+- **Copied rows add rules, and past 2% they aren't reported.** Copying 30 of the 2,000 rows from
+  test/contracts.py raised its 60 rules to 85. With 45 copied, there were 92, none said that rows
+  repeat, and no copy was on the worklist. Should the report count rows that are exact copies?
+- **A wrong guess at the separator is reported as damage.** A valid CSV file of 15 rows, in which one
+  quoted clause has 20 lines with tabs, exits with 1 and "an unquoted cell contains a quote". The
+  message doesn't mention `--separator`, which mends it. In 4,000 random tables, those with 25 rows or
+  more were misread only if they had one column, or commas or semicolons in their names.
