@@ -483,6 +483,43 @@ test "a list of ids clears every row that has one" with scenarios {
   })
 }
 
+// The limits that the tables below need, since they're so small.
+const small_limits = "--max-exceptions 45 --keep-coincidences --max-conditions 1 --min-support 5"
+
+const one_without_id = """
+  contract,customer,region
+  C-1,Acme,North
+  C-2,Acme,North
+  ,Acme,South
+  C-4,Acme,North
+  C-5,Acme,North
+  C-6,Bolt,West
+  C-7,Bolt,West
+  C-8,Bolt,East
+  C-9,Bolt,West
+
+  """
+
+test "an empty cleared line doesn't clear the records that have no id" with scenarios {
+  with_tool(() => {
+    says = "2,Rows with the same customer have the same region."
+    no_id = "4,{says},4,7,2,customer: Acme vs Acme; region: South vs North,,,Acme,South\n"
+    c_8 = "9,{says},3,7,7,customer: Bolt vs Bolt; region: East vs West,,C-8,Bolt,East\n"
+    for (file, listed, unmatched) in [
+      ("contract\nC-8\n \n", no_id, 1),
+      ("contract,#comment\nC-8,checked\n,\n,end of list\n", no_id, 2),
+      ("contract,region\n,South\n,\n", c_8, 1),
+    ] {
+      write_file("cleared.csv", file)
+      expect run_command("--worklist {small_limits} --cleared cleared.csv", input: one_without_id)
+        == CommandResult {
+          stdout: "{added_header},contract,customer,region\n{listed}",
+          stderr: "Cleared lines that match no row: {unmatched}.\n",
+        }
+    }
+  })
+}
+
 test "the cleared file has the table's separator, and none of its other options" with scenarios {
   with_tool(() => {
     write_file("cleared.csv", "name, full\nBolt, Inc\n")
@@ -534,8 +571,7 @@ const clauses = """
   """
 
 fn report_at_width(width: Int, input: Str) -> CommandResult {
-  limits = "--max-exceptions 45 --keep-coincidences --max-conditions 1 --min-support 5"
-  run_command("{limits} --cell-width {width}", input: input)
+  run_command("{small_limits} --cell-width {width}", input: input)
 }
 
 test "--cell-width shortens just the cells that are wider" with scenarios {
