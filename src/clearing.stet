@@ -19,6 +19,11 @@ pub fn find(sheet: Sheet, file: Sheet) -> Cleared {
     }
   }
 
+  // No record leaves the worklist unless the file names something that's written in it.
+  claim if succeeds {
+    every row, is_cleared in result.rows { not is_cleared or is_named(sheet, row, file) }
+  }
+
   (in_sheet, in_file) = shared_columns(sheet, file)
   var line_counts = Map<List<Text>, Int>()
   for line in 0..file.row_count() {
@@ -73,6 +78,16 @@ spec fn has_cells(sheet: Sheet, row: Int, file: Sheet, line: Int) -> Bool {
   every column in file.columns {
     if place_of(sheet, column.name) is some(place) {
       sheet.columns[place].text(row) == column.text(line)
+    }
+  }
+}
+
+spec fn is_named(sheet: Sheet, row: Int, file: Sheet) -> Bool {
+  any line in 0..file.row_count() {
+    any column in file.columns {
+      place_of(sheet, column.name) is some(place)
+        and sheet.columns[place].text(row) == column.text(line)
+        and not column.text(line).is_empty()
     }
   }
 }
