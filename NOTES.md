@@ -25,6 +25,7 @@ clash, the rules are kept, so some cells are wider than N. Should either give wa
 10. Each worklist line's two rows really break its rule, and the cells shown are their own.
 11. The rules that are found, their counts and the records listed are the same at any `--cell-width`,
     and without it no cell is shortened.
+12. A `--cleared` line with nothing in the table's columns never clears a record.
 
 ## Other rules
 Rules:
@@ -81,17 +82,19 @@ Worklists:
 - A table's own column with the name of one of those eight is refused, unless it's ignored.
 - Cleared rows count in every rule, and are picked and counted against the limit like any other.
 - The `--cleared` file is read as a table is, with the table's separator. So spaces around its cells
-  are ignored, and a line whose only cell is empty has to be written as `""`.
+  are ignored, and blank lines are skipped.
 - Each of its columns is one of the table's that isn't ignored, or else begins with `#` and is skipped.
   At least one is the table's. A table's own column is matched even if its name begins with `#`.
-- One of its lines clears every row that has its cells. Each line that matches no row is counted, even
-  if it's a repeat.
+- One of its lines clears every row that has its cells, unless those are all empty, and then it matches
+  no row. A word such as `N/A` isn't empty. Each line that matches no row is counted, even if it's a
+  repeat.
 
 Tables:
 - A table is UTF-8, with a header of distinct names, and the same number of cells in every row.
   Blank lines are skipped, and spaces around a cell are ignored. Text is compared case and all.
-- Untidy CSV isn't repaired. A line of only spaces, a space before an opening quote and lines that end
-  in CR alone are refused, and the line is named.
+- Untidy CSV isn't repaired. A space before an opening quote and lines that end in CR alone are refused,
+  and the line is named. So is a line of only spaces, except in a file of one column, where it's an
+  empty cell.
 - `--missing` names a word, so `--missing -999` doesn't take in -999.0.
 - `N/A`, `#N/A` and `NULL` are missing in any case of letters. So are `NA`, `NaN`, `none`, `-` and
   `?`, but only among numbers or dates.

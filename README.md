@@ -92,6 +92,8 @@ be a list of ids under their column's name, or lines of earlier worklists under 
 of your own have to begin with `#`, as `#comment` does. A row is cleared if some line has its cells in
 all of the table's columns that the file has, so it comes back if one of those changes. Cleared rows still
 count in every rule. If one of two conflicting rows is cleared, the other may be listed next time.
+A line that's empty in all of those columns clears nothing, and is counted as matching no row. So to
+clear a record that has no id, use its line from the worklist.
 
 **Cells match as they're spelled, and a spreadsheet may respell them.** If it saves 1.50 as 1.5, 007
 as 7 or a date in another form, that record comes back. Import every column as text, which also keeps
@@ -165,8 +167,8 @@ its rows are numbered, and end before the output is laid out as text, JSON or CS
   its rule. The line has their own numbers, that rule's counts, and the record's own cells in the
   table's columns. `#conflict` is only tested.
 - **Cleared rows.** If the file is accepted, a row is cleared just when some line has its cells, as
-  spelled, in every column that the two share. An empty cell matches an empty cell, so in a list of
-  ids, a line with no id clears every row with no id.
+  spelled, in every column that the two share, and at least one of those cells isn't empty. That a
+  cell of only spaces is read as empty is only tested.
 - **Comparing cells.** Numbers and dates are compared by what their cells were read as, in one notation
   for the whole column. That each is read as the right value, that the right notation is chosen, and
   that equal text always compares as equal are only tested.

@@ -12,10 +12,13 @@ pub fn nothing(sheet: Sheet) -> Cleared {
 }
 
 // A row is cleared if some line of the file has its cells, as spelled, in the columns they share.
+// A line that's empty in all of those names no record, so it matches no row.
 pub fn find(sheet: Sheet, file: Sheet) -> Cleared {
   claim if succeeds {
     result.rows.size == sheet.row_count() and every row, is_cleared in result.rows {
-      is_cleared == any line in 0..file.row_count() { has_cells(sheet, row, file, line) }
+      is_cleared == any line in 0..file.row_count() {
+        has_cells(sheet, row, file, line) and not is_empty_line(sheet, file, line)
+      }
     }
   }
 
@@ -25,23 +28,34 @@ pub fn find(sheet: Sheet, file: Sheet) -> Cleared {
   }
 
   (in_sheet, in_file) = shared_columns(sheet, file)
-  var line_counts = Map<List<Text>, Int>()
+  var line_counts = Map<List<Text>, Int>(), empty_lines: Size = 0
   for line in 0..file.row_count() {
     invariant every cells: List<Text> {
-      line_counts.has(cells)
-        == any earlier in 0..line { are_cells_at(cells, file, in_file, earlier) }
+      line_counts.has(cells) == any earlier in 0..line {
+        are_cells_at(cells, file, in_file, earlier) and not is_empty_line(sheet, file, earlier)
+      }
     }
 
-    line_counts.increment(cells_at(file, in_file, line))
+    cells = cells_at(file, in_file, line)
+    is_empty = cells.all(cell => cell.is_empty())
+    prove is_empty == is_empty_line(sheet, file, line)
+    if is_empty { empty_lines += 1 } else { line_counts.increment(cells) }
   }
 
-  rows =
-    parallel.filled_by(sheet.row_count(), row => line_counts.has(cells_at(sheet, in_sheet, row)))
+  rows = parallel.filled_by(sheet.row_count(), row => {
+    cells = cells_at(sheet, in_sheet, row)
+    prove every line in 0..file.row_count() {
+      are_cells_at(cells, file, in_file, line) == has_cells(sheet, row, file, line)
+    }
+
+    line_counts.has(cells)
+  })
+
   for row, is_cleared in rows {
     if is_cleared { _ = line_counts.swap_remove(cells_at(sheet, in_sheet, row)) }
   }
 
-  Cleared { rows, unmatched_lines: line_counts.values().sum() }
+  Cleared { rows, unmatched_lines: empty_lines + line_counts.values().sum() }
 }
 
 // Returns where each column that the two share is in the table, and where it is in the file.
@@ -79,6 +93,12 @@ spec fn has_cells(sheet: Sheet, row: Int, file: Sheet, line: Int) -> Bool {
     if place_of(sheet, column.name) is some(place) {
       sheet.columns[place].text(row) == column.text(line)
     }
+  }
+}
+
+spec fn is_empty_line(sheet: Sheet, file: Sheet, line: Int) -> Bool {
+  every column in file.columns {
+    place_of(sheet, column.name) is none or column.text(line).is_empty()
   }
 }
 

@@ -17,7 +17,8 @@ test "a line clears every row that has its cells in all of the shared columns" {
 
 test "cells match as spelled, even numbers and missing values" {
   expect cleared_by("fee\n1.5\n1.500\n") == ([1], 1)
-  expect cleared_by("fee\n\"\"\n") == ([2], 0)
+  expect cleared_by("fee\n\"\"\n") == ([], 1)
+  expect cleared_by("id,fee\nA,\nC,\n") == ([2], 1)
   expect cleared_by("fee\nN/A\nn/a\nNULL\n") == ([3], 2)
   expect cleared_by("\u{feff} id \r\n\r\n B \r\nc\r\n") == ([1], 1)
 }

@@ -30,6 +30,12 @@ test "an ignored column is left out" {
   expect read("a,b\n1,2\n", Layout { ignored: ["c"] }) fails Problem.no_such_column("c")
 }
 
+test "a line of spaces is an empty cell in a file of one column, and is refused in any other" {
+  sheet = read("a\nx\n \n\ny\n")
+  expect List.filled_by(sheet.row_count(), row => sheet.columns[0].text(row)) == ["x", "", "y"]
+  expect read("a,b\n \n") fails csv.ParseError { line: 2, kind: :wrong_cell_count }
+}
+
 test "a damaged file is refused" {
   expect read("") fails Problem.no_header
   expect read("a, a\n") fails Problem.repeated_name("a")

@@ -63,8 +63,9 @@ def save_cleared(rng, cells, separator):
     lines = [line if rng.random() < 0.99 else ("gone", *line[1:]) for line in lines]
     header = ["#comment", *(NAMES[i] for i in shared)]
     save("cleared.csv", [header, *(("", *line) for line in lines)], separator)
-    cleared = {i for i, key in enumerate(keys) if key in lines}
-    return cleared, sum(line not in keys for line in lines)
+    matching = {line for line in lines if any(line) and line in keys}
+    cleared = {i for i, key in enumerate(keys) if key in matching}
+    return cleared, sum(line not in matching for line in lines)
 
 
 def term_of(comparison):
