@@ -251,6 +251,105 @@ test "the same report as JSON" with scenarios {
   })
 }
 
+// A few of 200 contracts were paid late, for a penalty that rises by the week. The three flags have
+// nothing to do with that, or with each other.
+fn late_payments() -> Text {
+  late = [
+    1, 2, 3, 18, 26, 48, 51, 53, 66, 81, 109, 111, 122, 124, 125, 127, 131, 132, 138, 155, 156, 157,
+    165, 169, 170, 180, 187, 196,
+  ]
+  days_late = [
+    26, 34, 14, 23, 11, 45, 35, 59, 10, 33, 51, 15, 51, 22, 34, 55, 4, 58, 15, 53, 54, 31, 34, 42,
+    18, 1, 25, 57,
+  ]
+  renewed = [23, 35, 50, 60, 68, 81, 87, 88, 95, 107, 112, 124, 135, 139, 143, 147, 148, 180, 185]
+  audited = [3, 8, 11, 13, 19, 23, 31, 71, 87, 102, 117, 120, 122, 159, 163, 179, 189]
+  disputed = [
+    24, 25, 27, 45, 54, 58, 70, 72, 82, 92, 95, 111, 114, 140, 158, 161, 163, 166, 169, 183, 188,
+  ]
+
+  var text = "days_late,penalty,renewed,audited,disputed\n"
+  for row in 0..200 {
+    days = late.find(row).map(at => days_late[at]) else 0
+    text.add("{days},{if days == 0 { 0 } else { 50 * (days / 7 + 1) }},")
+    text.add("{Int(renewed.has(row))},{Int(audited.has(row))},{Int(disputed.has(row))}\n")
+  }
+
+  text
+}
+
+test "columns that are mostly 0 give only the rules that are real" with scenarios {
+  with_tool(() => {
+    expect run_command("", input: late_payments()) == CommandResult {
+      stdout: """
+        Compared 200 rows in 19,900 pairs.
+          As numbers: days_late, penalty, renewed, audited, disputed
+
+        Found 3 rules, ranked by support.
+
+        1. Rows with the same days_late have the same penalty.
+           Supported by 14,711 pairs, and never broken.
+
+        2. Rows with the same penalty have the same days_late.
+           Supported by 14,711 pairs, and broken by 33 (0.22%).
+           10 records account for 84.84% of those:
+             pairs  row  penalty  days_late
+                 4   83  250      33
+                vs    4  250      34
+                 4  129  400      55
+                vs  111  400      51
+                 3    3  200      26
+                vs   20  200      23
+                 3    5  150      14
+                vs  113  150      15
+                 3  157  400      53
+                vs  111  400      51
+                 3  159  250      31
+                vs    4  250      34
+                 2   20  200      23
+                vs  126  200      22
+                 2   55  450      59
+                vs  134  450      58
+                 2  158  400      54
+                vs  111  400      51
+                 2  172  150      18
+                vs  113  150      15
+
+        3. Of two rows, the one with the higher days_late never has the lower penalty.
+           Supported by 5,189 pairs, and never broken.
+
+        """,
+    }
+  })
+}
+
+test "a rule about an order is kept only if it beats 5 times its crowd" with scenarios {
+  with_tool(() => {
+    // For gold and silver, chance predicts 373 exceptions, and the crowd is 74. For either of them
+    // and bronze, it predicts 364, and the crowd is 75.
+    input = "gold,silver,bronze\n"
+      + "1,0,0\n".repeat(26)
+      + "0,1,0\n".repeat(26)
+      + "0,0,1\n".repeat(25)
+      + "0,0,0\n".repeat(23)
+    expect run_command("--max-conditions 1", input: input) == CommandResult {
+      stdout: """
+        Compared 100 rows in 4,950 pairs.
+          As numbers: gold, silver, bronze
+
+        Found 1 rule, ranked by support.
+
+        1. Of two rows, the one with the higher gold never has the higher silver.
+           Supported by 1,924 pairs, and never broken.
+
+        """,
+    }
+
+    expect run_command("--max-conditions 1 --keep-coincidences", input: input).stdout
+      .contains("Found 3 rules")
+  })
+}
+
 test "the options narrow the list" with scenarios {
   with_tool(() => {
     for (options, line) in [
