@@ -2,7 +2,7 @@
 import parallel
 import ./census { Census }
 import ./counting
-import ./double_loop { breaks, code_at, holds, matches, pairs, supports }
+import ./double_loop { breaks, code_at, crowd_in, holds, matches, pairs, supports }
 import ./patterns {
   Pattern, Term, all_mirrored, covers, has_shape, is_rewording, rewording_has_shape,
   rewording_is_covered, rewording_matches,
@@ -334,7 +334,7 @@ fn most_beyond_chance(counts: Census, condition: Term, breach: Term, reach: Int)
   claim every applicable: Int, violating: Int {
     if 0 <= violating <= applicable <= reach
         and 1 <= applicable <= applies_to(counts.sorted, [condition], breach)
-        and beats_chance(counts.sorted, applicable, violating, [condition], breach) {
+        and beats_chance(counts.sorted, applicable, violating, 20, [condition], breach) {
       violating <= result
     }
   }
@@ -349,7 +349,7 @@ fn most_beyond_chance(counts: Census, condition: Term, breach: Term, reach: Int)
   expected = reach.mul_div(broken, chances, :down) else panic("it's at most the reach")
   prove every applicable: Int, violating: Int {
     if 0 <= violating <= applicable <= reach
-        and beats_chance(counts.sorted, applicable, violating, [condition], breach) {
+        and beats_chance(counts.sorted, applicable, violating, 20, [condition], breach) {
       4 * violating + 20 <= expected
     }
   } by {
@@ -450,6 +450,7 @@ fn qualifies(counts: Census, criteria: Criteria, finding: Finding) -> Bool {
         sorted,
         finding.supporting + finding.violating,
         finding.violating,
+        margin_of(sorted, rule.conditions, rule.breach),
         rule.conditions.without(each),
         rule.breach,
       )

@@ -49,6 +49,21 @@ fn plain_tally(pairs: Comparisons, rule: Rule) -> (Int, Int) {
   (supporting, violating)
 }
 
+// The crowd of the row that the rule's terms take first, or else of the other.
+fn plain_crowd(grid: Grid, rule: Rule, is_first: Bool) -> Int {
+  counts = rule.terms().map(term => {
+    values = grid.filter_map(row => row[term.column])
+    if term.relation == :equal {
+      return values.map(value => values.count(other => other == value)).max() else 0
+    }
+
+    end = if (term.relation == :greater) == is_first { values.max() } else { values.min() }
+    values.count(value => value == end)
+  })
+
+  counts.min() else panic("a rule has a breach")
+}
+
 fn plain_finding(grid: Grid, pairs: Comparisons, rule: Rule, criteria: Criteria) -> Finding? {
   (for_it, against_it) = plain_tally(pairs, rule)
   times = if rule.breach.relation is :equal | :unequal { 2 } else { 1 }
@@ -60,11 +75,16 @@ fn plain_finding(grid: Grid, pairs: Comparisons, rule: Rule, criteria: Criteria)
 
   if supporting < criteria.min_support { return none }
   if violating * 1_000_000 > total * criteria.max_exceptions.units { return none }
+  var margin = 20
+  if rule.breach.relation is :greater | :smaller {
+    margin = max(20, 5 * max(plain_crowd(grid, rule, true), plain_crowd(grid, rule, false)))
+  }
+
   for i in 0..rule.conditions.size {
     var parent = copy rule
     _ = parent.conditions.remove(i)
     (held, broken) = plain_tally(pairs, parent)
-    is_chance = (supporting + violating) * broken < (4 * violating + 20) * (held + broken)
+    is_chance = (supporting + violating) * broken < (4 * violating + margin) * (held + broken)
     if is_chance and not criteria.keep_coincidences { return none }
   }
 
@@ -180,6 +200,24 @@ test "the planted rules are found, and those that they imply are left out" {
 
 test "columns that have nothing to do with each other give no rules" {
   expect findings_in(samples.random_grid(3, 400, [2, 5, 60, 200, 400]), 5, Criteria {}).is_empty()
+}
+
+// Each column has one value in about 19 rows of 20. It's the lowest in some, and the highest in
+// others.
+test "nor do those that seldom vary, apart from a rare coincidence" {
+  set_time_limit(120s)
+  (spread, sign) = (each(1, 5000), each(1, -1))
+  var rng = random.new(1), rule_count = 0
+  for _ in 0..3 {
+    grid: Grid = List.filled_by(2000, _ => List.filled_by(6, i => {
+      amount = if rng.below(20) == 0 { 1 + rng.below(spread) } else { 0 }
+      some(if i % 2 == 0 { amount } else { sign * amount })
+    }))
+
+    rule_count += discover(Sorted(sheet_of(grid, 6)), Criteria {}).size
+  }
+
+  expect rule_count <= 1
 }
 
 test "a rule right at a limit is kept" {

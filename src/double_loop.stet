@@ -93,6 +93,22 @@ pub proof fn missing_is_neither(
     and not supports(columns, conditions, breach, one, other)
 }
 
+// Returns the codes of the column's rows that aren't missing.
+pub spec fn values_of(column: Column) -> [Int] {
+  range_list(0, column.row_count).map(row => column.codes.code(row)).filter(code => code != 0)
+}
+
+// How many rows have the column's lowest value, for the smaller of two rows, or its highest, for
+// the greater, or else its commonest.
+pub spec fn crowd_in(column: Column, relation: Relation) -> Int {
+  values = values_of(column)
+  match relation {
+    :smaller => values.count(value => every other in values { value <= other })
+    :greater => values.count(value => every other in values { value >= other })
+    else => values.map(value => values.count(other => other == value)).max() else 0
+  }
+}
+
 // Takes each two items in both orders, and each item with itself.
 pub spec fn count_both_ways(items: [Int], passes: fn(Int, Int) -> Bool) -> Int {
   claim result >= 0

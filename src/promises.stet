@@ -25,21 +25,48 @@ pub spec fn deserves_report(
   supporting >= criteria.min_support
     and violating * 100 * 10_000 <= total * criteria.max_exceptions.units
     and (criteria.keep_coincidences or every dropped in 0..conditions.size {
-      beats_chance(sorted, supporting + violating, violating, conditions.without(dropped), breach)
+      beats_chance(
+        sorted,
+        supporting + violating,
+        violating,
+        margin_of(sorted, conditions, breach),
+        conditions.without(dropped),
+        breach,
+      )
     })
 }
 
-// The rate of exceptions to the shorter rule predicts 4 times as many as there are, plus 20.
+// The rate of exceptions to the shorter rule predicts 4 times as many as there are, plus a margin.
 spec fn beats_chance(
   sorted: Sorted,
   applicable: Int,
   violating: Int,
+  margin: Int,
   fewer: [Term],
   breach: Term,
 ) -> Bool {
   (held, broken) = (sorted.supporting(fewer, breach), sorted.violating(fewer, breach))
   ways = if breach.relation.is_order() and not has_order(fewer) { 2 } else { 1 }
-  applicable * broken >= (4 * violating + 20) * ((held + broken) * ways)
+  applicable * broken >= (4 * violating + margin) * ((held + broken) * ways)
+}
+
+// It's 20, or for a rule about an order, 5 times the larger of its sides' crowds if that's more.
+spec fn margin_of(sorted: Sorted, conditions: [Term], breach: Term) -> Int {
+  claim result >= 20
+
+  terms = conditions + [breach]
+  crowd = max(crowd_of(sorted, terms), crowd_of(sorted, all_mirrored(terms)))
+  if breach.relation.is_order() { max(20, 5 * crowd) } else { 20 }
+}
+
+// The crowd of the side that the terms take first.
+spec fn crowd_of(sorted: Sorted, terms: [Term]) -> Int {
+  terms.map(term => crowd_for(sorted, term)).min() else 0
+}
+
+spec fn crowd_for(sorted: Sorted, term: Term) -> Int {
+  column = sorted.columns.get(term.column) else return 0
+  crowd_in(column, term.relation)
 }
 
 spec fn has_order(terms: [Term]) -> Bool {

@@ -6,6 +6,7 @@ is sorted, bounded, derived or skipped. A term is a column's number and a relati
 import functools
 import itertools
 import operator
+import statistics
 from fractions import Fraction
 
 TESTS = {
@@ -34,6 +35,7 @@ class Table:
         self.row_bytes = len(rows) // 8 + 1
         self.mask = functools.cache(self.mask)
         self.count = functools.cache(self.count)
+        self.crowd = functools.cache(self.crowd)
         self.others = self.join(((1 << len(rows)) - 1) ^ (1 << i) for i in range(len(rows)))
 
     def join(self, lines):
@@ -58,6 +60,11 @@ class Table:
         """Returns how many ordered pairs a rule applies to, and how many of those break it."""
         ends = [(breach[0], "known"), breach]
         return [self.count(frozenset([*conditions, end])) for end in ends]
+
+    def crowd(self, column, relation):
+        values = [row[column] for row in self.rows if row[column] is not None]
+        choose = {"smaller": min, "greater": max, "equal": statistics.mode}[relation]
+        return values.count(choose(values))
 
 
 def patterns(is_ordered, size):
@@ -101,9 +108,14 @@ def judge(table, conditions, breach, options):
     if violating * 100 > total * Fraction(str(options["max-exceptions"])):
         return None
 
+    margin = 20
+    if breach[1] in MIRRORS:
+        sides = [(*conditions, breach), mirrored((*conditions, breach))]
+        margin = max(20, 5 * max(min(table.crowd(*term) for term in side) for side in sides))
+
     for dropped in [] if options["keep-coincidences"] else conditions:
         whole, broken = table.tally([term for term in conditions if term != dropped], breach)
-        if applicable * Fraction(broken, whole) < 4 * violating + 20:
+        if applicable * Fraction(broken, whole) < 4 * violating + margin:
             return None
     return applicable - violating, violating
 
