@@ -34,7 +34,11 @@ Rules:
   two conditions and a conclusion.
 - A rule that holds by chance is left out, unless it's asked for. A rule is kept only if, for each
   condition, the rule without it has a rate of exceptions that would predict at least 4 times as many
-  as there are, plus 20.
+  as there are, plus 20. For a rule about an order, 5 times its crowd takes the place of 20, if it's more.
+- A pair that breaks a rule about an order has two sides. For one side, count in each of the rule's
+  columns the table's rows that have its lowest value if that side is the lower there, its highest if
+  it's the higher, or its commonest if the rule says "the same". Missing values aren't counted. The least
+  of those counts is that side's crowd, and the rule's crowd is the larger of the two sides'.
 - A rule that follows only from two others isn't implied. If a customer fixes the region and the
   region fixes the manager, "a customer fixes the manager" is reported too.
 - A rule only compares a column with itself in another row, and never with a constant.

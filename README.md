@@ -21,6 +21,10 @@ Row 39 breaks the rule with 35 other rows, and row 25 is one of those. Rows are 
 spreadsheet, so the header is row 1. Rules are ranked by how many pairs support them. They can also
 say that rows which agree in some columns agree in another, or that values never repeat.
 
+Rules that chance could explain are left out, by a rule of thumb that asks more of an order where
+many rows tie, as in a column that's mostly 0. Some coincidences still pass, and more do in a wide
+table, so ask whether a rule makes sense before you check its records.
+
 The top of the report says which columns were compared as numbers, dates or text. Check it, since
 text has no order, and one stray word makes a column text. Read its notes too, since one cell such as
 12,50 can make 1,200 mean 1.2. A note also says when the decimal mark was guessed and the other one
@@ -145,8 +149,8 @@ its rows are numbered, and end before the output is laid out as text, JSON or CS
   a missing value in one of the rule's columns is in neither count.
 - **The rules.** Each rule that's found meets the limits on conditions, support and exceptions, and
   the list is in order of support. Unless coincidences are kept, it also passes NOTES.md's rule of
-  thumb for chance. That doesn't prove that it's no coincidence: random columns that are mostly 0 can
-  give dozens of rules that pass.
+  thumb for chance, with its crowd counted from the table's rows. That doesn't prove that it's no
+  coincidence. That unrelated columns seldom give a rule is only tested.
 - **No rule is missed.** Each rule that meets those limits is found, or another wording of it with as
   much support is, or a simpler rule that implies it. That's for the three shapes of rule that are
   looked for, which src/rules.stet lists.

@@ -4,7 +4,7 @@ import parallel
 import unicode
 import ./batches { Batch }
 import ./brief_values { Brief }
-import ./codes { Codes }
+import ./codes { Codes, rows_with }
 import ./recent_cells { RecentCells }
 import ./spellings { Cell, Dictionary, Spellings, group_size }
 import ./values { Notation }
@@ -55,6 +55,14 @@ pub spec fn are_in_table(columns: [Column], rows: [u32]) -> Bool {
 
 pub proof fn has_no_gaps(column: Column) {
   claim column.missing_count > 0 or every row in 0..column.row_count { column.codes.code(row) != 0 }
+}
+
+pub proof fn padding_has_no_rows(column: Column, code: Int) {
+  require code != 0
+  claim rows_with(column.codes, code, column.codes.size())
+    == rows_with(column.codes, code, column.row_count)
+
+  range_list_join(0, column.row_count, column.codes.size())
 }
 
 // Returns which spelling `text` shows for a row.

@@ -103,10 +103,28 @@ pub spec fn values_of(column: Column) -> [Int] {
 pub spec fn crowd_in(column: Column, relation: Relation) -> Int {
   values = values_of(column)
   match relation {
-    :smaller => values.count(value => every other in values { value <= other })
-    :greater => values.count(value => every other in values { value >= other })
-    else => values.map(value => values.count(other => other == value)).max() else 0
+    :smaller => times(values, least(values))
+    :greater => times(values, most(values))
+    else => most(values.map(value => times(values, value)))
   }
+}
+
+pub spec fn times(values: [Int], value: Int) -> Int { values.count(other => other == value) }
+
+pub spec fn least(numbers: [Int]) -> Int {
+  claim if numbers.is_empty() { result == 0 } else { numbers.has(result) }
+  claim every number in numbers { result <= number }
+
+  first = numbers.first() else return 0
+  if numbers.size == 1 { first } else { min(first, least(numbers[1..])) }
+}
+
+pub spec fn most(numbers: [Int]) -> Int {
+  claim if numbers.is_empty() { result == 0 } else { numbers.has(result) }
+  claim every number in numbers { result >= number }
+
+  first = numbers.first() else return 0
+  if numbers.size == 1 { first } else { max(first, most(numbers[1..])) }
 }
 
 // Takes each two items in both orders, and each item with itself.

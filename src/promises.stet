@@ -61,7 +61,7 @@ spec fn margin_of(sorted: Sorted, conditions: [Term], breach: Term) -> Int {
 
 // The crowd of the side that the terms take first.
 spec fn crowd_of(sorted: Sorted, terms: [Term]) -> Int {
-  terms.map(term => crowd_for(sorted, term)).min() else 0
+  double_loop.least(terms.map(term => crowd_for(sorted, term)))
 }
 
 spec fn crowd_for(sorted: Sorted, term: Term) -> Int {

@@ -2,10 +2,11 @@
 // that needs equal values in a column can only match pairs within that column's runs.
 import parallel
 import ./codes { Codes, more_rows_with, rows_with, two_rows_with }
-import ./columns { Column, are_in_table }
+import ./columns { Column, are_in_table, padding_has_no_rows }
 import ./double_loop {
   breaks, code_at, count_among, count_kept, holds, matches, number_of_pairs, pairs, supports,
 }
+import ./frequencies { Frequencies }
 import ./patterns { Term, without_lead }
 import ./row_masks { is_rising }
 import ./sheets { Sheet }
@@ -18,6 +19,7 @@ pub type Runs {
   pub readonly bounds: List<u32>,
   pub readonly long_count: Size,  // This many runs are long, and the rest are short.
   pub readonly pair_count: Int,
+  frequencies: Frequencies = Frequencies {},
   index_of: Codes = Codes(0, 0),  // Which run has each code, if any does.
 }
   claim @bounds.size >= 1 and never_falls(@bounds) and @bounds[@bounds.size - 1] == @rows.size
@@ -84,14 +86,16 @@ fn runs_of(take rows: List<u32>, take bounds: List<u32>, short_size: ShortSize) 
 }
 
 fn sort_column(column: Column, short_size: ShortSize) -> Runs {
-  claim result.groups(column)
+  claim result.groups(column) and result.frequencies.are_of(column)
   claim every row in result.rows { row < column.row_count }
 
   var sizes = column.codes.histogram(column.distinct_count + 1)
+  frequencies = Frequencies.of(column, sizes)
   repeated = repeated_codes(sizes)
   bounds = bounds_of(sizes, repeated)
   var next = take sizes
   var runs = runs_of(place_rows(column, repeated, bounds, edit next), bounds, short_size)
+  runs.frequencies = frequencies
   runs.index_of = index_of(repeated, next)
   prove every i, code in repeated {
     runs.members(i) == rows_with(column.codes, code, column.row_count)
@@ -225,6 +229,7 @@ pub type Sorted {
 }
   claim @runs.size == @columns.size + 1
   claim every i, column in @columns { column.row_count == @row_count and @runs[i].groups(column) }
+  claim every i, column in @columns { @runs[i].frequencies.are_of(column) }
   claim @runs[@columns.size].count() == 1
   claim @runs[@columns.size].members(0) == range_list(0, @row_count)
   claim every runs in @runs { are_in_table(@columns, runs.rows) }
@@ -240,6 +245,13 @@ pub fn Sorted.new(sheet: Sheet, short_size: ShortSize = max_short_size) -> Sorte
   })
 
   Sorted { columns: sheet.columns, row_count, runs }
+}
+
+pub fn Sorted.frequencies(self, column: Size) -> Frequencies {
+  require column < @columns.size
+  claim result.are_of(@columns[column])
+
+  @runs[column].frequencies
 }
 
 pub spec fn Sorted.can_lead(self, lead: Size, pattern: [Term]) -> Bool {

@@ -126,6 +126,19 @@ proof fn fewer_terms_match_more(sorted: Sorted, fewer: [Term], more: [Term]) {
   }
 }
 
+proof fn beats_least_margin(
+  sorted: Sorted,
+  applicable: Int,
+  violating: Int,
+  margin: Int,
+  fewer: [Term],
+  breach: Term,
+) {
+  require margin >= 20
+  claim not beats_chance(sorted, applicable, violating, margin, fewer, breach)
+    or beats_chance(sorted, applicable, violating, 20, fewer, breach)
+}
+
 proof fn at_most_expected(
   applicable: Int,
   reach: Int,

@@ -12,14 +12,6 @@ spec fn never_falls(bounds: [u32]) -> Bool {
   }
 }
 
-proof fn padding_has_no_rows(column: Column, code: Int) {
-  require code != 0
-  claim rows_with(column.codes, code, column.codes.size())
-    == rows_with(column.codes, code, column.row_count)
-
-  range_list_join(0, column.row_count, column.codes.size())
-}
-
 spec fn is_longest_first(bounds: [u32]) -> Bool {
   every j in 0..bounds.size - 1 {
     every i in 0..j { bounds[i + 1] - bounds[i] >= bounds[j + 1] - bounds[j] }
