@@ -350,6 +350,53 @@ test "a rule about an order is kept only if it beats 5 times its crowd" with sce
   })
 }
 
+test "a few repeated ids don't hide that ids are unique" with scenarios {
+  with_tool(() => {
+    // Of 200 rows, 4 repeat an earlier contract, and 5 an earlier order.
+    var input = "contract,order\n"
+    for i in 0..200 {
+      input.add(if i % 40 == 7 { "TBD," } else { "C-{i}," })
+      input.add(if i % 34 == 3 { "TBD\n" } else { "P-{i}\n" })
+    }
+
+    expect run_command("", input: input) == CommandResult {
+      stdout: """
+        Compared 200 rows in 19,900 pairs.
+          As text: contract, order
+
+        Found 1 rule, ranked by support.
+
+        1. No two rows have the same contract.
+           Supported by 19,890 pairs, and broken by 10 (0.05%).
+           4 records account for all of those:
+             pairs  row  contract
+                 4    9  TBD
+                vs   49  TBD
+                 3   49  TBD
+                vs   89  TBD
+                 2   89  TBD
+                vs  129  TBD
+                 1  129  TBD
+                vs  169  TBD
+
+        """,
+    }
+  })
+}
+
+fn ids_with_placeholders(count: Int) -> Text {
+  "id\n" + List.filled_by(1000, i => if i < count { "TBD\n" } else { "C-{i}\n" }).join("")
+}
+
+test "21 of 1,000 ids may be alike, and 22 may not" with scenarios {
+  with_tool(() => {
+    expect run_command("", input: ids_with_placeholders(7)).stdout.contains("broken by 21 (")
+    expect run_command("", input: ids_with_placeholders(21)).stdout.contains("broken by 210 (")
+    expect run_command("--worklist", input: ids_with_placeholders(21)).stdout.count(",TBD\n") == 20
+    expect run_command("", input: ids_with_placeholders(22)).stdout.contains("Found no rules.")
+  })
+}
+
 test "the options narrow the list" with scenarios {
   with_tool(() => {
     for (options, line) in [
