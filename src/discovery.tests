@@ -68,13 +68,14 @@ fn plain_finding(grid: Grid, pairs: Comparisons, rule: Rule, criteria: Criteria)
   (for_it, against_it) = plain_tally(pairs, rule)
   times = if rule.breach.relation is :equal | :unequal { 2 } else { 1 }
   (supporting, violating) = (for_it / times, against_it / times)
-  var total = supporting + violating
+  var exceptions = violating, total = supporting + violating
   if rule.conditions.is_empty() and rule.breach.relation == :equal {
-    total = grid.count(row => row[rule.breach.column] is not none)
+    values = grid.filter_map(row => row[rule.breach.column])
+    (exceptions, total) = (values.size - Set.of(values).size, values.size)
   }
 
   if supporting < criteria.min_support { return none }
-  if violating * 1_000_000 > total * criteria.max_exceptions.units { return none }
+  if exceptions * 1_000_000 > total * criteria.max_exceptions.units { return none }
   var margin = 20
   if rule.breach.relation is :greater | :smaller {
     margin = max(20, 5 * max(plain_crowd(grid, rule, true), plain_crowd(grid, rule, false)))
@@ -252,4 +253,16 @@ test "a rule right at a limit is kept" {
   expect findings_in(grid, 1, Criteria { max_exceptions: 40, min_support: 6 }).size == 1
   expect findings_in(grid, 1, Criteria { max_exceptions: 39.9999, min_support: 6 }).is_empty()
   expect findings_in(grid, 1, Criteria { max_exceptions: 40, min_support: 7 }).is_empty()
+}
+
+test "whether ids are unique depends on how many rows repeat, and not on which ids they repeat" (
+  seed: u64,
+) {
+  var rng = random.new(seed)
+  (repeats, copied_ids) = (rng.below(14), 1 + rng.below(5))
+  var grid: Grid = List.filled_by(100 - repeats, id => [some(Int(id))])
+  for _ in 0..repeats { grid.push([rng.below(copied_ids)]) }
+  for _ in 0..rng.below(100) { grid.push([none]) }
+  rng.shuffle(edit grid)
+  expect findings_in(grid, 1, Criteria { max_exceptions: 10 }).size == Int(repeats <= 10)
 }

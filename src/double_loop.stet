@@ -93,6 +93,15 @@ pub proof fn missing_is_neither(
     and not supports(columns, conditions, breach, one, other)
 }
 
+// How many rows have a value that an earlier row has.
+pub spec fn repeats_in(column: Column) -> Int {
+  range_list(0, column.row_count).count(row => is_repeat(column, row))
+}
+
+pub spec fn is_repeat(column: Column, row: Int) -> Bool {
+  any earlier in 0..row { relates(:equal, column.codes.code(earlier), column.codes.code(row)) }
+}
+
 // Returns the codes of the column's rows that aren't missing.
 pub spec fn values_of(column: Column) -> [Int] {
   range_list(0, column.row_count).map(row => column.codes.code(row)).filter(code => code != 0)

@@ -16,14 +16,18 @@ pub spec fn deserves_report(
 ) -> Bool {
   (supporting, violating) =
     (sorted.supporting(conditions, breach), sorted.violating(conditions, breach))
-  total = if conditions.is_empty() and breach.relation is :equal {
-    range_list(0, sorted.row_count).count(row => code_at(sorted.columns, breach.column, row) != 0)
+  (exceptions, total) = if conditions.is_empty() and breach.relation is :equal {
+    (
+      repeats_for(sorted, breach),
+      range_list(0, sorted.row_count)
+        .count(row => code_at(sorted.columns, breach.column, row) != 0),
+    )
   } else {
-    supporting + violating
+    (violating, supporting + violating)
   }
 
   supporting >= criteria.min_support
-    and violating * 100 * 10_000 <= total * criteria.max_exceptions.units
+    and exceptions * 100 * 10_000 <= total * criteria.max_exceptions.units
     and (criteria.keep_coincidences or every dropped in 0..conditions.size {
       beats_chance(
         sorted,
@@ -34,6 +38,11 @@ pub spec fn deserves_report(
         breach,
       )
     })
+}
+
+spec fn repeats_for(sorted: Sorted, term: Term) -> Int {
+  column = sorted.columns.get(term.column) else return 0
+  double_loop.repeats_in(column)
 }
 
 // The rate of exceptions to the shorter rule predicts 4 times as many as there are, plus a margin.

@@ -100,12 +100,13 @@ def judge(table, conditions, breach, options):
     if not has_order(conditions):
         applicable, violating = applicable // 2, violating // 2
 
-    total = applicable
+    exceptions, total = violating, applicable
     if not conditions and breach[1] == "equal":
-        total = sum(row[breach[0]] is not None for row in table.rows)
+        values = [row[breach[0]] for row in table.rows if row[breach[0]] is not None]
+        exceptions, total = len(values) - len(set(values)), len(values)
     if applicable - violating < options["min-support"]:
         return None
-    if violating * 100 > total * Fraction(str(options["max-exceptions"])):
+    if exceptions * 100 > total * Fraction(str(options["max-exceptions"])):
         return None
 
     margin = 20
