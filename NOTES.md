@@ -47,8 +47,8 @@ Rules:
   higher price never has a higher quantity", are one rule. The best supported is reported, and on a
   tie, the one that concludes about the later column.
 - Among rules with equal support, the shorter comes first.
-- For "No two rows have the same X", the allowed exceptions are a share of the rows that have an X,
-  and not of the pairs.
+- For "No two rows have the same X", the limit is on the rows that repeat an earlier row's X, as a share
+  of the rows that have an X. Its counts, its percentage and its support are still of pairs.
 - `--top` only cuts the finished list. A rule below the cut still hides those that it implies.
 
 Speed:

@@ -37,7 +37,7 @@ offset, unless `--text` names its column.
 
 | Option | What it does |
 |-|-|
-| `--max-exceptions PERCENT` | The share of its pairs that may break a rule. It's 2 by default. One wrong row in 50 can break 4%, so raise it for a small table. |
+| `--max-exceptions PERCENT` | The share of its pairs that may break a rule. It's 2 by default. One wrong row in 50 can break 4%, so raise it for a small table. For "No two rows have the same id", it's the share of the rows with an id that may repeat an earlier one. |
 | `--min-support N` | How many pairs have to support a rule. It's 10 by default. |
 | `--max-conditions N` | How many conditions a rule may have. It's 2 by default. |
 | `--keep-coincidences` | Keeps rules that chance could explain, as a very small table needs. |
@@ -135,7 +135,8 @@ empty. On the first table, each further condition takes about 13 times as long.
 A worklist for the first two tables takes up to half as long again as their reports. But each pick
 looks at every row that it could conflict with, so time grows with the picks times the rows. A million
 rows take a minute if 1.5% of them break an order that spans the whole table, and so do the 350,000
-contracts if `--records` lets every rule finish.
+contracts if `--records` lets every rule finish. Repeated ids are picked one at a time too. If 2% of the
+ids are `TBD`, a million rows take 6 s, and five million take several minutes.
 
 A file of a megabyte or more is read on all cores. A pipe is read on one, and so is a file whose
 parts would be cut inside a cell of several lines.

@@ -437,15 +437,17 @@ fn qualifies(counts: Census, criteria: Criteria, finding: Finding) -> Bool {
   (rule, sorted) = (finding.rule, counts.sorted)
 
   // Few pairs share a value in any column that has many values, even if every value is repeated.
-  // So for "it never repeats", the exceptions have to be few beside the rows.
-  total = if rule.conditions.is_empty() and rule.breach.relation == :equal {
-    sorted.row_count - sorted.columns[rule.breach.column].missing_count
+  // So for "it never repeats", the rows that repeat have to be few beside those that have a value.
+  (exceptions, total) = if rule.conditions.is_empty() and rule.breach.relation == :equal {
+    repeats = sorted.frequencies(rule.breach.column).repeats
+    proof known_rows(sorted, rule.breach.column)
+    (repeats, sorted.row_count - sorted.columns[rule.breach.column].missing_count)
   } else {
-    finding.applicable()
+    (finding.violating, finding.applicable())
   }
 
   if finding.supporting < criteria.min_support { return false }
-  if finding.violating > criteria.allowance(total) { return false }
+  if exceptions > criteria.allowance(total) { return false }
   if criteria.keep_coincidences { return true }
   margin = chance_margin(sorted, rule)
   for dropped in 0..rule.conditions.size {

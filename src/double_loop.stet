@@ -99,7 +99,9 @@ pub spec fn repeats_in(column: Column) -> Int {
 }
 
 pub spec fn is_repeat(column: Column, row: Int) -> Bool {
-  any earlier in 0..row { relates(:equal, column.codes.code(earlier), column.codes.code(row)) }
+  any earlier in 0..row {
+    relates(:equal, column.codes.code(earlier), column.codes.code(row))
+  }
 }
 
 // Returns the codes of the column's rows that aren't missing.

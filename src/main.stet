@@ -22,7 +22,7 @@ import ./worklist { Worklist }
 // break them. Reads standard input if there's no FILE.
 data Options {
   file: cli.FileOrDash?,
-  max_exceptions: Percent = 2,   // the share of its pairs that may break a rule
+  max_exceptions: Percent = 2,   // the share of pairs that may break a rule, or of ids that repeat
   min_support: Positive = 10,    // how many pairs have to support a rule
   max_conditions: Size = 2,      // how many conditions a rule may have
   keep_coincidences: Bool,       // keep rules that chance could explain

@@ -38,3 +38,14 @@ rule = rules[
 ]
 assert (rule["supporting_pairs"], rule["violating_pairs"]) == (applicable - violating, violating)
 assert sorted(exception["record"]["row"] - 2 for exception in rule["exceptions"]) == OVERPRICED
+
+# 2% of the ids may repeat an earlier one, though they then make 2 million pairs.
+for placeholders, listed in [(2001, 2000), (2002, 0)]:
+    ids = ["TBD" if i % 49 == 0 and i // 49 < placeholders else f"C{i}" for i in range(ROWS)]
+    worklist = subprocess.check_output(
+        [os.environ["PROGRAM"], "--worklist"], input="\n".join(["id", *ids]), text=True
+    )
+    lines = [line.split(",") for line in worklist.splitlines()[1:]]
+    assert [(int(line[0]), int(line[3]), int(line[4])) for line in lines] == [
+        (2 + 49 * i, listed - i, math.comb(placeholders, 2)) for i in range(listed)
+    ]

@@ -97,6 +97,12 @@ proof fn counts_by_patterns(sorted: Sorted, conditions: [Term], breach: Term) {
   }
 }
 
+proof fn known_rows(sorted: Sorted, column: Size) {
+  require column < sorted.columns.size
+  claim range_list(0, sorted.row_count).count(row => code_at(sorted.columns, column, row) != 0)
+    == sorted.row_count - sorted.columns[column].missing_count
+}
+
 proof fn any_term_may_be_last(sorted: Sorted, pattern: [Term], at: Int) {
   require 0 <= at < pattern.size
   claim sorted.violating(pattern.without(at), pattern[at]) == sorted.matches_of(pattern)

@@ -38,3 +38,18 @@ spec fn Frequencies.are_of_those_below(self, values: [Int], end: Int) -> Bool {
     and (any value in values { @commonest == times(values, value) })
     and every value in values { value >= end or times(values, value) <= @commonest }
 }
+
+// The repeats among the rows before `end` whose codes are below this one.
+spec fn repeats_below(column: Column, code: Int, end: Int) -> Int {
+  range_list(0, end).count(row => is_repeat(column, row) and column.codes.code(row) < code)
+}
+
+// Every row that has a code is a repeat, apart from the first.
+proof fn repeats_of_code(column: Column, code: Int, end: Int) {
+  require code != 0, end >= 0
+  claim repeats_below(column, code + 1, end)
+    == repeats_below(column, code, end) + max(rows_with(column.codes, code, end).size - 1, 0)
+  decreases end
+
+  if end > 0 { repeats_of_code(column, code, end - 1) }
+}
