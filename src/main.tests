@@ -52,6 +52,29 @@ test "the report says when a cell changes how the others are read" with scenario
   })
 }
 
+test "the report says when one date decides the order for most of the others" with scenarios {
+  with_tool(() => {
+    // In the other order, 4 of the dates signed would change, but only 3 of the dates paid.
+    input = """
+      signed,paid
+      3/1/2026,2/1/2026
+      9/1/2026,1/1/2026
+      2/2/2026,4/3/2026
+      11/2/2026,25/3/2026
+      1/13/2026,5/4/2026
+      5/3/2026,30/4/2026
+
+      """
+    note = `signed is read with the month first, because row 6 has "1/13/2026".`
+    expect run_command("", input: input) == report_on_six(
+      ["As dates: signed, paid", "Note: {note}"],
+      ["No two rows have the same signed.", "No two rows have the same paid."],
+    )
+    expect run_command("--worklist", input: input).stderr == "Note: {note}\n"
+    expect not run_command("--dates month-first", input: input).stdout.contains("Note: signed")
+  })
+}
+
 // The report on six rows, whose rules all hold for every pair. `heading` says how they were read.
 fn report_on_six(heading: [Str], rules: [Str]) -> CommandResult {
   var stdout = "Compared 6 rows in 15 pairs.\n"
