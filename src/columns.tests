@@ -90,6 +90,42 @@ test "dates that fit both orders are read in the one that's given" {
   expect column_of(cells, Hints { date_order: :day_first }).ranks() == [1, 0]
 }
 
+const times_of_day: List<Text> = ["", " 9:05", " 11:59:59 PM UTC", " 0:00:00.0000001"]
+
+test "dates have a note just when most of them depend on an order that wasn't given" (seed: u64) {
+  var rng = random.new(seed)
+  notation = each(Notation.month_first, Notation.day_first)
+  for _ in 0..30 {
+    var cells = List<Text>(), date_count = 0, changing_count = 0, first_deciding: Size? = none
+    for _ in 0..1 + rng.below(5) {
+      (day, month) = ([1, 2, 11, 12, 13, 28][rng.below(6)], [1, 2, 12][rng.below(3)])
+      (first, second) = if notation == :day_first { (day, month) } else { (month, day) }
+      mark = ["/", ".", "-"][rng.below(3)]
+      date = "{first.zero_pad(1 + rng.below(2))}{mark}{second}{mark}2026"
+      if day > 12 and first_deciding is none { first_deciding = cells.size }
+
+      // Dates count by row, however few spellings they have, and missing ones don't count.
+      copies = 1 + rng.below(3)
+      cells.grow_by(copies, date + times_of_day[rng.below(times_of_day.size)])
+      cells.grow_by(rng.below(3), ["", "NA"][rng.below(2)])
+      date_count += copies
+      if day <= 12 and day != month { changing_count += copies }
+    }
+
+    row = first_deciding else continue
+    trace(cells)
+    (column, given) = (
+      column_of(cells.map(cell => cell[..])),
+      column_of(cells.map(cell => cell[..]), Hints {
+        date_order: if notation == :day_first { :day_first } else { :month_first },
+      }),
+    )
+    expect column.doubt
+      == if 2 * changing_count > date_count { some(:overruled(row, notation)) } else { none }
+    expect column.kind == :dates and column.ranks() == given.ranks() and given.doubt is none
+  }
+}
+
 test "a cell keeps its spelling, whether or not its value has others" {
   cells =
     each(["3", "", "1", "3"], ["3", "", "1", "3.0"], ["3", "", "null", "3"], ["b", "a", "b", ""])
