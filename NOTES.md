@@ -114,6 +114,8 @@ Tables:
 - A cell that only fits the other mark decides for its whole column, so 12,50 makes 1,200 mean 1.2.
   So does a date that only fits the other order than `--dates`. If that changes any value, a note
   names the cell.
+- Without `--dates`, a column has that note if more than half of its dates, counted by row, would be
+  different valid dates in the other order. It names the first cell that fits only one order.
 - Dates are 2026-01-31 and 2026/01/31, which may share a column, or 1/31/2026, or 31.1.2026. With the
   year first, the month and the day have two digits. Day or month first is chosen from all of a
   column's cells, with or without times.

@@ -27,7 +27,9 @@ table, so ask whether a rule makes sense before you check its records.
 
 The top of the report says which columns were compared as numbers, dates or text. Check it, since
 text has no order, and one stray word makes a column text. Read its notes too, since one cell such as
-12,50 can make 1,200 mean 1.2. A note also says when the decimal mark was guessed and the other one
+12,50 can make 1,200 mean 1.2, and one 1/13/2026 puts the month first in its whole column. Without
+`--dates`, that has a note if most of the column's dates would be different with the day first, and
+likewise the other way round. A note also says when the decimal mark was guessed and the other one
 would compare some rows differently, which `--decimal` settles.
 
 Numbers may be written as 1,234.50, 1.234,50 or 1 234,50. Dates may be written as 2026-01-31,

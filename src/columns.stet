@@ -254,6 +254,10 @@ pub fn Builder.finish(take self, name: Str, hints: Hints) -> Column {
         doubt = :overruled(first_row_with(cells, spelling), notation)
       } else if kind == :numbers and not hints.is_mark_given {
         if other_mark_reorders(texts, looks, notation, codes) { doubt = :guessed_mark(notation) }
+      } else if notation is :month_first | :day_first and hints.date_order is none {
+        if deciding_date(texts, read, cells) is some(spelling) {
+          doubt = :overruled(first_row_with(cells, spelling), notation)
+        }
       }
 
       codes
@@ -405,6 +409,22 @@ fn overruling_spelling(
   }
 
   none
+}
+
+// Returns the first spelling that fits only one order of day and month, if most rows' dates would
+// be others in the other order. It may be a slip, such as 1/13/2026 among dates with the day first.
+fn deciding_date(texts: Spellings, read: [Brief?], cells: Codes) -> Size? {
+  swapped: List<values.Swapped?> = parallel.filled_by(read.size, i => {
+    if read[i] is none { none } else { values.swapped(texts.bytes_of(i)) }
+  })
+
+  var date_count = 0, changing_count = 0
+  cells.each((_, number) => {
+    date_count += Int(swapped[number] is not none)
+    changing_count += Int(swapped[number] == :other_date)
+  })
+
+  if 2 * changing_count > date_count { swapped.find(:no_date) } else { none }
 }
 
 // Whether every spelling fits the other decimal mark too, and some two then compare differently.

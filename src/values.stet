@@ -171,6 +171,30 @@ fn read_date(text: Str, notation: Notation) -> time.Date? {
   time.Date.of(try year.parse_digits(10), try month.parse_digits(10), try day.parse_digits(10))
 }
 
+// What a date becomes if its day and its month change places.
+pub type Swapped = same_date | other_date | no_date
+
+// Takes a date that's been read with the day or the month first. Every month has at least 12 days,
+// so those two numbers settle it, which is far quicker than reading the date and its time again.
+pub fn swapped(date: [u8]) -> Swapped {
+  (first, rest) = leading_number(date)
+  (second, _) = leading_number(rest)
+  if first > 12 or second > 12 {
+    :no_date
+  } else if first == second {
+    :same_date
+  } else {
+    :other_date
+  }
+}
+
+// Returns the number that the text begins with, and what follows the mark after it.
+fn leading_number(text: [u8]) -> (Int, [u8]) {
+  var number = 0, at: Size = 0
+  while text[at].to_digit(10) is some(digit) { (number, at) = (number * 10 + digit, at + 1) }
+  (number, text[at + 1..])
+}
+
 // Writes 9:05 as 09:05, and 9:05 PM as 21:05. What follows the hour is left for the caller to
 // check.
 fn on_24_hour_clock(clock: Str) -> Text? {
