@@ -941,6 +941,51 @@ test "--cell-width never hides a conflict, but may cut likely ids alike" with sc
   })
 }
 
+test "--cell-width doesn't cut two conflicting cells to what looks the same" with scenarios {
+  with_tool(() => {
+    var input = "id,code,customer\n"
+    for i, (code, usual, odd) in [
+      ("A", "Northwind Trading Limited", "Northwind\u{a0}Transport Ltd"),
+      ("B", "Société Générale Paris", "Socie\u{301}te\u{301} Ge\u{301}ne\u{301}rale London"),
+      ("C", "Harbour Freight Limited", "Harbour\u{200b} Freight Holdings"),
+      ("D", "Bolt Freight Limited", "Bolt Haulage Limited"),
+    ] {
+      for k in 1..=5 {
+        input.add("C-{5 * i + k},{code},{if k < 5 { usual } else { odd }}\n")
+      }
+    }
+
+    expect report_at_width(12, input) == CommandResult {
+      stdout: """
+        Compared 20 rows in 190 pairs.
+          As text: id, code, customer
+
+        Found 3 rules, ranked by support.
+
+        1. No two rows have the same id.
+           Supported by 190 pairs, and never broken.
+
+        2. Rows with the same code have the same customer.
+           Supported by 24 pairs, and broken by 16 (40.00%).
+           4 records account for all of those:
+             pairs  row  id    code  customer
+                 4    6  C-5   A     Northwind\u{a0}Transport Ltd
+                vs    2  C-1   A     Northwind Trading Limited
+                 4   11  C-10  B     Socie\u{301}te\u{301} Ge\u{301}ne\u{301}rale London
+                vs    7  C-6   B     Société Générale Paris
+                 4   16  C-15  C     Harbour\u{200b} Freight Holdings
+                vs   12  C-11  C     Harbour Freight Limited
+                 4   21  C-20  D     Bolt Haulag…
+                vs   17  C-16  D     Bolt Freigh…
+
+        3. Rows with the same customer have the same code.
+           Supported by 24 pairs, and never broken.
+
+        """,
+    }
+  })
+}
+
 test "--cell-width leaves counts, row numbers, numbers and dates whole" with scenarios {
   with_tool(() => {
     input = "name,fee,due\n" + "Acme,980000,2026-01-31\n".repeat(1000) + "Bolt,1250000,2025-12-01\n"
