@@ -119,7 +119,8 @@ spec fn is_line(
     }
 }
 
-// Wherever the two rows differ in one of the rule's columns, so do their lines.
+// Wherever the two rows differ in one of the rule's columns, so do their lines, and no cut makes
+// those look alike.
 spec fn shows_conflict(
   upper: [Text],
   lower: [Text],
@@ -132,7 +133,7 @@ spec fn shows_conflict(
     i < sheet.columns.size
       and if in_rule.has(i)
           and sheet.columns[i].text(culprit.row) != sheet.columns[i].text(culprit.partner) {
-            upper[2 + k] != lower[2 + k]
+            upper[2 + k] != lower[2 + k] and shortening.hide_nothing(upper[2 + k], lower[2 + k], sheet.columns[i], culprit.row, culprit.partner)
           }
   }
 }

@@ -14,6 +14,12 @@ pub spec fn stands_for(shown: Str, column: Column, row: Int, width: Width?) -> B
       and shown == shorten(column.text(row), limit))
 }
 
+// The two cells that are shown for these rows look different, or else nothing was cut from them.
+pub spec fn hide_nothing(upper: Str, lower: Str, column: Column, row: Int, other: Int) -> Bool {
+  appearance(upper) != appearance(lower)
+    or (upper == column.text(row) and lower == column.text(other))
+}
+
 // Returns what to show for the cells of two rows that break a rule. If they differ in one of the
 // rule's columns, a reader has to be able to see that.
 pub fn cells(
@@ -24,7 +30,9 @@ pub fn cells(
   width: Width?,
 ) -> (Text, Text) {
   claim stands_for(result.0, column, row, width) and stands_for(result.1, column, other, width)
-  claim if is_in_rule and column.text(row) != column.text(other) { result.0 != result.1 }
+  claim if is_in_rule and column.text(row) != column.text(other) {
+    result.0 != result.1 and hide_nothing(result.0, result.1, column, row, other)
+  }
 
   whole: (Text, Text) = (column.text(row), column.text(other))
   limit = width else return whole
@@ -42,4 +50,15 @@ fn cell(column: Column, row: Size, width: Width) -> Text {
 // characters, which changes the width, so the text is first laid out as a table of one cell.
 fn shorten(text: Str, width: Width) -> Text {
   unicode.truncate(unicode.format_table([[text]], []).trim_suffix("\n"), width)
+}
+
+// Returns the same for texts that differ only in invisible characters, or in forms that NFKC
+// merges. The invisible ones go first, since one may come between a letter and its accent.
+fn appearance(text: Str) -> Text {
+  var visible = ""
+  for character in text.chars {
+    if not unicode.is_default_ignorable(character) { visible.push_char(character) }
+  }
+
+  unicode.nfkc(visible)
 }

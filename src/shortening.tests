@@ -1,3 +1,4 @@
+import random
 import ./sheets
 
 test "wider text is cut to its beginning and an ellipsis" {
@@ -86,6 +87,50 @@ test "cells that differ are shown whole if cutting would hide that" {
   expect cells(column, 0, 3, true, 12) == (cut, "Northern Ra…")
   expect cells(column, 0, 4, true, 12) == (cut, cut)
   expect cells(column, 0, 1, false, 12) == (cut, cut)
+}
+
+// Each of these is a spelling, and the plain one that a reader would take it for.
+const look_alikes: List<(Text, Text)> = [
+  ("\u{a0}", " "),
+  ("\u{202f}", " "),
+  ("e\u{301}", "é"),
+  ("e\u{34f}\u{301}", "é"),
+  ("\u{212b}", "Å"),
+  ("\u{fb01}", "fi"),
+  ("\u{ff21}", "A"),
+  ("\u{200b}", ""),
+  ("\u{2060}", ""),
+  ("\u{feff}", ""),
+  ("\u{ad}", ""),
+]
+
+fn spelled_plainly(text: Str) -> Text {
+  var plain: Text = text
+  for (spelling, usual) in look_alikes { plain = plain.replace(spelling, usual) }
+  plain
+}
+
+test "two conflicting cells stay whole just when they'd look alike if cut" (
+  seed: u64,
+  width: NarrowWidth,
+) {
+  var rng = random.new(seed)
+  for _ in 0..20 {
+    // The two begin with the same letters, which each spells in its own way.
+    var one = "N", other = "N"
+    for _ in 0..rng.below(16) {
+      (spelling, usual) = look_alikes[rng.below(look_alikes.size)]
+      one.add(if rng.below(2) == 0 { spelling } else { usual })
+      other.add(if rng.below(2) == 0 { spelling } else { usual })
+    }
+
+    whole = ("{one}Paris", "{other}London")
+    short = (shorten(whole.0, width), shorten(whole.1, width))
+    sheet = sheets.read("name\n{whole.0}\n{whole.1}\n")
+    look_alike = spelled_plainly(short.0) == spelled_plainly(short.1)
+    expect cells(sheet.columns[0], 0, 1, true, width) == if look_alike { whole } else { short }
+    expect cells(sheet.columns[0], 0, 1, false, width) == short
+  }
 }
 
 test "numbers and dates are shown whole, but a word for a missing one isn't" {
