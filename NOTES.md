@@ -1,13 +1,5 @@
 # Notes
 
-## Open questions about the spec
-The ticket for `--cell-width` cuts every wider cell, and doesn't name rules 4 and 6 below. Where they
-clash, the rules are kept, so some cells are wider than N. Should either give way?
-- Should two conflicting cells be cut even if both become `Northwind T…`? They'd no longer show a
-  conflict (rule 4), so both are shown whole.
-- Should numbers and dates be cut? `1,250…` and `980,0…` aren't as the table has them (rule 6), and
-  don't show which is higher, so they're shown whole.
-
 ## Rules that must always hold
 1. The counts of supporting and breaking pairs are exactly what a plain double loop gives.
 2. A pair with a missing value in one of a rule's columns neither supports it nor breaks it.

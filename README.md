@@ -68,7 +68,11 @@ Two kinds of cell stay whole, however wide, so that each exception still shows i
 - Numbers and dates, unless their column is compared as text. So long numeric ids are shortened if
   `--text` names their column, and so are amounts if a stray word makes theirs text.
 - Two cells that differ in one of the rule's columns, but would be cut alike, as `Northwind Trading
-  Limited` and `Northwind Trading Ltd` would.
+  Limited` and `Northwind Trading Ltd` would. Alike means equal once invisible (default-ignorable)
+  characters are dropped and both are in Unicode's NFKC, so a no-break space is like any other.
+
+Other look-alikes remain, such as a Latin A and a Cyrillic А. Even whole cells can look the same, as
+when they differ only in an invisible character. `--json` has the cells as they're written.
 
 ## Worklists
     tmp/hidden-rules demo/contracts.csv --worklist > checked.csv
@@ -166,8 +170,9 @@ its rows are numbered, and end before the output is laid out as text, JSON or CS
   cells in the rule's columns.
 - **Shortened cells.** `--cell-width` never shortens a value that's compared as a number or a date. If
   a record and the row under it differ in one of the rule's columns, those two cells never become the
-  same text. They can still look the same, as when one has a no-break space. That a shortened cell is
-  the beginning of the whole one is only tested.
+  same text, and both stay whole unless what's shown differs in more than invisible characters and
+  NFKC's forms. Which texts that makes alike is only tested, and so is that a shortened cell is the
+  beginning of the whole one.
 - **The worklist.** Every pair that breaks a rule has a listed or a cleared record in it, unless `--top`
   cuts that rule or it's left out. A rule is left out just when its picks don't account for all its
   exceptions. No record is listed twice, and none that's cleared. Each line's two rows really break

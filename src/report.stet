@@ -133,7 +133,14 @@ spec fn shows_conflict(
     i < sheet.columns.size
       and if in_rule.has(i)
           and sheet.columns[i].text(culprit.row) != sheet.columns[i].text(culprit.partner) {
-            upper[2 + k] != lower[2 + k] and shortening.hide_nothing(upper[2 + k], lower[2 + k], sheet.columns[i], culprit.row, culprit.partner)
+            upper[2 + k] != lower[2 + k]
+              and shortening.hide_nothing(
+                upper[2 + k],
+                lower[2 + k],
+                sheet.columns[i],
+                culprit.row,
+                culprit.partner,
+              )
           }
   }
 }

@@ -37,7 +37,7 @@ pub fn cells(
   whole: (Text, Text) = (column.text(row), column.text(other))
   limit = width else return whole
   short = (cell(column, row, limit), cell(column, other, limit))
-  hides_conflict = is_in_rule and whole.0 != whole.1 and short.0 == short.1
+  hides_conflict = is_in_rule and whole.0 != whole.1 and appearance(short.0) == appearance(short.1)
   if hides_conflict { whole } else { short }
 }
 
