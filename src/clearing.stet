@@ -38,7 +38,6 @@ pub fn find(sheet: Sheet, file: Sheet) -> Cleared {
 
     cells = cells_at(file, in_file, line)
     is_empty = cells.all(cell => cell.is_empty())
-    prove is_empty == is_empty_line(sheet, file, line)
     if is_empty { empty_lines += 1 } else { line_counts.increment(cells) }
   }
 

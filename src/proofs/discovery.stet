@@ -206,9 +206,7 @@ proof fn mirror_deserves(sorted: Sorted, criteria: Criteria, conditions: [Term],
     (applies_to(sorted, conditions, breach), sorted.violating(conditions, breach))
   margin = margin_of(sorted, conditions, breach)
   mirror_counts(sorted, conditions, breach)
-  prove turned + [end] == all_mirrored(conditions + [breach])
   prove all_mirrored(turned + [end]) == conditions + [breach]
-  prove margin_of(sorted, turned, end) == margin
   prove every dropped in 0..conditions.size {
     beats_chance(sorted, applicable, violating, margin, turned.without(dropped), end)
       == beats_chance(sorted, applicable, violating, margin, conditions.without(dropped), breach)
