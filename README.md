@@ -142,7 +142,7 @@ A worklist for the first two tables takes up to half as long again as their repo
 looks at every row that it could conflict with, so time grows with the picks times the rows. A million
 rows take a minute if 1.5% of them break an order that spans the whole table, and so do the 350,000
 contracts if `--records` lets every rule finish. Repeated ids are picked one at a time too. If 2% of the
-ids are `TBD`, a million rows take 6 s, and five million take several minutes.
+ids are `TBD`, a million rows take 4 s, and five million take 90 s.
 
 A file of a megabyte or more is read on all cores. A pipe is read on one, and so is a file whose
 parts would be cut inside a cell of several lines.

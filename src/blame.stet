@@ -159,19 +159,27 @@ spec fn Tally.lists(self, sorted: Sorted, culprits: [Culprit]) -> Bool {
 // Of the rows that have the most, returns the first that isn't cleared, or else the first. Counts
 // only fall, so a ceiling is brought down only when it's the highest.
 fn Tally.worst_row(edit self, is_cleared: [Bool]) -> Size {
+  require not @ceilings.is_empty()  // A table with exceptions has rows.
+
   block_count = @ceilings.size / 2
   loop {
     ceiling = highest(@ceilings)
-    at = @ceilings.find(ceiling) else panic("a table with exceptions has rows")
-    block = at % block_count
-    counts = counts_where(
-      @counts.chunk_up_to(block, block_rows),
-      is_cleared.chunk_up_to(block, block_rows),
-      at >= block_count,
-    )
-    @ceilings[at] = highest(counts)
-    if @ceilings[at] < ceiling { continue }
-    return block * block_rows + (counts.find(ceiling) else panic("it's one of them"))
+
+    // Every block may have this ceiling, as when one id is repeated all through the table, so the
+    // search goes on from the last that did.
+    var at: Size = 0
+    while @ceilings[at..].find(ceiling) is some(offset) {
+      at += offset
+      block = at % block_count
+      counts = counts_where(
+        @counts.chunk_up_to(block, block_rows),
+        is_cleared.chunk_up_to(block, block_rows),
+        at >= block_count,
+      )
+      @ceilings[at] = highest(counts)
+      if @ceilings[at] < ceiling { continue }
+      return block * block_rows + (counts.find(ceiling) else panic("it's one of them"))
+    }
   }
 }
 
