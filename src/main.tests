@@ -497,6 +497,10 @@ test "each mistake has its message and exit code" with scenarios {
     expect run_command("in --ignore c") == refusal(2, "no column is called \"c\"")
     expect run_command("", input: "") == refusal(1, "the table has no header row")
     expect run_command("", input: "a,b\n1,\"2\n") == refusal(1, "a quote isn't closed, on line 2")
+    expect run_command("", input: "id,fee\nA,1\nB\nC,3\n")
+      == refusal(1, "a row has a different number of cells than the header, on line 3")
+    expect run_command("--text zip", input: "id,fee\nA,1\n")
+      == refusal(2, "no column is called \"zip\"")
     expect run_command("--help").stdout.contains("usage")
   })
 }
@@ -1009,5 +1013,124 @@ test "each mistake with --cell-width exits 2, and names it" with scenarios {
     }
 
     expect run_command("--help").stdout.contains("--cell-width N")
+  })
+}
+
+test "JSON counts a column's missing values, and its pairs are in neither count" with scenarios {
+  with_tool(() => {
+    input = "customer,region\nAcme,North\nAcme,North\nAcme,South\nAcme,North\nAcme,North\n"
+      + "Bolt,West\nBolt,West\nBolt,West\nBolt,N/A\n"
+    expect run_command("{small_limits} --json --top 1", input: input) == CommandResult {
+      stdout: [
+        `{"rows":9,"columns":[{"name":"customer","kind":"text","missing":0},`,
+        `{"name":"region","kind":"text","missing":1}],"rules_found":2,`,
+        `"rules":[{"text":"Rows with the same customer have the same region.",`,
+        `"conditions":[{"column":"customer","relation":"equal"}],`,
+        `"forbids":{"column":"region","relation":"unequal"},`,
+        `"supporting_pairs":9,"violating_pairs":4,"exceptions":[{"pairs":4,`,
+        `"record":{"row":4,"values":{"customer":"Acme","region":"South"}},`,
+        `"conflicts_with":{"row":2,"values":{"customer":"Acme","region":"North"}}}]}]}`,
+        "\n",
+      ].join(""),
+    }
+  })
+}
+
+test "a blank line has a row number, and a cell of two lines has just one" with scenarios {
+  with_tool(() => {
+    input = "currency,note\nUSD,\"two\nlines\"\n\nEUR,\n" + "USD,\n".repeat(7) + "GBP,\n"
+    options = "--max-exceptions 45 --records 1 --ignore note"
+    expect run_command(options, input: input) == CommandResult {
+      stdout: """
+        Compared 10 rows in 45 pairs.
+          As text: currency
+
+        Found 1 rule, ranked by support.
+
+        1. All rows have the same currency.
+           Supported by 28 pairs, and broken by 17 (37.77%).
+           1 record accounts for 52.94% of those:
+             pairs  row  currency
+                 9    4  EUR
+                vs    2  USD
+
+        """,
+    }
+  })
+}
+
+test "dates that fit both orders are text until --dates gives one" with scenarios {
+  with_tool(() => {
+    input = """
+      signed,number
+      1/2/2026,1
+      5/2/2026,2
+      2/3/2026,3
+      1/4/2026,4
+      9/4/2026,5
+      3/5/2026,6
+
+      """
+    expect run_command("--keep-coincidences --top 1", input: input) == CommandResult {
+      stdout: """
+        Compared 6 rows in 15 pairs.
+          As numbers: number
+          As text: signed
+          Note: signed is compared as text, because its dates could begin with the day or the month (see --dates).
+
+        Found 2 rules, ranked by support. Showing the top 1.
+
+        1. No two rows have the same signed.
+           Supported by 15 pairs, and never broken.
+
+        """,
+    }
+
+    expect run_command("--keep-coincidences --dates day-first", input: input) == report_on_six(
+      ["As numbers: number", "As dates: signed"],
+      [
+        "No two rows have the same signed.",
+        "No two rows have the same number.",
+        "Of two rows, the one with the later signed never has the lower number.",
+      ],
+    )
+  })
+}
+
+test "--separator, --text and --missing all apply to one file" with scenarios {
+  with_tool(() => {
+    write_file("t.txt", "clause|fee, net\n1.1|$5\n1.10|5.00\n1.2|tbd\n2|5\n2.0|$5.0\n3|5e0\n")
+    expect run_command("t.txt --separator bar --text clause --missing tbd") == CommandResult {
+      stdout: """
+        Compared 6 rows in 15 pairs.
+          As numbers: fee, net
+          As text: clause
+
+        Found 2 rules, ranked by support.
+
+        1. No two rows have the same clause.
+           Supported by 15 pairs, and never broken.
+
+        2. All rows have the same fee, net.
+           Supported by 10 pairs, and never broken.
+
+        """,
+    }
+  })
+}
+
+test "if --cleared is given twice, only the last file is used" with scenarios {
+  with_tool(() => {
+    write_file("first.csv", "owner\nEve\n")
+    write_file("second.csv", "owner\nBob\n")
+    options = "--worklist --max-exceptions 20 --cleared first.csv --cleared second.csv"
+    input = "id,owner\nA,Ann\nB,Bob\nC,Cy\nD,Di\nB,Eve\nE,Flo\n"
+    expect run_command(options, input: input) == CommandResult {
+      stdout: """
+        {added_header},id,owner
+        6,2,No two rows have the same id.,1,1,3,id: B vs B,,B,Eve
+
+        """,
+    }
   })
 }
