@@ -3,7 +3,7 @@ import random
 fn column_of(cells: [Str], hints: Hints = Hints {}) -> Column {
   var builder = Builder()
   for cell in cells { builder.add(cell) }
-  builder.finish("x", hints)
+  Column("x", builder, hints)
 }
 
 // Leaves out the padding.

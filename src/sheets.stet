@@ -5,7 +5,8 @@ import io
 import parallel
 import unicode
 import ./batches { Batch }
-import ./columns { Builder, Column }
+import ./collecting { Builder }
+import ./columns { Column }
 
 pub type Sheet {
   pub readonly columns: List<Column>,
@@ -290,7 +291,7 @@ fn finish(take parts: List<Loader>, layout: Layout) -> Sheet {
       date_order: layout.date_order,
     }
 
-    finished[i] = Builder.joined(builders[i].take()).finish(names[i], hints)
+    finished[i] = Column(names[i], Builder.joined(builders[i].take()), hints)
   })
 
   var kept = List<Column>()
