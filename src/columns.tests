@@ -1,4 +1,5 @@
 import random
+import ./notations { DateOrder }
 
 fn column_of(cells: [Str], hints: Hints = Hints {}) -> Column {
   var builder = Builder()
@@ -150,6 +151,11 @@ test "times are ranked exactly, however many digits their fractions have" {
   }
 }
 
+// NOTES.md's words for a missing value among numbers or dates.
+fn is_missing(cell: Str) -> Bool {
+  cell.lower_ascii() is "" | "n/a" | "#n/a" | "null" | "na" | "nan" | "none" | "-" | "?"
+}
+
 // Reads every cell in full. Returns each cell's key, and the rows that don't fit.
 fn plain_reading(cells: [Str], notation: Notation) -> (List<values.Key?>, List<Int>) {
   units = [""] + cells.filter_map(cell => values.read(cell, notation)?.unit)
@@ -172,7 +178,7 @@ fn reading_with_unit(
     }
 
     keys.push(none)
-    if not is_one_of(cell, missing_words + placeholders) { misfits.push(row) }
+    if not is_missing(cell) { misfits.push(row) }
   }
 
   (keys, misfits)
@@ -210,7 +216,7 @@ fn plain_interpret(cells: [Str]) -> (List<values.Key?>?, Doubt?) {
     if fit > best_fit { (doubt, best_fit) = (:misfit(misfits[0]), fit) }
   }
 
-  present = cells.filter(cell => not is_one_of(cell, missing_words + placeholders))
+  present = cells.filter(cell => not is_missing(cell))
   (none, if 2 * present.count(cell => is_value(cell)) > present.size { doubt } else { none })
 }
 

@@ -8,10 +8,10 @@ import io
 import system
 import ./blame
 import ./clearing { Cleared }
-import ./columns { DateOrder }
 import ./csv_worklist
 import ./discovery { Percent, Positive }
 import ./json_report
+import ./notations { DateOrder }
 import ./report
 import ./runs
 import ./sheets

@@ -1,7 +1,7 @@
 // Gives each of a column's spellings a code, which is its rank plus 1, or 0 if it's missing.
 import parallel
 import ./brief_values { Brief }
-import ./columns { Look }
+import ./notations { Look, brief_key, is_reading }
 import ./spellings { Spellings }
 import ./values { Notation }
 
@@ -93,11 +93,6 @@ pub fn codes_by_appearance(looks: [Look]) -> List<u32> {
 
 // The rest defines the terms of the claims above.
 
-pub spec fn brief_key(texts: Spellings, number: Int, notation: Notation) -> Int? {
-  if number < 0 or number >= texts.count() { return none }
-  brief_values.read(texts.bytes_of(number), notation)?.key
-}
-
 pub spec fn full_key(texts: Spellings, number: Int, notation: Notation) -> values.Key? {
   if number < 0 or number >= texts.count() { return none }
   values.read(texts.text(number), notation)?.key
@@ -105,12 +100,6 @@ pub spec fn full_key(texts: Spellings, number: Int, notation: Notation) -> value
 
 spec fn key_at(read: [Brief?], number: Int) -> Int? {
   if 0 <= number < read.size { read[number]?.key } else { none }
-}
-
-pub spec fn is_reading(texts: Spellings, notation: Notation, read: [Brief?]) -> Bool {
-  every number, value in read {
-    value is none or value?.key == brief_key(texts, number, notation)
-  }
 }
 
 // Two codes stand for keys, and are in the order of those.

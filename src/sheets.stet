@@ -7,6 +7,7 @@ import unicode
 import ./batches { Batch }
 import ./collecting { Builder }
 import ./columns { Column }
+import ./notations { DateOrder, Hints }
 
 pub type Sheet {
   pub readonly columns: List<Column>,
@@ -54,7 +55,7 @@ pub data Layout {
   missing: List<Text> = [],      // These words mean a missing value, as an empty cell does.
   ignored: List<Text> = [],      // These columns are left out.
   as_text: List<Text> = [],      // These columns are text, even if they look like numbers.
-  date_order: columns.DateOrder? = none,
+  date_order: DateOrder? = none,
   decimal_mark: DecimalMark? = none,  // It's guessed from the separator if this is none.
 }
 
@@ -283,7 +284,7 @@ fn finish(take parts: List<Loader>, layout: Layout) -> Sheet {
   var finished: List<Column?> = List.filled(names.size, none)
   parallel.each_index(names.size, i => {
     if builders[i].is_empty() { return }
-    hints = columns.Hints {
+    hints = Hints {
       missing: copy layout.missing,
       is_text: layout.as_text.has(names[i]),
       prefers_decimal_comma: (layout.decimal_mark else guessed_mark) == :comma,
