@@ -98,7 +98,7 @@ pub fn Column.new(name: Str, take builder: Builder, hints: Hints) -> Column {
   }
 
   // No guess is silent: without a note, numbers compare as they would with any mark that fits them.
-  claim if result.kind == :numbers and result.doubt is none and not hints.is_mark_given {
+  claim if result.kind == :numbers and result.doubt is none and hints.decimal_mark is :guessed(_) {
     every notation: Notation {
       not fits_mark(result.spellings, looks_of(result.spellings, hints), notation)
         or result.is_ranked_as(notation)
@@ -116,7 +116,7 @@ pub fn Column.new(name: Str, take builder: Builder, hints: Hints) -> Column {
       codes = codes_by_value(texts, read, notation)
       if overruling_spelling(texts, looks, read, notation, hints) is some(spelling) {
         doubt = :overruled(first_row_with(cells, spelling), notation)
-      } else if kind == :numbers and not hints.is_mark_given {
+      } else if kind == :numbers and hints.decimal_mark is :guessed(_) {
         if other_mark_reorders(texts, looks, notation, codes) { doubt = :guessed_mark(notation) }
       } else if notation is :month_first | :day_first and hints.date_order is none {
         if deciding_date(texts, read, cells) is some(spelling) {
@@ -217,17 +217,18 @@ fn overruling_spelling(
   notation: Notation,
   hints: Hints,
 ) -> Size? {
-  if hints.preferred(notation) == notation { return none }
-  preferred = read_all(texts, looks, hints.preferred(notation))
-  for i, value in preferred.values {
+  preferred = try hints.preferred(notation)
+  if preferred == notation { return none }
+  reading = read_all(texts, looks, preferred)
+  for i, value in reading.values {
     if value is none { continue }
     is_changed = if value?.key is none {
-      values.read(texts.text(i), hints.preferred(notation)) != values.read(texts.text(i), notation)
+      values.read(texts.text(i), preferred) != values.read(texts.text(i), notation)
     } else {
       value != read[i]
     }
 
-    if is_changed { return preferred.misfits[0] }
+    if is_changed { return reading.misfits[0] }
   }
 
   none

@@ -1,5 +1,5 @@
 import random
-import ./notations { DateOrder }
+import ./notations { DateOrder, DecimalMark }
 
 fn column_of(cells: [Str], hints: Hints = Hints {}) -> Column {
   var builder = Builder()
@@ -37,12 +37,12 @@ test "numbers are ranked by value" {
 test "a comma is a decimal mark if nothing else fits, or if that's preferred" {
   expect column_of(["1,5", "2"]).ranks() == [0, 1]
   expect column_of(["1,500", "2"]).ranks() == [1, 0]
-  expect column_of(["1,500", "2"], Hints { prefers_decimal_comma: true }).ranks() == [0, 1]
+  expect column_of(["1,500", "2"], Hints { decimal_mark: :guessed(:comma) }).ranks() == [0, 1]
 }
 
 test "another notation needs no note if no cell would have been read differently" {
   expect column_of(["1,5", "2", "1.200,25"]).doubt is none
-  expect column_of(["19.99", "2"], Hints { prefers_decimal_comma: true }).doubt is none
+  expect column_of(["19.99", "2"], Hints { decimal_mark: :guessed(:comma) }).doubt is none
   expect column_of(["1/1/2026", "1/13/2026"], Hints { date_order: :day_first }).doubt is none
   expect column_of(["1/2/2026", "13/1/2026"]).doubt is none
 }
@@ -302,11 +302,11 @@ fn Column.order(self, row_count: Size) -> List<List<Bool>> {
 
 test "no cell changes how the others compare without a note" (
   seed: u64,
-  prefers_decimal_comma: Bool,
+  mark: DecimalMark,
   date_order: DateOrder?,
 ) {
   var rng = random.new(seed)
-  hints = Hints { prefers_decimal_comma, date_order }
+  hints = Hints { decimal_mark: :guessed(mark), date_order }
   for family in families {
     var cells = family.split('|').list()
     rng.shuffle(edit cells)
@@ -353,7 +353,7 @@ fn standings(numbers: [Int]) -> List<Int> {
 
 test "a column that fits both marks has a note just when they compare it differently" (
   seed: u64,
-  prefers_decimal_comma: Bool,
+  mark: DecimalMark,
 ) {
   var rng = random.new(seed)
   for _ in 0..50 {
@@ -361,15 +361,15 @@ test "a column that fits both marks has a note just when they compare it differe
     (by_point, by_comma) = (drawn.filter_map(cell => cell.1), drawn.filter_map(cell => cell.2))
     cells = drawn.map(cell => cell.0[..]) + ["", "NA", "-"][..rng.below(4)]
     trace(cells)
-    column = column_of(cells, Hints { prefers_decimal_comma })
+    column = column_of(cells, Hints { decimal_mark: :guessed(mark) })
     if by_point.size < drawn.size or by_comma.size < drawn.size {
       expect column.doubt is none | some(:misfit(_)) | some(:overruled(_, _))
       continue
     }
 
     expect standings(column.ranks().filter_map(rank => rank))
-      == standings(if prefers_decimal_comma { by_comma } else { by_point })
+      == standings(if mark == :comma { by_comma } else { by_point })
     expect (column.doubt is not none) == (standings(by_point) != standings(by_comma))
-    expect column_of(cells, Hints { prefers_decimal_comma, is_mark_given: true }).doubt is none
+    expect column_of(cells, Hints { decimal_mark: :given(mark) }).doubt is none
   }
 }

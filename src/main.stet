@@ -11,7 +11,7 @@ import ./clearing { Cleared }
 import ./csv_worklist
 import ./discovery { Percent, Positive }
 import ./json_report
-import ./notations { DateOrder }
+import ./notations { DateOrder, DecimalMark }
 import ./report
 import ./runs
 import ./sheets
@@ -36,7 +36,7 @@ data Options {
   text: List<Text>,              // compare this column only for equality, as for zip codes
   missing: List<Text>,           // take this word as a missing value
   dates: DateOrder?,             // how to read dates such as 1/2/2026
-  decimal: sheets.DecimalMark?,  // how to read numbers such as 1.250
+  decimal: DecimalMark?,         // how to read numbers such as 1.250
   separator: sheets.Separator?,  // what's between cells, if the guess is wrong
 }
   where not (worklist and json), "--worklist can't be used with --json",

@@ -4,27 +4,35 @@ import ./brief_values { Brief }
 import ./spellings { Spellings }
 import ./values { Notation }
 
-pub type DateOrder = month_first | day_first
+pub table DateOrder | notation: Notation {
+  month_first       | :month_first
+  day_first         | :day_first
+}
+
+pub table DecimalMark | notation: Notation {
+  point               | :decimal_point
+  comma               | :decimal_comma
+}
+
+// A decimal mark is guessed if the user doesn't give one, but an order of day and month never is.
+pub type MarkChoice = given(DecimalMark) | guessed(DecimalMark)
 
 pub data Hints {
   missing: List<Text> = [],  // These words mean a missing value too.
   is_text: Bool = false,
-  prefers_decimal_comma: Bool = false,  // This decides whether 1,500 is one and a half.
-  is_mark_given: Bool = false,          // The user chose that, so it isn't a guess.
-  date_order: DateOrder? = none,        // This decides, if the dates fit both orders.
+  decimal_mark: MarkChoice = :guessed(:point),
+  date_order: DateOrder? = none,
 }
 
-// Returns the notation that's taken if a column fits both this one and its rival.
-pub fn Hints.preferred(self, notation: Notation) -> Notation {
-  match (notation, @date_order) {
-    (:decimal_point | :decimal_comma, _) => if @prefers_decimal_comma {
-      :decimal_comma
-    } else {
-      :decimal_point
+// Returns the notation that's taken if a column fits both this one and its rival, or none if
+// nothing decides that.
+pub fn Hints.preferred(self, notation: Notation) -> Notation? {
+  match notation {
+    :decimal_point | :decimal_comma => match @decimal_mark {
+      :given(mark) | :guessed(mark) => mark.notation
     }
-    (:month_first, some(:day_first)) => :day_first
-    (:day_first, some(:month_first)) => :month_first
-    else => notation
+    :year_first => notation
+    :month_first | :day_first => @date_order?.notation
   }
 }
 
@@ -69,21 +77,23 @@ pub fn interpret(texts: Spellings, looks: [Look], hints: Hints) -> Interpretatio
 
   is_mostly_words = looks.count(look => look is :word) >= looks.count(look => look is :maybe_value)
   if hints.is_text or is_mostly_words { return :text }
-  var notations = copy Notation.all[..], best_fit = 0, fewest_misfits = List<Size>()
-  if hints.prefers_decimal_comma { notations.sort_by(notation => notation != :decimal_comma) }
+
+  // The preferred mark is tried first, so it's the one that's taken if both fit.
+  notations = Notation.all.sorted_by(notation => notation != hints.preferred(:decimal_point))
+  var best_fit = 0, fewest_misfits = List<Size>()
   for notation in notations {
     reading = read_all(texts, looks, notation)
     fit = reading.values.count(value => value is not none)
     if fit == 0 { continue }
     if reading.misfits.is_empty() {
       if notation != :month_first { return :ordered(notation, reading.values) }
+
+      // The dates may fit with the day first too.
       swapped = read_all(texts, looks, :day_first)
-      if not swapped.misfits.is_empty() { return :ordered(notation, reading.values) }
-      return match hints.date_order {
-        some(:month_first) => :ordered(:month_first, reading.values)
-        some(:day_first) => :ordered(:day_first, swapped.values)
-        none => :ambiguous_dates
-      }
+      order = if swapped.misfits.is_empty() { hints.preferred(notation) } else { some(notation) }
+      if order is none { return :ambiguous_dates }
+      if order == :day_first { return :ordered(:day_first, swapped.values) }
+      return :ordered(notation, reading.values)
     }
 
     if fit > best_fit { (best_fit, fewest_misfits) = (fit, reading.misfits) }

@@ -7,7 +7,7 @@ import unicode
 import ./batches { Batch }
 import ./collecting { Builder }
 import ./columns { Column }
-import ./notations { DateOrder, Hints }
+import ./notations { DateOrder, DecimalMark, Hints, MarkChoice }
 
 pub type Sheet {
   pub readonly columns: List<Column>,
@@ -47,8 +47,6 @@ pub table Separator | character: csv.Separator {
   tab               | '\t'
   bar               | '|'
 }
-
-pub type DecimalMark = point | comma
 
 pub data Layout {
   separator: Separator? = none,  // It's guessed if this is none.
@@ -280,15 +278,13 @@ fn finish(take parts: List<Loader>, layout: Layout) -> Sheet {
     }
   }
 
-  guessed_mark: DecimalMark = if separator == ';' { :comma } else { :point }
   var finished: List<Column?> = List.filled(names.size, none)
   parallel.each_index(names.size, i => {
     if builders[i].is_empty() { return }
     hints = Hints {
       missing: copy layout.missing,
       is_text: layout.as_text.has(names[i]),
-      prefers_decimal_comma: (layout.decimal_mark else guessed_mark) == :comma,
-      is_mark_given: layout.decimal_mark is not none,
+      decimal_mark: choose_mark(layout, separator),
       date_order: layout.date_order,
     }
 
@@ -303,6 +299,11 @@ fn finish(take parts: List<Loader>, layout: Layout) -> Sheet {
   named = Separator.all.first_where(known => known.character == separator)
     else panic("only these are guessed")
   Sheet { columns: kept, separator: named, numbering }
+}
+
+fn choose_mark(layout: Layout, separator: csv.Separator) -> MarkChoice {
+  if layout.decimal_mark is some(mark) { return :given(mark) }
+  :guessed(if separator == ';' { :comma } else { :point })
 }
 
 fn column_name(header: Str, index: Size) -> Text {
