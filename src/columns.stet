@@ -1,10 +1,9 @@
 // A column of cells, in which each value is replaced by its rank, so that comparing two cells only
 // takes comparing two small numbers.
-import parallel
-import ./brief_values { Brief }
 import ./codes { Codes, rows_with }
 import ./collecting { Builder }
-import ./notations { Hints, Look, brief_key, interpret, is_reading, looks_of, read_all }
+import ./doubts { Doubt, fits_mark }
+import ./notations { Hints, brief_key, interpret, looks_of }
 import ./ranking { agree, are_ranks_as, codes_by_appearance, codes_by_value, full_key }
 import ./spellings { Spellings }
 import ./values { Notation }
@@ -13,13 +12,6 @@ part proofs/columns
 
 // Text is only compared for equality, since its alphabetical order means nothing.
 pub type Kind = numbers | dates | text
-
-// Why a column may not be compared as its reader expects.
-pub type Doubt =
-  | misfit(row: Size)  // It's text, since this row doesn't fit the rest.
-  | day_or_month_first  // It's text, since its dates fit both orders.
-  | overruled(row: Size, Notation)  // This row changes how others are read, to this notation.
-  | guessed_mark(Notation)  // It fits both decimal marks, and the other would change its order.
 
 // A column's codes are padded with missing values to a multiple of this, which is one vector's
 // bits.
@@ -111,19 +103,10 @@ pub fn Column.new(name: Str, take builder: Builder, hints: Hints) -> Column {
   spec var chosen = Notation.decimal_point
   code_of = match interpret(texts, looks, hints) {
     :ordered(notation, read) => {
-      kind = if notation is :decimal_point | :decimal_comma { :numbers } else { :dates }
       spec chosen = notation
       codes = codes_by_value(texts, read, notation)
-      if overruling_spelling(texts, looks, read, notation, hints) is some(spelling) {
-        doubt = :overruled(first_row_with(cells, spelling), notation)
-      } else if kind == :numbers and hints.decimal_mark is :guessed(_) {
-        if other_mark_reorders(texts, looks, notation, codes) { doubt = :guessed_mark(notation) }
-      } else if notation is :month_first | :day_first and hints.date_order is none {
-        if deciding_date(texts, read, cells) is some(spelling) {
-          doubt = :overruled(first_row_with(cells, spelling), notation)
-        }
-      }
-
+      kind = if notation.is_for_numbers() { :numbers } else { :dates }
+      doubt = doubts.about_notation(texts, looks, cells, read, notation, codes, hints)
       codes
     }
     :text => codes_by_appearance(looks)
@@ -132,7 +115,7 @@ pub fn Column.new(name: Str, take builder: Builder, hints: Hints) -> Column {
       codes_by_appearance(looks)
     }
     :misfit(spelling) => {
-      doubt = :misfit(first_row_with(cells, spelling))
+      doubt = doubts.about_misfit(cells, spelling)
       codes_by_appearance(looks)
     }
   }
@@ -185,12 +168,6 @@ fn assemble(
   }
 }
 
-fn first_row_with(cells: Codes, spelling: Size) -> Size {
-  var row: Size = 0
-  while cells.at(row) != spelling { row += 1 }
-  row
-}
-
 fn choose_lookup(take cells: Codes, code_of: [u32], distinct_count: Size) -> Lookup {
   claim match result {
     :by_row(numbers) => numbers == cells
@@ -208,73 +185,6 @@ fn choose_lookup(take cells: Codes, code_of: [u32], distinct_count: Size) -> Loo
   :by_code(by_code)
 }
 
-// Returns the first spelling that rules out the preferred notation, if that would have given some
-// other spelling a different value. It may be a slip, such as 12,50 among thousands.
-fn overruling_spelling(
-  texts: Spellings,
-  looks: [Look],
-  read: [Brief?],
-  notation: Notation,
-  hints: Hints,
-) -> Size? {
-  preferred = try hints.preferred(notation)
-  if preferred == notation { return none }
-  reading = read_all(texts, looks, preferred)
-  for i, value in reading.values {
-    if value is none { continue }
-    is_changed = if value?.key is none {
-      values.read(texts.text(i), preferred) != values.read(texts.text(i), notation)
-    } else {
-      value != read[i]
-    }
-
-    if is_changed { return reading.misfits[0] }
-  }
-
-  none
-}
-
-// Returns the first spelling that fits only one order of day and month, if most rows' dates would
-// be others in the other order. It may be a slip, such as 1/13/2026 among dates with the day first.
-fn deciding_date(texts: Spellings, read: [Brief?], cells: Codes) -> Size? {
-  swapped: List<values.Swapped?> = parallel.filled_by(read.size, i => {
-    if read[i] is none { none } else { values.swapped(texts.bytes_of(i)) }
-  })
-
-  var date_count = 0, changing_count = 0
-  cells.each((_, number) => {
-    date_count += Int(swapped[number] is not none)
-    changing_count += Int(swapped[number] == :other_date)
-  })
-
-  if 2 * changing_count > date_count { swapped.find(:no_date) } else { none }
-}
-
-// Whether every spelling fits the other decimal mark too, and some two then compare differently.
-fn other_mark_reorders(texts: Spellings, looks: [Look], notation: Notation, codes: [u32]) -> Bool {
-  claim if not result and fits_mark(texts, looks, notation.rival()) {
-    are_ranks_as(codes, texts, notation.rival())
-  }
-
-  if not texts.has_byte('.') and not texts.has_byte(',') { return false }
-
-  // This isn't `read_all`, since most columns can stop at their first cell, such as 19.99.
-  var read = List<Brief?>()
-  for i, look in looks {
-    invariant read.size == i and is_reading(texts, notation.rival(), read)
-
-    if look is not :maybe_value {
-      read.push(none)
-      continue
-    }
-
-    read.push(brief_values.read(texts.bytes_of(i), notation.rival()) else return false)
-  }
-
-  // Codes have no gaps, so the same order gives the same codes.
-  codes_by_value(texts, read, notation.rival()) != codes
-}
-
 // The rest defines the terms of the claims above.
 
 spec fn Column.is_ranked_by<K: Exact + Ordered>(self, key: fn(Int) -> K?) -> Bool {
@@ -289,15 +199,4 @@ spec fn Column.is_ranked_by<K: Exact + Ordered>(self, key: fn(Int) -> K?) -> Boo
 spec fn Column.is_ranked_as(self, notation: Notation) -> Bool {
   @is_ranked_by(number => brief_key(@spellings, number, notation))
     or @is_ranked_by(number => full_key(@spellings, number, notation))
-}
-
-// Some spelling has a period or a comma, and each that may be a value is a number with this mark.
-spec fn fits_mark(texts: Spellings, looks: [Look], notation: Notation) -> Bool {
-  notation is :decimal_point | :decimal_comma
-    and (texts.has_byte('.') or texts.has_byte(','))
-    and every number, look in looks {
-      look is not :maybe_value
-        or (number < texts.count()
-          and brief_values.read(texts.bytes_of(number), notation) is not none)
-    }
 }

@@ -10,6 +10,8 @@ pub type Notation =
   | month_first    // 1/31/2026
   | day_first      // 31/1/2026
 
+pub fn Notation.is_for_numbers(self) -> Bool { self is :decimal_point | :decimal_comma }
+
 // The notation that may read the same text as another value. Year first has none but itself.
 pub fn Notation.rival(self) -> Notation {
   match self {
