@@ -3,8 +3,8 @@ import parallel
 import ./codes { Codes, rows_with, two_rows_with }
 import ./columns { Column, block_rows }
 import ./counting
-import ./discovery { Finding }
 import ./double_loop { breaks, code_at, holds, matches, pairs, relates, supports }
+import ./findings { Finding }
 import ./patterns { Pattern, Relation, Term }
 import ./row_masks {
   all_rows, codes_in, has_row, is_rising, keep_between, picks_by, select, take_equal,

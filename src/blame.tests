@@ -1,5 +1,6 @@
 import random
-import ./discovery { Criteria, discover }
+import ./discovery { discover }
+import ./findings { Criteria }
 import ./patterns { Relation, Term }
 import ./rules { Rule }
 import ./samples { Grid, random_grid, sheet_of }

@@ -2,39 +2,22 @@
 import parallel
 import ./census { Census }
 import ./counting
-import ./double_loop { breaks, code_at, crowd_in, holds, matches, pairs, supports }
+import ./double_loop { breaks, code_at, holds, matches, supports }
+import ./findings {
+  Criteria, Finding, Positive, all_pairs, applies_to, beats_chance, counts_by_patterns, crowd_for,
+  crowd_of, deserves_report, has_no_implied_rule, has_order, is_accounted_for, is_worthy, margin_of,
+  measure, ordered_columns, rewording_counts,
+}
 import ./patterns {
   Pattern, Term, all_mirrored, covers, has_shape, is_rewording, rewording_has_shape,
-  rewording_is_covered, rewording_matches,
+  rewording_is_covered,
 }
 import ./rules {
   Rule, all_have_stems, candidate_has_shape, columns_rise, has_stem_of, is_candidate,
 }
 import ./runs { Sorted }
 
-part promises, proofs/discovery
-
-pub type Percent = Decimal(4) where 0 <= it <= 100
-pub type Positive = Int where it >= 1
-
-pub data Criteria {
-  max_conditions: Size = 2,
-  max_exceptions: Percent = 2,
-  min_support: Positive = 10,
-  keep_coincidences: Bool = false,
-}
-
-// Returns how many exceptions are allowed among this many pairs or rows.
-fn Criteria.allowance(self, total: Int) -> Int {
-  claim if total >= 0 { result == total * @max_exceptions.units / 1_000_000 }
-
-  total.mul_div(@max_exceptions.units, 1_000_000, :down) else panic("it's at most the total")
-}
-
-// A pair with a missing value in one of the rule's columns is in neither count.
-pub data Finding { rule: Rule, supporting: Int, violating: Int }
-
-pub fn Finding.applicable(self) -> Int { @supporting + @violating }
+part proofs/discovery
 
 // A wide table has millions of candidates, so only about this many are in memory at once.
 const batch_size = 100_000
@@ -417,16 +400,6 @@ fn best_wording(counts: Census, criteria: Criteria, forbidden: Pattern) -> Findi
   }
 
   best
-}
-
-fn measure(counts: Census, rule: Rule) -> Finding {
-  claim result.rule == rule and result.is_exact(counts.sorted)
-
-  (forbidden, applicable) = (rule.forbidden(), rule.applicable())
-  proof rewording_counts(counts.sorted, forbidden, rule.conditions + [rule.breach])
-  proof counts_by_patterns(counts.sorted, rule.conditions, rule.breach)
-  violating = counts.count(forbidden)
-  Finding { rule, supporting: counts.count(applicable) - violating, violating }
 }
 
 fn qualifies(counts: Census, criteria: Criteria, finding: Finding) -> Bool {

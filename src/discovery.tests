@@ -1,4 +1,5 @@
 import random
+import ./findings { Percent }
 import ./patterns { Relation, Term }
 import ./samples { Grid, sheet_of }
 

@@ -9,7 +9,8 @@ import system
 import ./blame
 import ./clearing { Cleared }
 import ./csv_worklist
-import ./discovery { Percent, Positive }
+import ./discovery
+import ./findings { Criteria, Percent, Positive }
 import ./json_report
 import ./notations { DateOrder, DecimalMark }
 import ./report
@@ -140,7 +141,7 @@ fn describe(problem: sheets.Problem, subject: Str) -> Text {
 }
 
 fn analyze(sheet: sheets.Sheet, cleared: Cleared, options: Options) -> Text {
-  criteria = discovery.Criteria {
+  criteria = Criteria {
     max_conditions: options.max_conditions,
     max_exceptions: options.max_exceptions,
     min_support: options.min_support,

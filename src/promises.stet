@@ -1,6 +1,6 @@
 // The terms in which `discover` says what it returns. They follow README.md and NOTES.md, and take
 // every count from the plain double loop.
-part of discovery
+part of findings
 
 pub spec fn Finding.is_exact(self, sorted: Sorted) -> Bool {
   @supporting == sorted.supporting(@rule.conditions, @rule.breach)
@@ -46,7 +46,7 @@ spec fn repeats_for(sorted: Sorted, term: Term) -> Int {
 }
 
 // The rate of exceptions to the shorter rule predicts 4 times as many as there are, plus a margin.
-spec fn beats_chance(
+pub spec fn beats_chance(
   sorted: Sorted,
   applicable: Int,
   violating: Int,
@@ -60,7 +60,7 @@ spec fn beats_chance(
 }
 
 // It's 20, or for a rule about an order, 5 times the larger of its sides' crowds if that's more.
-spec fn margin_of(sorted: Sorted, conditions: [Term], breach: Term) -> Int {
+pub spec fn margin_of(sorted: Sorted, conditions: [Term], breach: Term) -> Int {
   claim result >= 20
 
   terms = conditions + [breach]
@@ -69,36 +69,36 @@ spec fn margin_of(sorted: Sorted, conditions: [Term], breach: Term) -> Int {
 }
 
 // The crowd of the side that the terms take first.
-spec fn crowd_of(sorted: Sorted, terms: [Term]) -> Int {
+pub spec fn crowd_of(sorted: Sorted, terms: [Term]) -> Int {
   double_loop.least(terms.map(term => crowd_for(sorted, term)))
 }
 
-spec fn crowd_for(sorted: Sorted, term: Term) -> Int {
+pub spec fn crowd_for(sorted: Sorted, term: Term) -> Int {
   column = sorted.columns.get(term.column) else return 0
   crowd_in(column, term.relation)
 }
 
-spec fn has_order(terms: [Term]) -> Bool {
+pub spec fn has_order(terms: [Term]) -> Bool {
   any term in terms { term.relation.is_order() }
 }
 
 // The rule that concludes about this term of the pattern should be reported.
-spec fn is_worthy(sorted: Sorted, criteria: Criteria, pattern: [Term], at: Int) -> Bool {
+pub spec fn is_worthy(sorted: Sorted, criteria: Criteria, pattern: [Term], at: Int) -> Bool {
   0 <= at < pattern.size
     and (pattern[at].relation is not :equal or every term in pattern { term.relation is :equal })
     and deserves_report(sorted, criteria, pattern.without(at), pattern[at])
 }
 
-spec fn Finding.is_sound(self, sorted: Sorted, criteria: Criteria) -> Bool {
+pub spec fn Finding.is_sound(self, sorted: Sorted, criteria: Criteria) -> Bool {
   @is_exact(sorted) and deserves_report(sorted, criteria, @rule.conditions, @rule.breach)
 }
 
-spec fn Finding.forbids(self, pattern: [Term]) -> Bool {
+pub spec fn Finding.forbids(self, pattern: [Term]) -> Bool {
   any at in 0..pattern.size { @rule.concludes(pattern, at) }
 }
 
 // It forbids the pattern, with as much support as the rule that concludes about this term.
-spec fn Finding.stands_for(self, sorted: Sorted, pattern: [Term], at: Int) -> Bool {
+pub spec fn Finding.stands_for(self, sorted: Sorted, pattern: [Term], at: Int) -> Bool {
   0 <= at < pattern.size
     and @forbids(pattern)
     and @supporting >= sorted.supporting(pattern.without(at), pattern[at])
@@ -108,19 +108,19 @@ pub spec fn ordered_columns(sorted: Sorted) -> [Bool] {
   sorted.columns.map(column => column.kind != :text)
 }
 
-spec fn Finding.has_a_shape(self) -> Bool { has_shape(@rule.conditions + [@rule.breach]) }
+pub spec fn Finding.has_a_shape(self) -> Bool { has_shape(@rule.conditions + [@rule.breach]) }
 
 spec fn Finding.is_simpler_than(self, pattern: [Term]) -> Bool {
   @rule.conditions.size + 1 < pattern.size
 }
 
-spec fn Finding.implies(self, pattern: [Term]) -> Bool {
+pub spec fn Finding.implies(self, pattern: [Term]) -> Bool {
   covers(@rule.conditions + [@rule.breach], pattern)
 }
 
 // If this wording of the pattern qualifies, then it's reported, or a wording that has as much
 // support is, or else a simpler rule that implies it.
-spec fn is_accounted_for(
+pub spec fn is_accounted_for(
   sorted: Sorted,
   criteria: Criteria,
   found: [Finding],
@@ -134,7 +134,7 @@ spec fn is_accounted_for(
   }
 }
 
-spec fn has_no_implied_rule(found: [Finding]) -> Bool {
+pub spec fn has_no_implied_rule(found: [Finding]) -> Bool {
   every simpler in found {
     every longer in found {
       terms = longer.rule.conditions + [longer.rule.breach]

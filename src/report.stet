@@ -4,7 +4,7 @@ import printf { replace_control_chars }
 import unicode
 import ./blame { Culprit, Explained }
 import ./columns
-import ./discovery { Finding }
+import ./findings { Finding }
 import ./rules { Rule }
 import ./sentences { sentence }
 import ./sheets { Sheet }

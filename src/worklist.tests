@@ -1,4 +1,4 @@
-import ./discovery { Finding }
+import ./findings { Finding }
 import ./patterns { Term }
 import ./rules { Rule }
 
