@@ -1,6 +1,7 @@
 // Decides which rules to report, from the shortest to the longest.
 import parallel
 import ./census { Census }
+import ./chance
 import ./counting
 import ./double_loop { breaks, code_at, holds, matches, supports }
 import ./findings {
@@ -294,14 +295,8 @@ fn most_for_wording(counts: Census, criteria: Criteria, conditions: [Term], brea
   prove applicable * criteria.max_exceptions.units <= reach * criteria.max_exceptions.units
   if criteria.keep_coincidences { return allowed }
   [first, second] = conditions else return allowed
-  prove conditions.without(0) == [second] and conditions.without(1) == [first]
-  proof parent_applies_more(counts.sorted, first, second, breach)
-  spec margin = margin_of(counts.sorted, conditions, breach)
-  proof beats_least_margin(counts.sorted, applicable, violating, margin, [first], breach)
-  proof beats_least_margin(counts.sorted, applicable, violating, margin, [second], breach)
-  beyond_first = most_beyond_chance(counts, first, breach, reach)
-  beyond_second = most_beyond_chance(counts, second, breach, reach)
-  min(allowed, min(beyond_first, beyond_second))
+  prove conditions == [first, second]
+  min(allowed, chance.most_exceptions(counts, first, second, breach, reach))
 }
 
 fn most_pairs(counts: Census, pattern: [Term]) -> Int {
@@ -311,45 +306,6 @@ fn most_pairs(counts: Census, pattern: [Term]) -> Int {
   key = patterns.canonical(pattern)
   proof rewording_counts(counts.sorted, key, pattern)
   counts.bounds(key).1
-}
-
-// Returns the most exceptions with which a rule that applies to `reach` pairs or fewer could
-// improve on its parent that has just this condition. It's `improves_on` with the least margin,
-// solved for the exceptions.
-fn most_beyond_chance(counts: Census, condition: Term, breach: Term, reach: Int) -> Int {
-  claim every applicable: Int, violating: Int {
-    if 0 <= violating <= applicable <= reach
-        and 1 <= applicable <= applies_to(counts.sorted, [condition], breach)
-        and beats_chance(counts.sorted, applicable, violating, 20, [condition], breach) {
-      violating <= result
-    }
-  }
-
-  known = Term { column: breach.column, relation: :known }
-  parent_pairs = counts.count([condition, known])
-  proof counts_by_patterns(counts.sorted, [condition], breach)
-  if parent_pairs == 0 { return -1 }
-  is_undirected = breach.relation.is_order() and not condition.relation.is_order()
-  chances = parent_pairs * (1 + Int(is_undirected))
-  (_, broken) = counts.bounds([condition, breach])
-  expected = reach.mul_div(broken, chances, :down) else panic("it's at most the reach")
-  prove every applicable: Int, violating: Int {
-    if 0 <= violating <= applicable <= reach
-        and beats_chance(counts.sorted, applicable, violating, 20, [condition], breach) {
-      4 * violating + 20 <= expected
-    }
-  } by {
-    at_most_expected(
-      applicable,
-      reach,
-      counts.sorted.violating([condition], breach),
-      broken,
-      4 * violating + 20,
-      chances,
-    )
-  }
-
-  (expected - least_margin).floor_div(chance_factor)
 }
 
 // Returns the patterns whose counts `best_wording` looks up.
@@ -421,58 +377,5 @@ fn qualifies(counts: Census, criteria: Criteria, finding: Finding) -> Bool {
 
   if finding.supporting < criteria.min_support { return false }
   if exceptions > criteria.allowance(total) { return false }
-  if criteria.keep_coincidences { return true }
-  margin = chance_margin(sorted, rule)
-  for dropped in 0..rule.conditions.size {
-    invariant every each in 0..dropped {
-      beats_chance(
-        sorted,
-        finding.supporting + finding.violating,
-        finding.violating,
-        margin,
-        rule.conditions.without(each),
-        rule.breach,
-      )
-    }
-
-    if not improves_on(finding, measure(counts, rule.parent(dropped)), margin) { return false }
-  }
-
-  true
-}
-
-const chance_factor = 4
-const least_margin = 20
-const crowd_factor = 5
-
-// One row can break an order with a whole crowd of rows that are alike, so exceptions come in
-// clumps of about that size, and it takes little luck to miss a few clumps.
-fn chance_margin(sorted: Sorted, rule: Rule) -> Int {
-  claim result == margin_of(sorted, rule.conditions, rule.breach)
-
-  if not rule.breach.relation.is_order() { return least_margin }
-  terms = rule.terms()
-  crowd = max(side_crowd(sorted, terms), side_crowd(sorted, terms.map(term => term.mirrored())))
-  max(least_margin, crowd_factor * crowd)
-}
-
-fn side_crowd(sorted: Sorted, terms: [Term]) -> Int {
-  claim result == crowd_of(sorted, terms)
-
-  crowds = terms.map(term => sorted.frequencies(term.column).crowd(term.relation))
-  prove crowds == terms.map(term => crowd_for(sorted, term))
-  crowds.min() else panic("a rule has a breach")
-}
-
-// Returns whether a condition matters: at the rate of the rule that lacks it, there would have been
-// far more exceptions. Otherwise a column that seldom varies would seem to follow from every other,
-// and a rule with few pairs could hold by luck.
-fn improves_on(finding: Finding, parent: Finding, margin: Int) -> Bool {
-  // If no condition says which row is first, a pair that differs breaks an order only half the
-  // time.
-  is_undirected = parent.rule.breach.relation.is_order()
-    and not parent.rule.conditions.any(term => term.relation.is_order())
-  chances = i128(parent.applicable()) * (if is_undirected { 2 } else { 1 })
-  needed = i128(finding.violating) * chance_factor + margin
-  i128(finding.applicable()) * parent.violating >= needed * chances
+  criteria.keep_coincidences or chance.is_beaten_by(counts, finding)
 }

@@ -28,21 +28,28 @@ pub spec fn deserves_report(
 
   supporting >= criteria.min_support
     and exceptions * 100 * 10_000 <= total * criteria.max_exceptions.units
-    and (criteria.keep_coincidences or every dropped in 0..conditions.size {
-      beats_chance(
-        sorted,
-        supporting + violating,
-        violating,
-        margin_of(sorted, conditions, breach),
-        conditions.without(dropped),
-        breach,
-      )
-    })
+    and (criteria.keep_coincidences or is_no_coincidence(sorted, conditions, breach))
 }
 
 spec fn repeats_for(sorted: Sorted, term: Term) -> Int {
   column = sorted.columns.get(term.column) else return 0
   double_loop.repeats_in(column)
+}
+
+// The rule beats chance against each rule that lacks one of its conditions.
+pub spec fn is_no_coincidence(sorted: Sorted, conditions: [Term], breach: Term) -> Bool {
+  (supporting, violating) =
+    (sorted.supporting(conditions, breach), sorted.violating(conditions, breach))
+  every dropped in 0..conditions.size {
+    beats_chance(
+      sorted,
+      supporting + violating,
+      violating,
+      margin_of(sorted, conditions, breach),
+      conditions.without(dropped),
+      breach,
+    )
+  }
 }
 
 // The rate of exceptions to the shorter rule predicts 4 times as many as there are, plus a margin.
