@@ -1,17 +1,14 @@
-// Decides which rules to report, from the shortest to the longest.
+// Searches the candidates for rules, from the shortest to the longest. Those that a shorter rule
+// implies, or that are sure to have too many exceptions, are dropped before they're judged.
 import parallel
 import ./census { Census }
-import ./chance
 import ./counting
-import ./double_loop { breaks, code_at, holds, matches, supports }
 import ./findings {
-  Criteria, Finding, Positive, all_pairs, applies_to, beats_chance, counts_by_patterns, crowd_for,
-  crowd_of, deserves_report, has_no_implied_rule, has_order, is_accounted_for, is_worthy, margin_of,
-  measure, ordered_columns, rewording_counts,
+  Criteria, Finding, Positive, has_no_implied_rule, is_accounted_for, is_worthy, ordered_columns,
 }
+import ./judging { best_wording, most_exceptions, patterns_to_judge }
 import ./patterns {
-  Pattern, Term, all_mirrored, covers, has_shape, is_rewording, rewording_has_shape,
-  rewording_is_covered,
+  Pattern, Term, covers, has_shape, is_rewording, rewording_has_shape, rewording_is_covered,
 }
 import ./rules {
   Rule, all_have_stems, candidate_has_shape, columns_rise, has_stem_of, is_candidate,
@@ -181,6 +178,8 @@ fn screen(
     not is_wanted(sorted, criteria, simpler, pattern) or result.has(pattern)
   }
 
+  // An allowance depends on how many pairs meet the conditions. The census has bounds on that for
+  // up to two terms, but three or more conditions have to be counted before they're looked up.
   if batch.all(pattern => pattern.size > 3) {
     var conditions = List<Pattern>()
     for pattern in parallel.filter(batch, pattern => not is_implied(simpler, pattern)) {
@@ -244,138 +243,13 @@ fn within_allowance(edit counts: Census, entries: [counting.Entry]) -> List<Patt
   within
 }
 
-// It's negative for a candidate that needn't be counted at all.
+// Returns how many pairs may match a candidate. It's negative if it needn't be counted at all.
 fn allowance_for(counts: Census, criteria: Criteria, simpler: [Ban], pattern: Pattern) -> Int {
   claim is_allowance(counts.sorted, criteria, simpler, pattern, result)
 
   if is_implied(simpler, pattern) { return -1 }
+
+  // A single term may be "No two rows", whose limit is on rows, so a limit on pairs could lose it.
+  // Nor would one save anything, since the census already has every single term's count.
   if pattern.size == 1 { Int.max_value() } else { most_exceptions(counts, criteria, pattern) }
-}
-
-// Returns a number that no qualifying rule which forbids this pattern has more exceptions than.
-fn most_exceptions(counts: Census, criteria: Criteria, forbidden: Pattern) -> Int {
-  proved require forbidden.size != 1
-  claim every at in 0..forbidden.size {
-    not is_worthy(counts.sorted, criteria, forbidden, at)
-      or counts.sorted.matches_of(forbidden) <= result
-  }
-
-  var most = -1, conditions = copy forbidden[1..]
-  for i, breach in forbidden {
-    invariant conditions == forbidden.without(max(i - 1, 0))
-    invariant every at in 0..i {
-      not is_worthy(counts.sorted, criteria, forbidden, at)
-        or counts.sorted.matches_of(forbidden) <= most
-    }
-
-    if i > 0 { conditions[i - 1] = forbidden[i - 1] }
-    proof any_term_may_be_last(counts.sorted, forbidden, i)
-    if rules.can_conclude(forbidden, breach) {
-      most = max(most, most_for_wording(counts, criteria, conditions, breach))
-    }
-  }
-
-  most
-}
-
-// A rule can't apply to more pairs than meet its conditions, which limits its support and
-// exceptions.
-fn most_for_wording(counts: Census, criteria: Criteria, conditions: [Term], breach: Term) -> Int {
-  proved require not conditions.is_empty()
-  claim if deserves_report(counts.sorted, criteria, conditions, breach) {
-    counts.sorted.violating(conditions, breach) <= result
-  }
-
-  spec violating = counts.sorted.violating(conditions, breach)
-  spec applicable = counts.sorted.supporting(conditions, breach) + violating
-  reach = most_pairs(counts, conditions)
-  proof counts_by_patterns(counts.sorted, conditions, breach)
-  if reach < criteria.min_support { return -1 }
-  allowed = criteria.allowance(reach)
-  prove applicable * criteria.max_exceptions.units <= reach * criteria.max_exceptions.units
-  if criteria.keep_coincidences { return allowed }
-  [first, second] = conditions else return allowed
-  prove conditions == [first, second]
-  min(allowed, chance.most_exceptions(counts, first, second, breach, reach))
-}
-
-fn most_pairs(counts: Census, pattern: [Term]) -> Int {
-  claim counts.sorted.matches_of(pattern) <= result
-
-  if pattern.size <= 2 { return counts.bounds(pattern).1 }
-  key = patterns.canonical(pattern)
-  proof rewording_counts(counts.sorted, key, pattern)
-  counts.bounds(key).1
-}
-
-// Returns the patterns whose counts `best_wording` looks up.
-fn patterns_to_judge(forbidden: Pattern) -> List<Pattern> {
-  var needed = List<Pattern>()
-  for wording in rules.wordings(forbidden) {
-    for rule in List.filled_by(wording.conditions.size, i => wording.parent(i)) + [wording] {
-      needed.push(rule.forbidden())
-      needed.push(rule.applicable())
-    }
-  }
-
-  needed
-}
-
-// The wordings of one pattern imply each other, so only the best supported is reported. They come
-// in the order of their columns, and the later wins a tie.
-fn best_wording(counts: Census, criteria: Criteria, forbidden: Pattern) -> Finding? {
-  claim is_best(counts.sorted, criteria, forbidden, result)
-
-  var best: Finding? = none
-  wordings = rules.wordings(forbidden)
-  for done, rule in wordings {
-    invariant if best is some(finding) {
-      finding.is_sound(counts.sorted, criteria) and finding.forbids(forbidden)
-    }
-
-    invariant every each in wordings[..done] {
-      not deserves_report(counts.sorted, criteria, each.conditions, each.breach)
-        or (best is some(finding)
-          and finding.supporting >= counts.sorted.supporting(each.conditions, each.breach))
-    }
-
-    finding = measure(counts, rule)
-    is_as_good = finding.supporting >= (best?.supporting else 0)
-    if is_as_good and qualifies(counts, criteria, finding) { best = finding }
-  }
-
-  prove every rule in wordings {
-    every at in 0..forbidden.size {
-      not rule.concludes(forbidden, at)
-        or is_as_worthy(counts.sorted, criteria, rule, forbidden, at)
-    }
-  } by {
-    if rule.concludes(forbidden, at) {
-      wording_is_as_worthy(counts.sorted, criteria, rule, forbidden, at)
-    }
-  }
-
-  best
-}
-
-fn qualifies(counts: Census, criteria: Criteria, finding: Finding) -> Bool {
-  proved require finding.is_exact(counts.sorted)
-  claim result
-    == deserves_report(counts.sorted, criteria, finding.rule.conditions, finding.rule.breach)
-
-  (rule, sorted) = (finding.rule, counts.sorted)
-
-  // Few pairs share a value in any column that has many values, even if every value is repeated.
-  // So for "it never repeats", the rows that repeat have to be few beside those that have a value.
-  (exceptions, total) = if rule.conditions.is_empty() and rule.breach.relation == :equal {
-    repeats = sorted.frequencies(rule.breach.column).repeats
-    proof known_rows(sorted, rule.breach.column)
-    (repeats, sorted.row_count - sorted.columns[rule.breach.column].missing_count)
-  } else {
-    (finding.violating, finding.applicable())
-  }
-
-  if finding.supporting < criteria.min_support { return false }
-  if exceptions > criteria.allowance(total) { return false }
-  criteria.keep_coincidences or chance.is_beaten_by(counts, finding)
 }

@@ -15,6 +15,9 @@ pub fn Rule.terms(self) -> Pattern { @conditions + [@breach] }
 
 pub fn Rule.columns(self) -> List<Size> { @terms().map(term => term.column) }
 
+// Returns whether the rule is "No two rows have the same X".
+pub fn Rule.forbids_repeats(self) -> Bool { @conditions.is_empty() and @breach.relation == :equal }
+
 // The pairs that break the rule.
 pub fn Rule.forbidden(self) -> Pattern {
   claim is_rewording(result, @conditions + [@breach])
