@@ -6,15 +6,15 @@ import cores
 import csv
 import io
 import system
-import ./blame
+import ./blame { Quota }
 import ./clearing { Cleared }
 import ./csv_worklist
 import ./discovery
-import ./findings { Criteria, Percent, Positive }
+import ./findings { Criteria, Finding, Percent, Positive }
 import ./json_report
 import ./notations { DateOrder, DecimalMark }
 import ./report
-import ./runs
+import ./runs { Sorted }
 import ./sheets
 import ./shortening { Width }
 import ./worklist { Worklist }
@@ -55,6 +55,15 @@ Options is cli.Cli {
   dates as "--dates"
   decimal as "--decimal"
   separator as "--separator"
+}
+
+fn Options.criteria(self) -> Criteria {
+  Criteria {
+    max_conditions: @max_conditions,
+    max_exceptions: @max_exceptions,
+    min_support: @min_support,
+    keep_coincidences: @keep_coincidences,
+  }
 }
 
 // A smaller file isn't worth starting cores for.
@@ -140,33 +149,66 @@ fn describe(problem: sheets.Problem, subject: Str) -> Text {
   }
 }
 
-fn analyze(sheet: sheets.Sheet, cleared: Cleared, options: Options) -> Text {
-  criteria = Criteria {
-    max_conditions: options.max_conditions,
-    max_exceptions: options.max_exceptions,
-    min_support: options.min_support,
-    keep_coincidences: options.keep_coincidences,
-  }
+// `text` goes to standard output, and each of the messages to standard error.
+data Output { text: Text, messages: List<Text> = [] }
 
-  sorted = runs.Sorted(sheet)
-  found = discovery.discover(sorted, criteria)
+fn analyze(sheet: sheets.Sheet, cleared: Cleared, options: Options) -> Output {
+  sorted = Sorted(sheet)
+  found = discovery.discover(sorted, options.criteria())
   shown = found[..min(options.top else found.size, found.size)]
   if options.worklist {
-    limit = options.records else worklist.usual_limit(sheet.row_count())
-    picked = blame.explain(sorted, shown, blame.Quota.all_or_none(limit), cleared.rows)
-    list = Worklist(picked, cleared.rows)
-    for message in csv_worklist.messages(sheet, list, limit, cleared.unmatched_lines) {
-      io.print_error(message)
-    }
+    make_worklist(sheet, sorted, shown, cleared, options)
+  } else {
+    make_report(sheet, sorted, shown, found.size, cleared, options)
+  }
+}
 
-    proof worklist.merged_is_true(list, sheet.columns, sheet.row_count(), picked, cleared.rows)
-    return csv_worklist.write(sheet, picked, list, cleared.rows)
+// `shown` is the top of a list of `found_count` findings.
+fn make_report(
+  sheet: sheets.Sheet,
+  sorted: Sorted,
+  shown: [Finding],
+  found_count: Size,
+  cleared: Cleared,
+  options: Options,
+) -> Output {
+  proved require are_findings_of(sheet, sorted, shown)
+
+  quota = if options.records is some(count) { Quota.exactly(count) } else { Quota {} }
+  explained = blame.explain(sorted, shown, quota, cleared.rows)
+  text = if options.json {
+    json_report.write(sheet, explained, found_count)
+  } else {
+    report.write(sheet, explained, found_count, options.cell_width)
   }
 
-  quota = if options.records is some(count) { blame.Quota.exactly(count) } else { blame.Quota {} }
-  explained = blame.explain(sorted, shown, quota, cleared.rows)
-  if options.json { return json_report.write(sheet, explained, found.size) }
-  report.write(sheet, explained, found.size, options.cell_width)
+  Output { text }
+}
+
+fn make_worklist(
+  sheet: sheets.Sheet,
+  sorted: Sorted,
+  shown: [Finding],
+  cleared: Cleared,
+  options: Options,
+) -> Output {
+  proved require are_findings_of(sheet, sorted, shown)
+
+  limit = options.records else worklist.usual_limit(sheet.row_count())
+  picked = blame.explain(sorted, shown, Quota.all_or_none(limit), cleared.rows)
+  list = Worklist(picked, cleared.rows)
+  proof worklist.merged_is_true(list, sheet.columns, sheet.row_count(), picked, cleared.rows)
+  Output {
+    text: csv_worklist.write(sheet, picked, list, cleared.rows),
+    messages: csv_worklist.messages(sheet, list, limit, cleared.unmatched_lines),
+  }
+}
+
+// `sorted` was made from this sheet, and the findings have its exact counts.
+spec fn are_findings_of(sheet: sheets.Sheet, sorted: Sorted, shown: [Finding]) -> Bool {
+  identical(sorted.columns, sheet.columns)
+    and sorted.row_count == sheet.row_count()
+    and every finding in shown { finding.is_exact(sorted) }
 }
 
 // Prints the message on standard error, with any control characters escaped, and returns the code.
@@ -179,7 +221,8 @@ fn main() -> u8 {
   sheet = load_table(options) catch e { return report_error(e.exit_code, e.message) }
   cleared = load_cleared(options, sheet) catch e { return report_error(e.exit_code, e.message) }
   output = analyze(sheet, cleared, options)
-  io.with_stdout(add => add(output)) catch e {
+  for message in output.messages { io.print_error(message) }
+  io.with_stdout(add => add(output.text)) catch e {
     return report_error(3, "the output is incomplete: {e.text()}")
   }
 
