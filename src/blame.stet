@@ -21,17 +21,25 @@ pub data Explained { finding: Finding, culprits: List<Culprit> }
 
 pub fn Explained.covered(self) -> Int { @culprits.sum(culprit => culprit.pairs) }
 
-// How many records to list: the usual number, or up to `extended` if that's enough for them to
-// meet the goal.
+// How many records to list. Records are picked up to the `usual` number, and then up to `extended`
+// until they meet the goal. If they never do, only the usual number are kept.
 pub data Quota { usual: Size = 10, extended: Size = 100, goal: Goal = :most }
   where usual <= extended
+
+pub fn Quota.exactly(count: Size) -> Quota { Quota { usual: count, extended: count } }
+
+// With a usual number of 0, no record is kept unless they account for every exception.
+pub fn Quota.all_or_none(limit: Size) -> Quota { Quota { usual: 0, extended: limit, goal: :all } }
 
 // How many of a rule's exceptions the records should account for.
 pub type Goal = most | all
 
-pub fn Quota.exactly(count: Size) -> Quota { Quota { usual: count, extended: count } }
-
-pub fn Quota.all_or_none(limit: Size) -> Quota { Quota { usual: 0, extended: limit, goal: :all } }
+fn Goal.needed(self, exceptions: Int) -> Int {
+  match self {
+    :most => exceptions / 2 + 1
+    :all => exceptions
+  }
+}
 
 // The counts and the records that a report gives for a rule are true of this table.
 pub spec fn Explained.is_true_of(self, columns: [Column], row_count: Int) -> Bool {
@@ -117,7 +125,7 @@ fn culprits(sorted: Sorted, forbidden: Pattern, quota: Quota, is_cleared: [Bool]
 
   counts = counting.count_partners(sorted, forbidden)
   exceptions = total(counts) / 2  // Each is in the counts of two rows.
-  needed = if quota.goal is :all { exceptions } else { exceptions / 2 + 1 }
+  needed = quota.goal.needed(exceptions)
   var left = Tally(counts), chosen = List<Culprit>(), covered = 0
   while chosen.size < quota.usual or (chosen.size < quota.extended and covered < needed) {
     invariant left.lists(sorted, chosen)
@@ -136,19 +144,30 @@ fn culprits(sorted: Sorted, forbidden: Pattern, quota: Quota, is_cleared: [Bool]
     covered += culprit.pairs
   }
 
+  // Picks beyond the usual number were only made to meet the goal. `all_or_none` relies on this.
   if covered < needed { chosen.truncate(quota.usual) }
   chosen
 }
 
-// How many exceptions each row has left. Each block of rows has a ceiling on the counts of those
-// that aren't cleared, and after all those ceilings, each has another for the rows that are.
-type Tally { counts: List<i32>, ceilings: List<i32>, is_set_aside: List<Bool> }
+// How many exceptions each row has left. Each block of rows has two ceilings: one on the counts of
+// its rows that aren't cleared, and one on those that are.
+type Tally {
+  counts: List<i32>,
+  uncleared_ceilings: List<i32>,
+  cleared_ceilings: List<i32>,
+  is_set_aside: List<Bool>,
+}
   claim @is_set_aside.size == @counts.size
   claim every row, count in @counts { count == 0 or not @is_set_aside[row] }
 
 fn Tally.new(take counts: List<i32>) -> Tally {
   ceilings = counts.chunks(block_rows).map(block => highest(block))
-  Tally { is_set_aside: List.filled(counts.size, false), counts, ceilings: ceilings + ceilings }
+  Tally {
+    is_set_aside: List.filled(counts.size, false),
+    counts,
+    uncleared_ceilings: ceilings,
+    cleared_ceilings: ceilings,
+  }
 }
 
 spec fn Tally.lists(self, sorted: Sorted, culprits: [Culprit]) -> Bool {
@@ -159,28 +178,41 @@ spec fn Tally.lists(self, sorted: Sorted, culprits: [Culprit]) -> Bool {
 // Of the rows that have the most, returns the first that isn't cleared, or else the first. Counts
 // only fall, so a ceiling is brought down only when it's the highest.
 fn Tally.worst_row(edit self, is_cleared: [Bool]) -> Size {
-  require not @ceilings.is_empty()  // A table with exceptions has rows.
+  require not @counts.is_empty()  // A table with exceptions has rows.
 
-  block_count = @ceilings.size / 2
   loop {
-    ceiling = highest(@ceilings)
-
-    // Every block may have this ceiling, as when one id is repeated all through the table, so the
-    // search goes on from the last that did.
-    var at: Size = 0
-    while @ceilings[at..].find(ceiling) is some(offset) {
-      at += offset
-      block = at % block_count
-      counts = counts_where(
-        @counts.chunk_up_to(block, block_rows),
-        is_cleared.chunk_up_to(block, block_rows),
-        at >= block_count,
-      )
-      @ceilings[at] = highest(counts)
-      if @ceilings[at] < ceiling { continue }
-      return block * block_rows + (counts.find(ceiling) else panic("it's one of them"))
-    }
+    top = max(highest(@uncleared_ceilings), highest(@cleared_ceilings))
+    worst = first_to_reach(top, edit @uncleared_ceilings, @counts, is_cleared, wanted: false)
+      else first_to_reach(top, edit @cleared_ceilings, @counts, is_cleared, wanted: true)
+    if worst is some(row) { return row }
   }
+}
+
+// Of the rows whose flag is the wanted one, returns the first whose count is `top`. On the way, it
+// brings down each ceiling of `top` that none of them reaches any more.
+fn first_to_reach(
+  top: i32,
+  edit ceilings: [i32],
+  counts: [i32],
+  flags: [Bool],
+  wanted: Bool,
+) -> Size? {
+  // Every block may have this ceiling, as when one id is repeated all through the table, so the
+  // search goes on from the last that did.
+  var block: Size = 0
+  while ceilings[block..].find(top) is some(offset) {
+    block += offset
+    kept = counts_where(
+      counts.chunk_up_to(block, block_rows),
+      flags.chunk_up_to(block, block_rows),
+      wanted,
+    )
+    ceilings[block] = highest(kept)
+    if ceilings[block] < top { continue }
+    return block * block_rows + (kept.find(top) else panic("it's one of them"))
+  }
+
+  none
 }
 
 // Returns a block's counts, with 0 for each row whose flag isn't the wanted one.
