@@ -126,7 +126,7 @@ fn culprits(sorted: Sorted, forbidden: Pattern, quota: Quota, is_cleared: [Bool]
   counts = counting.count_partners(sorted, forbidden)
   exceptions = total(counts) / 2  // Each is in the counts of two rows.
   needed = quota.goal.needed(exceptions)
-  var left = Tally(counts), chosen = List<Culprit>(), covered = 0
+  var left = Standings(counts), chosen = List<Culprit>(), covered = 0
   while chosen.size < quota.usual or (chosen.size < quota.extended and covered < needed) {
     invariant left.lists(sorted, chosen)
       and are_guilty(sorted.columns, sorted.row_count, forbidden, chosen)
@@ -151,7 +151,7 @@ fn culprits(sorted: Sorted, forbidden: Pattern, quota: Quota, is_cleared: [Bool]
 
 // How many exceptions each row has left. Each block of rows has two ceilings: one on the counts of
 // its rows that aren't cleared, and one on those that are.
-type Tally {
+type Standings {
   counts: List<i32>,
   uncleared_ceilings: List<i32>,
   cleared_ceilings: List<i32>,
@@ -160,9 +160,9 @@ type Tally {
   claim @is_set_aside.size == @counts.size
   claim every row, count in @counts { count == 0 or not @is_set_aside[row] }
 
-fn Tally.new(take counts: List<i32>) -> Tally {
+fn Standings.new(take counts: List<i32>) -> Standings {
   ceilings = counts.chunks(block_rows).map(block => highest(block))
-  Tally {
+  Standings {
     is_set_aside: List.filled(counts.size, false),
     counts,
     uncleared_ceilings: ceilings,
@@ -170,14 +170,14 @@ fn Tally.new(take counts: List<i32>) -> Tally {
   }
 }
 
-spec fn Tally.lists(self, sorted: Sorted, culprits: [Culprit]) -> Bool {
+spec fn Standings.lists(self, sorted: Sorted, culprits: [Culprit]) -> Bool {
   @is_set_aside.size == sorted.row_count
     and every row, is_aside in @is_set_aside { is_aside == is_listed(culprits, row) }
 }
 
 // Of the rows that have the most, returns the first that isn't cleared, or else the first. Counts
 // only fall, so a ceiling is brought down only when it's the highest.
-fn Tally.worst_row(edit self, is_cleared: [Bool]) -> Size {
+fn Standings.worst_row(edit self, is_cleared: [Bool]) -> Size {
   require not @counts.is_empty()  // A table with exceptions has rows.
 
   loop {
@@ -228,7 +228,7 @@ simd fn counts_where(counts: [i32], flags: [Bool], wanted: Bool) -> [i32; block_
 }
 
 // Finds the row's partners in its own run, which is where they all are, and sets it aside.
-fn Tally.accuse(
+fn Standings.accuse(
   edit self,
   sorted: Sorted,
   forbidden: Pattern,
@@ -253,7 +253,7 @@ fn Tally.accuse(
 
 // Takes away the row's exceptions. Its partner is the first of those that had the fewest of their
 // own, since that's the likeliest to be right.
-simd fn Tally.set_aside(edit self, row: Size, partners: [u32]) -> Culprit {
+simd fn Standings.set_aside(edit self, row: Size, partners: [u32]) -> Culprit {
   claim row < old @is_set_aside.size
     and @is_set_aside == (old @is_set_aside).with_item_at(row, true)
   claim result.row == row

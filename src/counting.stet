@@ -34,23 +34,25 @@ pub fn count_within(sorted: Sorted, entries: [Entry]) -> List<Int?> {
   }
 
   jobs = jobs_for(sorted, entries)
-  var open = List<Tally>()
-  for done, tallies in parallel.map(jobs, job => screen(sorted, job, entries)) {
-    invariant every tally in open { tally.is_for_short_runs(sorted, entries) }
+  var open = List<Subtotal>()
+  for done, subtotals in parallel.map(jobs, job => screen(sorted, job, entries)) {
+    invariant every subtotal in open { subtotal.is_for_short_runs(sorted, entries) }
     invariant every job in jobs[..done] {
       every position in job.positions { is_open_or_over(sorted, entries, open, position) }
     }
 
-    open.extend(tallies)
+    open.extend(subtotals)
   }
 
   prove every position in 0..entries.size { is_open_or_over(sorted, entries, open, position) }
 
   // Patterns with more orders take longer, so they're started first.
-  open.sort_by(tally => -entries[tally.position].pattern.count(term => term.relation.is_order()))
-  totals = parallel.map(open, tally => total_of(sorted, entries[tally.position], tally))
+  open.sort_by(
+    subtotal => -entries[subtotal.position].pattern.count(term => term.relation.is_order())
+  )
+  totals = parallel.map(open, subtotal => total_of(sorted, entries[subtotal.position], subtotal))
   var counts: List<Int?> = List.filled(entries.size, none)
-  for done, tally in open {
+  for done, subtotal in open {
     invariant every i, count in counts {
       count is none
         or (count == sorted.matches_of(entries[i].pattern) and not is_over(sorted, entries, i))
@@ -60,7 +62,9 @@ pub fn count_within(sorted: Sorted, entries: [Entry]) -> List<Int?> {
       counts[each.position] is not none or is_over(sorted, entries, each.position)
     }
 
-    if totals[done] <= entries[tally.position].allowance { counts[tally.position] = totals[done] }
+    if totals[done] <= entries[subtotal.position].allowance {
+      counts[subtotal.position] = totals[done]
+    }
   }
 
   counts
@@ -70,21 +74,21 @@ spec fn is_over(sorted: Sorted, entries: [Entry], position: Int) -> Bool {
   entries.get(position) is some(entry) and sorted.matches_of(entry.pattern) > entry.allowance
 }
 
-spec fn is_open_or_over(sorted: Sorted, entries: [Entry], open: [Tally], position: Int) -> Bool {
-  is_over(sorted, entries, position) or any tally in open { tally.position == position }
+spec fn is_open_or_over(sorted: Sorted, entries: [Entry], open: [Subtotal], position: Int) -> Bool {
+  is_over(sorted, entries, position) or any subtotal in open { subtotal.position == position }
 }
 
 // Adds the matches in long runs to those in short ones, but may stop once that's over the
 // allowance.
-fn total_of(sorted: Sorted, entry: Entry, tally: Tally) -> Int {
+fn total_of(sorted: Sorted, entry: Entry, subtotal: Subtotal) -> Int {
   spec exact = sorted.matches_of(entry.pattern)
-  claim if tally.has_short_runs(sorted, entry.pattern) {
+  claim if subtotal.has_short_runs(sorted, entry.pattern) {
     result == exact or entry.allowance < result <= exact
   }
 
   var no_partners = List<i32>()
-  limit = entry.allowance - tally.count
-  tally.count + long_runs.count(sorted, tally.lead, entry.pattern, limit, edit no_partners)
+  limit = entry.allowance - subtotal.count
+  subtotal.count + long_runs.count(sorted, subtotal.lead, entry.pattern, limit, edit no_partners)
 }
 
 // Entries that have the same lead, and so can share masks.
@@ -156,21 +160,21 @@ spec fn has_job(jobs: [Job], position: Int) -> Bool {
 }
 
 // An entry's matches so far.
-data Tally { position: Size, lead: Size, count: Int }
+data Subtotal { position: Size, lead: Size, count: Int }
 
-spec fn Tally.has_short_runs(self, sorted: Sorted, pattern: [Term]) -> Bool {
+spec fn Subtotal.has_short_runs(self, sorted: Sorted, pattern: [Term]) -> Bool {
   sorted.is_split_by(@lead, pattern)
     and @count == sorted.short_matches(@lead, without_lead(pattern, @lead))
 }
 
-spec fn Tally.is_for_short_runs(self, sorted: Sorted, entries: [Entry]) -> Bool {
+spec fn Subtotal.is_for_short_runs(self, sorted: Sorted, entries: [Entry]) -> Bool {
   entries.get(@position) is some(entry) and @has_short_runs(sorted, entry.pattern)
 }
 
 // Returns the job's entries that may be within their allowances, with their counts in short runs.
-fn screen(sorted: Sorted, job: Job, entries: [Entry]) -> List<Tally> {
+fn screen(sorted: Sorted, job: Job, entries: [Entry]) -> List<Subtotal> {
   proved require job.is_led(sorted, entries)
-  claim every tally in result { tally.is_for_short_runs(sorted, entries) }
+  claim every subtotal in result { subtotal.is_for_short_runs(sorted, entries) }
   claim every position in job.positions { is_open_or_over(sorted, entries, result, position) }
 
   wanted = job.positions.map(position => entries[position].pattern)
@@ -178,7 +182,7 @@ fn screen(sorted: Sorted, job: Job, entries: [Entry]) -> List<Tally> {
   sure = screening.sure_counts(sorted, job.lead, wanted, allowances)
   var budgets = copy allowances
   for i, count in sure { budgets[i] -= count }
-  var left = copy budgets, open = List<Tally>()
+  var left = copy budgets, open = List<Subtotal>()
   short_runs.spend(sorted, job.lead, wanted, edit left)
   for i, position in job.positions {
     invariant every earlier in job.positions[..i] {
@@ -187,7 +191,7 @@ fn screen(sorted: Sorted, job: Job, entries: [Entry]) -> List<Tally> {
 
     proof runs_have_all_matches(sorted, job.lead, wanted[i])
     if left[i] >= 0 {
-      open.push(Tally { position, lead: job.lead, count: budgets[i] - left[i] })
+      open.push(Subtotal { position, lead: job.lead, count: budgets[i] - left[i] })
     }
   }
 

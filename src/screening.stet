@@ -65,16 +65,16 @@ fn look(
   claim are_sure(sorted, lead, wanted, best)
 
   runs = sorted.runs[lead]
-  var open = List<Tally>(), table = Table {}, pairs_seen = 0
+  var open = List<LowerBound>(), table = Table {}, pairs_seen = 0
   for position, budget in budgets {
-    invariant every tally in open { tally.position < wanted.size and tally.count == 0 }
+    invariant every bound in open { bound.position < wanted.size and bound.count == 0 }
 
-    if best[position] <= budget < runs.pair_count { open.push(Tally { position, count: 0 }) }
+    if best[position] <= budget < runs.pair_count { open.push(LowerBound { position, count: 0 }) }
   }
 
   for index in 0..runs.long_count {
     invariant are_sure(sorted, lead, wanted, best)
-    invariant every tally in open { tally.is_sure(sorted, lead, wanted, index) }
+    invariant every bound in open { bound.is_sure(sorted, lead, wanted, index) }
 
     if open.is_empty() { break }
     run = runs.run(index)
@@ -82,27 +82,27 @@ fn look(
     groups = group_columns(
       sorted.columns,
       lead,
-      open.map(tally => wanted[tally.position]),
+      open.map(bound => wanted[bound.position]),
       run,
       band_count,
     )
-    for done, edit tally in open {
+    for done, edit bound in open {
       invariant are_sure(sorted, lead, wanted, best)
       invariant every i, each in open { each.is_sure(sorted, lead, wanted, index + Int(i < done)) }
 
       proof range_list_join(0, index + 1, runs.long_count)
-      tally.count += table.sure_count(sorted.columns, groups, lead, wanted[tally.position], run)
-      best[tally.position] = max(best[tally.position], tally.count)
+      bound.count += table.sure_count(sorted.columns, groups, lead, wanted[bound.position], run)
+      best[bound.position] = max(best[bound.position], bound.count)
     }
 
     // A pattern that's on course for under half its budget is left to be counted exactly.
     pairs_seen += pairs_among(run.size)
     is_fair_sample = pairs_seen >= runs.pair_count / 16
     share = F64(pairs_seen) / F64(runs.pair_count)
-    open.retain(tally => {
-      budget = budgets[tally.position]
-      tally.count <= budget
-        and not (is_fair_sample and F64(tally.count) < F64(budget) * share / 2.0)
+    open.retain(bound => {
+      budget = budgets[bound.position]
+      bound.count <= budget
+        and not (is_fair_sample and F64(bound.count) < F64(budget) * share / 2.0)
     })
   }
 }
@@ -134,7 +134,8 @@ fn sure_count(columns: [Column], groups: [Groups], lead: Size, pattern: [Term], 
   table.sure_count(columns, groups, lead, pattern, run)
 }
 
-data Tally { position: Size, count: Int }
+// How many matches the pattern at this position is sure to have in the runs seen so far.
+data LowerBound { position: Size, count: Int }
 
 // The rows of a class have equal values. Those of a band have lower ones than the next band's.
 data Groups { classes: List<RowMask> = [], bands: List<RowMask> = [] }

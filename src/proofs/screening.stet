@@ -1,6 +1,12 @@
 part of screening
 
-spec fn Tally.is_sure(self, sorted: Sorted, lead: Size, wanted: [[Term]], run_count: Int) -> Bool {
+spec fn LowerBound.is_sure(
+  self,
+  sorted: Sorted,
+  lead: Size,
+  wanted: [[Term]],
+  run_count: Int,
+) -> Bool {
   @position < wanted.size
     and lead < sorted.runs.size
     and @count <= sorted.runs[lead].matches_in(
