@@ -5,7 +5,7 @@ import ./columns { Column, block_rows }
 import ./counting
 import ./double_loop { breaks, code_at, holds, matches, pairs, relates, supports }
 import ./findings { Finding }
-import ./patterns { Pattern, Relation, Term }
+import ./patterns { Lead, Pattern, Relation, Term }
 import ./row_masks {
   all_rows, codes_in, has_row, is_rising, keep_between, picks_by, select, take_equal,
 }
@@ -301,7 +301,7 @@ simd fn total(counts: [i32]) -> Int {
 fn partners_of(
   columns: [Column],
   forbidden: Pattern,
-  lead: Size,
+  lead: Lead,
   run: [u32],
   row: Size,
 ) -> List<u32> {
@@ -340,9 +340,10 @@ fn partners_of(
 }
 
 // Unless the run is the whole table, its rows have the same value as this one in the lead column.
-spec fn shares_lead(columns: [Column], lead: Int, run: [u32], row: Int) -> Bool {
-  lead >= columns.size or every other in run {
-    relates(:equal, code_at(columns, lead, row), code_at(columns, lead, other))
+spec fn shares_lead(columns: [Column], lead: Lead, run: [u32], row: Int) -> Bool {
+  :column(i) = lead else return true
+  every other in run {
+    relates(:equal, code_at(columns, i, row), code_at(columns, i, other))
   }
 }
 

@@ -2,7 +2,7 @@
 // its equal columns, or in the whole table if it has none, since every other pair's bit would be 0.
 import parallel
 import ./long_runs
-import ./patterns { Pattern, Term, without_lead }
+import ./patterns { Lead, Pattern, Term, without_lead }
 import ./runs { Sorted, pairs_among, runs_have_all_matches }
 import ./screening
 import ./short_runs
@@ -92,7 +92,7 @@ fn total_of(sorted: Sorted, entry: Entry, subtotal: Subtotal) -> Int {
 }
 
 // Entries that have the same lead, and so can share masks.
-data Job { lead: Size, positions: List<Size> }
+data Job { lead: Lead, positions: List<Size> }
 
 // The patterns with no equal column are the most work, so they're shared among this many jobs.
 const whole_table_jobs = 4
@@ -102,31 +102,37 @@ fn jobs_for(sorted: Sorted, entries: [Entry]) -> List<Job> {
   claim every job in result { job.is_led(sorted, entries) }
   claim every position in 0..entries.size { has_job(result, position) }
 
-  var by_lead = List.filled(sorted.runs.size, List<Size>()), jobs = List<Job>()
+  var by_column = List.filled(sorted.columns.size, List<Size>()), in_whole_table = List<Size>()
   for position, entry in entries {
-    invariant every lead, positions in by_lead { are_led(sorted, entries, lead, positions) }
+    invariant every i, positions in by_column { are_led(sorted, entries, :column(i), positions) }
+    invariant are_led(sorted, entries, :whole_table, in_whole_table)
     invariant every earlier in 0..position {
-      any positions in by_lead { positions.has(earlier) }
+      in_whole_table.has(earlier) or any positions in by_column { positions.has(earlier) }
     }
 
-    lead = sorted.lead(entry.pattern)
-    by_lead[lead].push(position)
-    prove by_lead[lead].has(position)
+    match sorted.lead(entry.pattern) {
+      :column(i) => {
+        by_column[i].push(position)
+        prove by_column[i].has(position)
+      }
+      :whole_table => in_whole_table.push(position)
+    }
   }
 
-  for lead, positions in by_lead {
-    invariant every earlier in by_lead[..lead] {
+  var jobs = List<Job>()
+  for i, positions in by_column {
+    invariant every earlier in by_column[..i] {
       every position in earlier { has_job(jobs, position) }
     }
 
-    job_count = if lead == sorted.columns.size { whole_table_jobs } else { 1 }
-    jobs.append(shared_out(lead, positions, job_count))
+    jobs.append(shared_out(:column(i), positions, 1))
   }
 
-  jobs.sorted_by(job => -sorted.runs[job.lead].pair_count)
+  jobs.append(shared_out(:whole_table, in_whole_table, whole_table_jobs))
+  jobs.sorted_by(job => -sorted.runs_for(job.lead).pair_count)
 }
 
-fn shared_out(lead: Size, positions: [Size], job_count: Int) -> List<Job> {
+fn shared_out(lead: Lead, positions: [Size], job_count: Int) -> List<Job> {
   claim every job in result {
     job.lead == lead and every position in job.positions { positions.has(position) }
   }
@@ -143,7 +149,7 @@ fn shared_out(lead: Size, positions: [Size], job_count: Int) -> List<Job> {
   jobs
 }
 
-spec fn are_led(sorted: Sorted, entries: [Entry], lead: Size, positions: [Size]) -> Bool {
+spec fn are_led(sorted: Sorted, entries: [Entry], lead: Lead, positions: [Size]) -> Bool {
   every position in positions {
     position < entries.size and sorted.can_lead(lead, entries[position].pattern)
   }
@@ -160,7 +166,7 @@ spec fn has_job(jobs: [Job], position: Int) -> Bool {
 }
 
 // An entry's matches so far.
-data Subtotal { position: Size, lead: Size, count: Int }
+data Subtotal { position: Size, lead: Lead, count: Int }
 
 spec fn Subtotal.has_short_runs(self, sorted: Sorted, pattern: [Term]) -> Bool {
   sorted.is_split_by(@lead, pattern)

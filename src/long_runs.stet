@@ -7,7 +7,7 @@ import ./double_loop {
   splits_by_code, term_holds,
 }
 import ./grids { are_known_orders }
-import ./patterns { Term, without_lead }
+import ./patterns { Lead, Term, without_lead }
 import ./row_masks {
   RowMask, all_picked, all_rows, count_rows, counts_picked, each_row, is_mask_for, is_rising,
   picked, select,
@@ -30,7 +30,7 @@ fn Parts.sign(self) -> Int {
 
 // Two values are unequal if they're known and aren't equal. So a pattern's count is a sum of counts
 // that have no such term, some of them taken away.
-fn signed_parts(_columns: [Column], pattern: [Term], lead: Size) -> List<Parts> {
+fn signed_parts(_columns: [Column], pattern: [Term], lead: Lead) -> List<Parts> {
   claim is_sum_for(_columns, result, without_lead(pattern, lead))
 
   var sum: List<Parts> = [Parts {}]
@@ -71,12 +71,12 @@ fn Parts.with_term(self, term: Term) -> List<Parts> {
 
 // Returns how many pairs match, or else some number that's over `limit`. Unless `partners` is
 // empty, it has an entry for each of the table's rows, which gains the number of that row's pairs.
-pub fn count(sorted: Sorted, lead: Size, pattern: [Term], limit: Int, edit partners: [i32]) -> Int {
+pub fn count(sorted: Sorted, lead: Lead, pattern: [Term], limit: Int, edit partners: [i32]) -> Int {
   spec terms = without_lead(pattern, lead)
   spec exact = sorted.long_matches(lead, terms)
   claim result == exact or limit < result <= exact
 
-  (runs, sum) = (sorted.runs[lead], signed_parts(sorted.columns, pattern, lead))
+  (runs, sum) = (sorted.runs_for(lead), signed_parts(sorted.columns, pattern, lead))
   var total = 0
   for index in 0..runs.long_count {
     invariant total == runs.matches_in(sorted.columns, terms, 0, index)

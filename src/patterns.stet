@@ -25,10 +25,14 @@ pub type Pattern = List<Term>
 
 pub fn Term.mirrored(self) -> Term { Term { column: @column, relation: @relation.mirrored() } }
 
-// All the pairs of a run have equal values in its column, so that needn't be compared.
-pub fn Term.is_given(self, lead: Size) -> Bool { @column == lead and @relation == :equal }
+// Says which runs a pattern is looked for in: those of a column where it needs equal values, or
+// else the one run that has every row.
+pub type Lead = column(Size) | whole_table
 
-pub spec fn without_lead(terms: [Term], lead: Size) -> [Term] {
+// All the pairs of a run have equal values in its column, so that needn't be compared.
+pub fn Term.is_given(self, lead: Lead) -> Bool { lead == :column(@column) and @relation == :equal }
+
+pub spec fn without_lead(terms: [Term], lead: Lead) -> [Term] {
   terms.filter(term => not term.is_given(lead))
 }
 

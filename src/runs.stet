@@ -4,10 +4,10 @@ import parallel
 import ./codes { Codes, more_rows_with, rows_with, two_rows_with }
 import ./columns { Column, are_in_table, padding_has_no_rows }
 import ./double_loop {
-  breaks, code_at, count_among, count_kept, holds, matches, number_of_pairs, pairs, supports,
+  breaks, count_among, count_kept, holds, matches, number_of_pairs, pairs, supports,
 }
 import ./frequencies { Frequencies }
-import ./patterns { Term, without_lead }
+import ./patterns { Lead, Term, without_lead }
 import ./row_masks { is_rising }
 import ./sheets { Sheet }
 
@@ -221,42 +221,58 @@ fn index_of(repeated: [u32], take places: List<u32>) -> Codes {
   index
 }
 
-// A table with the runs of each column, and after those, one run that has every row.
+// A table with the runs of each column, and one run that has every row.
 pub type Sorted {
   pub readonly columns: [Column],
   pub readonly row_count: Size,
-  pub readonly runs: List<Runs>,
+  pub readonly column_runs: List<Runs>,
+  whole_table: Runs,
 }
-  claim @runs.size == @columns.size + 1
-  claim every i, column in @columns { column.row_count == @row_count and @runs[i].groups(column) }
-  claim every i, column in @columns { @runs[i].frequencies.are_of(column) }
-  claim @runs[@columns.size].count() == 1
-  claim @runs[@columns.size].members(0) == range_list(0, @row_count)
-  claim every runs in @runs { are_in_table(@columns, runs.rows) }
+  claim @column_runs.size == @columns.size
+  claim every i, column in @columns {
+    column.row_count == @row_count and @column_runs[i].groups(column)
+  }
+  claim every i, column in @columns { @column_runs[i].frequencies.are_of(column) }
+  claim @whole_table.count() == 1
+  claim @whole_table.members(0) == range_list(0, @row_count)
+  claim are_in_table(@columns, @whole_table.rows)
+  claim every runs in @column_runs { are_in_table(@columns, runs.rows) }
 
 pub fn Sorted.new(sheet: Sheet, short_size: ShortSize = max_short_size) -> Sorted {
   require sheet.columns.all(column => column.row_count == sheet.row_count())
   claim identical(result.columns, sheet.columns) and result.row_count == sheet.row_count()
 
   row_count = sheet.row_count()
-  runs = parallel.filled_by(sheet.columns.size + 1, i => {
-    if sheet.columns.get(i) is some(column) { return sort_column(column, short_size) }
-    runs_of(List.filled_by(row_count, row => u32(row)), [0, u32(row_count)], short_size)
-  })
+  every_row = parallel.filled_by(row_count, row => u32(row))
+  Sorted {
+    columns: sheet.columns,
+    row_count,
+    column_runs: parallel.map(sheet.columns, column => sort_column(column, short_size)),
+    whole_table: runs_of(every_row, [0, u32(row_count)], short_size),
+  }
+}
 
-  Sorted { columns: sheet.columns, row_count, runs }
+pub fn Sorted.runs_for(self, lead: Lead) -> read Runs {
+  match lead {
+    :column(i) => @column_runs[i]
+    :whole_table => @whole_table
+  }
+}
+
+pub spec fn Sorted.has_lead(self, lead: Lead) -> Bool {
+  if lead is :column(i) { i < @columns.size } else { true }
 }
 
 pub fn Sorted.frequencies(self, column: Size) -> Frequencies {
   require column < @columns.size
   claim result.are_of(@columns[column])
 
-  @runs[column].frequencies
+  @column_runs[column].frequencies
 }
 
-pub spec fn Sorted.can_lead(self, lead: Size, pattern: [Term]) -> Bool {
+pub spec fn Sorted.can_lead(self, lead: Lead, pattern: [Term]) -> Bool {
   pattern.all(term => term.column < @columns.size)
-    and (lead == @columns.size or any term in pattern { term.is_given(lead) })
+    and (lead is :whole_table or any term in pattern { term.is_given(lead) })
 }
 
 // How many of the table's pairs match a pattern, by the plain double loop.
@@ -279,26 +295,28 @@ pub spec fn Sorted.violating(self, conditions: [Term], breach: Term) -> Int {
 }
 
 // The pairs in the lead's short runs that match the pattern, and those in its long runs.
-pub spec fn Sorted.short_matches(self, lead: Size, pattern: [Term]) -> Int {
-  runs = @runs.get(lead) else return 0
+pub spec fn Sorted.short_matches(self, lead: Lead, pattern: [Term]) -> Int {
+  if not @has_lead(lead) { return 0 }
+  runs = @runs_for(lead)
   runs.matches_in(@columns, pattern, runs.long_count, runs.count())
 }
 
-pub spec fn Sorted.long_matches(self, lead: Size, pattern: [Term]) -> Int {
-  runs = @runs.get(lead) else return 0
+pub spec fn Sorted.long_matches(self, lead: Lead, pattern: [Term]) -> Int {
+  if not @has_lead(lead) { return 0 }
+  runs = @runs_for(lead)
   runs.matches_in(@columns, pattern, 0, runs.long_count)
 }
 
 // Returns which runs to search for a pattern: those with the fewest pairs that hold all its
 // matches.
-pub fn Sorted.lead(self, pattern: [Term]) -> Size {
+pub fn Sorted.lead(self, pattern: [Term]) -> Lead {
   require pattern.all(term => term.column < @columns.size)
   claim @can_lead(result, pattern)
 
-  var lead = @columns.size
+  var lead = Lead.whole_table, fewest = @whole_table.pair_count
   for term in pattern {
-    if term.relation == :equal and @runs[term.column].pair_count <= @runs[lead].pair_count {
-      lead = term.column
+    if term.relation == :equal and @column_runs[term.column].pair_count <= fewest {
+      (lead, fewest) = (:column(term.column), @column_runs[term.column].pair_count)
     }
   }
 
@@ -306,20 +324,21 @@ pub fn Sorted.lead(self, pattern: [Term]) -> Size {
 }
 
 // Returns the lead's run that has this row, or no rows if it's in none.
-pub fn Sorted.run_with(self, lead: Size, row: Size) -> [u32] {
+pub fn Sorted.run_with(self, lead: Lead, row: Size) -> [u32] {
   claim @is_run_with(lead, row, result) and is_rising(result)
 
-  runs = @runs[lead]
-  column = @columns.get(lead) else return runs.run(0)
+  :column(i) = lead else return @whole_table.run(0)
+  (runs, column) = (@column_runs[i], @columns[i])
   proof unfold runs.groups(column)
   code = column.codes.at(row)
   run = if runs.count() > 0 { runs.run(runs.index_of.at(code)) } else { runs.rows[..0] }
   if run.first() is some(first) and column.codes.at(first) == code { run } else { run[..0] }
 }
 
-pub spec fn Sorted.is_run_with(self, lead: Int, row: Int, run: [u32]) -> Bool {
-  if not (0 <= lead < @columns.size) { return run == range_list(0, @row_count) }
-  code = code_at(@columns, lead, row)
-  rows = rows_with(@columns[lead].codes, code, @row_count)
+pub spec fn Sorted.is_run_with(self, lead: Lead, row: Int, run: [u32]) -> Bool {
+  :column(i) = lead else return run == range_list(0, @row_count)
+  column = @columns.get(i) else return false
+  code = column.codes.code(row)
+  rows = rows_with(column.codes, code, @row_count)
   (code != 0 and run == rows) or (run.is_empty() and (code == 0 or rows.size < 2))
 }

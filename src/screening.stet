@@ -9,7 +9,7 @@ import ./double_loop {
   both_are_pairs, both_within, count_among, count_both_ways, fewer_pairs, holds, term_holds,
   ways_of_holding,
 }
-import ./patterns { Relation, Term, without_lead }
+import ./patterns { Lead, Relation, Term, without_lead }
 import ./proofs/lattice {
   Dimension, cell_sum, divides, divides_twice, histogram_tallies, is_complete, is_histogram,
   is_summed, item, line_sum, place_of, reaches, reaches_last, sums_next_axis, tallies, volume,
@@ -25,8 +25,8 @@ part proofs/screening
 
 // A few bands are enough for most patterns, and the rest get a closer look. With no equal column,
 // there's one more column to cut into bands, so the first look is coarser still.
-fn band_counts(sorted: Sorted, lead: Size) -> List<Int> {
-  if lead == sorted.columns.size { [2, 4, 16] } else { [4, 12] }
+fn band_counts(lead: Lead) -> List<Int> {
+  if lead is :whole_table { [2, 4, 16] } else { [4, 12] }
 }
 
 // Rows with any further value are left out, which can only lower the count.
@@ -34,19 +34,17 @@ const max_classes = 64
 
 // Returns a number for each pattern that its matches in the long runs are at least. It stops
 // looking once that's over the pattern's budget.
-pub fn sure_counts(sorted: Sorted, lead: Size, wanted: [[Term]], budgets: [Int]) -> List<Int> {
+pub fn sure_counts(sorted: Sorted, lead: Lead, wanted: [[Term]], budgets: [Int]) -> List<Int> {
   require budgets.size == wanted.size
   claim are_sure(sorted, lead, wanted, result)
 
   var best = List.filled(wanted.size, 0)
-  for band_count in band_counts(sorted, lead) {
-    look(sorted, lead, wanted, budgets, band_count, edit best)
-  }
+  for band_count in band_counts(lead) { look(sorted, lead, wanted, budgets, band_count, edit best) }
 
   best
 }
 
-pub spec fn are_sure(sorted: Sorted, lead: Size, wanted: [[Term]], counts: [Int]) -> Bool {
+pub spec fn are_sure(sorted: Sorted, lead: Lead, wanted: [[Term]], counts: [Int]) -> Bool {
   counts.size == wanted.size and every i, pattern in wanted {
     0 <= counts[i] <= sorted.long_matches(lead, without_lead(pattern, lead))
   }
@@ -55,7 +53,7 @@ pub spec fn are_sure(sorted: Sorted, lead: Size, wanted: [[Term]], counts: [Int]
 // Looks at the patterns that are still in doubt with this many bands, and raises their best counts.
 fn look(
   sorted: Sorted,
-  lead: Size,
+  lead: Lead,
   wanted: [[Term]],
   budgets: [Int],
   band_count: Int,
@@ -64,7 +62,7 @@ fn look(
   proved require are_sure(sorted, lead, wanted, best)
   claim are_sure(sorted, lead, wanted, best)
 
-  runs = sorted.runs[lead]
+  runs = sorted.runs_for(lead)
   var open = List<LowerBound>(), table = Table {}, pairs_seen = 0
   for position, budget in budgets {
     invariant every bound in open { bound.position < wanted.size and bound.count == 0 }
@@ -114,19 +112,19 @@ pub fn close_counts(sorted: Sorted, wanted: [[Term]]) -> List<Int> {
   claim every i, pattern in wanted {
     result[i] <= count_among(
       sorted.columns,
-      without_lead(pattern, sorted.columns.size),
+      without_lead(pattern, :whole_table),
       range_list(0, sorted.row_count),
     )
   }
 
-  lead = sorted.columns.size
-  runs = sorted.runs[lead]
+  lead = Lead.whole_table
+  runs = sorted.runs_for(lead)
   if runs.long_count == 0 { return List.filled(wanted.size, 0) }
   groups = group_columns(sorted.columns, lead, wanted, runs.run(0), 10)
   parallel.map(wanted, pattern => sure_count(sorted.columns, groups, lead, pattern, runs.run(0)))
 }
 
-fn sure_count(columns: [Column], groups: [Groups], lead: Size, pattern: [Term], run: [u32]) -> Int {
+fn sure_count(columns: [Column], groups: [Groups], lead: Lead, pattern: [Term], run: [u32]) -> Int {
   proved require are_grouped(columns, groups, run)
   claim result <= count_among(columns, without_lead(pattern, lead), run)
 
@@ -146,7 +144,7 @@ fn Groups.for_relation(self, relation: Relation) -> [RowMask] {
 
 fn group_columns(
   columns: [Column],
-  lead: Size,
+  lead: Lead,
   wanted: [[Term]],
   run: [u32],
   band_count: Int,
@@ -159,7 +157,7 @@ fn group_columns(
     for term in pattern {
       if term.relation is not :equal {
         needs_bands[term.column] = true
-      } else if term.column != lead {
+      } else if not term.is_given(lead) {
         needs_classes[term.column] = true
       }
     }
@@ -253,7 +251,7 @@ fn Table.sure_count(
   edit self,
   columns: [Column],
   groups: [Groups],
-  lead: Size,
+  lead: Lead,
   pattern: [Term],
   run: [u32],
 ) -> Int {

@@ -18,7 +18,7 @@ fn both_counts(spreads: [Int]) -> List<(Int, Int)> {
   List.filled_by(all.size, i => {
     // A budget that every pair of the runs would fit in isn't screened.
     lead = sorted.lead(all[i])
-    budget = min(counts[i], sorted.runs[lead].pair_count - 1)
+    budget = min(counts[i], sorted.runs_for(lead).pair_count - 1)
     (counts[i], sure_counts(sorted, lead, [all[i][..]], [budget])[0])
   })
 }

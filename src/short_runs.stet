@@ -1,7 +1,7 @@
 // Counts the pairs in short runs that match patterns, by combining the masks of each tile.
 import ./bit_count { count_bits }
 import ./double_loop { term_holds }
-import ./patterns { Term, without_lead }
+import ./patterns { Lead, Term, without_lead }
 import ./row_masks { each_row, ones_from }
 import ./runs { Sorted }
 import ./tiles { Mask, Need, Slots, Tile, is_needed, mask_words, term_slot }
@@ -12,14 +12,14 @@ part proofs/short_runs
 data Probe { position: u32, start: u32, end: u32, has_order: Bool, budget: Int }
 
 // Takes the number of each pattern's matches off its budget, but may stop once that's negative.
-pub fn spend(sorted: Sorted, lead: Size, wanted: [[Term]], edit budgets: [Int]) {
+pub fn spend(sorted: Sorted, lead: Lead, wanted: [[Term]], edit budgets: [Int]) {
   require budgets.size == wanted.size
   claim every i, pattern in wanted {
     exact = (old budgets)[i] - sorted.short_matches(lead, without_lead(pattern, lead))
     budgets[i] == exact or exact <= budgets[i] < 0
   }
 
-  runs = sorted.runs[lead]
+  runs = sorted.runs_for(lead)
   if runs.long_count == runs.count() { return }
   var (probes, terms) = probes_for(wanted, budgets, lead)
   slots = terms.map(Slots.of)
@@ -54,7 +54,7 @@ pub fn spend(sorted: Sorted, lead: Size, wanted: [[Term]], edit budgets: [Int]) 
 }
 
 // Returns a probe for each pattern that has some budget, and the list of their terms.
-fn probes_for(wanted: [[Term]], budgets: [Int], lead: Size) -> (List<Probe>, List<Term>) {
+fn probes_for(wanted: [[Term]], budgets: [Int], lead: Lead) -> (List<Probe>, List<Term>) {
   require budgets.size == wanted.size
   claim every i, budget in budgets { budget < 0 or has_probe(result.0, i) }
   claim every probe in result.0 { probe.is_new_for(wanted, budgets, lead, result.1) }
@@ -193,10 +193,10 @@ simd fn count_tile(tile: Tile, slots: [Slots], edit probes: [Probe], _terms: [Te
 }
 
 // Adds to each row's entry the number of rows that it makes a matching pair with.
-pub simd fn add_partners(sorted: Sorted, lead: Size, pattern: [Term], edit partners: [i32]) {
+pub simd fn add_partners(sorted: Sorted, lead: Lead, pattern: [Term], edit partners: [i32]) {
   terms = pattern.filter(term => not term.is_given(lead))
   (slots, has_order) = (terms.map(Slots.of), terms.any(term => term.relation.is_order()))
-  var tile = Tile(sorted.columns, sorted.runs[lead])
+  var tile = Tile(sorted.columns, sorted.runs_for(lead))
   var needs = List.filled(sorted.columns.size, Need.nothing)
   add_needs(edit needs, terms)
   while tile.advance(needs) {

@@ -13,7 +13,9 @@ fn expected_bit(relation: Relation, first: Int?, second: Int?) -> Bool {
 fn check_tiles(grid: Grid) {
   sheet = sheet_of(grid, 2)
   sorted = Sorted(sheet)
-  var tile = Tile(sheet.columns, sorted.runs[0]), seen = Set<(u32, u32)>(), wrong_bits = 0
+  var tile = Tile(sheet.columns, sorted.runs_for(:column(0)))
+  var seen = Set<(u32, u32)>()
+  var wrong_bits = 0
   while tile.advance([:nothing, :order]) {
     for bit in 0..mask_words * 64 {
       var first: Int? = none, second: Int? = none
@@ -32,7 +34,7 @@ fn check_tiles(grid: Grid) {
     }
   }
 
-  expect wrong_bits == 0 and seen.size == sorted.runs[0].pair_count
+  expect wrong_bits == 0 and seen.size == sorted.runs_for(:column(0)).pair_count
 }
 
 test "each bit says how its pair compares, around the edges of words, tiles and stretches" {

@@ -7,7 +7,7 @@ spec fn is_new(row: Int, above: [Culprit], other: Int) -> Bool {
 proof fn conflicts_are_in_run(
   sorted: Sorted,
   forbidden: [Term],
-  lead: Size,
+  lead: Lead,
   run: [u32],
   row: Int,
   above: [Culprit],
@@ -21,12 +21,12 @@ proof fn conflicts_are_in_run(
     .filter(other => matches(sorted.columns, forbidden, row, other))
     .count(other => is_new(row, above, other))
 
-  if lead < sorted.columns.size {
-    code = code_at(sorted.columns, lead, row)
-    rows = rows_with(sorted.columns[lead].codes, code, sorted.row_count)
+  if lead is :column(i) {
+    code = code_at(sorted.columns, i, row)
+    rows = rows_with(sorted.columns[i].codes, code, sorted.row_count)
     prove every other in 0..sorted.row_count {
       if matches(sorted.columns, forbidden, row, other) {
-        code != 0 and sorted.columns[lead].codes.code(other) == code
+        code != 0 and sorted.columns[i].codes.code(other) == code
       }
     }
 
@@ -35,7 +35,7 @@ proof fn conflicts_are_in_run(
     )
     if conflicts.first() is some(other) {
       prove other != row and matches(sorted.columns, forbidden, row, other)
-      two_rows_with(sorted.columns[lead].codes, sorted.row_count, row, other)
+      two_rows_with(sorted.columns[i].codes, sorted.row_count, row, other)
     }
   }
 }

@@ -26,15 +26,14 @@ spec fn pairs_within(bounds: [u32], count: Int) -> Int {
 }
 
 // Within a run, the equality in its own column can be left out of a pattern.
-pub proof fn lead_is_given(sorted: Sorted, lead: Size, pattern: [Term], index: Int) {
+pub proof fn lead_is_given(sorted: Sorted, lead: Lead, pattern: [Term], index: Int) {
   require sorted.can_lead(lead, pattern)
 
-  spec (run, rest) = (sorted.runs[lead].members(index), without_lead(pattern, lead))
+  spec (run, rest) = (sorted.runs_for(lead).members(index), without_lead(pattern, lead))
   claim count_among(sorted.columns, rest, run) == count_among(sorted.columns, pattern, run)
 
-  if lead < sorted.columns.size and not run.is_empty() {
-    column = sorted.columns[lead]
-    unfold sorted.runs[lead].groups(column)
+  if lead is :column(i) and not run.is_empty() {
+    unfold sorted.column_runs[i].groups(sorted.columns[i])
   }
 
   prove every a in run {
@@ -44,17 +43,17 @@ pub proof fn lead_is_given(sorted: Sorted, lead: Size, pattern: [Term], index: I
   }
 }
 
-pub spec fn Sorted.is_split_by(self, lead: Size, pattern: [Term]) -> Bool {
+pub spec fn Sorted.is_split_by(self, lead: Lead, pattern: [Term]) -> Bool {
   rest = without_lead(pattern, lead)
   @matches_of(pattern) == @short_matches(lead, rest) + @long_matches(lead, rest)
 }
 
 // All of a pattern's matches are within the runs of its lead.
-pub proof fn runs_have_all_matches(sorted: Sorted, lead: Size, pattern: [Term]) {
+pub proof fn runs_have_all_matches(sorted: Sorted, lead: Lead, pattern: [Term]) {
   require sorted.can_lead(lead, pattern)
   claim sorted.is_split_by(lead, pattern)
 
-  (runs, rest) = (sorted.runs[lead], without_lead(pattern, lead))
+  (runs, rest) = (sorted.runs_for(lead), without_lead(pattern, lead))
   prove every index in 0..runs.count() {
     count_among(sorted.columns, rest, runs.members(index))
       == count_among(sorted.columns, pattern, runs.members(index))
@@ -62,7 +61,7 @@ pub proof fn runs_have_all_matches(sorted: Sorted, lead: Size, pattern: [Term]) 
     lead_is_given(sorted, lead, pattern, index)
   }
 
-  if lead < sorted.columns.size { all_runs(sorted, lead, pattern) }
+  if lead is :column(i) { all_runs(sorted, i, pattern) }
 }
 
 spec fn run_of(runs: Runs, column: Column, row: Int) -> Int {
@@ -71,11 +70,11 @@ spec fn run_of(runs: Runs, column: Column, row: Int) -> Int {
 
 proof fn match_is_in_run(sorted: Sorted, lead: Size, pattern: [Term], one: Int, other: Int) {
   require lead < sorted.columns.size,
-    sorted.can_lead(lead, pattern),
+    sorted.can_lead(:column(lead), pattern),
     0 <= one < other < sorted.row_count
   require matches(sorted.columns, pattern, one, other)
 
-  spec (runs, column) = (sorted.runs[lead], sorted.columns[lead])
+  spec (runs, column) = (sorted.column_runs[lead], sorted.columns[lead])
   claim column.codes.code(one) == column.codes.code(other)
     and run_of(runs, column, one) < runs.count()
   claim runs.code_of(column, run_of(runs, column, one)) == column.codes.code(one)
@@ -106,15 +105,23 @@ spec fn is_match_before(
 
 proof fn first_runs(sorted: Sorted, lead: Size, pattern: [Term], end: Int) {
   require lead < sorted.columns.size,
-    sorted.can_lead(lead, pattern),
-    0 <= end <= sorted.runs[lead].count()
-  claim sorted.runs[lead].matches_in(sorted.columns, pattern, 0, end)
+    sorted.can_lead(:column(lead), pattern),
+    0 <= end <= sorted.column_runs[lead].count()
+  claim sorted.column_runs[lead].matches_in(sorted.columns, pattern, 0, end)
     == pairs(range_list(0, sorted.row_count)).count(
-      pair => is_match_before(sorted, sorted.runs[lead], sorted.columns[lead], pattern, end, pair)
+      pair => is_match_before(
+        sorted,
+        sorted.column_runs[lead],
+        sorted.columns[lead],
+        pattern,
+        end,
+        pair,
+      )
     )
 
   if end == 0 { return }
-  (runs, column, all) = (sorted.runs[lead], sorted.columns[lead], range_list(0, sorted.row_count))
+  (runs, column, all) =
+    (sorted.column_runs[lead], sorted.columns[lead], range_list(0, sorted.row_count))
   (codes, code) = (column.codes, runs.code_of(column, end - 1))
   first_runs(sorted, lead, pattern, end - 1)
   prove runs.members(end - 1) == rows_with(codes, code, sorted.row_count)
@@ -137,11 +144,15 @@ proof fn first_runs(sorted: Sorted, lead: Size, pattern: [Term], end: Int) {
 }
 
 proof fn all_runs(sorted: Sorted, lead: Size, pattern: [Term]) {
-  require lead < sorted.columns.size, sorted.can_lead(lead, pattern)
-  claim sorted.runs[lead].matches_in(sorted.columns, pattern, 0, sorted.runs[lead].count())
-    == sorted.matches_of(pattern)
+  require lead < sorted.columns.size, sorted.can_lead(:column(lead), pattern)
+  claim sorted.column_runs[lead].matches_in(
+    sorted.columns,
+    pattern,
+    0,
+    sorted.column_runs[lead].count(),
+  ) == sorted.matches_of(pattern)
 
-  (runs, column) = (sorted.runs[lead], sorted.columns[lead])
+  (runs, column) = (sorted.column_runs[lead], sorted.columns[lead])
   first_runs(sorted, lead, pattern, runs.count())
   pairs_rise(0, sorted.row_count)
   prove every pair in pairs(range_list(0, sorted.row_count)) {
@@ -154,19 +165,20 @@ proof fn all_runs(sorted: Sorted, lead: Size, pattern: [Term]) {
   }
 }
 
-pub proof fn run_rises(sorted: Sorted, lead: Int, index: Int) {
-  require 0 <= lead < sorted.runs.size
-  claim is_rising(sorted.runs[lead].members(index))
+pub proof fn run_rises(sorted: Sorted, lead: Lead, index: Int) {
+  require sorted.has_lead(lead)
+  claim is_rising(sorted.runs_for(lead).members(index))
 
-  if lead < sorted.columns.size { unfold sorted.runs[lead].groups(sorted.columns[lead]) }
+  if lead is :column(i) { unfold sorted.column_runs[i].groups(sorted.columns[i]) }
 }
 
 pub proof fn equal_pairs_are_in_runs(sorted: Sorted, column: Size) {
   require column < sorted.columns.size
-  claim sorted.matches_of([Term { column, relation: :equal }]) == sorted.runs[column].pair_count
+  claim sorted.matches_of([Term { column, relation: :equal }])
+    == sorted.column_runs[column].pair_count
 
-  (runs, pattern) = (sorted.runs[column], [Term { column, relation: :equal }])
-  runs_have_all_matches(sorted, column, pattern)
+  (runs, pattern) = (sorted.column_runs[column], [Term { column, relation: :equal }])
+  runs_have_all_matches(sorted, :column(column), pattern)
   every_pair_matches(sorted.columns, runs, runs.count())
 }
 

@@ -3,18 +3,14 @@ part of screening
 spec fn LowerBound.is_sure(
   self,
   sorted: Sorted,
-  lead: Size,
+  lead: Lead,
   wanted: [[Term]],
   run_count: Int,
 ) -> Bool {
   @position < wanted.size
-    and lead < sorted.runs.size
-    and @count <= sorted.runs[lead].matches_in(
-      sorted.columns,
-      without_lead(wanted[@position], lead),
-      0,
-      run_count,
-    )
+    and sorted.has_lead(lead)
+    and @count <= sorted.runs_for(lead)
+      .matches_in(sorted.columns, without_lead(wanted[@position], lead), 0, run_count)
 }
 
 // What the groups are.

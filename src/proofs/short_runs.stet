@@ -13,7 +13,7 @@ spec fn Probe.is_new_for(
   self,
   wanted: [[Term]],
   budgets: [Int],
-  lead: Size,
+  lead: Lead,
   terms: [Term],
 ) -> Bool {
   @position < min(wanted.size, budgets.size)
