@@ -42,7 +42,7 @@ pub fn Census.new(sorted: Sorted, longest: Size) -> Census {
   prove every i in 0..width {
     known = sorted.row_count - sorted.columns[i].missing_count
     count_one(sorted, i, :known) == known * (known - 1) / 2
-      and count_one(sorted, i, :equal) == sorted.column_runs[i].pair_count
+      and count_one(sorted, i, :equal) == sorted.by_column[i].runs.pair_count
   } by {
     counts_of_column(sorted, i)
   }
@@ -50,7 +50,7 @@ pub fn Census.new(sorted: Sorted, longest: Size) -> Census {
   var census = Census {
     sorted,
     known: sorted.columns.map(column => pairs_among(sorted.row_count - column.missing_count)),
-    equal: List.filled_by(width, i => sorted.column_runs[i].pair_count),
+    equal: List.filled_by(width, i => sorted.by_column[i].runs.pair_count),
     joints: [],
     longer: Map(),
   }

@@ -19,7 +19,6 @@ pub type Runs {
   pub readonly bounds: List<u32>,
   pub readonly long_count: Size,  // This many runs are long, and the rest are short.
   pub readonly pair_count: Int,
-  frequencies: Frequencies = Frequencies {},
   index_of: Codes = Codes(0, 0),  // Which run has each code, if any does.
 }
   claim @bounds.size >= 1 and never_falls(@bounds) and @bounds[@bounds.size - 1] == @rows.size
@@ -85,9 +84,12 @@ fn runs_of(take rows: List<u32>, take bounds: List<u32>, short_size: ShortSize) 
   Runs { rows, bounds, long_count, pair_count }
 }
 
-fn sort_column(column: Column, short_size: ShortSize) -> Runs {
-  claim result.groups(column) and result.frequencies.are_of(column)
-  claim every row in result.rows { row < column.row_count }
+// Both come from one count of the column's codes.
+pub data SortedColumn { runs: Runs, frequencies: Frequencies }
+
+fn sort_column(column: Column, short_size: ShortSize) -> SortedColumn {
+  claim result.runs.groups(column) and result.frequencies.are_of(column)
+  claim every row in result.runs.rows { row < column.row_count }
 
   var sizes = column.codes.histogram(column.distinct_count + 1)
   frequencies = Frequencies.of(column, sizes)
@@ -95,7 +97,6 @@ fn sort_column(column: Column, short_size: ShortSize) -> Runs {
   bounds = bounds_of(sizes, repeated)
   var next = take sizes
   var runs = runs_of(place_rows(column, repeated, bounds, edit next), bounds, short_size)
-  runs.frequencies = frequencies
   runs.index_of = index_of(repeated, next)
   prove every i, code in repeated {
     runs.members(i) == rows_with(column.codes, code, column.row_count)
@@ -110,7 +111,7 @@ fn sort_column(column: Column, short_size: ShortSize) -> Runs {
     rows.size < 2 or any listed in repeated { listed == code }
   }
 
-  runs
+  SortedColumn { runs, frequencies }
 }
 
 // Returns the codes that two or more rows have, commonest first.
@@ -225,18 +226,18 @@ fn index_of(repeated: [u32], take places: List<u32>) -> Codes {
 pub type Sorted {
   pub readonly columns: [Column],
   pub readonly row_count: Size,
-  pub readonly column_runs: List<Runs>,
+  pub readonly by_column: List<SortedColumn>,
   whole_table: Runs,
 }
-  claim @column_runs.size == @columns.size
+  claim @by_column.size == @columns.size
   claim every i, column in @columns {
-    column.row_count == @row_count and @column_runs[i].groups(column)
+    column.row_count == @row_count and @by_column[i].runs.groups(column)
   }
-  claim every i, column in @columns { @column_runs[i].frequencies.are_of(column) }
+  claim every i, column in @columns { @by_column[i].frequencies.are_of(column) }
   claim @whole_table.count() == 1
   claim @whole_table.members(0) == range_list(0, @row_count)
   claim are_in_table(@columns, @whole_table.rows)
-  claim every runs in @column_runs { are_in_table(@columns, runs.rows) }
+  claim every each in @by_column { are_in_table(@columns, each.runs.rows) }
 
 pub fn Sorted.new(sheet: Sheet, short_size: ShortSize = max_short_size) -> Sorted {
   require sheet.columns.all(column => column.row_count == sheet.row_count())
@@ -247,14 +248,14 @@ pub fn Sorted.new(sheet: Sheet, short_size: ShortSize = max_short_size) -> Sorte
   Sorted {
     columns: sheet.columns,
     row_count,
-    column_runs: parallel.map(sheet.columns, column => sort_column(column, short_size)),
+    by_column: parallel.map(sheet.columns, column => sort_column(column, short_size)),
     whole_table: runs_of(every_row, [0, u32(row_count)], short_size),
   }
 }
 
 pub fn Sorted.runs_for(self, lead: Lead) -> read Runs {
   match lead {
-    :column(i) => @column_runs[i]
+    :column(i) => @by_column[i].runs
     :whole_table => @whole_table
   }
 }
@@ -267,7 +268,7 @@ pub fn Sorted.frequencies(self, column: Size) -> Frequencies {
   require column < @columns.size
   claim result.are_of(@columns[column])
 
-  @column_runs[column].frequencies
+  @by_column[column].frequencies
 }
 
 pub spec fn Sorted.can_lead(self, lead: Lead, pattern: [Term]) -> Bool {
@@ -315,8 +316,8 @@ pub fn Sorted.lead(self, pattern: [Term]) -> Lead {
 
   var lead = Lead.whole_table, fewest = @whole_table.pair_count
   for term in pattern {
-    if term.relation == :equal and @column_runs[term.column].pair_count <= fewest {
-      (lead, fewest) = (:column(term.column), @column_runs[term.column].pair_count)
+    if term.relation == :equal and @by_column[term.column].runs.pair_count <= fewest {
+      (lead, fewest) = (:column(term.column), @by_column[term.column].runs.pair_count)
     }
   }
 
@@ -328,7 +329,7 @@ pub fn Sorted.run_with(self, lead: Lead, row: Size) -> [u32] {
   claim @is_run_with(lead, row, result) and is_rising(result)
 
   :column(i) = lead else return @whole_table.run(0)
-  (runs, column) = (@column_runs[i], @columns[i])
+  (runs, column) = (@by_column[i].runs, @columns[i])
   proof unfold runs.groups(column)
   code = column.codes.at(row)
   run = if runs.count() > 0 { runs.run(runs.index_of.at(code)) } else { runs.rows[..0] }

@@ -78,7 +78,7 @@ proof fn counts_of_column(sorted: Sorted, column: Size) {
 
   spec known = sorted.row_count - sorted.columns[column].missing_count
   claim 2 * count_one(sorted, column, :known) == known * (known - 1)
-  claim count_one(sorted, column, :equal) == sorted.column_runs[column].pair_count
+  claim count_one(sorted, column, :equal) == sorted.by_column[column].runs.pair_count
 
   (codes, all) = (sorted.columns[column].codes, range_list(0, sorted.row_count))
   rows = all.filter(row => codes.code(row) != 0)

@@ -33,7 +33,7 @@ pub proof fn lead_is_given(sorted: Sorted, lead: Lead, pattern: [Term], index: I
   claim count_among(sorted.columns, rest, run) == count_among(sorted.columns, pattern, run)
 
   if lead is :column(i) and not run.is_empty() {
-    unfold sorted.column_runs[i].groups(sorted.columns[i])
+    unfold sorted.by_column[i].runs.groups(sorted.columns[i])
   }
 
   prove every a in run {
@@ -74,7 +74,7 @@ proof fn match_is_in_run(sorted: Sorted, lead: Size, pattern: [Term], one: Int, 
     0 <= one < other < sorted.row_count
   require matches(sorted.columns, pattern, one, other)
 
-  spec (runs, column) = (sorted.column_runs[lead], sorted.columns[lead])
+  spec (runs, column) = (sorted.by_column[lead].runs, sorted.columns[lead])
   claim column.codes.code(one) == column.codes.code(other)
     and run_of(runs, column, one) < runs.count()
   claim runs.code_of(column, run_of(runs, column, one)) == column.codes.code(one)
@@ -106,12 +106,12 @@ spec fn is_match_before(
 proof fn first_runs(sorted: Sorted, lead: Size, pattern: [Term], end: Int) {
   require lead < sorted.columns.size,
     sorted.can_lead(:column(lead), pattern),
-    0 <= end <= sorted.column_runs[lead].count()
-  claim sorted.column_runs[lead].matches_in(sorted.columns, pattern, 0, end)
+    0 <= end <= sorted.by_column[lead].runs.count()
+  claim sorted.by_column[lead].runs.matches_in(sorted.columns, pattern, 0, end)
     == pairs(range_list(0, sorted.row_count)).count(
       pair => is_match_before(
         sorted,
-        sorted.column_runs[lead],
+        sorted.by_column[lead].runs,
         sorted.columns[lead],
         pattern,
         end,
@@ -121,7 +121,7 @@ proof fn first_runs(sorted: Sorted, lead: Size, pattern: [Term], end: Int) {
 
   if end == 0 { return }
   (runs, column, all) =
-    (sorted.column_runs[lead], sorted.columns[lead], range_list(0, sorted.row_count))
+    (sorted.by_column[lead].runs, sorted.columns[lead], range_list(0, sorted.row_count))
   (codes, code) = (column.codes, runs.code_of(column, end - 1))
   first_runs(sorted, lead, pattern, end - 1)
   prove runs.members(end - 1) == rows_with(codes, code, sorted.row_count)
@@ -145,14 +145,14 @@ proof fn first_runs(sorted: Sorted, lead: Size, pattern: [Term], end: Int) {
 
 proof fn all_runs(sorted: Sorted, lead: Size, pattern: [Term]) {
   require lead < sorted.columns.size, sorted.can_lead(:column(lead), pattern)
-  claim sorted.column_runs[lead].matches_in(
+  claim sorted.by_column[lead].runs.matches_in(
     sorted.columns,
     pattern,
     0,
-    sorted.column_runs[lead].count(),
+    sorted.by_column[lead].runs.count(),
   ) == sorted.matches_of(pattern)
 
-  (runs, column) = (sorted.column_runs[lead], sorted.columns[lead])
+  (runs, column) = (sorted.by_column[lead].runs, sorted.columns[lead])
   first_runs(sorted, lead, pattern, runs.count())
   pairs_rise(0, sorted.row_count)
   prove every pair in pairs(range_list(0, sorted.row_count)) {
@@ -169,15 +169,15 @@ pub proof fn run_rises(sorted: Sorted, lead: Lead, index: Int) {
   require sorted.has_lead(lead)
   claim is_rising(sorted.runs_for(lead).members(index))
 
-  if lead is :column(i) { unfold sorted.column_runs[i].groups(sorted.columns[i]) }
+  if lead is :column(i) { unfold sorted.by_column[i].runs.groups(sorted.columns[i]) }
 }
 
 pub proof fn equal_pairs_are_in_runs(sorted: Sorted, column: Size) {
   require column < sorted.columns.size
   claim sorted.matches_of([Term { column, relation: :equal }])
-    == sorted.column_runs[column].pair_count
+    == sorted.by_column[column].runs.pair_count
 
-  (runs, pattern) = (sorted.column_runs[column], [Term { column, relation: :equal }])
+  (runs, pattern) = (sorted.by_column[column].runs, [Term { column, relation: :equal }])
   runs_have_all_matches(sorted, :column(column), pattern)
   every_pair_matches(sorted.columns, runs, runs.count())
 }
