@@ -244,13 +244,12 @@ pub fn Sorted.new(sheet: Sheet, short_size: ShortSize = max_short_size) -> Sorte
   claim identical(result.columns, sheet.columns) and result.row_count == sheet.row_count()
 
   row_count = sheet.row_count()
-  every_row = parallel.filled_by(row_count, row => u32(row))
-  Sorted {
-    columns: sheet.columns,
-    row_count,
-    by_column: parallel.map(sheet.columns, column => sort_column(column, short_size)),
-    whole_table: runs_of(every_row, [0, u32(row_count)], short_size),
-  }
+  (by_column, whole_table) = parallel.both_complete(
+    () => parallel.map(sheet.columns, column => sort_column(column, short_size)),
+    () => runs_of(List.filled_by(row_count, row => u32(row)), [0, u32(row_count)], short_size),
+  )
+
+  Sorted { columns: sheet.columns, row_count, by_column, whole_table }
 }
 
 pub fn Sorted.runs_for(self, lead: Lead) -> read Runs {
