@@ -6,15 +6,15 @@ import cores
 import csv
 import io
 import system
-import ./blame { Quota }
+import ./blame { Explained, Quota }
 import ./clearing { Cleared }
 import ./csv_worklist
 import ./discovery
-import ./findings { Criteria, Finding, Percent, Positive }
+import ./findings { Criteria, Percent, Positive }
 import ./json_report
 import ./notations { DateOrder, DecimalMark }
 import ./report
-import ./runs { Sorted }
+import ./runs
 import ./sheets
 import ./shortening { Width }
 import ./worklist { Worklist }
@@ -64,6 +64,16 @@ fn Options.criteria(self) -> Criteria {
     min_support: @min_support,
     keep_coincidences: @keep_coincidences,
   }
+}
+
+fn Options.quota(self, row_count: Size) -> Quota {
+  if @worklist { return Quota.all_or_none(@worklist_limit(row_count)) }
+  if @records is some(count) { Quota.exactly(count) } else { Quota {} }
+}
+
+// How many records a rule may pick for a worklist.
+fn Options.worklist_limit(self, row_count: Size) -> Size {
+  @records else worklist.usual_limit(row_count)
 }
 
 // A smaller file isn't worth starting cores for.
@@ -149,66 +159,53 @@ fn describe(problem: sheets.Problem, subject: Str) -> Text {
   }
 }
 
+// `shown` is the top of a list of `found_count` rules, each with the records that it picked.
+data Analysis { shown: List<Explained>, found_count: Size }
+
+spec fn Analysis.is_true_of(self, sheet: sheets.Sheet) -> Bool {
+  every explained in @shown { explained.is_true_of(sheet.columns, sheet.row_count()) }
+}
+
+fn analyze(sheet: sheets.Sheet, cleared: Cleared, options: Options) -> Analysis {
+  claim result.is_true_of(sheet)
+
+  sorted = runs.Sorted(sheet)
+  found = discovery.discover(sorted, options.criteria())
+  top = found[..min(options.top else found.size, found.size)]
+  shown = blame.explain(sorted, top, options.quota(sheet.row_count()), cleared.rows)
+  Analysis { shown, found_count: found.size }
+}
+
 // `text` goes to standard output, and each of the messages to standard error.
 data Output { text: Text, messages: List<Text> = [] }
 
-fn analyze(sheet: sheets.Sheet, cleared: Cleared, options: Options) -> Output {
-  sorted = Sorted(sheet)
-  found = discovery.discover(sorted, options.criteria())
-  shown = found[..min(options.top else found.size, found.size)]
+fn lay_out(sheet: sheets.Sheet, analysis: Analysis, cleared: Cleared, options: Options) -> Output {
+  proved require analysis.is_true_of(sheet)
+
   if options.worklist {
-    make_worklist(sheet, sorted, shown, cleared, options)
+    lay_out_worklist(sheet, analysis, cleared, options.worklist_limit(sheet.row_count()))
+  } else if options.json {
+    Output { text: json_report.write(sheet, analysis.shown, analysis.found_count) }
   } else {
-    make_report(sheet, sorted, shown, found.size, cleared, options)
+    Output { text: report.write(sheet, analysis.shown, analysis.found_count, options.cell_width) }
   }
 }
 
-// `shown` is the top of a list of `found_count` findings.
-fn make_report(
+fn lay_out_worklist(
   sheet: sheets.Sheet,
-  sorted: Sorted,
-  shown: [Finding],
-  found_count: Size,
+  analysis: Analysis,
   cleared: Cleared,
-  options: Options,
+  limit: Size,
 ) -> Output {
-  proved require are_findings_of(sheet, sorted, shown)
+  proved require analysis.is_true_of(sheet)
 
-  quota = if options.records is some(count) { Quota.exactly(count) } else { Quota {} }
-  explained = blame.explain(sorted, shown, quota, cleared.rows)
-  text = if options.json {
-    json_report.write(sheet, explained, found_count)
-  } else {
-    report.write(sheet, explained, found_count, options.cell_width)
-  }
-
-  Output { text }
-}
-
-fn make_worklist(
-  sheet: sheets.Sheet,
-  sorted: Sorted,
-  shown: [Finding],
-  cleared: Cleared,
-  options: Options,
-) -> Output {
-  proved require are_findings_of(sheet, sorted, shown)
-
-  limit = options.records else worklist.usual_limit(sheet.row_count())
-  picked = blame.explain(sorted, shown, Quota.all_or_none(limit), cleared.rows)
+  picked = analysis.shown
   list = Worklist(picked, cleared.rows)
   proof worklist.merged_is_true(list, sheet.columns, sheet.row_count(), picked, cleared.rows)
   Output {
     text: csv_worklist.write(sheet, picked, list, cleared.rows),
     messages: csv_worklist.messages(sheet, list, limit, cleared.unmatched_lines),
   }
-}
-
-// `sorted` was made from this sheet, and the findings have its exact counts.
-spec fn are_findings_of(sheet: sheets.Sheet, sorted: Sorted, shown: [Finding]) -> Bool {
-  identical(sorted.columns, sheet.columns)
-    and sorted.row_count == sheet.row_count()
-    and every finding in shown { finding.is_exact(sorted) }
 }
 
 // Prints the message on standard error, with any control characters escaped, and returns the code.
@@ -220,7 +217,7 @@ fn main() -> u8 {
   options = cli.read<Options>("hidden-rules") catch e { return cli.report(e) }
   sheet = load_table(options) catch e { return report_error(e.exit_code, e.message) }
   cleared = load_cleared(options, sheet) catch e { return report_error(e.exit_code, e.message) }
-  output = analyze(sheet, cleared, options)
+  output = lay_out(sheet, analyze(sheet, cleared, options), cleared, options)
   for message in output.messages { io.print_error(message) }
   io.with_stdout(add => add(output.text)) catch e {
     return report_error(3, "the output is incomplete: {e.text()}")
