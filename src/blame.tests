@@ -3,27 +3,19 @@ import ./discovery { discover }
 import ./findings { Criteria }
 import ./patterns { Relation, Term }
 import ./rules { Rule }
-import ./samples { Grid, random_grid, sheet_of }
+import ./samples { Grid, plain_matches, random_grid, sheet_of }
 import ./sheets
-
-fn is_broken(rule: Rule, first: [Int?], second: [Int?]) -> Bool {
-  (rule.conditions + [rule.breach]).all(term => {
-    (some(a), some(b)) = (first[term.column], second[term.column]) else return false
-    [a == b, a > b, a < b, a != b][Int(term.relation)]
-  })
-}
 
 fn none_cleared(sheet: sheets.Sheet) -> List<Bool> { List.filled(sheet.row_count(), false) }
 
 // Checks the culprits against a plain list of the pairs that break the rule.
 fn check_culprits(grid: Grid, explained: Explained) {
   rule = explained.finding.rule
+  forbidden = rule.conditions + [rule.breach]
   var pairs = List<[Int; 2]>()
   for i in 0..grid.size {
     for j in 0..i {
-      if is_broken(rule, grid[i], grid[j]) or is_broken(rule, grid[j], grid[i]) {
-        pairs.push([i, j])
-      }
+      if plain_matches(forbidden, grid[i], grid[j]) { pairs.push([i, j]) }
     }
   }
 
@@ -99,10 +91,11 @@ test "all or none gives every culprit if the limit allows, and otherwise none" (
 
 // Scans every row for each culprit, and shares no code with the program.
 fn plain_culprits(grid: Grid, rule: Rule, quota: Quota, is_cleared: [Bool]) -> List<Culprit> {
+  forbidden = rule.conditions + [rule.breach]
   var others = List.filled(grid.size, List<Size>())
   for i in 0..grid.size {
     for j in 0..i {
-      if not (is_broken(rule, grid[i], grid[j]) or is_broken(rule, grid[j], grid[i])) { continue }
+      if not plain_matches(forbidden, grid[i], grid[j]) { continue }
       others[i].push(j)
       others[j].push(i)
     }

@@ -1,26 +1,11 @@
 import ./patterns { Relation, Term }
-import ./samples { Grid, random_grid, sheet_of }
-
-fn plain_holds(pattern: Pattern, first: [Int?], second: [Int?]) -> Bool {
-  pattern.all(term => {
-    (some(a), some(b)) = (first[term.column], second[term.column]) else return false
-    match term.relation {
-      :equal => a == b
-      :greater => a > b
-      :smaller => a < b
-      :unequal => a != b
-      :known => true
-    }
-  })
-}
+import ./samples { Grid, plain_matches, random_grid, sheet_of }
 
 // The plain double loop, over the numbers themselves and not their ranks.
 fn plain_count(grid: Grid, pattern: Pattern) -> Int {
   var count = 0
   for i in 0..grid.size {
-    for j in 0..i {
-      count += Int(plain_holds(pattern, grid[i], grid[j]) or plain_holds(pattern, grid[j], grid[i]))
-    }
+    for j in 0..i { count += Int(plain_matches(pattern, grid[i], grid[j])) }
   }
 
   count
@@ -30,7 +15,7 @@ fn plain_partners(grid: Grid, pattern: Pattern) -> List<i32> {
   var partners = List.filled(grid.size, i32(0))
   for i in 0..grid.size {
     for j in 0..i {
-      if plain_holds(pattern, grid[i], grid[j]) or plain_holds(pattern, grid[j], grid[i]) {
+      if plain_matches(pattern, grid[i], grid[j]) {
         (partners[i], partners[j]) = (partners[i] + 1, partners[j] + 1)
       }
     }

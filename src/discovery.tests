@@ -1,7 +1,7 @@
 import random
 import ./findings { Percent }
 import ./patterns { Relation, Term }
-import ./samples { Grid, sheet_of }
+import ./samples { Grid, plain_relates, sheet_of }
 
 fn findings_in(
   grid: Grid,
@@ -35,7 +35,7 @@ fn sign_of(first: Int?, second: Int?) -> Int? { ((try first) - (try second)).sig
 
 fn plain_holds(term: Term, signs: [Int?]) -> Bool? {
   sign = try signs[term.column]
-  [sign == 0, sign > 0, sign < 0, sign != 0][Int(term.relation)]
+  plain_relates(term.relation, sign, 0)
 }
 
 // Returns how many ordered pairs support the rule, and how many break it.

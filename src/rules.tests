@@ -1,7 +1,15 @@
-import ./samples { candidates }
+import ./samples { candidates, plain_relates }
+
+table symbol(relation: Relation) -> Str {
+  :equal   => "="
+  :greater => ">"
+  :smaller => "<"
+  :unequal => "!"
+  :known   => "?"
+}
 
 fn written(terms: [Term]) -> Text {
-  terms.map(term => "{term.column}{["=", ">", "<", "!", "?"][Int(term.relation)]}").join(" ")
+  terms.map(term => "{term.column}{symbol(term.relation)}").join(" ")
 }
 
 test "only ordered columns are compared by order" {
@@ -29,7 +37,7 @@ fn matched_cases(pattern: Pattern) -> Set<Int> {
     for direction in [1, -1] {
       is_match = pattern.all(term => {
         sign = direction * (case / 3.pow(term.column) % 3 - 1)
-        [sign == 0, sign > 0, sign < 0, sign != 0, true][Int(term.relation)]
+        plain_relates(term.relation, sign, 0)
       })
 
       if is_match { cases.add(case) }

@@ -1,6 +1,7 @@
-// Tables for other modules' tests, with the numbers that they were made from.
+// Tables for other modules' tests, with the numbers that they were made from, and the plain way to
+// compare those numbers, which shares no code with the program.
 import random
-import ./patterns { Pattern }
+import ./patterns { Pattern, Relation, Term }
 import ./rules
 import ./sheets { Sheet }
 
@@ -39,4 +40,22 @@ pub fn random_grid(seed: u64, row_count: Size, spreads: [Int]) -> Grid {
 pub fn candidates(is_ordered: [Bool], size: Int) -> List<Pattern> {
   var next: Size = 0
   rules.next_batch(is_ordered, rules.stems(is_ordered, size - 1), edit next, Int.max_value())
+}
+
+// No relation holds if either value is missing.
+pub fn plain_relates(relation: Relation, first: Int?, second: Int?) -> Bool {
+  (some(a), some(b)) = (first, second) else return false
+  match relation {
+    :equal => a == b
+    :greater => a > b
+    :smaller => a < b
+    :unequal => a != b
+    :known => true
+  }
+}
+
+// Returns whether all of the terms hold for two rows of a grid, with either taken first.
+pub fn plain_matches(terms: [Term], one: [Int?], other: [Int?]) -> Bool {
+  terms.all(term => plain_relates(term.relation, one[term.column], other[term.column]))
+    or terms.all(term => plain_relates(term.relation, other[term.column], one[term.column]))
 }

@@ -1,12 +1,5 @@
 import ./runs { Sorted }
-import ./samples { Grid, random_grid, sheet_of }
-
-fn expected_bit(relation: Relation, first: Int?, second: Int?) -> Bool {
-  (some(a), some(b)) = (first, second) else return false
-  relation == :known
-    or (relation == :unequal and a != b)
-    or relation == (if a > b { :greater } else if a < b { :smaller } else { :equal })
-}
+import ./samples { Grid, plain_relates, random_grid, sheet_of }
 
 // Checks every bit of the second column's masks, and that each pair in the first column's runs
 // comes up once.
@@ -29,7 +22,7 @@ fn check_tiles(grid: Grid) {
       for relation in Relation.all {
         mask = tile.masks[Slots.of(Term { column: 1, relation }).forward]
         is_set = (mask[bit / 64] >> (bit % 64)) & 1 == 1
-        if is_set != expected_bit(relation, first, second) { wrong_bits += 1 }
+        if is_set != plain_relates(relation, first, second) { wrong_bits += 1 }
       }
     }
   }

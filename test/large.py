@@ -1,5 +1,9 @@
 #!/usr/bin/env python3
-"""Runs the built program on 100,000 rows, whose counts are known and don't fit in 32 bits."""
+"""Checks a report's counts, and worklists of repeated ids, on tables of 100,000 rows.
+
+The report's counts are known, and don't fit in 32 bits. The ids are on each side of the limit on
+how many may repeat.
+"""
 import collections
 import json
 import math
