@@ -22,7 +22,9 @@ pub fn find(sheet: Sheet, file: Sheet) -> Cleared {
     }
   }
 
-  // No record leaves the worklist unless the file names something that's written in it.
+  // No record leaves the worklist unless the file names something that's written in it. This
+  // follows from the rule above, but stays as the harm that must never happen. It doesn't use
+  // `has_cells` or `is_empty_line`, so it would still catch a slip that those shared with the code.
   claim if succeeds {
     every row, is_cleared in result.rows { not is_cleared or is_named(sheet, row, file) }
   }

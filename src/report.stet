@@ -119,8 +119,7 @@ spec fn is_line(
     }
 }
 
-// Wherever the two rows differ in one of the rule's columns, so do their lines, and no cut makes
-// those look alike.
+// Wherever the two rows differ in one of the rule's columns, no cut makes their lines look alike.
 spec fn shows_conflict(
   upper: [Text],
   lower: [Text],
@@ -130,18 +129,12 @@ spec fn shows_conflict(
   culprit: Culprit,
 ) -> Bool {
   upper.size == lower.size == 2 + shown.size and every k, i in shown {
-    i < sheet.columns.size
-      and if in_rule.has(i)
-          and sheet.columns[i].text(culprit.row) != sheet.columns[i].text(culprit.partner) {
-            upper[2 + k] != lower[2 + k]
-              and shortening.hide_nothing(
-                upper[2 + k],
-                lower[2 + k],
-                sheet.columns[i],
-                culprit.row,
-                culprit.partner,
-              )
-          }
+    i < sheet.columns.size and {
+      (column, row, partner) = (sheet.columns[i], culprit.row, culprit.partner)
+      if in_rule.has(i) and column.text(row) != column.text(partner) {
+        shortening.hide_nothing(upper[2 + k], lower[2 + k], column, row, partner)
+      }
+    }
   }
 }
 

@@ -15,6 +15,7 @@ pub spec fn stands_for(shown: Str, column: Column, row: Int, width: Width?) -> B
 }
 
 // The two cells that are shown for these rows look different, or else nothing was cut from them.
+// Either way, cells that differ are never shown as the same text.
 pub spec fn hide_nothing(upper: Str, lower: Str, column: Column, row: Int, other: Int) -> Bool {
   appearance(upper) != appearance(lower)
     or (upper == column.text(row) and lower == column.text(other))
@@ -31,7 +32,7 @@ pub fn cells(
 ) -> (Text, Text) {
   claim stands_for(result.0, column, row, width) and stands_for(result.1, column, other, width)
   claim if is_in_rule and column.text(row) != column.text(other) {
-    result.0 != result.1 and hide_nothing(result.0, result.1, column, row, other)
+    hide_nothing(result.0, result.1, column, row, other)
   }
 
   whole: (Text, Text) = (column.text(row), column.text(other))
