@@ -1,12 +1,26 @@
 # hidden-rules
 
-Compares every row of a CSV table with every other, finds the short rules that almost always hold,
-and lists the records that break them.
+hidden-rules helps you review a large table that came with little explanation, such as a company's
+contracts. It compares every row of a CSV file with every other, finds the short rules that almost
+always hold, and lists the records that break them. Those records are the ones to check first.
+
+## A first report
+Build the program, and run it on the sample table. Both commands are run from the project's folder.
 
     stet build -o tmp/hidden-rules
     tmp/hidden-rules demo/contracts.csv
 
-One of the four rules that it finds there is this:
+It prints this report:
+
+    Compared 150 rows in 11,175 pairs.
+      As numbers: quantity, unit_price
+      As dates: signed
+      As text: contract, customer, region
+
+    Found 4 rules, ranked by support.
+
+    1. No two rows have the same contract.
+       Supported by 11,175 pairs, and never broken.
 
     2. Of two rows with the same region, the one with the higher quantity never has the higher unit_price.
        Supported by 3,566 pairs, and broken by 58 (1.60%).
@@ -17,26 +31,28 @@ One of the four rules that it finds there is this:
             23  103  C-1102    South   140       $32.00
             vs   11  C-1010    South   196       $39.50
 
-Row 39 breaks the rule with 35 other rows, and row 25 is one of those. Rows are numbered as in a
-spreadsheet, so the header is row 1. Rules are ranked by how many pairs support them. They can also
-say that rows which agree in some columns agree in another, or that values never repeat.
+    3. Rows with the same customer have the same region.
+       Supported by 977 pairs, and broken by 10 (1.01%).
+       1 record accounts for all of those:
+         pairs  row  contract  customer  region
+            10   66  C-1065    Acme      West
+            vs   15  C-1014    Acme      North
 
-Rules that chance could explain are left out, by a rule of thumb that asks more of an order where
-many rows tie, as in a column that's mostly 0. Some coincidences still pass, and more do in a wide
-table, so ask whether a rule makes sense before you check its records.
+    4. Rows with the same unit_price have the same region.
+       Supported by 374 pairs, and never broken.
 
-The top of the report says which columns were compared as numbers, dates or text. Check it, since
-text has no order, and one stray word makes a column text. Read its notes too, since one cell such as
-12,50 can make 1,200 mean 1.2, and one 1/13/2026 puts the month first in its whole column. Without
-`--dates`, that has a note if most of the column's dates would be different with the day first, and
-likewise the other way round. A note also says when the decimal mark was guessed and the other one
-would compare some rows differently, which `--decimal` settles.
+Rule 2 says that within a region, a larger order never has a higher unit price. Row 39 breaks it with
+35 other rows, and row 25, which is shown under it, is one of those. Rows are numbered as in a
+spreadsheet, so the header is row 1. Rules are ranked by how many pairs of rows support them.
 
-Numbers may be written as 1,234.50, 1.234,50 or 1 234,50. Dates may be written as 2026-01-31,
-2026/01/31, 1/31/2026 or 31.1.2026, with or without a time such as 9:05 PM. A date with a year of two
-digits or a month's name is text. A slot such as 2026-01-31 08:00-12:00 is read as a time with an
-offset, unless `--text` names its column.
+On a table of your own, check two things before you turn to the records:
+- **Were the columns read as you meant?** The top of the report says which were compared as numbers,
+  dates or text, and has a note if one is in doubt. Text has no order, and one stray word makes a
+  column text.
+- **Does the rule make sense?** Rules that chance could explain are left out, but some coincidences
+  still pass.
 
+## Options
 | Option | What it does |
 |-|-|
 | `--max-exceptions PERCENT` | The share of its pairs that may break a rule. It's 2 by default. One wrong row in 50 can break 4%, so raise it for a small table. For "No two rows have the same id", it's the share of the rows with an id that may repeat an earlier one. |
@@ -55,33 +71,22 @@ offset, unless `--text` names its column.
 | `--decimal point`, `--decimal comma` | Says how to read a column whose numbers fit both marks, as 1.250 does. By default it's a comma between semicolons, and otherwise a point. |
 | `--separator NAME` | Is `comma`, `semicolon`, `tab` or `bar`. By default it's guessed. |
 
-With no file, it reads standard input. It exits with 0 after a report or a worklist, 1 for a damaged
-table, 2 for a wrong option, a file that can't be read or anything wrong with a `--cleared` file, and
-3 if output was lost. NOTES.md has the finer rules.
-
-## Long cells
-With `--cell-width 12`, `Northwind Trading Limited` is shown as `Northwind T…`. The rules, their counts
-and the records listed are the same at any width. The `pairs` and `row` columns, the columns' names,
-the sentences and the notes aren't shortened.
-
-Two kinds of cell stay whole, however wide, so that each exception still shows its conflict:
-- Numbers and dates, unless their column is compared as text. So long numeric ids are shortened if
-  `--text` names their column, and so are amounts if a stray word makes theirs text.
-- Two cells that differ in one of the rule's columns, but would be cut alike, as `Northwind Trading
-  Limited` and `Northwind Trading Ltd` would. Alike means equal once invisible (default-ignorable)
-  characters are dropped and both are in Unicode's NFKC, so a no-break space is like any other.
-
-Other look-alikes remain, such as a Latin A and a Cyrillic А. Even whole cells can look the same, as
-when they differ only in an invisible character. `--json` has the cells as they're written.
+With no file, the program reads standard input. It exits with 0 after a report or a worklist, 1 for a
+damaged table, 2 for a wrong option, a file that can't be read or anything wrong with a `--cleared`
+file, and 3 if output was lost. NOTES.md has the finer rules.
 
 ## Worklists
+A worklist is a CSV file with a line for each record to check, which reviewers can work through in a
+spreadsheet. The first command below writes one. Once its records have been found right, the second
+writes the next one without them.
+
     tmp/hidden-rules demo/contracts.csv --worklist > checked.csv
     tmp/hidden-rules demo/contracts.csv --worklist --cleared checked.csv > next.csv
 
-A worklist goes by record. Each rule picks records until they account for all of its exceptions, and
-each record gets one line, however many rules picked it. Its chief rule is the one where it has the
-highest share of the exceptions, and the highest shares come first. The rules and their numbers are
-the report's, and `--top N` uses only the first N.
+Each rule picks records until they account for all of its exceptions, and each record gets one line,
+however many rules picked it. Its chief rule is the one where it has the highest share of the
+exceptions, and the highest shares come first. The rules and their numbers are the report's, and
+`--top N` uses only the first N.
 
 | Column | What it holds |
 |-|-|
@@ -109,20 +114,52 @@ clear a record that has no id, use its line from the worklist.
 as 7 or a date in another form, that record comes back. Import every column as text, which also keeps
 a cell that begins with = from being run as a formula, or clear records by their ids.
 
-## How it works
-Each value is replaced by its rank in its column (src/columns.stet). SIMD comparisons of the ranks
-give bit masks, with a bit for each pair, and a rule's count is the number of bits that its masks
-share. Every pair is accounted for and nothing is sampled, but masks that are known aren't built:
-- Rows are sorted into runs of equal values (src/runs.stet). A rule about the same region is only
-  looked for within each region, since every other pair's bit would be 0.
-- In a run of up to 256 rows, every pair is compared, for all rules at once (src/tiles.stet).
-- In a longer run, rows with the same values share one mask (src/classes.stet). If there are many
-  values, the rows are first dealt into piles by value. For orders, the values are cut into bands.
-  Rows that share a band are compared (src/strips.stet), and the tiles between bands, whose bits are
-  all alike, are counted by their size (src/grids.stet).
-- Some counts follow from others, as unequal is known less equal (src/census.stet).
-- A candidate is dropped early only when it's sure to have too many exceptions (src/screening.stet).
+## Numbers and dates
+Numbers may be written as 1,234.50, 1.234,50 or 1 234,50. If a column fits both decimal marks, as
+1.250 does, `--decimal` says which to use. Without it the mark is guessed, and the report has a note
+just when the other mark would compare some rows differently.
 
+Dates may be written as 2026-01-31, 2026/01/31, 1/31/2026 or 31.1.2026, with or without a time such as
+9:05 PM. A date with a year of two digits or a month's name is text. So is a column whose dates all
+fit both orders of day and month, until `--dates` gives one. A slot such as 2026-01-31 08:00-12:00 is
+read as a time with an offset, unless `--text` names its column.
+
+One cell that fits only one notation decides for its whole column. So 12,50 makes 1,200 mean 1.2, and
+1/13/2026 puts the month first. A note names the first such cell in these cases:
+- It goes against the decimal mark, whether given or guessed, or against `--dates`, and that changes
+  any value.
+- There's no `--dates`, and most of the column's dates would be different in the other order.
+
+## Long cells
+With `--cell-width 12`, `Northwind Trading Limited` is shown as `Northwind T…`. The rules, their counts
+and the records listed are the same at any width. The `pairs` and `row` columns, the columns' names,
+the sentences and the notes aren't shortened.
+
+Two kinds of cell stay whole, however wide, so that each exception still shows its conflict:
+- Numbers and dates, unless their column is compared as text. So long numeric ids are shortened if
+  `--text` names their column, and so are amounts if a stray word makes theirs text. A word for a
+  missing value is shortened in any column.
+- The cells of a record and the row under it, if they differ in one of the rule's columns but would be
+  cut alike, as `Northwind Trading Limited` and `Northwind Trading Ltd` would. Alike means equal once
+  invisible (default-ignorable) characters are dropped and both are in Unicode's NFKC, so a no-break
+  space is like any other.
+
+Other look-alikes remain, such as a Latin A and a Cyrillic А. Even whole cells can look the same, as
+when they differ only in an invisible character. `--json` has the cells as they're written.
+
+## Limits
+- Whether chance could explain a rule is judged by a rule of thumb, which asks more of an order where
+  many rows tie, as in a column that's mostly 0. Some coincidences pass, and more do in a wide table.
+- A simpler rule hides those that it implies, even if it's left out of a worklist, or only says "All
+  rows have the same X". A lower `--max-exceptions` may bring them out.
+- Clearing a record also settles its conflicts, so the rows on their other side may never be listed.
+- Amounts that match by chance count as exceptions to "No two rows". If more rows are copies than
+  `--max-exceptions` allows, the copies aren't reported.
+- A wrong guess at the separator may be reported as damage, which `--separator` mends.
+- If `--cleared` is given twice, only the last file is used.
+- A worklist exits with 0 even if standard error can't be written.
+
+## Speed
 Time grows a little faster than the rows, and with about the cube of the columns. On four cores with
 AVX-512:
 
@@ -136,7 +173,8 @@ AVX-512:
 `python3 test/contracts.py ROWS` makes the first two tables, and the others are random. Some tables
 of the same size take far longer, since fewer candidates can be dropped early. 20,000 rows take 25 s
 with 60 columns of numbers that all rise nearly together, and 8 s with 100 columns that are mostly
-empty. On the first table, each further condition takes about 13 times as long.
+empty. `--max-conditions 1` or `--ignore` avoids that wait. On the first table, each further condition
+takes about 13 times as long.
 
 A worklist for the first two tables takes up to half as long again as their reports. But each pick
 looks at every row that it could conflict with, so time grows with the picks times the rows. A million
@@ -146,6 +184,23 @@ ids are `TBD`, a million rows take 4 s, and five million take 90 s.
 
 A file of a megabyte or more is read on all cores. A pipe is read on one, and so is a file whose
 parts would be cut inside a cell of several lines.
+
+## How it works
+Each value is replaced by its rank in its column (src/ranking.stet). SIMD comparisons of the ranks
+give bit masks, with a bit for each pair, and a rule's count is the number of bits that its masks
+share. Every pair is accounted for and nothing is sampled, but masks that are known aren't built:
+- Rows are sorted into runs of equal values (src/runs.stet). A rule about the same region is only
+  looked for within each region, since every other pair's bit would be 0.
+- In a run of up to 256 rows, every pair is compared, for all rules at once (src/tiles.stet).
+- In a longer run, rows with the same values share one mask (src/classes.stet). If there are many
+  values, the rows are first dealt into piles by value. For orders, the values are cut into bands.
+  Rows that share a band are compared (src/strips.stet), and the tiles between bands, whose bits are
+  all alike, are counted by their size (src/grids.stet).
+- Some counts follow from others, as unequal is known less equal (src/census.stet).
+- A candidate is dropped early only when it's sure to have too many exceptions (src/screening.stet).
+
+src/discovery.stet goes through the candidates, and src/judging.stet decides which to report, with
+src/chance.stet as its test for coincidences. Then src/blame.stet picks each rule's records.
 
 ## What's proved
 The proofs hold for any table and any options, in runs that reach a report or a worklist. They compare
@@ -216,6 +271,8 @@ program's rules, counts, records, row numbers and cells with a separate model's,
 2,100 rows and up to 131 columns. One table of 100,000 rows is checked against counts that are known.
 test/worklist.py compares whole worklists with the model's, and clears one of 100,000 contracts.
 test/cell_width.py works out whole reports at several widths from the one without the option.
+
+`stet prove` checks the proofs, and `stet test --scripts` runs all of the tests.
 
 ## What's checked at run time
 Indexes and arithmetic that the compiler can't prove safe are checked, and so is that every column
