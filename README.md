@@ -43,7 +43,8 @@ It prints this report:
 
 Rule 2 says that within a region, a larger order never has a higher unit price. Row 39 breaks it with
 35 other rows, and row 25, which is shown under it, is one of those. Rows are numbered as in a
-spreadsheet, so the header is row 1. Rules are ranked by how many pairs of rows support them.
+spreadsheet, so the header is row 1. Each pair of rows that a rule applies to either supports it or is
+an exception to it, and the best supported rules come first.
 
 On a table of your own, check two things before you turn to the records:
 - **Were the columns read as you meant?** The top of the report says which were compared as numbers,
