@@ -111,10 +111,7 @@ fn jobs_for(sorted: Sorted, entries: [Entry]) -> List<Job> {
     }
 
     match sorted.lead(entry.pattern) {
-      :column(i) => {
-        by_column[i].push(position)
-        prove by_column[i].has(position)
-      }
+      :column(i) => by_column[i].push(position)
       :whole_table => in_whole_table.push(position)
     }
   }

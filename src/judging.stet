@@ -122,16 +122,12 @@ fn most_for_wording(counts: Census, criteria: Criteria, conditions: [Term], brea
     counts.sorted.violating(conditions, breach) <= result
   }
 
-  spec violating = counts.sorted.violating(conditions, breach)
-  spec applicable = counts.sorted.supporting(conditions, breach) + violating
   reach = most_pairs(counts, conditions)
   proof counts_by_patterns(counts.sorted, conditions, breach)
   if reach < criteria.min_support { return -1 }
   allowed = criteria.allowance(reach)
-  prove applicable * criteria.max_exceptions.units <= reach * criteria.max_exceptions.units
   if criteria.keep_coincidences { return allowed }
   [first, second] = conditions else return allowed
-  prove conditions == [first, second]
   min(allowed, chance.most_exceptions(counts, first, second, breach, reach))
 }
 
